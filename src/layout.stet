@@ -1,0 +1,90 @@
+// One edition of a screen, and how it's read from a designer's export.
+import json
+import ./pixels { Length, Offset }
+
+pub type Arrow = left | right | up | down
+pub data Padding { left: Length = 0, right: Length = 0 }
+
+// A box. Its x and y are measured from its parent's top left corner.
+pub data Element {
+  id: Text,
+  x: Int,
+  y: Offset = 0,
+  width: Length,
+  height: Length,
+  padding: Padding = Padding {},
+  arrow: Arrow? = none,
+  keeps_direction: Bool = false,
+  children: List<Element> = [],
+}
+
+// An unknown field is refused, since a misspelled mark would otherwise be ignored.
+const fields: List<Str> = [
+  "id", "x", "y", "width", "height", "padding", "arrow", "keep_direction", "children",
+]
+
+// The JSON library reads no deeper than this.
+const max_json_depth = 10_000
+
+pub fn parse(source: [u8]) -> Element {
+  document = json.parse_with(source, json.Options { max_depth: max_json_depth })
+  read_element(document.root())
+}
+
+fn read_element(node: json.Node) -> Element fails json.Error {
+  node.deny_unknown_names(fields)
+  Element {
+    id: node.at("id").text(min: 1),
+    x: read_offset(node.at("x")),
+    y: read_offset(node.at("y")),
+    width: read_length(node.at("width")),
+    height: read_length(node.at("height")),
+    padding: read_padding(node.at("padding")),
+    arrow: read_arrow(node.at("arrow")),
+    keeps_direction: node.at("keep_direction").opt_bool() else false,
+    children: read_children(node.at("children")),
+  }
+}
+
+fn read_children(node: json.Node) -> List<Element> fails json.Error {
+  var children = List<Element>(), ids = Set<Text>()
+  if not node.has_value() { return children }
+
+  for item in node.items() {
+    child = read_element(item)
+    if ids.has(child.id) {
+      fail item.at("id").error("is already the id of a box in this parent")
+    }
+
+    ids.add(child.id)
+    children.push(child)
+  }
+
+  children
+}
+
+fn read_offset(node: json.Node) -> Offset {
+  pixels.offset_from(node.float()) else fail node.error("must be within 100,000,000 pixels of 0")
+}
+
+fn read_length(node: json.Node) -> Length {
+  Length.of(read_offset(node)) else fail node.error("can't be negative")
+}
+
+fn read_padding(node: json.Node) -> Padding {
+  if not node.has_value() { return Padding {} }
+
+  // Mirroring doesn't affect the top or the bottom, so those are allowed but not used.
+  node.deny_unknown_names(["left", "right", "top", "bottom"])
+  Padding { left: read_side(node.at("left")), right: read_side(node.at("right")) }
+}
+
+fn read_side(node: json.Node) -> Length {
+  if node.has_value() { read_length(node) } else { 0 }
+}
+
+fn read_arrow(node: json.Node) -> Arrow? {
+  name = try node.opt_text()
+  arrow = Arrow.from_name(name) else fail node.error("must be left, right, up or down")
+  arrow
+}

@@ -1,0 +1,10 @@
+// Short ways for tests to write layouts, in whole pixels.
+import ./layout { Element }
+
+pub fn box(id: Str, x: Int, width: Int, take children: List<Element> = [], y: Int = 0) -> Element {
+  Element { id, x: x * 1000, y: y * 1000, width: width * 1000, height: 20_000, children }
+}
+
+pub fn screen(take children: List<Element>) -> Element { box("s", 0, 300, children) }
+
+pub fn kept(take element: Element) -> Element { Element { ..element, keeps_direction: true } }

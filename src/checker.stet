@@ -1,0 +1,70 @@
+// Walks both editions of a screen together, and says which boxes are at fault.
+import ./direction { Direction }
+import ./findings { Cause, Fault, Finding, Problem }
+import ./layout { Element }
+import ./siblings { Pair }
+
+// What a box's contents inherit from it and from the boxes around it.
+data Context { keeps_direction: Bool = false }
+
+fn Context.inside(self, pair: Pair) -> Context {
+  is_marked = pair.original.keeps_direction or pair.edition.keeps_direction
+  Context { keeps_direction: @keeps_direction or is_marked }
+}
+
+fn Context.direction(self) -> Direction {
+  if @keeps_direction { :left_to_right } else { :right_to_left }
+}
+
+// Explains anything here that runs in the opposite direction.
+fn Context.cause(self) -> Cause {
+  if @keeps_direction { :not_kept } else { :not_mirrored }
+}
+
+// Returns the findings with parents before their children, and siblings in the original's order.
+pub fn check(original: Element, edition: Element) -> List<Finding> {
+  check_box(Pair { original, edition }, original.id, Context {}, none)
+}
+
+// `placement` is what the box's parent found wrong with its place. So a mark on a box affects
+// what's inside it, and never where it has to be.
+fn check_box(pair: Pair, path: Str, outer: Context, placement: Fault?) -> List<Finding> {
+  context = outer.inside(pair)
+  children = paired_children(pair)
+  placements = siblings.judge(pair, children, context.direction(), context.cause())
+
+  var found = List<Finding>()
+  if placement is some(fault) { found.push(Finding { path, faults: [fault] }) }
+  found.append(unpaired_children(pair.original, pair.edition, path, :missing))
+  found.append(unpaired_children(pair.edition, pair.original, path, :extra))
+  for index, child in children {
+    found.append(check_box(child, "{path}/{child.original.id}", context, placements[index]))
+  }
+
+  found
+}
+
+fn paired_children(parent: Pair) -> List<Pair> {
+  var index_by_id = Map<Str, Int>(), pairs = List<Pair>()
+  for index, child in parent.edition.children { index_by_id[child.id] = index }
+  for original in parent.original.children {
+    index = index_by_id.get(original.id) else continue
+    pairs.push(Pair { original, edition: parent.edition.children[index] })
+  }
+
+  pairs
+}
+
+// Reports each child of `parent` that `other` lacks.
+fn unpaired_children(
+  parent: Element,
+  other: Element,
+  path: Str,
+  problem: Problem,
+) -> List<Finding> {
+  other_ids = Set.of(other.children.map(child => child.id[..]))
+  parent.children.filter_map(child => {
+    if other_ids.has(child.id) { return none }
+    Finding { path: "{path}/{child.id}", faults: [Fault { problem }] }
+  })
+}

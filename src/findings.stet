@@ -1,0 +1,13 @@
+// What the checker has to say about a screen. Distances here are in whole pixels.
+import ./direction { Direction }
+
+pub type Problem = missing | extra | position(direction: Direction, actual: Int, expected: Int)
+
+// Why something runs in the opposite direction to the one that it should.
+pub type Cause = not_mirrored | not_kept
+
+// A fault has no cause if the opposite direction wouldn't explain it either.
+pub data Fault { problem: Problem, cause: Cause? = none }
+
+// All that's wrong with one box. Its path is the ids from the screen down, joined by slashes.
+pub data Finding { path: Text, faults: List<Fault> }

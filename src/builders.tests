@@ -1,5 +1,5 @@
 // Short ways for tests to write layouts, in whole pixels.
-import ./layout { Element }
+import ./layout { Arrow, Element, Padding }
 
 pub fn box(id: Str, x: Int, width: Int, take children: List<Element> = [], y: Int = 0) -> Element {
   Element { id, x: x * 1000, y: y * 1000, width: width * 1000, height: 20_000, children }
@@ -8,3 +8,9 @@ pub fn box(id: Str, x: Int, width: Int, take children: List<Element> = [], y: In
 pub fn screen(take children: List<Element>) -> Element { box("s", 0, 300, children) }
 
 pub fn kept(take element: Element) -> Element { Element { ..element, keeps_direction: true } }
+
+pub fn padded(take element: Element, left: Int, right: Int) -> Element {
+  Element { ..element, padding: Padding { left: left * 1000, right: right * 1000 } }
+}
+
+pub fn pointing(take element: Element, arrow: Arrow) -> Element { Element { ..element, arrow } }

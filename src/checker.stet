@@ -1,4 +1,5 @@
 // Walks both editions of a screen together, and says which boxes are at fault.
+import ./details
 import ./direction { Direction }
 import ./findings { Cause, Fault, Finding, Problem }
 import ./layout { Element }
@@ -30,11 +31,18 @@ pub fn check(original: Element, edition: Element) -> List<Finding> {
 // what's inside it, and never where it has to be.
 fn check_box(pair: Pair, path: Str, outer: Context, placement: Fault?) -> List<Finding> {
   context = outer.inside(pair)
+  (direction, cause) = (context.direction(), context.cause())
   children = paired_children(pair)
-  placements = siblings.judge(pair, children, context.direction(), context.cause())
+  placements = siblings.judge(pair, children, direction, cause)
+
+  faults = [
+    placement,
+    details.padding_fault(pair.original.padding, pair.edition.padding, direction, cause),
+    details.arrow_fault(pair.original.arrow, pair.edition.arrow, direction, cause),
+  ].filter_map(fault => fault)
 
   var found = List<Finding>()
-  if placement is some(fault) { found.push(Finding { path, faults: [fault] }) }
+  if not faults.is_empty() { found.push(Finding { path, faults }) }
   found.append(unpaired_children(pair.original, pair.edition, path, :missing))
   found.append(unpaired_children(pair.edition, pair.original, path, :extra))
   for index, child in children {

@@ -1,4 +1,4 @@
-import ./builders { box, kept, screen }
+import ./builders { box, kept, padded, pointing, screen }
 import ./report
 
 // Returns a line for each fault, in the report's words.
@@ -62,4 +62,41 @@ test "boxes are paired by id, and one that has no partner is reported once" {
     "s/c missing: only the left-to-right edition has it",
     "s/d extra: only the right-to-left edition has it",
   ]
+}
+
+test "padding changes sides, unless the box keeps its direction" {
+  original = padded(screen([]), 16, 8)
+  mirrored = padded(screen([]), 8, 16)
+  expect mistakes(original, mirrored) == []
+  expect mistakes(kept(original), original) == []
+  expect mistakes(original, original) == [
+    "s swapped padding: 16 px left and 8 right, should be 8 px left and 16 right (failed to mirror)",
+  ]
+  expect mistakes(kept(original), mirrored) == [
+    "s swapped padding: 8 px left and 16 right, should be 16 px left and 8 right"
+      + " (flipped, but should keep its direction)",
+  ]
+  expect mistakes(original, padded(screen([]), 8, 15))
+    == ["s wrong padding: 8 px left and 15 right, should be 8 px left and 16 right"]
+}
+
+test "an arrow turns around, unless it's vertical or keeps its direction" {
+  plain = screen([])
+  (left, right, up) = (pointing(plain, :left), pointing(plain, :right), pointing(plain, :up))
+  expect mistakes(left, right) == []
+  expect mistakes(up, up) == []
+  expect mistakes(kept(right), right) == []
+  expect mistakes(left, left)
+    == ["s misdirected arrow: points left, should point right (failed to mirror)"]
+  expect mistakes(kept(right), left) == [
+    "s misdirected arrow: points left, should point right (flipped, but should keep its direction)",
+  ]
+  expect mistakes(up, left) == ["s misdirected arrow: points left, should point up"]
+  expect mistakes(left, plain) == ["s missing arrow: should point right"]
+  expect mistakes(plain, left) == ["s extra arrow: the left-to-right edition has none"]
+}
+
+test "a box with several faults is still blamed once" {
+  original = screen([pointing(padded(box("a", 16, 40), 4, 0), :left)])
+  expect check(original, original).map(finding => finding.faults.size) == [3]
 }

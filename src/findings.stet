@@ -1,7 +1,15 @@
 // What the checker has to say about a screen. Distances here are in whole pixels.
 import ./direction { Direction }
+import ./layout { Arrow }
 
-pub type Problem = missing | extra | position(direction: Direction, actual: Int, expected: Int)
+pub data Sides { left: Int, right: Int }
+
+pub type Problem =
+  | missing
+  | extra
+  | position(direction: Direction, actual: Int, expected: Int)
+  | padding(actual: Sides, expected: Sides)
+  | arrow(actual: Arrow?, expected: Arrow?)
 
 // Why something runs in the opposite direction to the one that it should.
 pub type Cause = not_mirrored | not_kept

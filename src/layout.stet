@@ -5,6 +5,14 @@ import ./pixels { Length, Offset }
 pub type Arrow = left | right | up | down
 pub data Padding { left: Length = 0, right: Length = 0 }
 
+pub fn Arrow.reflected(self) -> Arrow {
+  match self {
+    :left => :right
+    :right => :left
+    :up | :down => self
+  }
+}
+
 // A box. Its x and y are measured from its parent's top left corner.
 pub data Element {
   id: Text,

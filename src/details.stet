@@ -1,0 +1,67 @@
+// Judges the parts of a box that have a direction of their own, apart from its children.
+import ./direction { Direction }
+import ./findings { Cause, Fault, Sides }
+import ./layout { Arrow, Padding }
+import ./pixels { whole }
+
+// `cause` is for padding that would be right in the other direction.
+pub fn padding_fault(
+  original: Padding,
+  edition: Padding,
+  direction: Direction,
+  cause: Cause,
+) -> Fault? {
+  // Padding passes exactly when it's the original's, swapped if the box runs from right to left.
+  claim (result is none)
+    == if direction == :right_to_left {
+      whole(edition.right) == whole(original.left) and whole(edition.left) == whole(original.right)
+    } else {
+      whole(edition.left) == whole(original.left) and whole(edition.right) == whole(original.right)
+    }
+
+  // Sides that differ by a pixel never pass if they were left as they were.
+  claim if direction == :right_to_left and edition == original {
+    if (original.left - original.right).abs() >= 1000 { result is not none }
+  }
+
+  actual = whole_sides(edition)
+  expected = expected_sides(original, direction)
+  if actual == expected { return none }
+
+  is_swapped = actual == expected_sides(original, direction.opposite())
+  Fault { problem: :padding(actual, expected), cause: if is_swapped { cause } else { none } }
+}
+
+fn whole_sides(padding: Padding) -> Sides {
+  Sides { left: whole(padding.left), right: whole(padding.right) }
+}
+
+fn expected_sides(original: Padding, direction: Direction) -> Sides {
+  sides = whole_sides(original)
+  if direction == :left_to_right { sides } else { Sides { left: sides.right, right: sides.left } }
+}
+
+// `cause` is for an arrow that would be right in the other direction.
+pub fn arrow_fault(
+  original: Arrow?,
+  edition: Arrow?,
+  direction: Direction,
+  cause: Cause,
+) -> Fault? {
+  // An arrow passes exactly when it points the same way along the direction of reading.
+  claim (result is none) == match (direction, original) {
+    (:right_to_left, some(:left)) => edition == :right
+    (:right_to_left, some(:right)) => edition == :left
+    else => edition == original
+  }
+
+  expected = expected_arrow(original, direction)
+  if edition == expected { return none }
+
+  is_reversed = edition == expected_arrow(original, direction.opposite())
+  Fault { problem: :arrow(edition, expected), cause: if is_reversed { cause } else { none } }
+}
+
+fn expected_arrow(original: Arrow?, direction: Direction) -> Arrow? {
+  if direction == :left_to_right { original } else { (try original).reflected() }
+}

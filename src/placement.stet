@@ -1,0 +1,101 @@
+// Works out where a box may sit once translation has changed the widths in its row. An export
+// doesn't say what a box is attached to, so this returns each place that the original's spacing
+// supports. All distances are from the parent's leading edge, so direction plays no part here.
+import ./pixels { one_pixel, whole }
+
+// A box's extent in the original, and how much wider it is in the edition. That can be negative.
+pub data Span { start: Int, end: Int, growth: Int }
+
+// The part of the parent that's inside its padding in the original, and how far each end of that
+// has moved in the edition.
+pub data Room { start: Int, end: Int, start_shift: Int, end_shift: Int }
+
+// Returns the distances, in whole pixels, at which `row[at]` is in its place.
+pub fn allowed_starts(row: [Span], at: Size, room: Room) -> List<Int> {
+  require at < row.size
+
+  var starts = pushed_starts(row, at, room)
+  starts.append(stretched_starts(row, at, room))
+  starts.append(centered_starts(row, at, room))
+  starts.append(centered_starts(row[at..at + 1], 0, room))
+  starts
+}
+
+// A box moves by the growth of some run of boxes just before it. The run may be empty, or may begin
+// at a fixed column, but it can't begin at a box that its neighbor has grown into.
+fn pushed_starts(row: [Span], at: Size, room: Room) -> List<Int> {
+  require at < row.size
+
+  var starts = List<Int>(), start = row[at].start + room.start_shift
+  for index in reverse 0..at {
+    neighbor = row[index]
+    gap = row[index + 1].start - neighbor.end
+    if neighbor.growth != 0 and neighbor.growth <= max(gap, 0) { starts.push(whole(start)) }
+    start += neighbor.growth
+  }
+
+  starts.push(whole(start))
+  starts
+}
+
+// The row's widest gap takes up the change in free space, so the boxes after it keep their distance
+// from the trailing edge. If several gaps are that wide, they may share the change instead.
+fn stretched_starts(row: [Span], at: Size, room: Room) -> List<Int> {
+  require at < row.size
+
+  change = free_space_change(row, room)
+  if change == 0 { return [] }
+
+  gaps = gaps_of(row, room)
+  widest = gaps.max() else panic("a row has a gap at each end")
+  wide = gaps.filter(gap => is_about(gap, widest))
+  wide_before = gaps[..at + 1].filter(gap => is_about(gap, widest))
+  if wide_before.is_empty() { return [] }
+
+  pushed = fully_pushed_start(row, at, room)
+  if wide_before.size == wide.size { return [whole(pushed + change)] }
+
+  shares = (wide.sum() + change).mul_div(wide_before.size, wide.size, :half_even)
+    else panic("a part of a number fits where all of it does")
+  snapped(pushed - wide_before.sum() + shares) + [whole(pushed + change)]
+}
+
+// A run of boxes that's centered in the original may stay centered. If it has a gap that's wider
+// than its margin, it's spread out to both edges, and equal margins don't mean that it's centered.
+fn centered_starts(run: [Span], at: Size, room: Room) -> List<Int> {
+  require at < run.size
+
+  change = free_space_change(run, room)
+  (before, after) = (run[0].start - room.start, room.end - run[run.size - 1].end)
+  if change == 0 or not is_about(before, after) { return [] }
+  if gaps_of(run, room)[1..run.size].any(gap => gap > run[0].start) { return [] }
+
+  snapped(fully_pushed_start(run, at, room) - before + (before + after + change) / 2)
+}
+
+fn fully_pushed_start(row: [Span], at: Size, room: Room) -> Int {
+  require at < row.size
+
+  row[at].start + room.start_shift + row[..at].sum(span => span.growth)
+}
+
+fn free_space_change(row: [Span], room: Room) -> Int {
+  room.end_shift - room.start_shift - row.sum(span => span.growth)
+}
+
+// Returns the gap before each box, and then the one after the last.
+fn gaps_of(row: [Span], room: Room) -> List<Int> {
+  var gaps = List<Int>(), end = room.start
+  for span in row {
+    gaps.push(span.start - end)
+    end = span.end
+  }
+
+  gaps + [room.end - end]
+}
+
+// Gaps that are meant to be equal differ by a pixel when their total doesn't divide evenly.
+fn is_about(gap: Int, other: Int) -> Bool { (gap - other).abs() <= one_pixel }
+
+// Shared space can put a box between two pixels, and a layout may then choose either one.
+fn snapped(start: Int) -> List<Int> { [whole(start - 490), whole(start + 490)] }

@@ -1,0 +1,52 @@
+// Takes each box as (start, end, growth) in whole pixels, in a parent that's 300 wide.
+fn allowed(boxes: [(Int, Int, Int)], at: Size, parent_growth: Int = 0) -> List<Int> {
+  row = boxes.map(((start, end, growth)) => {
+    Span { start: start * 1000, end: end * 1000, growth: growth * 1000 }
+  })
+
+  room = Room { start: 0, end: 300_000, start_shift: 0, end_shift: parent_growth * 1000 }
+  Set.of(allowed_starts(row, at, room)).keys().sorted()
+}
+
+test "a label at the leading edge stays there, whatever its width" {
+  expect allowed([(16, 116, each(-40, 0, 40))], 0) == [16]
+}
+
+test "a label that grows into its neighbor pushes it" {
+  expect allowed([(16, 116, 30), (124, 144, 0)], 1) == [154]
+}
+
+test "a neighbor that isn't crowded may follow a label or stay" {
+  expect allowed([(16, 116, -30), (124, 144, 0)], 1) == [94, 124]
+}
+
+test "a label in a fixed column pushes its own badge" {
+  expect allowed([(0, 40, 7), (80, 120, 20), (124, 134, 0)], 2) == [144, 151]
+}
+
+test "boxes after the widest gap may keep their distance from the trailing edge" {
+  row = [(16, 66, 0), (200, 260, 25), (268, 284, 0)]
+  expect allowed(row, 0) == [16]
+  expect allowed(row, 1) == [175, 200]
+  expect allowed(row, 2) == [268, 293]
+  expect allowed([(268, 284, 0)], 0, parent_growth: 50) == [268, 318]
+}
+
+test "a centered title may stay centered, on either side of a half pixel" {
+  expect allowed([(8, 32, 0), (100, 200, 20)], 1) == [90, 100]
+  expect allowed([(8, 32, 0), (100, 200, 21)], 1) == [89, 90, 100]
+}
+
+test "a centered row may stay centered, even if it nearly fills the room inside the padding" {
+  expect allowed([(50, 70, 0), (78, 250, -100)], 0) == [50, 100, 150]
+  row = [
+    Span { start: 16_000, end: 36_000, growth: 0 },
+    Span { start: 44_000, end: 84_000, growth: -10_000 },
+  ]
+  room = Room { start: 16_000, end: 84_000, start_shift: 0, end_shift: 0 }
+  expect Set.of(allowed_starts(row, 0, room)) == Set.of([16, 21])
+}
+
+test "evenly spread boxes may stay evenly spread" {
+  expect allowed([(0, 40, 10), (120, 160, 30), (240, 300, 0)], 1) == [90, 110, 120, 130]
+}

@@ -2,8 +2,8 @@
 import ./details
 import ./direction { Direction }
 import ./findings { Cause, Fault, Finding, Problem }
-import ./layout { Element }
-import ./siblings { Pair }
+import ./layout { Element, Pair }
+import ./siblings
 
 // What a box's contents inherit from it and from the boxes around it.
 data Context { keeps_direction: Bool = false }

@@ -100,3 +100,30 @@ test "a box with several faults is still blamed once" {
   original = screen([pointing(padded(box("a", 16, 40), 4, 0), :left)])
   expect check(original, original).map(finding => finding.faults.size) == [3]
 }
+
+test "a longer label pushes its own row, and no other" {
+  original = screen([box("badge", 124, 20), box("label", 16, 100), box("below", 124, 20, y: 20)])
+  (label, below) = (box("label", 154, 130), box("below", 156, 20, y: 20))
+  expect mistakes(original, screen([label, box("badge", 126, 20), below])) == []
+  expect mistakes(original, screen([label, box("badge", 124, 20), below]))
+    == ["s/badge misplaced: 156 px from its parent's right edge, should be 154"]
+  expect mistakes(original, screen([label, box("badge", 126, 20), box("below", 126, 20, y: 20)]))
+    == ["s/below misplaced: 154 px from its parent's right edge, should be 124"]
+}
+
+test "a label that's placed by its old width is misplaced" {
+  expect mistakes(screen([box("label", 16, 100)]), screen([box("label", 184, 70)]))
+    == ["s/label misplaced: 46 px from its parent's right edge, should be 16"]
+}
+
+test "a button grows with its label" {
+  original = box("button", 0, 100, [box("label", 12, 52), box("icon", 72, 16)])
+  edition = box("button", 0, 130, [box("label", 36, 82), box("icon", 12, 16)])
+  expect mistakes(original, edition) == []
+}
+
+test "a background isn't part of the row that it's behind" {
+  original = screen([box("fill", 0, 100), box("label", 12, 52), box("icon", 72, 16)])
+  edition = screen([box("fill", 170, 130), box("label", 206, 82), box("icon", 182, 16)])
+  expect mistakes(original, edition) == []
+}

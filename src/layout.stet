@@ -26,6 +26,9 @@ pub data Element {
   children: List<Element> = [],
 }
 
+// The same box in both editions.
+pub data Pair { original: read Element, edition: read Element }
+
 // An unknown field is refused, since a misspelled mark would otherwise be ignored.
 const fields: List<Str> = [
   "id", "x", "y", "width", "height", "padding", "arrow", "keep_direction", "children",

@@ -2,24 +2,60 @@
 // difference to them whether the parent is in its own place.
 import ./direction { Direction }
 import ./findings { Cause, Fault }
-import ./layout { Element }
+import ./layout { Padding, Pair }
 import ./pixels { whole }
+import ./placement { Room }
+import ./rows { Rows }
 
-// The same box in both editions.
-pub data Pair { original: read Element, edition: read Element }
+// How a child's place looks if its parent is taken to run in one direction.
+data Reading { actual: Int, nearest_allowed: Int }
+
+fn Reading.is_exact(self) -> Bool { @actual == @nearest_allowed }
 
 // Returns each child's fault, if it has one. `cause` is for a child that's placed as if the parent
 // ran in the other direction.
 pub fn judge(parent: Pair, children: [Pair], direction: Direction, cause: Cause) -> List<Fault?> {
-  children.map(child => {
-    expected = whole(child.original.x)
-    actual = whole(direction.start_of(child.edition, parent.edition))
-    if actual == expected { return none }
+  neighbors = Rows.of(children)
+  List.filled_by(children.size, index => {
+    intended = read_place(parent, children[index], neighbors.around(index), direction)
+    if intended.is_exact() { return none }
 
-    is_opposite = whole(direction.opposite().start_of(child.edition, parent.edition)) == expected
-    Fault {
-      problem: :position(direction, actual, expected),
-      cause: if is_opposite { cause } else { none },
-    }
+    opposite = read_place(parent, children[index], neighbors.around(index), direction.opposite())
+    position_fault(intended, opposite, direction, cause)
   })
+}
+
+fn read_place(
+  parent: Pair,
+  child: Pair,
+  row: (List<placement.Span>, Size),
+  direction: Direction,
+) -> Reading {
+  actual = whole(direction.start_of(child.edition, parent.edition))
+  allowed = placement.allowed_starts(row.0, row.1, room_in(parent))
+  nearest_allowed =
+    allowed.min_by(start => (start - actual).abs()) else panic("every box has a place")
+  Reading { actual, nearest_allowed }
+}
+
+fn room_in(parent: Pair) -> Room {
+  Room {
+    start: parent.original.padding.left,
+    end: parent.original.width - parent.original.padding.right,
+    start_shift: 0,
+    end_shift: parent.edition.width - parent.original.width,
+  }
+}
+
+fn position_fault(
+  intended: Reading,
+  opposite: Reading,
+  direction: Direction,
+  cause: Cause,
+) -> Fault {
+  if opposite.is_exact() {
+    Fault { problem: :position(direction, intended.actual, opposite.actual), cause }
+  } else {
+    Fault { problem: :position(direction, intended.actual, intended.nearest_allowed) }
+  }
 }

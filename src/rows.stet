@@ -1,0 +1,77 @@
+// Finds the rows that a parent's children form in the original.
+import ./layout { Element, Pair }
+import ./pixels { whole }
+import ./placement { Span }
+
+// Two boxes share a row if more than half of the shorter one's height is beside the other.
+pub fn share_a_row(a: Element, b: Element) -> Bool {
+  overlap = min(a.y + a.height, b.y + b.height) - max(a.y, b.y)
+  2 * overlap > min(a.height, b.height)
+}
+
+// A box's start and end in whole pixels, from its parent's leading edge.
+pub data Extent { start: Int, end: Int }
+
+pub fn Extent.of(start: Int, width: Int) -> Extent {
+  Extent { start: whole(start), end: whole(start + width) }
+}
+
+// Neighbors can overlap a little. But a box that covers another, as a background does, is neither
+// before it nor after it.
+pub fn Extent.is_before(self, other: Extent) -> Bool { @start < other.start and @end < other.end }
+
+// Calls `visit` with the indexes of every two children that share a row, the earlier one first.
+// Working from the top down keeps this quick for a long list.
+pub fn each_two_in_order(children: [Pair], visit: fn(Int, Int)) {
+  extents = children.map(child => Extent.of(child.original.x, child.original.width))
+  var from_top = List.filled_by(children.size, index => index)
+  from_top.sort_by_int(index => children[index].original.y)
+
+  for position, upper in from_top {
+    box = children[upper].original
+    for lower in from_top[position + 1..] {
+      if children[lower].original.y >= box.y + box.height { break }
+      if not share_a_row(box, children[lower].original) { continue }
+      if extents[upper].is_before(extents[lower]) { visit(upper, lower) }
+      if extents[lower].is_before(extents[upper]) { visit(lower, upper) }
+    }
+  }
+}
+
+// Each child has a row of its own, made by going from neighbor to neighbor, since a tall box such
+// as an avatar can be beside several lines.
+pub type Rows { spans: List<Span>, previous: List<Int?>, next: List<Int?> }
+
+pub fn Rows.of(children: [Pair]) -> Rows {
+  spans = children.map(child => Span {
+    start: child.original.x,
+    end: child.original.x + child.original.width,
+    growth: child.edition.width - child.original.width,
+  })
+
+  var previous = List<Int?>(), next = List<Int?>()
+  previous.grow_to(children.size, none)
+  next.grow_to(children.size, none)
+  each_two_in_order(children, (first, second) => {
+    if spans[first].end >= spans[previous[second] else first].end { previous[second] = first }
+    if spans[second].start <= spans[next[first] else second].start { next[first] = second }
+  })
+
+  Rows { spans, previous, next }
+}
+
+// Returns the child's row from the leading edge on, and the child's position in it.
+pub fn Rows.around(self, child: Int) -> (List<Span>, Size) {
+  before = @follow(@previous, child).reversed()
+  (before + [@spans[child]] + @follow(@next, child), before.size)
+}
+
+fn Rows.follow(self, links: [Int?], child: Int) -> List<Span> {
+  var spans = List<Span>(), at = child
+  while links[at] is some(neighbor) {
+    spans.push(@spans[neighbor])
+    at = neighbor
+  }
+
+  spans
+}

@@ -1,9 +1,9 @@
 import ./builders { box, kept, padded, pointing, screen }
 import ./report
 
-// Returns a line for each fault, in the report's words.
+// Returns a line for each mistake that's blamed, in the report's words.
 fn mistakes(original: Element, edition: Element) -> List<Text> {
-  check(original, edition).flat_map(finding => {
+  findings.without_knock_ons(check(original, edition)).flat_map(finding => {
     finding.faults.map(fault => "{finding.path} {report.describe(fault)}")
   })
 }
@@ -126,4 +126,29 @@ test "a background isn't part of the row that it's behind" {
   original = screen([box("fill", 0, 100), box("label", 12, 52), box("icon", 72, 16)])
   edition = screen([box("fill", 170, 130), box("label", 206, 82), box("icon", 182, 16)])
   expect mistakes(original, edition) == []
+}
+
+test "swapped padding is blamed on the container, and not on the children that it moves" {
+  original = padded(screen([box("a", 16, 40), box("b", 60, 40)]), 16, 8)
+  swapped = "s swapped padding: 16 px left and 8 right, should be 8 px left and 16 right"
+    + " (failed to mirror)"
+  expect mistakes(original, padded(screen([box("a", 252, 40), box("b", 208, 40)]), 16, 8))
+    == [swapped]
+  expect mistakes(original, padded(screen([box("a", 244, 40), box("b", 200, 40)]), 16, 8))
+    == [swapped]
+  expect mistakes(original, padded(screen([box("a", 252, 40), box("b", 190, 40)]), 16, 8))
+    == [swapped, "s/b misplaced: 70 px from its parent's right edge, should be 60"]
+}
+
+test "a gap that's too wide is blamed on the first box that it moves" {
+  original = screen([box("a", 0, 40), box("b", 50, 40), box("c", 100, 40)])
+  expect mistakes(original, screen([box("a", 260, 40), box("b", 205, 40), box("c", 155, 40)]))
+    == ["s/b misplaced: 55 px from its parent's right edge, should be 50"]
+}
+
+test "padding that passes doesn't excuse a child" {
+  original = padded(screen([Element { ..box("a", 0, 40), x: 24_200 }]), 16, 0)
+  edition = screen([Element { ..box("a", 0, 40), x: 235_400 }])
+  expect mistakes(original, Element { ..edition, padding: layout.Padding { right: 16_400 } })
+    == ["s/a misplaced: 25 px from its parent's right edge, should be 24"]
 }

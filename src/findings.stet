@@ -15,7 +15,16 @@ pub type Problem =
 pub type Cause = not_mirrored | not_kept
 
 // A fault has no cause if the opposite direction wouldn't explain it either.
-pub data Fault { problem: Problem, cause: Cause? = none }
+// A knock-on effect follows from a mistake that begins at another box.
+pub data Fault { problem: Problem, cause: Cause? = none, is_knock_on: Bool = false }
 
 // All that's wrong with one box. Its path is the ids from the screen down, joined by slashes.
 pub data Finding { path: Text, faults: List<Fault> }
+
+// Keeps only the mistakes that begin at each box.
+pub fn without_knock_ons(found: [Finding]) -> List<Finding> {
+  found.filter_map(finding => {
+    faults = finding.faults.filter(fault => not fault.is_knock_on)
+    if faults.is_empty() { none } else { Finding { path: finding.path, faults } }
+  })
+}

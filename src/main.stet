@@ -13,6 +13,7 @@ import ./report
 data Options {
   original: cli.File,  // the left-to-right export, in JSON
   edition: cli.File,   // the right-to-left export, in JSON
+  all: Bool,           // also list the knock-on effects of each mistake
 }
 
 Options is cli.Cli { original as "LTR", edition as "RTL" }
@@ -29,7 +30,7 @@ fn read_export(file: cli.File) -> Element {
 // Returns true if the screen has no mistakes.
 fn run(options: Options) -> Bool {
   found = checker.check(read_export(options.original), read_export(options.edition))
-  io.with_stdout(add => add(report.render(found))) catch e {
+  io.with_stdout(add => add(report.render(found, options.all))) catch e {
     fail Failure { message: "the report is incomplete: {e.text()}" }
   }
 

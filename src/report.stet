@@ -2,21 +2,36 @@
 import printf
 import ./findings { Cause, Fault, Finding, Problem, Sides }
 
-pub fn render(found: [Finding]) -> Text {
+pub fn render(found: [Finding], lists_knock_ons: Bool) -> Text {
   if found.is_empty() { return "No mistakes found.\n" }
 
+  blamed = findings.without_knock_ons(found)
+  var output = if lists_knock_ons { list(found) } else { list(blamed) }
+  output.add("\n{blamed.size.with_noun("box", "boxes")} at fault")
+
+  knock_ons = found.sum(finding => finding.faults.count(fault => fault.is_knock_on))
+  if knock_ons > 0 {
+    output.add(", with {knock_ons.with_noun("knock-on effect", "knock-on effects")}")
+    if not lists_knock_ons { output.add(" that --all would list") }
+  }
+
+  output + ".\n"
+}
+
+fn list(found: [Finding]) -> Text {
   var output = ""
   for finding in found {
     output.add("{printf.replace_control_chars(finding.path)}\n")
     for fault in finding.faults { output.add("  {describe(fault)}\n") }
   }
 
-  output + "\n{found.size.with_noun("box", "boxes")} at fault.\n"
+  output
 }
 
 pub fn describe(fault: Fault) -> Text {
-  problem = describe_problem(fault.problem)
-  if fault.cause is some(cause) { "{problem} ({describe_cause(cause)})" } else { problem }
+  var line = describe_problem(fault.problem)
+  if fault.cause is some(cause) { line.add(" ({describe_cause(cause)})") }
+  if fault.is_knock_on { "[knock-on] {line}" } else { line }
 }
 
 fn describe_problem(problem: Problem) -> Text {

@@ -40,7 +40,7 @@ pub fn each_two_in_order(children: [Pair], visit: fn(Int, Int)) {
 
 // Each child has a row of its own, made by going from neighbor to neighbor, since a tall box such
 // as an avatar can be beside several lines.
-pub type Rows { spans: List<Span>, previous: List<Int?>, next: List<Int?> }
+pub type Rows { spans: List<Span>, pub readonly previous: List<Int?>, next: List<Int?> }
 
 pub fn Rows.of(children: [Pair]) -> Rows {
   spans = children.map(child => Span {

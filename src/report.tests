@@ -1,0 +1,15 @@
+const found: List<Finding> = [
+  Finding { path: "s/a", faults: [Fault { problem: :position(:right_to_left, 5, 0) }] },
+  Finding {
+    path: "s/b",
+    faults: [Fault { problem: :position(:right_to_left, 55, 50), is_knock_on: true }],
+  },
+]
+
+test "knock-on effects are only counted, unless they're asked for" {
+  first = "s/a\n  misplaced: 5 px from its parent's right edge, should be 0\n"
+  second = "s/b\n  [knock-on] misplaced: 55 px from its parent's right edge, should be 50\n"
+  summary = "\n1 box at fault, with 1 knock-on effect"
+  expect render(found, false) == first + summary + " that --all would list.\n"
+  expect render(found, true) == first + second + summary + ".\n"
+}

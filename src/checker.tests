@@ -152,3 +152,39 @@ test "padding that passes doesn't excuse a child" {
   expect mistakes(original, Element { ..edition, padding: layout.Padding { right: 16_400 } })
     == ["s/a misplaced: 25 px from its parent's right edge, should be 24"]
 }
+
+// Makes a screen with a row of one-letter boxes, which are listed from the leading edge.
+fn row_of(letters: Str, direction: Direction) -> Element {
+  screen(List.filled_by(letters.size, index => {
+    box(
+      letters[index..index + 1],
+      if direction == :left_to_right { 30 * index } else { 280 - 30 * index },
+      20,
+    )
+  }))
+}
+
+test "a wrong order is blamed on the box that jumped" {
+  original = row_of("abcd", :left_to_right)
+  expect mistakes(original, row_of("abcd", :right_to_left)) == []
+  expect mistakes(original, row_of("acbd", :right_to_left))
+    == ["s/b wrong order: should come before c"]
+  expect mistakes(original, row_of("dabc", :right_to_left))
+    == ["s/d wrong order: should come after a"]
+  expect mistakes(original, row_of("bcda", :right_to_left))
+    == ["s/a wrong order: should come before b"]
+  expect mistakes(original, row_of("badc", :right_to_left))
+    == ["s/a wrong order: should come before b", "s/c wrong order: should come before d"]
+}
+
+test "a box that stays behind is blamed, and not the sibling that passed it" {
+  original = screen([box("icon", 16, 20), box("label", 44, 100)])
+  expect mistakes(original, screen([box("icon", 16, 20), box("label", 156, 100)]))
+    == ["s/icon wrong order: should come before label (failed to mirror)"]
+}
+
+test "a wrong order is found even if each box has a place that's allowed" {
+  original = screen([box("label", 0, 10), box("a", 50, 10), box("b", 62, 10)])
+  edition = screen([box("label", 260, 40), box("a", 210, 10), box("b", 228, 10)])
+  expect mistakes(original, edition) == ["s/a wrong order: should come before b"]
+}

@@ -8,6 +8,7 @@ pub type Problem =
   | missing
   | extra
   | position(direction: Direction, actual: Int, expected: Int)
+  | order(sibling: Text, belongs_before: Bool)
   | padding(actual: Sides, expected: Sides)
   | arrow(actual: Arrow?, expected: Arrow?)
 

@@ -40,6 +40,10 @@ fn describe_problem(problem: Problem) -> Text {
     :extra => "extra: only the right-to-left edition has it"
     :position(direction, actual, expected) =>
       "misplaced: {actual} px from its parent's {direction.leading_edge} edge, should be {expected}"
+    :order(sibling, belongs_before) => {
+      side = if belongs_before { "before" } else { "after" }
+      "wrong order: should come {side} {printf.replace_control_chars(sibling)}"
+    }
     :padding(actual, expected) => {
       is_swapped = actual == Sides { left: expected.right, right: expected.left }
       kind = if is_swapped { "swapped" } else { "wrong" }

@@ -1,8 +1,9 @@
 // Judges where a parent's children sit. They're measured from that parent alone, so it makes no
 // difference to them whether the parent is in its own place.
 import ./direction { Direction }
-import ./findings { Cause, Fault }
+import ./findings { Cause, Fault, Problem }
 import ./layout { Pair }
+import ./order
 import ./pixels { whole }
 import ./placement { Room, Span }
 import ./rows { Rows }
@@ -35,12 +36,20 @@ pub fn judge(parent: Pair, children: [Pair], direction: Direction, cause: Cause)
     }
   })
 
+  is_misplaced = places.map(place => not place.intended.fits())
+  standings = order.standings(parent, children, direction, is_misplaced)
   List.filled_by(children.size, index => {
     place = places[index]
+    if standings[index] is :jumped(over, belongs_before) {
+      problem = Problem.order(children[over].original.id, belongs_before)
+      return Fault { problem, cause: if place.is_wrong_way() { cause } else { none } }
+    }
+
     if place.intended.is_exact() { return none }
 
-    is_knock_on =
-      place.intended.fits() or is_pushed_by_a_mistake(index, children, neighbors, places)
+    is_knock_on = standings[index] is :displaced
+      or place.intended.fits()
+      or is_pushed_by_a_mistake(index, children, neighbors, places)
     Fault { ..position_fault(place, direction, cause), is_knock_on }
   })
 }

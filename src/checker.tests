@@ -188,3 +188,49 @@ test "a wrong order is found even if each box has a place that's allowed" {
   edition = screen([box("label", 260, 40), box("a", 210, 10), box("b", 228, 10)])
   expect mistakes(original, edition) == ["s/a wrong order: should come before b"]
 }
+
+const unmirrored_row = "wrong order: its children start from the left, should start from the right"
+  + " (failed to mirror)"
+
+test "a row that failed to mirror is blamed, and not its children" {
+  original = row_of("abc", :left_to_right)
+  expect mistakes(original, original) == ["s {unmirrored_row}"]
+}
+
+test "a column that's on the wrong side is blamed, and not its children" {
+  original = screen([box("title", 16, 100), box("subtitle", 16, 60, y: 20)])
+  expect mistakes(original, original) == [
+    "s wrong side: its children start from the left, should start from the right (failed to mirror)",
+  ]
+}
+
+test "a child of an unmirrored row is still blamed for a mistake of its own" {
+  edition = screen([box("a", 0, 20), box("b", 30, 20), box("c", 65, 20), box("d", 95, 20)])
+  expect mistakes(row_of("abcd", :left_to_right), edition)
+    == ["s {unmirrored_row}", "s/c misplaced: 215 px from its parent's right edge, should be 60"]
+}
+
+test "layout that's nested in an unmirrored row follows from it, but an arrow doesn't" {
+  button = padded(box("button", 30, 100, [box("icon", 4, 10), box("label", 20, 50)]), 4, 0)
+  original = screen([pointing(box("back", 0, 20), :left), button])
+  expect mistakes(original, original) == [
+    "s {unmirrored_row}",
+    "s/back misdirected arrow: points left, should point right (failed to mirror)",
+  ]
+}
+
+test "a box that's partly mirrored doesn't take its direction from an unmirrored row" {
+  original = screen([box("a", 0, 20), padded(box("b", 30, 100, [box("icon", 4, 10)]), 2, 0)])
+  edition = screen([box("a", 0, 20), padded(box("b", 30, 100, [box("icon", 86, 10)]), 2, 0)])
+  expect mistakes(original, edition) == [
+    "s {unmirrored_row}",
+    "s/b swapped padding: 2 px left and 0 right, should be 0 px left and 2 right (failed to mirror)",
+  ]
+}
+
+test "a group that should have kept its direction is blamed once" {
+  expect mistakes(kept(row_of("abc", :left_to_right)), row_of("abc", :right_to_left)) == [
+    "s wrong order: its children start from the right, should start from the left"
+      + " (flipped, but should keep its direction)",
+  ]
+}

@@ -24,12 +24,16 @@ pub fn padding_fault(
     if (original.left - original.right).abs() >= 1000 { result is not none }
   }
 
-  actual = whole_sides(edition)
-  expected = expected_sides(original, direction)
-  if actual == expected { return none }
+  if padding_fits(original, edition, direction) { return none }
 
-  is_swapped = actual == expected_sides(original, direction.opposite())
-  Fault { problem: :padding(actual, expected), cause: if is_swapped { cause } else { none } }
+  Fault {
+    problem: :padding(whole_sides(edition), expected_sides(original, direction)),
+    cause: if padding_fits(original, edition, direction.opposite()) { cause } else { none },
+  }
+}
+
+pub fn padding_fits(original: Padding, edition: Padding, direction: Direction) -> Bool {
+  whole_sides(edition) == expected_sides(original, direction)
 }
 
 fn whole_sides(padding: Padding) -> Sides {

@@ -9,8 +9,17 @@ pub type Problem =
   | extra
   | position(direction: Direction, actual: Int, expected: Int)
   | order(sibling: Text, belongs_before: Bool)
+  | reversed_children(direction: Direction, changes_order: Bool)
   | padding(actual: Sides, expected: Sides)
   | arrow(actual: Arrow?, expected: Arrow?)
+
+// Whether setting a container's direction would mend it. That doesn't turn an arrow around.
+pub fn Problem.is_layout(self) -> Bool {
+  match self {
+    :position(_, _, _) | :order(_, _) | :reversed_children(_, _) | :padding(_, _) => true
+    :missing | :extra | :arrow(_, _) => false
+  }
+}
 
 // Why something runs in the opposite direction to the one that it should.
 pub type Cause = not_mirrored | not_kept
@@ -21,6 +30,14 @@ pub data Fault { problem: Problem, cause: Cause? = none, is_knock_on: Bool = fal
 
 // All that's wrong with one box. Its path is the ids from the screen down, joined by slashes.
 pub data Finding { path: Text, faults: List<Fault> }
+
+pub fn mark_knock_ons(edit found: List<Finding>, follows: fn(Fault) -> Bool) {
+  for edit finding in found {
+    for edit fault in finding.faults {
+      if follows(fault) { fault.is_knock_on = true }
+    }
+  }
+}
 
 // Keeps only the mistakes that begin at each box.
 pub fn without_knock_ons(found: [Finding]) -> List<Finding> {

@@ -44,6 +44,11 @@ fn describe_problem(problem: Problem) -> Text {
       side = if belongs_before { "before" } else { "after" }
       "wrong order: should come {side} {printf.replace_control_chars(sibling)}"
     }
+    :reversed_children(direction, changes_order) => {
+      kind = if changes_order { "wrong order" } else { "wrong side" }
+      "{kind}: its children start from the {direction.opposite().leading_edge},"
+        + " should start from the {direction.leading_edge}"
+    }
     :padding(actual, expected) => {
       is_swapped = actual == Sides { left: expected.right, right: expected.left }
       kind = if is_swapped { "swapped" } else { "wrong" }

@@ -24,9 +24,16 @@ data Place { intended: Reading, opposite: Reading }
 
 fn Place.is_wrong_way(self) -> Bool { @opposite.fits() and not @intended.fits() }
 
-// Returns each child's fault, if it has one. `cause` is for a child that's placed as if the parent
-// ran in the other direction.
-pub fn judge(parent: Pair, children: [Pair], direction: Direction, cause: Cause) -> List<Fault?> {
+fn Place.is_right_way(self) -> Bool { @intended.fits() and not @opposite.fits() }
+
+pub data Verdict {
+  placements: List<Fault?>,  // what's wrong with each child's place
+  reversal: Fault?,          // the parent's fault, if it lays its children out the wrong way
+  shows_direction: Bool,     // some child is where only the intended direction would put it
+}
+
+// `cause` is for whatever is placed as if the parent ran in the other direction.
+pub fn judge(parent: Pair, children: [Pair], direction: Direction, cause: Cause) -> Verdict {
   neighbors = Rows.of(children)
   places = List.filled_by(children.size, index => {
     (row, at) = neighbors.around(index)
@@ -38,19 +45,47 @@ pub fn judge(parent: Pair, children: [Pair], direction: Direction, cause: Cause)
 
   is_misplaced = places.map(place => not place.intended.fits())
   standings = order.standings(parent, children, direction, is_misplaced)
-  List.filled_by(children.size, index => {
+  shows_direction = places.any(place => place.is_right_way())
+
+  // One child on the wrong side is its own mistake. If they all are, it begins at the parent.
+  if not shows_direction and places.count(place => place.is_wrong_way()) >= 2 {
+    changes_order = standings.any(standing => standing is not :in_order)
+    return Verdict {
+      placements: placements_in_reversed(children, neighbors, places, direction, cause),
+      reversal: Fault { problem: :reversed_children(direction, changes_order), cause },
+      shows_direction,
+    }
+  }
+
+  readings = places.map(place => place.intended)
+  placements = List.filled_by(children.size, index => {
     place = places[index]
     if standings[index] is :jumped(over, belongs_before) {
       problem = Problem.order(children[over].original.id, belongs_before)
       return Fault { problem, cause: if place.is_wrong_way() { cause } else { none } }
     }
 
-    if place.intended.is_exact() { return none }
+    is_knock_on =
+      standings[index] is :displaced or is_blameless(index, children, neighbors, readings)
+    position_fault(place, direction, cause, is_knock_on)
+  })
 
-    is_knock_on = standings[index] is :displaced
-      or place.intended.fits()
-      or is_pushed_by_a_mistake(index, children, neighbors, places)
-    Fault { ..position_fault(place, direction, cause), is_knock_on }
+  Verdict { placements, reversal: none, shows_direction }
+}
+
+// In a parent that runs the wrong way, a child is blamed only if it's out of place for that way
+// too.
+fn placements_in_reversed(
+  children: [Pair],
+  neighbors: Rows,
+  places: [Place],
+  direction: Direction,
+  cause: Cause,
+) -> List<Fault?> {
+  readings = places.map(place => place.opposite)
+  List.filled_by(children.size, index => {
+    is_knock_on = is_blameless(index, children, neighbors, readings)
+    position_fault(places[index], direction, cause, is_knock_on)
   })
 }
 
@@ -90,20 +125,24 @@ fn padding_change(original: Int, edition: Int) -> Int {
   if whole(edition) == whole(original) { 0 } else { edition - original }
 }
 
-// Whether the child has kept its gap from a neighbor that's out of place.
-fn is_pushed_by_a_mistake(child: Int, children: [Pair], neighbors: Rows, places: [Place]) -> Bool {
+// Whether the child fits its parent, or else has kept its gap from a neighbor that's out of place.
+fn is_blameless(child: Int, children: [Pair], neighbors: Rows, readings: [Reading]) -> Bool {
+  if readings[child].fits() { return true }
+
   previous = neighbors.previous[child] else return false
   neighbor = children[previous]
   original_gap = children[child].original.x - neighbor.original.x - neighbor.original.width
-  gap = places[child].intended.start - places[previous].intended.start - neighbor.edition.width
-  not places[previous].intended.is_exact() and whole(gap) == whole(original_gap)
+  gap = readings[child].start - readings[previous].start - neighbor.edition.width
+  not readings[previous].is_exact() and whole(gap) == whole(original_gap)
 }
 
-fn position_fault(place: Place, direction: Direction, cause: Cause) -> Fault {
-  actual = whole(place.intended.start)
-  if place.is_wrong_way() {
-    Fault { problem: :position(direction, actual, place.opposite.nearest_allowed), cause }
-  } else {
-    Fault { problem: :position(direction, actual, place.intended.nearest_allowed) }
+fn position_fault(place: Place, direction: Direction, cause: Cause, is_knock_on: Bool) -> Fault? {
+  if place.intended.is_exact() { return none }
+
+  reading = if place.is_wrong_way() { place.opposite } else { place.intended }
+  Fault {
+    problem: :position(direction, whole(place.intended.start), reading.nearest_allowed),
+    cause: if place.is_wrong_way() { cause } else { none },
+    is_knock_on,
   }
 }

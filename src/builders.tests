@@ -14,3 +14,7 @@ pub fn padded(take element: Element, left: Int, right: Int) -> Element {
 }
 
 pub fn pointing(take element: Element, arrow: Arrow) -> Element { Element { ..element, arrow } }
+
+pub fn flipped(take element: Element) -> Element { Element { ..element, is_flipped: true } }
+
+pub fn label(take element: Element) -> Element { Element { ..element, has_text: true } }

@@ -1,26 +1,10 @@
 // Walks both editions of a screen together, and says which boxes are at fault.
+import ./context { Context }
 import ./details
 import ./direction { Direction }
-import ./findings { Cause, Fault, Finding, Problem }
+import ./findings { Fault, Finding, Problem }
 import ./layout { Element, Pair }
 import ./siblings
-
-// What a box's contents inherit from it and from the boxes around it.
-data Context { keeps_direction: Bool = false }
-
-fn Context.inside(self, pair: Pair) -> Context {
-  is_marked = pair.original.keeps_direction or pair.edition.keeps_direction
-  Context { keeps_direction: @keeps_direction or is_marked }
-}
-
-fn Context.direction(self) -> Direction {
-  if @keeps_direction { :left_to_right } else { :right_to_left }
-}
-
-// Explains anything here that runs in the opposite direction.
-fn Context.cause(self) -> Cause {
-  if @keeps_direction { :not_kept } else { :not_mirrored }
-}
 
 // What was found in a box and everything inside it.
 data Outcome {
@@ -30,7 +14,9 @@ data Outcome {
 }
 
 // Returns the findings with parents before their children, and siblings in the original's order.
-pub fn check(original: Element, edition: Element) -> List<Finding> {
+pub fn check(take original: Element, take edition: Element) -> List<Finding> {
+  original.apply_flips()
+  edition.apply_flips()
   check_box(Pair { original, edition }, original.id, Context {}, none).found
 }
 
@@ -65,6 +51,7 @@ fn check_box(pair: Pair, path: Str, outer: Context, placement: Fault?) -> Outcom
     verdict.reversal,
     details.padding_fault(pair.original.padding, pair.edition.padding, direction, cause),
     details.arrow_fault(pair.original.arrow, pair.edition.arrow, direction, cause),
+    details.drawing_fault(pair, context),
   ].filter_map(fault => fault)
   if not faults.is_empty() { inner.insert(0, Finding { path, faults }) }
 

@@ -1,4 +1,4 @@
-import ./builders { box, kept, padded, pointing, screen }
+import ./builders { box, flipped, kept, label, padded, pointing, screen }
 import ./report
 
 // Returns a line for each mistake that's blamed, in the report's words.
@@ -103,11 +103,11 @@ test "a box with several faults is still blamed once" {
 
 test "a longer label pushes its own row, and no other" {
   original = screen([box("badge", 124, 20), box("label", 16, 100), box("below", 124, 20, y: 20)])
-  (label, below) = (box("label", 154, 130), box("below", 156, 20, y: 20))
-  expect mistakes(original, screen([label, box("badge", 126, 20), below])) == []
-  expect mistakes(original, screen([label, box("badge", 124, 20), below]))
+  (longer, below) = (box("label", 154, 130), box("below", 156, 20, y: 20))
+  expect mistakes(original, screen([longer, box("badge", 126, 20), below])) == []
+  expect mistakes(original, screen([longer, box("badge", 124, 20), below]))
     == ["s/badge misplaced: 156 px from its parent's right edge, should be 154"]
-  expect mistakes(original, screen([label, box("badge", 126, 20), box("below", 126, 20, y: 20)]))
+  expect mistakes(original, screen([longer, box("badge", 126, 20), box("below", 126, 20, y: 20)]))
     == ["s/below misplaced: 154 px from its parent's right edge, should be 124"]
 }
 
@@ -233,4 +233,34 @@ test "a group that should have kept its direction is blamed once" {
     "s wrong order: its children start from the right, should start from the left"
       + " (flipped, but should keep its direction)",
   ]
+}
+
+const backwards =
+  "backwards: it's drawn as its mirror image (flipped, but should keep its direction)"
+
+test "a flip mirrors a box and everything inside it" {
+  original = padded(screen([box("a", 16, 100, [pointing(box("back", 4, 20), :left)])]), 16, 0)
+  expect mistakes(original, flipped(original)) == []
+  expect mistakes(flipped(original), original) == []
+}
+
+test "an arrow that's both turned and flipped is mirrored twice" {
+  left = pointing(box("back", 0, 300), :left)
+  twice = "s/back misdirected arrow: points left, should point right (mirrored twice)"
+  expect mistakes(screen([left]), screen([flipped(pointing(left, :right))])) == [twice]
+  expect mistakes(screen([left]), flipped(screen([flipped(left)]))) == [twice]
+}
+
+test "a row that's both rearranged and flipped is mirrored twice" {
+  expect mistakes(row_of("abc", :left_to_right), flipped(row_of("abc", :right_to_left))) == [
+    "s wrong order: its children start from the left, should start from the right (mirrored twice)",
+  ]
+}
+
+test "text and marked pictures have to be flipped back inside a flipped parent" {
+  (title, logo, swoosh) =
+    (label(box("title", 0, 90)), kept(box("logo", 100, 20)), box("swoosh", 130, 20))
+  original = screen([title, logo, swoosh])
+  expect mistakes(original, flipped(screen([flipped(title), flipped(logo), swoosh]))) == []
+  expect mistakes(original, flipped(original)) == ["s/title {backwards}", "s/logo {backwards}"]
 }

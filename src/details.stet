@@ -1,7 +1,8 @@
 // Judges the parts of a box that have a direction of their own, apart from its children.
+import ./context { Context }
 import ./direction { Direction }
 import ./findings { Cause, Fault, Sides }
-import ./layout { Arrow, Padding }
+import ./layout { Arrow, Padding, Pair }
 import ./pixels { whole }
 
 // `cause` is for padding that would be right in the other direction.
@@ -68,4 +69,16 @@ pub fn arrow_fault(
 
 fn expected_arrow(original: Arrow?, direction: Direction) -> Arrow? {
   if direction == :left_to_right { original } else { (try original).reflected() }
+}
+
+pub fn drawing_fault(pair: Pair, context: Context) -> Fault? {
+  if not context.is_reflected or not must_face_forward(pair, context) { return none }
+  Fault { problem: :backwards, cause: :not_kept }
+}
+
+// Text is never reflected, and nor is a picture that keeps its direction. A group draws nothing
+// itself, and an arrow is judged by where it points.
+pub fn must_face_forward(pair: Pair, context: Context) -> Bool {
+  is_picture = pair.edition.children.is_empty() and pair.edition.arrow is none
+  pair.original.has_text or pair.edition.has_text or (context.keeps_direction and is_picture)
 }

@@ -12,17 +12,18 @@ pub type Problem =
   | reversed_children(direction: Direction, changes_order: Bool)
   | padding(actual: Sides, expected: Sides)
   | arrow(actual: Arrow?, expected: Arrow?)
+  | backwards
 
 // Whether setting a container's direction would mend it. That doesn't turn an arrow around.
 pub fn Problem.is_layout(self) -> Bool {
   match self {
     :position(_, _, _) | :order(_, _) | :reversed_children(_, _) | :padding(_, _) => true
-    :missing | :extra | :arrow(_, _) => false
+    :missing | :extra | :arrow(_, _) | :backwards => false
   }
 }
 
 // Why something runs in the opposite direction to the one that it should.
-pub type Cause = not_mirrored | not_kept
+pub type Cause = not_mirrored | mirrored_twice | not_kept
 
 // A fault has no cause if the opposite direction wouldn't explain it either.
 // A knock-on effect follows from a mistake that begins at another box.

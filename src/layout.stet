@@ -23,15 +23,35 @@ pub data Element {
   padding: Padding = Padding {},
   arrow: Arrow? = none,
   keeps_direction: Bool = false,
+  is_flipped: Bool = false,  // it's drawn reflected from left to right, with all that's inside it
+  has_text: Bool = false,
   children: List<Element> = [],
+}
+
+// An export gives places, padding and arrows as they are before any flip. This changes them to what
+// the screen shows.
+pub fn Element.apply_flips(edit self, is_parent_reflected: Bool = false) {
+  is_reflected = is_parent_reflected != @is_flipped
+  if is_reflected {
+    @padding = Padding { left: @padding.right, right: @padding.left }
+    @arrow = @arrow.map(arrow => arrow.reflected())
+  }
+
+  for edit child in @children {
+    if is_reflected { child.x = @width - child.x - child.width }
+    child.apply_flips(is_reflected)
+  }
 }
 
 // The same box in both editions.
 pub data Pair { original: read Element, edition: read Element }
 
+pub fn Pair.changes_flip(self) -> Bool { @original.is_flipped != @edition.is_flipped }
+
 // An unknown field is refused, since a misspelled mark would otherwise be ignored.
 const fields: List<Str> = [
-  "id", "x", "y", "width", "height", "padding", "arrow", "keep_direction", "children",
+  "id", "x", "y", "width", "height", "padding", "arrow", "keep_direction", "flipped", "text",
+  "children",
 ]
 
 // The JSON library reads no deeper than this.
@@ -53,6 +73,8 @@ fn read_element(node: json.Node) -> Element fails json.Error {
     padding: read_padding(node.at("padding")),
     arrow: read_arrow(node.at("arrow")),
     keeps_direction: node.at("keep_direction").opt_bool() else false,
+    is_flipped: node.at("flipped").opt_bool() else false,
+    has_text: node.at("text").opt_text() is not none,
     children: read_children(node.at("children")),
   }
 }

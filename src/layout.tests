@@ -11,7 +11,7 @@ fn refusal(source: Str) -> Text {
 test "every field is read" {
   source = """
     \{"id": "bar", "x": -2.5, "y": 4, "width": 1e2, "height": 20.25, "keep_direction": true,
-     "padding": \{"left": 16, "top": 3},
+     "padding": \{"left": 16, "top": 3}, "flipped": true, "text": "مرحبا",
      "children": [\{"id": "back", "x": 1, "y": 2, "width": 3, "height": 4, "arrow": "left"}]}
     """
   back = Element { id: "back", x: 1000, y: 2000, width: 3000, height: 4000, arrow: :left }
@@ -23,6 +23,8 @@ test "every field is read" {
     height: 20_250,
     padding: Padding { left: 16_000 },
     keeps_direction: true,
+    is_flipped: true,
+    has_text: true,
     children: [back],
   }
 }

@@ -58,12 +58,14 @@ fn describe_problem(problem: Problem) -> Text {
       "misdirected arrow: points {actual.name}, should point {expected.name}"
     :arrow(none, some(expected)) => "missing arrow: should point {expected.name}"
     :arrow(_, none) => "extra arrow: the left-to-right edition has none"
+    :backwards => "backwards: it's drawn as its mirror image"
   }
 }
 
 fn describe_sides(sides: Sides) -> Text { "{sides.left} px left and {sides.right} right" }
 
 table describe_cause(cause: Cause) -> Str {
-  :not_mirrored => "failed to mirror"
-  :not_kept     => "flipped, but should keep its direction"
+  :not_mirrored   => "failed to mirror"
+  :mirrored_twice => "mirrored twice"
+  :not_kept       => "flipped, but should keep its direction"
 }

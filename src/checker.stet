@@ -2,15 +2,22 @@
 import ./context { Context }
 import ./details
 import ./direction { Direction }
-import ./findings { Fault, Finding, Problem }
+import ./findings { Cause, Fault, Finding, Problem }
 import ./layout { Element, Pair }
-import ./siblings
+import ./siblings { Verdict }
 
-// What was found in a box and everything inside it.
+// What was found in a box and everything inside it. The flags say whether some part of that is
+// right and would be wrong the other way around, which shows that it isn't reversed as a whole.
 data Outcome {
-  found: List<Finding>,
-  // some place or padding is right, and would be wrong the other way around
-  has_right_layout: Bool,
+  found: List<Finding> = [],
+  has_right_layout: Bool = false,  // a place or padding
+  has_right_part: Bool = false,    // one of those, an arrow, text or a picture
+}
+
+fn Outcome.add(edit self, take other: Outcome) {
+  @has_right_layout = @has_right_layout or other.has_right_layout
+  @has_right_part = @has_right_part or other.has_right_part
+  @found.append(take other.found)
 }
 
 // Returns the findings with parents before their children, and siblings in the original's order.
@@ -24,39 +31,79 @@ pub fn check(take original: Element, take edition: Element) -> List<Finding> {
 // what's inside it, and never where it has to be.
 fn check_box(pair: Pair, path: Str, outer: Context, placement: Fault?) -> Outcome {
   context = outer.inside(pair)
-  (direction, cause) = (context.direction(), context.cause())
   children = paired_children(pair)
-  verdict = siblings.judge(pair, children, direction, cause)
+  verdict = siblings.judge(pair, children, context.direction(), context.cause())
+  var faults = own_faults(pair, context, verdict)
 
-  var inner = unpaired_children(pair.original, pair.edition, path, :missing)
-  inner.append(unpaired_children(pair.edition, pair.original, path, :extra))
-  var has_right_layout = verdict.shows_direction or padding_shows_direction(pair, direction)
+  var outcome = own_evidence(pair, context, verdict)
+  outcome.found.append(unpaired_children(pair.original, pair.edition, path, :missing))
+  outcome.found.append(unpaired_children(pair.edition, pair.original, path, :extra))
   for index, child in children {
-    var outcome = check_box(child, "{path}/{child.original.id}", context, verdict.placements[index])
-
-    // A nested box that's laid out wholly the wrong way has taken its direction from this one.
-    if verdict.reversal is not none and not outcome.has_right_layout {
-      findings.mark_knock_ons(
-        edit outcome.found,
-        fault => fault.cause == cause and fault.problem.is_layout(),
-      )
-    }
-
-    if outcome.has_right_layout { has_right_layout = true }
-    inner.append(take outcome.found)
+    var inner = check_box(child, "{path}/{child.original.id}", context, verdict.placements[index])
+    if verdict.reversal is not none { excuse_inherited_layout(edit inner, context.cause()) }
+    outcome.add(inner)
   }
 
+  // A marked group that's reflected with its parent needs a flip of its own to turn it back.
+  begins_marked_group = context.keeps_direction and not outer.keeps_direction
+  if pair.changes_flip() or (begins_marked_group and context.is_reflected) {
+    blame_flip(edit faults, edit outcome)
+  }
+
+  // A marked group's layout says nothing about the direction of the boxes around it.
+  if begins_marked_group { outcome.has_right_layout = false }
+
+  if placement is some(fault) { faults.insert(0, fault) }
+  if not faults.is_empty() { outcome.found.insert(0, Finding { path, faults }) }
+  outcome
+}
+
+fn own_faults(pair: Pair, context: Context, verdict: Verdict) -> List<Fault> {
+  (direction, cause) = (context.direction(), context.cause())
   faults = [
-    placement,
     verdict.reversal,
     details.padding_fault(pair.original.padding, pair.edition.padding, direction, cause),
     details.arrow_fault(pair.original.arrow, pair.edition.arrow, direction, cause),
     details.drawing_fault(pair, context),
-  ].filter_map(fault => fault)
-  if not faults.is_empty() { inner.insert(0, Finding { path, faults }) }
+  ]
+  faults.filter_map(fault => fault)
+}
 
-  // A marked group's layout says nothing about the direction of the boxes around it.
-  Outcome { found: inner, has_right_layout: has_right_layout and direction == outer.direction() }
+fn own_evidence(pair: Pair, context: Context, verdict: Verdict) -> Outcome {
+  has_right_layout = verdict.shows_direction or padding_shows_direction(pair, context.direction())
+  has_right_arrow = pair.original.arrow is some(:left | :right)
+    and pair.edition.arrow == details.expected_arrow(pair.original.arrow, context.direction())
+  has_right_drawing = details.must_face_forward(pair, context) and not context.is_reflected
+  Outcome {
+    has_right_layout,
+    has_right_part: has_right_layout or has_right_arrow or has_right_drawing,
+  }
+}
+
+// In a parent that runs the wrong way, a child that's laid out wholly that way has only taken its
+// parent's direction.
+fn excuse_inherited_layout(edit child: Outcome, cause: Cause) {
+  if child.has_right_layout { return }
+  findings.mark_knock_ons(
+    edit child.found,
+    fault => fault.cause == cause and fault.problem.is_layout(),
+  )
+}
+
+// If everything that a box's flip affects runs the wrong way, then the mistake begins at the flip.
+fn blame_flip(edit faults: List<Fault>, edit inside: Outcome) {
+  if inside.has_right_part { return }
+
+  causes = inside.found.flat_map(finding => finding.faults.filter_map(fault => fault.cause))
+  if not causes.is_empty() and faults.all(fault => fault.cause is none) {
+    cause: Cause = if causes.has(:mirrored_twice) { :mirrored_twice } else { :not_kept }
+    faults.push(Fault { problem: :reflected_contents, cause })
+  }
+
+  findings.mark_knock_ons(edit inside.found, fault => fault.cause is not none)
+
+  // Mending this flip would put these parts right, so a flip further out isn't blamed for them.
+  inside.has_right_part = faults.any(fault => fault.cause is not none)
 }
 
 fn padding_shows_direction(pair: Pair, direction: Direction) -> Bool {

@@ -264,3 +264,39 @@ test "text and marked pictures have to be flipped back inside a flipped parent" 
   expect mistakes(original, flipped(screen([flipped(title), flipped(logo), swoosh]))) == []
   expect mistakes(original, flipped(original)) == ["s/title {backwards}", "s/logo {backwards}"]
 }
+
+test "a flip over a screen that's already mirrored is blamed, however deep its effects are" {
+  original = screen([
+    box("list", 0, 300, [
+      box("a", 0, 300, [pointing(box("go", 270, 20), :right)]),
+      box("b", 0, 300, [label(box("name", 16, 90))], y: 20),
+    ]),
+  ])
+  edition = screen([
+    box("list", 0, 300, [
+      box("a", 0, 300, [pointing(box("go", 10, 20), :left)]),
+      box("b", 0, 300, [label(box("name", 194, 90))], y: 20),
+    ]),
+  ])
+  expect mistakes(original, edition) == []
+  expect mistakes(original, flipped(edition))
+    == ["s reflected: a flip reverses everything inside it (mirrored twice)"]
+}
+
+test "a marked group that's reflected is blamed once, whichever box has the flip" {
+  phone =
+    kept(box("phone", 0, 100, [label(box("code", 0, 30)), pointing(box("go", 80, 20), :right)]))
+  fault = "s/phone wrong order: its children start from the right, should start from the left"
+    + " (flipped, but should keep its direction)"
+  expect mistakes(screen([phone]), screen([flipped(Element { ..phone, x: 200_000 })])) == [fault]
+  expect mistakes(screen([phone]), flipped(screen([phone]))) == [fault]
+  expect mistakes(screen([phone]), flipped(screen([flipped(phone)]))) == []
+}
+
+test "a flip doesn't take the blame for a mistake that it didn't make" {
+  original = screen([box("a", 16, 40), box("b", 16, 40, y: 20)])
+  expect mistakes(original, flipped(screen([box("a", 16, 40), box("b", 244, 40, y: 20)])))
+    == ["s/b misplaced: 244 px from its parent's right edge, should be 16 (mirrored twice)"]
+  expect mistakes(screen([box("a", 16, 40)]), flipped(screen([box("a", 19, 40)])))
+    == ["s/a misplaced: 19 px from its parent's right edge, should be 16"]
+}

@@ -67,7 +67,7 @@ pub fn arrow_fault(
   Fault { problem: :arrow(edition, expected), cause: if is_reversed { cause } else { none } }
 }
 
-fn expected_arrow(original: Arrow?, direction: Direction) -> Arrow? {
+pub fn expected_arrow(original: Arrow?, direction: Direction) -> Arrow? {
   if direction == :left_to_right { original } else { (try original).reflected() }
 }
 

@@ -13,12 +13,13 @@ pub type Problem =
   | padding(actual: Sides, expected: Sides)
   | arrow(actual: Arrow?, expected: Arrow?)
   | backwards
+  | reflected_contents
 
 // Whether setting a container's direction would mend it. That doesn't turn an arrow around.
 pub fn Problem.is_layout(self) -> Bool {
   match self {
     :position(_, _, _) | :order(_, _) | :reversed_children(_, _) | :padding(_, _) => true
-    :missing | :extra | :arrow(_, _) | :backwards => false
+    :missing | :extra | :arrow(_, _) | :backwards | :reflected_contents => false
   }
 }
 

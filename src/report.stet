@@ -59,6 +59,7 @@ fn describe_problem(problem: Problem) -> Text {
     :arrow(none, some(expected)) => "missing arrow: should point {expected.name}"
     :arrow(_, none) => "extra arrow: the left-to-right edition has none"
     :backwards => "backwards: it's drawn as its mirror image"
+    :reflected_contents => "reflected: a flip reverses everything inside it"
   }
 }
 

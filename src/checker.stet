@@ -6,17 +6,19 @@ import ./findings { Cause, Fault, Finding, Problem }
 import ./layout { Element, Pair }
 import ./siblings { Verdict }
 
-// What was found in a box and everything inside it. The flags say whether some part of that is
-// right and would be wrong the other way around, which shows that it isn't reversed as a whole.
+// What was found in a box and everything inside it. A part counts as right only if it would be
+// wrong the other way around, since that shows that the box isn't reversed as a whole.
 data Outcome {
   found: List<Finding> = [],
-  has_right_layout: Bool = false,  // a place or padding
-  has_right_part: Bool = false,    // one of those, an arrow, text or a picture
+  has_right_layout: Bool,   // a place or padding is right
+  has_right_part: Bool,     // one of those is, or an arrow, text or a picture
+  has_reversed_part: Bool,  // a part runs the wrong way, and no flip has been blamed for it yet
 }
 
 fn Outcome.add(edit self, take other: Outcome) {
   @has_right_layout = @has_right_layout or other.has_right_layout
   @has_right_part = @has_right_part or other.has_right_part
+  @has_reversed_part = @has_reversed_part or other.has_reversed_part
   @found.append(take other.found)
 }
 
@@ -35,7 +37,7 @@ fn check_box(pair: Pair, path: Str, outer: Context, placement: Fault?) -> Outcom
   verdict = siblings.judge(pair, children, context.direction(), context.cause())
   var faults = own_faults(pair, context, verdict)
 
-  var outcome = own_evidence(pair, context, verdict)
+  var outcome = own_evidence(pair, context, verdict, faults)
   outcome.found.append(unpaired_children(pair.original, pair.edition, path, :missing))
   outcome.found.append(unpaired_children(pair.edition, pair.original, path, :extra))
   for index, child in children {
@@ -46,8 +48,12 @@ fn check_box(pair: Pair, path: Str, outer: Context, placement: Fault?) -> Outcom
 
   // A marked group that's reflected with its parent needs a flip of its own to turn it back.
   begins_marked_group = context.keeps_direction and not outer.keeps_direction
-  if pair.changes_flip() or (begins_marked_group and context.is_reflected) {
-    blame_flip(edit faults, edit outcome)
+  can_be_flipped = pair.changes_flip() or (begins_marked_group and context.is_reflected)
+  if can_be_flipped and outcome.has_reversed_part and not outcome.has_right_part {
+    blame_flip(edit faults, edit outcome.found)
+
+    // A flip further out takes over the blame only if it has reversed something else too.
+    if pair.changes_flip() { outcome.has_reversed_part = false }
   }
 
   // A marked group's layout says nothing about the direction of the boxes around it.
@@ -69,7 +75,7 @@ fn own_faults(pair: Pair, context: Context, verdict: Verdict) -> List<Fault> {
   faults.filter_map(fault => fault)
 }
 
-fn own_evidence(pair: Pair, context: Context, verdict: Verdict) -> Outcome {
+fn own_evidence(pair: Pair, context: Context, verdict: Verdict, faults: [Fault]) -> Outcome {
   has_right_layout = verdict.shows_direction or padding_shows_direction(pair, context.direction())
   has_right_arrow = pair.original.arrow is some(:left | :right)
     and pair.edition.arrow == details.expected_arrow(pair.original.arrow, context.direction())
@@ -77,6 +83,8 @@ fn own_evidence(pair: Pair, context: Context, verdict: Verdict) -> Outcome {
   Outcome {
     has_right_layout,
     has_right_part: has_right_layout or has_right_arrow or has_right_drawing,
+    has_reversed_part: faults.any(fault => fault.cause is not none)
+      or verdict.placements.any(placement => placement?.cause is not none),
   }
 }
 
@@ -90,20 +98,15 @@ fn excuse_inherited_layout(edit child: Outcome, cause: Cause) {
   )
 }
 
-// If everything that a box's flip affects runs the wrong way, then the mistake begins at the flip.
-fn blame_flip(edit faults: List<Fault>, edit inside: Outcome) {
-  if inside.has_right_part { return }
-
-  causes = inside.found.flat_map(finding => finding.faults.filter_map(fault => fault.cause))
-  if not causes.is_empty() and faults.all(fault => fault.cause is none) {
-    cause: Cause = if causes.has(:mirrored_twice) { :mirrored_twice } else { :not_kept }
+// Everything that a box's flip affects runs the wrong way, so the mistake begins at that box.
+fn blame_flip(edit faults: List<Fault>, edit inside: List<Finding>) {
+  if faults.all(fault => fault.cause is none) {
+    is_twice = inside.any(finding => finding.faults.any(fault => fault.cause == :mirrored_twice))
+    cause: Cause = if is_twice { :mirrored_twice } else { :not_kept }
     faults.push(Fault { problem: :reflected_contents, cause })
   }
 
-  findings.mark_knock_ons(edit inside.found, fault => fault.cause is not none)
-
-  // Mending this flip would put these parts right, so a flip further out isn't blamed for them.
-  inside.has_right_part = faults.any(fault => fault.cause is not none)
+  findings.mark_knock_ons(edit inside, fault => fault.cause is not none)
 }
 
 fn padding_shows_direction(pair: Pair, direction: Direction) -> Bool {

@@ -300,3 +300,20 @@ test "a flip doesn't take the blame for a mistake that it didn't make" {
   expect mistakes(screen([box("a", 16, 40)]), flipped(screen([box("a", 19, 40)])))
     == ["s/a misplaced: 19 px from its parent's right edge, should be 16"]
 }
+
+test "a stray flip is blamed for the marked groups and the other flips that it undoes" {
+  logo = kept(box("logo", 0, 300))
+  expect mistakes(screen([logo]), flipped(screen([logo]))) == [
+    "s reflected: a flip reverses everything inside it (flipped, but should keep its direction)",
+  ]
+
+  back = pointing(box("back", 0, 20), :left)
+  expect mistakes(screen([back]), flipped(screen([flipped(Element { ..back, x: 280_000 })])))
+    == ["s reflected: a flip reverses everything inside it (mirrored twice)"]
+}
+
+test "a reversed row in which only one box moves is blamed on that box" {
+  original = screen([box("middle", 140, 20), box("last", 200, 20)])
+  expect mistakes(original, original)
+    == ["s/last wrong order: should come after middle (failed to mirror)"]
+}

@@ -10,6 +10,10 @@ pub data Span { start: Int, end: Int, growth: Int }
 // has moved in the edition.
 pub data Room { start: Int, end: Int, start_shift: Int, end_shift: Int }
 
+// A gap up to this wide may be no more than the usual spacing between neighbors. A row with no
+// wider gap is too full to show where its spare room goes.
+const ordinary_gap = 24 * one_pixel
+
 // Returns the distances, in whole pixels, at which `row[at]` is in its place.
 pub fn allowed_starts(row: [Span], at: Size, room: Room) -> List<Int> {
   require at < row.size
@@ -39,7 +43,8 @@ fn pushed_starts(row: [Span], at: Size, room: Room) -> List<Int> {
 }
 
 // The row's widest gap takes up the change in free space, so the boxes after it keep their distance
-// from the trailing edge. If several gaps are that wide, they may share the change instead.
+// from the trailing edge. If several gaps are that wide, they may share the change instead. In a
+// row that's nearly full, any gap may be the one.
 fn stretched_starts(row: [Span], at: Size, room: Room) -> List<Int> {
   require at < row.size
 
@@ -50,25 +55,26 @@ fn stretched_starts(row: [Span], at: Size, room: Room) -> List<Int> {
   widest = gaps.max() else panic("a row has a gap at each end")
   wide = gaps.filter(gap => is_about(gap, widest))
   wide_before = gaps[..at + 1].filter(gap => is_about(gap, widest))
-  if wide_before.is_empty() { return [] }
+  if wide_before.is_empty() and widest > ordinary_gap { return [] }
 
   pushed = fully_pushed_start(row, at, room)
-  if wide_before.size == wide.size { return [whole(pushed + change)] }
+  if wide_before.is_empty() or wide_before.size == wide.size { return [whole(pushed + change)] }
 
   shares = (wide.sum() + change).mul_div(wide_before.size, wide.size, :half_even)
     else panic("a part of a number fits where all of it does")
   snapped(pushed - wide_before.sum() + shares) + [whole(pushed + change)]
 }
 
-// A run of boxes that's centered in the original may stay centered. If it has a gap that's wider
-// than its margin, it's spread out to both edges, and equal margins don't mean that it's centered.
+// A run of boxes that's centered in the original may stay centered. But if it has a large gap
+// that's wider than its margin, it's spread out to both edges, and equal margins don't mean
+// anything.
 fn centered_starts(run: [Span], at: Size, room: Room) -> List<Int> {
   require at < run.size
 
   change = free_space_change(run, room)
   (before, after) = (run[0].start - room.start, room.end - run[run.size - 1].end)
   if change == 0 or not is_about(before, after) { return [] }
-  if gaps_of(run, room)[1..run.size].any(gap => gap > run[0].start) { return [] }
+  if gaps_of(run, room)[1..run.size].any(gap => gap > max(run[0].start, ordinary_gap)) { return [] }
 
   snapped(fully_pushed_start(run, at, room) - before + (before + after + change) / 2)
 }

@@ -44,9 +44,14 @@ test "a centered row may stay centered, even if it nearly fills the room inside 
     Span { start: 44_000, end: 84_000, growth: -10_000 },
   ]
   room = Room { start: 16_000, end: 84_000, start_shift: 0, end_shift: 0 }
-  expect Set.of(allowed_starts(row, 0, room)) == Set.of([16, 21])
+  expect Set.of(allowed_starts(row, 0, room)) == Set.of([16, 21, 26])
 }
 
 test "evenly spread boxes may stay evenly spread" {
   expect allowed([(0, 40, 10), (120, 160, 30), (240, 300, 0)], 1) == [90, 110, 120, 130]
+}
+
+test "a full row may be aligned to either edge, or centered" {
+  expect allowed([(0, 100, 0), (108, 300, -20)], 0) == [0, 10, 20]
+  expect allowed([(0, 100, 0), (125, 300, -20)], 0) == [0]
 }

@@ -1,0 +1,98 @@
+// Tries the rules in NOTES.md on generated screens.
+import ./checker
+import ./designs { Design, Edition, change_box, source_edition }
+import ./findings
+import ./layout { Element, Padding }
+
+const translated = Edition { is_translated: true, is_mirrored: true }
+const untranslated = Edition { is_translated: false, is_mirrored: true }
+
+fn blamed(design: Design, edition: Element) -> List<Text> {
+  found = checker.check(design.lay_out("s", source_edition), edition)
+  findings.without_knock_ons(found).map(finding => finding.path)
+}
+
+test "a correctly mirrored screen is never flagged" (design: Design) {
+  edition = design.lay_out("s", each(translated, untranslated))
+  expect checker.check(design.lay_out("s", source_edition), edition) == []
+}
+
+test "a box that's moved is blamed, and nothing else is" (
+  design: Design,
+  turns: List<u8>,
+  pixels: i8,
+) {
+  var edition = design.lay_out("s", untranslated)
+  path = change_box(edit edition, turns, box => box.x += Int(pixels) * 1000)
+  if path == "s" or pixels == 0 { return }
+  expect blamed(design, edition) == [path]
+}
+
+test "swapped padding is blamed on its box" (design: Design, turns: List<u8>) {
+  var edition = design.lay_out("s", translated)
+  path = change_box(edit edition, turns, box => {
+    box.padding = Padding { left: box.padding.right, right: box.padding.left }
+  })
+
+  if edition == design.lay_out("s", translated) { return }
+  expect blamed(design, edition) == [path]
+}
+
+test "a misdirected arrow is blamed on its box" (design: Design, turns: List<u8>) {
+  var edition = design.lay_out("s", translated)
+  path = change_box(edit edition, turns, box => {
+    box.arrow = if box.arrow == :left { :right } else { :left }
+  })
+
+  expect blamed(design, edition) == [path]
+}
+
+test "a reversed row is blamed on itself, unless only one child moves" (
+  design: Design,
+  turns: List<u8>,
+) {
+  var edition = design.lay_out("s", untranslated), moved = List<Text>()
+  path = change_box(edit edition, turns, box => {
+    for edit child in box.children {
+      x = box.width - child.x - child.width
+      if x != child.x { moved.push(child.id) }
+      child.x = x
+    }
+  })
+
+  if moved.size >= 2 { expect blamed(design, edition) == [path] }
+}
+
+test "a reversed row never passes, whatever its widths" (design: Design, turns: List<u8>) {
+  var edition = design.lay_out("s", translated), count = 0
+  path = change_box(edit edition, turns, box => {
+    count = box.children.size
+    for edit child in box.children { child.x = box.width - child.x - child.width }
+  })
+
+  if count < 2 { return }
+  [culprit] = blamed(design, edition) else panic("exactly one box should be blamed")
+  expect culprit == path or culprit.cut_last('/').0 == path
+}
+
+// Whether reflecting the box would change anything that the checker looks at.
+fn shows_a_flip(box: Element, is_in_marked_group: Bool) -> Bool {
+  is_kept = is_in_marked_group or box.keeps_direction
+  box.arrow is not none
+    or box.padding.left != box.padding.right
+    or (is_kept and box.children.is_empty())
+    or box.children.any(child => {
+      (2 * child.x + child.width - box.width).abs() >= 1000 or shows_a_flip(child, is_kept)
+    })
+}
+
+test "a stray flip is blamed on its box, if it shows" (design: Design) {
+  edition = Element { ..design.lay_out("s", untranslated), is_flipped: true }
+  if shows_a_flip(edition, false) { expect blamed(design, edition) == ["s"] }
+}
+
+test "a stray flip is never blamed on another box" (design: Design, turns: List<u8>) {
+  var edition = design.lay_out("s", untranslated)
+  path = change_box(edit edition, turns, box => box.is_flipped = true)
+  expect blamed(design, edition).all(culprit => culprit == path)
+}

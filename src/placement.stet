@@ -14,9 +14,25 @@ pub data Room { start: Int, end: Int, start_shift: Int, end_shift: Int }
 // wider gap is too full to show where its spare room goes.
 const ordinary_gap = 24 * one_pixel
 
+spec fn nearest_pixel(distance: Int) -> Int { (distance + 505).floor_div(1000) }
+
+spec fn growth_of(spans: [Span]) -> Int { spans.sum(span => span.growth) }
+
+spec fn is_unchanged(row: [Span], room: Room) -> Bool {
+  room.start_shift == 0 and room.end_shift == 0 and every span in row { span.growth == 0 }
+}
+
 // Returns the distances, in whole pixels, at which `row[at]` is in its place.
 pub fn allowed_starts(row: [Span], at: Size, room: Room) -> List<Int> {
   require at < row.size
+
+  // A box is in its place if it has moved by just as much as the boxes before it have grown.
+  claim result.has(nearest_pixel(row[at].start + room.start_shift + growth_of(row[..at])))
+
+  // If no width has changed, the original's distance is the only one that's allowed.
+  claim if is_unchanged(row, room) {
+    every start in result { start == nearest_pixel(row[at].start) }
+  }
 
   var starts = pushed_starts(row, at, room)
   starts.append(stretched_starts(row, at, room))
@@ -29,9 +45,14 @@ pub fn allowed_starts(row: [Span], at: Size, room: Room) -> List<Int> {
 // at a fixed column, but it can't begin at a box that its neighbor has grown into.
 fn pushed_starts(row: [Span], at: Size, room: Room) -> List<Int> {
   require at < row.size
+  claim result.has(nearest_pixel(row[at].start + room.start_shift + growth_of(row[..at])))
+  claim if is_unchanged(row, room) { result == [nearest_pixel(row[at].start)] }
 
   var starts = List<Int>(), start = row[at].start + room.start_shift
   for index in reverse 0..at {
+    invariant start == row[at].start + room.start_shift + growth_of(row[index..at])
+    invariant if is_unchanged(row, room) { starts.is_empty() and start == row[at].start }
+
     neighbor = row[index]
     gap = row[index + 1].start - neighbor.end
     if neighbor.growth != 0 and neighbor.growth <= max(gap, 0) { starts.push(whole(start)) }
@@ -47,6 +68,7 @@ fn pushed_starts(row: [Span], at: Size, room: Room) -> List<Int> {
 // row that's nearly full, any gap may be the one.
 fn stretched_starts(row: [Span], at: Size, room: Room) -> List<Int> {
   require at < row.size
+  claim if is_unchanged(row, room) { result.is_empty() }
 
   change = free_space_change(row, room)
   if change == 0 { return [] }
@@ -70,6 +92,7 @@ fn stretched_starts(row: [Span], at: Size, room: Room) -> List<Int> {
 // anything.
 fn centered_starts(run: [Span], at: Size, room: Room) -> List<Int> {
   require at < run.size
+  claim if is_unchanged(run, room) { result.is_empty() }
 
   change = free_space_change(run, room)
   (before, after) = (run[0].start - room.start, room.end - run[run.size - 1].end)

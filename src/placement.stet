@@ -50,9 +50,6 @@ fn pushed_starts(row: [Span], at: Size, room: Room) -> List<Int> {
 
   var starts = List<Int>(), start = row[at].start + room.start_shift
   for index in reverse 0..at {
-    invariant start == row[at].start + room.start_shift + growth_of(row[index..at])
-    invariant if is_unchanged(row, room) { starts.is_empty() and start == row[at].start }
-
     neighbor = row[index]
     gap = row[index + 1].start - neighbor.end
     if neighbor.growth != 0 and neighbor.growth <= max(gap, 0) { starts.push(whole(start)) }

@@ -3,13 +3,25 @@
 ## Open questions about the spec
 - **What does an export look like?** The spec names no format. Each edition of a screen is one JSON file, as README.md describes.
 - **How is "mirrored twice" told from "failed to mirror"?** Both look like the original. An export says which boxes have a horizontal flip, and a mistake counts as "mirrored twice" only where a flip was added or removed.
-- **Where should a box sit once a label's width has changed?** An export doesn't say what each box is attached to. So any place that the original's spacing supports is accepted, as README.md lists. A row that wraps at a different box in the translation isn't allowed for, and the boxes that moved are reported.
+- **Where should a box sit once a label's width has changed?** An export doesn't say what each box is attached to. So any place that the original's spacing supports is accepted, as README.md lists. The 24 px there is our guess at the widest ordinary gap. A layout that's outside that list is reported although it may be intended, such as a row that wraps at a different box in the translation, or one whose flexible gap is narrower than a fixed gap of over 24 px.
 - **Are the distances rounded, or their difference?** Each distance is, so 10.4 and 10.6 differ, and 9.6 and 10.4 don't.
 
 ## Rules that must always hold
-1. A correctly mirrored screen is never flagged, even if its translated labels have other widths.
+1. A correctly mirrored screen is never flagged, even if its translated labels have other widths and have moved its boxes in the ways that README.md lists.
 2. A wrong order, swapped padding or a misdirected arrow never passes.
 3. Distances from the leading edge are compared in whole pixels. Where no width has changed, a box that's one pixel off never passes.
 4. A misplaced container is blamed once, and children that are correctly placed within it stay unflagged.
 5. A group that's marked to keep its direction keeps it inside, and still moves as a whole with its mirrored parent.
 6. An export that can't be read in full never passes.
+
+## Other rules
+- Any box may change its width, and nothing vertical is compared. `y` and `height` only decide which siblings share a row, which they do if over half of the shorter one is beside the other.
+- A box that only one edition has in its parent is a mistake, and its contents aren't checked. The two screens' own ids and places aren't compared.
+- A half pixel rounds up, and anything from 0.495 counts as a half. A box that centering or shared gaps put between two pixels may be at either.
+- Gaps that differ by at most a pixel count as equal.
+- A parent is blamed for its children's direction if at least two are on the wrong side and none is clearly on the right one. A child that's laid out wholly the wrong way inside it is a knock-on effect, but an arrow is still its own mistake.
+- Of two boxes in the wrong order, the one that's out of place is blamed. If both are, it's the one that passed more siblings, and then the one that should come first.
+- A box that keeps its gap from a misplaced neighbor before it is a knock-on effect.
+- If everything that a flip affects runs the wrong way, the box with the flip is blamed for all of it. Otherwise each box inside is blamed for itself.
+- In a marked group, a box with no children and no arrow is taken to be a picture, and mustn't be drawn backwards. Nothing inside a marked group can opt back in to mirroring.
+- An export is refused if it has an unknown field, a negative size or padding, or a number beyond 100,000,000. The JSON library also limits it to 1 GiB, and to about 5,000 nested boxes.

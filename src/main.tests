@@ -56,3 +56,19 @@ test "a screen that can't be checked exits with 2" with scenarios {
     expect run_command("en").exit_code == 2
   })
 }
+
+const example_files: [(Str, [u8])] = embed "../examples/"
+const readme: [u8] = embed "../README.md"
+
+test "the README's example prints what it shows" with scenarios {
+  scenarios.run(main, autostart: false, files: example_files, () => {
+    expect run_command("contact.en.json contact.ar.json")
+      == CommandResult { stdout: "No mistakes found.\n" }
+
+    outcome = run_command("contact.en.json contact.ar-mistakes.json")
+    expect outcome.exit_code == 1
+    expect readme.contains("```text\n{outcome.stdout}```")
+    expect run_command("--all contact.en.json contact.ar-mistakes.json").stdout.count("[knock-on]")
+      == 4
+  })
+}

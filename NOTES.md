@@ -18,7 +18,7 @@
 - Any box may change its width, and nothing vertical is compared. `y` and `height` only decide which siblings share a row, which they do if over half of the shorter one is beside the other.
 - A box that only one edition has in its parent is a mistake, and its contents aren't checked. The two screens' own ids and places aren't compared.
 - A half pixel rounds up, and anything from 0.495 counts as a half. A box that centering or shared gaps put between two pixels may be at either.
-- Gaps that differ by at most a pixel count as equal.
+- Gaps that differ by at most a pixel count as equal. If a row has as much free room as before, its equal gaps and its margins have to stay as they were.
 - A parent is blamed for its children's direction if at least two are on the wrong side and none is clearly on the right one. A child that's laid out wholly the wrong way inside it is a knock-on effect, but an arrow is still its own mistake.
 - Of two boxes in the wrong order, the one that's out of place is blamed. If both are, it's the one that passed more siblings, and then the one that should come first.
 - A box that keeps its gap from a misplaced neighbor before it is a knock-on effect.

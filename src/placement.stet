@@ -42,22 +42,25 @@ pub fn allowed_starts(row: [Span], at: Size, room: Room) -> List<Int> {
 }
 
 // A box moves by the growth of some run of boxes just before it. The run may be empty, or may begin
-// at a fixed column, but it can't begin at a box that its neighbor has grown into.
+// at a fixed column, but it can't begin at a box that its neighbor has grown or been pushed into.
+// The places with the shortest runs come first.
 fn pushed_starts(row: [Span], at: Size, room: Room) -> List<Int> {
   require at < row.size
   claim result.has(nearest_pixel(row[at].start + room.start_shift + growth_of(row[..at])))
   claim if is_unchanged(row, room) { result == [nearest_pixel(row[at].start)] }
 
-  var starts = List<Int>(), start = row[at].start + room.start_shift
-  for index in reverse 0..at {
-    neighbor = row[index]
-    gap = row[index + 1].start - neighbor.end
-    if neighbor.growth != 0 and neighbor.growth <= max(gap, 0) { starts.push(whole(start)) }
-    start += neighbor.growth
+  var start = fully_pushed_start(row, at, room), push = 0
+  var starts: List<Int> = [whole(start)]
+  for index, neighbor in row[..at] {
+    start -= neighbor.growth
+    push += neighbor.growth
+    if push != 0 and push <= max(row[index + 1].start - neighbor.end, 0) {
+      starts.push(whole(start))
+      push = 0
+    }
   }
 
-  starts.push(whole(start))
-  starts
+  starts.reversed()
 }
 
 // The row's widest gap takes up the change in free space, so the boxes after it keep their distance
@@ -89,14 +92,20 @@ fn stretched_starts(row: [Span], at: Size, room: Room) -> List<Int> {
 // anything.
 fn centered_starts(run: [Span], at: Size, room: Room) -> List<Int> {
   require at < run.size
-  claim if is_unchanged(run, room) { result.is_empty() }
+  claim if is_unchanged(run, room) {
+    every start in result { start == nearest_pixel(run[at].start) }
+  }
 
-  change = free_space_change(run, room)
   (before, after) = (run[0].start - room.start, room.end - run[run.size - 1].end)
-  if change == 0 or not is_about(before, after) { return [] }
+  if not is_about(before, after) { return [] }
   if gaps_of(run, room)[1..run.size].any(gap => gap > max(run[0].start, ordinary_gap)) { return [] }
 
-  snapped(fully_pushed_start(run, at, room) - before + (before + after + change) / 2)
+  (pushed, change) = (fully_pushed_start(run, at, room), free_space_change(run, room))
+  if change == 0 {
+    [whole(pushed)]
+  } else {
+    snapped(pushed - before + (before + after + change) / 2)
+  }
 }
 
 fn fully_pushed_start(row: [Span], at: Size, room: Room) -> Int {

@@ -1,3 +1,5 @@
+import ./places_model { Frame, Slot }
+
 // Takes each box as (start, end, growth) in whole pixels, in a parent that's 300 wide.
 fn allowed(boxes: [(Int, Int, Int)], at: Size, parent_growth: Int = 0) -> List<Int> {
   row = boxes.map(((start, end, growth)) => {
@@ -54,4 +56,64 @@ test "evenly spread boxes may stay evenly spread" {
 test "a full row may be aligned to either edge, or centered" {
   expect allowed([(0, 100, 0), (108, 300, -20)], 0) == [0, 10, 20]
   expect allowed([(0, 100, 0), (125, 300, -20)], 0) == [0]
+}
+
+// These few values make equal gaps common, and fall on both sides of each limit.
+table Gap  | size: Int {
+  overlap  | -4000
+  touching | 0
+  usual    | 8000
+  ordinary | 24_000
+  beyond   | 24_200
+  wide     | 40_000
+  as_wide  | 41_000
+  wider    | 41_200
+}
+
+table Growth    | size: Int {
+  same          | 0
+  shrunk        | -8000
+  tiny          | 400
+  fills_gap     | 8000
+  overflows_gap | 8200
+  large         | 31_000
+}
+
+type Padding = Int where 0 <= it <= 40
+
+test "a box is allowed the places that a plain model lists, and no others" (
+  boxes: List<(Gap, Growth)>,
+  last_gap: Gap,
+  parent_growth: Growth,
+  padding: Padding,
+) {
+  var slots = List<Slot>(), end = padding * 1000
+  for (gap, growth) in boxes.first_items(8) {
+    slots.push(Slot { start: end + gap.size, width: 30_000, new_width: 30_000 + growth.size })
+    end += gap.size + 30_000
+  }
+
+  row = slots.map(slot => {
+    Span { start: slot.start, end: slot.start + slot.width, growth: slot.new_width - slot.width }
+  })
+
+  end += last_gap.size
+  room = Room { start: padding * 1000, end, start_shift: 0, end_shift: parent_growth.size }
+  frame = Frame { leading: room.start, trailing: 0, width: end, new_width: end + room.end_shift }
+  for at in 0..row.size {
+    expect Set.of(allowed_starts(row, at, room)) == places_model.listed_places(slots, at, frame)
+  }
+}
+
+test "a box in a fixed column stays, if a label only pushes its neighbor toward it" {
+  expect allowed([(0, 40, 30), (48, 68, 0), (98, 118, 0)], 2) == [98, 128]
+  expect allowed([(0, 40, 31), (48, 68, 0), (98, 118, 0)], 2) == [129]
+}
+
+test "a box can't stay under a neighbor that has grown a little and been pushed a lot" {
+  expect allowed([(0, 40, 30), (48, 68, 5), (76, 96, 0)], 2) == [111]
+}
+
+test "a centered title that keeps its width may stay centered, however long its neighbor is" {
+  expect allowed([(0, 90, 20), (100, 200, 0)], 1) == [100, 120]
 }

@@ -1,0 +1,89 @@
+// A plain model of README.md's list of places. It lays a row out again in each way that's listed,
+// and shares no code with the checker. Distances are in thousandths, and are multiples of 100.
+
+pub data Slot { start: Int, width: Int, new_width: Int }
+
+// A parent's padding, and its width in each edition.
+pub data Frame { leading: Int, trailing: Int, width: Int, new_width: Int }
+
+pub fn rounded(distance: Int) -> Int { (distance + 500).floor_div(1000) }
+
+// Returns the distances, in whole pixels, at which `row[at]` may sit.
+pub fn listed_places(row: [Slot], at: Size, frame: Frame) -> Set<Int> {
+  gaps = gaps_of(row, frame)
+  var places = Set<Int>()
+  for first in 0..=at {
+    if can_stay(row, first, gaps) {
+      places.add(rounded(row[first].start + length_of(row, gaps, first, at)))
+    }
+  }
+
+  widest = gaps.max() else panic("a row has gaps")
+  is_wide = gaps.map(gap => gap >= widest - 1000)
+  if is_wide[..at + 1].has(true) or widest <= 24_000 {
+    places.add(rounded(frame.new_width - frame.trailing - length_of(row, gaps, at, row.size)))
+  }
+
+  places.extend(shared_places(row, at, frame, is_wide))
+  places.extend(centered_places(row, at, frame))
+  places.extend(centered_places([row[at]], 0, frame))
+  places
+}
+
+// The gap before each box, and then the one after the last.
+fn gaps_of(row: [Slot], frame: Frame) -> List<Int> {
+  starts = row.map(slot => slot.start) + [frame.width - frame.trailing]
+  ends = [frame.leading] + row.map(slot => slot.start + slot.width)
+  List.filled_by(row.size + 1, index => starts[index] - ends[index])
+}
+
+// The new length of the boxes from `first` up to `last`, each with the gap that follows it.
+fn length_of(row: [Slot], gaps: [Int], first: Int, last: Int) -> Int {
+  row[first..last].sum(slot => slot.new_width) + gaps[first + 1..last + 1].sum()
+}
+
+// Leaves each box where it was, unless the one before it then overlaps it more than it used to.
+fn can_stay(row: [Slot], at: Int, gaps: [Int]) -> Bool {
+  var start = row[0].start
+  for index in 1..=at {
+    end = start + row[index - 1].new_width
+    start = if row[index].start - end >= min(gaps[index], 0) {
+      row[index].start
+    } else {
+      end + gaps[index]
+    }
+  }
+
+  start == row[at].start
+}
+
+// The room that the row leaves free in the translation.
+fn new_free_room(row: [Slot], frame: Frame) -> Int {
+  frame.new_width - frame.leading - frame.trailing - row.sum(slot => slot.new_width)
+}
+
+fn shared_places(row: [Slot], at: Size, frame: Frame, is_wide: [Bool]) -> List<Int> {
+  gaps = gaps_of(row, frame)
+  (count, count_before) = (is_wide.count(it => it), is_wide[..at + 1].count(it => it))
+  if count_before == 0 or count_before == count { return [] }
+  if new_free_room(row, frame) == gaps.sum() { return [] }
+
+  narrow = List.filled_by(gaps.size, index => if is_wide[index] { 0 } else { gaps[index] })
+  fixed = frame.leading + narrow[0] + length_of(row, narrow, 0, at)
+  pixels_around(fixed * count + (new_free_room(row, frame) - narrow.sum()) * count_before, count)
+}
+
+fn centered_places(row: [Slot], at: Size, frame: Frame) -> List<Int> {
+  gaps = gaps_of(row, frame)
+  inner = gaps[1..row.size]
+  if (gaps[0] - gaps[row.size]).abs() > 1000 { return [] }
+  if inner.any(gap => gap > 24_000 and gap > row[0].start) { return [] }
+
+  offset = length_of(row, gaps, 0, at)
+  if new_free_room(row, frame) == gaps.sum() { return [rounded(row[0].start + offset)] }
+  pixels_around(2 * (frame.leading + offset) + new_free_room(row, frame) - inner.sum(), 2)
+}
+
+fn pixels_around(numerator: Int, denominator: Int) -> List<Int> {
+  [numerator.floor_div(denominator * 1000), numerator.ceil_div(denominator * 1000)]
+}

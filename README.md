@@ -50,7 +50,7 @@ Any other place is a mistake. A row has a gap at each end too. Those gaps, cente
 Proved, for the functions that judge one box:
 - Padding passes exactly when it's the original's in whole pixels, swapped if the box runs from right to left.
 - An arrow passes exactly when it points as in the original, with left and right exchanged if the box runs from right to left.
-- Given a box's row, moving by the growth of the boxes before it is always allowed. If no width has changed, only the original's distance is. Finding the row and measuring the box are only tested.
+- Given a box's row, it's allowed each place in the list above, and no other. If no width has changed, that's only the original's distance. Finding the row and measuring the box are only tested.
 - Rounding never makes two distances equal if they're a pixel or more apart.
 
 The rest is only tested: reading exports, flips, marks, order, which box is blamed, and the report. Generated designs are laid out in both directions, and have to pass. With one mistake planted, the right box has to be blamed. Disorderly screens are compared with a plain model. Arithmetic overflow and indexes are checked at run time.

@@ -1,6 +1,7 @@
 // Works out where a box may sit once translation has changed the widths in its row. An export
 // doesn't say what a box is attached to, so this returns each place that the original's spacing
 // supports. All distances are from the parent's leading edge, so direction plays no part here.
+import ./listed_places { growth_of, nearest_pixel }
 import ./pixels { one_pixel, whole }
 
 // A box's extent in the original, and how much wider it is in the edition. That can be negative.
@@ -14,10 +15,6 @@ pub data Room { start: Int, end: Int, start_shift: Int, end_shift: Int }
 // wider gap is too full to show where its spare room goes.
 const ordinary_gap = 24 * one_pixel
 
-spec fn nearest_pixel(distance: Int) -> Int { (distance + 505).floor_div(1000) }
-
-spec fn growth_of(spans: [Span]) -> Int { spans.sum(span => span.growth) }
-
 spec fn is_unchanged(row: [Span], room: Room) -> Bool {
   room.start_shift == 0 and room.end_shift == 0 and every span in row { span.growth == 0 }
 }
@@ -25,6 +22,11 @@ spec fn is_unchanged(row: [Span], room: Room) -> Bool {
 // Returns the distances, in whole pixels, at which `row[at]` is in its place.
 pub fn allowed_starts(row: [Span], at: Size, room: Room) -> List<Int> {
   require at < row.size
+
+  // A box is allowed each place in README.md's list, and no other.
+  claim every place: Int {
+    result.has(place) == listed_places.is_listed(place, row, at, room)
+  }
 
   // A box is in its place if it has moved by just as much as the boxes before it have grown.
   claim result.has(nearest_pixel(row[at].start + room.start_shift + growth_of(row[..at])))
@@ -46,15 +48,33 @@ pub fn allowed_starts(row: [Span], at: Size, room: Room) -> List<Int> {
 // The places with the shortest runs come first.
 fn pushed_starts(row: [Span], at: Size, room: Room) -> List<Int> {
   require at < row.size
+  claim every place: Int {
+    result.has(place) == listed_places.follows_a_run(place, row, at, room)
+  }
+
   claim result.has(nearest_pixel(row[at].start + room.start_shift + growth_of(row[..at])))
   claim if is_unchanged(row, room) { result == [nearest_pixel(row[at].start)] }
 
   var start = fully_pushed_start(row, at, room), push = 0
   var starts: List<Int> = [whole(start)]
   for index, neighbor in row[..at] {
+    invariant push == listed_places.push_on(row, index)
+    invariant start == listed_places.start_after_run(row, index, at, room)
+    invariant starts.has(nearest_pixel(start + push))
+    invariant every first in 0..=index {
+      if listed_places.push_on(row, first) == 0 {
+        starts.has(nearest_pixel(listed_places.start_after_run(row, first, at, room)))
+      }
+    }
+
+    invariant every place in starts { listed_places.follows_a_run(place, row, at, room) }
+
     start -= neighbor.growth
     push += neighbor.growth
     if push != 0 and push <= max(row[index + 1].start - neighbor.end, 0) {
+      prove listed_places.push_on(row, index + 1) == 0
+      prove start == listed_places.start_after_run(row, index + 1, at, room)
+      prove listed_places.follows_a_run(nearest_pixel(start), row, at, room)
       starts.push(whole(start))
       push = 0
     }
@@ -69,6 +89,15 @@ fn pushed_starts(row: [Span], at: Size, room: Room) -> List<Int> {
 fn stretched_starts(row: [Span], at: Size, room: Room) -> List<Int> {
   require at < row.size
   claim if is_unchanged(row, room) { result.is_empty() }
+  claim if listed_places.room_gained(row, room) == 0 {
+    result.is_empty()
+  } else {
+    every place: Int {
+      result.has(place)
+        == (listed_places.follows_trailing_edge(place, row, at, room)
+          or listed_places.shares_widest_gaps(place, row, at, room))
+    }
+  }
 
   change = free_space_change(row, room)
   if change == 0 { return [] }
@@ -77,6 +106,9 @@ fn stretched_starts(row: [Span], at: Size, room: Room) -> List<Int> {
   widest = gaps.max() else panic("a row has a gap at each end")
   wide = gaps.filter(gap => is_about(gap, widest))
   wide_before = gaps[..at + 1].filter(gap => is_about(gap, widest))
+  prove wide == listed_places.wide_gaps(listed_places.gaps_in(row, room), row.size + 1)
+  prove wide_before == listed_places.wide_gaps(listed_places.gaps_in(row, room), at + 1)
+  prove wide_before.size <= wide.size
   if wide_before.is_empty() and widest > ordinary_gap { return [] }
 
   pushed = fully_pushed_start(row, at, room)
@@ -84,6 +116,8 @@ fn stretched_starts(row: [Span], at: Size, room: Room) -> List<Int> {
 
   shares = (wide.sum() + change).mul_div(wide_before.size, wide.size, :half_even)
     else panic("a part of a number fits where all of it does")
+  prove shares
+    == listed_places.nearest_quotient((wide.sum() + change) * wide_before.size, wide.size)
   snapped(pushed - wide_before.sum() + shares) + [whole(pushed + change)]
 }
 
@@ -92,6 +126,10 @@ fn stretched_starts(row: [Span], at: Size, room: Room) -> List<Int> {
 // anything.
 fn centered_starts(run: [Span], at: Size, room: Room) -> List<Int> {
   require at < run.size
+  claim every place: Int {
+    result.has(place) == listed_places.stays_centered(place, run, at, room)
+  }
+
   claim if is_unchanged(run, room) {
     every start in result { start == nearest_pixel(run[at].start) }
   }
@@ -120,6 +158,8 @@ fn free_space_change(row: [Span], room: Room) -> Int {
 
 // Returns the gap before each box, and then the one after the last.
 fn gaps_of(row: [Span], room: Room) -> List<Int> {
+  claim result == listed_places.gaps_in(row, room)
+
   var gaps = List<Int>(), end = room.start
   for span in row {
     gaps.push(span.start - end)

@@ -1,0 +1,96 @@
+// README.md's list of the places where a box may sit, as terms for claims. It shares no code with
+// placement.stet, which is proved to agree with it. Places are in whole pixels.
+import ./placement { Room, Span }
+
+pub spec fn is_listed(place: Int, row: [Span], at: Int, room: Room) -> Bool {
+  0 <= at < row.size
+    and (follows_a_run(place, row, at, room)
+      or follows_trailing_edge(place, row, at, room)
+      or shares_widest_gaps(place, row, at, room)
+      or stays_centered(place, row, at, room)
+      or stays_centered(place, row[at..at + 1], 0, room))
+}
+
+// It moves by the growth of the boxes from `first` on. If `first` is the box itself, it stays.
+pub spec fn follows_a_run(place: Int, row: [Span], at: Int, room: Room) -> Bool {
+  0 <= at < row.size and any first in 0..=at {
+    push_on(row, first) == 0 and place == nearest_pixel(start_after_run(row, first, at, room))
+  }
+}
+
+pub spec fn start_after_run(row: [Span], first: Int, at: Int, room: Room) -> Int {
+  if not 0 <= first <= at < row.size { return 0 }
+  row[at].start + room.start_shift + growth_of(row[..at]) - growth_of(row[..first])
+}
+
+// How far the boxes before `row[at]` force it to move, which is 0 if they fit into its gap.
+pub spec fn push_on(row: [Span], at: Int) -> Int {
+  if not 0 < at < row.size { return 0 }
+  reach = push_on(row, at - 1) + row[at - 1].growth
+  if reach <= max(row[at].start - row[at - 1].end, 0) { 0 } else { reach }
+}
+
+pub spec fn follows_trailing_edge(place: Int, row: [Span], at: Int, room: Room) -> Bool {
+  if not 0 <= at < row.size { return false }
+  gaps = gaps_in(row, room)
+  (wide_gaps(gaps, at + 1).size > 0 or every gap in gaps { gap <= 24_000 })
+    and place == nearest_pixel(row[at].start + room.end_shift - growth_of(row[at..]))
+}
+
+// The widest gaps take equal parts of their new total, and the box is between two of them.
+pub spec fn shares_widest_gaps(place: Int, row: [Span], at: Int, room: Room) -> Bool {
+  if not 0 <= at < row.size or room_gained(row, room) == 0 { return false }
+  gaps = gaps_in(row, room)
+  (wide, before) = (wide_gaps(gaps, gaps.size), wide_gaps(gaps, at + 1))
+  if not 0 < before.size < wide.size { return false }
+
+  shares = nearest_quotient((wide.sum() + room_gained(row, room)) * before.size, wide.size)
+  is_beside(place, start_after_run(row, 0, at, room) - before.sum() + shares)
+}
+
+pub spec fn stays_centered(place: Int, run: [Span], at: Int, room: Room) -> Bool {
+  if not 0 <= at < run.size { return false }
+  (before, after) = (run[0].start - room.start, room.end - run[run.size - 1].end)
+  is_together = every index in 1..run.size {
+    run[index].start - run[index - 1].end <= max(run[0].start, 24_000)
+  }
+
+  if not is_together or not -1000 <= before - after <= 1000 { return false }
+  (pushed, gained) = (start_after_run(run, 0, at, room), room_gained(run, room))
+  if gained == 0 { return place == nearest_pixel(pushed) }
+  is_beside(place, pushed - before + (before + after + gained) / 2)
+}
+
+// The gap before each box, and then the one after the last.
+pub spec fn gaps_in(row: [Span], room: Room) -> [Int] {
+  range_list(0, row.size + 1).map(index => {
+    start = if row.get(index) is some(span) { span.start } else { room.end }
+    start - if row.get(index - 1) is some(span) { span.end } else { room.start }
+  })
+}
+
+// Those of the first `count` gaps that are within a pixel of the widest of all.
+pub spec fn wide_gaps(gaps: [Int], count: Int) -> [Int] {
+  if not 0 <= count <= gaps.size { return [] }
+  gaps[..count].filter(gap => every other in gaps { other <= gap + 1000 })
+}
+
+pub spec fn room_gained(row: [Span], room: Room) -> Int {
+  room.end_shift - room.start_shift - growth_of(row)
+}
+
+pub spec fn growth_of(spans: [Span]) -> Int { spans.sum(span => span.growth) }
+
+pub spec fn nearest_pixel(distance: Int) -> Int { (distance + 505).floor_div(1000) }
+
+// The place is one of the two pixels that the distance is between, or else the one that it's at.
+pub spec fn is_beside(place: Int, distance: Int) -> Bool {
+  place == nearest_pixel(distance - 490) or place == nearest_pixel(distance + 490)
+}
+
+// A tie goes to the even number.
+pub spec fn nearest_quotient(total: Int, parts: Int) -> Int {
+  if parts <= 0 { return 0 }
+  (low, rest) = (total.floor_div(parts), total.floor_mod(parts))
+  if 2 * rest < parts or (2 * rest == parts and low.floor_mod(2) == 0) { low } else { low + 1 }
+}

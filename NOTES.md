@@ -3,7 +3,7 @@
 ## Open questions about the spec
 - **What does an export look like?** The spec names no format. Each edition of a screen is one JSON file, as README.md describes.
 - **How is "mirrored twice" told from "failed to mirror"?** Both look like the original. An export says which boxes have a horizontal flip, and a mistake counts as "mirrored twice" only where a flip was added or removed.
-- **Where should a box sit once a label's width has changed?** An export doesn't say what each box is attached to. So any place that the original's spacing supports is accepted, as README.md lists. The 24 px there is our guess at the widest ordinary gap. A layout that's outside that list is reported although it may be intended, such as a row that wraps at a different box in the translation, or one whose flexible gap is narrower than a fixed gap of over 24 px.
+- **Where should a box sit once a label's width has changed?** An export doesn't say what each box is attached to. So any place that the original's spacing supports is accepted, as README.md lists. The 24 px there is our guess at the widest ordinary gap. A layout that's outside that list is reported although it may be intended, such as a row that wraps at a different box in the translation, one whose flexible gap is narrower than a fixed gap of over 24 px, or a tall box that's pushed by a line which wasn't the longest in the original.
 - **Are the distances rounded, or their difference?** Each distance is, so 10.4 and 10.6 differ, and 9.6 and 10.4 don't.
 
 ## Rules that must always hold
@@ -16,6 +16,7 @@
 
 ## Other rules
 - Any box may change its width, and nothing vertical is compared. `y` and `height` only decide which siblings share a row, which they do if over half of the shorter one is beside the other.
+- A box's row goes from neighbor to nearest neighbor in the original. Of several lines that are equally near a tall box, it goes through the one that ends last, then the one that grows most, and then the one whose id sorts last.
 - A box that only one edition has in its parent is a mistake, and its contents aren't checked. The two screens' own ids and places aren't compared.
 - A half pixel rounds up, and anything from 0.495 counts as a half. A box that centering or shared gaps put between two pixels may be at either.
 - Gaps that differ by at most a pixel count as equal. If a row has as much free room as before, its equal gaps and its margins have to stay as they were.

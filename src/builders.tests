@@ -18,3 +18,6 @@ pub fn pointing(take element: Element, arrow: Arrow) -> Element { Element { ..el
 pub fn flipped(take element: Element) -> Element { Element { ..element, is_flipped: true } }
 
 pub fn label(take element: Element) -> Element { Element { ..element, has_text: true } }
+
+// Makes a box as high as two others.
+pub fn tall(take element: Element) -> Element { Element { ..element, height: 40_000 } }

@@ -1,4 +1,4 @@
-import ./builders { box, flipped, kept, label, padded, pointing, screen }
+import ./builders { box, flipped, kept, label, padded, pointing, screen, tall }
 import ./report
 
 // Returns a line for each mistake that's blamed, in the report's words.
@@ -126,6 +126,53 @@ test "a background isn't part of the row that it's behind" {
   original = screen([box("fill", 0, 100), box("label", 12, 52), box("icon", 72, 16)])
   edition = screen([box("fill", 170, 130), box("label", 206, 82), box("icon", 182, 16)])
   expect mistakes(original, edition) == []
+}
+
+test "a tall box pushes each line that's beside it" {
+  original = screen([tall(box("price", 0, 40)), box("a", 48, 90), box("b", 48, 60, y: 20)])
+  (price, first) = (tall(box("price", 245, 55)), box("a", 147, 90))
+  expect mistakes(original, screen([price, first, box("b", 177, 60, y: 20)])) == []
+  expect mistakes(original, screen([price, first, box("b", 192, 60, y: 20)]))
+    == ["s/b misplaced: 48 px from its parent's right edge, should be 63"]
+}
+
+test "a tall box is pushed by the longest line before it, or of two, by the one that grows more" {
+  (long_y, short_y) = each((0, 20), (20, 0))
+  width = each(60, 100)
+  original = screen([
+    box("long", 0, 100, y: long_y),
+    box("short", 0, width, y: short_y),
+    tall(box("icon", 108, 20)),
+  ])
+  lines: List<Element> = [
+    box("long", 170, 130, y: long_y),
+    box("short", 300 - width, width, y: short_y),
+  ]
+  expect mistakes(original, screen(lines + [tall(box("icon", 142, 20))])) == []
+  expect mistakes(original, screen(lines + [tall(box("icon", 172, 20))]))
+    == ["s/icon misplaced: 108 px from its parent's right edge, should be 138"]
+}
+
+test "a tall box may stay centered with the longest line after it" {
+  (long_y, short_y) = each((0, 20), (20, 0))
+  original = screen([
+    tall(box("icon", 86, 20)),
+    box("long", 114, 100, y: long_y),
+    box("short", 114, 60, y: short_y),
+  ])
+  edition = screen([
+    tall(box("icon", 204, 20)),
+    box("long", 76, 120, y: long_y),
+    box("short", 126, 60, y: short_y),
+  ])
+  expect mistakes(original, edition) == []
+}
+
+test "it makes no difference which of two stacked boxes is listed first" {
+  var boxes: List<Element> = [box("shadow", 0, 100), box("label", 0, 100), box("icon", 108, 20)]
+  if each(false, true) { boxes.swap(0, 1) }
+  edition = screen([box("shadow", 200, 100), box("label", 170, 130), box("icon", 142, 20)])
+  expect mistakes(screen(boxes), edition) == []
 }
 
 test "swapped padding is blamed on the container, and not on the children that it moves" {

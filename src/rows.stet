@@ -53,11 +53,26 @@ pub fn Rows.of(children: [Pair]) -> Rows {
   previous.grow_to(children.size, none)
   next.grow_to(children.size, none)
   each_two_in_order(children, (first, second) => {
-    if spans[first].end >= spans[previous[second] else first].end { previous[second] = first }
-    if spans[second].start <= spans[next[first] else second].start { next[first] = second }
+    if ends_last(first, previous[second], spans, children) { previous[second] = first }
+    if starts_first(second, next[first], spans, children) { next[first] = second }
   })
 
   Rows { spans, previous, next }
+}
+
+// Of two lines that are as near to a tall box, the one that's longer in the translation is the one
+// that moves it. Ids settle what's left, so that the order of an export's children doesn't matter.
+inline fn ends_last(child: Int, rival: Int?, spans: [Span], children: [Pair]) -> Bool {
+  other = rival else return true
+  (a, b) = (spans[child], spans[other])
+  if a.end != b.end { return a.end > b.end }
+  (a.growth, children[child].original.id[..]) > (b.growth, children[other].original.id[..])
+}
+
+inline fn starts_first(child: Int, rival: Int?, spans: [Span], children: [Pair]) -> Bool {
+  other = rival else return true
+  if spans[child].start != spans[other].start { return spans[child].start < spans[other].start }
+  ends_last(child, other, spans, children)
 }
 
 // Returns the child's row from the leading edge on, and the child's position in it.

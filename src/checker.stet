@@ -79,7 +79,7 @@ fn own_evidence(pair: Pair, context: Context, verdict: Verdict, faults: [Fault])
   has_right_layout = verdict.shows_direction or padding_shows_direction(pair, context.direction())
   has_right_arrow = pair.original.arrow is some(:left | :right)
     and pair.edition.arrow == details.expected_arrow(pair.original.arrow, context.direction())
-  has_right_drawing = details.must_face_forward(pair, context) and not context.is_reflected
+  has_right_drawing = details.faces_forward(pair, context) == true
   Outcome {
     has_right_layout,
     has_right_part: has_right_layout or has_right_arrow or has_right_drawing,

@@ -312,6 +312,14 @@ test "text and marked pictures have to be flipped back inside a flipped parent" 
   expect mistakes(original, flipped(original)) == ["s/title {backwards}", "s/logo {backwards}"]
 }
 
+test "text has to face forward whatever the original does, and a marked picture as it does there" {
+  (title, logo) = (label(box("title", 0, 90)), kept(box("logo", 0, 20)))
+  expect mistakes(flipped(title), flipped(title)) == ["title {backwards}"]
+  expect mistakes(flipped(title), title) == []
+  expect mistakes(flipped(logo), flipped(logo)) == []
+  expect mistakes(flipped(logo), logo) == ["logo {backwards}"]
+}
+
 test "a flip over a screen that's already mirrored is blamed, however deep its effects are" {
   original = screen([
     box("list", 0, 300, [

@@ -7,6 +7,7 @@ pub data Context {
   keeps_direction: Bool = false,
   has_flip: Bool = false,      // a flip was added or removed, here or further out
   is_reflected: Bool = false,  // there's an odd number of those
+  is_backwards: Bool = false,  // the edition has an odd number of flips, whatever the original has
 }
 
 pub fn Context.inside(self, pair: Pair) -> Context {
@@ -15,6 +16,7 @@ pub fn Context.inside(self, pair: Pair) -> Context {
     keeps_direction: @keeps_direction or is_marked,
     has_flip: @has_flip or pair.changes_flip(),
     is_reflected: @is_reflected != pair.changes_flip(),
+    is_backwards: @is_backwards != pair.edition.is_flipped,
   }
 }
 

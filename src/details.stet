@@ -72,13 +72,16 @@ pub fn expected_arrow(original: Arrow?, direction: Direction) -> Arrow? {
 }
 
 pub fn drawing_fault(pair: Pair, context: Context) -> Fault? {
-  if not context.is_reflected or not must_face_forward(pair, context) { return none }
+  if faces_forward(pair, context) != false { return none }
   Fault { problem: :backwards, cause: :not_kept }
 }
 
-// Text is never reflected, and nor is a picture that keeps its direction. A group draws nothing
-// itself, and an arrow is judged by where it points.
-pub fn must_face_forward(pair: Pair, context: Context) -> Bool {
+// Text is never drawn backwards, and a picture that keeps its direction faces as in the original.
+// Returns none for other boxes: a group draws nothing itself, and an arrow is judged by where it
+// points.
+pub fn faces_forward(pair: Pair, context: Context) -> Bool? {
+  if pair.original.has_text or pair.edition.has_text { return not context.is_backwards }
+
   is_picture = pair.edition.children.is_empty() and pair.edition.arrow is none
-  pair.original.has_text or pair.edition.has_text or (context.keeps_direction and is_picture)
+  if context.keeps_direction and is_picture { not context.is_reflected } else { none }
 }

@@ -1,106 +1,86 @@
-// Compares the checker with a plain reading of the spec, on screens that are disorderly in ways
-// that a layout engine's aren't: their boxes overlap, stick out, and sit between pixels.
+// Compares the checker with a plain model, box by box, on disorderly screens.
 import ./checker
-import ./findings
-import ./layout { Arrow, Element, Padding }
+import ./findings { Fault, Finding }
+import ./layout { Element }
+import ./screen_model { Judged, Place }
+import ./sketches { Scale, Sketch }
 
-type Fifths = Int where 0 <= it <= 60  // of a pixel
-type Line = Int where 0 <= it <= 2
-
-// How a box in the edition differs from its correct mirror image.
-type Slip = nudged(Fifths) | not_moved | same_padding | same_arrow | flipped | resized(Fifths)
-
-data Sketch {
-  x: Fifths,
-  line: Line,
-  width: Fifths,
-  left: Fifths,
-  right: Fifths,
-  arrow: Arrow?,
-  is_marked: Bool,
-  has_text: Bool,
-  slip: Slip?,
-  children: List<Sketch>,
+fn any_editions(sketch: Sketch) -> (Element, Element) {
+  sketch.editions(each(Scale.all), can_resize: each(false, true))
 }
 
-fn Sketch.original(self, id: Str) -> Element {
-  Element {
-    id,
-    x: @x * 200,
-    y: @line * 4000,
-    width: @width * 200,
-    height: 10_000,
-    padding: Padding { left: @left * 200, right: @right * 200 },
-    arrow: @arrow,
-    keeps_direction: @is_marked,
-    has_text: @has_text,
-    children: List.filled_by(@children.size, index => @children[index].original("{index}")),
+// Returns a box's faults, without saying which of them are knock-on effects.
+fn faults_at(found: [Finding], path: Str) -> List<Fault> {
+  found.filter(finding => finding.path == path).flat_map(finding => {
+    finding.faults.map(fault => Fault { ..fault, is_knock_on: false })
+  })
+}
+
+test "a screen passes exactly when the model says so" (sketch: Sketch) {
+  (original, edition) = any_editions(sketch)
+  expect checker.check(original, edition).is_empty()
+    == screen_model.judge(original, edition).all(box => box.is_right())
+}
+
+test "padding, arrows, drawing and lone boxes are reported as the model says" (sketch: Sketch) {
+  (original, edition) = any_editions(sketch)
+  found = checker.check(original, edition)
+  judged = screen_model.judge(original, edition)
+  expect found.all(finding => judged.any(box => box.path == finding.path))
+  for box in judged {
+    expect box.details == faults_at(found, box.path).filter(fault => {
+      fault.problem is :padding(_, _) | :arrow(_, _) | :backwards | :missing | :extra
+    })
   }
 }
 
-fn turned(arrow: Arrow?) -> Arrow? {
-  if arrow == :left { :right } else if arrow == :right { :left } else { arrow }
+fn expect_true_of_place(fault: Fault, place: Place) {
+  is_listed = place.listed.has(place.distance)
+  expect if is_listed { fault.cause is none } else { place.causes.has(fault.cause) }
+  if fault.problem is :order(sibling, belongs_before) {
+    expect place.passed.has((sibling, belongs_before))
+  }
+
+  if fault.problem is :position(direction, actual, expected) {
+    expect not is_listed and (direction, actual) == (place.direction, place.distance)
+    expect place.listed.has(expected)
+    if fault.cause is none {
+      expect place.listed.all(other => (other - actual).abs() >= (expected - actual).abs())
+    }
+  }
 }
 
-fn Sketch.edition(self, take original: Element, is_in_group: Bool, can_resize: Bool) -> Element {
-  var box = original
-  is_kept = is_in_group or @is_marked
-  if (not is_kept) != (@slip == :same_arrow) { box.arrow = turned(box.arrow) }
-  if (not is_kept) != (@slip == :same_padding) {
-    box.padding = Padding { left: box.padding.right, right: box.padding.left }
+test "each box that's outside the list is reported, with its true distances" (sketch: Sketch) {
+  (original, edition) = any_editions(sketch)
+  found = checker.check(original, edition)
+  for box in screen_model.judge(original, edition) {
+    place = box.place else continue
+    faults = faults_at(found, box.path)
+      .filter(fault => { fault.problem is :position(_, _, _) | :order(_, _) })
+
+    if not place.listed.has(place.distance) { expect faults.size == 1 }
+    for fault in faults { expect_true_of_place(fault, place) }
   }
-
-  if @slip is some(:nudged(fifths)) { box.x += fifths * 200 }
-  if @slip is some(:resized(fifths)) and can_resize { box.width = fifths * 200 }
-  box.is_flipped = @slip == :flipped
-
-  for index, sketch in @children {
-    var child = sketch.edition(box.children[index], is_kept, can_resize)
-    if (not is_kept) != (sketch.slip == :not_moved) { child.x = box.width - child.x - child.width }
-    box.children[index] = child
-  }
-
-  box
 }
 
-// Every distance here is a number of fifths, so none is near a half.
-fn rounded(distance: Int) -> F64 { (F64(distance) / 1000.0).round() }
-
-// The original has no flips, and both editions have the same widths.
-fn is_right(original: Element, edition: Element, is_in_group: Bool, was_reflected: Bool) -> Bool {
-  is_kept = is_in_group or original.keeps_direction
-  is_reflected = was_reflected != edition.is_flipped
-  is_picture = original.children.is_empty() and original.arrow is none
-  if is_reflected and (original.has_text or (is_kept and is_picture)) { return false }
-
-  // A flip does the mirroring, or else the designer has to.
-  is_by_hand = is_kept == is_reflected
-  padding = edition.padding
-  sides = if is_by_hand { (padding.right, padding.left) } else { (padding.left, padding.right) }
-  if rounded(sides.0) != rounded(original.padding.left) { return false }
-  if rounded(sides.1) != rounded(original.padding.right) { return false }
-  if original.arrow != if is_by_hand { turned(edition.arrow) } else { edition.arrow } {
-    return false
+test "a parent's children are said to be in the wrong order exactly when they are" (
+  sketch: Sketch,
+) {
+  (original, edition) = any_editions(sketch)
+  found = checker.check(original, edition)
+  judged = screen_model.judge(original, edition)
+  for parent in judged {
+    children =
+      judged.filter(box => box.place is not none and box.path.cut_last('/').0 == parent.path)
+    is_reported = faults_at(found, parent.path).any(it => it.problem is :reversed_children(_, true))
+      or children.any(box => faults_at(found, box.path).any(it => it.problem is :order(_, _)))
+    expect is_reported == children.any(box => box.place is some(place) and place.passed.size > 0)
   }
-
-  for index, child in edition.children {
-    distance = if is_by_hand { edition.width - child.x - child.width } else { child.x }
-    if rounded(distance) != rounded(original.children[index].x) { return false }
-    if not is_right(original.children[index], child, is_kept, is_reflected) { return false }
-  }
-
-  true
-}
-
-test "with the same widths, a screen passes exactly when the model says so" (sketch: Sketch) {
-  original = sketch.original("s")
-  edition = sketch.edition(original, false, false)
-  expect checker.check(original, edition).is_empty() == is_right(original, edition, false, false)
 }
 
 test "a screen with findings has a box to blame, and no box is listed twice" (sketch: Sketch) {
-  original = sketch.original("s")
-  found = checker.check(original, sketch.edition(original, false, true))
+  (original, edition) = any_editions(sketch)
+  found = checker.check(original, edition)
   expect findings.without_knock_ons(found).is_empty() == found.is_empty()
   expect Set.of(found.map(finding => finding.path)).size == found.size
 }

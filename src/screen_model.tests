@@ -1,0 +1,235 @@
+// A slow, plain reading of README.md and NOTES.md, which says what's wrong with each box, but not
+// which box is to blame. It draws both editions first, and shares no code with the checker.
+import ./direction { Direction }
+import ./findings { Cause, Fault, Sides }
+import ./layout { Arrow, Element }
+import ./places_model { Frame, Slot, rounded }
+
+// A box as the screen shows it, with its edges measured from the screen's.
+data Drawn {
+  source: Element,
+  left: Int,
+  right: Int,
+  padding_left: Int,
+  padding_right: Int,
+  arrow: Arrow?,
+  is_backwards: Bool,
+  children: List<Drawn>,
+}
+
+fn draw(box: Element, left: Int, is_parent_backwards: Bool) -> Drawn {
+  (right, is_backwards) = (left + box.width, is_parent_backwards != box.is_flipped)
+  Drawn {
+    source: box,
+    left,
+    right,
+    padding_left: if is_backwards { box.padding.right } else { box.padding.left },
+    padding_right: if is_backwards { box.padding.left } else { box.padding.right },
+    arrow: if is_backwards { turned(box.arrow) } else { box.arrow },
+    is_backwards,
+    children: box.children.map(child => {
+      edge = if is_backwards { right - child.x - child.width } else { left + child.x }
+      draw(child, edge, is_backwards)
+    }),
+  }
+}
+
+fn turned(arrow: Arrow?) -> Arrow? {
+  if arrow == :left { :right } else if arrow == :right { :left } else { arrow }
+}
+
+fn Drawn.sides(self) -> Sides {
+  Sides { left: rounded(@padding_left), right: rounded(@padding_right) }
+}
+
+// Where a box is in its parent, and where it may be, in whole pixels.
+pub data Place {
+  direction: Direction,
+  distance: Int,
+  listed: Set<Int>,
+  // each sibling that it passed, and whether it belongs before that one
+  passed: List<(Text, Bool)>,
+  causes: List<Cause?>,  // what may be given as the cause, if it's misplaced
+}
+
+// All that's known about one box. The screen has no place, and nor does a box with no partner.
+pub data Judged { path: Text, place: Place? = none, details: List<Fault> }
+
+pub fn Judged.is_right(self) -> Bool {
+  if @place is some(place) and (not place.listed.has(place.distance) or place.passed.size > 0) {
+    return false
+  }
+
+  @details.is_empty()
+}
+
+pub fn judge(original: Element, edition: Element) -> List<Judged> {
+  judge_box(draw(original, 0, false), draw(edition, 0, false), original.id, none, false, false)
+}
+
+fn judge_box(
+  original: Drawn,
+  edition: Drawn,
+  path: Str,
+  place: Place?,
+  is_in_group: Bool,
+  is_in_flip: Bool,
+) -> List<Judged> {
+  is_kept = is_in_group or original.source.keeps_direction or edition.source.keeps_direction
+  has_flip = is_in_flip or original.source.is_flipped != edition.source.is_flipped
+  cause: Cause = if is_kept {
+    :not_kept
+  } else if has_flip {
+    :mirrored_twice
+  } else {
+    :not_mirrored
+  }
+
+  var judged: List<Judged> = [
+    Judged { path, place, details: details(original, edition, is_kept, cause) },
+  ]
+  for child in edition.children {
+    if partner(child, original) is none {
+      judged.push(Judged { path: "{path}/{child.source.id}", details: [Fault { problem: :extra }] })
+    }
+  }
+
+  for child in original.children {
+    below = "{path}/{child.source.id}"
+    if partner(child, edition) is some(other) {
+      inner = place_of(child, original, edition, is_kept, cause)
+      judged.append(judge_box(child, other, below, inner, is_kept, has_flip))
+    } else {
+      judged.push(Judged { path: below, details: [Fault { problem: :missing }] })
+    }
+  }
+
+  judged
+}
+
+fn partner(child: Drawn, other_parent: Drawn) -> read Drawn? {
+  other_parent.children.first_where(other => other.source.id == child.source.id)
+}
+
+fn details(original: Drawn, edition: Drawn, is_kept: Bool, cause: Cause) -> List<Fault> {
+  var faults = List<Fault>()
+  swapped = Sides { left: original.sides().right, right: original.sides().left }
+  (sides, other_sides) = if is_kept {
+    (original.sides(), swapped)
+  } else {
+    (swapped, original.sides())
+  }
+
+  if edition.sides() != sides {
+    problem = findings.Problem.padding(edition.sides(), sides)
+    faults.push(Fault { problem, cause: if edition.sides() == other_sides { cause } else { none } })
+  }
+
+  arrow = if is_kept { original.arrow } else { turned(original.arrow) }
+  if edition.arrow != arrow {
+    problem = findings.Problem.arrow(edition.arrow, arrow)
+    faults.push(Fault { problem, cause: if edition.arrow == turned(arrow) { cause } else { none } })
+  }
+
+  is_backwards = if original.source.has_text or edition.source.has_text {
+    edition.is_backwards
+  } else {
+    is_picture = edition.children.is_empty() and edition.arrow is none
+    is_kept and is_picture and edition.is_backwards != original.is_backwards
+  }
+
+  if is_backwards { faults.push(Fault { problem: :backwards, cause: :not_kept }) }
+  faults
+}
+
+fn place_of(child: Drawn, original: Drawn, edition: Drawn, is_kept: Bool, cause: Cause) -> Place {
+  siblings = original.children.filter(sibling => partner(sibling, edition) is not none)
+  (row, at) = row_of(child, siblings, original, edition)
+  frame = Frame {
+    leading: original.padding_left,
+    trailing: original.padding_right,
+    width: original.source.width,
+    new_width: edition.source.width,
+  }
+
+  listed = places_model.listed_places(row, at, frame)
+  moved = in_edition(child, edition)
+  passed = siblings.filter_map(sibling => {
+    other = in_edition(sibling, edition)
+    if is_before(child, sibling, original, true) and is_before(other, moved, edition, is_kept) {
+      return (copy sibling.source.id, true)
+    }
+
+    if is_before(sibling, child, original, true) and is_before(moved, other, edition, is_kept) {
+      return (copy sibling.source.id, false)
+    }
+
+    none
+  })
+
+  // Padding that differs between the sides or the editions can explain a place too.
+  is_wrong_way = listed.has(extent(moved, edition, not is_kept).0)
+  is_even = original.sides() == edition.sides() and edition.sides().left == edition.sides().right
+  Place {
+    direction: if is_kept { :left_to_right } else { :right_to_left },
+    distance: extent(moved, edition, is_kept).0,
+    listed,
+    passed,
+    causes: if not is_even { [cause, none] } else if is_wrong_way { [cause] } else { [none] },
+  }
+}
+
+fn in_edition(child: Drawn, edition: Drawn) -> read Drawn {
+  partner(child, edition) else panic("it's only called for boxes that both editions have")
+}
+
+// Returns the distances to a box's near edge and to its far one.
+fn extent(child: Drawn, parent: Drawn, is_from_left: Bool) -> (Int, Int) {
+  if is_from_left {
+    return (rounded(child.left - parent.left), rounded(child.right - parent.left))
+  }
+
+  (rounded(parent.right - child.right), rounded(parent.right - child.left))
+}
+
+fn is_before(a: Drawn, b: Drawn, parent: Drawn, is_from_left: Bool) -> Bool {
+  (first, second) = (extent(a, parent, is_from_left), extent(b, parent, is_from_left))
+  (short, long) = if a.source.height <= b.source.height {
+    (a.source, b.source)
+  } else {
+    (b.source, a.source)
+  }
+
+  // Over half of the shorter one is beside the other just if its middle is.
+  is_beside = long.y < short.y + short.height / 2 < long.y + long.height
+  is_beside and first.0 < second.0 and first.1 < second.1
+}
+
+fn row_of(child: Drawn, siblings: [Drawn], original: Drawn, edition: Drawn) -> (List<Slot>, Size) {
+  var row: List<Drawn> = [child], at = 0
+  loop {
+    before = siblings.filter(sibling => is_before(sibling, row[0], original, true))
+    nearest = before.max_by(box => (box.right, growth(box, edition), box.source.id[..])) else break
+    row.insert(0, nearest)
+    at += 1
+  }
+
+  loop {
+    after = siblings.filter(sibling => is_before(row[row.size - 1], sibling, original, true))
+    nearest = after.max_by(box => (-box.left, box.right, growth(box, edition), box.source.id[..]))
+      else break
+    row.push(nearest)
+  }
+
+  slots = row.map(box => Slot {
+    start: box.left - original.left,
+    width: box.source.width,
+    new_width: box.source.width + growth(box, edition),
+  })
+
+  (slots, at)
+}
+
+fn growth(child: Drawn, edition: Drawn) -> Int {
+  in_edition(child, edition).source.width - child.source.width
+}

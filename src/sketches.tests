@@ -1,0 +1,98 @@
+// Generates screens that are disorderly in ways that a layout engine's aren't: their boxes overlap,
+// stick out, and sit between pixels.
+import ./layout { Arrow, Element, Padding }
+
+type Steps = Int where 0 <= it <= 60
+type Line = Int where 0 <= it <= 2
+
+// The size of a step. With small ones boxes often tie, and with large ones gaps can be wide.
+// Both are fifths of a pixel, so that no distance is near a half.
+pub table Scale | step: Int {
+  small         | 200
+  large         | 2200
+}
+
+// Which editions mark the box to keep its direction.
+type Mark = both | original | edition
+
+// How a box in the edition differs from its correct mirror image.
+type Slip =
+  | nudged(Steps)
+  | not_moved
+  | same_padding
+  | other_padding(Steps)
+  | same_arrow
+  | flipped
+  | renamed
+  | lowered
+
+pub data Sketch {
+  x: Steps,
+  line: Line,
+  is_tall: Bool,
+  width: Steps,
+  translated_width: Steps?,
+  left: Steps,
+  right: Steps,
+  arrow: Arrow?,
+  mark: Mark?,
+  is_flipped: Bool,
+  has_text: Bool,
+  slip: Slip?,
+  children: List<Sketch>,
+}
+
+pub fn Sketch.editions(self, scale: Scale, can_resize: Bool) -> (Element, Element) {
+  original = @original("s", scale.step)
+  (original, @edition(original, false, scale.step, can_resize))
+}
+
+fn Sketch.original(self, id: Str, step: Int) -> Element {
+  Element {
+    id,
+    x: @x * step,
+    y: @line * 4000,
+    width: @width * step,
+    height: if @is_tall { 16_000 } else { 8000 },
+    padding: Padding { left: @left * step, right: @right * step },
+    arrow: @arrow,
+    keeps_direction: @mark is some(:both | :original),
+    is_flipped: @is_flipped,
+    has_text: @has_text,
+    children: List.filled_by(@children.size, index => @children[index].original("{index}", step)),
+  }
+}
+
+fn Sketch.edition(
+  self,
+  take original: Element,
+  is_in_group: Bool,
+  step: Int,
+  can_resize: Bool,
+) -> Element {
+  var box = original
+  is_kept = is_in_group or @mark is not none
+  box.keeps_direction = @mark is some(:both | :edition)
+  if @translated_width is some(steps) and can_resize { box.width = steps * step }
+  if (not is_kept) != (@slip == :same_arrow) {
+    box.arrow = if @arrow == :left { :right } else if @arrow == :right { :left } else { @arrow }
+  }
+
+  if (not is_kept) != (@slip == :same_padding) {
+    box.padding = Padding { left: box.padding.right, right: box.padding.left }
+  }
+
+  if @slip is some(:nudged(steps)) { box.x += steps * step }
+  if @slip is some(:other_padding(steps)) { box.padding.left = steps * step }
+  if @slip == :flipped { box.is_flipped = not @is_flipped }
+  if @slip == :renamed { box.id.add("'") }
+  if @slip == :lowered { box.y += 5000 }
+
+  for index, sketch in @children {
+    var child = sketch.edition(box.children[index], is_kept, step, can_resize)
+    if (not is_kept) != (sketch.slip == :not_moved) { child.x = box.width - child.x - child.width }
+    box.children[index] = child
+  }
+
+  box
+}

@@ -7,8 +7,15 @@ type Spacing = Int where 0 <= it <= 24
 type Gap = Int where 2 <= it <= 24
 type Spare = Int where 0 <= it <= 120
 
-// Where a row's spare room goes.
+// With `lines`, the first child is tall, and the others are stacked beside it. With
+// `lines_between`, the last is tall too, and is at the trailing edge.
+type Flow = row | column | lines | lines_between
+
+// Where the spare room goes in a row, or beside each child of a column.
 type Alignment = start | end | center | spread | before_last
+
+// Which editions mark the box to keep its direction.
+type Mark = both | original | edition
 
 pub data Design {
   width: Width,  // of its label, if it has no children
@@ -16,10 +23,12 @@ pub data Design {
   leading_padding: Spacing,
   trailing_padding: Spacing,
   gap: Gap,
+  flow: Flow,
   alignment: Alignment,
   spare: Spare?,  // none if it's only as wide as its contents
-  keeps_direction: Bool,
+  mark: Mark?,
   points_forward: Bool?,
+  has_text: Bool,
   children: List<Design>,
 }
 
@@ -27,12 +36,26 @@ pub data Edition { is_translated: Bool, is_mirrored: Bool }
 
 pub const source_edition = Edition { is_translated: false, is_mirrored: false }
 
+// Returns the children's indexes as stacks, which stand side by side.
+fn Design.stacks(self) -> List<List<Int>> {
+  all = List.filled_by(@children.size, index => index)
+  last = all.size - 1
+  match @flow {
+    :column => [all]
+    :lines if last >= 1 => [[0], copy all[1..]]
+    :lines_between if last >= 2 => [[0], copy all[1..last], [last]]
+    else => all.map(index => List.filled(1, index))
+  }
+}
+
 fn Design.content_width(self, is_translated: Bool) -> Int {
   if @children.is_empty() {
     return if is_translated { @translated_width } else { @width }
   }
 
-  @children.sum(child => child.outer_width(is_translated)) + @gap * (@children.size - 1)
+  widths = @children.map(child => child.outer_width(is_translated))
+  stacks = @stacks()
+  stacks.sum(stack => stack.map(index => widths[index]).max() else 0) + @gap * (stacks.size - 1)
 }
 
 fn Design.outer_width(self, is_translated: Bool) -> Int {
@@ -41,10 +64,15 @@ fn Design.outer_width(self, is_translated: Bool) -> Int {
   padding + max(@content_width(false), @content_width(true)) + spare
 }
 
-// Returns how much of the free room comes before the child at `index`.
-fn Design.room_before(self, index: Int, free: Int) -> Int {
-  last = @children.size - 1
-  match @alignment {
+// Returns how much of the free room comes before the stack at `index`.
+fn Design.room_before(self, index: Int, last: Int, free: Int) -> Int {
+  alignment: Alignment = match @flow {
+    :row | :column => @alignment
+    :lines => :start
+    :lines_between => :before_last
+  }
+
+  match alignment {
     :start => 0
     :end => free
     :center => free / 2
@@ -53,34 +81,61 @@ fn Design.room_before(self, index: Int, free: Int) -> Int {
   }
 }
 
-pub fn Design.lay_out(self, id: Str, outer: Edition) -> Element {
-  edition = Edition { ..outer, is_mirrored: outer.is_mirrored and not @keeps_direction }
-  width = @outer_width(edition.is_translated)
-  free = width - @leading_padding - @trailing_padding - @content_width(edition.is_translated)
+// Places the children from left to right in a box that's this wide, and returns its height.
+fn Design.arrange(self, edit children: [Element], width: Int, is_translated: Bool) -> Int {
+  stacks = @stacks()
+  heights = stacks.map(stack => stack.sum(index => children[index].height))
+  height = heights.max() else 0
+  free = width - (@leading_padding + @trailing_padding + @content_width(is_translated)) * 1000
 
-  var children = List<Element>(), used = Int(@leading_padding) * 1000
-  for index, design in @children {
-    var child = design.lay_out("{index}", edition)
-    start = used + @room_before(index, free * 1000)
-    child.x = if edition.is_mirrored { width * 1000 - start - child.width } else { start }
-    used += child.width + @gap * 1000
-    children.push(child)
+  var used = Int(@leading_padding) * 1000
+  for position, stack in stacks {
+    widest = stack.map(index => children[index].width).max() else 0
+    var y = (height - heights[position]) / 2
+    for index in stack {
+      edit child = children[index]
+      own_free = if @flow == :column { free + widest - child.width } else { free }
+      child.x = used + @room_before(position, stacks.size - 1, own_free)
+      if @flow != :row and stack.size == 1 { child.height = height } else { child.y = y }
+      y += child.height
+    }
+
+    used += widest + @gap * 1000
+  }
+
+  height
+}
+
+pub fn Design.lay_out(self, id: Str, edition: Edition, is_in_group: Bool = false) -> Element {
+  is_kept = is_in_group or @mark is not none
+  is_mirrored = edition.is_mirrored and not is_kept
+  width = @outer_width(edition.is_translated) * 1000
+  var children = List.filled_by(@children.size, index => {
+    @children[index].lay_out("{index}", edition, is_kept)
+  })
+
+  line_height = if @has_text and edition.is_translated { 28_000 } else { 20_000 }
+  height = max(@arrange(edit children, width, edition.is_translated), line_height)
+  if is_mirrored {
+    for edit child in children { child.x = width - child.x - child.width }
   }
 
   sides = (@leading_padding * 1000, @trailing_padding * 1000)
-  (left, right) = if edition.is_mirrored { (sides.1, sides.0) } else { sides }
+  (left, right) = if is_mirrored { (sides.1, sides.0) } else { sides }
   Element {
     id,
     x: 0,
-    width: width * 1000,
-    height: 20_000,
+    width,
+    height,
     padding: Padding { left, right },
-    arrow: @points_forward.map(forward => if forward == edition.is_mirrored {
+    arrow: @points_forward.map(forward => if forward == is_mirrored {
       Arrow.left
     } else {
       Arrow.right
     }),
-    keeps_direction: @keeps_direction,
+    keeps_direction: @mark == :both
+      or @mark == if edition.is_mirrored { :edition } else { :original },
+    has_text: @has_text,
     children,
   }
 }

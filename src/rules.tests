@@ -64,31 +64,35 @@ test "a reversed row is blamed on itself, unless only one child moves" (
 }
 
 test "a reversed row never passes, whatever its widths" (design: Design, turns: List<u8>) {
-  var edition = design.lay_out("s", translated), count = 0
+  var edition = design.lay_out("s", translated), is_row = false
   path = change_box(edit edition, turns, box => {
-    count = box.children.size
+    is_row = box.children.any(
+      child => child.y < box.children[0].height + box.children[0].y and child.id != "0"
+    )
     for edit child in box.children { child.x = box.width - child.x - child.width }
   })
 
-  if count < 2 { return }
+  if not is_row { return }
   [culprit] = blamed(design, edition) else panic("exactly one box should be blamed")
   expect culprit == path or culprit.cut_last('/').0 == path
 }
 
 // Whether reflecting the box would change anything that the checker looks at.
-fn shows_a_flip(box: Element, is_in_marked_group: Bool) -> Bool {
-  is_kept = is_in_marked_group or box.keeps_direction
-  box.arrow is not none
+fn shows_a_flip(design: Design, box: Element, is_in_marked_group: Bool) -> Bool {
+  is_kept = is_in_marked_group or design.mark is not none
+  box.has_text
+    or box.arrow is not none
     or box.padding.left != box.padding.right
     or (is_kept and box.children.is_empty())
     or box.children.any(child => {
-      (2 * child.x + child.width - box.width).abs() >= 1000 or shows_a_flip(child, is_kept)
+      (2 * child.x + child.width - box.width).abs() >= 1000
+        or shows_a_flip(design.children[child.id.to_int() else 0], child, is_kept)
     })
 }
 
 test "a stray flip is blamed on its box, if it shows" (design: Design) {
   edition = Element { ..design.lay_out("s", untranslated), is_flipped: true }
-  if shows_a_flip(edition, false) { expect blamed(design, edition) == ["s"] }
+  if shows_a_flip(design, edition, false) { expect blamed(design, edition) == ["s"] }
 }
 
 test "a stray flip is never blamed on another box" (design: Design, turns: List<u8>) {

@@ -29,10 +29,13 @@ pub data Design {
   mark: Mark?,
   points_forward: Bool?,
   has_text: Bool,
+  is_flipped: Bool,    // in the original
+  changes_flip: Bool,  // in an edition that mirrors with flips
   children: List<Design>,
 }
 
-pub data Edition { is_translated: Bool, is_mirrored: Bool }
+// An edition that doesn't use flips to mirror has the original's flips, and no others.
+pub data Edition { is_translated: Bool, is_mirrored: Bool, uses_flips: Bool = false }
 
 pub const source_edition = Edition { is_translated: false, is_mirrored: false }
 
@@ -106,12 +109,35 @@ fn Design.arrange(self, edit children: [Element], width: Int, is_translated: Boo
   height
 }
 
-pub fn Design.lay_out(self, id: Str, edition: Edition, is_in_group: Bool = false) -> Element {
+// Whether a box is drawn backwards, and whether it faces the other way from the original's.
+pub data Facing { is_backwards: Bool = false, is_turned: Bool = false }
+
+// A designer flips text back to face forward, and a marked picture to face as in the original.
+fn Design.facing(self, outer: Facing, edition: Edition, is_kept: Bool) -> Facing {
+  if @has_text { return Facing {} }
+
+  is_picture = @children.is_empty() and @points_forward is none
+  is_turned =
+    outer.is_turned != (edition.uses_flips and @changes_flip) and not (is_kept and is_picture)
+  was_backwards = (outer.is_backwards != outer.is_turned) != @is_flipped
+  Facing { is_backwards: was_backwards != is_turned, is_turned }
+}
+
+pub fn Design.lay_out(
+  self,
+  id: Str,
+  edition: Edition,
+  is_in_group: Bool = false,
+  outer: Facing = Facing {},
+) -> Element {
   is_kept = is_in_group or @mark is not none
-  is_mirrored = edition.is_mirrored and not is_kept
+  facing = @facing(outer, edition, is_kept)
+
+  // An export gives a box's contents as they are before any flip.
+  is_mirrored = (edition.is_mirrored and not is_kept) != facing.is_backwards
   width = @outer_width(edition.is_translated) * 1000
   var children = List.filled_by(@children.size, index => {
-    @children[index].lay_out("{index}", edition, is_kept)
+    @children[index].lay_out("{index}", edition, is_kept, facing)
   })
 
   line_height = if @has_text and edition.is_translated { 28_000 } else { 20_000 }
@@ -135,6 +161,7 @@ pub fn Design.lay_out(self, id: Str, edition: Edition, is_in_group: Bool = false
     }),
     keeps_direction: @mark == :both
       or @mark == if edition.is_mirrored { :edition } else { :original },
+    is_flipped: facing.is_backwards != outer.is_backwards,
     has_text: @has_text,
     children,
   }

@@ -13,7 +13,8 @@ fn blamed(design: Design, edition: Element) -> List<Text> {
 }
 
 test "a correctly mirrored screen is never flagged" (design: Design) {
-  edition = design.lay_out("s", each(translated, untranslated))
+  edition =
+    design.lay_out("s", Edition { ..each(translated, untranslated), uses_flips: each(false, true) })
   expect checker.check(design.lay_out("s", source_edition), edition) == []
 }
 
@@ -91,12 +92,13 @@ fn shows_a_flip(design: Design, box: Element, is_in_marked_group: Bool) -> Bool 
 }
 
 test "a stray flip is blamed on its box, if it shows" (design: Design) {
-  edition = Element { ..design.lay_out("s", untranslated), is_flipped: true }
+  var edition = design.lay_out("s", untranslated)
+  edition.is_flipped = not edition.is_flipped
   if shows_a_flip(design, edition, false) { expect blamed(design, edition) == ["s"] }
 }
 
 test "a stray flip is never blamed on another box" (design: Design, turns: List<u8>) {
   var edition = design.lay_out("s", untranslated)
-  path = change_box(edit edition, turns, box => box.is_flipped = true)
+  path = change_box(edit edition, turns, box => box.is_flipped = not box.is_flipped)
   expect blamed(design, edition).all(culprit => culprit == path)
 }

@@ -17,12 +17,12 @@
 ## Other rules
 - Any box may change its width, and nothing vertical is compared. `y` and `height` only decide which siblings share a row, which they do if over half of the shorter one is beside the other.
 - A box's row goes from neighbor to nearest neighbor in the original. Of several lines that are equally near a tall box, it goes through the one that ends last, then the one that grows most, and then the one whose id sorts last.
-- A box that only one edition has in its parent is a mistake, and its contents aren't checked. The two screens' own ids and places aren't compared.
+- A box that only one edition has in its parent is a mistake, and its contents aren't checked. Its siblings are judged as if it weren't there, so one that it has moved is reported too. The two screens' own ids and places aren't compared.
 - A half pixel rounds up, and anything from 0.495 counts as a half. A box that centering or shared gaps put between two pixels may be at either.
 - Gaps that differ by at most a pixel count as equal. If a row has as much free room as before, its equal gaps and its margins have to stay as they were.
 - A parent is blamed for its children's direction if at least two are on the wrong side and none is clearly on the right one. A child that's laid out wholly the wrong way inside it is a knock-on effect, but an arrow is still its own mistake.
 - Of two boxes in the wrong order, the one that's out of place is blamed. If both are, it's the one that passed more siblings, and then the one that should come first.
 - A box that keeps its gap from a misplaced neighbor before it is a knock-on effect.
 - If everything that a flip affects runs the wrong way, the box with the flip is blamed for all of it. Otherwise each box inside is blamed for itself.
-- In a marked group, a box with no children and no arrow is taken to be a picture, and has to face as it does in the original. Text has to face forward even if the original's doesn't. Nothing inside a marked group can opt back in to mirroring.
+- In a marked group, a box with no arrow, and no children in either edition, is taken to be a picture, and has to face as it does in the original. Text has to face forward even if the original's doesn't. Nothing inside a marked group can opt back in to mirroring.
 - An export is refused if it has an unknown field, a negative size or padding, or a number beyond 100,000,000. The JSON library also limits it to 1 GiB, and to about 5,000 nested boxes.

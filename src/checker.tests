@@ -320,6 +320,11 @@ test "text has to face forward whatever the original does, and a marked picture 
   expect mistakes(flipped(logo), logo) == ["logo {backwards}"]
 }
 
+test "a marked group that has lost its children isn't taken for a picture" {
+  expect mistakes(kept(screen([box("logo", 0, 20)])), flipped(screen([])))
+    == ["s/logo missing: only the left-to-right edition has it"]
+}
+
 test "a flip over a screen that's already mirrored is blamed, however deep its effects are" {
   original = screen([
     box("list", 0, 300, [

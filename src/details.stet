@@ -82,6 +82,7 @@ pub fn drawing_fault(pair: Pair, context: Context) -> Fault? {
 pub fn faces_forward(pair: Pair, context: Context) -> Bool? {
   if pair.original.has_text or pair.edition.has_text { return not context.is_backwards }
 
-  is_picture = pair.edition.children.is_empty() and pair.edition.arrow is none
+  is_group = not pair.original.children.is_empty() or not pair.edition.children.is_empty()
+  is_picture = not is_group and pair.edition.arrow is none
   if context.keeps_direction and is_picture { not context.is_reflected } else { none }
 }

@@ -1,0 +1,185 @@
+// Plants one mistake in a generated design, and expects the report's exact words for it.
+import ./builders
+import ./checker
+import ./designs { Design }
+import ./findings { Fault }
+import ./layout { Element, Padding }
+import ./report
+import ./spots { Screen, Spot }
+
+type Nudge = Int where 1 <= it <= 5  // too little to pass a neighbor
+
+fn any_screen(design: Design) -> Screen {
+  Screen.of(design, is_translated: each(false, true), uses_flips: each(false, true))
+}
+
+fn untranslated_screen(design: Design) -> Screen {
+  Screen.of(design, is_translated: false, uses_flips: each(false, true))
+}
+
+// Something in `spot` runs the wrong way. If it's all that a flip around it affects, then the flip
+// is blamed, and it's a knock-on effect.
+fn expect_reversed(screen: Screen, spot: Spot, mistake: Str) {
+  line = "{mistake} {spot.cause()}"
+  if spot.flips.is_empty() or screen.mistakes() == [line] {
+    expect screen.mistakes() == [line]
+    return
+  }
+
+  found = checker.check(screen.original, screen.edition)
+  [blamed] = findings.without_knock_ons(found) else panic("exactly one box should be blamed")
+  expect (spot.flips + spot.groups).has(blamed.path)
+  expect blamed.faults.map(fault => fault.problem) == [:reflected_contents]
+  expect found.any(finding => finding.faults.any(fault => {
+    "{finding.path} {report.describe(Fault { ..fault, is_knock_on: false })}" == line
+  }))
+}
+
+test "a box that's a little off is reported with both distances" (
+  design: Design,
+  choice: u16,
+  nudge: Nudge,
+  is_nearer: Bool,
+) {
+  var screen = untranslated_screen(design)
+  parent = screen.pick(choice, spot => not spot.box.children.is_empty()) else return
+  index = Int(choice) % parent.box.children.size
+  right = parent.box.children[index]
+  moved = Element { ..right, x: right.x + if is_nearer { -nudge * 1000 } else { nudge * 1000 } }
+  screen.change(parent, box => box.children[index] = moved)
+
+  mistake = "{parent.path}/{right.id} misplaced: {parent.distance_to(moved)} px from its parent's"
+    + " {parent.leading_edge()} edge, should be {parent.distance_to(right)}"
+  if is_wrong_way(parent, right, moved) {
+    expect_reversed(screen, parent, mistake)
+  } else {
+    expect screen.mistakes() == [mistake]
+  }
+}
+
+// Whether the child is where its parent would put it if it ran the other way, with the padding on
+// either side.
+fn is_wrong_way(parent: Spot, right: Element, moved: Element) -> Bool {
+  padding = parent.box.padding
+  [0, padding.left - padding.right].any(shift => {
+    other_way = Element { ..moved, x: parent.box.width + shift - moved.x - moved.width }
+    parent.distance_to(other_way) == parent.distance_to(right)
+  })
+}
+
+test "swapped padding is reported with both sides and its cause" (design: Design, choice: u16) {
+  var screen = any_screen(design)
+  spot = screen.pick(choice, spot => spot.box.padding.left != spot.box.padding.right) else return
+  padding = spot.box.padding
+  screen.change(spot, box => box.padding = Padding { left: padding.right, right: padding.left })
+
+  sides = (padding.left / 1000, padding.right / 1000)
+  (left, right) = if spot.is_backwards { (sides.1, sides.0) } else { sides }
+  mistake = "{spot.path} swapped padding: {right} px left and {left} right,"
+    + " should be {left} px left and {right} right"
+  expect_reversed(screen, spot, mistake)
+}
+
+test "a misdirected arrow is reported with its cause" (design: Design, choice: u16) {
+  var screen = any_screen(design)
+  spot = screen.pick(choice, spot => spot.box.arrow is not none) else return
+  screen.change(spot, box => box.arrow = if box.arrow == :left { :right } else { :left })
+
+  is_left = (spot.box.arrow == :left) != spot.is_backwards
+  (right, wrong) = if is_left { ("left", "right") } else { ("right", "left") }
+  expect_reversed(
+    screen,
+    spot,
+    "{spot.path} misdirected arrow: points {wrong}, should point {right}",
+  )
+}
+
+// Whether the box has a row of two or more children, and nothing else.
+fn is_row(box: Element) -> Bool {
+  box.children.size >= 2 and box.children.all(a => box.children.all(b => a.y < b.y + b.height))
+}
+
+fn reversed_row(spot: Spot) -> Text {
+  other_edge = if spot.is_kept { "right" } else { "left" }
+  "{spot.path} wrong order: its children start from the {other_edge},"
+    + " should start from the {spot.leading_edge()}"
+}
+
+test "a reversed row is reported with its cause" (design: Design, choice: u16) {
+  var screen = untranslated_screen(design)
+  spot = screen.pick(choice, spot => is_row(spot.box) and spot.box.children.size >= 3) else return
+  screen.change(
+    spot,
+    box => for edit child in box.children { child.x = box.width - child.x - child.width },
+  )
+
+  expect_reversed(screen, spot, reversed_row(spot))
+}
+
+// Exchanges the child at `index` with the next one, and keeps the gap between them.
+fn swap_neighbors(edit box: Element, index: Int) {
+  (a, b) = (copy box.children[index], copy box.children[index + 1])
+  ends = min(a.x, b.x) + max(a.x + a.width, b.x + b.width)
+  box.children[index].x = ends - a.x - a.width
+  box.children[index + 1].x = ends - b.x - b.width
+}
+
+test "of two swapped neighbors, the one that should come first is blamed" (
+  design: Design,
+  choice: u16,
+) {
+  var screen = untranslated_screen(design)
+  row = screen.pick(choice, spot => is_row(spot.box)) else return
+  index = Int(choice) % (row.box.children.size - 1)
+  var swapped = copy row.box
+  swap_neighbors(edit swapped, index)
+  screen.change(row, box => box = copy swapped)
+
+  mistake = "{row.path}/{index} wrong order: should come before {index + 1}"
+  if not is_wrong_way(row, row.box.children[index], swapped.children[index]) {
+    expect screen.mistakes() == [mistake]
+  } else {
+    // If those two are the whole row, and have changed sides, then the row is reversed.
+    expect_reversed(
+      screen,
+      row,
+      if swapped.children.size == 2 { reversed_row(row) } else { mistake },
+    )
+  }
+}
+
+test "two swapped neighbors are one wrong order, whatever their widths" (
+  design: Design,
+  choice: u16,
+) {
+  var screen = Screen.of(design, is_translated: true, uses_flips: false)
+  row = screen.pick(choice, spot => is_row(spot.box)) else return
+  index = Int(choice) % (row.box.children.size - 1)
+  screen.change(row, box => swap_neighbors(edit box, index))
+
+  [mistake] = screen.mistakes() else panic("exactly one mistake should be blamed")
+  expect [
+    "{row.path}/{index} wrong order: should come before {index + 1}",
+    "{row.path}/{index + 1} wrong order: should come after {index}",
+    reversed_row(row),
+  ].has(mistake.trim_suffix(" {row.cause()}"))
+}
+
+test "a missing box is reported once, and its contents aren't" (design: Design, choice: u16) {
+  var screen = untranslated_screen(design)
+  parent = screen.pick(choice, spot => not spot.box.children.is_empty()) else return
+  index = Int(choice) % parent.box.children.size
+  screen.change(parent, box => _ = box.children.remove(index))
+
+  expect screen.mistakes()
+    == ["{parent.path}/{index} missing: only the left-to-right edition has it"]
+}
+
+test "an extra box is reported once, and its contents aren't" (design: Design, choice: u16, x: i8) {
+  var screen = any_screen(design)
+  parent = screen.pick(choice, _ => true) else return
+  extra = builders.box("new", x, 30, [builders.flipped(builders.label(builders.box("text", 0, 9)))])
+  screen.change(parent, box => box.children.insert(Int(choice) % (box.children.size + 1), extra))
+
+  expect screen.mistakes() == ["{parent.path}/new extra: only the right-to-left edition has it"]
+}

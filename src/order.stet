@@ -1,4 +1,5 @@
 // Finds siblings that have changed order in their row, and decides which of them to blame.
+import ./box_rules
 import ./direction { Direction }
 import ./layout { Pair }
 import ./rows { Extent }
@@ -9,6 +10,33 @@ pub type Standing =
   | jumped(over: Int, belongs_before: Bool)
   | displaced  // it's out of order because of a sibling
 
+pub spec fn has_misplaced_in_each_swap(
+  parent: Pair,
+  children: [Pair],
+  direction: Direction,
+  is_misplaced: [Bool],
+) -> Bool {
+  is_misplaced.size == children.size and every a in 0..children.size {
+    every b in 0..children.size {
+      if box_rules.have_swapped(parent, children[a], children[b], direction == :left_to_right) {
+        is_misplaced[a] or is_misplaced[b]
+      }
+    }
+  }
+}
+
+// A box that's in its place isn't blamed, and one that isn't is only excused by another such box.
+pub spec fn blames_the_misplaced(standings: [Standing], is_misplaced: [Bool]) -> Bool {
+  is_misplaced.size == standings.size and every index, standing in standings {
+    match standing {
+      :in_order => true
+      :jumped(_, _) => is_misplaced[index]
+      :displaced => not is_misplaced[index]
+        or any other in 0..standings.size { other != index and is_misplaced[other] }
+    }
+  }
+}
+
 // Of two boxes that have changed order, the one to blame is the one that's out of place. If that
 // doesn't decide, it's the one that passed more siblings, and then the one that should come first.
 pub fn standings(
@@ -17,6 +45,12 @@ pub fn standings(
   direction: Direction,
   is_misplaced: [Bool],
 ) -> List<Standing> {
+  require is_misplaced.size == children.size
+  claim result.size == children.size
+  claim if has_misplaced_in_each_swap(parent, children, direction, is_misplaced) {
+    blames_the_misplaced(result, is_misplaced)
+  }
+
   var passed = List.filled(children.size, 0)
   each_swap(parent, children, direction, (first, second) => {
     passed[first] += 1
@@ -25,6 +59,11 @@ pub fn standings(
 
   var decided = List.filled(children.size, Standing.in_order)
   each_swap(parent, children, direction, (first, second) => {
+    invariant decided.size == children.size
+    invariant if has_misplaced_in_each_swap(parent, children, direction, is_misplaced) {
+      blames_the_misplaced(decided, is_misplaced)
+    }
+
     blames_first = (is_misplaced[first], passed[first]) >= (is_misplaced[second], passed[second])
     (blamed, other) = if blames_first { (first, second) } else { (second, first) }
     if decided[blamed] is :in_order { decided[blamed] = :jumped(other, blames_first) }

@@ -40,9 +40,21 @@ pub fn each_two_in_order(children: [Pair], visit: fn(Int, Int)) {
 
 // Each child has a row of its own, made by going from neighbor to neighbor, since a tall box such
 // as an avatar can be beside several lines.
-pub type Rows { spans: List<Span>, pub readonly previous: List<Int?>, next: List<Int?> }
+pub type Rows {
+  pub readonly spans: List<Span>,
+  pub readonly previous: List<Int?>,
+  next: List<Int?>,
+}
 
 pub fn Rows.of(children: [Pair]) -> Rows {
+  claim result.spans.size == children.size
+  claim every index, child in children {
+    span = result.spans[index]
+    span.start == child.original.x and span.growth == child.edition.width - child.original.width
+  }
+
+  claim every index, neighbor in result.previous { neighbor != index }
+
   spans = children.map(child => Span {
     start: child.original.x,
     end: child.original.x + child.original.width,
@@ -53,6 +65,8 @@ pub fn Rows.of(children: [Pair]) -> Rows {
   previous.grow_to(children.size, none)
   next.grow_to(children.size, none)
   each_two_in_order(children, (first, second) => {
+    invariant every index, neighbor in previous { neighbor != index }
+
     if ends_last(first, previous[second], spans, children) { previous[second] = first }
     if starts_first(second, next[first], spans, children) { next[first] = second }
   })
@@ -77,11 +91,16 @@ inline fn starts_first(child: Int, rival: Int?, spans: [Span], children: [Pair])
 
 // Returns the child's row from the leading edge on, and the child's position in it.
 pub fn Rows.around(self, child: Int) -> (List<Span>, Size) {
+  claim result.0.get(result.1) is some(span) and @spans.get(child) == span
+  claim every span in result.0 { @spans.has(span) }
+
   before = @follow(@previous, child).reversed()
   (before + [@spans[child]] + @follow(@next, child), before.size)
 }
 
 fn Rows.follow(self, links: [Int?], child: Int) -> List<Span> {
+  claim every span in result { @spans.has(span) }
+
   var spans = List<Span>(), at = child
   while links[at] is some(neighbor) {
     spans.push(@spans[neighbor])

@@ -1,8 +1,10 @@
 // Judges where a parent's children sit. They're measured from that parent alone, so it makes no
 // difference to them whether the parent is in its own place.
+import ./box_rules { are_in_order, are_placed, has_right_padding, is_placed }
 import ./direction { Direction }
 import ./findings { Cause, Fault, Problem }
 import ./layout { Pair }
+import ./listed_places
 import ./order
 import ./pixels { whole }
 import ./placement { Room, Span }
@@ -11,11 +13,12 @@ import ./rows { Rows }
 // How a child's place looks if its parent is taken to run in one direction.
 data Reading {
   start: Int,            // in thousandths of a pixel
+  distance: Int,         // the same in whole pixels
   nearest_allowed: Int,  // in whole pixels
   fits_padding: Bool,    // it's in its place within the padding that the edition really has
 }
 
-fn Reading.is_exact(self) -> Bool { whole(@start) == @nearest_allowed }
+fn Reading.is_exact(self) -> Bool { @distance == @nearest_allowed }
 
 // Whether the child has done nothing wrong, though its parent's padding may have moved it.
 fn Reading.fits(self) -> Bool { @is_exact() or @fits_padding }
@@ -34,6 +37,30 @@ pub data Verdict {
 
 // `cause` is for whatever is placed as if the parent ran in the other direction.
 pub fn judge(parent: Pair, children: [Pair], direction: Direction, cause: Cause) -> Verdict {
+  spec is_kept = direction == :left_to_right
+  spec is_sound = has_right_padding(parent, is_kept) and are_in_order(parent, children, is_kept)
+  claim result.placements.size == children.size
+
+  // A child that's out of place never passes.
+  claim every index, fault in result.placements {
+    fault is not none or is_placed(parent, children, index, is_kept)
+  }
+
+  // One that's in its place is never flagged because a sibling is out of place.
+  claim if is_sound {
+    every index, fault in result.placements {
+      fault is none or not is_placed(parent, children, index, is_kept)
+    }
+  }
+
+  // If at most one child is out of place, it's neither its parent's fault nor a knock-on effect.
+  claim every only: Int {
+    if is_sound and are_placed(parent, children, is_kept, only) {
+      result.reversal is none
+        and if result.placements.get(only) is some(some(fault)) { not fault.is_knock_on }
+    }
+  }
+
   neighbors = Rows.of(children)
   places = List.filled_by(children.size, index => {
     (row, at) = neighbors.around(index)
@@ -43,12 +70,29 @@ pub fn judge(parent: Pair, children: [Pair], direction: Direction, cause: Cause)
     }
   })
 
+  prove every index, place in places {
+    place.intended.is_exact() == is_placed(parent, children, index, is_kept)
+  }
+
+  prove if has_right_padding(parent, is_kept) {
+    every place in places { place.intended.fits_padding == place.intended.is_exact() }
+  }
+
   is_misplaced = places.map(place => not place.intended.fits())
   standings = order.standings(parent, children, direction, is_misplaced)
+  prove if is_sound {
+    order.has_misplaced_in_each_swap(parent, children, direction, is_misplaced)
+  }
+
+  prove if is_sound { order.blames_the_misplaced(standings, is_misplaced) }
   shows_direction = places.any(place => place.is_right_way())
 
   // One child on the wrong side is its own mistake. If they all are, it begins at the parent.
   if not shows_direction and places.count(place => place.is_wrong_way()) >= 2 {
+    prove every only: Int { not are_placed(parent, children, is_kept, only) } by {
+      counts_at_most_one(places, place => place.is_wrong_way(), only)
+    }
+
     changes_order = standings.any(standing => standing is not :in_order)
     return Verdict {
       placements: placements_in_reversed(children, neighbors, places, direction, cause),
@@ -70,7 +114,27 @@ pub fn judge(parent: Pair, children: [Pair], direction: Direction, cause: Cause)
     position_fault(place, direction, cause, is_knock_on)
   })
 
+  prove if is_sound {
+    every index, fault in placements { fault is none or not places[index].intended.is_exact() }
+  }
+
+  prove every only in 0..children.size {
+    if is_sound
+        and are_placed(parent, children, is_kept, only)
+        and not places[only].intended.is_exact() {
+      standings[only] is not :displaced
+        and placements[only] is some(fault)
+        and not fault.is_knock_on
+    }
+  }
+
   Verdict { placements, reversal: none, shows_direction }
+}
+
+proof fn counts_at_most_one<T: Exact>(items: [T], is_counted: fn(T) -> Bool, only: Int) {
+  claim if every index, item in items { index == only or not is_counted(item) } {
+    items.count(is_counted) <= if 0 <= only < items.size { 1 } else { 0 }
+  }
 }
 
 // In a parent that runs the wrong way, a child is blamed only if it's out of place for that way
@@ -82,6 +146,9 @@ fn placements_in_reversed(
   direction: Direction,
   cause: Cause,
 ) -> List<Fault?> {
+  claim result.size == children.size
+  claim every index, fault in result { (fault is none) == places[index].intended.is_exact() }
+
   readings = places.map(place => place.opposite)
   List.filled_by(children.size, index => {
     is_knock_on = is_blameless(index, children, neighbors, readings)
@@ -90,13 +157,24 @@ fn placements_in_reversed(
 }
 
 fn read_place(parent: Pair, child: Pair, row: [Span], at: Size, direction: Direction) -> Reading {
+  spec is_kept = direction == :left_to_right
+  spec place =
+    listed_places.nearest_pixel(box_rules.distance(child.edition, parent.edition, is_kept))
+  claim result.is_exact() == listed_places.is_listed(place, row, at, box_rules.room_in(parent))
+  claim if has_right_padding(parent, is_kept) { result.fits_padding == result.is_exact() }
+  claim if parent.edition.width == parent.original.width
+      and every span in row { span.growth == 0 } {
+    at < row.size and result.is_exact() == (place == listed_places.nearest_pixel(row[at].start))
+  }
+
   start = direction.start_of(child.edition, parent.edition)
+  distance = whole(start)
   allowed = placement.allowed_starts(row, at, intended_room(parent))
   nearest_allowed =
-    allowed.min_by(place => (place - whole(start)).abs()) else panic("every box has a place")
+    allowed.min_by(place => (place - distance).abs()) else panic("every box has a place")
 
-  fits_padding = placement.allowed_starts(row, at, actual_room(parent, direction)).has(whole(start))
-  Reading { start, nearest_allowed, fits_padding }
+  fits_padding = placement.allowed_starts(row, at, actual_room(parent, direction)).has(distance)
+  Reading { start, distance, nearest_allowed, fits_padding }
 }
 
 // The room that the parent would have if its padding were right.
@@ -141,7 +219,7 @@ fn position_fault(place: Place, direction: Direction, cause: Cause, is_knock_on:
 
   reading = if place.is_wrong_way() { place.opposite } else { place.intended }
   Fault {
-    problem: :position(direction, whole(place.intended.start), reading.nearest_allowed),
+    problem: :position(direction, place.intended.distance, reading.nearest_allowed),
     cause: if place.is_wrong_way() { cause } else { none },
     is_knock_on,
   }

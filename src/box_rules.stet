@@ -1,0 +1,75 @@
+// What README.md asks of one parent and its children, as terms for claims. Both editions are as
+// the screen shows them. Apart from finding a box's row, this shares no code with the checker.
+import ./layout { Element, Pair }
+import ./listed_places { nearest_pixel }
+import ./placement { Room }
+import ./rows { Rows }
+
+// The leading edge is the left one in a marked group, and otherwise the right one.
+pub spec fn distance(child: Element, parent: Element, is_kept: Bool) -> Int {
+  if is_kept { child.x } else { parent.width - child.x - child.width }
+}
+
+pub spec fn has_same_widths(parent: Pair, children: [Pair]) -> Bool {
+  parent.edition.width == parent.original.width
+    and every child in children { child.edition.width == child.original.width }
+}
+
+// It doesn't matter where the parent is, or whether the child has a mark of its own.
+pub spec fn is_placed(parent: Pair, children: [Pair], index: Int, is_kept: Bool) -> Bool {
+  child = children.get(index) else return false
+  place = nearest_pixel(distance(child.edition, parent.edition, is_kept))
+  if has_same_widths(parent, children) { return place == nearest_pixel(child.original.x) }
+
+  if Rows.of(children) returns neighbors {
+    if neighbors.around(index) returns (row, at) {
+      listed_places.is_listed(place, row, at, room_in(parent))
+    }
+  }
+}
+
+pub spec fn room_in(parent: Pair) -> Room {
+  Room {
+    start: parent.original.padding.left,
+    end: parent.original.width - parent.original.padding.right,
+    start_shift: 0,
+    end_shift: parent.edition.width - parent.original.width,
+  }
+}
+
+// Whether the children other than the one at `except` are all in their places.
+pub spec fn are_placed(parent: Pair, children: [Pair], is_kept: Bool, except: Int) -> Bool {
+  every index in 0..children.size {
+    index == except or is_placed(parent, children, index, is_kept)
+  }
+}
+
+// No two children have changed order, unless one of them is out of place.
+pub spec fn are_in_order(parent: Pair, children: [Pair], is_kept: Bool) -> Bool {
+  every a in 0..children.size {
+    every b in 0..children.size {
+      if have_swapped(parent, children[a], children[b], is_kept) {
+        not is_placed(parent, children, a, is_kept) or not is_placed(parent, children, b, is_kept)
+      }
+    }
+  }
+}
+
+pub spec fn have_swapped(parent: Pair, first: Pair, second: Pair, is_kept: Bool) -> Bool {
+  comes_before(first.original, second.original, parent.original, true)
+    and comes_before(second.edition, first.edition, parent.edition, is_kept)
+}
+
+pub spec fn comes_before(a: Element, b: Element, parent: Element, is_kept: Bool) -> Bool {
+  (start, later) = (distance(a, parent, is_kept), distance(b, parent, is_kept))
+  2 * (min(a.y + a.height, b.y + b.height) - max(a.y, b.y)) > min(a.height, b.height)
+    and nearest_pixel(start) < nearest_pixel(later)
+    and nearest_pixel(start + a.width) < nearest_pixel(later + b.width)
+}
+
+pub spec fn has_right_padding(box: Pair, is_kept: Bool) -> Bool {
+  (was, now) = (box.original.padding, box.edition.padding)
+  (leading, trailing) = if is_kept { (now.left, now.right) } else { (now.right, now.left) }
+  nearest_pixel(leading) == nearest_pixel(was.left)
+    and nearest_pixel(trailing) == nearest_pixel(was.right)
+}

@@ -1,9 +1,11 @@
 // Walks both editions of a screen together, and says which boxes are at fault.
+import ./box_rules
 import ./context { Context }
 import ./details
 import ./direction { Direction }
 import ./findings { Cause, Fault, Finding, Problem }
 import ./layout { Element, Pair }
+import ./screen_rules { is_in_order, is_right }
 import ./siblings { Verdict }
 
 // What was found in a box and everything inside it. A part counts as right only if it would be
@@ -32,6 +34,23 @@ pub fn check(take original: Element, take edition: Element) -> List<Finding> {
 // `placement` is what the box's parent found wrong with its place. So a mark on a box affects
 // what's inside it, and never where it has to be.
 fn check_box(pair: Pair, path: Str, outer: Context, placement: Fault?) -> Outcome {
+  // A mistake never passes, however deep it is.
+  claim if result.found.is_empty() {
+    placement is none and is_right(pair.original, pair.edition, outer)
+  }
+
+  // If all is right inside a box, then wherever it is, it's listed at most once, and nothing else
+  // is.
+  claim if is_right(pair.original, pair.edition, outer)
+      and is_in_order(pair.original, pair.edition, outer) {
+    not result.has_reversed_part
+      and if placement is some(fault) {
+        result.found is [only] and only.path == path and only.faults == [fault]
+      } else {
+        result.found.is_empty()
+      }
+  }
+
   context = outer.inside(pair)
   children = paired_children(pair)
   verdict = siblings.judge(pair, children, context.direction(), context.cause())
@@ -40,7 +59,22 @@ fn check_box(pair: Pair, path: Str, outer: Context, placement: Fault?) -> Outcom
   var outcome = own_evidence(pair, context, verdict, faults)
   outcome.found.append(unpaired_children(pair.original, pair.edition, path, :missing))
   outcome.found.append(unpaired_children(pair.edition, pair.original, path, :extra))
+  spec has_right_parts = screen_rules.has_right_parts(pair.original, pair.edition, context)
+  spec is_all_right =
+    is_right(pair.original, pair.edition, outer) and is_in_order(pair.original, pair.edition, outer)
+  prove context == screen_rules.inside(outer, pair.original, pair.edition)
   for index, child in children {
+    invariant if outcome.found.is_empty() {
+      screen_rules.has_each_child_of(pair.original, pair.edition)
+        and screen_rules.has_each_child_of(pair.edition, pair.original)
+        and every done in 0..index {
+          verdict.placements[done] is none
+            and is_right(children[done].original, children[done].edition, context)
+        }
+    }
+
+    invariant if is_all_right { outcome.found.is_empty() and not outcome.has_reversed_part }
+
     var inner = check_box(child, "{path}/{child.original.id}", context, verdict.placements[index])
     if verdict.reversal is not none { excuse_inherited_layout(edit inner, context.cause()) }
     outcome.add(inner)
@@ -65,6 +99,12 @@ fn check_box(pair: Pair, path: Str, outer: Context, placement: Fault?) -> Outcom
 }
 
 fn own_faults(pair: Pair, context: Context, verdict: Verdict) -> List<Fault> {
+  claim result.is_empty()
+    == (verdict.reversal is none
+      and box_rules.has_right_padding(pair, context.keeps_direction)
+      and screen_rules.has_right_arrow(pair.original, pair.edition, context.keeps_direction)
+      and screen_rules.faces_the_right_way(pair.original, pair.edition, context))
+
   (direction, cause) = (context.direction(), context.cause())
   faults = [
     verdict.reversal,
@@ -115,9 +155,25 @@ fn padding_shows_direction(pair: Pair, direction: Direction) -> Bool {
 }
 
 fn paired_children(parent: Pair) -> List<Pair> {
+  claim if screen_rules.has_each_child_of(parent.edition, parent.original) {
+    identical(result, screen_rules.pairs_of(parent.original, parent.edition))
+  }
+
   var index_by_id = Map<Str, Int>(), pairs = List<Pair>()
-  for index, child in parent.edition.children { index_by_id[child.id] = index }
-  for original in parent.original.children {
+  for index, child in parent.edition.children {
+    invariant every wanted in parent.original.children {
+      index_by_id.get(wanted.id)
+        == parent.edition.children[..index].find_last_where(other => other.id == wanted.id)
+    }
+
+    index_by_id[child.id] = index
+  }
+
+  for done, original in parent.original.children {
+    invariant if screen_rules.has_each_child_of(parent.edition, parent.original) {
+      identical(pairs, screen_rules.pairs_of(parent.original, parent.edition)[..done])
+    }
+
     index = index_by_id.get(original.id) else continue
     pairs.push(Pair { original, edition: parent.edition.children[index] })
   }
@@ -132,6 +188,8 @@ fn unpaired_children(
   path: Str,
   problem: Problem,
 ) -> List<Finding> {
+  claim result.is_empty() == screen_rules.has_each_child_of(other, parent)
+
   other_ids = Set.of(other.children.map(child => child.id[..]))
   parent.children.filter_map(child => {
     if other_ids.has(child.id) { return none }

@@ -34,6 +34,8 @@ pub data Fault { problem: Problem, cause: Cause? = none, is_knock_on: Bool = fal
 pub data Finding { path: Text, faults: List<Fault> }
 
 pub fn mark_knock_ons(edit found: List<Finding>, follows: fn(Fault) -> Bool) {
+  claim found.size == old found.size
+
   for edit finding in found {
     for edit fault in finding.faults {
       if follows(fault) { fault.is_knock_on = true }

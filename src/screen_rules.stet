@@ -1,0 +1,87 @@
+// What README.md asks of a box and everything inside it, as terms for claims. Both editions are as
+// the screen shows them. None of these terms depends on where the box itself is.
+import ./box_rules
+import ./context { Context }
+import ./layout { Element, Pair }
+
+// Everything in the box is as it should be, apart from the order of siblings.
+pub spec fn is_right(original: Element, edition: Element, outer: Context) -> Bool {
+  context = inside(outer, original, edition)
+  has_right_parts(original, edition, context)
+    and box_rules.are_placed(
+      Pair { original, edition },
+      pairs_of(original, edition),
+      context.keeps_direction,
+      -1,
+    )
+    and every child in original.children {
+      if partner(child, edition) is some(other) { is_right(child, other, context) }
+    }
+}
+
+// No two siblings in the box have changed order while both are in places that are allowed. That
+// can only happen where widths have changed.
+pub spec fn is_in_order(original: Element, edition: Element, outer: Context) -> Bool {
+  context = inside(outer, original, edition)
+  box_rules.are_in_order(
+    Pair { original, edition },
+    pairs_of(original, edition),
+    context.keeps_direction,
+  )
+    and every child in original.children {
+      if partner(child, edition) is some(other) { is_in_order(child, other, context) }
+    }
+}
+
+// A mark in either edition holds for everything inside the box.
+pub spec fn inside(outer: Context, original: Element, edition: Element) -> Context {
+  changes_flip = original.is_flipped != edition.is_flipped
+  Context {
+    keeps_direction: outer.keeps_direction or original.keeps_direction or edition.keeps_direction,
+    has_flip: outer.has_flip or changes_flip,
+    is_reflected: outer.is_reflected != changes_flip,
+    is_backwards: outer.is_backwards != edition.is_flipped,
+  }
+}
+
+pub spec fn has_right_parts(original: Element, edition: Element, context: Context) -> Bool {
+  box_rules.has_right_padding(Pair { original, edition }, context.keeps_direction)
+    and has_right_arrow(original, edition, context.keeps_direction)
+    and faces_the_right_way(original, edition, context)
+    and has_each_child_of(edition, original)
+    and has_each_child_of(original, edition)
+}
+
+pub spec fn has_right_arrow(original: Element, edition: Element, is_kept: Bool) -> Bool {
+  match original.arrow {
+    some(:left) if not is_kept => edition.arrow == :right
+    some(:right) if not is_kept => edition.arrow == :left
+    else => edition.arrow == original.arrow
+  }
+}
+
+pub spec fn faces_the_right_way(original: Element, edition: Element, context: Context) -> Bool {
+  if original.has_text or edition.has_text { return not context.is_backwards }
+
+  is_picture = original.children.size == 0 and edition.children.size == 0 and edition.arrow is none
+  not (is_picture and context.keeps_direction and context.is_reflected)
+}
+
+pub spec fn has_each_child_of(parent: Element, other: Element) -> Bool {
+  every child in other.children {
+    any same in parent.children { same.id == child.id }
+  }
+}
+
+// An export that repeats an id in one parent is refused, so the last is the only one.
+pub spec fn partner(child: Element, edition: Element) -> Element? {
+  edition.children.get(try edition.children.find_last_where(other => other.id == child.id))
+}
+
+// This is only used where each child has a partner.
+pub spec fn pairs_of(original: Element, edition: Element) -> [Pair] {
+  original.children.map(child => Pair {
+    original: child,
+    edition: partner(child, edition) else child,
+  })
+}

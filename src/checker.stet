@@ -5,7 +5,7 @@ import ./details
 import ./direction { Direction }
 import ./findings { Cause, Fault, Finding, Problem }
 import ./layout { Element, Pair }
-import ./screen_rules { is_in_order, is_right }
+import ./screen_rules { is_in_order, is_only_misplaced, is_right }
 import ./siblings { Verdict }
 
 // What was found in a box and everything inside it. A part counts as right only if it would be
@@ -51,6 +51,18 @@ fn check_box(pair: Pair, path: Str, outer: Context, placement: Fault?) -> Outcom
       }
   }
 
+  // If one box further in is misplaced, and that's the only mistake, it alone is blamed.
+  claim every route: [Int] {
+    if placement is none
+        and is_only_misplaced(route, pair.original, pair.edition, outer)
+        and is_in_order(pair.original, pair.edition, outer) {
+      screen_rules.blames_only(
+        result.found,
+        path.bytes + screen_rules.path_below(pair.original, route),
+      )
+    }
+  }
+
   context = outer.inside(pair)
   children = paired_children(pair)
   verdict = siblings.judge(pair, children, context.direction(), context.cause())
@@ -63,6 +75,22 @@ fn check_box(pair: Pair, path: Str, outer: Context, placement: Fault?) -> Outcom
   spec is_all_right =
     is_right(pair.original, pair.edition, outer) and is_in_order(pair.original, pair.edition, outer)
   prove context == screen_rules.inside(outer, pair.original, pair.edition)
+  spec is_ordered = is_in_order(pair.original, pair.edition, outer)
+  prove every route: [Int] {
+    if is_only_misplaced(route, pair.original, pair.edition, outer) and is_ordered {
+      route.size > 0
+        and 0 <= route[0] < children.size
+        and verdict.reversal is none
+        and faults.is_empty()
+        and outcome.found.is_empty()
+        and not pair.changes_flip()
+        and not context.is_reflected
+    }
+  } by {
+    prove identical(children, screen_rules.pairs_of(pair.original, pair.edition))
+    prove box_rules.are_placed(pair, children, context.keeps_direction, route[0])
+  }
+
   for index, child in children {
     invariant if outcome.found.is_empty() {
       screen_rules.has_each_child_of(pair.original, pair.edition)
@@ -75,8 +103,63 @@ fn check_box(pair: Pair, path: Str, outer: Context, placement: Fault?) -> Outcom
 
     invariant if is_all_right { outcome.found.is_empty() and not outcome.has_reversed_part }
 
+    invariant every route: [Int] {
+      if is_only_misplaced(route, pair.original, pair.edition, outer)
+          and is_in_order(pair.original, pair.edition, outer) {
+        if route.first() is some(at) and at < index {
+          screen_rules.blames_only(
+            outcome.found,
+            path.bytes + screen_rules.path_below(pair.original, route),
+          )
+        } else {
+          outcome.found.is_empty()
+        }
+      }
+    }
+
     var inner = check_box(child, "{path}/{child.original.id}", context, verdict.placements[index])
     if verdict.reversal is not none { excuse_inherited_layout(edit inner, context.cause()) }
+    prove every route: [Int] {
+      if is_only_misplaced(route, pair.original, pair.edition, outer) and is_ordered {
+        if route[0] == index {
+          screen_rules.blames_only(
+            inner.found,
+            path.bytes + screen_rules.path_below(pair.original, route),
+          )
+        } else {
+          inner.found.is_empty()
+        }
+      }
+    } by {
+      prove identical(children, screen_rules.pairs_of(pair.original, pair.edition))
+      prove identical(child.original, pair.original.children[index])
+      prove screen_rules.partner(child.original, pair.edition) is some(other)
+        and identical(other, child.edition)
+      prove is_in_order(child.original, child.edition, context)
+      prove box_rules.are_placed(pair, children, context.keeps_direction, route[0])
+      prove verdict.reversal is none
+      prove if route[0] != index {
+        is_right(child.original, child.edition, context) and verdict.placements[index] is none
+      }
+
+      prove if route[0] == index and route.size == 1 {
+        is_right(child.original, child.edition, context)
+          and verdict.placements[index] is some(fault)
+          and not fault.is_knock_on
+      }
+
+      prove if route[0] == index and route.size > 1 {
+        is_only_misplaced(route[1..], child.original, child.edition, context)
+          and verdict.placements[index] is none
+      }
+
+      prove if route[0] == index {
+        path.bytes + screen_rules.path_below(pair.original, route)
+          == "{path}/{child.original.id}".bytes
+            + screen_rules.path_below(child.original, route[1..])
+      }
+    }
+
     outcome.add(inner)
   }
 

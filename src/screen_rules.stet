@@ -2,6 +2,7 @@
 // the screen shows them. None of these terms depends on where the box itself is.
 import ./box_rules
 import ./context { Context }
+import ./findings { Finding }
 import ./layout { Element, Pair }
 
 // Everything in the box is as it should be, apart from the order of siblings.
@@ -31,6 +32,56 @@ pub spec fn is_in_order(original: Element, edition: Element, outer: Context) -> 
     and every child in original.children {
       if partner(child, edition) is some(other) { is_in_order(child, other, context) }
     }
+}
+
+// The only mistake is the place of one box, and no box around that one has gained or lost a flip.
+// `route` leads down to it, by each child's position in the original.
+pub spec fn is_only_misplaced(
+  route: [Int],
+  original: Element,
+  edition: Element,
+  outer: Context,
+) -> Bool {
+  decreases route.size
+
+  index = route.first() else return false
+  child = original.children.get(index) else return false
+  other = partner(child, edition) else return false
+  context = inside(outer, original, edition)
+  (parent, children) = (Pair { original, edition }, pairs_of(original, edition))
+  is_placed = box_rules.is_placed(parent, children, index, context.keeps_direction)
+
+  not context.has_flip
+    and not context.is_reflected
+    and has_right_parts(original, edition, context)
+    and box_rules.are_placed(parent, children, context.keeps_direction, index)
+    and (every at, sibling in original.children {
+      if at != index and partner(sibling, edition) is some(same) {
+        is_right(sibling, same, context)
+      }
+    })
+    and if route.size == 1 {
+      not is_placed and is_right(child, other, context)
+    } else {
+      is_placed and is_only_misplaced(route[1..], child, other, context)
+    }
+}
+
+// One box is listed, with one fault, which isn't a knock-on effect.
+pub spec fn blames_only(found: [Finding], path: [u8]) -> Bool {
+  found.size == 1
+    and found[0].path.bytes == path
+    and found[0].faults.size == 1
+    and not found[0].faults[0].is_knock_on
+}
+
+// The ids along the route, each after a slash.
+pub spec fn path_below(box: Element, route: [Int]) -> [u8] {
+  decreases route.size
+
+  index = route.first() else return []
+  child = box.children.get(index) else return []
+  "/".bytes + child.id.bytes + path_below(child, route[1..])
 }
 
 // A mark in either edition holds for everything inside the box.

@@ -26,9 +26,29 @@ fn Outcome.add(edit self, take other: Outcome) {
 
 // Returns the findings with parents before their children, and siblings in the original's order.
 pub fn check(take original: Element, take edition: Element) -> List<Finding> {
-  original.apply_flips()
-  edition.apply_flips()
-  check_box(Pair { original, edition }, original.id, Context {}, none).found
+  // A screen with a mistake never passes, and one with none is never flagged.
+  claim if result.is_empty() {
+    is_right(original.as_shown(), edition.as_shown(), Context {})
+  }
+
+  claim if is_right(original.as_shown(), edition.as_shown(), Context {})
+      and is_in_order(original.as_shown(), edition.as_shown(), Context {}) {
+    result.is_empty()
+  }
+
+  // A misplaced box is blamed once, and nothing inside it or beside it is flagged for that.
+  claim every route: [Int] {
+    if is_only_misplaced(route, original.as_shown(), edition.as_shown(), Context {})
+        and is_in_order(original.as_shown(), edition.as_shown(), Context {}) {
+      screen_rules.blames_only(
+        result,
+        original.id.bytes + screen_rules.path_below(original.as_shown(), route),
+      )
+    }
+  }
+
+  (shown, mirrored) = (original.as_shown(), edition.as_shown())
+  check_box(Pair { original: shown, edition: mirrored }, shown.id, Context {}, none).found
 }
 
 // `placement` is what the box's parent found wrong with its place. So a mark on a box affects

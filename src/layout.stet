@@ -30,7 +30,38 @@ pub data Element {
 
 // An export gives places, padding and arrows as they are before any flip. This changes them to what
 // the screen shows.
-pub fn Element.apply_flips(edit self, is_parent_reflected: Bool = false) {
+pub fn Element.as_shown(take self) -> Element {
+  claim is_shown_as(self, result, false)
+
+  var screen = self
+  screen.apply_flips(false)
+  screen
+}
+
+// Inside an odd number of flips, left and right are exchanged, and nothing else ever changes.
+pub spec fn is_shown_as(box: Element, shown: Element, is_parent_reflected: Bool) -> Bool {
+  is_reflected = is_parent_reflected != box.is_flipped
+  (left, right) = (box.padding.left, box.padding.right)
+  arrow: Arrow? = match box.arrow {
+    some(:left) if is_reflected => :right
+    some(:right) if is_reflected => :left
+    else => box.arrow
+  }
+
+  shown == Element { ..box, x: shown.x, padding: shown.padding, arrow, children: shown.children }
+    and (shown.padding.left, shown.padding.right)
+      == (if is_reflected { (right, left) } else { (left, right) })
+    and shown.children.size == box.children.size
+    and every index, child in box.children {
+      shown.children[index].x
+          == (if is_reflected { box.width - child.x - child.width } else { child.x })
+        and is_shown_as(child, shown.children[index], is_reflected)
+    }
+}
+
+fn Element.apply_flips(edit self, is_parent_reflected: Bool) {
+  claim @x == old @x and is_shown_as(old self, self, is_parent_reflected)
+
   is_reflected = is_parent_reflected != @is_flipped
   if is_reflected {
     @padding = Padding { left: @padding.right, right: @padding.left }

@@ -21,6 +21,15 @@ Options is cli.Cli { original as "LTR", edition as "RTL" }
 type Failure { message: Text }
 
 fn read_export(file: cli.File) -> Element {
+  // Nothing is checked unless the whole file was read and accepted.
+  claim if succeeds {
+    any io.read(path, _) returned source {
+      any layout.parse(parsed) returned screen {
+        path == file.path() and parsed == source and screen == result
+      }
+    }
+  }
+
   source = io.read(file.path()) catch e { fail Failure { message: "{e.unquoted()}" } }
   layout.parse(source) catch e {
     fail Failure { message: "{file.text()}: {e.public_message()}" }
@@ -29,6 +38,15 @@ fn read_export(file: cli.File) -> Element {
 
 // Returns true if the screen has no mistakes.
 fn run(options: Options) -> Bool {
+  // The answer is the checker's, for the two exports in the order that they were named.
+  claim if succeeds {
+    any checker.check(original, edition) returned findings {
+      result == findings.is_empty()
+        and (any read_export(file) returned read { file == options.original and read == original })
+        and (any read_export(file) returned read { file == options.edition and read == edition })
+    }
+  }
+
   found = checker.check(read_export(options.original), read_export(options.edition))
   io.with_stdout(add => add(report.render(found, options.all))) catch e {
     fail Failure { message: "the report is incomplete: {e.text()}" }
@@ -38,6 +56,11 @@ fn run(options: Options) -> Bool {
 }
 
 fn main() -> u8 {
+  // Once the command line has been read, the exit code says how the check went.
+  claim if run called {
+    (result == 0) == (run returned true) and (result == 1) == (run returned false) and result <= 2
+  }
+
   options = cli.read<Options>("mirrorcheck") catch e { return cli.report(e) }
   has_passed = run(options) catch failure {
     return io.report(2, "mirrorcheck: {system.unquoted_line(failure.message)}")

@@ -136,3 +136,38 @@ pub spec fn pairs_of(original: Element, edition: Element) -> [Pair] {
     edition: partner(child, edition) else child,
   })
 }
+
+// Where no width has changed, boxes that are in their places are in order too.
+pub proof fn same_widths_keep_order(parent: Pair, children: [Pair], is_kept: Bool) {
+  claim if box_rules.has_same_widths(parent, children) {
+    box_rules.are_in_order(parent, children, is_kept)
+  }
+}
+
+// A marked group that's moved as a whole, with nothing changed inside it, has no mistake inside.
+pub proof fn a_marked_group_may_be_moved_whole(group: Element, moved: Element, outer: Context) {
+  require moved == Element { ..group, x: moved.x }
+  require is_plain(group), not outer.is_reflected, not outer.is_backwards
+  claim if group.keeps_direction or outer.keeps_direction {
+    is_right(group, moved, outer) and is_in_order(group, moved, outer)
+  }
+
+  if not group.keeps_direction and not outer.keeps_direction { return }
+  context = inside(outer, group, moved)
+  prove every child in group.children { partner(child, moved) == child }
+  prove every child in group.children {
+    is_right(child, child, context) and is_in_order(child, child, context)
+  } by {
+    a_marked_group_may_be_moved_whole(child, child, context)
+  }
+
+  prove box_rules.has_same_widths(Pair { original: group, edition: moved }, pairs_of(group, moved))
+  same_widths_keep_order(Pair { original: group, edition: moved }, pairs_of(group, moved), true)
+}
+
+// Nothing in the box is flipped, and siblings have different ids.
+pub spec fn is_plain(box: Element) -> Bool {
+  not box.is_flipped
+    and box.children.all_distinct(child => child.id)
+    and every child in box.children { is_plain(child) }
+}

@@ -48,13 +48,17 @@ test "a box that's a little off is reported with both distances" (
   moved = Element { ..right, x: right.x + if is_nearer { -nudge * 1000 } else { nudge * 1000 } }
   screen.change(parent, box => box.children[index] = moved)
 
-  mistake = "{parent.path}/{right.id} misplaced: {parent.distance_to(moved)} px from its parent's"
-    + " {parent.leading_edge()} edge, should be {parent.distance_to(right)}"
+  mistake = misplaced(parent, right, moved)
   if is_wrong_way(parent, right, moved) {
     expect_reversed(screen, parent, mistake)
   } else {
     expect screen.mistakes() == [mistake]
   }
+}
+
+fn misplaced(parent: Spot, right: Element, moved: Element) -> Text {
+  "{parent.path}/{right.id} misplaced: {parent.distance_to(moved)} px from its parent's"
+    + " {parent.leading_edge()} edge, should be {parent.distance_to(right)}"
 }
 
 // Whether the child is where its parent would put it if it ran the other way, with the padding on
@@ -65,6 +69,45 @@ fn is_wrong_way(parent: Spot, right: Element, moved: Element) -> Bool {
     other_way = Element { ..moved, x: parent.box.width + shift - moved.x - moved.width }
     parent.distance_to(other_way) == parent.distance_to(right)
   })
+}
+
+test "a box that's far out of place is all that's listed, whatever the widths and flips" (
+  design: Design,
+  choice: u16,
+  is_to_the_left: Bool,
+) {
+  var screen = any_screen(design)
+  spot = screen.pick(choice, spot => spot.path != "s") else return
+  screen.change(spot, box => box.x += if is_to_the_left { -900_000_000 } else { 900_000_000 })
+
+  expect checker.check(screen.original, screen.edition).map(finding => finding.path) == [spot.path]
+  expect screen.mistakes().size == 1
+}
+
+// Whether the child is off center, with no sibling beside it.
+fn is_alone_on_one_side(child: Element, parent: Element) -> Bool {
+  (2 * child.x + child.width - parent.width).abs() >= 1000
+    and parent.children.count(
+      other => other.y < child.y + child.height and child.y < other.y + other.height
+    ) == 1
+}
+
+test "a box that stays on the wrong side is blamed, whether or not it's marked" (
+  design: Design,
+  choice: u16,
+) {
+  var screen = untranslated_screen(design)
+  parent = screen.pick(
+    choice,
+    spot => spot.box.children.any(child => is_alone_on_one_side(child, spot.box)),
+  ) else return
+  index = parent.box.children.find_where(child => is_alone_on_one_side(child, parent.box))
+    else panic("it was picked for that")
+  right = parent.box.children[index]
+  moved = Element { ..right, x: parent.box.width - right.x - right.width }
+  screen.change(parent, box => box.children[index] = moved)
+
+  expect_reversed(screen, parent, misplaced(parent, right, moved))
 }
 
 test "swapped padding is reported with both sides and its cause" (design: Design, choice: u16) {

@@ -84,3 +84,36 @@ test "a screen with findings has a box to blame, and no box is listed twice" (sk
   expect findings.without_knock_ons(found).is_empty() == found.is_empty()
   expect Set.of(found.map(finding => finding.path)).size == found.size
 }
+
+test "moving a container changes nothing that's found inside it" (sketch: Sketch, pixels: i8) {
+  (original, edition) = any_editions(sketch)
+  found = checker.check(original, edition)
+  for index, container in edition.children.first_items(2) {
+    var moved = copy edition
+    moved.children[index].x += Int(pixels) * 1000
+    expect faults_inside(checker.check(original, moved), container)
+      == faults_inside(found, container)
+  }
+}
+
+fn faults_inside(found: [Finding], container: Element) -> List<(Text, List<Fault>)> {
+  inside = found.filter(finding => finding.path.starts_with("s/{container.id}/"))
+  inside.map(finding => (copy finding.path, faults_at(inside, finding.path)))
+}
+
+test "the order in which siblings are listed doesn't change which boxes are blamed" (
+  sketch: Sketch,
+) {
+  (original, edition) = any_editions(sketch)
+  expect checker.check(original, listed_backwards(edition)).sorted_by(finding => finding.path[..])
+    == checker.check(original, edition).sorted_by(finding => finding.path[..])
+  expect blamed(listed_backwards(original), edition) == blamed(original, edition)
+}
+
+fn listed_backwards(box: Element) -> Element {
+  Element { ..box, children: box.children.reversed().map(child => listed_backwards(child)) }
+}
+
+fn blamed(original: Element, edition: Element) -> Set<Text> {
+  Set.of(findings.without_knock_ons(checker.check(original, edition)).map(finding => finding.path))
+}

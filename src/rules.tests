@@ -67,9 +67,7 @@ test "a reversed row is blamed on itself, unless only one child moves" (
 test "a reversed row never passes, whatever its widths" (design: Design, turns: List<u8>) {
   var edition = design.lay_out("s", translated), is_row = false
   path = change_box(edit edition, turns, box => {
-    is_row = box.children.any(
-      child => child.y < box.children[0].height + box.children[0].y and child.id != "0"
-    )
+    is_row = box.children is [first, second, ..] and second.y < first.y + first.height
     for edit child in box.children { child.x = box.width - child.x - child.width }
   })
 
@@ -85,9 +83,9 @@ fn shows_a_flip(design: Design, box: Element, is_in_marked_group: Bool) -> Bool 
     or box.arrow is not none
     or box.padding.left != box.padding.right
     or (is_kept and box.children.is_empty())
-    or box.children.any(child => {
-      (2 * child.x + child.width - box.width).abs() >= 1000
-        or shows_a_flip(design.children[child.id.to_int() else 0], child, is_kept)
+    or box.children.any(child => (2 * child.x + child.width - box.width).abs() >= 1000)
+    or List.filled_by(box.children.size, index => index).any(index => {
+      shows_a_flip(design.children[index], box.children[index], is_kept)
     })
 }
 

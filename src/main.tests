@@ -53,6 +53,7 @@ test "a screen that can't be checked exits with 2" with scenarios {
       == CommandResult { exit_code: 2, stderr: "mirrorcheck: x: no such file or folder\n" }
     expect run_command("partial ar")
       == CommandResult { exit_code: 2, stderr: "mirrorcheck: partial: \"x\": is needed\n" }
+    expect run_command("en partial") == run_command("partial ar")
     expect run_command("en").exit_code == 2
   })
 }

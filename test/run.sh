@@ -35,5 +35,11 @@ expect_text out 'failed to mirror'
 expect_exit 2 "$PROGRAM" en.json missing
 expect_text err 'no such file or folder'
 
+# A report that can't be written doesn't count as a pass.
+if [ -w /dev/full ]; then
+  expect_exit 2 sh -c '"$PROGRAM" en.json ar.json > /dev/full'
+  expect_text err 'the report is incomplete'
+fi
+
 expect_exit 0 "$PROGRAM" --help
 expect_text out usage

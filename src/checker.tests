@@ -377,3 +377,105 @@ test "a reversed row in which only one box moves is blamed on that box" {
   expect mistakes(original, original)
     == ["s/last wrong order: should come after middle (failed to mirror)"]
 }
+
+test "boxes that are out of place are blamed, even if one that isn't has passed more of them" {
+  original = screen([box("a", 100, 20), box("b", 130, 20), box("c", 160, 20)])
+  expect mistakes(original, screen([box("a", 180, 20), box("b", 270, 20), box("c", 240, 20)]))
+    == ["s/b wrong order: should come after a", "s/c wrong order: should come after a"]
+}
+
+test "a parent isn't blamed if one of its children is on the right side" {
+  (a, b) = (box("a", 16, 40), box("b", 16, 40, y: 20))
+  fault = "misplaced: 244 px from its parent's right edge, should be 16 (failed to mirror)"
+  expect mistakes(screen([a, b, box("c", 16, 40, y: 40)]), screen([a, b, box("c", 244, 40, y: 40)]))
+    == ["s/a {fault}", "s/b {fault}"]
+}
+
+test "a box that keeps its gap from a misplaced label is a knock-on effect, whatever its width" {
+  original = screen([box("label", 16, 100), box("badge", 124, 20)])
+  expect mistakes(original, screen([box("label", 150, 130), box("badge", 122, 20)]))
+    == ["s/label misplaced: 20 px from its parent's right edge, should be 16"]
+}
+
+test "a box on the wrong side should be at its own mirror image, if several places are allowed" {
+  original = screen([box("label", 16, 100), box("badge", 124, 20)])
+  expect mistakes(original, screen([box("label", 214, 70), box("badge", 94, 20)]))
+    == ["s/badge misplaced: 186 px from its parent's right edge, should be 94 (failed to mirror)"]
+}
+
+test "of two boxes that end together and grow alike, a row goes through the last by id" {
+  var boxes: List<Element> = [
+    box("a", 0, 100),
+    box("b", 50, 50),
+    box("label", 0, 40),
+    box("icon", 108, 20),
+  ]
+  if each(false, true) { boxes.swap(0, 1) }
+  edition =
+    screen([box("a", 200, 100), box("b", 170, 50), box("label", 230, 70), box("icon", 142, 20)])
+  expect mistakes(screen(boxes), edition) == []
+}
+
+// Checks a row that failed to mirror, whose second box has these contents in each edition.
+fn in_unmirrored_row(take original: Element, take edition: Element) -> List<Text> {
+  first = box("a", 0, 20)
+  mistakes(
+    screen([first, Element { ..original, x: 30_000 }]),
+    screen([first, Element { ..edition, x: 30_000 }]),
+  )
+}
+
+test "a lone box or a wrong order that's nested in an unmirrored row follows from it" {
+  nested = each(
+    box("b", 0, 100, [box("icon", 4, 10)]),
+    box("b", 0, 100, [box("middle", 45, 10), box("last", 70, 10)]),
+  )
+  expect in_unmirrored_row(nested, nested) == ["s {unmirrored_row}"]
+}
+
+test "a box is partly mirrored if its padding is, or something deep inside it" {
+  original = padded(box("b", 0, 100, [box("icon", 4, 10)]), 2, 0)
+  expect in_unmirrored_row(original, padded(original, 0, 2)) == [
+    "s {unmirrored_row}",
+    "s/b/icon misplaced: 86 px from its parent's right edge, should be 4 (failed to mirror)",
+  ]
+
+  holding = padded(box("b", 0, 100, [box("fill", 0, 100, [box("icon", 4, 10)])]), 2, 0)
+  edition = padded(box("b", 0, 100, [box("fill", 0, 100, [box("icon", 86, 10)])]), 2, 0)
+  expect in_unmirrored_row(holding, edition) == [
+    "s {unmirrored_row}",
+    "s/b swapped padding: 2 px left and 0 right, should be 0 px left and 2 right (failed to mirror)",
+  ]
+}
+
+test "a marked group neither takes its direction from an unmirrored row, nor shows one" {
+  phone = kept(box("phone", 0, 100, [box("code", 0, 30)]))
+  holding = padded(box("b", 0, 100, [phone]), 2, 0)
+  expect in_unmirrored_row(holding, holding) == ["s {unmirrored_row}"]
+  expect in_unmirrored_row(phone, kept(box("phone", 0, 100, [box("code", 70, 30)]))) == [
+    "s {unmirrored_row}",
+    "s/phone/code misplaced: 70 px from its parent's left edge, should be 0"
+      + " (flipped, but should keep its direction)",
+  ]
+}
+
+test "a flip isn't blamed if any part that it affects is the right way round, however deep" {
+  plain = box("part", 0, 300)
+  (part, shown) = each(
+    (pointing(plain, :left), pointing(plain, :left)),
+    (padded(plain, 4, 0), padded(plain, 4, 0)),
+    (label(plain), flipped(label(plain))),
+  )
+  original = screen([box("a", 16, 40), box("fill", 0, 300, [part], y: 20)])
+  edition = flipped(screen([box("a", 244, 40), box("fill", 0, 300, [shown], y: 20)]))
+  expect mistakes(original, edition)
+    == ["s/a misplaced: 244 px from its parent's right edge, should be 16 (mirrored twice)"]
+}
+
+test "a stray flip doesn't excuse a mistake that has nothing to do with direction" {
+  original = screen([box("a", 16, 40), box("b", 16, 40, y: 20)])
+  expect mistakes(original, flipped(screen([box("a", 244, 40)]))) == [
+    "s reflected: a flip reverses everything inside it (mirrored twice)",
+    "s/b missing: only the left-to-right edition has it",
+  ]
+}

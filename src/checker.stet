@@ -5,7 +5,7 @@ import ./details
 import ./direction { Direction }
 import ./findings { Cause, Fault, Finding, Problem }
 import ./layout { Element, Pair }
-import ./screen_rules { is_in_order, is_only_misplaced, is_right }
+import ./screen_rules { blames_only, is_faultless, is_only_misplaced, is_right }
 import ./siblings { Verdict }
 
 // What was found in a box and everything inside it. A part counts as right only if it would be
@@ -31,19 +31,12 @@ pub fn check(take original: Element, take edition: Element) -> List<Finding> {
     is_right(original.as_shown(), edition.as_shown(), Context {})
   }
 
-  claim if is_right(original.as_shown(), edition.as_shown(), Context {})
-      and is_in_order(original.as_shown(), edition.as_shown(), Context {}) {
-    result.is_empty()
-  }
+  claim if is_faultless(original.as_shown(), edition.as_shown(), Context {}) { result.is_empty() }
 
   // A misplaced box is blamed once, and nothing inside it or beside it is flagged for that.
   claim every route: [Int] {
-    if is_only_misplaced(route, original.as_shown(), edition.as_shown(), Context {})
-        and is_in_order(original.as_shown(), edition.as_shown(), Context {}) {
-      screen_rules.blames_only(
-        result,
-        original.id.bytes + screen_rules.path_below(original.as_shown(), route),
-      )
+    if is_only_misplaced(route, original.as_shown(), edition.as_shown(), Context {}) {
+      blames_only(result, route, original.as_shown(), original.id)
     }
   }
 
@@ -61,8 +54,7 @@ fn check_box(pair: Pair, path: Str, outer: Context, placement: Fault?) -> Outcom
 
   // If all is right inside a box, then wherever it is, it's listed at most once, and nothing else
   // is.
-  claim if is_right(pair.original, pair.edition, outer)
-      and is_in_order(pair.original, pair.edition, outer) {
+  claim if is_faultless(pair.original, pair.edition, outer) {
     not result.has_reversed_part
       and if placement is some(fault) {
         result.found is [only] and only.path == path and only.faults == [fault]
@@ -73,13 +65,8 @@ fn check_box(pair: Pair, path: Str, outer: Context, placement: Fault?) -> Outcom
 
   // If one box further in is misplaced, and that's the only mistake, it alone is blamed.
   claim every route: [Int] {
-    if placement is none
-        and is_only_misplaced(route, pair.original, pair.edition, outer)
-        and is_in_order(pair.original, pair.edition, outer) {
-      screen_rules.blames_only(
-        result.found,
-        path.bytes + screen_rules.path_below(pair.original, route),
-      )
+    if placement is none and is_only_misplaced(route, pair.original, pair.edition, outer) {
+      blames_only(result.found, route, pair.original, path)
     }
   }
 
@@ -91,24 +78,16 @@ fn check_box(pair: Pair, path: Str, outer: Context, placement: Fault?) -> Outcom
   var outcome = own_evidence(pair, context, verdict, faults)
   outcome.found.append(unpaired_children(pair.original, pair.edition, path, :missing))
   outcome.found.append(unpaired_children(pair.edition, pair.original, path, :extra))
-  spec has_right_parts = screen_rules.has_right_parts(pair.original, pair.edition, context)
-  spec is_all_right =
-    is_right(pair.original, pair.edition, outer) and is_in_order(pair.original, pair.edition, outer)
   prove context == screen_rules.inside(outer, pair.original, pair.edition)
-  spec is_ordered = is_in_order(pair.original, pair.edition, outer)
   prove every route: [Int] {
-    if is_only_misplaced(route, pair.original, pair.edition, outer) and is_ordered {
-      route.size > 0
-        and 0 <= route[0] < children.size
+    if is_only_misplaced(route, pair.original, pair.edition, outer) {
+      route[0] < children.size
         and verdict.reversal is none
         and faults.is_empty()
         and outcome.found.is_empty()
-        and not pair.changes_flip()
-        and not context.is_reflected
     }
   } by {
-    prove identical(children, screen_rules.pairs_of(pair.original, pair.edition))
-    prove box_rules.are_placed(pair, children, context.keeps_direction, route[0])
+    screen_rules.begin_route(route, pair, children, outer)
   }
 
   for index, child in children {
@@ -121,16 +100,14 @@ fn check_box(pair: Pair, path: Str, outer: Context, placement: Fault?) -> Outcom
         }
     }
 
-    invariant if is_all_right { outcome.found.is_empty() and not outcome.has_reversed_part }
+    invariant if is_faultless(pair.original, pair.edition, outer) {
+      outcome.found.is_empty() and not outcome.has_reversed_part
+    }
 
     invariant every route: [Int] {
-      if is_only_misplaced(route, pair.original, pair.edition, outer)
-          and is_in_order(pair.original, pair.edition, outer) {
-        if route.first() is some(at) and at < index {
-          screen_rules.blames_only(
-            outcome.found,
-            path.bytes + screen_rules.path_below(pair.original, route),
-          )
+      if is_only_misplaced(route, pair.original, pair.edition, outer) {
+        if route[0] < index {
+          blames_only(outcome.found, route, pair.original, path)
         } else {
           outcome.found.is_empty()
         }
@@ -140,44 +117,15 @@ fn check_box(pair: Pair, path: Str, outer: Context, placement: Fault?) -> Outcom
     var inner = check_box(child, "{path}/{child.original.id}", context, verdict.placements[index])
     if verdict.reversal is not none { excuse_inherited_layout(edit inner, context.cause()) }
     prove every route: [Int] {
-      if is_only_misplaced(route, pair.original, pair.edition, outer) and is_ordered {
+      if is_only_misplaced(route, pair.original, pair.edition, outer) {
         if route[0] == index {
-          screen_rules.blames_only(
-            inner.found,
-            path.bytes + screen_rules.path_below(pair.original, route),
-          )
+          blames_only(inner.found, route, pair.original, path)
         } else {
           inner.found.is_empty()
         }
       }
     } by {
-      prove identical(children, screen_rules.pairs_of(pair.original, pair.edition))
-      prove identical(child.original, pair.original.children[index])
-      prove screen_rules.partner(child.original, pair.edition) is some(other)
-        and identical(other, child.edition)
-      prove is_in_order(child.original, child.edition, context)
-      prove box_rules.are_placed(pair, children, context.keeps_direction, route[0])
-      prove verdict.reversal is none
-      prove if route[0] != index {
-        is_right(child.original, child.edition, context) and verdict.placements[index] is none
-      }
-
-      prove if route[0] == index and route.size == 1 {
-        is_right(child.original, child.edition, context)
-          and verdict.placements[index] is some(fault)
-          and not fault.is_knock_on
-      }
-
-      prove if route[0] == index and route.size > 1 {
-        is_only_misplaced(route[1..], child.original, child.edition, context)
-          and verdict.placements[index] is none
-      }
-
-      prove if route[0] == index {
-        path.bytes + screen_rules.path_below(pair.original, route)
-          == "{path}/{child.original.id}".bytes
-            + screen_rules.path_below(child.original, route[1..])
-      }
+      screen_rules.follow_route(route, pair, children, outer, index, path)
     }
 
     outcome.add(inner)

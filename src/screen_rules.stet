@@ -34,6 +34,10 @@ pub spec fn is_in_order(original: Element, edition: Element, outer: Context) -> 
     }
 }
 
+pub spec fn is_faultless(original: Element, edition: Element, outer: Context) -> Bool {
+  is_right(original, edition, outer) and is_in_order(original, edition, outer)
+}
+
 // The only mistake is the place of one box, and no box around that one has gained or lost a flip.
 // `route` leads down to it, by each child's position in the original.
 pub spec fn is_only_misplaced(
@@ -53,6 +57,7 @@ pub spec fn is_only_misplaced(
 
   not context.has_flip
     and not context.is_reflected
+    and is_in_order(original, edition, outer)
     and has_right_parts(original, edition, context)
     and box_rules.are_placed(parent, children, context.keeps_direction, index)
     and (every at, sibling in original.children {
@@ -67,10 +72,10 @@ pub spec fn is_only_misplaced(
     }
 }
 
-// One box is listed, with one fault, which isn't a knock-on effect.
-pub spec fn blames_only(found: [Finding], path: [u8]) -> Bool {
+// Only the box at the end of the route is listed, with one fault, which isn't a knock-on effect.
+pub spec fn blames_only(found: [Finding], route: [Int], top: Element, top_path: [u8]) -> Bool {
   found.size == 1
-    and found[0].path.bytes == path
+    and found[0].path.bytes == top_path + path_below(top, route)
     and found[0].faults.size == 1
     and not found[0].faults[0].is_knock_on
 }
@@ -170,4 +175,45 @@ pub spec fn is_plain(box: Element) -> Bool {
   not box.is_flipped
     and box.children.all_distinct(child => child.id)
     and every child in box.children { is_plain(child) }
+}
+
+// What `is_only_misplaced` says of the box where the route begins.
+pub proof fn begin_route(route: [Int], parent: Pair, children: [Pair], outer: Context) {
+  spec context = inside(outer, parent.original, parent.edition)
+
+  require is_only_misplaced(route, parent.original, parent.edition, outer)
+  require identical(children, pairs_of(parent.original, parent.edition))
+
+  claim 0 <= route[0] < children.size and has_right_parts(parent.original, parent.edition, context)
+  claim box_rules.are_placed(parent, children, context.keeps_direction, route[0])
+  claim box_rules.are_in_order(parent, children, context.keeps_direction)
+}
+
+// What it says of one of that box's children.
+pub proof fn follow_route(
+  route: [Int],
+  parent: Pair,
+  children: [Pair],
+  outer: Context,
+  index: Int,
+  path: [u8],
+) {
+  require is_only_misplaced(route, parent.original, parent.edition, outer)
+  require identical(children, pairs_of(parent.original, parent.edition)), 0 <= index < children.size
+
+  spec context = inside(outer, parent.original, parent.edition)
+  spec child = children[index]
+  claim box_rules.are_placed(parent, children, context.keeps_direction, route[0])
+  claim box_rules.is_placed(parent, children, index, context.keeps_direction)
+    == (index != route[0] or route.size > 1)
+  claim if index == route[0] and route.size > 1 {
+    is_only_misplaced(route[1..], child.original, child.edition, context)
+  } else {
+    is_faultless(child.original, child.edition, context)
+  }
+
+  claim if index == route[0] {
+    path + path_below(parent.original, route)
+      == path + "/".bytes + child.original.id.bytes + path_below(child.original, route[1..])
+  }
 }

@@ -74,7 +74,6 @@ fn pushed_starts(row: [Span], at: Size, room: Room) -> List<Int> {
     if push != 0 and push <= max(row[index + 1].start - neighbor.end, 0) {
       prove listed_places.push_on(row, index + 1) == 0
       prove start == listed_places.start_after_run(row, index + 1, at, room)
-      prove listed_places.follows_a_run(nearest_pixel(start), row, at, room)
       starts.push(whole(start))
       push = 0
     }

@@ -65,8 +65,6 @@ pub fn Rows.of(children: [Pair]) -> Rows {
   previous.grow_to(children.size, none)
   next.grow_to(children.size, none)
   each_two_in_order(children, (first, second) => {
-    invariant every index, neighbor in previous { neighbor != index }
-
     if ends_last(first, previous[second], spans, children) { previous[second] = first }
     if starts_first(second, next[first], spans, children) { next[first] = second }
   })

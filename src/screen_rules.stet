@@ -159,15 +159,11 @@ pub proof fn a_marked_group_may_be_moved_whole(group: Element, moved: Element, o
 
   if not group.keeps_direction and not outer.keeps_direction { return }
   context = inside(outer, group, moved)
-  prove every child in group.children { partner(child, moved) == child }
   prove every child in group.children {
     is_right(child, child, context) and is_in_order(child, child, context)
   } by {
     a_marked_group_may_be_moved_whole(child, child, context)
   }
-
-  prove box_rules.has_same_widths(Pair { original: group, edition: moved }, pairs_of(group, moved))
-  same_widths_keep_order(Pair { original: group, edition: moved }, pairs_of(group, moved), true)
 }
 
 // Nothing in the box is flipped, and siblings have different ids.

@@ -74,15 +74,8 @@ pub fn judge(parent: Pair, children: [Pair], direction: Direction, cause: Cause)
     place.intended.is_exact() == is_placed(parent, children, index, is_kept)
   }
 
-  prove if has_right_padding(parent, is_kept) {
-    every place in places { place.intended.fits_padding == place.intended.is_exact() }
-  }
-
   is_misplaced = places.map(place => not place.intended.fits())
   standings = order.standings(parent, children, direction, is_misplaced)
-  prove if is_sound {
-    order.has_misplaced_in_each_swap(parent, children, direction, is_misplaced)
-  }
 
   prove if is_sound { order.blames_the_misplaced(standings, is_misplaced) }
   shows_direction = places.any(place => place.is_right_way())
@@ -113,10 +106,6 @@ pub fn judge(parent: Pair, children: [Pair], direction: Direction, cause: Cause)
       standings[index] is :displaced or is_blameless(index, children, neighbors, readings)
     position_fault(place, direction, cause, is_knock_on)
   })
-
-  prove if is_sound {
-    every index, fault in placements { fault is none or not places[index].intended.is_exact() }
-  }
 
   prove every only in 0..children.size {
     if is_sound

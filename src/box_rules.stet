@@ -37,7 +37,8 @@ pub spec fn room_in(parent: Pair) -> Room {
   }
 }
 
-// Whether the children other than the one at `except` are all in their places.
+// Whether all the children are in their places, apart from the one at `except`, which is -1 for
+// none.
 pub spec fn are_placed(parent: Pair, children: [Pair], is_kept: Bool, except: Int) -> Bool {
   every index in 0..children.size {
     index == except or is_placed(parent, children, index, is_kept)

@@ -114,6 +114,14 @@ fn check_box(pair: Pair, path: Str, outer: Context, placement: Fault?) -> Outcom
       }
     }
 
+    // The prover finds this by itself, but only by a long search.
+    prove if is_faultless(pair.original, pair.edition, outer) {
+      is_faultless(child.original, child.edition, context) and verdict.placements[index] is none
+    } by {
+      prove identical(children, screen_rules.pairs_of(pair.original, pair.edition))
+      prove identical(child.original, pair.original.children[index])
+    }
+
     var inner = check_box(child, "{path}/{child.original.id}", context, verdict.placements[index])
     if verdict.reversal is not none { excuse_inherited_layout(edit inner, context.cause()) }
     prove every route: [Int] {

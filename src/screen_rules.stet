@@ -153,15 +153,11 @@ pub proof fn same_widths_keep_order(parent: Pair, children: [Pair], is_kept: Boo
 pub proof fn a_marked_group_may_be_moved_whole(group: Element, moved: Element, outer: Context) {
   require moved == Element { ..group, x: moved.x }
   require is_plain(group), not outer.is_reflected, not outer.is_backwards
-  claim if group.keeps_direction or outer.keeps_direction {
-    is_right(group, moved, outer) and is_in_order(group, moved, outer)
-  }
+  claim if group.keeps_direction or outer.keeps_direction { is_faultless(group, moved, outer) }
 
   if not group.keeps_direction and not outer.keeps_direction { return }
   context = inside(outer, group, moved)
-  prove every child in group.children {
-    is_right(child, child, context) and is_in_order(child, child, context)
-  } by {
+  prove every child in group.children { is_faultless(child, child, context) } by {
     a_marked_group_may_be_moved_whole(child, child, context)
   }
 }

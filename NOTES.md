@@ -4,6 +4,7 @@
 - **What does an export look like?** The spec names no format. Each edition of a screen is one JSON file, as README.md describes.
 - **How is "mirrored twice" told from "failed to mirror"?** Both look like the original. An export says which boxes have a horizontal flip, and a mistake counts as "mirrored twice" only where a flip was added or removed.
 - **Where should a box sit once a label's width has changed?** An export doesn't say what each box is attached to. So any place that the original's spacing supports is accepted, as README.md lists. The 24 px there is our guess at the widest ordinary gap. A layout that's outside that list is reported although it may be intended, such as a row that wraps at a different box in the translation, one whose flexible gap is narrower than a fixed gap of over 24 px, or a tall box that's pushed by a line which wasn't the longest in the original.
+- **May text be backwards on purpose?** We assume not, so the edition's is reported even if the original's is backwards too.
 - **Are the distances rounded, or their difference?** Each distance is, so 10.4 and 10.6 differ, and 9.6 and 10.4 don't.
 
 ## Rules that must always hold
@@ -24,5 +25,5 @@
 - Of two boxes in the wrong order, the one that's out of place is blamed. If both are, it's the one that passed more siblings, and then the one that should come first.
 - A box that keeps its gap from a misplaced neighbor before it is a knock-on effect.
 - If everything that a flip affects runs the wrong way, the box with the flip is blamed for all of it. Otherwise each box inside is blamed for itself.
-- In a marked group, a box with no arrow, and no children in either edition, is taken to be a picture, and has to face as it does in the original. Text has to face forward even if the original's doesn't. Nothing inside a marked group can opt back in to mirroring.
+- In a marked group, a box with no arrow, and no children in either edition, is taken to be a picture, and has to face as it does in the original. Nothing inside a marked group can opt back in to mirroring.
 - An export is refused if it has an unknown field, a negative size or padding, or a number beyond 100,000,000, though `top` and `bottom` aren't looked at. The JSON library also limits it to 1 GiB, and to about 5,000 nested boxes.

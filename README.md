@@ -47,10 +47,20 @@ The leading edge is the right one, or the left one inside a marked group. If no 
 Any other place is a mistake. A row has a gap at each end too. Those gaps, centering and the trailing edge are all measured inside the parent's padding.
 
 ## What's proved and what's tested
-Proved, for the functions that judge one box:
-- Padding passes exactly when it's the original's in whole pixels, swapped if the box runs from right to left.
-- An arrow passes exactly when it points as in the original, with left and right exchanged if the box runs from right to left.
-- Given a box's row, it's allowed each place in the list above, and no other. If no width has changed, that's only the original's distance. Finding the row and measuring the box are only tested.
+Proved, for every two screens that have been read, with their flips and marks, and at any depth:
+- A screen never passes if it has a missing or an extra box, wrong padding, a misdirected arrow, text or a marked picture that's backwards, or a box at a place that isn't listed above. Where no width has changed in a parent, only the original's distance passes there, so a wrong order can't either.
+- A screen passes if it has none of those, and no siblings have changed order.
+- If the only mistake is one box's place, then that box is blamed once, and nothing inside it, beside it or around it is flagged. This is proved where no box around it has gained or lost a flip.
+- A marked group has to move with its parent like any other box, and what's inside it is measured from the left. If it has no flips in it or around it, then moving it whole leaves no mistake inside it.
 - Rounding never makes two distances equal if they're a pixel or more apart.
+- Once the command line has been accepted, the exit code is 0 or 1 only if both files were read and parsed, and then it says whether the checker found anything.
 
-The rest is only tested: reading exports, flips, marks, order, which box is blamed, and the report. Generated designs are laid out in both directions, and have to pass. With one mistake planted, the right box has to be blamed. Disorderly screens are compared with a plain model. Arithmetic overflow and indexes are checked at run time.
+The claims' terms are in src/screen_rules.stet, src/box_rules.stet and src/listed_places.stet. Where widths have changed, they take each box's row from the checker, so finding the row is only tested. The proofs cover runs that finish: arithmetic overflow and indexes are checked at run time.
+
+Only tested:
+- That a wrong order never passes where widths have changed.
+- Which box is blamed for any other mistake, for several at once, or inside a flip, and what counts as a knock-on effect.
+- The report's words, numbers and causes.
+- That an export is parsed correctly, and that a faulty one is refused.
+
+Generated designs have rows, columns, lines beside a tall box, text, marks and flips. They're laid out in both directions, and have to pass. With one mistake planted, the right box has to be blamed, with the right numbers and cause. Disorderly screens are compared with a plain model box by box, with and without changed widths.

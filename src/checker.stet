@@ -120,6 +120,9 @@ fn check_box(pair: Pair, path: Str, outer: Context, placement: Fault?) -> Outcom
     } by {
       prove identical(children, screen_rules.pairs_of(pair.original, pair.edition))
       prove identical(child.original, pair.original.children[index])
+      prove box_rules.are_placed(pair, children, context.keeps_direction, -1)
+      prove box_rules.are_in_order(pair, children, context.keeps_direction)
+      prove box_rules.is_placed(pair, children, index, context.keeps_direction)
     }
 
     var inner = check_box(child, "{path}/{child.original.id}", context, verdict.placements[index])

@@ -134,11 +134,15 @@ pub spec fn partner(child: Element, edition: Element) -> Element? {
   edition.children.get(try edition.children.find_last_where(other => other.id == child.id))
 }
 
-// This is only used where each child has a partner.
+// This is only used where each child has a partner. It doesn't call `partner`, since a Pair would
+// borrow that temporary copy, and `stet test --coverage` then reads it after it's gone.
 pub spec fn pairs_of(original: Element, edition: Element) -> [Pair] {
-  original.children.map(child => Pair {
-    original: child,
-    edition: partner(child, edition) else child,
+  original.children.map(child => {
+    if edition.children.find_last_where(other => other.id == child.id) is some(at) {
+      Pair { original: child, edition: edition.children[at] }
+    } else {
+      Pair { original: child, edition: child }
+    }
   })
 }
 

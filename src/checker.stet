@@ -114,16 +114,8 @@ fn check_box(pair: Pair, path: Str, outer: Context, placement: Fault?) -> Outcom
       }
     }
 
-    // The prover finds this by itself, but only by a long search.
-    prove if is_faultless(pair.original, pair.edition, outer) {
-      is_faultless(child.original, child.edition, context) and verdict.placements[index] is none
-    } by {
-      prove identical(children, screen_rules.pairs_of(pair.original, pair.edition))
-      prove identical(child.original, pair.original.children[index])
-      prove box_rules.are_placed(pair, children, context.keeps_direction, -1)
-      prove box_rules.are_in_order(pair, children, context.keeps_direction)
-      prove box_rules.is_placed(pair, children, index, context.keeps_direction)
-    }
+    // Without this, the proof needs a long search.
+    proof screen_rules.enter_faultless(pair, children, outer, index)
 
     var inner = check_box(child, "{path}/{child.original.id}", context, verdict.placements[index])
     if verdict.reversal is not none { excuse_inherited_layout(edit inner, context.cause()) }
@@ -141,6 +133,9 @@ fn check_box(pair: Pair, path: Str, outer: Context, placement: Fault?) -> Outcom
 
     outcome.add(inner)
   }
+
+  // This saves the prover a long search too.
+  proof screen_rules.leave_right(pair, children, outer)
 
   // A marked group that's reflected with its parent needs a flip of its own to turn it back.
   begins_marked_group = context.keeps_direction and not outer.keeps_direction

@@ -173,6 +173,38 @@ pub spec fn is_plain(box: Element) -> Bool {
     and every child in box.children { is_plain(child) }
 }
 
+// A box is right if its own parts are, and each child is in its place and is right.
+pub proof fn leave_right(parent: Pair, children: [Pair], outer: Context) {
+  require if has_each_child_of(parent.edition, parent.original) {
+    identical(children, pairs_of(parent.original, parent.edition))
+  }
+
+  spec context = inside(outer, parent.original, parent.edition)
+  claim if has_right_parts(parent.original, parent.edition, context)
+      and every index, child in children {
+        box_rules.is_placed(parent, children, index, context.keeps_direction)
+          and is_right(child.original, child.edition, context)
+      } {
+    is_right(parent.original, parent.edition, outer)
+  }
+}
+
+// What `is_faultless` says of a box's children, and of the one at `index`.
+pub proof fn enter_faultless(parent: Pair, children: [Pair], outer: Context, index: Int) {
+  require 0 <= index < children.size
+  require if has_each_child_of(parent.edition, parent.original) {
+    identical(children, pairs_of(parent.original, parent.edition))
+  }
+
+  spec context = inside(outer, parent.original, parent.edition)
+  claim if is_faultless(parent.original, parent.edition, outer) {
+    box_rules.are_in_order(parent, children, context.keeps_direction)
+      and box_rules.are_placed(parent, children, context.keeps_direction, -1)
+      and box_rules.is_placed(parent, children, index, context.keeps_direction)
+      and is_faultless(children[index].original, children[index].edition, context)
+  }
+}
+
 // What `is_only_misplaced` says of the box where the route begins.
 pub proof fn begin_route(route: [Int], parent: Pair, children: [Pair], outer: Context) {
   spec context = inside(outer, parent.original, parent.edition)

@@ -175,6 +175,29 @@ test "it makes no difference which of two stacked boxes is listed first" {
   expect mistakes(screen(boxes), edition) == []
 }
 
+test "a line with no height is pushed along with its row" {
+  line = Element { ..box("line", 64, 30, y: 10), height: 0 }
+  original = screen([box("one", 16, 40), line, box("two", 102, 40)])
+  (one, two) = (box("one", 224, 60), box("two", 138, 40))
+  expect mistakes(original, screen([one, Element { ..line, x: 186_000 }, two])) == []
+  expect mistakes(original, screen([one, Element { ..line, x: 206_000 }, two]))
+    == ["s/line misplaced: 64 px from its parent's right edge, should be 84"]
+}
+
+test "a hairline that touches a label is pushed by it" {
+  rule = Element { ..box("rule", 76, 0), width: each(333, 0) }
+  original = screen([box("label", 16, 60), rule])
+  longer = box("label", 204, 80)
+  expect mistakes(original, screen([longer, Element { ..rule, x: 204_000 - rule.width }])) == []
+  expect mistakes(original, screen([longer, Element { ..rule, x: 224_000 - rule.width }]))
+    == ["s/rule misplaced: 76 px from its parent's right edge, should be 96"]
+}
+
+test "a label that's empty in the original pushes the box that it touches" {
+  original = screen([box("prefix", 16, 0), box("amount", 16, 60)])
+  expect mistakes(original, screen([box("prefix", 254, 30), box("amount", 194, 60)])) == []
+}
+
 test "swapped padding is blamed on the container, and not on the children that it moves" {
   original = padded(screen([box("a", 16, 40), box("b", 60, 40)]), 16, 8)
   swapped = "s swapped padding: 16 px left and 8 right, should be 8 px left and 16 right"

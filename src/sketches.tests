@@ -12,6 +12,12 @@ pub table Scale | step: Int {
   large         | 2200
 }
 
+table Height | size: Int {
+  usual      | 8000
+  tall       | 16_000
+  flat       | 0
+}
+
 // Which editions mark the box to keep its direction.
 type Mark = both | original | edition
 
@@ -29,7 +35,7 @@ type Slip =
 pub data Sketch {
   x: Steps,
   line: Line,
-  is_tall: Bool,
+  height: Height,
   width: Steps,
   translated_width: Steps?,
   left: Steps,
@@ -53,7 +59,7 @@ fn Sketch.original(self, id: Str, step: Int) -> Element {
     x: @x * step,
     y: @line * 4000,
     width: @width * step,
-    height: if @is_tall { 16_000 } else { 8000 },
+    height: @height.size,
     padding: Padding { left: @left * step, right: @right * step },
     arrow: @arrow,
     keeps_direction: @mark is some(:both | :original),

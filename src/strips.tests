@@ -1,0 +1,58 @@
+// Tries single rows of boxes of any size, down to nothing, that may touch each other.
+import ./checker
+import ./layout { Element }
+
+// These few values fall on both sides of a half pixel, and make touching boxes common.
+table Extent | size: Int {
+  nothing    | 0
+  hairline   | 333
+  half       | 500
+  pixel      | 1000
+  icon       | 20_000
+  label      | 61_250
+}
+
+data Item { gap: Extent, width: Extent, translated_width: Extent, height: Extent }
+
+// Lays the items out one after another, centered on one line, in a parent with room to spare.
+fn strip(items: [Item], is_edition: Bool) -> Element {
+  width = 2_000_000
+  var children = List<Element>(), end = 16_000
+  for index, item in items {
+    (start, length) = (end + item.gap.size, item.width_in(is_edition))
+    children.push(Element {
+      id: "{index}",
+      x: if is_edition { width - start - length } else { start },
+      y: 40_000 - item.height.size / 2,
+      width: length,
+      height: item.height.size,
+    })
+
+    end = start + length
+  }
+
+  Element { id: "s", x: 0, width, height: 80_000, children }
+}
+
+fn Item.width_in(self, is_edition: Bool) -> Int {
+  if is_edition { @translated_width.size } else { @width.size }
+}
+
+// Of two boxes with no width at one point, an export can't say which is first, so they're parted.
+fn in_plain_order(drawn: [Item]) -> List<Item> {
+  var items = copy drawn.first_items(8)
+  for index in 1..items.size {
+    if items[index - 1].width == :nothing and items[index].width == :nothing {
+      if items[index].gap == :nothing { items[index].gap = :hairline }
+    }
+  }
+
+  items
+}
+
+test "a row that's laid out again for its translation passes, however thin its boxes" (
+  drawn: List<Item>,
+) {
+  items = in_plain_order(drawn)
+  expect checker.check(strip(items, is_edition: false), strip(items, is_edition: true)) == []
+}

@@ -16,8 +16,8 @@
 6. An export that can't be read in full never passes.
 
 ## Other rules
-- Any box may change its width, and nothing vertical is compared. `y` and `height` only decide which siblings share a row, which they do if over half of the shorter one is beside the other.
-- A box's row goes from neighbor to nearest neighbor in the original. Of several lines that are equally near a tall box, it goes through the one that ends last, then the one that grows most, and then the one whose id sorts last.
+- Any box may change its width, and nothing vertical is compared. `y` and `height` only decide which siblings share a row, which they do if the shorter one's middle is between the other's top and bottom, or if their middles are level.
+- A box's row goes from neighbor to nearest neighbor in the original. A box that covers another isn't its neighbor, but a hairline or an empty box at its edge is. Of several lines that are equally near a tall box, it goes through the one that ends last, then the one that grows most, and then the one whose id sorts last.
 - A box that only one edition has in its parent is a mistake, and its contents aren't checked. Its siblings are judged as if it weren't there, so one that it has moved is reported too. The two screens' own ids and places aren't compared.
 - A half pixel rounds up, and anything from 0.495 counts as a half. A box that centering or shared gaps put between two pixels may be at either.
 - Gaps that differ by at most a pixel count as equal. If a row has as much free room as before, its equal gaps and its margins have to stay as they were.

@@ -57,15 +57,31 @@ pub spec fn are_in_order(parent: Pair, children: [Pair], is_kept: Bool) -> Bool 
 }
 
 pub spec fn have_swapped(parent: Pair, first: Pair, second: Pair, is_kept: Bool) -> Bool {
-  comes_before(first.original, second.original, parent.original, true)
+  (comes_before(first.original, second.original, parent.original, true)
+      or ends_before(first.original, second.original))
     and comes_before(second.edition, first.edition, parent.edition, is_kept)
 }
 
 pub spec fn comes_before(a: Element, b: Element, parent: Element, is_kept: Bool) -> Bool {
   (start, later) = (distance(a, parent, is_kept), distance(b, parent, is_kept))
-  2 * (min(a.y + a.height, b.y + b.height) - max(a.y, b.y)) > min(a.height, b.height)
+  are_level(a, b)
     and nearest_pixel(start) < nearest_pixel(later)
     and nearest_pixel(start + a.width) < nearest_pixel(later + b.width)
+}
+
+// This puts a hairline in order with a box that it touches, in the original.
+pub spec fn ends_before(a: Element, b: Element) -> Bool {
+  are_level(a, b)
+    and nearest_pixel(a.x + a.width) <= nearest_pixel(b.x)
+    and 2 * a.x + a.width < 2 * b.x + b.width
+}
+
+pub spec fn are_level(a: Element, b: Element) -> Bool {
+  has_middle_in(a, b) or has_middle_in(b, a) or (a.y == b.y and a.height == b.height)
+}
+
+pub spec fn has_middle_in(box: Element, other: Element) -> Bool {
+  2 * other.y < 2 * box.y + box.height < 2 * (other.y + other.height)
 }
 
 pub spec fn has_right_padding(box: Pair, is_kept: Bool) -> Bool {

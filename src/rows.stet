@@ -3,10 +3,11 @@ import ./layout { Element, Pair }
 import ./pixels { whole }
 import ./placement { Span }
 
-// Two boxes share a row if more than half of the shorter one's height is beside the other.
+// Two boxes share a row if the shorter one's middle is between the other's top and bottom. Two
+// lines with no height do if they're level.
 pub fn share_a_row(a: Element, b: Element) -> Bool {
-  overlap = min(a.y + a.height, b.y + b.height) - max(a.y, b.y)
-  2 * overlap > min(a.height, b.height)
+  twice_apart = ((2 * a.y + a.height) - (2 * b.y + b.height)).abs()
+  twice_apart == 0 or twice_apart < max(a.height, b.height)
 }
 
 // A box's start and end in whole pixels, from its parent's leading edge.
@@ -20,20 +21,27 @@ pub fn Extent.of(start: Int, width: Int) -> Extent {
 // before it nor after it.
 pub fn Extent.is_before(self, other: Extent) -> Bool { @start < other.start and @end < other.end }
 
+// A box that's too thin to fill a pixel has both ends at the edge of a neighbor that it touches, so
+// it isn't covered by that neighbor, and their middles say which of them is first.
+fn precedes(a: Element, b: Element) -> Bool {
+  (first, second) = (Extent.of(a.x, a.width), Extent.of(b.x, b.width))
+  first.is_before(second) or (first.end <= second.start and 2 * a.x + a.width < 2 * b.x + b.width)
+}
+
 // Calls `visit` with the indexes of every two children that share a row, the earlier one first.
 // Working from the top down keeps this quick for a long list.
 pub fn each_two_in_order(children: [Pair], visit: fn(Int, Int)) {
-  extents = children.map(child => Extent.of(child.original.x, child.original.width))
   var from_top = List.filled_by(children.size, index => index)
   from_top.sort_by_int(index => children[index].original.y)
 
   for position, upper in from_top {
     box = children[upper].original
     for lower in from_top[position + 1..] {
-      if children[lower].original.y >= box.y + box.height { break }
-      if not share_a_row(box, children[lower].original) { continue }
-      if extents[upper].is_before(extents[lower]) { visit(upper, lower) }
-      if extents[lower].is_before(extents[upper]) { visit(lower, upper) }
+      other = children[lower].original
+      if other.y > box.y + box.height { break }
+      if not share_a_row(box, other) { continue }
+      if precedes(box, other) { visit(upper, lower) }
+      if precedes(other, box) { visit(lower, upper) }
     }
   }
 }
@@ -72,20 +80,26 @@ pub fn Rows.of(children: [Pair]) -> Rows {
   Rows { spans, previous, next }
 }
 
-// Of two lines that are as near to a tall box, the one that's longer in the translation is the one
-// that moves it. Ids settle what's left, so that the order of an export's children doesn't matter.
+// A box with no width comes between the two that it touches. Of two lines that are as near to a
+// tall box, the one that's longer in the translation is the one that moves it. Ids settle what's
+// left, so that the order of an export's children doesn't matter.
 inline fn ends_last(child: Int, rival: Int?, spans: [Span], children: [Pair]) -> Bool {
   other = rival else return true
   (a, b) = (spans[child], spans[other])
   if a.end != b.end { return a.end > b.end }
+  if is_empty(a) != is_empty(b) { return is_empty(a) }
   (a.growth, children[child].original.id[..]) > (b.growth, children[other].original.id[..])
 }
 
 inline fn starts_first(child: Int, rival: Int?, spans: [Span], children: [Pair]) -> Bool {
   other = rival else return true
-  if spans[child].start != spans[other].start { return spans[child].start < spans[other].start }
+  (a, b) = (spans[child], spans[other])
+  if a.start != b.start { return a.start < b.start }
+  if is_empty(a) != is_empty(b) { return is_empty(a) }
   ends_last(child, other, spans, children)
 }
+
+fn is_empty(span: Span) -> Bool { span.start == span.end }
 
 // Returns the child's row from the leading edge on, and the child's position in it.
 pub fn Rows.around(self, child: Int) -> (List<Span>, Size) {

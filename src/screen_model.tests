@@ -157,11 +157,11 @@ fn place_of(child: Drawn, original: Drawn, edition: Drawn, is_kept: Bool, cause:
   moved = in_edition(child, edition)
   passed = siblings.filter_map(sibling => {
     other = in_edition(sibling, edition)
-    if is_before(child, sibling, original, true) and is_before(other, moved, edition, is_kept) {
+    if leads(child, sibling, original) and is_before(other, moved, edition, is_kept) {
       return (copy sibling.source.id, true)
     }
 
-    if is_before(sibling, child, original, true) and is_before(moved, other, edition, is_kept) {
+    if leads(sibling, child, original) and is_before(moved, other, edition, is_kept) {
       return (copy sibling.source.id, false)
     }
 
@@ -195,30 +195,45 @@ fn extent(child: Drawn, parent: Drawn, is_from_left: Bool) -> (Int, Int) {
 
 fn is_before(a: Drawn, b: Drawn, parent: Drawn, is_from_left: Bool) -> Bool {
   (first, second) = (extent(a, parent, is_from_left), extent(b, parent, is_from_left))
+  is_beside(a, b) and first.0 < second.0 and first.1 < second.1
+}
+
+// The order of the original, where a box that's thinner than a pixel may touch its neighbor.
+fn leads(a: Drawn, b: Drawn, parent: Drawn) -> Bool {
+  is_clear = extent(a, parent, true).1 <= extent(b, parent, true).0
+  is_before(a, b, parent, true)
+    or (is_beside(a, b) and is_clear and a.left + a.right < b.left + b.right)
+}
+
+fn is_beside(a: Drawn, b: Drawn) -> Bool {
   (short, long) = if a.source.height <= b.source.height {
     (a.source, b.source)
   } else {
     (b.source, a.source)
   }
 
-  // Over half of the shorter one is beside the other just if its middle is.
-  is_beside = long.y < short.y + short.height / 2 < long.y + long.height
-  is_beside and first.0 < second.0 and first.1 < second.1
+  if long.height == 0 { return long.y == short.y }
+  long.y < short.y + short.height / 2 < long.y + long.height
 }
 
 fn row_of(child: Drawn, siblings: [Drawn], original: Drawn, edition: Drawn) -> (List<Slot>, Size) {
   var row: List<Drawn> = [child], at = 0
   loop {
-    before = siblings.filter(sibling => is_before(sibling, row[0], original, true))
-    nearest = before.max_by(box => (box.right, growth(box, edition), box.source.id[..])) else break
+    before = siblings.filter(sibling => leads(sibling, row[0], original))
+    nearest = before.max_by(box => {
+      (box.right, box.source.width == 0, growth(box, edition), box.source.id[..])
+    }) else break
+
     row.insert(0, nearest)
     at += 1
   }
 
   loop {
-    after = siblings.filter(sibling => is_before(row[row.size - 1], sibling, original, true))
-    nearest = after.max_by(box => (-box.left, box.right, growth(box, edition), box.source.id[..]))
-      else break
+    after = siblings.filter(sibling => leads(row[row.size - 1], sibling, original))
+    nearest = after.max_by(box => {
+      (-box.left, box.source.width == 0, box.right, growth(box, edition), box.source.id[..])
+    }) else break
+
     row.push(nearest)
   }
 

@@ -111,6 +111,29 @@ test "a longer label pushes its own row, and no other" {
     == ["s/below misplaced: 154 px from its parent's right edge, should be 124"]
 }
 
+test "a box can't stay where its neighbor has been pushed over it" {
+  original = screen([box("label", 16, 60), box("icon", 108, 20), box("count", 136, 30)])
+  (longer, count) = (box("label", 196, 88), box("count", 134, 30))
+  expect mistakes(original, screen([longer, box("icon", 172, 20), count])) == []
+  expect mistakes(original, screen([longer, box("icon", 144, 20), count]))
+    == ["s/count misplaced: 136 px from its parent's right edge, should be 164"]
+}
+
+test "a box can't follow a shorter label to a place that's under its neighbor" {
+  original = screen([box("label", 16, 100), box("chip", 124, 60), box("close", 192, 16)])
+  edition = screen([box("label", 234, 50), box("chip", 116, 60), box("close", 142, 16)])
+  expect mistakes(original, edition)
+    == ["s/close misplaced: 142 px from its parent's right edge, should be 192"]
+}
+
+test "a box may stay if a shorter label has made room for a longer one" {
+  original = screen([box("name", 0, 100), box("role", 108, 40), box("icon", 156, 20)])
+  (shorter, icon) = (box("name", 230, 70), box("icon", 124, 20))
+  expect mistakes(original, screen([shorter, box("role", 162, 60), icon])) == []
+  expect mistakes(original, screen([shorter, box("role", 132, 60), icon]))
+    == ["s/icon misplaced: 156 px from its parent's right edge, should be 176"]
+}
+
 test "a label that's placed by its old width is misplaced" {
   expect mistakes(screen([box("label", 16, 100)]), screen([box("label", 184, 70)]))
     == ["s/label misplaced: 46 px from its parent's right edge, should be 16"]

@@ -1,4 +1,5 @@
-// Tries single rows of boxes of any size, down to nothing, that may touch each other.
+// Tries single rows that are laid out again for a translation, as a design tool would.
+import ./builders { box }
 import ./checker
 import ./layout { Element }
 
@@ -55,4 +56,29 @@ test "a row that's laid out again for its translation passes, however thin its b
 ) {
   items = in_plain_order(drawn)
   expect checker.check(strip(items, is_edition: false), strip(items, is_edition: true)) == []
+}
+
+// With these few values, a box often just fits beside its neighbor, or just fails to.
+type Gap = Int where 0 <= it <= 6
+type Width = Int where 1 <= it <= 12
+
+// A box is either in a fixed column, or else keeps its gap from the box before it.
+data Cell { gap: Gap, width: Width, translated_width: Width, is_fixed: Bool }
+
+test "a row of fixed and following boxes passes exactly when none runs into the next" (
+  cells: List<Cell>,
+) {
+  var original = box("s", 0, 1000), edition = box("s", 0, 1000)
+  var end = 0, translated_end = 0, first_overrun: Text? = none
+  for index, cell in cells.first_items(8) {
+    start = end + cell.gap
+    translated_start = if cell.is_fixed { start } else { translated_end + cell.gap }
+    if translated_start < translated_end and first_overrun is none { first_overrun = "s/{index}" }
+
+    (end, translated_end) = (start + cell.width, translated_start + cell.translated_width)
+    original.children.push(box("{index}", start, cell.width))
+    edition.children.push(box("{index}", 1000 - translated_end, cell.translated_width))
+    expect checker.check(original, edition).first()?.path == first_overrun
+    if first_overrun is not none { return }
+  }
 }

@@ -38,13 +38,13 @@ Each file is one JSON box, the screen, with the others nested in it. Numbers are
 ## Where a box should sit
 The leading edge is the right one, or the left one inside a marked group. If no width has changed, a box has to be as far from its parent's leading edge as in the original, to the nearest pixel. Where translation has changed widths, any of these is accepted:
 
-- It keeps that distance, unless the box before it in its row has grown or been pushed into it.
-- It moves by as much as the boxes before it have grown or shrunk. They're counted from the start of the row, or from any box that may keep its distance.
+- It keeps that distance, if there's room for the boxes before it in its row.
+- It moves by as much as the boxes before it have grown or shrunk. They're counted from the start of the row, or from any box that has room to keep its distance.
 - It moves with the trailing edge, if it comes after its row's widest gap, or if no gap in the row is over 24 px.
 - Its row's widest gaps were equal, and still are.
 - It was centered, by itself or with its row, and still is. A row isn't centered but spread out if a gap between its boxes is over 24 px, and is also more than the row's distance from the leading edge.
 
-Any other place is a mistake. A row has a gap at each end too. Those gaps, centering and the trailing edge are all measured inside the parent's padding.
+Any other place is a mistake. So is either of the first two, if the box before it has also stayed or moved in one of those ways, and now covers at least a pixel more of it. A row has a gap at each end too. Those gaps, centering and the trailing edge are all measured inside the parent's padding.
 
 ## What's proved and what's tested
 Proved, for every two screens that have been read, with their flips and marks, and at any depth:

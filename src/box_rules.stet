@@ -23,9 +23,23 @@ pub spec fn is_placed(parent: Pair, children: [Pair], index: Int, is_kept: Bool)
 
   if Rows.of(children) returns neighbors {
     if neighbors.around(index) returns (row, at) {
-      listed_places.is_listed(place, row, at, room_in(parent))
+      neighbor = place_before(parent, children, neighbors, index, is_kept)
+      listed_places.is_listed(place, row, at, room_in(parent), neighbor)
     }
   }
+}
+
+// Where the edition has the box that's before this child in its row.
+pub spec fn place_before(
+  parent: Pair,
+  children: [Pair],
+  neighbors: Rows,
+  index: Int,
+  is_kept: Bool,
+) -> Int? {
+  some(some(previous)) = neighbors.previous.get(index) else return none
+  neighbor = children.get(previous) else return none
+  nearest_pixel(distance(neighbor.edition, parent.edition, is_kept))
 }
 
 pub spec fn room_in(parent: Pair) -> Room {

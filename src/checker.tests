@@ -277,9 +277,15 @@ test "a box that stays behind is blamed, and not the sibling that passed it" {
 }
 
 test "a wrong order is found even if each box has a place that's allowed" {
+  original = screen([box("a", 200, 10), box("b", 212, 10), box("label", 230, 60)])
+  edition = screen([box("a", 90, 10), box("b", 108, 10), box("label", 10, 90)])
+  expect mistakes(original, edition) == ["s/a wrong order: should come before b"]
+}
+
+test "a box that stays while its neighbor is pushed past it is blamed for their order" {
   original = screen([box("label", 0, 10), box("a", 50, 10), box("b", 62, 10)])
   edition = screen([box("label", 260, 40), box("a", 210, 10), box("b", 228, 10)])
-  expect mistakes(original, edition) == ["s/a wrong order: should come before b"]
+  expect mistakes(original, edition) == ["s/b wrong order: should come after a"]
 }
 
 const unmirrored_row = "wrong order: its children start from the left, should start from the right"

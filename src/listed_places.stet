@@ -2,9 +2,10 @@
 // placement.stet, which is proved to agree with it. Places are in whole pixels.
 import ./placement { Room, Span }
 
-pub spec fn is_listed(place: Int, row: [Span], at: Int, room: Room) -> Bool {
+// `neighbor` is the place where the edition has the box before it.
+pub spec fn is_listed(place: Int, row: [Span], at: Int, room: Room, neighbor: Int?) -> Bool {
   0 <= at < row.size
-    and (follows_a_run(place, row, at, room)
+    and ((follows_a_run(place, row, at, room) and not is_run_into(place, row, at, room, neighbor))
       or follows_trailing_edge(place, row, at, room)
       or shares_widest_gaps(place, row, at, room)
       or stays_centered(place, row, at, room)
@@ -14,7 +15,7 @@ pub spec fn is_listed(place: Int, row: [Span], at: Int, room: Room) -> Bool {
 // It moves by the growth of the boxes from `first` on. If `first` is the box itself, it stays.
 pub spec fn follows_a_run(place: Int, row: [Span], at: Int, room: Room) -> Bool {
   0 <= at < row.size and any first in 0..=at {
-    push_on(row, first) == 0 and place == nearest_pixel(start_after_run(row, first, at, room))
+    least_move(row, first) <= 0 and place == nearest_pixel(start_after_run(row, first, at, room))
   }
 }
 
@@ -23,11 +24,21 @@ pub spec fn start_after_run(row: [Span], first: Int, at: Int, room: Room) -> Int
   row[at].start + room.start_shift + growth_of(row[..at]) - growth_of(row[..first])
 }
 
-// How far the boxes before `row[at]` force it to move, which is 0 if they fit into its gap.
-pub spec fn push_on(row: [Span], at: Int) -> Int {
+// The least that `row[at]` can move, if each box either keeps its gap or stays where there's room.
+// It's negative if it can follow a shorter label, and positive if it can't stay.
+pub spec fn least_move(row: [Span], at: Int) -> Int {
   if not 0 < at < row.size { return 0 }
-  reach = push_on(row, at - 1) + row[at - 1].growth
-  if reach <= max(row[at].start - row[at - 1].end, 0) { 0 } else { reach }
+  reach = least_move(row, at - 1) + row[at - 1].growth
+  if 0 <= reach <= max(row[at].start - row[at - 1].end, 0) { 0 } else { reach }
+}
+
+// The neighbor has stayed or been pushed, and covers a pixel more of the box than in the original.
+pub spec fn is_run_into(place: Int, row: [Span], at: Int, room: Room, neighbor: Int?) -> Bool {
+  if not 0 < at < row.size { return false }
+  start = neighbor else return false
+  before = row[at - 1]
+  overlap = (start - place) * 1000 + before.end - before.start + before.growth
+  follows_a_run(start, row, at - 1, room) and overlap >= max(before.end - row[at].start, 0) + 1000
 }
 
 pub spec fn follows_trailing_edge(place: Int, row: [Span], at: Int, room: Room) -> Bool {

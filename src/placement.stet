@@ -1,7 +1,7 @@
 // Works out where a box may sit once translation has changed the widths in its row. An export
 // doesn't say what a box is attached to, so this returns each place that the original's spacing
 // supports. All distances are from the parent's leading edge, so direction plays no part here.
-import ./listed_places { growth_of, nearest_pixel }
+import ./listed_places { nearest_pixel }
 import ./pixels { one_pixel, whole }
 
 // A box's extent in the original, and how much wider it is in the edition. That can be negative.
@@ -19,32 +19,71 @@ spec fn is_unchanged(row: [Span], room: Room) -> Bool {
   room.start_shift == 0 and room.end_shift == 0 and every span in row { span.growth == 0 }
 }
 
-// Returns the distances, in whole pixels, at which `row[at]` is in its place.
-pub fn allowed_starts(row: [Span], at: Size, room: Room) -> List<Int> {
+spec fn fully_pushed_place(row: [Span], at: Int, room: Room) -> Int {
+  nearest_pixel(listed_places.start_after_run(row, 0, at, room))
+}
+
+// Returns the distances, in whole pixels, at which `row[at]` is in its place. `neighbor` is the
+// distance at which the edition has the box before it.
+pub fn allowed_starts(row: [Span], at: Size, room: Room, neighbor: Int?) -> List<Int> {
   require at < row.size
 
   // A box is allowed each place in README.md's list, and no other.
   claim every place: Int {
-    result.has(place) == listed_places.is_listed(place, row, at, room)
+    result.has(place) == listed_places.is_listed(place, row, at, room, neighbor)
   }
 
-  // A box is in its place if it has moved by just as much as the boxes before it have grown.
-  claim result.has(nearest_pixel(row[at].start + room.start_shift + growth_of(row[..at])))
+  // A box is in its place if it has moved by just as much as the boxes before it have grown, and
+  // so has its neighbor.
+  claim if at == 0 or neighbor is none or neighbor == fully_pushed_place(row, at - 1, room) {
+    result.has(fully_pushed_place(row, at, room))
+  }
 
-  // If no width has changed, the original's distance is the only one that's allowed.
+  // Wherever its neighbor is, there's a place left for it.
+  claim not result.is_empty()
+
+  // If no width has changed, the original's distance is allowed, and no other is.
   claim if is_unchanged(row, room) {
-    every start in result { start == nearest_pixel(row[at].start) }
+    result.has(nearest_pixel(row[at].start))
+      and every start in result { start == nearest_pixel(row[at].start) }
   }
 
   var starts = pushed_starts(row, at, room)
+  if first_clear_start(row, at, room, neighbor) is some(clear) {
+    // The run that moved the neighbor moves this box clear of it.
+    prove every first in 0..at {
+      if listed_places.least_move(row, first) <= 0
+          and neighbor == nearest_pixel(listed_places.start_after_run(row, first, at - 1, room)) {
+        starts.has(nearest_pixel(listed_places.start_after_run(row, first, at, room)))
+          and nearest_pixel(listed_places.start_after_run(row, first, at, room)) >= clear
+      }
+    }
+
+    prove any start in starts { start >= clear }
+    starts.retain(start => start >= clear)
+  }
+
   starts.append(stretched_starts(row, at, room))
   starts.append(centered_starts(row, at, room))
   starts.append(centered_starts(row[at..at + 1], 0, room))
   starts
 }
 
+// Returns the first pixel at which a box is no further under its neighbor than in the original. A
+// neighbor that's out of place doesn't count, since that's its own mistake, and nor does one that's
+// centered or attached to the trailing edge.
+fn first_clear_start(row: [Span], at: Size, room: Room, neighbor: Int?) -> Int? {
+  require at < row.size
+
+  start = try neighbor
+  if at == 0 or not pushed_starts(row, at - 1, room).has(start) { return none }
+
+  before = row[at - 1]
+  start + (min(before.end, row[at].start) - before.start + before.growth).floor_div(one_pixel)
+}
+
 // A box moves by the growth of some run of boxes just before it. The run may be empty, or may begin
-// at a fixed column, but it can't begin at a box that its neighbor has grown or been pushed into.
+// at a fixed column, but it can't begin at a box that the boxes before it have no room to clear.
 // The places with the shortest runs come first.
 fn pushed_starts(row: [Span], at: Size, room: Room) -> List<Int> {
   require at < row.size
@@ -52,17 +91,16 @@ fn pushed_starts(row: [Span], at: Size, room: Room) -> List<Int> {
     result.has(place) == listed_places.follows_a_run(place, row, at, room)
   }
 
-  claim result.has(nearest_pixel(row[at].start + room.start_shift + growth_of(row[..at])))
+  claim result.has(fully_pushed_place(row, at, room))
   claim if is_unchanged(row, room) { result == [nearest_pixel(row[at].start)] }
 
-  var start = fully_pushed_start(row, at, room), push = 0
+  var start = fully_pushed_start(row, at, room), least_move = 0
   var starts: List<Int> = [whole(start)]
   for index, neighbor in row[..at] {
-    invariant push == listed_places.push_on(row, index)
+    invariant least_move == listed_places.least_move(row, index)
     invariant start == listed_places.start_after_run(row, index, at, room)
-    invariant starts.has(nearest_pixel(start + push))
     invariant every first in 0..=index {
-      if listed_places.push_on(row, first) == 0 {
+      if listed_places.least_move(row, first) <= 0 {
         starts.has(nearest_pixel(listed_places.start_after_run(row, first, at, room)))
       }
     }
@@ -70,12 +108,12 @@ fn pushed_starts(row: [Span], at: Size, room: Room) -> List<Int> {
     invariant every place in starts { listed_places.follows_a_run(place, row, at, room) }
 
     start -= neighbor.growth
-    push += neighbor.growth
-    if push != 0 and push <= max(row[index + 1].start - neighbor.end, 0) {
-      prove listed_places.push_on(row, index + 1) == 0
+    least_move += neighbor.growth
+    if least_move <= max(row[index + 1].start - neighbor.end, 0) {
+      least_move = min(least_move, 0)
+      prove listed_places.least_move(row, index + 1) <= 0
       prove start == listed_places.start_after_run(row, index + 1, at, room)
-      starts.push(whole(start))
-      push = 0
+      if starts.last() != whole(start) { starts.push(whole(start)) }
     }
   }
 
@@ -87,19 +125,15 @@ fn pushed_starts(row: [Span], at: Size, room: Room) -> List<Int> {
 // row that's nearly full, any gap may be the one.
 fn stretched_starts(row: [Span], at: Size, room: Room) -> List<Int> {
   require at < row.size
-  claim if is_unchanged(row, room) { result.is_empty() }
-  claim if listed_places.room_gained(row, room) == 0 {
-    result.is_empty()
-  } else {
-    every place: Int {
-      result.has(place)
-        == (listed_places.follows_trailing_edge(place, row, at, room)
-          or listed_places.shares_widest_gaps(place, row, at, room))
-    }
+  claim every place: Int {
+    result.has(place)
+      == (listed_places.follows_trailing_edge(place, row, at, room)
+        or listed_places.shares_widest_gaps(place, row, at, room))
   }
 
-  change = free_space_change(row, room)
-  if change == 0 { return [] }
+  claim if is_unchanged(row, room) {
+    every start in result { start == nearest_pixel(row[at].start) }
+  }
 
   gaps = gaps_of(row, room)
   widest = gaps.max() else panic("a row has a gap at each end")
@@ -110,8 +144,10 @@ fn stretched_starts(row: [Span], at: Size, room: Room) -> List<Int> {
   prove wide_before.size <= wide.size
   if wide_before.is_empty() and widest > ordinary_gap { return [] }
 
-  pushed = fully_pushed_start(row, at, room)
-  if wide_before.is_empty() or wide_before.size == wide.size { return [whole(pushed + change)] }
+  (pushed, change) = (fully_pushed_start(row, at, room), free_space_change(row, room))
+  if change == 0 or wide_before.is_empty() or wide_before.size == wide.size {
+    return [whole(pushed + change)]
+  }
 
   shares = (wide.sum() + change).mul_div(wide_before.size, wide.size, :half_even)
     else panic("a part of a number fits where all of it does")

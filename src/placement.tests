@@ -7,7 +7,7 @@ fn allowed(boxes: [(Int, Int, Int)], at: Size, parent_growth: Int = 0) -> List<I
   })
 
   room = Room { start: 0, end: 300_000, start_shift: 0, end_shift: parent_growth * 1000 }
-  Set.of(allowed_starts(row, at, room)).keys().sorted()
+  Set.of(allowed_starts(row, at, room, none)).keys().sorted()
 }
 
 test "a label at the leading edge stays there, whatever its width" {
@@ -46,7 +46,7 @@ test "a centered row may stay centered, even if it nearly fills the room inside 
     Span { start: 44_000, end: 84_000, growth: -10_000 },
   ]
   room = Room { start: 16_000, end: 84_000, start_shift: 0, end_shift: 0 }
-  expect Set.of(allowed_starts(row, 0, room)) == Set.of([16, 21, 26])
+  expect Set.of(allowed_starts(row, 0, room, none)) == Set.of([16, 21, 26])
 }
 
 test "evenly spread boxes may stay evenly spread" {
@@ -101,7 +101,14 @@ test "a box is allowed the places that a plain model lists, and no others" (
   room = Room { start: padding * 1000, end, start_shift: 0, end_shift: parent_growth.size }
   frame = Frame { leading: room.start, trailing: 0, width: end, new_width: end + room.end_shift }
   for at in 0..row.size {
-    expect Set.of(allowed_starts(row, at, room)) == places_model.listed_places(slots, at, frame)
+    // The neighbor is at each place that it may have, and at one that it may not.
+    places = if at == 0 { List<Int>() } else { allowed_starts(row, at - 1, room, none) + [9999] }
+    var neighbors: List<Int?> = [none]
+    for place in places { neighbors.push(place) }
+    for neighbor in neighbors {
+      expect Set.of(allowed_starts(row, at, room, neighbor))
+        == places_model.listed_places(slots, at, frame, neighbor)
+    }
   }
 }
 
@@ -112,6 +119,17 @@ test "a box in a fixed column stays, if a label only pushes its neighbor toward 
 
 test "a box can't stay under a neighbor that has grown a little and been pushed a lot" {
   expect allowed([(0, 40, 30), (48, 68, 5), (76, 96, 0)], 2) == [111]
+}
+
+test "a box may keep to the trailing edge, wherever its neighbor has been pushed" {
+  row = [
+    Span { start: 0, end: 30_000, growth: -20_000 },
+    Span { start: 38_000, end: 68_000, growth: 20_000 },
+    Span { start: 200_000, end: 230_000, growth: 0 },
+    Span { start: 238_000, end: 268_000, growth: 0 },
+  ]
+  room = Room { start: 0, end: 276_000, start_shift: 0, end_shift: 0 }
+  expect Set.of(allowed_starts(row, 3, room, neighbor: 220)) == Set.of([238, 258])
 }
 
 test "a centered title that keeps its width may stay centered, however long its neighbor is" {

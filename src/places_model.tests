@@ -8,14 +8,16 @@ pub data Frame { leading: Int, trailing: Int, width: Int, new_width: Int }
 
 pub fn rounded(distance: Int) -> Int { (distance + 500).floor_div(1000) }
 
-// Returns the distances, in whole pixels, at which `row[at]` may sit.
-pub fn listed_places(row: [Slot], at: Size, frame: Frame) -> Set<Int> {
+// Returns the distances, in whole pixels, at which `row[at]` may sit if the box before it is at
+// `neighbor`.
+pub fn listed_places(row: [Slot], at: Size, frame: Frame, neighbor: Int?) -> Set<Int> {
   gaps = gaps_of(row, frame)
-  var places = Set<Int>()
-  for first in 0..=at {
-    if can_stay(row, first, gaps) {
-      places.add(rounded(row[first].start + length_of(row, gaps, first, at)))
-    }
+  var places = Set.of(starts_from_leading_edge(row, at, gaps).map(rounded))
+  if neighbor is some(start)
+      and at > 0
+      and starts_from_leading_edge(row, at - 1, gaps).map(rounded).has(start) {
+    end = start * 1000 + row[at - 1].new_width
+    places.retain(place => place * 1000 - end > min(gaps[at], 0) - 1000)
   }
 
   widest = gaps.max() else panic("a row has gaps")
@@ -42,19 +44,15 @@ fn length_of(row: [Slot], gaps: [Int], first: Int, last: Int) -> Int {
   row[first..last].sum(slot => slot.new_width) + gaps[first + 1..last + 1].sum()
 }
 
-// Leaves each box where it was, unless the one before it then overlaps it more than it used to.
-fn can_stay(row: [Slot], at: Int, gaps: [Int]) -> Bool {
-  var start = row[0].start
-  for index in 1..=at {
-    end = start + row[index - 1].new_width
-    start = if row[index].start - end >= min(gaps[index], 0) {
-      row[index].start
-    } else {
-      end + gaps[index]
-    }
-  }
+// Tries every layout in which each box either keeps its gap from the one before it, or stays where
+// it was, if that one doesn't then overlap it more than it used to.
+fn starts_from_leading_edge(row: [Slot], at: Int, gaps: [Int]) -> List<Int> {
+  if at == 0 { return [row[0].start] }
 
-  start == row[at].start
+  ends = starts_from_leading_edge(row, at - 1, gaps).map(start => start + row[at - 1].new_width)
+  var starts = ends.map(end => end + gaps[at])
+  if ends.any(end => row[at].start - end >= min(gaps[at], 0)) { starts.push(row[at].start) }
+  starts
 }
 
 // The room that the row leaves free in the translation.

@@ -145,7 +145,13 @@ fn details(original: Drawn, edition: Drawn, is_kept: Bool, cause: Cause) -> List
 
 fn place_of(child: Drawn, original: Drawn, edition: Drawn, is_kept: Bool, cause: Cause) -> Place {
   siblings = original.children.filter(sibling => partner(sibling, edition) is not none)
-  (row, at) = row_of(child, siblings, original, edition)
+  (boxes, at) = row_of(child, siblings, original, edition)
+  row = boxes.map(box => Slot {
+    start: box.left - original.left,
+    width: box.source.width,
+    new_width: box.source.width + growth(box, edition),
+  })
+
   frame = Frame {
     leading: original.padding_left,
     trailing: original.padding_right,
@@ -153,7 +159,8 @@ fn place_of(child: Drawn, original: Drawn, edition: Drawn, is_kept: Bool, cause:
     new_width: edition.source.width,
   }
 
-  listed = places_model.listed_places(row, at, frame)
+  neighbor = boxes.get(at - 1).map(box => extent(in_edition(box, edition), edition, is_kept).0)
+  listed = places_model.listed_places(row, at, frame, neighbor)
   moved = in_edition(child, edition)
   passed = siblings.filter_map(sibling => {
     other = in_edition(sibling, edition)
@@ -216,7 +223,7 @@ fn is_beside(a: Drawn, b: Drawn) -> Bool {
   long.y < short.y + short.height / 2 < long.y + long.height
 }
 
-fn row_of(child: Drawn, siblings: [Drawn], original: Drawn, edition: Drawn) -> (List<Slot>, Size) {
+fn row_of(child: Drawn, siblings: [Drawn], original: Drawn, edition: Drawn) -> (List<Drawn>, Size) {
   var row: List<Drawn> = [child], at = 0
   loop {
     before = siblings.filter(sibling => leads(sibling, row[0], original))
@@ -237,13 +244,7 @@ fn row_of(child: Drawn, siblings: [Drawn], original: Drawn, edition: Drawn) -> (
     row.push(nearest)
   }
 
-  slots = row.map(box => Slot {
-    start: box.left - original.left,
-    width: box.source.width,
-    new_width: box.source.width + growth(box, edition),
-  })
-
-  (slots, at)
+  (row, at)
 }
 
 fn growth(child: Drawn, edition: Drawn) -> Int {

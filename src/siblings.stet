@@ -64,9 +64,13 @@ pub fn judge(parent: Pair, children: [Pair], direction: Direction, cause: Cause)
   neighbors = Rows.of(children)
   places = List.filled_by(children.size, index => {
     (row, at) = neighbors.around(index)
+    neighbor = neighbors.previous[index].map(previous => {
+      whole(direction.start_of(children[previous].edition, parent.edition))
+    })
+
     Place {
-      intended: read_place(parent, children[index], row, at, direction),
-      opposite: read_place(parent, children[index], row, at, direction.opposite()),
+      intended: read_place(parent, children[index], row, at, neighbor, direction),
+      opposite: read_place(parent, children[index], row, at, neighbor, direction.opposite()),
     }
   })
 
@@ -145,11 +149,20 @@ fn placements_in_reversed(
   })
 }
 
-fn read_place(parent: Pair, child: Pair, row: [Span], at: Size, direction: Direction) -> Reading {
+// Both directions get the same `neighbor`, so that they agree on where the child should be.
+fn read_place(
+  parent: Pair,
+  child: Pair,
+  row: [Span],
+  at: Size,
+  neighbor: Int?,
+  direction: Direction,
+) -> Reading {
   spec is_kept = direction == :left_to_right
   spec place =
     listed_places.nearest_pixel(box_rules.distance(child.edition, parent.edition, is_kept))
-  claim result.is_exact() == listed_places.is_listed(place, row, at, box_rules.room_in(parent))
+  claim result.is_exact()
+    == listed_places.is_listed(place, row, at, box_rules.room_in(parent), neighbor)
   claim if has_right_padding(parent, is_kept) { result.fits_padding == result.is_exact() }
   claim if parent.edition.width == parent.original.width
       and every span in row { span.growth == 0 } {
@@ -158,11 +171,12 @@ fn read_place(parent: Pair, child: Pair, row: [Span], at: Size, direction: Direc
 
   start = direction.start_of(child.edition, parent.edition)
   distance = whole(start)
-  allowed = placement.allowed_starts(row, at, intended_room(parent))
+  allowed = placement.allowed_starts(row, at, intended_room(parent), neighbor)
   nearest_allowed =
     allowed.min_by(place => (place - distance).abs()) else panic("every box has a place")
 
-  fits_padding = placement.allowed_starts(row, at, actual_room(parent, direction)).has(distance)
+  fits_padding =
+    placement.allowed_starts(row, at, actual_room(parent, direction), neighbor).has(distance)
   Reading { start, distance, nearest_allowed, fits_padding }
 }
 

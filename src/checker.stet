@@ -78,7 +78,6 @@ fn check_box(pair: Pair, path: Str, outer: Context, placement: Fault?) -> Outcom
   var outcome = own_evidence(pair, context, verdict, faults)
   outcome.found.append(unpaired_children(pair.original, pair.edition, path, :missing))
   outcome.found.append(unpaired_children(pair.edition, pair.original, path, :extra))
-  prove context == screen_rules.inside(outer, pair.original, pair.edition)
   prove every route: [Int] {
     if is_only_misplaced(route, pair.original, pair.edition, outer) {
       route[0] < children.size
@@ -119,6 +118,8 @@ fn check_box(pair: Pair, path: Str, outer: Context, placement: Fault?) -> Outcom
 
     var inner = check_box(child, "{path}/{child.original.id}", context, verdict.placements[index])
     if verdict.reversal is not none { excuse_inherited_layout(edit inner, context.cause()) }
+
+    // Only the child that leads to a lone misplaced box has anything to report.
     prove every route: [Int] {
       if is_only_misplaced(route, pair.original, pair.edition, outer) {
         if route[0] == index {

@@ -372,6 +372,12 @@ test "text has to face forward whatever the original does, and a marked picture 
   expect mistakes(flipped(logo), logo) == ["logo {backwards}"]
 }
 
+test "a marked picture can't be flipped, even if it points up or down" {
+  trend = kept(pointing(box("trend", 0, 20), each(:up, :down)))
+  expect mistakes(trend, trend) == []
+  expect mistakes(trend, flipped(trend)) == ["trend {backwards}"]
+}
+
 test "a marked group that has lost its children isn't taken for a picture" {
   expect mistakes(kept(screen([box("logo", 0, 20)])), flipped(screen([])))
     == ["s/logo missing: only the left-to-right edition has it"]

@@ -166,6 +166,29 @@ pub proof fn a_marked_group_may_be_moved_whole(group: Element, moved: Element, o
   }
 }
 
+// A marked group that's flipped, with nothing else changed, never passes, whatever is in it.
+pub proof fn a_marked_group_may_not_be_flipped(group: Element, shown: Element, outer: Context) {
+  require layout.is_shown_as(Element { ..group, is_flipped: true }, shown, false)
+  require is_plain(group), not outer.is_reflected, not outer.is_backwards
+  claim if group.keeps_direction or outer.keeps_direction { not is_right(group, shown, outer) }
+
+  if not group.keeps_direction and not outer.keeps_direction { return }
+  last = group.children.size - 1
+  if last < 0 { return }
+  a_reflection_shows(group.children[last], shown.children[last], inside(outer, group, shown))
+}
+
+// Whatever is innermost in a reflected group gives the reflection away.
+proof fn a_reflection_shows(box: Element, shown: Element, outer: Context) {
+  require is_plain(box), layout.is_shown_as(box, shown, true)
+  require outer.keeps_direction, outer.is_reflected, outer.is_backwards
+  claim not is_right(box, shown, outer)
+
+  last = box.children.size - 1
+  if last < 0 { return }
+  a_reflection_shows(box.children[last], shown.children[last], inside(outer, box, shown))
+}
+
 // Nothing in the box is flipped, and siblings have different ids.
 pub spec fn is_plain(box: Element) -> Bool {
   not box.is_flipped

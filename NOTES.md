@@ -25,5 +25,5 @@
 - Of two boxes in the wrong order, the one that's out of place is blamed. If both are, it's the one that passed more siblings, and then the one that should come first.
 - A box that keeps its gap from a misplaced neighbor before it is a knock-on effect.
 - If everything that a flip affects runs the wrong way, the box with the flip is blamed for all of it. Otherwise each box inside is blamed for itself.
-- In a marked group, a box with no arrow, and no children in either edition, is taken to be a picture, and has to face as it does in the original. Nothing inside a marked group can opt back in to mirroring.
+- In a marked group, a box that doesn't point left or right, and has no children in either edition, is taken to be a picture, and has to face as it does in the original. Nothing inside a marked group can opt back in to mirroring.
 - An export is refused if it has an unknown field, a negative size or padding, or a number beyond 100,000,000, though `top` and `bottom` aren't looked at. The JSON library also limits it to 1 GiB, and to about 5,000 nested boxes.

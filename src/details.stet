@@ -77,12 +77,12 @@ pub fn drawing_fault(pair: Pair, context: Context) -> Fault? {
 }
 
 // Text is never drawn backwards, and a picture that keeps its direction faces as in the original.
-// Returns none for other boxes: a group draws nothing itself, and an arrow is judged by where it
-// points.
+// Returns none for other boxes: a group draws nothing itself, and an arrow that points left
+// or right is judged by where it points.
 pub fn faces_forward(pair: Pair, context: Context) -> Bool? {
   if pair.original.has_text or pair.edition.has_text { return not context.is_backwards }
 
   is_group = not pair.original.children.is_empty() or not pair.edition.children.is_empty()
-  is_picture = not is_group and pair.edition.arrow is none
+  is_picture = not is_group and pair.edition.arrow is not some(:left | :right)
   if context.keeps_direction and is_picture { not context.is_reflected } else { none }
 }

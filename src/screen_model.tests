@@ -134,8 +134,9 @@ fn details(original: Drawn, edition: Drawn, is_kept: Bool, cause: Cause) -> List
   is_backwards = if original.source.has_text or edition.source.has_text {
     edition.is_backwards
   } else {
-    is_picture =
-      original.children.is_empty() and edition.children.is_empty() and edition.arrow is none
+    is_picture = original.children.is_empty()
+      and edition.children.is_empty()
+      and turned(edition.arrow) == edition.arrow
     is_kept and is_picture and edition.is_backwards != original.is_backwards
   }
 

@@ -119,7 +119,9 @@ pub spec fn has_right_arrow(original: Element, edition: Element, is_kept: Bool) 
 pub spec fn faces_the_right_way(original: Element, edition: Element, context: Context) -> Bool {
   if original.has_text or edition.has_text { return not context.is_backwards }
 
-  is_picture = original.children.size == 0 and edition.children.size == 0 and edition.arrow is none
+  is_picture = original.children.size == 0
+    and edition.children.size == 0
+    and edition.arrow is not some(:left | :right)
   not (is_picture and context.keeps_direction and context.is_reflected)
 }
 

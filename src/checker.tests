@@ -296,6 +296,12 @@ test "a row that failed to mirror is blamed, and not its children" {
   expect mistakes(original, original) == ["s {unmirrored_row}"]
 }
 
+test "a child of an unmirrored row is measured against its neighbor the way that the row runs" {
+  original = box("s", 0, 31, [box("a", 0, 7), box("b", 9, 4), box("c", 15, 5), box("d", 22, 9)])
+  edition = box("s", 0, 31, [box("a", 0, 4), box("b", 6, 4), box("c", 12, 4), box("d", 18, 6)])
+  expect mistakes(original, edition) == ["s {unmirrored_row}"]
+}
+
 test "a column that's on the wrong side is blamed, and not its children" {
   original = screen([box("title", 16, 100), box("subtitle", 16, 60, y: 20)])
   expect mistakes(original, original) == [

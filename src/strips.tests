@@ -1,6 +1,7 @@
 // Tries single rows that are laid out again for a translation, as a design tool would.
 import ./builders { box }
 import ./checker
+import ./findings
 import ./layout { Element }
 
 // These few values fall on both sides of a half pixel, and make touching boxes common.
@@ -80,5 +81,25 @@ test "a row of fixed and following boxes passes exactly when none runs into the 
     edition.children.push(box("{index}", 1000 - translated_end, cell.translated_width))
     expect checker.check(original, edition).first()?.path == first_overrun
     if first_overrun is not none { return }
+  }
+}
+
+// Each width of the parent is tried, so that boxes land on each other's mirror images.
+test "where a translated row is blamed for not mirroring, none of its boxes is" (
+  cells: List<Cell>,
+) {
+  var original = box("s", 0, 0), edition = box("s", 0, 0), end = 0, translated_end = 0
+  for index, cell in cells.first_items(6) {
+    original.children.push(box("{index}", end + cell.gap, cell.width))
+    edition.children.push(box("{index}", translated_end + cell.gap, cell.translated_width))
+    end += cell.gap + cell.width
+    translated_end += cell.gap + cell.translated_width
+  }
+
+  for spare in 0..max(end, translated_end) {
+    width = (max(end, translated_end) + spare) * 1000
+    found = checker.check(Element { ..original, width }, Element { ..edition, width })
+    blamed = findings.without_knock_ons(found).map(finding => finding.path)
+    if blamed.has("s") { expect blamed == ["s"] }
   }
 }

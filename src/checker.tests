@@ -120,10 +120,12 @@ test "a box can't stay where its neighbor has been pushed over it" {
 }
 
 test "a box can't follow a shorter label to a place that's under its neighbor" {
-  original = screen([box("label", 16, 100), box("chip", 124, 60), box("close", 192, 16)])
-  edition = screen([box("label", 234, 50), box("chip", 116, 60), box("close", 142, 16)])
+  // At 16 px it's as far from both edges, so it's also where an unmirrored row would have it.
+  (width, cause) = each((10, ""), (16, " (failed to mirror)"))
+  original = screen([box("label", 16, 100), box("chip", 124, 60), box("close", 192, width)])
+  edition = screen([box("label", 234, 50), box("chip", 116, 60), box("close", 158 - width, width)])
   expect mistakes(original, edition)
-    == ["s/close misplaced: 142 px from its parent's right edge, should be 192"]
+    == ["s/close misplaced: 142 px from its parent's right edge, should be 192{cause}"]
 }
 
 test "a box may stay if a shorter label has made room for a longer one" {

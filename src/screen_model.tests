@@ -160,8 +160,15 @@ fn place_of(child: Drawn, original: Drawn, edition: Drawn, is_kept: Bool, cause:
     new_width: edition.source.width,
   }
 
-  neighbor = boxes.get(at - 1).map(box => extent(in_edition(box, edition), edition, is_kept).0)
-  listed = places_model.listed_places(row, at, frame, neighbor)
+  before = boxes.get(at - 1).map(box => copy in_edition(box, edition))
+  listed =
+    places_model.listed_places(row, at, frame, before.map(box => extent(box, edition, is_kept).0))
+  listed_other_way = places_model.listed_places(
+    row,
+    at,
+    frame,
+    before.map(box => extent(box, edition, not is_kept).0),
+  )
   moved = in_edition(child, edition)
   passed = siblings.filter_map(sibling => {
     other = in_edition(sibling, edition)
@@ -177,7 +184,7 @@ fn place_of(child: Drawn, original: Drawn, edition: Drawn, is_kept: Bool, cause:
   })
 
   // Padding that differs between the sides or the editions can explain a place too.
-  is_wrong_way = listed.has(extent(moved, edition, not is_kept).0)
+  is_wrong_way = listed_other_way.has(extent(moved, edition, not is_kept).0)
   is_even = original.sides() == edition.sides() and edition.sides().left == edition.sides().right
   Place {
     direction: if is_kept { :left_to_right } else { :right_to_left },

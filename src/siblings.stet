@@ -12,10 +12,11 @@ import ./rows { Rows }
 
 // How a child's place looks if its parent is taken to run in one direction.
 data Reading {
-  start: Int,            // in thousandths of a pixel
-  distance: Int,         // the same in whole pixels
-  nearest_allowed: Int,  // in whole pixels
-  fits_padding: Bool,    // it's in its place within the padding that the edition really has
+  start: Int,              // in thousandths of a pixel
+  distance: Int,           // the same in whole pixels
+  nearest_allowed: Int,    // in whole pixels
+  nearest_if_turned: Int,  // the allowed place that's nearest to its mirror image
+  fits_padding: Bool,      // it's in its place within the padding that the edition really has
 }
 
 fn Reading.is_exact(self) -> Bool { @distance == @nearest_allowed }
@@ -64,13 +65,12 @@ pub fn judge(parent: Pair, children: [Pair], direction: Direction, cause: Cause)
   neighbors = Rows.of(children)
   places = List.filled_by(children.size, index => {
     (row, at) = neighbors.around(index)
-    neighbor = neighbors.previous[index].map(previous => {
-      whole(direction.start_of(children[previous].edition, parent.edition))
-    })
-
+    (child, other_way) = (children[index], direction.opposite())
+    neighbor = distance_to(neighbors.previous[index], parent, children, direction)
+    turned_neighbor = distance_to(neighbors.previous[index], parent, children, other_way)
     Place {
-      intended: read_place(parent, children[index], row, at, neighbor, direction),
-      opposite: read_place(parent, children[index], row, at, neighbor, direction.opposite()),
+      intended: read_place(parent, child, row, at, neighbor, direction),
+      opposite: read_place(parent, child, row, at, turned_neighbor, other_way),
     }
   })
 
@@ -149,7 +149,10 @@ fn placements_in_reversed(
   })
 }
 
-// Both directions get the same `neighbor`, so that they agree on where the child should be.
+fn distance_to(child: Int?, parent: Pair, children: [Pair], direction: Direction) -> Int? {
+  whole(direction.start_of(children[try child].edition, parent.edition))
+}
+
 fn read_place(
   parent: Pair,
   child: Pair,
@@ -172,12 +175,20 @@ fn read_place(
   start = direction.start_of(child.edition, parent.edition)
   distance = whole(start)
   allowed = placement.allowed_starts(row, at, intended_room(parent), neighbor)
-  nearest_allowed =
-    allowed.min_by(place => (place - distance).abs()) else panic("every box has a place")
-
+  turned = whole(direction.opposite().start_of(child.edition, parent.edition))
   fits_padding =
     placement.allowed_starts(row, at, actual_room(parent, direction), neighbor).has(distance)
-  Reading { start, distance, nearest_allowed, fits_padding }
+  Reading {
+    start,
+    distance,
+    nearest_allowed: nearest(allowed, distance),
+    nearest_if_turned: nearest(allowed, turned),
+    fits_padding,
+  }
+}
+
+fn nearest(allowed: [Int], distance: Int) -> Int {
+  allowed.min_by(place => (place - distance).abs()) else panic("every box has a place")
 }
 
 // The room that the parent would have if its padding were right.
@@ -220,9 +231,10 @@ fn is_blameless(child: Int, children: [Pair], neighbors: Rows, readings: [Readin
 fn position_fault(place: Place, direction: Direction, cause: Cause, is_knock_on: Bool) -> Fault? {
   if place.intended.is_exact() { return none }
 
-  reading = if place.is_wrong_way() { place.opposite } else { place.intended }
+  reading = place.intended
+  expected = if place.is_wrong_way() { reading.nearest_if_turned } else { reading.nearest_allowed }
   Fault {
-    problem: :position(direction, place.intended.distance, reading.nearest_allowed),
+    problem: :position(direction, reading.distance, expected),
     cause: if place.is_wrong_way() { cause } else { none },
     is_knock_on,
   }

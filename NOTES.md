@@ -3,13 +3,22 @@
 ## Open questions about the spec
 - **What does an export look like?** The spec names no format. Each edition of a screen is one JSON file, as README.md describes.
 - **How is "mirrored twice" told from "failed to mirror"?** Both look like the original. An export says which boxes have a horizontal flip, and a mistake counts as "mirrored twice" only where a flip was added or removed.
-- **Where should a box sit once a label's width has changed?** An export doesn't say what each box is attached to. So any place that the original's spacing supports is accepted, as README.md lists. The 24 px there is our guess at the widest ordinary gap. A layout that's outside that list is reported although it may be intended, such as a row that wraps at a different box in the translation, one whose flexible gap is narrower than a fixed gap of over 24 px, or a tall box that's pushed by a line which wasn't the longest in the original.
-- **May text be backwards on purpose?** We assume not, so the edition's is reported even if the original's is backwards too.
-- **Are the distances rounded, or their difference?** Each distance is, so 10.4 and 10.6 differ, and 9.6 and 10.4 don't.
+- **Where should a box sit once a label's width has changed?** An export doesn't say what each box is attached to. So any place that the original's spacing supports is accepted, as README.md lists. The 24 px there is our guess at the widest ordinary gap. If exports named each box's alignment, all of these could be settled:
+  - A layout that's outside the list is reported although it may be intended. Examples are a row that wraps at a different box in the translation, tabs with half a gap at each end, and a row whose flexible gap is narrower than a fixed gap of over 24 px.
+  - A tall box follows only the line that was longest in the original. If another line becomes the longest, the box is reported when that line pushes it, and passes when it's left under that line.
+  - A label that filled its row, with the same gap of up to 24 px at each end, passes at either edge once it's shorter, so it can fail to mirror unnoticed.
+  - A line with no height isn't in the row of a box whose top or bottom edge it lies on, since it may be a divider between rows. Two boxes with no width at one point have no order. Either can be reported when a label pushes it.
+- **Should every new overlap be reported?** We assume not, since a label that's too long is no mistake of mirroring. README.md says which ones are.
+- **Is a column's order a "wrong order"?** We assume not, so two boxes that have changed places vertically pass. So do two in a row that have changed order, if the edition has them on different lines and both are at listed places.
+- **Should a box that closes up after a missing one be blamed?** It is, beside the missing one. It could be a knock-on effect instead.
+- **Should a flip be blamed if it reverses a layout but puts its text right?** It isn't. A list that's flipped inside a flipped screen has each row and arrow reported as mirrored twice, and not the list once.
+- **May text be backwards on purpose?** We assume not, so the edition's is reported even if the original's is backwards too, or it's marked.
+- **Are the distances rounded, or their difference?** Each distance is, so 10.4 and 10.6 differ, and 9.6 and 10.4 don't. An export with only two decimals can turn 10.5 into 10.49, which is then reported.
+- **Is a width that differs by less than a pixel a changed width?** We assume so. An export's rounding can then let a centered box, or a row that fills its parent, pass when it's a pixel off.
 
 ## Rules that must always hold
 1. A correctly mirrored screen is never flagged, even if its translated labels have other widths and have moved its boxes in the ways that README.md lists.
-2. A wrong order, swapped padding or a misdirected arrow never passes.
+2. A wrong order in a row, swapped padding or a misdirected arrow never passes.
 3. Distances from the leading edge are compared in whole pixels. Where no width has changed, a box that's one pixel off never passes.
 4. A misplaced container is blamed once, and children that are correctly placed within it stay unflagged.
 5. A group that's marked to keep its direction keeps it inside, and still moves as a whole with its mirrored parent.

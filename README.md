@@ -46,21 +46,25 @@ The leading edge is the right one, or the left one inside a marked group. If no 
 
 Any other place is a mistake. So is either of the first two, if the box before it has also stayed or moved in one of those ways, and now covers at least a pixel more of it. A row has a gap at each end too. Those gaps, centering and the trailing edge are all measured inside the parent's padding.
 
+Each box is only compared with the list and with the one box before it, so other overlaps can pass. A label that keeps to the trailing edge may grow over its neighbor, and a label may run off the screen. Nothing vertical is compared, including the order of a column.
+
 ## What's proved and what's tested
 Proved, for every two screens that have been read, with their flips and marks, and at any depth:
-- A screen never passes if it has a missing or an extra box, wrong padding, a misdirected arrow, text or a marked picture that's backwards, or a box at a place that isn't listed above. Where no width has changed in a parent, only the original's distance passes there, so a wrong order can't either.
-- A screen passes if it has none of those, and no siblings have changed order.
+- A screen never passes if it has a missing or an extra box, wrong padding, a misdirected arrow, text or a marked picture that's backwards, or a box at a place that isn't listed above.
+- If a parent and its children all have exactly their original widths, only the original's distances pass there, so a wrong order in a row can't.
+- A screen passes if it has none of those mistakes, and no siblings have changed order.
 - If the only mistake is one box's place, then that box is blamed once, and nothing inside it, beside it or around it is flagged. This is proved where no box around it has gained or lost a flip.
-- A marked group has to move with its parent like any other box, and what's inside it is measured from the left. If it has no flips in it or around it, then moving it whole leaves no mistake inside it.
+- A marked group has to move with its parent like any other box, and what's inside it is measured from the left. If it has no flips in it or around it, then moving it whole leaves no mistake inside it, and flipping it never passes.
 - Rounding never makes two distances equal if they're a pixel or more apart.
 - Once the command line has been accepted, the exit code is 0 or 1 only if both files were read and parsed, and then it says whether the checker found anything.
 
-The claims' terms are in src/screen_rules.stet, src/box_rules.stet and src/listed_places.stet. Where widths have changed, they take each box's row from the checker, so finding the row is only tested. The proofs cover runs that finish: arithmetic overflow and indexes are checked at run time.
+The claims' terms are in src/screen_rules.stet, src/box_rules.stet and src/listed_places.stet. The proofs cover runs that finish: arithmetic overflow and indexes are checked at run time.
 
 Only tested:
-- That a wrong order never passes where widths have changed.
+- Which boxes are in a box's row, and which of them is before it. Where widths have changed, the proofs above take that from the checker.
+- That a wrong order in a row never passes where widths have changed.
 - Which box is blamed for any other mistake, for several at once, or inside a flip, and what counts as a knock-on effect.
 - The report's words, numbers and causes.
 - That an export is parsed correctly, and that a faulty one is refused.
 
-Generated designs have rows, columns, lines beside a tall box, text, marks and flips. They're laid out in both directions, and have to pass. With one mistake planted, the right box has to be blamed, with the right numbers and cause. Disorderly screens are compared with a plain model box by box, with and without changed widths.
+Generated designs have rows, columns, lines beside a tall box, text, marks and flips. They're laid out in both directions, and have to pass. With one mistake planted, the right box has to be blamed, with the right numbers and cause. Generated rows have hairlines, empty boxes and fixed columns. Disorderly screens are compared with a plain model box by box, with and without changed widths.

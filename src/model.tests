@@ -1,7 +1,7 @@
 // Compares the checker with a plain model, box by box, on disorderly screens.
 import ./checker
 import ./findings { Fault, Finding }
-import ./layout { Element }
+import ./layout { Element, Padding }
 import ./screen_model { Judged, Place }
 import ./sketches { Scale, Sketch }
 
@@ -83,6 +83,45 @@ test "a screen with findings has a box to blame, and no box is listed twice" (sk
   found = checker.check(original, edition)
   expect findings.without_knock_ons(found).is_empty() == found.is_empty()
   expect Set.of(found.map(finding => finding.path)).size == found.size
+}
+
+// The model doesn't know the places that a parent's wrong padding can explain.
+fn with_unpadded_parents(box: Element) -> Element {
+  if box.children.is_empty() { return box }
+  Element { ..box, padding: Padding {}, children: box.children.map(with_unpadded_parents) }
+}
+
+fn is_within(path: Str, outer: Str) -> Bool { "{path}/".starts_with("{outer}/") }
+
+fn innermost_flip(judged: [Judged], path: Str) -> Text? {
+  judged.last_where(box => box.changes_flip and is_within(path, box.path))?.path
+}
+
+test "a flip is blamed if what should mirror in it is wrong, and never if some of that is right" (
+  sketch: Sketch,
+) {
+  (drawn, slipped) = any_editions(sketch)
+  original = with_unpadded_parents(drawn)
+  edition = Element { ..with_unpadded_parents(slipped), is_flipped: each(false, true) }
+  found = checker.check(original, edition)
+  judged = screen_model.judge(original, edition)
+  for flip in judged.filter(box => box.changes_flip) {
+    affected = judged.filter(box => is_within(box.path, flip.path))
+    faults = faults_at(found, flip.path)
+      .filter(fault => { fault.problem is not :position(_, _, _) | :order(_, _) })
+    if affected.any(box => box.mirrored.has(true)) {
+      expect faults.all(fault => fault.problem is not :reflected_contents)
+    } else if affected.any(box => {
+      box.mirrored.has(false) and innermost_flip(judged, box.path) == flip.path
+    }) {
+      expect faults.any(fault => fault.cause is not none)
+      for finding in findings.without_knock_ons(found) {
+        if finding.path.starts_with("{flip.path}/") {
+          expect finding.faults.all(fault => fault.cause is none)
+        }
+      }
+    }
+  }
 }
 
 test "moving a container changes nothing that's found inside it" (sketch: Sketch, pixels: i8) {

@@ -100,3 +100,25 @@ test "a stray flip is never blamed on another box" (design: Design, turns: List<
   path = change_box(edit edition, turns, box => box.is_flipped = not box.is_flipped)
   expect blamed(design, edition).all(culprit => culprit == path)
 }
+
+// Whether the box has a part that should mirror, and that would look different if it did.
+fn has_a_direction(box: Element) -> Bool {
+  not box.keeps_direction
+    and (box.arrow is not none
+      or box.padding.left != box.padding.right
+      or box.children.any(child => (2 * child.x + child.width - box.width).abs() >= 1000)
+      or box.children.any(has_a_direction))
+}
+
+test "a flip that undoes the screen's is blamed once, whatever text and marks are in it" (
+  design: Design,
+) {
+  list = design.lay_out("list", source_edition)
+  original = Element { id: "s", x: 0, width: list.width, height: list.height, children: [list] }
+  var edition = Element { ..original, is_flipped: true }
+  edition.children[0].is_flipped = not list.is_flipped
+
+  culprits = findings.without_knock_ons(checker.check(original, edition)).map(it => it.path)
+  if has_a_direction(list) { expect culprits == ["s/list"] }
+  expect culprits.all(culprit => culprit == "s/list")
+}

@@ -47,13 +47,22 @@ pub data Place {
   direction: Direction,
   distance: Int,
   listed: Set<Int>,
+  fits_other_way: Bool,  // it would be at a listed place if its parent ran the other way
   // each sibling that it passed, and whether it belongs before that one
   passed: List<(Text, Bool)>,
   causes: List<Cause?>,  // what may be given as the cause, if it's misplaced
 }
 
 // All that's known about one box. The screen has no place, and nor does a box with no partner.
-pub data Judged { path: Text, place: Place? = none, details: List<Fault> }
+pub data Judged {
+  path: Text,
+  place: Place? = none,
+  details: List<Fault>,
+  changes_flip: Bool = false,
+  // For its padding, its arrow and each child's place, if that should mirror and shows a direction,
+  // whether it's the right one.
+  mirrored: List<Bool> = [],
+}
 
 pub fn Judged.is_right(self) -> Bool {
   if @place is some(place) and (not place.listed.has(place.distance) or place.passed.size > 0) {
@@ -76,7 +85,8 @@ fn judge_box(
   is_in_flip: Bool,
 ) -> List<Judged> {
   is_kept = is_in_group or original.source.keeps_direction or edition.source.keeps_direction
-  has_flip = is_in_flip or original.source.is_flipped != edition.source.is_flipped
+  changes_flip = original.source.is_flipped != edition.source.is_flipped
+  has_flip = is_in_flip or changes_flip
   cause: Cause = if is_kept {
     :not_kept
   } else if has_flip {
@@ -86,7 +96,13 @@ fn judge_box(
   }
 
   var judged: List<Judged> = [
-    Judged { path, place, details: details(original, edition, is_kept, cause) },
+    Judged {
+      path,
+      place,
+      details: details(original, edition, is_kept, cause),
+      changes_flip,
+      mirrored: if is_kept { [] } else { mirrored_parts(original, edition) },
+    },
   ]
   for child in edition.children {
     if partner(child, original) is none {
@@ -105,6 +121,23 @@ fn judge_box(
   }
 
   judged
+}
+
+fn mirrored_parts(original: Drawn, edition: Drawn) -> List<Bool> {
+  swapped = Sides { left: original.sides().right, right: original.sides().left }
+
+  // Whether each part is right from the right, and whether it is from the left.
+  var parts: List<(Bool, Bool)> = [
+    (edition.sides() == swapped, edition.sides() == original.sides()),
+    (edition.arrow == turned(original.arrow), edition.arrow == original.arrow),
+  ]
+  for child in original.children {
+    if partner(child, edition) is none { continue }
+    place = place_of(child, original, edition, false, :not_mirrored)
+    parts.push((place.listed.has(place.distance), place.fits_other_way))
+  }
+
+  parts.filter(part => part.0 != part.1).map(part => part.0)
 }
 
 fn partner(child: Drawn, other_parent: Drawn) -> read Drawn? {
@@ -190,6 +223,7 @@ fn place_of(child: Drawn, original: Drawn, edition: Drawn, is_kept: Bool, cause:
     direction: if is_kept { :left_to_right } else { :right_to_left },
     distance: extent(moved, edition, is_kept).0,
     listed,
+    fits_other_way: is_wrong_way,
     passed,
     causes: if not is_even { [cause, none] } else if is_wrong_way { [cause] } else { [none] },
   }

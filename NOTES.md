@@ -11,7 +11,6 @@
 - **Should every new overlap be reported?** We assume not, since a label that's too long is no mistake of mirroring. README.md says which ones are.
 - **Is a column's order a "wrong order"?** We assume not, so two boxes that have changed places vertically pass. So do two in a row that have changed order, if the edition has them on different lines and both are at listed places.
 - **Should a box that closes up after a missing one be blamed?** It is, beside the missing one. It could be a knock-on effect instead.
-- **Should a flip be blamed if it reverses a layout but puts its text right?** It isn't. A list that's flipped inside a flipped screen has each row and arrow reported as mirrored twice, and not the list once.
 - **May text be backwards on purpose?** We assume not, so the edition's is reported even if the original's is backwards too, or it's marked.
 - **Are the distances rounded, or their difference?** Each distance is, so 10.4 and 10.6 differ, and 9.6 and 10.4 don't. An export with only two decimals can turn 10.5 into 10.49, which is then reported.
 - **Is a width that differs by less than a pixel a changed width?** We assume so. An export's rounding can then let a centered box, or a row that fills its parent, pass when it's a pixel off.
@@ -33,6 +32,7 @@
 - A parent is blamed for its children's direction if at least two are on the wrong side and none is clearly on the right one. A child that's laid out wholly the wrong way inside it is a knock-on effect, but an arrow is still its own mistake.
 - Of two boxes in the wrong order, the one that's out of place is blamed. If both are, it's the one that passed more siblings, and then the one that should come first.
 - A box that keeps its gap from a misplaced neighbor before it is a knock-on effect.
-- If everything that a flip affects runs the wrong way, the box with the flip is blamed for all of it. Otherwise each box inside is blamed for itself.
+- A box whose flip was added or removed is blamed if something that the flip affects should mirror but runs the wrong way, and nothing that should mirror clearly runs the right way. What should mirror is the places, padding and arrows outside marked groups. If none of those is wrong, it's blamed only if text or a marked group is, and nothing at all that it affects is clearly right.
+- All that runs the wrong way inside a blamed flip is a knock-on effect. Of two nested flips the inner one is blamed, unless the outer one has reversed something else too.
 - In a marked group, a box that doesn't point left or right, and has no children in either edition, is taken to be a picture, and has to face as it does in the original. Nothing inside a marked group can opt back in to mirroring.
 - An export is refused if it has an unknown field, a negative size or padding, or a number beyond 100,000,000, though `top` and `bottom` aren't looked at. The JSON library also limits it to 1 GiB, and to about 5,000 nested boxes.

@@ -8,20 +8,37 @@ import ./layout { Element, Pair }
 import ./screen_rules { blames_only, is_faultless, is_only_misplaced, is_right }
 import ./siblings { Verdict }
 
-// What was found in a box and everything inside it. A part counts as right only if it would be
-// wrong the other way around, since that shows that the box isn't reversed as a whole.
+// Which way some parts run. A part counts as right only if it would be wrong the other way around,
+// since that shows that its box isn't reversed as a whole.
+data Evidence {
+  has_right: Bool = false,
+  has_reversed: Bool = false,  // one runs the wrong way, and no flip has been blamed for it yet
+}
+
+fn Evidence.add(edit self, other: Evidence) {
+  @has_right = @has_right or other.has_right
+  @has_reversed = @has_reversed or other.has_reversed
+}
+
+fn Evidence.is_all_reversed(self) -> Bool { @has_reversed and not @has_right }
+
+// What was found in a box and everything inside it.
 data Outcome {
   found: List<Finding> = [],
-  has_right_layout: Bool,   // a place or padding is right
-  has_right_part: Bool,     // one of those is, or an arrow, text or a picture
-  has_reversed_part: Bool,  // a part runs the wrong way, and no flip has been blamed for it yet
+  has_right_layout: Bool,    // a place or padding is clearly right
+  all_parts: Evidence,       // places, padding, arrows, text and pictures
+  mirrored_parts: Evidence,  // just the places, padding and arrows outside marked groups
 }
 
 fn Outcome.add(edit self, take other: Outcome) {
   @has_right_layout = @has_right_layout or other.has_right_layout
-  @has_right_part = @has_right_part or other.has_right_part
-  @has_reversed_part = @has_reversed_part or other.has_reversed_part
+  @all_parts.add(other.all_parts)
+  @mirrored_parts.add(other.mirrored_parts)
   @found.append(take other.found)
+}
+
+fn Outcome.has_reversed_part(self) -> Bool {
+  @all_parts.has_reversed or @mirrored_parts.has_reversed
 }
 
 // Returns the findings with parents before their children, and siblings in the original's order.
@@ -55,7 +72,7 @@ fn check_box(pair: Pair, path: Str, outer: Context, placement: Fault?) -> Outcom
   // If all is right inside a box, then wherever it is, it's listed at most once, and nothing else
   // is.
   claim if is_faultless(pair.original, pair.edition, outer) {
-    not result.has_reversed_part
+    not result.has_reversed_part()
       and if placement is some(fault) {
         result.found is [only] and only.path == path and only.faults == [fault]
       } else {
@@ -100,7 +117,7 @@ fn check_box(pair: Pair, path: Str, outer: Context, placement: Fault?) -> Outcom
     }
 
     invariant if is_faultless(pair.original, pair.edition, outer) {
-      outcome.found.is_empty() and not outcome.has_reversed_part
+      outcome.found.is_empty() and not outcome.has_reversed_part()
     }
 
     invariant every route: [Int] {
@@ -141,11 +158,17 @@ fn check_box(pair: Pair, path: Str, outer: Context, placement: Fault?) -> Outcom
   // A marked group that's reflected with its parent needs a flip of its own to turn it back.
   begins_marked_group = context.keeps_direction and not outer.keeps_direction
   can_be_flipped = pair.changes_flip() or (begins_marked_group and context.is_reflected)
-  if can_be_flipped and outcome.has_reversed_part and not outcome.has_right_part {
+
+  // A second flip puts text and marked groups right again, so they can't vouch for the rest.
+  is_reversed = outcome.mirrored_parts.is_all_reversed() or outcome.all_parts.is_all_reversed()
+  if can_be_flipped and is_reversed {
     blame_flip(edit faults, edit outcome.found)
 
     // A flip further out takes over the blame only if it has reversed something else too.
-    if pair.changes_flip() { outcome.has_reversed_part = false }
+    if pair.changes_flip() {
+      outcome.all_parts.has_reversed = false
+      outcome.mirrored_parts.has_reversed = false
+    }
   }
 
   // A marked group's layout says nothing about the direction of the boxes around it.
@@ -177,13 +200,21 @@ fn own_evidence(pair: Pair, context: Context, verdict: Verdict, faults: [Fault])
   has_right_layout = verdict.shows_direction or padding_shows_direction(pair, context.direction())
   has_right_arrow = pair.original.arrow is some(:left | :right)
     and pair.edition.arrow == details.expected_arrow(pair.original.arrow, context.direction())
-  has_right_drawing = details.faces_forward(pair, context) == true
-  Outcome {
-    has_right_layout,
-    has_right_part: has_right_layout or has_right_arrow or has_right_drawing,
-    has_reversed_part: faults.any(fault => fault.cause is not none)
+  layout_and_arrow = Evidence {
+    has_right: has_right_layout or has_right_arrow,
+    has_reversed: faults.any(fault => fault.cause is not none and fault.problem is not :backwards)
       or verdict.placements.any(placement => placement?.cause is not none),
   }
+
+  faces_forward = details.faces_forward(pair, context)
+  var all_parts = Evidence {
+    has_right: faces_forward == true,
+    has_reversed: faces_forward == false,
+  }
+
+  all_parts.add(layout_and_arrow)
+  mirrored_parts = if context.keeps_direction { Evidence {} } else { layout_and_arrow }
+  Outcome { has_right_layout, all_parts, mirrored_parts }
 }
 
 // In a parent that runs the wrong way, a child that's laid out wholly that way has only taken its
@@ -196,7 +227,7 @@ fn excuse_inherited_layout(edit child: Outcome, cause: Cause) {
   )
 }
 
-// Everything that a box's flip affects runs the wrong way, so the mistake begins at that box.
+// What a box's flip affects runs the wrong way, so the mistake begins at that box.
 fn blame_flip(edit faults: List<Fault>, edit inside: List<Finding>) {
   if faults.all(fault => fault.cause is none) {
     is_twice = inside.any(finding => finding.faults.any(fault => fault.cause == :mirrored_twice))

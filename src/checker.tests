@@ -525,17 +525,41 @@ test "a marked group neither takes its direction from an unmirrored row, nor sho
   ]
 }
 
-test "a flip isn't blamed if any part that it affects is the right way round, however deep" {
-  plain = box("part", 0, 300)
-  (part, shown) = each(
-    (pointing(plain, :left), pointing(plain, :left)),
-    (padded(plain, 4, 0), padded(plain, 4, 0)),
-    (label(plain), flipped(label(plain))),
+// Checks a flipped screen that has one box on the wrong side, and this part deep inside another.
+fn beside_reversed_box(take original: Element, take edition: Element) -> List<Text> {
+  mistakes(
+    screen([box("a", 16, 40), box("fill", 0, 300, [original], y: 20)]),
+    flipped(screen([box("a", 244, 40), box("fill", 0, 300, [edition], y: 20)])),
   )
-  original = screen([box("a", 16, 40), box("fill", 0, 300, [part], y: 20)])
-  edition = flipped(screen([box("a", 244, 40), box("fill", 0, 300, [shown], y: 20)]))
-  expect mistakes(original, edition)
+}
+
+test "a flip isn't blamed if any part that should mirror is the right way round, however deep" {
+  plain = box("part", 0, 300)
+  part = each(pointing(plain, :left), padded(plain, 4, 0), kept(box("part", 0, 20)))
+  shown = if part.keeps_direction { flipped(part) } else { part }
+  expect beside_reversed_box(part, shown)
     == ["s/a misplaced: 244 px from its parent's right edge, should be 16 (mirrored twice)"]
+}
+
+test "nothing that keeps its direction saves a flip, though it's the right way round" {
+  plain = box("part", 0, 300)
+  part = each(
+    label(plain),
+    kept(plain),
+    kept(pointing(plain, :left)),
+    kept(padded(plain, 4, 0)),
+    kept(box("part", 0, 300, [box("code", 0, 30)])),
+  )
+  expect beside_reversed_box(part, flipped(part))
+    == ["s reflected: a flip reverses everything inside it (mirrored twice)"]
+}
+
+test "a marked group that wasn't turned back is its own mistake, if some text was" {
+  (title, phone) =
+    (label(box("title", 0, 300)), kept(box("phone", 0, 300, [box("code", 0, 30)], 20)))
+  expect mistakes(screen([title, phone]), flipped(screen([flipped(title), phone]))) == [
+    "s/phone reflected: a flip reverses everything inside it (flipped, but should keep its direction)",
+  ]
 }
 
 test "a stray flip doesn't excuse a mistake that has nothing to do with direction" {

@@ -50,3 +50,56 @@ test "one label that wasn't turned back is its own mistake" {
 
     """
 }
+
+test "a missing button is blamed, and not those that close up after it" {
+  original = wide_screen([
+    box("cut", 16, 40),
+    box("copy", 64, 40),
+    box("paste", 112, 40),
+    box("share", 160, 40),
+  ])
+  edition = wide_screen([box("cut", 304, 40), box("paste", 256, 40), box("share", 208, 40)])
+  expect report_on(original, edition, lists_knock_ons: true) == """
+    s/copy
+      missing: only the left-to-right edition has it
+    s/paste
+      [knock-on] misplaced: 64 px from its parent's right edge, should be 112
+    s/share
+      [knock-on] misplaced: 112 px from its parent's right edge, should be 160
+
+    1 box at fault, with 2 knock-on effects.
+
+    """
+}
+
+test "an extra box is blamed for those that it pushes along, but not for another row" {
+  original = wide_screen([box("cut", 16, 40), box("copy", 64, 40), box("note", 16, 100, y: 40)])
+  edition = wide_screen([
+    box("cut", 304, 40),
+    box("star", 276, 20),
+    box("copy", 228, 40),
+    box("note", 239, 100, y: 40),
+  ])
+  expect report_on(original, edition) == """
+    s/star
+      extra: only the right-to-left edition has it
+    s/note
+      misplaced: 21 px from its parent's right edge, should be 16
+
+    2 boxes at fault, with 1 knock-on effect that --all would list.
+
+    """
+}
+
+test "a missing box doesn't excuse one that failed to mirror" {
+  name = box("label", 56, 100)
+  expect report_on(wide_screen([box("icon", 16, 24), name]), wide_screen([name])) == """
+    s/icon
+      missing: only the left-to-right edition has it
+    s/label
+      misplaced: 204 px from its parent's right edge, should be 56 (failed to mirror)
+
+    2 boxes at fault.
+
+    """
+}

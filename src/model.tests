@@ -124,6 +124,47 @@ test "a flip is blamed if what should mirror in it is wrong, and never if some o
   }
 }
 
+fn without_lone_boxes(box: Element, other: Element) -> Element {
+  children = box.children.filter_map(child => {
+    without_lone_boxes(child, try other.children.first_where(same => same.id == child.id))
+  })
+
+  Element { ..box, children }
+}
+
+// Returns what's wrong with a box's place, unless that has a cause, which a flip may be blamed for.
+fn slip_at(found: [Finding], path: Str) -> Fault? {
+  finding = try found.first_where(finding => finding.path == path)
+  finding.faults.first_where(fault => {
+    fault.cause is none and fault.problem is :position(_, _, _) | :order(_, _)
+  })
+}
+
+test "a missing or extra box excuses the misplaced boxes in its row, and no others" (
+  sketch: Sketch,
+  choice: u8,
+) {
+  var (original, edition) = any_editions(sketch)
+  if edition.children.is_empty() { return }
+  lone = Int(choice) % edition.children.size
+  _ = if each(false, true) { original.children.remove(lone) } else { edition.children.remove(lone) }
+
+  found = checker.check(original, edition)
+  if_paired =
+    checker.check(without_lone_boxes(original, edition), without_lone_boxes(edition, original))
+  for box in screen_model.judge(original, edition) {
+    place = box.place else continue
+    var expected = slip_at(if_paired, box.path)
+    if edit expected is some(fault) {
+      if place.is_beside_lone_box and fault.problem is :position(_, _, _) {
+        fault.is_knock_on = true
+      }
+    }
+
+    expect slip_at(found, box.path) == expected
+  }
+}
+
 test "moving a container changes nothing that's found inside it" (sketch: Sketch, pixels: i8) {
   (original, edition) = any_editions(sketch)
   found = checker.check(original, edition)

@@ -50,7 +50,8 @@ pub data Place {
   fits_other_way: Bool,  // it would be at a listed place if its parent ran the other way
   // each sibling that it passed, and whether it belongs before that one
   passed: List<(Text, Bool)>,
-  causes: List<Cause?>,  // what may be given as the cause, if it's misplaced
+  is_beside_lone_box: Bool,  // it shares a row with a sibling that the other edition lacks
+  causes: List<Cause?>,      // what may be given as the cause, if it's misplaced
 }
 
 // All that's known about one box. The screen has no place, and nor does a box with no partner.
@@ -225,8 +226,16 @@ fn place_of(child: Drawn, original: Drawn, edition: Drawn, is_kept: Bool, cause:
     listed,
     fits_other_way: is_wrong_way,
     passed,
+    is_beside_lone_box: has_lone_box_beside(child, original, edition)
+      or has_lone_box_beside(moved, edition, original),
     causes: if not is_even { [cause, none] } else if is_wrong_way { [cause] } else { [none] },
   }
+}
+
+fn has_lone_box_beside(child: Drawn, parent: Drawn, other_parent: Drawn) -> Bool {
+  parent.children.any(
+    sibling => partner(sibling, other_parent) is none and is_beside(child, sibling)
+  )
 }
 
 fn in_edition(child: Drawn, edition: Drawn) -> read Drawn {

@@ -1,7 +1,7 @@
 // Tries single rows that are laid out again for a translation, as a design tool would.
 import ./builders { box }
 import ./checker
-import ./findings
+import ./findings { Fault, Finding }
 import ./layout { Element }
 
 // These few values fall on both sides of a half pixel, and make touching boxes common.
@@ -102,4 +102,22 @@ test "where a translated row is blamed for not mirroring, none of its boxes is" 
     blamed = findings.without_knock_ons(found).map(finding => finding.path)
     if blamed.has("s") { expect blamed == ["s"] }
   }
+}
+
+test "a row that's laid out again with a box more or less is blamed on that box alone" (
+  drawn: List<Item>,
+  choice: u8,
+) {
+  items = drawn.first_items(8)
+  if items.is_empty() { return }
+
+  lone = Int(choice) % items.size
+  is_extra = each(false, true)
+  var fewer = strip(items[..lone] + items[lone + 1..], is_edition: not is_extra)
+  for index in lone..fewer.children.size { fewer.children[index].id = "{index + 1}" }
+
+  all = strip(items, is_edition: is_extra)
+  found = if is_extra { checker.check(fewer, all) } else { checker.check(all, fewer) }
+  fault = Fault { problem: if is_extra { :extra } else { :missing } }
+  expect findings.without_knock_ons(found) == [Finding { path: "s/{lone}", faults: [fault] }]
 }

@@ -10,7 +10,6 @@
   - A line with no height isn't in the row of a box whose top or bottom edge it lies on, since it may be a divider between rows. Two boxes with no width at one point have no order. Either can be reported when a label pushes it.
 - **Should every new overlap be reported?** We assume not, since a label that's too long is no mistake of mirroring. README.md says which ones are.
 - **Is a column's order a "wrong order"?** We assume not, so two boxes that have changed places vertically pass. So do two in a row that have changed order, if the edition has them on different lines and both are at listed places.
-- **Should a box that closes up after a missing one be blamed?** It is, beside the missing one. It could be a knock-on effect instead.
 - **May text be backwards on purpose?** We assume not, so the edition's is reported even if the original's is backwards too, or it's marked.
 - **Are the distances rounded, or their difference?** Each distance is, so 10.4 and 10.6 differ, and 9.6 and 10.4 don't. An export with only two decimals can turn 10.5 into 10.49, which is then reported.
 - **Is a width that differs by less than a pixel a changed width?** We assume so. An export's rounding can then let a centered box, or a row that fills its parent, pass when it's a pixel off.
@@ -26,7 +25,8 @@
 ## Other rules
 - Any box may change its width, and nothing vertical is compared. `y` and `height` only decide which siblings share a row, which they do if the shorter one's middle is between the other's top and bottom, or if their middles are level.
 - A box's row goes from neighbor to nearest neighbor in the original. A box that covers another isn't its neighbor, but a hairline or an empty box at its edge is. Of several lines that are equally near a tall box, it goes through the one that ends last, then the one that grows most, and then the one whose id sorts last.
-- A box that only one edition has in its parent is a mistake, and its contents aren't checked. Its siblings are judged as if it weren't there, so one that it has moved is reported too. The two screens' own ids and places aren't compared.
+- A box that only one edition has in its parent is a mistake, and its contents aren't checked. Its siblings are judged as if it weren't there. The two screens' own ids and places aren't compared.
+- A "misplaced" that has no cause is a knock-on effect if the box shares a row with a missing sibling in the original, or with an extra one in the edition. A wrong order, a "misplaced" that has a cause and the box's other mistakes are still its own.
 - A half pixel rounds up, and anything from 0.495 counts as a half. A box that centering or shared gaps put between two pixels may be at either.
 - Gaps that differ by at most a pixel count as equal. If a row has as much free room as before, its equal gaps and its margins have to stay as they were.
 - A parent is blamed for its children's direction if at least two are on the wrong side and none is clearly on the right one. A child that's laid out wholly the wrong way inside it is a knock-on effect, but an arrow is still its own mistake.

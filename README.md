@@ -20,6 +20,8 @@ contact/actions
 
 With examples/contact.ar.json in second place, it prints `No mistakes found.` A knock-on effect is one that follows from another box's mistake, such as a child that its parent's padding has moved. The exit code is 0 for no mistakes, 1 for some, and 2 if the screen couldn't be checked.
 
+A missing or extra box is taken to have moved the rest of its row. So a small slip in such a row is blamed only once both editions have the same boxes.
+
 ## The exports
 Each file is one JSON box, the screen, with the others nested in it. Numbers are pixels, and may have fractions.
 

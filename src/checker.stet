@@ -89,12 +89,15 @@ fn check_box(pair: Pair, path: Str, outer: Context, placement: Fault?) -> Outcom
 
   context = outer.inside(pair)
   children = paired_children(pair)
-  verdict = siblings.judge(pair, children, context.direction(), context.cause())
+  missing = unpaired_children(pair.original, pair.edition)
+  extra = unpaired_children(pair.edition, pair.original)
+  var verdict = siblings.judge(pair, children, context.direction(), context.cause())
+  verdict.excuse_rows_of(missing, extra, children)
   var faults = own_faults(pair, context, verdict)
 
   var outcome = own_evidence(pair, context, verdict, faults)
-  outcome.found.append(unpaired_children(pair.original, pair.edition, path, :missing))
-  outcome.found.append(unpaired_children(pair.edition, pair.original, path, :extra))
+  outcome.found.append(blame_each(missing, path, :missing))
+  outcome.found.append(blame_each(extra, path, :extra))
   prove every route: [Int] {
     if is_only_misplaced(route, pair.original, pair.edition, outer) {
       route[0] < children.size
@@ -270,18 +273,19 @@ fn paired_children(parent: Pair) -> List<Pair> {
   pairs
 }
 
-// Reports each child of `parent` that `other` lacks.
-fn unpaired_children(
-  parent: Element,
-  other: Element,
-  path: Str,
-  problem: Problem,
-) -> List<Finding> {
+// Returns each child of `parent` that `other` lacks.
+fn unpaired_children(parent: Element, other: Element) -> List<read Element> {
   claim result.is_empty() == screen_rules.has_each_child_of(other, parent)
 
   other_ids = Set.of(other.children.map(child => child.id[..]))
-  parent.children.filter_map(child => {
-    if other_ids.has(child.id) { return none }
-    Finding { path: "{path}/{child.id}", faults: [Fault { problem }] }
-  })
+  var unpaired = List<read Element>()
+  for child in parent.children {
+    if not other_ids.has(child.id) { unpaired.push(child) }
+  }
+
+  unpaired
+}
+
+fn blame_each(children: [read Element], path: Str, problem: Problem) -> List<Finding> {
+  children.map(child => Finding { path: "{path}/{child.id}", faults: [Fault { problem }] })
 }

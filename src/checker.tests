@@ -290,6 +290,32 @@ test "a box that stays while its neighbor is pushed past it is blamed for their 
   expect mistakes(original, edition) == ["s/b wrong order: should come after a"]
 }
 
+test "a missing box doesn't excuse a wrong order in its row, or any other mistake there" {
+  original = row_of("abcd", :left_to_right)
+  missing = "s/a missing: only the left-to-right edition has it"
+  var edition = row_of("bcd", :right_to_left)
+  expect mistakes(original, edition) == [missing]
+  expect mistakes(original, row_of("cbd", :right_to_left))
+    == [missing, "s/c wrong order: should come after b"]
+
+  edition.children[0].arrow = :up
+  expect mistakes(original, edition)
+    == [missing, "s/b extra arrow: the left-to-right edition has none"]
+}
+
+test "a missing box's row is the one in the original, and an extra box's the one in the edition" {
+  (original, lowered) = (box("a", 16, 40), box("a", 240, 40, y: 20))
+  slip = "s/a misplaced: 20 px from its parent's right edge, should be 16"
+  missing = "s/b missing: only the left-to-right edition has it"
+  expect mistakes(screen([original, box("b", 100, 40)]), screen([lowered])) == [missing]
+  expect mistakes(screen([original, box("b", 100, 40, y: 20)]), screen([lowered]))
+    == [missing, slip]
+
+  extra = "s/b extra: only the right-to-left edition has it"
+  expect mistakes(screen([original]), screen([lowered, box("b", 100, 40, y: 20)])) == [extra]
+  expect mistakes(screen([original]), screen([lowered, box("b", 100, 40)])) == [extra, slip]
+}
+
 const unmirrored_row = "wrong order: its children start from the left, should start from the right"
   + " (failed to mirror)"
 

@@ -10,6 +10,40 @@ pub fn share_a_row(a: Element, b: Element) -> Bool {
   twice_apart == 0 or twice_apart < max(a.height, b.height)
 }
 
+// A box's top and bottom, doubled so that its middle is a whole number.
+data Band { top: Int, bottom: Int }
+
+fn Band.of(box: Element) -> Band { Band { top: 2 * box.y, bottom: 2 * (box.y + box.height) } }
+
+fn Band.middle(self) -> Int { (@top + @bottom) / 2 }
+
+// The heights at which some boxes are, sorted so that each box of a long list can be looked up.
+pub type Levels {
+  middles: List<Int>,
+  bands: List<Band>,  // from the top down, each reaching as low as any before it
+}
+
+pub fn Levels.of(boxes: [read Element]) -> Levels {
+  var bands = boxes.map(box => Band.of(box)).sorted_by(band => band.top)
+  middles = bands.map(band => band.middle()).sorted()
+  for index in 1..bands.size {
+    bands[index].bottom = max(bands[index].bottom, bands[index - 1].bottom)
+  }
+
+  Levels { middles, bands }
+}
+
+// Whether any of the boxes shares a row with this one, as `share_a_row` has it.
+pub fn Levels.has_row_of(self, box: Element) -> Bool {
+  own = Band.of(box)
+  middle = own.middle()
+  above = @bands.partition_point(band => band.top < middle)
+  if above > 0 and middle < @bands[above - 1].bottom { return true }
+
+  first = @middles.partition_point(other => other <= own.top and other < middle)
+  @middles.get(first) is some(other) and (other < own.bottom or other == middle)
+}
+
 // A box's start and end in whole pixels, from its parent's leading edge.
 pub data Extent { start: Int, end: Int }
 

@@ -3,12 +3,12 @@
 import ./box_rules { are_in_order, are_placed, has_right_padding, is_placed }
 import ./direction { Direction }
 import ./findings { Cause, Fault, Problem }
-import ./layout { Pair }
+import ./layout { Element, Pair }
 import ./listed_places
 import ./order
 import ./pixels { whole }
 import ./placement { Room, Span }
-import ./rows { Rows }
+import ./rows { Levels, Rows }
 
 // How a child's place looks if its parent is taken to run in one direction.
 data Reading {
@@ -122,6 +122,32 @@ pub fn judge(parent: Pair, children: [Pair], direction: Direction, cause: Cause)
   }
 
   Verdict { placements, reversal: none, shows_direction }
+}
+
+// An export can't say how a row closes up or makes room, so a missing or extra box is taken to have
+// moved any sibling in its row whose place has no other cause.
+pub fn Verdict.excuse_rows_of(
+  edit self,
+  missing: [read Element],
+  extra: [read Element],
+  children: [Pair],
+) {
+  claim if missing.is_empty() and extra.is_empty() { identical(self, old self) }
+
+  // No fault is lost, and none is added.
+  claim @reversal == old @reversal and @placements.size == old @placements.size
+  claim every index, fault in @placements { (fault is none) == ((old @placements)[index] is none) }
+
+  if missing.is_empty() and extra.is_empty() { return }
+
+  (vacated, invaded) = (Levels.of(missing), Levels.of(extra))
+  for index, child in children {
+    edit fault = @placements[index] else continue
+    if fault.problem is not :position(_, _, _) or fault.cause is not none { continue }
+    if vacated.has_row_of(child.original) or invaded.has_row_of(child.edition) {
+      fault.is_knock_on = true
+    }
+  }
 }
 
 proof fn counts_at_most_one<T: Exact>(items: [T], is_counted: fn(T) -> Bool, only: Int) {

@@ -1,5 +1,5 @@
 #!/bin/sh
-# Runs the built program, $PROGRAM, on a long list, a long row and the deepest nesting that it reads.
+# Runs the built program, $PROGRAM, on long lists, a long row and the deepest nesting that it reads.
 set -eu
 
 # Prints a screen of 50,000 rows, each with an icon and a label at these places.
@@ -21,6 +21,16 @@ row() {
     box = "{\"id\":\"%s\",\"x\":%d,\"y\":0,\"width\":%d,\"height\":20"
     printf box ",\"children\":[", "row", 0, 100000
     for (i = 0; i < 2000; i++) printf "%s" box "}", (i ? "," : ""), i, first + step * i, width
+    print "]}"
+  }'
+}
+
+# Prints a column of 100,000 boxes at this x. Every other one has an id that begins with this word.
+column() {
+  awk -v x="$1" -v word="$2" 'BEGIN {
+    box = "{\"id\":\"%s\",\"x\":%d,\"y\":%d,\"width\":%d,\"height\":20"
+    printf box ",\"children\":[", "column", 0, 0, 300
+    for (i = 0; i < 100000; i++) printf "%s" box "}", (i ? "," : ""), (i % 2 ? word : "") i, x, 20 * i, 20
     print "]}"
   }'
 }
@@ -52,6 +62,11 @@ row 0 30 20 > row.en
 row 99979 -31 21 > row.ar
 expect row.en row.ar 0 'No mistakes found.'
 expect row.en row.en 1 '1 box at fault, with 2,000 knock-on effects that --all would list.'
+
+# Each of 50,000 misplaced boxes is in another row than 100,000 missing and extra ones.
+column 8 en > column.en
+column 270 ar > column.ar
+expect column.en column.ar 1 '150,000 boxes at fault.'
 
 nest 5000 > deep
 nest 5001 > deeper

@@ -1,5 +1,5 @@
 // Mistakes that disturb several boxes, and the whole report for each.
-import ./builders { box, flipped, kept, label, pointing }
+import ./builders { box, flipped, kept, label, padded, pointing }
 import ./checker
 import ./layout { Element }
 import ./report
@@ -100,6 +100,35 @@ test "a missing box doesn't excuse one that failed to mirror" {
       misplaced: 204 px from its parent's right edge, should be 56 (failed to mirror)
 
     2 boxes at fault.
+
+    """
+}
+
+fn field(hint_width: Int) -> Element {
+  wide_screen([padded(box("field", 16, 328, [label(box("hint", 24, hint_width))]), 24, 8)])
+}
+
+test "a field that wasn't mirrored at all is blamed, and not its one hint" {
+  expect report_on(field(80), field(60), lists_knock_ons: true) == """
+    s/field
+      wrong side: its children start from the left, should start from the right (failed to mirror)
+      swapped padding: 24 px left and 8 right, should be 8 px left and 24 right (failed to mirror)
+    s/field/hint
+      [knock-on] misplaced: 244 px from its parent's right edge, should be 24 (failed to mirror)
+
+    1 box at fault, with 1 knock-on effect.
+
+    """
+}
+
+test "a bar that wasn't mirrored at all is blamed, though its title is centered" {
+  bar = padded(box("bar", 0, 360, [label(box("title", 130, 100)), box("close", 328, 24)]), 24, 8)
+  expect report_on(wide_screen([bar]), wide_screen([bar])) == """
+    s/bar
+      wrong order: its children start from the left, should start from the right (failed to mirror)
+      swapped padding: 24 px left and 8 right, should be 8 px left and 24 right (failed to mirror)
+
+    1 box at fault, with 1 knock-on effect that --all would list.
 
     """
 }

@@ -159,6 +159,24 @@ test "a reversed row is reported with its cause" (design: Design, choice: u16) {
   expect_reversed(screen, spot, reversed_row(spot))
 }
 
+test "a padded box that runs the wrong way is blamed alone, whatever its children" (
+  design: Design,
+  choice: u16,
+) {
+  var screen = Screen.of(design, is_translated: each(false, true), uses_flips: false)
+  spot = screen.pick(choice, spot => {
+    spot.box.padding.left != spot.box.padding.right and not spot.box.children.is_empty()
+  }) else return
+
+  screen.change(spot, box => {
+    box.padding = Padding { left: box.padding.right, right: box.padding.left }
+    for edit child in box.children { child.x = box.width - child.x - child.width }
+  })
+
+  found = checker.check(screen.original, screen.edition)
+  expect findings.without_knock_ons(found).map(finding => finding.path) == [spot.path]
+}
+
 // Exchanges the child at `index` with the next one, and keeps the gap between them.
 fn swap_neighbors(edit box: Element, index: Int) {
   (a, b) = (copy box.children[index], copy box.children[index + 1])

@@ -62,6 +62,16 @@ pub fn judge(parent: Pair, children: [Pair], direction: Direction, cause: Cause)
     }
   }
 
+  // If the padding and all the children are right for the other direction, and the padding shows
+  // it, no child is blamed as misplaced.
+  claim if not has_right_padding(parent, is_kept)
+      and has_right_padding(parent, not is_kept)
+      and are_placed(parent, children, not is_kept, -1) {
+    every placement in result.placements {
+      if placement is some(fault) { fault.is_knock_on or fault.problem is :order(_, _) }
+    }
+  }
+
   neighbors = Rows.of(children)
   places = List.filled_by(children.size, index => {
     (row, at) = neighbors.around(index)

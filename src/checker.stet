@@ -200,7 +200,8 @@ fn own_faults(pair: Pair, context: Context, verdict: Verdict) -> List<Fault> {
 }
 
 fn own_evidence(pair: Pair, context: Context, verdict: Verdict, faults: [Fault]) -> Outcome {
-  has_right_layout = verdict.shows_direction or padding_shows_direction(pair, context.direction())
+  has_right_layout =
+    verdict.shows_direction or details.padding_shows_direction(pair, context.direction())
   has_right_arrow = pair.original.arrow is some(:left | :right)
     and pair.edition.arrow == details.expected_arrow(pair.original.arrow, context.direction())
   layout_and_arrow = Evidence {
@@ -239,11 +240,6 @@ fn blame_flip(edit faults: List<Fault>, edit inside: List<Finding>) {
   }
 
   findings.mark_knock_ons(edit inside, fault => fault.cause is not none)
-}
-
-fn padding_shows_direction(pair: Pair, direction: Direction) -> Bool {
-  details.padding_fits(pair.original.padding, pair.edition.padding, direction)
-    and not details.padding_fits(pair.original.padding, pair.edition.padding, direction.opposite())
 }
 
 fn paired_children(parent: Pair) -> List<Pair> {

@@ -337,6 +337,32 @@ test "a column that's on the wrong side is blamed, and not its children" {
   ]
 }
 
+test "in a marked group too, padding and one child that run the wrong way are the group's mistake" {
+  original = kept(padded(screen([box("a", 24, 40)]), 24, 8))
+  cause = "(flipped, but should keep its direction)"
+  expect mistakes(original, padded(screen([box("a", 236, 40)]), 8, 24)) == [
+    "s wrong side: its children start from the right, should start from the left {cause}",
+    "s swapped padding: 8 px left and 24 right, should be 24 px left and 8 right {cause}",
+  ]
+}
+
+test "one child on the wrong side is its own mistake, unless the padding runs that way too" {
+  (original, edition) = each(((24, 8), (8, 24)), ((24, 24), (24, 24)), ((24, 8), (24, 9)))
+  row = screen([box("a", 24, 40)])
+  found = mistakes(padded(row, original.0, original.1), padded(row, edition.0, edition.1))
+  expect found.filter(line => not line.starts_with("s wrong padding"))
+    == ["s/a misplaced: 236 px from its parent's right edge, should be 24 (failed to mirror)"]
+}
+
+test "unmirrored padding doesn't take the blame for a child, if another is on the right side" {
+  a = box("a", 24, 40)
+  original = padded(screen([a, box("b", 24, 40, y: 20)]), 24, 8)
+  expect mistakes(original, padded(screen([a, box("b", each(236, 252), 40, y: 20)]), 24, 8)) == [
+    "s swapped padding: 24 px left and 8 right, should be 8 px left and 24 right (failed to mirror)",
+    "s/a misplaced: 236 px from its parent's right edge, should be 24 (failed to mirror)",
+  ]
+}
+
 test "a child of an unmirrored row is still blamed for a mistake of its own" {
   edition = screen([box("a", 0, 20), box("b", 30, 20), box("c", 65, 20), box("d", 95, 20)])
   expect mistakes(row_of("abcd", :left_to_right), edition)

@@ -33,7 +33,13 @@ pub fn padding_fault(
   }
 }
 
-pub fn padding_fits(original: Padding, edition: Padding, direction: Direction) -> Bool {
+// Whether the box's padding is right for this direction, and wrong for the other.
+pub fn padding_shows_direction(pair: Pair, direction: Direction) -> Bool {
+  padding_fits(pair.original.padding, pair.edition.padding, direction)
+    and not padding_fits(pair.original.padding, pair.edition.padding, direction.opposite())
+}
+
+fn padding_fits(original: Padding, edition: Padding, direction: Direction) -> Bool {
   whole_sides(edition) == expected_sides(original, direction)
 }
 

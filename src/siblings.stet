@@ -1,6 +1,7 @@
 // Judges where a parent's children sit. They're measured from that parent alone, so it makes no
 // difference to them whether the parent is in its own place.
 import ./box_rules { are_in_order, are_placed, has_right_padding, is_placed }
+import ./details
 import ./direction { Direction }
 import ./findings { Cause, Fault, Problem }
 import ./layout { Element, Pair }
@@ -86,6 +87,7 @@ pub fn judge(parent: Pair, children: [Pair], direction: Direction, cause: Cause)
 
   prove every index, place in places {
     place.intended.is_exact() == is_placed(parent, children, index, is_kept)
+      and place.opposite.is_exact() == is_placed(parent, children, index, not is_kept)
   }
 
   is_misplaced = places.map(place => not place.intended.fits())
@@ -94,9 +96,12 @@ pub fn judge(parent: Pair, children: [Pair], direction: Direction, cause: Cause)
   prove if is_sound { order.blames_the_misplaced(standings, is_misplaced) }
   shows_direction = places.any(place => place.is_right_way())
 
-  // One child on the wrong side is its own mistake. If they all are, it begins at the parent.
-  if not shows_direction and places.count(place => place.is_wrong_way()) >= 2 {
-    prove every only: Int { not are_placed(parent, children, is_kept, only) } by {
+  // One child on the wrong side is its own mistake, unless the parent's padding runs that way too.
+  needed = if details.padding_shows_direction(parent, direction.opposite()) { 1 } else { 2 }
+  if not shows_direction and places.count(place => place.is_wrong_way()) >= needed {
+    prove every only: Int {
+      not (is_sound and are_placed(parent, children, is_kept, only))
+    } by {
       counts_at_most_one(places, place => place.is_wrong_way(), only)
     }
 

@@ -1,18 +1,7 @@
 # Notes
 
 ## Open questions about the spec
-- **What does an export look like?** The spec names no format. Each edition of a screen is one JSON file, as README.md describes.
-- **How is "mirrored twice" told from "failed to mirror"?** Both look like the original. An export says which boxes have a horizontal flip, and a mistake counts as "mirrored twice" only where a flip was added or removed.
-- **Where should a box sit once a label's width has changed?** An export doesn't say what each box is attached to. So any place that the original's spacing supports is accepted, as README.md lists. The 24 px there is our guess at the widest ordinary gap. If exports named each box's alignment, all of these could be settled:
-  - A layout that's outside the list is reported although it may be intended. Examples are a row that wraps at a different box in the translation, tabs with half a gap at each end, and a row whose flexible gap is narrower than a fixed gap of over 24 px.
-  - A tall box follows only the line that was longest in the original. If another line becomes the longest, the box is reported when that line pushes it, and passes when it's left under that line.
-  - A label that filled its row, with the same gap of up to 24 px at each end, passes at either edge once it's shorter, so it can fail to mirror unnoticed.
-  - A line with no height isn't in the row of a box whose top or bottom edge it lies on, since it may be a divider between rows. Two boxes with no width at one point have no order. Either can be reported when a label pushes it.
-- **Should every new overlap be reported?** We assume not, since a label that's too long is no mistake of mirroring. README.md says which ones are.
-- **Is a column's order a "wrong order"?** We assume not, so two boxes that have changed places vertically pass. So do two in a row that have changed order, if the edition has them on different lines and both are at listed places.
-- **May text be backwards on purpose?** We assume not, so the edition's is reported even if the original's is backwards too, or it's marked.
-- **Are the distances rounded, or their difference?** Each distance is, so 10.4 and 10.6 differ, and 9.6 and 10.4 don't. An export with only two decimals can turn 10.5 into 10.49, which is then reported.
-- **Is a width that differs by less than a pixel a changed width?** We assume so. An export's rounding can then let a centered box, or a row that fills its parent, pass when it's a pixel off.
+- **Should a stray flip around several other flips be blamed in their place?** If each full-width row of a list mirrors by a flip of its own, and the list has one too, either the list's or all the rows' could be the mistake. We blame each row, as we blame the inner of any two flips.
 
 ## Rules that must always hold
 1. A correctly mirrored screen is never flagged, even if its translated labels have other widths and have moved its boxes in the ways that README.md lists.
@@ -21,13 +10,21 @@
 4. A misplaced container is blamed once, and children that are correctly placed within it stay unflagged.
 5. A group that's marked to keep its direction keeps it inside, and still moves as a whole with its mirrored parent.
 6. An export that can't be read in full never passes.
+7. One stray flip, one missing or extra box, or one container that wasn't mirrored is blamed where it begins, by the rules below.
+8. A screen that has a mistake always has at least one box blamed.
 
 ## Other rules
+- A mistake counts as "mirrored twice" only where a flip was added or removed, at that box or around it. Otherwise a box that looks like the original has "failed to mirror".
+- Text is never backwards on purpose. The edition's is reported even if the original's is backwards too, or it's marked.
+- A new overlap is no mistake in itself, and nor is a column's order. Two boxes of a row that have changed order pass if the edition has them on different lines, and both are at listed places.
 - Any box may change its width, and nothing vertical is compared. `y` and `height` only decide which siblings share a row, which they do if the shorter one's middle is between the other's top and bottom, or if their middles are level.
 - A box's row goes from neighbor to nearest neighbor in the original. A box that covers another isn't its neighbor, but a hairline or an empty box at its edge is. Of several lines that are equally near a tall box, it goes through the one that ends last, then the one that grows most, and then the one whose id sorts last.
+- A tall box follows only the line that was longest in the original. If another line becomes the longest, the box is reported when that line pushes it, and passes when it's left under that line.
+- A line with no height isn't in the row of a box whose top or bottom edge it lies on, and two boxes with no width at one point have no order. Either can be reported when a label pushes it.
 - A box that only one edition has in its parent is a mistake, and its contents aren't checked. Its siblings are judged as if it weren't there. The two screens' own ids and places aren't compared.
 - A "misplaced" that has no cause is a knock-on effect if the box shares a row with a missing sibling in the original, or with an extra one in the edition. A wrong order, a "misplaced" that has a cause and the box's other mistakes are still its own.
-- A half pixel rounds up, and anything from 0.495 counts as a half. A box that centering or shared gaps put between two pixels may be at either.
+- Each distance is rounded, and not their difference, so 10.4 and 10.6 differ, and 9.6 and 10.4 don't. A half pixel rounds up, and anything from 0.495 counts as a half. A box that centering or shared gaps put between two pixels may be at either.
+- A width that differs by less than a pixel is a changed width. A centered box, or a row that fills its parent, can then pass when it's a pixel off.
 - Gaps that differ by at most a pixel count as equal. If a row has as much free room as before, its equal gaps and its margins have to stay as they were.
 - A parent is blamed for its children's direction if at least two are on the wrong side and none is clearly on the right one. One is enough if the parent's padding is wrong and would be right in the other direction, in a marked group too. A child that's laid out wholly the wrong way inside it is a knock-on effect, but an arrow is still its own mistake.
 - Of two boxes in the wrong order, the one that's out of place is blamed. If both are, it's the one that passed more siblings, and then the one that should come first.
@@ -35,4 +32,5 @@
 - A box whose flip was added or removed is blamed if something that the flip affects should mirror but runs the wrong way, and nothing that should mirror clearly runs the right way. What should mirror is the places, padding and arrows outside marked groups. If none of those is wrong, it's blamed only if text or a marked group is, and nothing at all that it affects is clearly right.
 - All that runs the wrong way inside a blamed flip is a knock-on effect. Of two nested flips the inner one is blamed, unless the outer one has reversed something else too.
 - In a marked group, a box that doesn't point left or right, and has no children in either edition, is taken to be a picture, and has to face as it does in the original. Nothing inside a marked group can opt back in to mirroring.
+- Ids are printed as they are, slashes included, so two boxes can have the same path in a report.
 - An export is refused if it has an unknown field, a negative size or padding, or a number beyond 100,000,000, though `top` and `bottom` aren't looked at. The JSON library also limits it to 1 GiB, and to about 5,000 nested boxes.

@@ -48,6 +48,8 @@ The leading edge is the right one, or the left one inside a marked group. If no 
 
 Any other place is a mistake. So is either of the first two, if the box before it has also stayed or moved in one of those ways, and now covers at least a pixel more of it. A row has a gap at each end too. Those gaps, centering and the trailing edge are all measured inside the parent's padding.
 
+An export doesn't say what each box is attached to, so a correct layout that's outside this list is reported. Examples are a row that wraps at a different box in the translation, tabs with half a gap at each end, and a row whose flexible gap is narrower than a fixed gap of over 24 px. And a label that filled its row, with the same gap of up to 24 px at each end, can pass at either edge once it's shorter.
+
 Each box is only compared with the list and with the one box before it, so other overlaps can pass. A label that keeps to the trailing edge may grow over its neighbor, and a label may run off the screen. Nothing vertical is compared, including the order of a column.
 
 ## What's proved and what's tested

@@ -29,6 +29,33 @@ test "an export's rounding doesn't split a half pixel" {
   expect mistakes(screen([original]), screen([Element { ..original, x: 256_188 }])) == []
 }
 
+test "each distance is rounded, and not their difference" {
+  (was, now, count) = each((10_400, 10_600, 1), (9600, 10_400, 0))
+  original = screen([Element { ..box("a", 0, 40), x: was }])
+  expect check(original, screen([Element { ..box("a", 0, 40), x: 260_000 - now }])).size == count
+}
+
+test "a width that differs by a fraction is a changed width" {
+  // Centering it again would put it between 99 and 100 px from the edge.
+  (width, count) = each((101_000, 1), (101_001, 0))
+  original = box("a", 99, 101)
+  expect check(screen([original]), screen([Element { ..original, width }])).size == count
+}
+
+test "a shorter label that filled its row passes at either edge" {
+  expect mistakes(screen([box("a", 16, 268)]), screen([box("a", each(16, 184), 100)])) == []
+}
+
+test "the order of a column isn't compared" {
+  original = screen([box("a", 16, 40), box("b", 16, 60, y: 20)])
+  expect mistakes(original, screen([box("a", 244, 40, y: 20), box("b", 224, 60)])) == []
+}
+
+test "an id with a slash is printed as it is" {
+  expect mistakes(screen([box("icons/back", 16, 40)]), screen([]))
+    == ["s/icons/back missing: only the left-to-right edition has it"]
+}
+
 test "a misplaced container is blamed once, and its children only for their own mistakes" {
   original = screen([box("card", 10, 100, [box("a", 5, 20), box("b", 30, 20)])])
   card = "s/card misplaced: 190 px from its parent's right edge, should be 10 (failed to mirror)"
@@ -620,4 +647,11 @@ test "a stray flip doesn't excuse a mistake that has nothing to do with directio
     "s reflected: a flip reverses everything inside it (mirrored twice)",
     "s/b missing: only the left-to-right edition has it",
   ]
+}
+
+test "each of several flips is blamed, if the flip around them has reversed nothing else" {
+  (a, b) = (box("a", 0, 300, [box("icon", 16, 20)]), box("b", 0, 300, [box("icon", 16, 20)], 20))
+  fault = "reflected: a flip reverses everything inside it (mirrored twice)"
+  expect mistakes(screen([a, b]), flipped(screen([flipped(a), flipped(b)])))
+    == ["s/a {fault}", "s/b {fault}"]
 }

@@ -57,6 +57,8 @@ Proved, for every two screens that have been read, with their flips and marks, a
 - A screen never passes if it has a missing or an extra box, wrong padding, a misdirected arrow, text or a marked picture that's backwards, or a box at a place that isn't listed above.
 - If a parent and its children all have exactly their original widths, only the original's distances pass there, so a wrong order in a row can't.
 - A screen passes if it has none of those mistakes, and no siblings have changed order.
+- A screen that doesn't pass has at least one box blamed. What's found is never all knock-on effects.
+- If a parent's padding is wrong, and it and all the children are right for the other direction, then the step that judges those children blames none as misplaced. That the later steps keep to this is only tested.
 - If the only mistake is one box's place, then that box is blamed once, and nothing inside it, beside it or around it is flagged. This is proved where no box around it has gained or lost a flip.
 - A marked group has to move with its parent like any other box, and what's inside it is measured from the left. If it has no flips in it or around it, then moving it whole leaves no mistake inside it, and flipping it never passes.
 - Rounding never makes two distances equal if they're a pixel or more apart.
@@ -67,8 +69,8 @@ The claims' terms are in src/screen_rules.stet, src/box_rules.stet and src/liste
 Only tested:
 - Which boxes are in a box's row, and which of them is before it. Where widths have changed, the proofs above take that from the checker.
 - That a wrong order in a row never passes where widths have changed.
-- Which box is blamed for any other mistake, for several at once, or inside a flip, and what counts as a knock-on effect.
+- Which box is blamed for any other mistake, for several at once, inside a flip or beside a missing or extra box, and what counts as a knock-on effect.
 - The report's words, numbers and causes.
 - That an export is parsed correctly, and that a faulty one is refused.
 
-Generated designs have rows, columns, lines beside a tall box, text, marks and flips. They're laid out in both directions, and have to pass. With one mistake planted, the right box has to be blamed, with the right numbers and cause. Generated rows have hairlines, empty boxes and fixed columns. Disorderly screens are compared with a plain model box by box, with and without changed widths.
+Generated designs have rows, columns, lines beside a tall box, text, marks and flips. They're laid out in both directions, and have to pass. With one mistake planted, the right box has to be blamed, with the right numbers and cause. Generated rows have hairlines, empty boxes and fixed columns, and are laid out again with a box more or less. Disorderly screens are compared with a plain model box by box, with and without changed widths, and so are the flips that they blame and the rows that they excuse.

@@ -5,7 +5,7 @@ import ./details
 import ./direction { Direction }
 import ./findings { Cause, Fault, Finding, Problem }
 import ./layout { Element, Pair }
-import ./screen_rules { blames_only, is_faultless, is_only_misplaced, is_right }
+import ./screen_rules { blames_a_box, blames_only, is_faultless, is_only_misplaced, is_right }
 import ./siblings { Verdict }
 
 // Which way some parts run. A part counts as right only if it would be wrong the other way around,
@@ -31,6 +31,8 @@ data Outcome {
 }
 
 fn Outcome.add(edit self, take other: Outcome) {
+  claim blames_a_box(@found) == (blames_a_box(old @found) or blames_a_box(other.found))
+
   @has_right_layout = @has_right_layout or other.has_right_layout
   @all_parts.add(other.all_parts)
   @mirrored_parts.add(other.mirrored_parts)
@@ -49,6 +51,9 @@ pub fn check(take original: Element, take edition: Element) -> List<Finding> {
   }
 
   claim if is_faultless(original.as_shown(), edition.as_shown(), Context {}) { result.is_empty() }
+
+  // What's found is never all knock-on effects.
+  claim result.is_empty() or blames_a_box(result)
 
   // A misplaced box is blamed once, and nothing inside it or beside it is flagged for that.
   claim every route: [Int] {
@@ -86,6 +91,11 @@ fn check_box(pair: Pair, path: Str, outer: Context, placement: Fault?) -> Outcom
       blames_only(result.found, route, pair.original, path)
     }
   }
+
+  // If anything is found, a box is blamed, unless this one's place follows from a mistake outside.
+  claim result.found.is_empty()
+    or blames_a_box(result.found)
+    or (placement is some(fault) and fault.is_knock_on)
 
   context = outer.inside(pair)
   children = paired_children(pair)
@@ -131,6 +141,16 @@ fn check_box(pair: Pair, path: Str, outer: Context, placement: Fault?) -> Outcom
           outcome.found.is_empty()
         }
       }
+    }
+
+    invariant if verdict.reversal is none and not blames_a_box(outcome.found) {
+      missing.is_empty()
+        and extra.is_empty()
+        and (every done in 0..index {
+          if verdict.placements[done] is some(fault) { fault.is_knock_on }
+        })
+        and (outcome.found.is_empty()
+          or any done in 0..index { verdict.placements[done] is not none })
     }
 
     // Without this, the proof needs a long search.
@@ -189,6 +209,10 @@ fn own_faults(pair: Pair, context: Context, verdict: Verdict) -> List<Fault> {
       and screen_rules.has_right_arrow(pair.original, pair.edition, context.keeps_direction)
       and screen_rules.faces_the_right_way(pair.original, pair.edition, context))
 
+  claim if not (verdict.reversal is some(fault) and fault.is_knock_on) {
+    every fault in result { not fault.is_knock_on }
+  }
+
   (direction, cause) = (context.direction(), context.cause())
   faults = [
     verdict.reversal,
@@ -233,6 +257,11 @@ fn excuse_inherited_layout(edit child: Outcome, cause: Cause) {
 
 // What a box's flip affects runs the wrong way, so the mistake begins at that box.
 fn blame_flip(edit faults: List<Fault>, edit inside: List<Finding>) {
+  claim not faults.is_empty()
+  claim if every fault in old faults { not fault.is_knock_on } {
+    every fault in faults { not fault.is_knock_on }
+  }
+
   if faults.all(fault => fault.cause is none) {
     is_twice = inside.any(finding => finding.faults.any(fault => fault.cause == :mirrored_twice))
     cause: Cause = if is_twice { :mirrored_twice } else { :not_kept }

@@ -1,6 +1,7 @@
 // What the checker has to say about a screen. Distances here are in whole pixels.
 import ./direction { Direction }
 import ./layout { Arrow }
+import ./screen_rules
 
 pub data Sides { left: Int, right: Int }
 
@@ -45,6 +46,8 @@ pub fn mark_knock_ons(edit found: List<Finding>, follows: fn(Fault) -> Bool) {
 
 // Keeps only the mistakes that begin at each box.
 pub fn without_knock_ons(found: [Finding]) -> List<Finding> {
+  claim result.is_empty() != screen_rules.blames_a_box(found)
+
   found.filter_map(finding => {
     faults = finding.faults.filter(fault => not fault.is_knock_on)
     if faults.is_empty() { none } else { Finding { path: finding.path, faults } }

@@ -51,6 +51,11 @@ pub fn standings(
     blames_the_misplaced(result, is_misplaced)
   }
 
+  // A box is only excused if another is blamed.
+  claim if any standing in result { standing is :displaced } {
+    any standing in result { standing is :jumped(_, _) }
+  }
+
   var passed = List.filled(children.size, 0)
   each_swap(parent, children, direction, (first, second) => {
     passed[first] += 1
@@ -58,7 +63,14 @@ pub fn standings(
   })
 
   var decided = List.filled(children.size, Standing.in_order)
+  spec var worst = -1
   each_swap(parent, children, direction, (first, second) => {
+    invariant worst == -1 or (0 <= worst < decided.size and decided[worst] is :jumped(_, _))
+    invariant every index, standing in decided {
+      standing is :in_order
+        or (worst != -1 and not is_blamed_before(index, worst, children, is_misplaced, passed))
+    }
+
     invariant decided.size == children.size
     invariant if has_misplaced_in_each_swap(parent, children, direction, is_misplaced) {
       blames_the_misplaced(decided, is_misplaced)
@@ -66,11 +78,33 @@ pub fn standings(
 
     blames_first = (is_misplaced[first], passed[first]) >= (is_misplaced[second], passed[second])
     (blamed, other) = if blames_first { (first, second) } else { (second, first) }
+    prove is_blamed_before(blamed, other, children, is_misplaced, passed)
+    spec worst = if worst == -1 or is_blamed_before(blamed, worst, children, is_misplaced, passed) {
+      blamed
+    } else {
+      worst
+    }
+
     if decided[blamed] is :in_order { decided[blamed] = :jumped(other, blames_first) }
     decided[other] = :displaced
   })
 
   decided
+}
+
+// Blame follows this one ranking, so it can't go round in a circle.
+spec fn is_blamed_before(
+  a: Int,
+  b: Int,
+  children: [Pair],
+  is_misplaced: [Bool],
+  passed: [Int],
+) -> Bool {
+  size = min(children.size, min(is_misplaced.size, passed.size))
+  if not (0 <= a < size and 0 <= b < size) { return false }
+  if is_misplaced[a] != is_misplaced[b] { return is_misplaced[a] }
+  if passed[a] != passed[b] { return passed[a] > passed[b] }
+  rows.is_left_of(children[a].original, children[b].original)
 }
 
 // Calls `visit` with every two children whose order in the edition isn't the original's.

@@ -62,6 +62,8 @@ fn precedes(a: Element, b: Element) -> Bool {
   first.is_before(second) or (first.end <= second.start and 2 * a.x + a.width < 2 * b.x + b.width)
 }
 
+pub spec fn is_left_of(a: Element, b: Element) -> Bool { 2 * a.x + a.width < 2 * b.x + b.width }
+
 // Calls `visit` with the indexes of every two children that share a row, the earlier one first.
 // Working from the top down keeps this quick for a long list.
 pub fn each_two_in_order(children: [Pair], visit: fn(Int, Int)) {
@@ -96,6 +98,12 @@ pub fn Rows.of(children: [Pair]) -> Rows {
   }
 
   claim every index, neighbor in result.previous { neighbor != index }
+  claim result.previous.size == children.size
+  claim every index, neighbor in result.previous {
+    if neighbor is some(at) {
+      0 <= at < children.size and is_left_of(children[at].original, children[index].original)
+    }
+  }
 
   spans = children.map(child => Span {
     start: child.original.x,

@@ -80,6 +80,13 @@ pub spec fn blames_only(found: [Finding], route: [Int], top: Element, top_path: 
     and not found[0].faults[0].is_knock_on
 }
 
+// Some box has a fault that isn't a knock-on effect.
+pub spec fn blames_a_box(found: [Finding]) -> Bool {
+  any finding in found {
+    any fault in finding.faults { not fault.is_knock_on }
+  }
+}
+
 // The ids along the route, each after a slash.
 pub spec fn path_below(box: Element, route: [Int]) -> [u8] {
   decreases route.size

@@ -37,6 +37,12 @@ pub data Verdict {
   shows_direction: Bool,     // some child is where only the intended direction would put it
 }
 
+// If any child has a fault, then one has a fault that's no knock-on effect.
+pub spec fn has_a_culprit(placements: [Fault?]) -> Bool {
+  (every placement in placements { placement is none })
+    or any placement in placements { placement is some(fault) and not fault.is_knock_on }
+}
+
 // `cause` is for whatever is placed as if the parent ran in the other direction.
 pub fn judge(parent: Pair, children: [Pair], direction: Direction, cause: Cause) -> Verdict {
   spec is_kept = direction == :left_to_right
@@ -71,6 +77,13 @@ pub fn judge(parent: Pair, children: [Pair], direction: Direction, cause: Cause)
     every placement in result.placements {
       if placement is some(fault) { fault.is_knock_on or fault.problem is :order(_, _) }
     }
+  }
+
+  claim if result.reversal is some(fault) { not fault.is_knock_on }
+
+  // Unless the parent is at fault, its children's faults are never all knock-on effects.
+  claim if has_right_padding(parent, is_kept) and result.reversal is none {
+    has_a_culprit(result.placements)
   }
 
   neighbors = Rows.of(children)
@@ -136,6 +149,15 @@ pub fn judge(parent: Pair, children: [Pair], direction: Direction, cause: Cause)
     }
   }
 
+  // If no box has jumped, the first one that's out of place has no neighbor to excuse it.
+  prove if has_right_padding(parent, is_kept) { has_a_culprit(placements) } by {
+    if standings.find_where(standing => standing is :jumped(_, _)) is some(jumped) {
+      prove placements[jumped] is some(fault) and not fault.is_knock_on
+    } else if leftmost(children, is_misplaced, children.size) is some(first) {
+      prove placements[first] is some(fault) and not fault.is_knock_on
+    }
+  }
+
   Verdict { placements, reversal: none, shows_direction }
 }
 
@@ -163,6 +185,23 @@ pub fn Verdict.excuse_rows_of(
       fault.is_knock_on = true
     }
   }
+}
+
+// Of the first `count` children, the misplaced one that's furthest left in the original.
+spec fn leftmost(children: [Pair], is_misplaced: [Bool], count: Int) -> Int? {
+  require count <= children.size == is_misplaced.size
+  claim if result is some(at) { 0 <= at < count and is_misplaced[at] }
+  claim every other in 0..count {
+    if is_misplaced[other] {
+      result is some(at) and not rows.is_left_of(children[other].original, children[at].original)
+    }
+  }
+
+  if count <= 0 { return none }
+  (last, earlier) = (count - 1, leftmost(children, is_misplaced, count - 1))
+  if not is_misplaced[last] { return earlier }
+  at = earlier else return last
+  if rows.is_left_of(children[last].original, children[at].original) { last } else { at }
 }
 
 proof fn counts_at_most_one<T: Exact>(items: [T], is_counted: fn(T) -> Bool, only: Int) {

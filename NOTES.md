@@ -16,7 +16,7 @@
 ## Other rules
 - A mistake counts as "mirrored twice" only where a flip was added or removed, at that box or around it. Otherwise a box that looks like the original has "failed to mirror".
 - Text is never backwards on purpose. The edition's is reported even if the original's is backwards too, or it's marked.
-- A new overlap is no mistake in itself, and nor is a column's order. Two boxes of a row that have changed order pass if the edition has them on different lines, and both are at listed places.
+- A new overlap is reported only where README.md says so, and a column's order is never a "wrong order". Two boxes of a row that have changed order pass if the edition has them on different lines, and both are at listed places.
 - Any box may change its width, and nothing vertical is compared. `y` and `height` only decide which siblings share a row, which they do if the shorter one's middle is between the other's top and bottom, or if their middles are level.
 - A box's row goes from neighbor to nearest neighbor in the original. A box that covers another isn't its neighbor, but a hairline or an empty box at its edge is. Of several lines that are equally near a tall box, it goes through the one that ends last, then the one that grows most, and then the one whose id sorts last.
 - A tall box follows only the line that was longest in the original. If another line becomes the longest, the box is reported when that line pushes it, and passes when it's left under that line.

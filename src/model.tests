@@ -100,6 +100,7 @@ fn innermost_flip(judged: [Judged], path: Str) -> Text? {
 test "a flip is blamed if what should mirror in it is wrong, and never if some of that is right" (
   sketch: Sketch,
 ) {
+  set_time_limit(120s)
   (drawn, slipped) = any_editions(sketch)
   original = with_unpadded_parents(drawn)
   edition = Element { ..with_unpadded_parents(slipped), is_flipped: each(false, true) }

@@ -1,7 +1,7 @@
 # Notes
 
 ## Open questions about the spec
-- **Should a stray flip around several other flips be blamed in their place?** If each full-width row of a list mirrors by a flip of its own, and the list has one too, either the list's or all the rows' could be the mistake. We blame each row, as we blame the inner of any two flips.
+- **Does a wrap that has lost or gained a box still have "its original widths"?** We say that it does if the boxes in both editions do, since siblings are judged as if a lone box weren't there. So only the original's distances are places, and a box that has flowed to another is listed, as a knock-on effect.
 
 ## Rules that must always hold
 1. A correctly mirrored screen is never flagged, even if its translated labels have other widths and have moved its boxes in the ways that README.md lists.
@@ -12,12 +12,14 @@
 6. An export that can't be read in full never passes.
 7. One stray flip, one missing or extra box, or one container that wasn't mirrored is blamed where it begins, by the rules below.
 8. A screen that has a mistake always has at least one box blamed.
+9. An anchored or wrapped box is never called misplaced at its place, and never passes anywhere else, whatever the list of places would allow.
+10. `anchor` and `wrap` change nothing in the report on an original that has neither.
 
 ## Other rules
 - A mistake counts as "mirrored twice" only where a flip was added or removed, at that box or around it. Otherwise a box that looks like the original has "failed to mirror".
 - Text is never backwards on purpose. The edition's is reported even if the original's is backwards too, or it's marked.
-- A new overlap is reported only where README.md says so, and a column's order is never a "wrong order". Two boxes of a row that have changed order pass if the edition has them on different lines, and both are at listed places.
-- Any box may change its width, and nothing vertical is compared. `y` and `height` only decide which siblings share a row, which they do if the shorter one's middle is between the other's top and bottom, or if their middles are level.
+- A new overlap is reported only where README.md says so. Outside a wrap, a column's order is never a "wrong order", and two boxes of a row that have changed order pass if the edition has them on different lines, and both are at listed places.
+- Any box may change its width, and nothing vertical is compared but the order of a wrap's lines. `y` and `height` otherwise only decide which siblings share a row, which they do if the shorter one's middle is between the other's top and bottom, or if their middles are level.
 - A box's row goes from neighbor to nearest neighbor in the original. A box that covers another isn't its neighbor, but a hairline or an empty box at its edge is. Of several lines that are equally near a tall box, it goes through the one that ends last, then the one that grows most, and then the one whose id sorts last.
 - A tall box follows only the line that was longest in the original. If another line becomes the longest, the box is reported when that line pushes it, and passes when it's left under that line.
 - A line with no height isn't in the row of a box whose top or bottom edge it lies on, and two boxes with no width at one point have no order. Either can be reported when a label pushes it.
@@ -28,9 +30,17 @@
 - Gaps that differ by at most a pixel count as equal. If a row has as much free room as before, its equal gaps and its margins have to stay as they were.
 - A parent is blamed for its children's direction if at least two are on the wrong side and none is clearly on the right one. One is enough if the parent's padding is wrong and would be right in the other direction, in a marked group too. A child that's laid out wholly the wrong way inside it is a knock-on effect, but an arrow is still its own mistake.
 - Of two boxes in the wrong order, the one that's out of place is blamed. If both are, it's the one that passed more siblings, and then the one that should come first.
-- A box that keeps its gap from a misplaced neighbor before it is a knock-on effect.
+- A box with no anchor that keeps its gap from a misplaced neighbor before it is a knock-on effect. In a wrap, that's the wrap's `gap`, from the box that should be before it on its line.
+- An anchored box's "misplaced" is a knock-on effect if a sibling that it names is out of place or missing, even if it has a cause, or that sibling is a knock-on effect too. A wrong order is still its own.
+- Where boxes would only excuse each other, the one with no anchor that's leftmost in the original is blamed. A box that they excuse, and that excuses none of them, stays a knock-on effect.
+- A named sibling that's out of place is taken to be where its own "misplaced" says that it should be, with any fraction that rounding took from that place.
+- An anchor with `center` as its `edge` or its `at` allows the pixel on each side of any place that has a fraction. Other anchors, and wraps, allow the nearest pixel.
+- Boxes of a wrap's line that start at the same `x` in the original are ordered with any that has no width first, then from the top, and then by id.
+- A wrapped box that has flowed to its place after a box of the wrap was removed or added is never blamed for that place, on any line.
+- An anchored box isn't in a wrap's lines, so its order with any sibling is judged as in a row.
 - A box whose flip was added or removed is blamed if something that the flip affects should mirror but runs the wrong way, and nothing that should mirror clearly runs the right way. What should mirror is the places, padding and arrows outside marked groups. If none of those is wrong, it's blamed only if text or a marked group is, and nothing at all that it affects is clearly right.
-- All that runs the wrong way inside a blamed flip is a knock-on effect. Of two nested flips the inner one is blamed, unless the outer one has reversed something else too.
+- All that runs the wrong way inside a blamed flip is a knock-on effect. Of two nested flips the inner one is blamed, unless the outer one has reversed something else too. So if a stray flip surrounds several others, and reverses nothing else, each of those is blamed.
 - In a marked group, a box that doesn't point left or right, and has no children in either edition, is taken to be a picture, and has to face as it does in the original. Nothing inside a marked group can opt back in to mirroring.
 - Ids are printed as they are, slashes included, so two boxes can have the same path in a report.
 - An export is refused if it has an unknown field, a negative size or padding, or a number beyond 100,000,000, though `top` and `bottom` aren't looked at. The JSON library also limits it to 1 GiB, and to about 5,000 nested boxes.
+- An edition's `anchor` and `wrap` can hold any JSON. The screen's own `anchor` has no effect, and is refused if it has a `to`. A `to` may name a sibling twice.

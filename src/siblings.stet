@@ -5,31 +5,10 @@ import ./details
 import ./direction { Direction }
 import ./findings { Cause, Fault, Problem }
 import ./layout { Element, Pair }
-import ./listed_places
 import ./order
 import ./pixels { whole }
-import ./placement { Room, Span }
+import ./readings { Place, Reading }
 import ./rows { Levels, Rows }
-
-// How a child's place looks if its parent is taken to run in one direction.
-data Reading {
-  start: Int,              // in thousandths of a pixel
-  distance: Int,           // the same in whole pixels
-  nearest_allowed: Int,    // in whole pixels
-  nearest_if_turned: Int,  // the allowed place that's nearest to its mirror image
-  fits_padding: Bool,      // it's in its place within the padding that the edition really has
-}
-
-fn Reading.is_exact(self) -> Bool { @distance == @nearest_allowed }
-
-// Whether the child has done nothing wrong, though its parent's padding may have moved it.
-fn Reading.fits(self) -> Bool { @is_exact() or @fits_padding }
-
-data Place { intended: Reading, opposite: Reading }
-
-fn Place.is_wrong_way(self) -> Bool { @opposite.fits() and not @intended.fits() }
-
-fn Place.is_right_way(self) -> Bool { @intended.fits() and not @opposite.fits() }
 
 pub data Verdict {
   placements: List<Fault?>,  // what's wrong with each child's place
@@ -87,17 +66,7 @@ pub fn judge(parent: Pair, children: [Pair], direction: Direction, cause: Cause)
   }
 
   neighbors = Rows.of(children)
-  places = List.filled_by(children.size, index => {
-    (row, at) = neighbors.around(index)
-    (child, other_way) = (children[index], direction.opposite())
-    neighbor = distance_to(neighbors.previous[index], parent, children, direction)
-    turned_neighbor = distance_to(neighbors.previous[index], parent, children, other_way)
-    Place {
-      intended: read_place(parent, child, row, at, neighbor, direction),
-      opposite: read_place(parent, child, row, at, turned_neighbor, other_way),
-    }
-  })
-
+  places = readings.read_places(parent, children, neighbors, direction)
   prove every index, place in places {
     place.intended.is_exact() == is_placed(parent, children, index, is_kept)
       and place.opposite.is_exact() == is_placed(parent, children, index, not is_kept)
@@ -126,7 +95,7 @@ pub fn judge(parent: Pair, children: [Pair], direction: Direction, cause: Cause)
     }
   }
 
-  readings = places.map(place => place.intended)
+  as_read = places.map(place => place.intended)
   placements = List.filled_by(children.size, index => {
     place = places[index]
     if standings[index] is :jumped(over, belongs_before) {
@@ -135,7 +104,7 @@ pub fn judge(parent: Pair, children: [Pair], direction: Direction, cause: Cause)
     }
 
     is_knock_on =
-      standings[index] is :displaced or is_blameless(index, children, neighbors, readings)
+      standings[index] is :displaced or is_blameless(index, children, neighbors, as_read)
     position_fault(place, direction, cause, is_knock_on)
   })
 
@@ -222,90 +191,22 @@ fn placements_in_reversed(
   claim result.size == children.size
   claim every index, fault in result { (fault is none) == places[index].intended.is_exact() }
 
-  readings = places.map(place => place.opposite)
+  as_read = places.map(place => place.opposite)
   List.filled_by(children.size, index => {
-    is_knock_on = is_blameless(index, children, neighbors, readings)
+    is_knock_on = is_blameless(index, children, neighbors, as_read)
     position_fault(places[index], direction, cause, is_knock_on)
   })
 }
 
-fn distance_to(child: Int?, parent: Pair, children: [Pair], direction: Direction) -> Int? {
-  whole(direction.start_of(children[try child].edition, parent.edition))
-}
-
-fn read_place(
-  parent: Pair,
-  child: Pair,
-  row: [Span],
-  at: Size,
-  neighbor: Int?,
-  direction: Direction,
-) -> Reading {
-  spec is_kept = direction == :left_to_right
-  spec place =
-    listed_places.nearest_pixel(box_rules.distance(child.edition, parent.edition, is_kept))
-  claim result.is_exact()
-    == listed_places.is_listed(place, row, at, box_rules.room_in(parent), neighbor)
-  claim if has_right_padding(parent, is_kept) { result.fits_padding == result.is_exact() }
-  claim if parent.edition.width == parent.original.width
-      and every span in row { span.growth == 0 } {
-    at < row.size and result.is_exact() == (place == listed_places.nearest_pixel(row[at].start))
-  }
-
-  start = direction.start_of(child.edition, parent.edition)
-  distance = whole(start)
-  allowed = placement.allowed_starts(row, at, intended_room(parent), neighbor)
-  turned = whole(direction.opposite().start_of(child.edition, parent.edition))
-  fits_padding =
-    placement.allowed_starts(row, at, actual_room(parent, direction), neighbor).has(distance)
-  Reading {
-    start,
-    distance,
-    nearest_allowed: nearest(allowed, distance),
-    nearest_if_turned: nearest(allowed, turned),
-    fits_padding,
-  }
-}
-
-fn nearest(allowed: [Int], distance: Int) -> Int {
-  allowed.min_by(place => (place - distance).abs()) else panic("every box has a place")
-}
-
-// The room that the parent would have if its padding were right.
-fn intended_room(parent: Pair) -> Room {
-  Room {
-    start: parent.original.padding.left,
-    end: parent.original.width - parent.original.padding.right,
-    start_shift: 0,
-    end_shift: parent.edition.width - parent.original.width,
-  }
-}
-
-fn actual_room(parent: Pair, direction: Direction) -> Room {
-  room = intended_room(parent)
-  padding = parent.original.padding
-  (leading, trailing) = direction.sides_of(parent.edition.padding)
-  Room {
-    ..room,
-    start_shift: padding_change(padding.left, leading),
-    end_shift: room.end_shift - padding_change(padding.right, trailing),
-  }
-}
-
-// A change that's too small to be reported can't take the blame for a child's place.
-fn padding_change(original: Int, edition: Int) -> Int {
-  if whole(edition) == whole(original) { 0 } else { edition - original }
-}
-
 // Whether the child fits its parent, or else has kept its gap from a neighbor that's out of place.
-fn is_blameless(child: Int, children: [Pair], neighbors: Rows, readings: [Reading]) -> Bool {
-  if readings[child].fits() { return true }
+fn is_blameless(child: Int, children: [Pair], neighbors: Rows, as_read: [Reading]) -> Bool {
+  if as_read[child].fits() { return true }
 
   previous = neighbors.previous[child] else return false
   neighbor = children[previous]
   original_gap = children[child].original.x - neighbor.original.x - neighbor.original.width
-  gap = readings[child].start - readings[previous].start - neighbor.edition.width
-  not readings[previous].is_exact() and whole(gap) == whole(original_gap)
+  gap = as_read[child].start - as_read[previous].start - neighbor.edition.width
+  not as_read[previous].is_exact() and whole(gap) == whole(original_gap)
 }
 
 fn position_fault(place: Place, direction: Direction, cause: Cause, is_knock_on: Bool) -> Fault? {

@@ -1,4 +1,5 @@
 // One edition of a screen, and how it's read from a designer's export.
+import graph
 import json
 import ./pixels { Length, Offset }
 
@@ -13,6 +14,13 @@ pub fn Arrow.reflected(self) -> Arrow {
   }
 }
 
+// A point across a box, counted from the leading side.
+pub type Point = start | center | end
+
+// A box's `edge` keeps its distance from the point `at` of the siblings with these ids, or of its
+// parent if there are none. It describes the original as it's shown, so no flip changes it.
+pub data Anchor { edge: Point, to: List<Text> = [], at: Point }
+
 // A box. Its x and y are measured from its parent's top left corner.
 pub data Element {
   id: Text,
@@ -25,6 +33,7 @@ pub data Element {
   keeps_direction: Bool = false,
   is_flipped: Bool = false,  // it's drawn reflected from left to right, with all that's inside it
   has_text: Bool = false,
+  anchor: Anchor? = none,
   children: List<Element> = [],
 }
 
@@ -82,18 +91,25 @@ pub fn Pair.changes_flip(self) -> Bool { @original.is_flipped != @edition.is_fli
 // An unknown field is refused, since a misspelled mark would otherwise be ignored.
 const fields: List<Str> = [
   "id", "x", "y", "width", "height", "padding", "arrow", "keep_direction", "flipped", "text",
-  "children",
+  "anchor", "children",
 ]
 
 // The JSON library reads no deeper than this.
 const max_json_depth = 10_000
 
-pub fn parse(source: [u8]) -> Element {
+// Only the original says what its boxes are attached to.
+pub type Role = original | edition
+
+pub fn parse(source: [u8], role: Role) -> Element {
   document = json.parse_with(source, json.Options { max_depth: max_json_depth })
-  read_element(document.root())
+  screen = read_element(document.root(), role)
+
+  // The screen has no siblings to name.
+  check_anchors([screen], _ => document.root())
+  screen
 }
 
-fn read_element(node: json.Node) -> Element fails json.Error {
+fn read_element(node: json.Node, role: Role) -> Element fails json.Error {
   node.deny_unknown_names(fields)
   Element {
     id: node.at("id").text(min: 1),
@@ -106,16 +122,17 @@ fn read_element(node: json.Node) -> Element fails json.Error {
     keeps_direction: node.at("keep_direction").opt_bool() else false,
     is_flipped: node.at("flipped").opt_bool() else false,
     has_text: node.at("text").opt_text() is not none,
-    children: read_children(node.at("children")),
+    anchor: if role == :original { read_anchor(node.at("anchor")) } else { none },
+    children: read_children(node.at("children"), role),
   }
 }
 
-fn read_children(node: json.Node) -> List<Element> fails json.Error {
+fn read_children(node: json.Node, role: Role) -> List<Element> fails json.Error {
   var children = List<Element>(), ids = Set<Text>()
   if not node.has_value() { return children }
 
   for item in node.items() {
-    child = read_element(item)
+    child = read_element(item, role)
     if ids.has(child.id) {
       fail item.at("id").error("is already the id of a box in this parent")
     }
@@ -124,7 +141,51 @@ fn read_children(node: json.Node) -> List<Element> fails json.Error {
     children.push(child)
   }
 
+  check_anchors(children, index => node.item(index))
   children
+}
+
+fn read_anchor(node: json.Node) -> Anchor? fails json.Error {
+  if not node.has_value() { return none }
+
+  node.deny_unknown_names(["edge", "to", "at"])
+  edge = read_point(node.at("edge"))
+  Anchor {
+    edge,
+    to: node.at("to").opt_list(min_items: 1, item => item.text()) else [],
+    at: if node.at("at").has_value() { read_point(node.at("at")) } else { edge },
+  }
+}
+
+fn read_point(node: json.Node) -> Point {
+  Point.from_name(node.text()) else fail node.error("must be start, center or end")
+}
+
+// `node_of` finds a sibling in the export, for an error's path.
+fn check_anchors(siblings: [Element], node_of: fn(Int) -> json.Node) fails json.Error {
+  if siblings.all(box => box.anchor is none) { return }
+
+  var index_by_id = Map<Str, Int>(), links = graph.Graph.new()
+  for index, box in siblings { index_by_id[box.id] = index }
+  for index, box in siblings {
+    if box.anchor is some(anchor) {
+      for position, id in anchor.to {
+        target = index_by_id.get(id)
+          else fail node_of(index)
+            .at("anchor")
+            .at("to")
+            .item(position)
+            .error("isn't a sibling's id")
+        links.add(target)
+      }
+    }
+
+    links.end_node()
+  }
+
+  if links.cycles().find_where(cycle => cycle is not none) is some(index) {
+    fail node_of(index).at("anchor").at("to").error("leads back to its own box")
+  }
 }
 
 fn read_offset(node: json.Node) -> Offset {

@@ -5,8 +5,10 @@ fn box_with(more: Str) -> Text {
   `{"id": "a", "x": 0, "y": 0, "width": 9, "height": 9` + more + "}"
 }
 
+fn parse_original(source: [u8]) -> Element { parse(source, :original) }
+
 fn refusal(source: Str) -> Text {
-  _ = parse(source) catch e { return e.public_message() }
+  _ = parse_original(source) catch e { return e.public_message() }
   "accepted"
 }
 
@@ -17,7 +19,7 @@ test "every field is read" {
      "children": [\{"id": "back", "x": 1, "y": 2, "width": 3, "height": 4, "arrow": "left"}]}
     """
   back = Element { id: "back", x: 1000, y: 2000, width: 3000, height: 4000, arrow: :left }
-  expect parse(source) == Element {
+  expect parse_original(source) == Element {
     id: "bar",
     x: -2500,
     y: 4000,
@@ -58,18 +60,19 @@ fn exported(box: Element) -> Text {
 
 test "a screen is read as it was exported" (sketch: Sketch) {
   (_, edition) = sketch.editions(each(Scale.all), can_resize: true)
-  expect parse(exported(edition)) == edition
+  expect parse_original(exported(edition)) == edition
 }
 
 test "a flag that's false is the same as none" {
-  expect parse(box_with(`, "keep_direction": false, "flipped": false`)) == parse(box_with(""))
+  expect parse_original(box_with(`, "keep_direction": false, "flipped": false`))
+    == parse_original(box_with(""))
 }
 
 test "nothing in an export is passed over" {
-  expect parse(box_with("") + box_with("")) fails json.Error { .. }
-  expect parse(box_with(`, "children": [` + box_with("") + `], "children": []`)) fails json.Error {
-    ..,
-  }
+  expect parse_original(box_with("") + box_with("")) fails json.Error { .. }
+  expect parse_original(
+    box_with(`, "children": [` + box_with("") + `], "children": []`)
+  ) fails json.Error { .. }
 
   expect refusal(box_with(`, "children": ` + box_with(""))) == `"children": must be a list`
   expect refusal(box_with(`, "children": [null]`)) == `"children[0]": is needed`
@@ -111,8 +114,64 @@ test "a damaged export is read or refused, and never panics" (position: u16, new
   index = Int(position) % source.size
   if new_byte is some(byte) {
     source[index] = byte
-    _ = parse(source) catch _ { return }
+    _ = parse_original(source) catch _ { return }
   } else {
-    expect parse(source[..index]) fails json.Error { .. }
+    expect parse_original(source[..index]) fails json.Error { .. }
   }
+}
+
+// Makes an export whose boxes a, b and so on have these anchors.
+fn with_anchors(anchors: [Str]) -> Text {
+  children = List.filled_by(anchors.size, index => {
+    box_with(`, "anchor": ` + anchors[index])
+      .replace(`"id": "a"`, "\"id\": \"{"abcd"[index..index + 1]}\"")
+  })
+
+  box_with(`, "children": [` + children.join(", ") + "]")
+}
+
+test "an anchor is read, and its `at` is its `edge` unless it's given" {
+  source =
+    with_anchors([`{"edge": "start", "to": ["b", "c"], "at": "end"}`, `{"edge": "center"}`, "null"])
+  expect parse_original(source).children.map(child => child.anchor) == [
+    Anchor { edge: :start, to: ["b", "c"], at: :end },
+    Anchor { edge: :center, at: :center },
+    none,
+  ]
+}
+
+test "a faulty anchor is refused in the original, and ignored in the edition" {
+  (anchor, message) = each(
+    (`{}`, `anchor.edge": is needed`),
+    (`"start"`, `anchor": must be an object`),
+    (`{"edge": "left"}`, `anchor.edge": must be start, center or end`),
+    (`{"edge": "end", "at": "top"}`, `anchor.at": must be start, center or end`),
+    (`{"edge": "end", "offset": 4}`, `anchor.offset": isn't allowed here`),
+    (`{"edge": "end", "to": []}`, `anchor.to": must have 1 or more items`),
+    (`{"edge": "end", "to": "b"}`, `anchor.to": must be a list`),
+    (`{"edge": "end", "to": [1]}`, `anchor.to[0]": must be a string`),
+    (`{"edge": "end", "to": ["b", "z"]}`, `anchor.to[1]": isn't a sibling's id`),
+    (`{"edge": "end", "to": ["a"]}`, `anchor.to": leads back to its own box`),
+  )
+  expect refusal(with_anchors([anchor, "null"])) == `"children[0].` + message
+  expect parse(with_anchors([anchor, "null"]), :edition)
+    == parse_original(with_anchors(["null", "null"]))
+}
+
+fn anchor_to(ids: Str) -> Text {
+  `{"edge": "end", "to": ` + json.encode(ids.words().list()) + "}"
+}
+
+test "anchors may lead to one box by two ways, but not round in a circle" {
+  expect refusal(with_anchors([anchor_to("b c b"), anchor_to("d"), anchor_to("d"), "null"]))
+    == "accepted"
+  expect refusal(with_anchors([anchor_to("b"), anchor_to("c"), anchor_to("d"), anchor_to("b")]))
+    == `"children[1].anchor.to": leads back to its own box`
+}
+
+test "the screen has no sibling to name, and a child isn't one" {
+  expect refusal(box_with(`, "anchor": {"edge": "end"}`)) == "accepted"
+  child = box_with("").replace(`"a"`, `"b"`)
+  expect refusal(box_with(`, "anchor": ` + anchor_to("b") + `, "children": [` + child + "]"))
+    == `"anchor.to[0]": isn't a sibling's id`
 }

@@ -5,7 +5,7 @@ import cli
 import io
 import system
 import ./checker
-import ./layout { Element }
+import ./layout { Element, Role }
 import ./report
 
 // Checks that a screen's right-to-left edition mirrors its left-to-right one.
@@ -20,18 +20,18 @@ Options is cli.Cli { original as "LTR", edition as "RTL" }
 
 type Failure { message: Text }
 
-fn read_export(file: cli.File) -> Element {
+fn read_export(file: cli.File, role: Role) -> Element {
   // Nothing is checked unless the whole file was read and accepted.
   claim if succeeds {
     any io.read(path, _) returned source {
-      any layout.parse(parsed) returned screen {
-        path == file.path() and parsed == source and screen == result
+      any layout.parse(parsed, parsed_as) returned screen {
+        path == file.path() and parsed == source and parsed_as == role and screen == result
       }
     }
   }
 
   source = io.read(file.path()) catch e { fail Failure { message: "{e.unquoted()}" } }
-  layout.parse(source) catch e {
+  layout.parse(source, role) catch e {
     fail Failure { message: "{file.text()}: {e.public_message()}" }
   }
 }
@@ -42,12 +42,17 @@ fn run(options: Options) -> Bool {
   claim if succeeds {
     any checker.check(original, edition) returned findings {
       result == findings.is_empty()
-        and (any read_export(file) returned read { file == options.original and read == original })
-        and (any read_export(file) returned read { file == options.edition and read == edition })
+        and (any read_export(file, role) returned read {
+          file == options.original and role == :original and read == original
+        })
+        and (any read_export(file, role) returned read {
+          file == options.edition and role == :edition and read == edition
+        })
     }
   }
 
-  found = checker.check(read_export(options.original), read_export(options.edition))
+  found =
+    checker.check(read_export(options.original, :original), read_export(options.edition, :edition))
   io.with_stdout(add => add(report.render(found, options.all))) catch e {
     fail Failure { message: "the report is incomplete: {e.text()}" }
   }

@@ -1,5 +1,5 @@
 // Short ways for tests to write layouts, in whole pixels.
-import ./layout { Arrow, Element, Padding }
+import ./layout { Anchor, Arrow, Element, Padding, Point }
 
 pub fn box(id: Str, x: Int, width: Int, take children: List<Element> = [], y: Int = 0) -> Element {
   Element { id, x: x * 1000, y: y * 1000, width: width * 1000, height: 20_000, children }
@@ -21,3 +21,15 @@ pub fn label(take element: Element) -> Element { Element { ..element, has_text: 
 
 // Makes a box as high as two others.
 pub fn tall(take element: Element) -> Element { Element { ..element, height: 40_000 } }
+
+// `to` is the siblings' ids, with spaces between them.
+pub fn anchored(take element: Element, edge: Point, to: Str = "", at: Point? = none) -> Element {
+  Element {
+    ..element,
+    anchor: Anchor { edge, to: to.words().map(id => copy id), at: at else edge },
+  }
+}
+
+pub fn high(take element: Element, height: Int) -> Element {
+  Element { ..element, height: height * 1000 }
+}

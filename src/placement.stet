@@ -69,6 +69,28 @@ pub fn allowed_starts(row: [Span], at: Size, room: Room, neighbor: Int?) -> List
   starts
 }
 
+// Returns the distance that rounds to `place`, which is one of the box's allowed starts. A box that
+// centering or shared gaps put there is taken to be at that very pixel.
+pub fn unrounded(place: Int, row: [Span], at: Size, room: Room) -> Int {
+  require at < row.size
+  claim whole(result) == place
+
+  var start = row[at].start + room.start_shift
+  for neighbor in reverse row[..at] {
+    if whole(start) == place { break }
+    start += neighbor.growth
+  }
+
+  trailing = fully_pushed_start(row, at, room) + free_space_change(row, room)
+  if whole(start) == place {
+    start
+  } else if whole(trailing) == place {
+    trailing
+  } else {
+    place * one_pixel
+  }
+}
+
 // Returns the first pixel at which a box is no further under its neighbor than in the original. A
 // neighbor that's out of place doesn't count, since that's its own mistake, and nor does one that's
 // centered or attached to the trailing edge.
@@ -208,4 +230,4 @@ fn gaps_of(row: [Span], room: Room) -> List<Int> {
 fn is_about(gap: Int, other: Int) -> Bool { (gap - other).abs() <= one_pixel }
 
 // Shared space can put a box between two pixels, and a layout may then choose either one.
-fn snapped(start: Int) -> List<Int> { [whole(start - 490), whole(start + 490)] }
+pub fn snapped(start: Int) -> List<Int> { [whole(start - 490), whole(start + 490)] }

@@ -9,6 +9,7 @@ import ./order
 import ./pixels { whole }
 import ./readings { Place, Reading }
 import ./rows { Levels, Rows }
+import ./ties
 
 pub data Verdict {
   placements: List<Fault?>,  // what's wrong with each child's place
@@ -66,7 +67,8 @@ pub fn judge(parent: Pair, children: [Pair], direction: Direction, cause: Cause)
   }
 
   neighbors = Rows.of(children)
-  places = readings.read_places(parent, children, neighbors, direction)
+  attached = ties.find(children)
+  places = readings.read_places(parent, children, neighbors, attached, direction)
   prove every index, place in places {
     place.intended.is_exact() == is_placed(parent, children, index, is_kept)
       and place.opposite.is_exact() == is_placed(parent, children, index, not is_kept)
@@ -212,10 +214,8 @@ fn is_blameless(child: Int, children: [Pair], neighbors: Rows, as_read: [Reading
 fn position_fault(place: Place, direction: Direction, cause: Cause, is_knock_on: Bool) -> Fault? {
   if place.intended.is_exact() { return none }
 
-  reading = place.intended
-  expected = if place.is_wrong_way() { reading.nearest_if_turned } else { reading.nearest_allowed }
   Fault {
-    problem: :position(direction, reading.distance, expected),
+    problem: :position(direction, place.intended.distance, place.expected()),
     cause: if place.is_wrong_way() { cause } else { none },
     is_knock_on,
   }

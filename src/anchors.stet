@@ -1,0 +1,51 @@
+// Works out the one place of an anchored box. All distances are from the parent's leading edge.
+import ./layout { Anchor, Pair, Point }
+import ./pixels { whole }
+import ./placement { Room }
+
+// Where a box should start, before that's rounded.
+pub data Goal { start: Int, is_centered: Bool = false }
+
+pub fn Goal.pixels(self) -> List<Int> {
+  if @is_centered { placement.snapped(@start) } else { [whole(@start)] }
+}
+
+// The box moves with its target's point, less what its own growth adds before its own point.
+pub fn goal(child: Pair, anchor: Anchor, target: Room) -> Goal {
+  growth = child.edition.width - child.original.width
+  twice_moved =
+    twice(anchor.at, target.start_shift, target.end_shift) - twice(anchor.edge, 0, growth)
+  Goal {
+    start: child.original.x + twice_moved.floor_div(2),
+    is_centered: anchor.edge == :center or anchor.at == :center,
+  }
+}
+
+// Doubled, so that a center is a whole number.
+fn twice(point: Point, start: Int, end: Int) -> Int {
+  match point {
+    :start => 2 * start
+    :center => start + end
+    :end => 2 * end
+  }
+}
+
+// The one target that spans these siblings, if the edition has each at `start_of` its position.
+pub fn span_of(targets: [Int], children: [Pair], start_of: fn(Int) -> Int) -> Room {
+  require not targets.is_empty()
+
+  (start, end) = (
+    least(targets.map(at => children[at].original.x)),
+    greatest(targets.map(at => children[at].original.x + children[at].original.width)),
+  )
+  Room {
+    start,
+    end,
+    start_shift: least(targets.map(start_of)) - start,
+    end_shift: greatest(targets.map(at => start_of(at) + children[at].edition.width)) - end,
+  }
+}
+
+fn least(distances: [Int]) -> Int { distances.min() else panic("a span has a box") }
+
+fn greatest(distances: [Int]) -> Int { distances.max() else panic("a span has a box") }

@@ -143,3 +143,84 @@ test "an anchored box at its place can still be in the wrong order" {
   expect faults(original, box("s", 0, 350, [box("a", 264, 20), box("b", 290, 20)]))
     == ["s/a wrong order: should come before b"]
 }
+
+fn knock_on(actual: Int, expected: Int) -> Text { "[knock-on] {misplaced(actual, expected)}" }
+
+test "a box that names a misplaced sibling is a knock-on effect, wherever it is" {
+  original = screen([box("a", 16, 40), anchored(box("dot", 56, 10, y: 20), :start, "a", :end)])
+  (width, x) = (each(40, 50), each(100, 229))
+  edition = screen([box("a", 279 - width, width), box("dot", x, 10, y: 20)])
+  expect faults(original, edition)
+    == ["s/a {misplaced(21, 16)}", "s/dot {knock_on(290 - x, 16 + width)}"]
+}
+
+test "keeping its gap from a misplaced neighbor doesn't excuse an anchored box" {
+  original = screen([box("a", 16, 40), anchored(box("b", 64, 40), :start), box("c", 112, 40)])
+  edition = screen([box("a", 239, 40), box("b", 191, 40), box("c", 143, 40)])
+  expect faults(original, edition)
+    == ["s/a {misplaced(21, 16)}", "s/b {misplaced(69, 64)}", "s/c {knock_on(117, 112)}"]
+}
+
+fn price_row() -> List<Element> {
+  price = anchored(box("price", 252, 60), :end, "chevron", :start)
+  [box("item", 16, 100), price, box("chevron", 320, 24)].map(it => high(it, 24))
+}
+
+fn slipped_price_row() -> List<Element> {
+  [box("item", 264, 80), box("price", 54, 44), box("chevron", 22, 24)].map(it => high(it, 24))
+}
+
+test "of boxes that would only excuse each other, the one with no anchor is blamed" {
+  edition = wide_screen(slipped_price_row())
+  expect report.render(checker.check(wide_screen(price_row()), edition), true) == """
+    s/price
+      [knock-on] misplaced: 262 px from its parent's right edge, should be 268
+    s/chevron
+      misplaced: 314 px from its parent's right edge, should be 320
+
+    1 box at fault, with 1 knock-on effect.
+
+    """
+}
+
+test "that box is blamed though another is too, unless the other is an excuse for them" {
+  var original = wide_screen(price_row() + [box("note", 330, 10, y: 40)])
+  edition = wide_screen(slipped_price_row() + [box("note", 5, 10, y: 40)])
+  (price, note) = ("s/price {knock_on(262, 268)}", "s/note {misplaced(345, 330)}")
+  expect faults(original, edition) == [price, "s/chevron {misplaced(314, 320)}", note]
+
+  original.children[1] = anchored(original.children[1], :end, "chevron note", :start)
+  expect faults(original, edition) == [price, "s/chevron {knock_on(314, 320)}", note]
+}
+
+test "only the leftmost of a ring is blamed, and not a box further left that follows the ring" {
+  original = screen([
+    anchored(box("tag", 0, 10, y: 40), :start, "a"),
+    box("note", 20, 10, y: 40),
+    box("c", 140, 10),
+    box("b", 120, 10),
+    anchored(box("a", 100, 10), :start, "c"),
+  ])
+  var edition = copy original
+  for edit child in edition.children { child.x = 287_000 - child.x }
+  expect faults(original, edition) == [
+    "s/tag {knock_on(3, 0)}",
+    "s/note {knock_on(23, 20)}",
+    "s/c {knock_on(143, 140)}",
+    "s/b {misplaced(123, 120)}",
+    "s/a {knock_on(103, 100)}",
+  ]
+}
+
+test "if a named sibling is missing, the list gives the places, and a slip is a knock-on effect" {
+  underline = anchored(high(box("underline", 100, 60, y: 22), 2), :start, "calls")
+  original = wide_screen([box("chats", 16, 60), box("calls", 100, 60), underline])
+  (x, expected): (Int, List<Text>) = each(
+    (210, []),
+    (190, ["s/underline {knock_on(120, 100)}"]),
+    (100, ["s/underline {knock_on(210, 100)} (failed to mirror)"]),
+  )
+  edition = wide_screen([box("chats", 264, 80), high(box("underline", x, 50, y: 22), 2)])
+  expect faults(original, edition)
+    == ["s/calls missing: only the left-to-right edition has it"] + expected
+}

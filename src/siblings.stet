@@ -3,13 +3,14 @@
 import ./box_rules { are_in_order, are_placed, has_right_padding, is_placed }
 import ./details
 import ./direction { Direction }
+import ./excuses
 import ./findings { Cause, Fault, Problem }
 import ./layout { Element, Pair }
 import ./order
 import ./pixels { whole }
 import ./readings { Place, Reading }
 import ./rows { Levels, Rows }
-import ./ties
+import ./ties { Tie }
 
 pub data Verdict {
   placements: List<Fault?>,  // what's wrong with each child's place
@@ -91,13 +92,19 @@ pub fn judge(parent: Pair, children: [Pair], direction: Direction, cause: Cause)
 
     changes_order = standings.any(standing => standing is not :in_order)
     return Verdict {
-      placements: placements_in_reversed(children, neighbors, places, direction, cause),
+      placements: placements_in_reversed(children, neighbors, attached, places, direction, cause),
       reversal: Fault { problem: :reversed_children(direction, changes_order), cause },
       shows_direction,
     }
   }
 
   as_read = places.map(place => place.intended)
+  excusers = List.filled_by(children.size, index => {
+    if standings[index] is not :in_order or as_read[index].fits() { return List<Int>() }
+    excusers_of(index, children, neighbors, attached[index], places, as_read)
+  })
+
+  is_excused = excuses.settle(children, excusers)
   placements = List.filled_by(children.size, index => {
     place = places[index]
     if standings[index] is :jumped(over, belongs_before) {
@@ -105,8 +112,7 @@ pub fn judge(parent: Pair, children: [Pair], direction: Direction, cause: Cause)
       return Fault { problem, cause: if place.is_wrong_way() { cause } else { none } }
     }
 
-    is_knock_on =
-      standings[index] is :displaced or is_blameless(index, children, neighbors, as_read)
+    is_knock_on = standings[index] is :displaced or place.intended.fits() or is_excused[index]
     position_fault(place, direction, cause, is_knock_on)
   })
 
@@ -133,7 +139,8 @@ pub fn judge(parent: Pair, children: [Pair], direction: Direction, cause: Cause)
 }
 
 // An export can't say how a row closes up or makes room, so a missing or extra box is taken to have
-// moved any sibling in its row whose place has no other cause.
+// moved any sibling in its row whose place has no other cause. A missing box also takes the
+// blame for the place of any sibling that names it.
 pub fn Verdict.excuse_rows_of(
   edit self,
   missing: [read Element],
@@ -149,12 +156,14 @@ pub fn Verdict.excuse_rows_of(
   if missing.is_empty() and extra.is_empty() { return }
 
   (vacated, invaded) = (Levels.of(missing), Levels.of(extra))
+  missing_ids = Set.of(missing.map(box => box.id[..]))
   for index, child in children {
     edit fault = @placements[index] else continue
-    if fault.problem is not :position(_, _, _) or fault.cause is not none { continue }
-    if vacated.has_row_of(child.original) or invaded.has_row_of(child.edition) {
-      fault.is_knock_on = true
-    }
+    if fault.problem is not :position(_, _, _) { continue }
+
+    names_one = child.original.anchor is some(anchor) and anchor.to.any(id => missing_ids.has(id))
+    is_beside_one = vacated.has_row_of(child.original) or invaded.has_row_of(child.edition)
+    if names_one or (is_beside_one and fault.cause is none) { fault.is_knock_on = true }
   }
 }
 
@@ -186,6 +195,7 @@ proof fn counts_at_most_one<T: Exact>(items: [T], is_counted: fn(T) -> Bool, onl
 fn placements_in_reversed(
   children: [Pair],
   neighbors: Rows,
+  attached: [Tie],
   places: [Place],
   direction: Direction,
   cause: Cause,
@@ -194,21 +204,40 @@ fn placements_in_reversed(
   claim every index, fault in result { (fault is none) == places[index].intended.is_exact() }
 
   as_read = places.map(place => place.opposite)
+  excusers = List.filled_by(children.size, index => {
+    if as_read[index].fits() { return List<Int>() }
+    excusers_of(index, children, neighbors, attached[index], places, as_read)
+  })
+
+  is_excused = excuses.settle(children, excusers)
   List.filled_by(children.size, index => {
-    is_knock_on = is_blameless(index, children, neighbors, as_read)
+    is_knock_on = as_read[index].fits() or is_excused[index]
     position_fault(places[index], direction, cause, is_knock_on)
   })
 }
 
-// Whether the child fits its parent, or else has kept its gap from a neighbor that's out of place.
-fn is_blameless(child: Int, children: [Pair], neighbors: Rows, as_read: [Reading]) -> Bool {
-  if as_read[child].fits() { return true }
+// Returns the siblings that are out of place and may have moved this child: those that it names,
+// or else a neighbor that it has kept its gap from, in the direction that the children are read in.
+fn excusers_of(
+  child: Int,
+  children: [Pair],
+  neighbors: Rows,
+  tie: Tie,
+  places: [Place],
+  as_read: [Reading],
+) -> List<Int> {
+  (previous, right_gap) = match tie {
+    :anchored(_, targets) => return targets.filter(at => not places[at].intended.is_exact())
+    :lost => return []  // The missing sibling excuses it later.
+    :loose => {
+      before = neighbors.previous[child] else return []
+      neighbor = children[before].original
+      (before, children[child].original.x - neighbor.x - neighbor.width)
+    }
+  }
 
-  previous = neighbors.previous[child] else return false
-  neighbor = children[previous]
-  original_gap = children[child].original.x - neighbor.original.x - neighbor.original.width
-  gap = as_read[child].start - as_read[previous].start - neighbor.edition.width
-  not as_read[previous].is_exact() and whole(gap) == whole(original_gap)
+  gap = as_read[child].start - as_read[previous].start - children[previous].edition.width
+  if not as_read[previous].is_exact() and whole(gap) == whole(right_gap) { [previous] } else { [] }
 }
 
 fn position_fault(place: Place, direction: Direction, cause: Cause, is_knock_on: Bool) -> Fault? {

@@ -3,19 +3,7 @@ import ./checker
 import ./findings
 import ./layout { Element }
 import ./report
-
-fn wide_screen(take children: List<Element>) -> Element { box("s", 0, 360, children) }
-
-// Returns a line for each fault, with the knock-on effects, in the report's words.
-fn faults(original: Element, edition: Element) -> List<Text> {
-  checker.check(original, edition).flat_map(finding => {
-    finding.faults.map(fault => "{finding.path} {report.describe(fault)}")
-  })
-}
-
-fn misplaced(actual: Int, expected: Int) -> Text {
-  "misplaced: {actual} px from its parent's right edge, should be {expected}"
-}
+import ./reports { faults, knock_on, misplaced, wide_screen }
 
 test "a form's fields follow its longest label" {
   original = wide_screen([
@@ -143,8 +131,6 @@ test "an anchored box at its place can still be in the wrong order" {
   expect faults(original, box("s", 0, 350, [box("a", 264, 20), box("b", 290, 20)]))
     == ["s/a wrong order: should come before b"]
 }
-
-fn knock_on(actual: Int, expected: Int) -> Text { "[knock-on] {misplaced(actual, expected)}" }
 
 test "a box that names a misplaced sibling is a knock-on effect, wherever it is" {
   original = screen([box("a", 16, 40), anchored(box("dot", 56, 10, y: 20), :start, "a", :end)])

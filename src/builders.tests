@@ -33,3 +33,7 @@ pub fn anchored(take element: Element, edge: Point, to: Str = "", at: Point? = n
 pub fn high(take element: Element, height: Int) -> Element {
   Element { ..element, height: height * 1000 }
 }
+
+pub fn wrapping(take element: Element, gap: Int) -> Element {
+  Element { ..element, wrap_gap: gap * 1000 }
+}

@@ -34,6 +34,7 @@ pub data Element {
   is_flipped: Bool = false,  // it's drawn reflected from left to right, with all that's inside it
   has_text: Bool = false,
   anchor: Anchor? = none,
+  wrap_gap: Length? = none,  // if its children that have no anchor flow in lines
   children: List<Element> = [],
 }
 
@@ -91,7 +92,7 @@ pub fn Pair.changes_flip(self) -> Bool { @original.is_flipped != @edition.is_fli
 // An unknown field is refused, since a misspelled mark would otherwise be ignored.
 const fields: List<Str> = [
   "id", "x", "y", "width", "height", "padding", "arrow", "keep_direction", "flipped", "text",
-  "anchor", "children",
+  "anchor", "wrap", "children",
 ]
 
 // The JSON library reads no deeper than this.
@@ -123,6 +124,7 @@ fn read_element(node: json.Node, role: Role) -> Element fails json.Error {
     is_flipped: node.at("flipped").opt_bool() else false,
     has_text: node.at("text").opt_text() is not none,
     anchor: if role == :original { read_anchor(node.at("anchor")) } else { none },
+    wrap_gap: if role == :original { read_wrap(node.at("wrap")) } else { none },
     children: read_children(node.at("children"), role),
   }
 }
@@ -159,6 +161,13 @@ fn read_anchor(node: json.Node) -> Anchor? fails json.Error {
 
 fn read_point(node: json.Node) -> Point {
   Point.from_name(node.text()) else fail node.error("must be start, center or end")
+}
+
+fn read_wrap(node: json.Node) -> Length? {
+  if not node.has_value() { return none }
+
+  node.deny_unknown_names(["gap"])
+  read_length(node.at("gap"))
 }
 
 // `node_of` finds a sibling in the export, for an error's path.

@@ -175,3 +175,20 @@ test "the screen has no sibling to name, and a child isn't one" {
   expect refusal(box_with(`, "anchor": ` + anchor_to("b") + `, "children": [` + child + "]"))
     == `"anchor.to[0]": isn't a sibling's id`
 }
+
+test "a wrap's gap is read" {
+  expect parse_original(box_with(`, "wrap": {"gap": 7.5}`)).wrap_gap == 7500
+  expect parse_original(box_with(`, "wrap": {"gap": 0}`)).wrap_gap == 0
+}
+
+test "a faulty wrap is refused in the original, and ignored in the edition" {
+  (wrap, message) = each(
+    (`{}`, `"wrap.gap": is needed`),
+    (`8`, `"wrap": must be an object`),
+    (`{"gap": -1}`, `"wrap.gap": can't be negative`),
+    (`{"gap": "8"}`, `"wrap.gap": must be a number`),
+    (`{"gap": 8, "align": "end"}`, `"wrap.align": isn't allowed here`),
+  )
+  expect refusal(box_with(`, "wrap": ` + wrap)) == message
+  expect parse(box_with(`, "wrap": ` + wrap), :edition) == parse_original(box_with(""))
+}

@@ -63,7 +63,7 @@ pub fn read_places(
   // At first, each named sibling is taken where the edition has it.
   var places = List.filled_by(children.size, index => {
     child = children[index]
-    if attached[index] is :anchored(_, _) {
+    if attached[index] is :anchored(_, _) | :wrapped(_) {
       return Place {
         intended: read_attached(parent, children, child, attached[index], is_resized, direction),
         opposite: read_attached(parent, children, child, attached[index], is_resized, other_way),
@@ -185,6 +185,7 @@ fn goal_in(
       )
       anchors.goal(child, anchor, span)
     }
+    :wrapped(seat) => Goal { start: room.start + room.start_shift + seat.offset }
     :loose | :lost => panic("the list gives this box's places")
   }
 }

@@ -11,11 +11,31 @@ pub fn share_a_row(a: Element, b: Element) -> Bool {
 }
 
 // A box's top and bottom, doubled so that its middle is a whole number.
-data Band { top: Int, bottom: Int }
+pub data Band { top: Int, bottom: Int }
 
-fn Band.of(box: Element) -> Band { Band { top: 2 * box.y, bottom: 2 * (box.y + box.height) } }
+pub fn Band.of(box: Element) -> Band { Band { top: 2 * box.y, bottom: 2 * (box.y + box.height) } }
 
 fn Band.middle(self) -> Int { (@top + @bottom) / 2 }
+
+// Boxes that share a row, directly or through others, are one line. Returns each box's line,
+// counted from the top. A line's middles are all above the next one's, so it ends where no box
+// reaches past a middle on the other side.
+pub fn line_numbers(bands: [Band]) -> List<Int> {
+  from_top = List.filled_by(bands.size, index => index).sorted_by(index => bands[index].middle())
+  var tops = from_top.map(index => bands[index].top)  // each as high as any that's after it
+  for at in reverse 1..tops.size { tops[at - 1] = min(tops[at - 1], tops[at]) }
+
+  var lines = List.filled(bands.size, 0), bottom = Int.min_value()
+  for at in 1..from_top.size {
+    (upper, lower) = (bands[from_top[at - 1]], bands[from_top[at]])
+    bottom = max(bottom, upper.bottom)
+    is_apart =
+      upper.middle() < lower.middle() and bottom <= lower.middle() and upper.middle() <= tops[at]
+    lines[from_top[at]] = lines[from_top[at - 1]] + if is_apart { 1 } else { 0 }
+  }
+
+  lines
+}
 
 // The heights at which some boxes are, sorted so that each box of a long list can be looked up.
 pub type Levels {

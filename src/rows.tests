@@ -17,3 +17,21 @@ test "looking a row up gives the same answer as trying each box" (places: List<(
     }
   }
 }
+
+test "two boxes are on one line exactly when shared rows lead from one to the other" (
+  places: List<(Top, Height)>,
+) {
+  boxes = places.first_items(6).map(((y, height)) => box_at(y, height))
+  lines = line_numbers(boxes.map(box => Band.of(box)))
+  for index, box in boxes {
+    var joined: List<Element> = [box]
+    for _ in boxes {
+      joined = boxes.filter(a => joined.any(b => share_a_row(a, b)))
+    }
+
+    for at, other in boxes {
+      expect (lines[at] == lines[index]) == joined.has(other)
+      if lines[at] < lines[index] { expect 2 * other.y + other.height < 2 * box.y + box.height }
+    }
+  }
+}

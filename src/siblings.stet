@@ -68,7 +68,7 @@ pub fn judge(parent: Pair, children: [Pair], direction: Direction, cause: Cause)
   }
 
   neighbors = Rows.of(children)
-  attached = ties.find(children)
+  attached = ties.find(parent, children)
   places = readings.read_places(parent, children, neighbors, attached, direction)
   prove every index, place in places {
     place.intended.is_exact() == is_placed(parent, children, index, is_kept)
@@ -229,6 +229,10 @@ fn excusers_of(
   (previous, right_gap) = match tie {
     :anchored(_, targets) => return targets.filter(at => not places[at].intended.is_exact())
     :lost => return []  // The missing sibling excuses it later.
+    :wrapped(seat) => {
+      before = seat.previous else return []
+      (before, seat.gap)
+    }
     :loose => {
       before = neighbors.previous[child] else return []
       neighbor = children[before].original

@@ -1,13 +1,25 @@
 // Finds what the original says that each of a parent's children is attached to.
 import graph
 import ./layout { Anchor, Pair }
+import ./wrap { Seat }
 
 pub type Tie =
   | loose  // nothing, so README.md's list gives its places
   | anchored(anchor: Anchor, targets: List<Int>)  // with the position of each sibling that it names
   | lost  // it names a sibling that's missing, so the list gives its places too
+  | wrapped(Seat)
 
-pub fn find(children: [Pair]) -> List<Tie> {
+pub fn find(parent: Pair, children: [Pair]) -> List<Tie> {
+  var found = find_anchors(children)
+  gap = parent.original.wrap_gap else return found
+  for index, seat in wrap.seats(children, gap) {
+    if seat is some(taken) { found[index] = :wrapped(taken) }
+  }
+
+  found
+}
+
+fn find_anchors(children: [Pair]) -> List<Tie> {
   if children.all(child => child.original.anchor is none) {
     return List.filled(children.size, Tie.loose)
   }

@@ -1,14 +1,17 @@
-// Finds siblings that have changed order in their row, and decides which of them to blame.
+// Finds siblings that have changed order in their row or their wrap, and decides which of them to
+// blame.
 import ./box_rules
 import ./direction { Direction }
+import ./excuses
 import ./layout { Pair }
 import ./rows { Extent }
+import ./ties { Tie }
 
 pub type Standing =
   | in_order
   // it's to blame, and `over` is a sibling that it passed
   | jumped(over: Int, belongs_before: Bool)
-  | displaced  // it's out of order because of a sibling
+  | displaced(by: Int, belongs_before: Bool)  // it's out of order because of a sibling
 
 pub spec fn has_misplaced_in_each_swap(
   parent: Pair,
@@ -31,7 +34,7 @@ pub spec fn blames_the_misplaced(standings: [Standing], is_misplaced: [Bool]) ->
     match standing {
       :in_order => true
       :jumped(_, _) => is_misplaced[index]
-      :displaced => not is_misplaced[index]
+      :displaced(_, _) => not is_misplaced[index]
         or any other in 0..standings.size { other != index and is_misplaced[other] }
     }
   }
@@ -42,6 +45,7 @@ pub spec fn blames_the_misplaced(standings: [Standing], is_misplaced: [Bool]) ->
 pub fn standings(
   parent: Pair,
   children: [Pair],
+  attached: [Tie],
   direction: Direction,
   is_misplaced: [Bool],
 ) -> List<Standing> {
@@ -52,25 +56,18 @@ pub fn standings(
   }
 
   // A box is only excused if another is blamed.
-  claim if any standing in result { standing is :displaced } {
+  claim if any standing in result { standing is :displaced(_, _) } {
     any standing in result { standing is :jumped(_, _) }
   }
 
   var passed = List.filled(children.size, 0)
-  each_swap(parent, children, direction, (first, second) => {
+  each_swap(parent, children, attached, direction, (first, second) => {
     passed[first] += 1
     passed[second] += 1
   })
 
   var decided = List.filled(children.size, Standing.in_order)
-  spec var worst = -1
-  each_swap(parent, children, direction, (first, second) => {
-    invariant worst == -1 or (0 <= worst < decided.size and decided[worst] is :jumped(_, _))
-    invariant every index, standing in decided {
-      standing is :in_order
-        or (worst != -1 and not is_blamed_before(index, worst, children, is_misplaced, passed))
-    }
-
+  each_swap(parent, children, attached, direction, (first, second) => {
     invariant decided.size == children.size
     invariant if has_misplaced_in_each_swap(parent, children, direction, is_misplaced) {
       blames_the_misplaced(decided, is_misplaced)
@@ -78,43 +75,64 @@ pub fn standings(
 
     blames_first = (is_misplaced[first], passed[first]) >= (is_misplaced[second], passed[second])
     (blamed, other) = if blames_first { (first, second) } else { (second, first) }
-    prove is_blamed_before(blamed, other, children, is_misplaced, passed)
-    spec worst = if worst == -1 or is_blamed_before(blamed, worst, children, is_misplaced, passed) {
-      blamed
-    } else {
-      worst
-    }
-
     if decided[blamed] is :in_order { decided[blamed] = :jumped(other, blames_first) }
-    decided[other] = :displaced
+    decided[other] = :displaced(blamed, not blames_first)
   })
+
+  // An anchored box that's beside several lines can be after a wrapped box and before an earlier
+  // one, so blame can go round in a circle.
+  excusers = decided.map(standing => if standing is :displaced(by, _) {
+    List.filled(1, by)
+  } else {
+    List<Int>()
+  })
+
+  for index, is_excused in excuses.settle(children, excusers) {
+    if not is_excused and decided[index] is :displaced(by, belongs_before) {
+      decided[index] = :jumped(by, belongs_before)
+    }
+  }
 
   decided
 }
 
-// Blame follows this one ranking, so it can't go round in a circle.
-spec fn is_blamed_before(
-  a: Int,
-  b: Int,
-  children: [Pair],
-  is_misplaced: [Bool],
-  passed: [Int],
-) -> Bool {
-  size = min(children.size, min(is_misplaced.size, passed.size))
-  if not (0 <= a < size and 0 <= b < size) { return false }
-  if is_misplaced[a] != is_misplaced[b] { return is_misplaced[a] }
-  if passed[a] != passed[b] { return passed[a] > passed[b] }
-  rows.is_left_of(children[a].original, children[b].original)
-}
-
 // Calls `visit` with every two children whose order in the edition isn't the original's.
-fn each_swap(parent: Pair, children: [Pair], direction: Direction, visit: fn(Int, Int)) {
+fn each_swap(
+  parent: Pair,
+  children: [Pair],
+  attached: [Tie],
+  direction: Direction,
+  visit: fn(Int, Int),
+) {
   extents = children.map(child => {
     Extent.of(direction.start_of(child.edition, parent.edition), child.edition.width)
   })
 
   rows.each_two_in_order(children, (first, second) => {
     if not extents[second].is_before(extents[first]) { return }
+    if attached[first] is :wrapped(_) and attached[second] is :wrapped(_) { return }
     if rows.share_a_row(children[first].edition, children[second].edition) { visit(first, second) }
   })
+
+  if parent.original.wrap_gap is not none { each_swap_in_wrap(attached, extents, visit) }
+}
+
+// Each box is only compared with the earlier ones that are on its line or below it, which keeps
+// this quick for a long wrap.
+fn each_swap_in_wrap(attached: [Tie], extents: [Extent], visit: fn(Int, Int)) {
+  var flowing = List<Int>(), earlier = List<Int>()  // the second is from the top down
+  for index, tie in attached {
+    if tie is :wrapped(_) { flowing.push(index) }
+  }
+
+  for second in flowing.sorted_by(index => attached[index].seat().rank) {
+    line = attached[second].seat().line
+    above = earlier.partition_point(index => attached[index].seat().line < line)
+    passed = earlier[above..].filter(first => {
+      attached[first].seat().line > line or extents[second].is_before(extents[first])
+    })
+
+    for first in passed.sorted_by(index => attached[index].seat().rank) { visit(first, second) }
+    earlier.insert(earlier.partition_point(index => attached[index].seat().line <= line), second)
+  }
 }

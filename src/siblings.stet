@@ -76,7 +76,7 @@ pub fn judge(parent: Pair, children: [Pair], direction: Direction, cause: Cause)
   }
 
   is_misplaced = places.map(place => not place.intended.fits())
-  standings = order.standings(parent, children, direction, is_misplaced)
+  standings = order.standings(parent, children, attached, direction, is_misplaced)
 
   prove if is_sound { order.blames_the_misplaced(standings, is_misplaced) }
   shows_direction = places.any(place => place.is_right_way())
@@ -112,7 +112,7 @@ pub fn judge(parent: Pair, children: [Pair], direction: Direction, cause: Cause)
       return Fault { problem, cause: if place.is_wrong_way() { cause } else { none } }
     }
 
-    is_knock_on = standings[index] is :displaced or place.intended.fits() or is_excused[index]
+    is_knock_on = standings[index] is :displaced(_, _) or place.intended.fits() or is_excused[index]
     position_fault(place, direction, cause, is_knock_on)
   })
 
@@ -120,7 +120,7 @@ pub fn judge(parent: Pair, children: [Pair], direction: Direction, cause: Cause)
     if is_sound
         and are_placed(parent, children, is_kept, only)
         and not places[only].intended.is_exact() {
-      standings[only] is not :displaced
+      standings[only] is not :displaced(_, _)
         and placements[only] is some(fault)
         and not fault.is_knock_on
     }

@@ -44,6 +44,11 @@ pub fn Tie.targets(self) -> [Int] {
   if self is :anchored(_, targets) { targets } else { [] }
 }
 
+pub fn Tie.seat(self) -> Seat {
+  :wrapped(seat) = self else panic("only a wrapped box has a seat")
+  seat
+}
+
 // Returns the boxes that name a sibling or are named, each after all those that it names.
 pub fn targets_first(ties: [Tie]) -> List<u32> {
   var followers = List<Int>()

@@ -4,6 +4,7 @@ import ./rows { Band }
 
 // A flowing box's part in both editions. Lines are numbered from the top.
 pub data Seat {
+  rank: Int,       // in the original's order
   line: Int,       // in the edition
   previous: Int?,  // the child that should be before it on that line
   gap: Int,        // from that child
@@ -24,10 +25,10 @@ pub fn seats(children: [Pair], gap: Int) -> List<Seat?> {
 
   var found = List<Seat?>(), next_seats = Map<Int, Seat>()
   found.grow_to(children.size, none)
-  for at in in_order {
+  for rank, at in in_order {
     (index, line) = (flowing[at], lines[at])
-    edit next = next_seats.get_or_insert(line, Seat { line, previous: none, gap, offset: 0 })
-    found[index] = next
+    edit next = next_seats.get_or_insert(line, Seat { rank, line, previous: none, gap, offset: 0 })
+    found[index] = Seat { ..next, rank }
     next.previous = index
     next.offset += children[index].edition.width + gap
   }

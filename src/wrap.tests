@@ -83,3 +83,63 @@ test "a box can be anchored to a wrapped one, on whichever line that is" {
   edition = tags(longer_chips() + [high(box("dot", 122, 8, y: 32), 8)])
   expect faults(tags(four_chips() + [dot]), mirrored(edition)) == []
 }
+
+test "a box on a line above one that it should follow is a wrong order, though both are at their distances" {
+  original = tags([chip("a", 16, 140), chip("b", 164, 120), chip("c", 16, 120, line: 1)])
+  edition = tags([chip("a", 194, 150), chip("c", 76, 110), chip("b", 234, 110, line: 1)])
+  expect report.render(checker.check(original, edition), false) == """
+    s/b
+      wrong order: should come before c
+
+    1 box at fault.
+
+    """
+}
+
+// Makes a wrap of one-letter boxes, with a word for each line.
+fn spelled(lines: Str, width: Int) -> Element {
+  var chips = List<Element>()
+  for line, word in lines.words().list() {
+    for at in 0..word.size {
+      chips.push(chip(word[at..at + 1], 16 + at * (width + 8), width, line))
+    }
+  }
+
+  tags(chips)
+}
+
+test "a wrong order in a wrap is blamed as in a row" {
+  (lines, expected): (Str, List<Text>) = each(
+    ("a bcde f", []),
+    ("abcdef", []),
+    ("ab dc ef", ["s/c wrong order: should come before d"]),
+    ("fab cde", ["s/f wrong order: should come after a"]),
+    ("bcd ef a", ["s/a wrong order: should come before b"]),
+    (
+      "ac b df e",
+      ["s/b wrong order: should come before c", "s/e wrong order: should come before f"],
+    ),
+  )
+  found = faults(spelled("abc def", 40), mirrored(spelled(lines, 44)))
+  expect found.filter(line => not line.contains("[knock-on]")) == expected
+}
+
+test "two lines that have changed places are a wrong order, even if no width has changed" {
+  expect faults(spelled("a b", 40), mirrored(spelled("b a", 40)))
+    == ["s/a wrong order: should come before b"]
+}
+
+test "boxes that share a row only through a tall one are on one line" {
+  (a, b, c) = (box("a", 16, 40), high(box("b", 64, 40), 40), box("c", 112, 40, y: 20))
+  edition = tags([box("a", 16, 50, y: 20), high(box("b", 74, 40), 40), box("c", 122, 40)])
+  expect faults(tags([c, b, a]), mirrored(edition)) == []
+}
+
+test "a box is blamed where wrong orders go round in a circle" {
+  // a comes before b, which is left of the tall box, which is left of a.
+  rail = anchored(high(box("rail", 100, 4), 72), :start)
+  original = tags([chip("a", 200, 40), chip("b", 16, 40, line: 1), rail])
+  edition = tags([chip("a", 20, 40, line: 1), chip("b", 190, 40), Element { ..rail, x: 110_000 }])
+  expect faults(original, mirrored(edition)).filter(line => not line.contains("[knock-on]"))
+    == ["s/b wrong order: should come after a"]
+}

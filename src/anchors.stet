@@ -30,20 +30,14 @@ fn twice(point: Point, start: Int, end: Int) -> Int {
   }
 }
 
-// The one target that spans these siblings, if the edition has each at `start_of` its position.
-pub fn span_of(targets: [Int], children: [Pair], start_of: fn(Int) -> Int) -> Room {
-  require not targets.is_empty()
+// The one target that spans these siblings, if the edition has them at these starts.
+pub fn span_of(targets: [Int], children: [Pair], starts: [Int]) -> Room {
+  require 0 < targets.size == starts.size
 
-  (start, end) = (
-    least(targets.map(at => children[at].original.x)),
-    greatest(targets.map(at => children[at].original.x + children[at].original.width)),
-  )
-  Room {
-    start,
-    end,
-    start_shift: least(targets.map(start_of)) - start,
-    end_shift: greatest(targets.map(at => start_of(at) + children[at].edition.width)) - end,
-  }
+  start = least(targets.map(at => children[at].original.x))
+  end = greatest(targets.map(at => children[at].original.x + children[at].original.width))
+  ends = List.filled_by(starts.size, at => starts[at] + children[targets[at]].edition.width)
+  Room { start, end, start_shift: least(starts) - start, end_shift: greatest(ends) - end }
 }
 
 fn least(distances: [Int]) -> Int { distances.min() else panic("a span has a box") }

@@ -101,7 +101,9 @@ fn check_box(pair: Pair, path: Str, outer: Context, placement: Fault?) -> Outcom
   children = paired_children(pair)
   missing = unpaired_children(pair.original, pair.edition)
   extra = unpaired_children(pair.edition, pair.original)
-  var verdict = siblings.judge(pair, children, context.direction(), context.cause())
+  is_reflowed = pair.original.wrap_gap is not none
+    and (not extra.is_empty() or missing.any(box => box.anchor is none))
+  var verdict = siblings.judge(pair, children, is_reflowed, context.direction(), context.cause())
   verdict.excuse_rows_of(missing, extra, children)
   var faults = own_faults(pair, context, verdict)
 

@@ -15,7 +15,7 @@ pub data Reading {
   distance: Int,           // the same in whole pixels
   nearest_allowed: Int,    // in whole pixels
   nearest_if_turned: Int,  // the allowed place that's nearest to its mirror image
-  fits_padding: Bool,      // it's in its place within the padding that the edition really has
+  is_carried: Bool,        // it's where a wrong padding, or a wrap with a box more or less, puts it
   goal: Goal? = none,      // its one place, unless the list gives its places
 }
 
@@ -27,14 +27,14 @@ fn Reading.of(parent: Pair, child: Pair, direction: Direction, allowed: [Int]) -
     distance: whole(start),
     nearest_allowed: nearest(allowed, whole(start)),
     nearest_if_turned: nearest(allowed, whole(turned)),
-    fits_padding: false,
+    is_carried: false,
   }
 }
 
 pub fn Reading.is_exact(self) -> Bool { @distance == @nearest_allowed }
 
-// Whether the child has done nothing wrong, though its parent's padding may have moved it.
-pub fn Reading.fits(self) -> Bool { @is_exact() or @fits_padding }
+// Whether the child has done nothing wrong, though its parent's mistake may have moved it.
+pub fn Reading.fits(self) -> Bool { @is_exact() or @is_carried }
 
 pub data Place { intended: Reading, opposite: Reading }
 
@@ -47,147 +47,119 @@ pub fn Place.expected(self) -> Int {
   if @is_wrong_way() { @intended.nearest_if_turned } else { @intended.nearest_allowed }
 }
 
-fn Place.reversed(self) -> Place { Place { intended: @opposite, opposite: @intended } }
-
-pub fn read_places(
+// A parent, the children that both editions have, and what places each of those.
+pub data Family {
   parent: Pair,
   children: [Pair],
   neighbors: Rows,
-  attached: [Tie],
-  direction: Direction,
-) -> List<Place> {
-  other_way = direction.opposite()
+  ties: List<Tie>,
+  is_resized: Bool,   // the parent or a child has changed its width
+  is_reflowed: Bool,  // the parent wraps, and a box of its lines is missing or extra
+}
+
+pub fn Family.of(parent: Pair, children: [Pair], is_reflowed: Bool) -> Family {
   is_resized = parent.edition.width != parent.original.width
     or children.any(child => child.edition.width != child.original.width)
+  Family {
+    parent,
+    children,
+    neighbors: Rows.of(children),
+    ties: ties.find(parent, children),
+    is_resized,
+    is_reflowed,
+  }
+}
 
-  // At first, each named sibling is taken where the edition has it.
-  var places = List.filled_by(children.size, index => {
-    child = children[index]
-    if attached[index] is :anchored(_, _) | :wrapped(_) {
-      return Place {
-        intended: read_attached(parent, children, child, attached[index], is_resized, direction),
-        opposite: read_attached(parent, children, child, attached[index], is_resized, other_way),
-      }
-    }
+pub fn Family.read_places(self, direction: Direction) -> List<Place> {
+  var places = List.filled_by(@children.size, index => @read_child(index, direction))
+  order = ties.targets_first(@ties)
+  if order.is_empty() or not @is_resized { return places }
 
-    (row, at) = neighbors.around(index)
-    neighbor = distance_to(neighbors.previous[index], parent, children, direction)
-    turned_neighbor = distance_to(neighbors.previous[index], parent, children, other_way)
-    Place {
-      intended: read_listed(parent, child, row, at, neighbor, direction),
-      opposite: read_listed(parent, child, row, at, turned_neighbor, other_way),
-    }
-  })
-
-  if is_resized {
-    follow_misplaced_targets(edit places, parent, children, neighbors, attached, direction)
+  // A named sibling that's out of place is taken where it should be, so its own place comes first.
+  var starts = List.filled(places.size, 0), turned_starts = List.filled(places.size, 0)
+  for index in order {
+    (intended, opposite) = (
+      @follow_targets(index, at => places[at].intended, starts, direction),
+      @follow_targets(index, at => places[at].opposite, turned_starts, direction.opposite()),
+    )
+    places[index] = Place { intended, opposite }
+    starts[index] = @proper_start(index, Place { intended, opposite })
+    turned_starts[index] = @proper_start(index, Place { intended: opposite, opposite: intended })
   }
 
   places
 }
 
-// Reads each anchored box again if it names a sibling that's out of place, and takes that sibling
-// where it should be.
-fn follow_misplaced_targets(
-  edit places: List<Place>,
-  parent: Pair,
-  children: [Pair],
-  neighbors: Rows,
-  attached: [Tie],
-  direction: Direction,
-) {
-  order = ties.targets_first(attached)
-  if order.is_empty() { return }
+// This takes any named sibling where the edition has it.
+fn Family.read_child(self, index: Int, direction: Direction) -> Place {
+  other_way = direction.opposite()
+  if @ties[index] is :anchored(_, _) | :wrapped(_) {
+    return Place { intended: @read_tied(index, direction), opposite: @read_tied(index, other_way) }
+  }
 
-  var starts = List.filled(children.size, 0), turned_starts = List.filled(children.size, 0)
-  for index in order {
-    if attached[index] is :anchored(anchor, targets) {
-      (child, other_way) = (children[index], direction.opposite())
-      if targets.any(at => not places[at].intended.is_exact()) {
-        goal = anchors.goal(child, anchor, anchors.span_of(targets, children, at => starts[at]))
-        do_targets_fit = targets.all(at => places[at].intended.fits())
-        places[index].intended.aim_at(goal, do_targets_fit, parent, child, direction)
-      }
-
-      if targets.any(at => not places[at].opposite.is_exact()) {
-        goal =
-          anchors.goal(child, anchor, anchors.span_of(targets, children, at => turned_starts[at]))
-        do_targets_fit = targets.all(at => places[at].opposite.fits())
-        places[index].opposite.aim_at(goal, do_targets_fit, parent, child, other_way)
-      }
-    }
-
-    starts[index] = proper_start(places[index], parent, neighbors, index)
-    turned_starts[index] = proper_start(places[index].reversed(), parent, neighbors, index)
+  (row, at) = @neighbors.around(index)
+  neighbor = distance_to(@neighbors.previous[index], @parent, @children, direction)
+  turned_neighbor = distance_to(@neighbors.previous[index], @parent, @children, other_way)
+  Place {
+    intended: read_listed(@parent, @children[index], row, at, neighbor, direction),
+    opposite: read_listed(@parent, @children[index], row, at, turned_neighbor, other_way),
   }
 }
 
-// The padding can explain the child's place only if it explains its targets' too.
-fn Reading.aim_at(
-  edit self,
-  goal: Goal,
-  do_targets_fit: Bool,
-  parent: Pair,
-  child: Pair,
+fn Family.read_tied(self, index: Int, direction: Direction) -> Reading {
+  child = @children[index]
+  (room, padded_room) = (intended_room(@parent), actual_room(@parent, direction))
+  goal = if @is_resized {
+    @goal_in(room, index, direction)
+  } else {
+    Goal { start: child.original.x }
+  }
+
+  reading = Reading.of(@parent, child, direction, goal.pixels())
+  is_carried = (padded_room != room or @is_reflowed)
+    and @goal_in(padded_room, index, direction).pixels().has(reading.distance)
+  Reading { ..reading, goal, is_carried }
+}
+
+fn Family.goal_in(self, room: Room, index: Int, direction: Direction) -> Goal {
+  match @ties[index] {
+    :anchored(anchor, []) => anchors.goal(@children[index], anchor, room)
+    :anchored(anchor, targets) => {
+      starts = targets.map(at => direction.start_of(@children[at].edition, @parent.edition))
+      anchors.goal(@children[index], anchor, anchors.span_of(targets, @children, starts))
+    }
+    :wrapped(seat) => Goal { start: room.start + room.start_shift + seat.offset }
+    :loose | :lost => panic("the list gives this box's places")
+  }
+}
+
+// Reads a child again if it names a sibling that's out of place. `starts` has where each should be.
+fn Family.follow_targets(
+  self,
+  index: Int,
+  reading_of: fn(Int) -> Reading,
+  starts: [Int],
   direction: Direction,
-) {
-  fits_padding = @fits_padding and do_targets_fit
-  self = Reading { ..Reading.of(parent, child, direction, goal.pixels()), goal, fits_padding }
+) -> Reading {
+  :anchored(anchor, targets) = @ties[index] else return reading_of(index)
+  if targets.all(at => reading_of(at).is_exact()) { return reading_of(index) }
+
+  child = @children[index]
+  goal =
+    anchors.goal(child, anchor, anchors.span_of(targets, @children, targets.map(at => starts[at])))
+  is_carried = reading_of(index).is_carried and targets.all(at => reading_of(at).fits())
+  Reading { ..Reading.of(@parent, child, direction, goal.pixels()), goal, is_carried }
 }
 
 // Where the edition has a child or, if it's out of place, where it should be.
-fn proper_start(place: Place, parent: Pair, neighbors: Rows, child: Int) -> Int {
+fn Family.proper_start(self, index: Int, place: Place) -> Int {
   if place.intended.is_exact() { return place.intended.start }
   if place.intended.goal is some(goal) {
     return if goal.is_centered { place.expected() * one_pixel } else { goal.start }
   }
 
-  (row, at) = neighbors.around(child)
-  placement.unrounded(place.expected(), row, at, intended_room(parent))
-}
-
-fn read_attached(
-  parent: Pair,
-  children: [Pair],
-  child: Pair,
-  tie: Tie,
-  is_resized: Bool,
-  direction: Direction,
-) -> Reading {
-  (room, padded_room) = (intended_room(parent), actual_room(parent, direction))
-  goal = if is_resized {
-    goal_in(room, parent, children, child, tie, direction)
-  } else {
-    Goal { start: child.original.x }
-  }
-
-  reading = Reading.of(parent, child, direction, goal.pixels())
-  fits_padding = padded_room != room
-    and goal_in(padded_room, parent, children, child, tie, direction).pixels().has(reading.distance)
-  Reading { ..reading, goal, fits_padding }
-}
-
-fn goal_in(
-  room: Room,
-  parent: Pair,
-  children: [Pair],
-  child: Pair,
-  tie: Tie,
-  direction: Direction,
-) -> Goal {
-  match tie {
-    :anchored(anchor, []) => anchors.goal(child, anchor, room)
-    :anchored(anchor, targets) => {
-      span = anchors.span_of(
-        targets,
-        children,
-        at => direction.start_of(children[at].edition, parent.edition),
-      )
-      anchors.goal(child, anchor, span)
-    }
-    :wrapped(seat) => Goal { start: room.start + room.start_shift + seat.offset }
-    :loose | :lost => panic("the list gives this box's places")
-  }
+  (row, at) = @neighbors.around(index)
+  placement.unrounded(place.expected(), row, at, intended_room(@parent))
 }
 
 fn distance_to(child: Int?, parent: Pair, children: [Pair], direction: Direction) -> Int? {
@@ -207,7 +179,7 @@ fn read_listed(
     listed_places.nearest_pixel(box_rules.distance(child.edition, parent.edition, is_kept))
   claim result.is_exact()
     == listed_places.is_listed(place, row, at, box_rules.room_in(parent), neighbor)
-  claim if has_right_padding(parent, is_kept) { result.fits_padding == result.is_exact() }
+  claim if has_right_padding(parent, is_kept) { result.is_carried == result.is_exact() }
   claim if parent.edition.width == parent.original.width
       and every span in row { span.growth == 0 } {
     at < row.size and result.is_exact() == (place == listed_places.nearest_pixel(row[at].start))
@@ -216,7 +188,7 @@ fn read_listed(
   allowed = placement.allowed_starts(row, at, intended_room(parent), neighbor)
   reading = Reading.of(parent, child, direction, allowed)
   padded = placement.allowed_starts(row, at, actual_room(parent, direction), neighbor)
-  Reading { ..reading, fits_padding: padded.has(reading.distance) }
+  Reading { ..reading, is_carried: padded.has(reading.distance) }
 }
 
 fn nearest(allowed: [Int], distance: Int) -> Int {

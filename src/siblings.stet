@@ -8,9 +8,8 @@ import ./findings { Cause, Fault, Problem }
 import ./layout { Element, Pair }
 import ./order
 import ./pixels { whole }
-import ./readings { Place, Reading }
-import ./rows { Levels, Rows }
-import ./ties { Tie }
+import ./readings { Family, Place, Reading }
+import ./rows { Levels }
 
 pub data Verdict {
   placements: List<Fault?>,  // what's wrong with each child's place
@@ -24,8 +23,15 @@ pub spec fn has_a_culprit(placements: [Fault?]) -> Bool {
     or any placement in placements { placement is some(fault) and not fault.is_knock_on }
 }
 
-// `cause` is for whatever is placed as if the parent ran in the other direction.
-pub fn judge(parent: Pair, children: [Pair], direction: Direction, cause: Cause) -> Verdict {
+// `cause` is for whatever is placed as if the parent ran in the other direction. `is_reflowed`
+// says that the parent wraps, and that a box of its lines is missing or extra.
+pub fn judge(
+  parent: Pair,
+  children: [Pair],
+  is_reflowed: Bool,
+  direction: Direction,
+  cause: Cause,
+) -> Verdict {
   spec is_kept = direction == :left_to_right
   spec is_sound = has_right_padding(parent, is_kept) and are_in_order(parent, children, is_kept)
   claim result.placements.size == children.size
@@ -67,16 +73,15 @@ pub fn judge(parent: Pair, children: [Pair], direction: Direction, cause: Cause)
     has_a_culprit(result.placements)
   }
 
-  neighbors = Rows.of(children)
-  attached = ties.find(parent, children)
-  places = readings.read_places(parent, children, neighbors, attached, direction)
+  family = Family.of(parent, children, is_reflowed)
+  places = family.read_places(direction)
   prove every index, place in places {
     place.intended.is_exact() == is_placed(parent, children, index, is_kept)
       and place.opposite.is_exact() == is_placed(parent, children, index, not is_kept)
   }
 
   is_misplaced = places.map(place => not place.intended.fits())
-  standings = order.standings(parent, children, attached, direction, is_misplaced)
+  standings = order.standings(parent, children, family.ties, direction, is_misplaced)
 
   prove if is_sound { order.blames_the_misplaced(standings, is_misplaced) }
   shows_direction = places.any(place => place.is_right_way())
@@ -92,7 +97,7 @@ pub fn judge(parent: Pair, children: [Pair], direction: Direction, cause: Cause)
 
     changes_order = standings.any(standing => standing is not :in_order)
     return Verdict {
-      placements: placements_in_reversed(children, neighbors, attached, places, direction, cause),
+      placements: placements_in_reversed(family, places, direction, cause),
       reversal: Fault { problem: :reversed_children(direction, changes_order), cause },
       shows_direction,
     }
@@ -101,7 +106,7 @@ pub fn judge(parent: Pair, children: [Pair], direction: Direction, cause: Cause)
   as_read = places.map(place => place.intended)
   excusers = List.filled_by(children.size, index => {
     if standings[index] is not :in_order or as_read[index].fits() { return List<Int>() }
-    excusers_of(index, children, neighbors, attached[index], places, as_read)
+    excusers_of(index, family, places, as_read)
   })
 
   is_excused = excuses.settle(children, excusers)
@@ -193,20 +198,18 @@ proof fn counts_at_most_one<T: Exact>(items: [T], is_counted: fn(T) -> Bool, onl
 // In a parent that runs the wrong way, a child is blamed only if it's out of place for that way
 // too.
 fn placements_in_reversed(
-  children: [Pair],
-  neighbors: Rows,
-  attached: [Tie],
+  family: Family,
   places: [Place],
   direction: Direction,
   cause: Cause,
 ) -> List<Fault?> {
-  claim result.size == children.size
+  claim result.size == family.children.size
   claim every index, fault in result { (fault is none) == places[index].intended.is_exact() }
 
-  as_read = places.map(place => place.opposite)
+  (children, as_read) = (family.children, places.map(place => place.opposite))
   excusers = List.filled_by(children.size, index => {
     if as_read[index].fits() { return List<Int>() }
-    excusers_of(index, children, neighbors, attached[index], places, as_read)
+    excusers_of(index, family, places, as_read)
   })
 
   is_excused = excuses.settle(children, excusers)
@@ -218,15 +221,9 @@ fn placements_in_reversed(
 
 // Returns the siblings that are out of place and may have moved this child: those that it names,
 // or else a neighbor that it has kept its gap from, in the direction that the children are read in.
-fn excusers_of(
-  child: Int,
-  children: [Pair],
-  neighbors: Rows,
-  tie: Tie,
-  places: [Place],
-  as_read: [Reading],
-) -> List<Int> {
-  (previous, right_gap) = match tie {
+fn excusers_of(child: Int, family: Family, places: [Place], as_read: [Reading]) -> List<Int> {
+  children = family.children
+  (previous, right_gap) = match family.ties[child] {
     :anchored(_, targets) => return targets.filter(at => not places[at].intended.is_exact())
     :lost => return []  // The missing sibling excuses it later.
     :wrapped(seat) => {
@@ -234,7 +231,7 @@ fn excusers_of(
       (before, seat.gap)
     }
     :loose => {
-      before = neighbors.previous[child] else return []
+      before = family.neighbors.previous[child] else return []
       neighbor = children[before].original
       (before, children[child].original.x - neighbor.x - neighbor.width)
     }

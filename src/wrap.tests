@@ -143,3 +143,18 @@ test "a box is blamed where wrong orders go round in a circle" {
   expect faults(original, mirrored(edition)).filter(line => not line.contains("[knock-on]"))
     == ["s/b wrong order: should come after a"]
 }
+
+test "a missing or extra box is blamed alone, however the later lines flow" {
+  (lines, culprit) = each(("bcd ef", "a"), ("abd ef", "c"), ("xab cde f", "x"), ("abc xde f", "x"))
+  found = faults(spelled("abc def", 104), mirrored(spelled(lines, each(100, 104))))
+  expect found.filter(line => not line.contains("[knock-on]")).map(line => copy line[..3])
+    == ["s/{culprit}"]
+}
+
+test "a missing box doesn't excuse a slip on another line" {
+  var edition = mirrored(spelled("ab def", each(100, 104)))
+  edition.children[4].x -= 3000
+  found = faults(spelled("abc def", 104), edition)
+  expect found.filter(line => not line.contains("[knock-on]")).map(line => copy line[..3])
+    == ["s/c", "s/f"]
+}

@@ -6,6 +6,13 @@ import ./screen_model { Judged, Place }
 import ./sketches { Scale, Sketch }
 
 fn any_editions(sketch: Sketch) -> (Element, Element) {
+  scale = each(Scale.all)
+  var (original, edition) = sketch.editions(scale, can_resize: each(false, true))
+  if each(false, true) { sketch.attach(edit original, scale) }
+  (original, edition)
+}
+
+fn unattached_editions(sketch: Sketch) -> (Element, Element) {
   sketch.editions(each(Scale.all), can_resize: each(false, true))
 }
 
@@ -55,6 +62,7 @@ test "each box that's outside the list is reported, with its true distances" (sk
   found = checker.check(original, edition)
   for box in screen_model.judge(original, edition) {
     place = box.place else continue
+    if not place.is_known { continue }
     faults = faults_at(found, box.path)
       .filter(fault => { fault.problem is :position(_, _, _) | :order(_, _) })
 
@@ -101,7 +109,7 @@ test "a flip is blamed if what should mirror in it is wrong, and never if some o
   sketch: Sketch,
 ) {
   set_time_limit(120s)
-  (drawn, slipped) = any_editions(sketch)
+  (drawn, slipped) = unattached_editions(sketch)
   original = with_unpadded_parents(drawn)
   edition = Element { ..with_unpadded_parents(slipped), is_flipped: each(false, true) }
   found = checker.check(original, edition)
@@ -145,7 +153,7 @@ test "a missing or extra box excuses the misplaced boxes in its row, and no othe
   sketch: Sketch,
   choice: u8,
 ) {
-  var (original, edition) = any_editions(sketch)
+  var (original, edition) = unattached_editions(sketch)
   if edition.children.is_empty() { return }
   lone = Int(choice) % edition.children.size
   _ = if each(false, true) { original.children.remove(lone) } else { edition.children.remove(lone) }

@@ -2,7 +2,7 @@
 // which box is to blame. It draws both editions first, and shares no code with the checker.
 import ./direction { Direction }
 import ./findings { Cause, Fault, Sides }
-import ./layout { Arrow, Element }
+import ./layout { Anchor, Arrow, Element, Point }
 import ./places_model { Frame, Slot, rounded }
 
 // A box as the screen shows it, with its edges measured from the screen's.
@@ -15,6 +15,7 @@ data Drawn {
   arrow: Arrow?,
   is_backwards: Bool,
   children: List<Drawn>,
+  level: Int = 0,  // the highest middle of its line, if it flows in one
 }
 
 fn draw(box: Element, left: Int, is_parent_backwards: Bool) -> Drawn {
@@ -47,6 +48,7 @@ pub data Place {
   direction: Direction,
   distance: Int,
   listed: Set<Int>,
+  is_known: Bool,        // false if it names a sibling that's out of place and has several places
   fits_other_way: Bool,  // it would be at a listed place if its parent ran the other way
   // each sibling that it passed, and whether it belongs before that one
   passed: List<(Text, Bool)>,
@@ -74,7 +76,9 @@ pub fn Judged.is_right(self) -> Bool {
 }
 
 pub fn judge(original: Element, edition: Element) -> List<Judged> {
-  judge_box(draw(original, 0, false), draw(edition, 0, false), original.id, none, false, false)
+  var before = draw(original, 0, false), after = draw(edition, 0, false)
+  find_lines(edit before, edit after)
+  judge_box(before, after, original.id, none, false, false)
 }
 
 fn judge_box(
@@ -179,8 +183,75 @@ fn details(original: Drawn, edition: Drawn, is_kept: Bool, cause: Cause) -> List
 }
 
 fn place_of(child: Drawn, original: Drawn, edition: Drawn, is_kept: Bool, cause: Cause) -> Place {
-  siblings = original.children.filter(sibling => partner(sibling, edition) is not none)
-  (boxes, at) = row_of(child, siblings, original, edition)
+  siblings = paired(original, edition)
+  listed = allowed(child, original, edition, is_kept)
+  listed_other_way = allowed(child, original, edition, not is_kept)
+  moved = in_edition(child, edition)
+  passed = siblings.filter_map(sibling => {
+    other = in_edition(sibling, edition)
+    if flows(child, original) and flows(sibling, original) {
+      is_first = flows_before(child, sibling)
+      (first, second) = if is_first { (copy moved, copy other) } else { (copy other, copy moved) }
+      if not is_ahead(second, first, edition, is_kept) { return none }
+      return (copy sibling.source.id, is_first)
+    }
+
+    if leads(child, sibling, original) and is_before(other, moved, edition, is_kept) {
+      return (copy sibling.source.id, true)
+    }
+
+    if leads(sibling, child, original) and is_before(moved, other, edition, is_kept) {
+      return (copy sibling.source.id, false)
+    }
+
+    none
+  })
+
+  // Padding that differs between the sides or the editions can explain a place too, and so can a
+  // wrap with a box more or less.
+  is_wrong_way =
+    listed_other_way is some(places) and places.has(extent(moved, edition, not is_kept).0)
+  is_even = original.sides() == edition.sides() and edition.sides().left == edition.sides().right
+  is_reflowed = original.source.wrap_gap is not none
+    and (siblings.size < original.children.size or siblings.size < edition.children.size)
+  is_plain = is_even and not is_reflowed and listed_other_way is not none
+  Place {
+    direction: if is_kept { :left_to_right } else { :right_to_left },
+    distance: extent(moved, edition, is_kept).0,
+    listed: listed else Set(),
+    is_known: listed is not none,
+    fits_other_way: is_wrong_way,
+    passed,
+    is_beside_lone_box: has_lone_box_beside(child, original, edition)
+      or has_lone_box_beside(moved, edition, original),
+    causes: if not is_plain { [cause, none] } else if is_wrong_way { [cause] } else { [none] },
+  }
+}
+
+fn paired(parent: Drawn, other_parent: Drawn) -> List<Drawn> {
+  parent.children.filter(child => partner(child, other_parent) is not none)
+}
+
+// Returns none if that depends on which of a misplaced sibling's places the report gives.
+fn allowed(child: Drawn, original: Drawn, edition: Drawn, is_from_left: Bool) -> Set<Int>? {
+  if not has_one_place(child, original, edition) {
+    return listed_for(child, original, edition, is_from_left)
+  }
+
+  is_resized = original.source.width != edition.source.width
+    or paired(original, edition).any(box => growth(box, edition) != 0)
+  if not is_resized { return Set.of([rounded(child.left - original.left)]) }
+
+  start = try one_place(child, original, edition, is_from_left)
+  if is_centered(child) {
+    Set.of([start.floor_div(1000), start.ceil_div(1000)])
+  } else {
+    Set.of([rounded(start)])
+  }
+}
+
+fn listed_for(child: Drawn, original: Drawn, edition: Drawn, is_from_left: Bool) -> Set<Int> {
+  (boxes, at) = row_of(child, paired(original, edition), original, edition)
   row = boxes.map(box => Slot {
     start: box.left - original.left,
     width: box.source.width,
@@ -195,41 +266,114 @@ fn place_of(child: Drawn, original: Drawn, edition: Drawn, is_kept: Bool, cause:
   }
 
   before = boxes.get(at - 1).map(box => copy in_edition(box, edition))
-  listed =
-    places_model.listed_places(row, at, frame, before.map(box => extent(box, edition, is_kept).0))
-  listed_other_way = places_model.listed_places(
+  places_model.listed_places(
     row,
     at,
     frame,
-    before.map(box => extent(box, edition, not is_kept).0),
+    before.map(box => extent(box, edition, is_from_left).0),
   )
-  moved = in_edition(child, edition)
-  passed = siblings.filter_map(sibling => {
-    other = in_edition(sibling, edition)
-    if leads(child, sibling, original) and is_before(other, moved, edition, is_kept) {
-      return (copy sibling.source.id, true)
-    }
+}
 
-    if leads(sibling, child, original) and is_before(moved, other, edition, is_kept) {
-      return (copy sibling.source.id, false)
-    }
+fn flows(child: Drawn, original: Drawn) -> Bool {
+  original.source.wrap_gap is not none and child.source.anchor is none
+}
 
-    none
+fn is_centered(child: Drawn) -> Bool {
+  child.source.anchor is some(anchor) and (anchor.edge == :center or anchor.at == :center)
+}
+
+fn has_one_place(child: Drawn, original: Drawn, edition: Drawn) -> Bool {
+  anchor = child.source.anchor else return flows(child, original)
+  anchor.to.all(id => edition.children.any(box => box.source.id == id))
+}
+
+fn one_place(child: Drawn, original: Drawn, edition: Drawn, is_from_left: Bool) -> Int? {
+  if child.source.anchor is some(anchor) {
+    return anchored_place(child, anchor, original, edition, is_from_left)
+  }
+
+  gap = original.source.wrap_gap else panic("a box with no anchor has one place only in a wrap")
+  earlier = flowing(original, edition).filter(box => {
+    in_edition(box, edition).level == in_edition(child, edition).level and flows_before(box, child)
   })
 
-  // Padding that differs between the sides or the editions can explain a place too.
-  is_wrong_way = listed_other_way.has(extent(moved, edition, not is_kept).0)
-  is_even = original.sides() == edition.sides() and edition.sides().left == edition.sides().right
-  Place {
-    direction: if is_kept { :left_to_right } else { :right_to_left },
-    distance: extent(moved, edition, is_kept).0,
-    listed,
-    fits_other_way: is_wrong_way,
-    passed,
-    is_beside_lone_box: has_lone_box_beside(child, original, edition)
-      or has_lone_box_beside(moved, edition, original),
-    causes: if not is_even { [cause, none] } else if is_wrong_way { [cause] } else { [none] },
+  original.padding_left + earlier.sum(box => in_edition(box, edition).source.width + gap)
+}
+
+fn anchored_place(
+  child: Drawn,
+  anchor: Anchor,
+  original: Drawn,
+  edition: Drawn,
+  is_from_left: Bool,
+) -> Int? {
+  var was = List<Int>(), now = List<Int>()  // each edge of the target
+  for box in original.children.filter(box => anchor.to.has(box.source.id)) {
+    start = try taken_start(box, original, edition, is_from_left)
+    was.extend([box.left - original.left, box.right - original.left])
+    now.extend([start, start + in_edition(box, edition).source.width])
   }
+
+  if anchor.to.is_empty() {
+    was = [original.padding_left, original.source.width - original.padding_right]
+    now = [original.padding_left, edition.source.width - original.padding_right]
+  } else {
+    (was, now) = ([try was.min(), try was.max()], [try now.min(), try now.max()])
+  }
+
+  along = point(anchor.edge, child.left - original.left, child.right - original.left)
+    - point(anchor.at, was[0], was[1])
+  point(anchor.at, now[0], now[1])
+    + along
+    - point(anchor.edge, 0, in_edition(child, edition).source.width)
+}
+
+fn point(which: Point, start: Int, end: Int) -> Int {
+  if which == :start { start } else if which == :end { end } else { (start + end) / 2 }
+}
+
+fn taken_start(box: Drawn, original: Drawn, edition: Drawn, is_from_left: Bool) -> Int? {
+  moved = in_edition(box, edition)
+  start = if is_from_left { moved.left - edition.left } else { edition.right - moved.right }
+  if (try allowed(box, original, edition, is_from_left)).has(rounded(start)) { return start }
+  if is_centered(box) or not has_one_place(box, original, edition) { return none }
+  one_place(box, original, edition, is_from_left)
+}
+
+fn flowing(original: Drawn, edition: Drawn) -> List<Drawn> {
+  paired(original, edition).filter(box => flows(box, original))
+}
+
+fn find_lines(edit original: Drawn, edit edition: Drawn) {
+  before = flowing(original, edition)
+  after = before.map(box => copy in_edition(box, edition))
+  for edit child in original.children {
+    edit other = edition.children.first_where(box => box.source.id == child.source.id) else continue
+    (child.level, other.level) = (level_of(child, before), level_of(other, after))
+    find_lines(edit child, edit other)
+  }
+}
+
+fn level_of(child: Drawn, boxes: [Drawn]) -> Int {
+  var line: List<Drawn> = [child]
+  loop {
+    wider = boxes.filter(box => line.any(other => is_beside(box, other)))
+    if wider.size <= line.size { break }
+    line = wider
+  }
+
+  line.map(box => box.source.y + box.source.height / 2).min() else panic("a line has a box")
+}
+
+fn flows_before(a: Drawn, b: Drawn) -> Bool {
+  (a.level, a.left, a.source.width > 0, a.source.y, a.source.id[..])
+    < (b.level, b.left, b.source.width > 0, b.source.y, b.source.id[..])
+}
+
+// Whether the edition has `a` on a higher line than `b`, or before it on the same one.
+fn is_ahead(a: Drawn, b: Drawn, edition: Drawn, is_from_left: Bool) -> Bool {
+  (first, second) = (extent(a, edition, is_from_left), extent(b, edition, is_from_left))
+  a.level < b.level or (a.level == b.level and first.0 < second.0 and first.1 < second.1)
 }
 
 fn has_lone_box_beside(child: Drawn, parent: Drawn, other_parent: Drawn) -> Bool {

@@ -1,6 +1,6 @@
 // Generates screens that are disorderly in ways that a layout engine's aren't: their boxes overlap,
 // stick out, and sit between pixels.
-import ./layout { Arrow, Element, Padding }
+import ./layout { Anchor, Arrow, Element, Padding, Point }
 
 type Steps = Int where 0 <= it <= 60
 type Line = Int where 0 <= it <= 2
@@ -32,6 +32,9 @@ type Slip =
   | renamed
   | lowered
 
+// Each choice picks one of the siblings that are listed earlier.
+data Attachment { edge: Point, at: Point, choices: List<u8> }
+
 pub data Sketch {
   x: Steps,
   line: Line,
@@ -45,12 +48,26 @@ pub data Sketch {
   is_flipped: Bool,
   has_text: Bool,
   slip: Slip?,
+  attachment: Attachment?,
+  wrap_gap: Steps?,
   children: List<Sketch>,
 }
 
 pub fn Sketch.editions(self, scale: Scale, can_resize: Bool) -> (Element, Element) {
   original = @original("s", scale.step)
   (original, @edition(original, false, scale.step, can_resize))
+}
+
+// Gives an original that was made from this sketch its anchors and wraps.
+pub fn Sketch.attach(self, edit original: Element, scale: Scale, position: Int = 0) {
+  original.wrap_gap = @wrap_gap.map(steps => steps * scale.step)
+  if @attachment is some(wanted) {
+    choices = wanted.choices.first_items(min(position, 2))
+    to = choices.map(choice => "{Int(choice) % position}")
+    original.anchor = Anchor { edge: wanted.edge, to, at: wanted.at }
+  }
+
+  for index, sketch in @children { sketch.attach(edit original.children[index], scale, index) }
 }
 
 fn Sketch.original(self, id: Str, step: Int) -> Element {

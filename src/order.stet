@@ -76,6 +76,11 @@ pub fn standings(
     blames_first = (is_misplaced[first], passed[first]) >= (is_misplaced[second], passed[second])
     (blamed, other) = if blames_first { (first, second) } else { (second, first) }
     if decided[blamed] is :in_order { decided[blamed] = :jumped(other, blames_first) }
+    if decided[other] is :displaced(by, _)
+        and outranks(by, blamed, children, is_misplaced, passed) {
+      return
+    }
+
     decided[other] = :displaced(blamed, not blames_first)
   })
 
@@ -94,6 +99,13 @@ pub fn standings(
   }
 
   decided
+}
+
+// Which of two boxes is the better excuse for a third. Ids settle a tie, so that the order of an
+// export's children doesn't matter.
+fn outranks(a: Int, b: Int, children: [Pair], is_misplaced: [Bool], passed: [Int]) -> Bool {
+  (is_misplaced[a], passed[a], children[a].original.id[..])
+    > (is_misplaced[b], passed[b], children[b].original.id[..])
 }
 
 // Calls `visit` with every two children whose order in the edition isn't the original's.

@@ -1,5 +1,6 @@
 import ./builders { anchored, box, high, kept, padded, wrapping }
 import ./checker
+import ./findings
 import ./layout { Element }
 import ./report
 import ./reports { faults, knock_on, misplaced, wide_screen }
@@ -157,4 +158,34 @@ test "a missing box doesn't excuse a slip on another line" {
   found = faults(spelled("abc def", 104), edition)
   expect found.filter(line => not line.contains("[knock-on]")).map(line => copy line[..3])
     == ["s/c", "s/f"]
+}
+
+test "which box of a circle is blamed doesn't depend on how the export lists them" {
+  rails = [
+    anchored(high(box("rail", 100, 4), 72), :start),
+    anchored(high(box("rod", 120, 4), 72), :start),
+  ]
+  chips = [
+    chip("a", 200, 30),
+    chip("b", 250, 30),
+    chip("c", 16, 30, line: 1),
+    chip("d", 56, 30, line: 1),
+  ]
+  var listed = List<Element>()
+  listed.extend(rails)
+  listed.extend(chips)
+  (x, other_x) = (each(10, 110, 300), each(30, 140, 320))
+  edition = mirrored(tags([
+    chip("a", each(20, 160), 30, line: 1),
+    chip("b", each(60, 200), 30, line: each(0, 1)),
+    chip("c", 190, 30),
+    chip("d", each(70, 240), 30),
+    high(box("rail", x, 4), 72),
+    high(box("rod", other_x, 4), 72),
+  ]))
+  blamed = [listed, listed.reversed()].map(children => {
+    Set.of(findings.without_knock_ons(checker.check(tags(children), edition)).map(it => it.path))
+  })
+
+  expect blamed[0] == blamed[1] and not blamed[0].is_empty()
 }

@@ -1,5 +1,6 @@
 #!/bin/sh
-# Runs the built program, $PROGRAM, on long lists, a long row and the deepest nesting that it reads.
+# Runs the built program, $PROGRAM, on long lists, a long row, a long wrap, a long chain of
+# anchors and the deepest nesting that it reads.
 set -eu
 
 # Prints a screen of 50,000 rows, each with an icon and a label at these places.
@@ -31,6 +32,32 @@ column() {
     box = "{\"id\":\"%s\",\"x\":%d,\"y\":%d,\"width\":%d,\"height\":20"
     printf box ",\"children\":[", "column", 0, 0, 300
     for (i = 0; i < 100000; i++) printf "%s" box "}", (i ? "," : ""), (i % 2 ? word : "") i, x, 20 * i, 20
+    print "]}"
+  }'
+}
+
+# Prints a wrap of 100,000 boxes, given how many are on a line, the first one's x, the step to the
+# next, their width, and how far down the first box is.
+wrap() {
+  awk -v count="$1" -v first="$2" -v step="$3" -v width="$4" -v first_y="$5" 'BEGIN {
+    box = "{\"id\":\"%s\",\"x\":%d,\"y\":%d,\"width\":%d,\"height\":20"
+    printf box ",\"wrap\":{\"gap\":8},\"children\":[" box "}", "wrap", 0, 0, 300, "first", first, first_y, width
+    for (i = 0; i < 99999; i++) printf "," box "}", i, first + step * (i % count), 20 + 20 * int(i / count), width
+    print "]}"
+  }'
+}
+
+# Prints a column of 100,000 boxes with this x and width, each anchored to the next. The last is
+# anchored to the box with this id, if one is given.
+chain() {
+  awk -v x="$1" -v width="$2" -v last="$3" 'BEGIN {
+    box = "{\"id\":\"%s\",\"x\":%d,\"y\":%d,\"width\":%d,\"height\":20"
+    printf box ",\"children\":[", "chain", 0, 0, 300
+    for (i = 0; i < 100000; i++) {
+      to = i < 99999 ? i + 1 : last
+      printf "%s" box, (i ? "," : ""), i, x, 20 * i, width
+      printf "%s}", (to == "" ? "" : ",\"anchor\":{\"edge\":\"start\",\"to\":[\"" to "\"]}")
+    }
     print "]}"
   }'
 }
@@ -67,6 +94,20 @@ expect row.en row.en 1 '1 box at fault, with 2,000 knock-on effects that --all w
 column 8 en > column.en
 column 270 ar > column.ar
 expect column.en column.ar 1 '150,000 boxes at fault.'
+
+wrap 6 0 48 40 0 > wrap.en
+wrap 5 250 -58 50 0 > wrap.ar
+wrap 5 250 -58 50 1000000 > wrap.last
+expect wrap.en wrap.ar 0 'No mistakes found.'
+expect wrap.en wrap.last 1 '1 box at fault.'
+
+chain 8 20 '' > chain.en
+chain 262 30 '' > chain.ar
+chain 259 30 '' > chain.off
+chain 8 20 0 > circle
+expect chain.en chain.ar 0 'No mistakes found.'
+expect chain.en chain.off 1 '1 box at fault, with 99,999 knock-on effects that --all would list.'
+expect circle chain.ar 2 'mirrorcheck: circle: "children[0].anchor.to": leads back to its own box'
 
 nest 5000 > deep
 nest 5001 > deeper

@@ -2,6 +2,7 @@
 import ./layout { Anchor, Pair, Point }
 import ./pixels { whole }
 import ./placement { Room }
+import ./tied_places
 
 // Where a box should start, before that's rounded.
 pub data Goal { start: Int, is_centered: Bool = false }
@@ -40,6 +41,14 @@ pub fn span_of(targets: [Int], children: [Pair], starts: [Int]) -> Room {
   Room { start, end, start_shift: least(starts) - start, end_shift: greatest(ends) - end }
 }
 
-fn least(distances: [Int]) -> Int { distances.min() else panic("a span has a box") }
+fn least(distances: [Int]) -> Int {
+  claim result == tied_places.least(distances)
 
-fn greatest(distances: [Int]) -> Int { distances.max() else panic("a span has a box") }
+  distances.min() else panic("a span has a box")
+}
+
+fn greatest(distances: [Int]) -> Int {
+  claim result == tied_places.greatest(distances)
+
+  distances.max() else panic("a span has a box")
+}

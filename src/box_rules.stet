@@ -1,9 +1,12 @@
 // What README.md asks of one parent and its children, as terms for claims. Both editions are as
-// the screen shows them. Apart from finding a box's row, this shares no code with the checker.
+// the screen shows them. Apart from finding a box's row and its tie, this shares no code with the
+// checker.
 import ./layout { Element, Pair }
 import ./listed_places { nearest_pixel }
 import ./placement { Room }
 import ./rows { Rows }
+import ./tied_places
+import ./ties { Tie }
 
 // The leading edge is the left one in a marked group, and otherwise the right one.
 pub spec fn distance(child: Element, parent: Element, is_kept: Bool) -> Int {
@@ -15,12 +18,31 @@ pub spec fn has_same_widths(parent: Pair, children: [Pair]) -> Bool {
     and every child in children { child.edition.width == child.original.width }
 }
 
-// It doesn't matter where the parent is, or whether the child has a mark of its own.
+// It doesn't matter where the parent is, or whether the child has a mark of its own. Any sibling
+// that it names is taken where the edition has it.
 pub spec fn is_placed(parent: Pair, children: [Pair], index: Int, is_kept: Bool) -> Bool {
+  opaque
   child = children.get(index) else return false
   place = nearest_pixel(distance(child.edition, parent.edition, is_kept))
   if has_same_widths(parent, children) { return place == nearest_pixel(child.original.x) }
 
+  if ties.find(parent, children) returns found {
+    match found.get(index) {
+      some(:anchored(anchor, targets)) =>
+        tied_places.is_anchored_at(place, child, anchor, targets, parent, children, is_kept)
+      some(:wrapped(seat)) => tied_places.is_seated_at(place, seat, parent)
+      else => is_listed_at(place, parent, children, index, is_kept)
+    }
+  }
+}
+
+pub spec fn is_listed_at(
+  place: Int,
+  parent: Pair,
+  children: [Pair],
+  index: Int,
+  is_kept: Bool,
+) -> Bool {
   if Rows.of(children) returns neighbors {
     if neighbors.around(index) returns (row, at) {
       neighbor = place_before(parent, children, neighbors, index, is_kept)
@@ -52,22 +74,59 @@ pub spec fn room_in(parent: Pair) -> Room {
 }
 
 // Whether all the children are in their places, apart from the one at `except`, which is -1 for
-// none.
+// none. That can't be one that an anchor names, since others' places would depend on its mistake.
 pub spec fn are_placed(parent: Pair, children: [Pair], is_kept: Bool, except: Int) -> Bool {
   every index in 0..children.size {
-    index == except or is_placed(parent, children, index, is_kept)
+    (index == except and not is_named(children, index))
+      or is_placed(parent, children, index, is_kept)
+  }
+}
+
+pub spec fn is_named(children: [Pair], index: Int) -> Bool {
+  child = children.get(index) else return false
+  any other in children {
+    other.original.anchor is some(anchor) and anchor.to.has(child.original.id)
+  }
+}
+
+pub spec fn are_targets_placed(parent: Pair, children: [Pair], is_kept: Bool) -> Bool {
+  every index in 0..children.size {
+    not is_named(children, index) or is_placed(parent, children, index, is_kept)
   }
 }
 
 // No two children have changed order, unless one of them is out of place.
 pub spec fn are_in_order(parent: Pair, children: [Pair], is_kept: Bool) -> Bool {
-  every a in 0..children.size {
-    every b in 0..children.size {
-      if have_swapped(parent, children[a], children[b], is_kept) {
-        not is_placed(parent, children, a, is_kept) or not is_placed(parent, children, b, is_kept)
+  if ties.find(parent, children) returns found {
+    every a in 0..children.size {
+      every b in 0..children.size {
+        if have_changed_order(parent, children, found, a, b, is_kept) {
+          not is_placed(parent, children, a, is_kept) or not is_placed(parent, children, b, is_kept)
+        }
       }
     }
   }
+}
+
+// Two wrapped boxes have an order on any lines, and other boxes only in a row.
+pub spec fn have_changed_order(
+  parent: Pair,
+  children: [Pair],
+  found: [Tie],
+  a: Int,
+  b: Int,
+  is_kept: Bool,
+) -> Bool {
+  first = children.get(a) else return false
+  second = children.get(b) else return false
+  if found.get(a) is some(:wrapped(seat)) and found.get(b) is some(:wrapped(later)) {
+    return seat.rank < later.rank
+      and (later.line < seat.line
+        or (later.line == seat.line
+          and is_ahead(second.edition, first.edition, parent.edition, is_kept)))
+  }
+
+  have_swapped(parent, first, second, is_kept)
 }
 
 pub spec fn have_swapped(parent: Pair, first: Pair, second: Pair, is_kept: Bool) -> Bool {
@@ -77,9 +136,12 @@ pub spec fn have_swapped(parent: Pair, first: Pair, second: Pair, is_kept: Bool)
 }
 
 pub spec fn comes_before(a: Element, b: Element, parent: Element, is_kept: Bool) -> Bool {
+  are_level(a, b) and is_ahead(a, b, parent, is_kept)
+}
+
+pub spec fn is_ahead(a: Element, b: Element, parent: Element, is_kept: Bool) -> Bool {
   (start, later) = (distance(a, parent, is_kept), distance(b, parent, is_kept))
-  are_level(a, b)
-    and nearest_pixel(start) < nearest_pixel(later)
+  nearest_pixel(start) < nearest_pixel(later)
     and nearest_pixel(start + a.width) < nearest_pixel(later + b.width)
 }
 

@@ -101,10 +101,20 @@ fn check_box(pair: Pair, path: Str, outer: Context, placement: Fault?) -> Outcom
   children = paired_children(pair)
   missing = unpaired_children(pair.original, pair.edition)
   extra = unpaired_children(pair.edition, pair.original)
-  is_reflowed = pair.original.wrap_gap is not none
-    and (not extra.is_empty() or missing.any(box => box.anchor is none))
+  is_reflowed = has_reflowed(pair.original, missing, extra)
   var verdict = siblings.judge(pair, children, is_reflowed, context.direction(), context.cause())
   verdict.excuse_rows_of(missing, extra, children)
+  prove if missing.is_empty()
+      and extra.is_empty()
+      and verdict.reversal is none
+      and box_rules.has_right_padding(pair, context.keeps_direction) {
+    siblings.has_a_culprit(verdict.placements)
+  }
+
+  prove if is_faultless(pair.original, pair.edition, outer) {
+    verdict.reversal is none and every fault in verdict.placements { fault is none }
+  }
+
   var faults = own_faults(pair, context, verdict)
 
   var outcome = own_evidence(pair, context, verdict, faults)
@@ -311,6 +321,13 @@ fn unpaired_children(parent: Element, other: Element) -> List<read Element> {
   }
 
   unpaired
+}
+
+// Whether the parent wraps, and a box of its lines is missing or extra.
+fn has_reflowed(parent: Element, missing: [read Element], extra: [read Element]) -> Bool {
+  claim if missing.is_empty() and extra.is_empty() { not result }
+
+  parent.wrap_gap is not none and (not extra.is_empty() or missing.any(box => box.anchor is none))
 }
 
 fn blame_each(children: [read Element], path: Str, problem: Problem) -> List<Finding> {

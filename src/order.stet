@@ -16,12 +16,20 @@ pub type Standing =
 pub spec fn has_misplaced_in_each_swap(
   parent: Pair,
   children: [Pair],
+  attached: [Tie],
   direction: Direction,
   is_misplaced: [Bool],
 ) -> Bool {
   is_misplaced.size == children.size and every a in 0..children.size {
     every b in 0..children.size {
-      if box_rules.have_swapped(parent, children[a], children[b], direction == :left_to_right) {
+      if box_rules.have_changed_order(
+        parent,
+        children,
+        attached,
+        a,
+        b,
+        direction == :left_to_right,
+      ) {
         is_misplaced[a] or is_misplaced[b]
       }
     }
@@ -51,7 +59,7 @@ pub fn standings(
 ) -> List<Standing> {
   require is_misplaced.size == children.size
   claim result.size == children.size
-  claim if has_misplaced_in_each_swap(parent, children, direction, is_misplaced) {
+  claim if has_misplaced_in_each_swap(parent, children, attached, direction, is_misplaced) {
     blames_the_misplaced(result, is_misplaced)
   }
 
@@ -68,9 +76,11 @@ pub fn standings(
 
   var decided = List.filled(children.size, Standing.in_order)
   each_swap(parent, children, attached, direction, (first, second) => {
-    invariant decided.size == children.size
-    invariant if has_misplaced_in_each_swap(parent, children, direction, is_misplaced) {
-      blames_the_misplaced(decided, is_misplaced)
+    invariant decided.size == children.size and are_displaced_by_suspects(decided)
+    invariant if has_misplaced_in_each_swap(parent, children, attached, direction, is_misplaced) {
+      blames_the_misplaced(decided, is_misplaced) and every standing in decided {
+        if standing is :displaced(by, _) { is_misplaced[by] }
+      }
     }
 
     blames_first = (is_misplaced[first], passed[first]) >= (is_misplaced[second], passed[second])
@@ -84,21 +94,42 @@ pub fn standings(
     decided[other] = :displaced(blamed, not blames_first)
   })
 
-  // An anchored box that's beside several lines can be after a wrapped box and before an earlier
-  // one, so blame can go round in a circle.
+  break_circles(children, decided)
+}
+
+// An anchored box that's beside several lines can be after a wrapped box and before an earlier one,
+// so blame can go round in a circle.
+fn break_circles(children: [Pair], decided: [Standing]) -> List<Standing> {
+  require decided.size == children.size
+  claim result.size == children.size
+  claim every index, standing in result {
+    standing == decided[index]
+      or (standing is :jumped(_, _)
+        and any other in decided { other is :displaced(by, _) and by == index })
+  }
+
+  claim if are_displaced_by_suspects(decided)
+      and any standing in result { standing is :displaced(_, _) } {
+    any standing in result { standing is :jumped(_, _) }
+  }
+
   excusers = decided.map(standing => if standing is :displaced(by, _) {
     List.filled(1, by)
   } else {
     List<Int>()
   })
 
-  for index, is_excused in excuses.settle(children, excusers) {
-    if not is_excused and decided[index] is :displaced(by, belongs_before) {
-      decided[index] = :jumped(by, belongs_before)
-    }
-  }
+  is_excused = excuses.settle(children, excusers)
+  List.filled_by(children.size, index => match decided[index] {
+    :displaced(by, belongs_before) if not is_excused[index] => Standing.jumped(by, belongs_before)
+    else => decided[index]
+  })
+}
 
-  decided
+spec fn are_displaced_by_suspects(standings: [Standing]) -> Bool {
+  every standing in standings {
+    if standing is :displaced(by, _) { 0 <= by < standings.size and standings[by] is not :in_order }
+  }
 }
 
 // Which of two boxes is the better excuse for a third. Ids settle a tie, so that the order of an
@@ -138,13 +169,15 @@ fn each_swap_in_wrap(attached: [Tie], extents: [Extent], visit: fn(Int, Int)) {
   }
 
   for second in flowing.sorted_by(index => attached[index].seat().rank) {
-    line = attached[second].seat().line
+    (line, rank) = (attached[second].seat().line, attached[second].seat().rank)
     above = earlier.partition_point(index => attached[index].seat().line < line)
-    passed = earlier[above..].filter(first => {
-      attached[first].seat().line > line or extents[second].is_before(extents[first])
-    })
+    for first in earlier[above..].sorted_by(index => attached[index].seat().rank) {
+      other = attached[first].seat()
+      is_ahead =
+        line < other.line or (line == other.line and extents[second].is_before(extents[first]))
+      if is_ahead and other.rank < rank { visit(first, second) }
+    }
 
-    for first in passed.sorted_by(index => attached[index].seat().rank) { visit(first, second) }
     earlier.insert(earlier.partition_point(index => attached[index].seat().line <= line), second)
   }
 }

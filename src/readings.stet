@@ -1,12 +1,13 @@
 // Compares where each of a parent's children is with where it may be, in both directions.
 import ./anchors { Goal }
-import ./box_rules { has_right_padding }
+import ./box_rules { are_targets_placed, has_right_padding, is_placed }
 import ./direction { Direction }
 import ./layout { Pair }
 import ./listed_places
 import ./pixels { one_pixel, whole }
 import ./placement { Room, Span }
 import ./rows { Rows }
+import ./tied_places
 import ./ties { Tie }
 
 // How a child's place looks if its parent is taken to run in one direction.
@@ -48,14 +49,17 @@ pub fn Place.expected(self) -> Int {
 }
 
 // A parent, the children that both editions have, and what places each of those.
-pub data Family {
-  parent: Pair,
-  children: [Pair],
-  neighbors: Rows,
-  ties: List<Tie>,
-  is_resized: Bool,   // the parent or a child has changed its width
-  is_reflowed: Bool,  // the parent wraps, and a box of its lines is missing or extra
+pub type Family {
+  pub readonly parent: Pair,
+  pub readonly children: [Pair],
+  pub readonly neighbors: Rows,
+  pub readonly ties: List<Tie>,
+  is_resized: Bool,                // the parent or a child has changed its width
+  pub readonly is_reflowed: Bool,  // the parent wraps, and a box of its lines is missing or extra
 }
+  claim identical(@ties, ties.find(@parent, @children))
+  claim Rows.of(@children) returns _ and identical(@neighbors, Rows.of(@children))
+  claim @is_resized != box_rules.has_same_widths(@parent, @children)
 
 pub fn Family.of(parent: Pair, children: [Pair], is_reflowed: Bool) -> Family {
   is_resized = parent.edition.width != parent.original.width
@@ -71,6 +75,33 @@ pub fn Family.of(parent: Pair, children: [Pair], is_reflowed: Bool) -> Family {
 }
 
 pub fn Family.read_places(self, direction: Direction) -> List<Place> {
+  spec is_kept = direction == :left_to_right
+  claim result.size == @children.size
+
+  // A child is exact just when it's in its place, unless a named sibling is out of place.
+  claim if are_targets_placed(@parent, @children, is_kept)
+      or every place in result { place.intended.is_exact() } {
+    every index, place in result {
+      place.intended.is_exact() == is_placed(@parent, @children, index, is_kept)
+    }
+  }
+
+  claim if are_targets_placed(@parent, @children, not is_kept) {
+    every index, place in result {
+      place.opposite.is_exact() == is_placed(@parent, @children, index, not is_kept)
+    }
+  }
+
+  claim every index, place in result {
+    if @ties[index].targets().is_empty() {
+      place.intended.is_exact() == is_placed(@parent, @children, index, is_kept)
+    }
+  }
+
+  claim if has_right_padding(@parent, is_kept) and not @is_reflowed {
+    every place in result { place.intended.fits() == place.intended.is_exact() }
+  }
+
   var places = List.filled_by(@children.size, index => @read_child(index, direction))
   order = ties.targets_first(@ties)
   if order.is_empty() or not @is_resized { return places }
@@ -78,6 +109,30 @@ pub fn Family.read_places(self, direction: Direction) -> List<Place> {
   // A named sibling that's out of place is taken where it should be, so its own place comes first.
   var starts = List.filled(places.size, 0), turned_starts = List.filled(places.size, 0)
   for index in order {
+    invariant places.size == @children.size
+    invariant if are_targets_placed(@parent, @children, is_kept)
+        or every place in places { place.intended.is_exact() } {
+      every at, place in places {
+        place.intended.is_exact() == is_placed(@parent, @children, at, is_kept)
+      }
+    }
+
+    invariant if are_targets_placed(@parent, @children, not is_kept) {
+      every at, place in places {
+        place.opposite.is_exact() == is_placed(@parent, @children, at, not is_kept)
+      }
+    }
+
+    invariant every at, place in places {
+      if @ties[at].targets().is_empty() {
+        place.intended.is_exact() == is_placed(@parent, @children, at, is_kept)
+      }
+    }
+
+    invariant if has_right_padding(@parent, is_kept) and not @is_reflowed {
+      every place in places { place.intended.fits() == place.intended.is_exact() }
+    }
+
     (intended, opposite) = (
       @follow_targets(index, at => places[at].intended, starts, direction),
       @follow_targets(index, at => places[at].opposite, turned_starts, direction.opposite()),
@@ -92,14 +147,35 @@ pub fn Family.read_places(self, direction: Direction) -> List<Place> {
 
 // This takes any named sibling where the edition has it.
 fn Family.read_child(self, index: Int, direction: Direction) -> Place {
+  spec is_kept = direction == :left_to_right
+  claim result.intended.is_exact() == is_placed(@parent, @children, index, is_kept)
+  claim result.opposite.is_exact() == is_placed(@parent, @children, index, not is_kept)
+  claim if has_right_padding(@parent, is_kept) and not @is_reflowed {
+    result.intended.fits() == result.intended.is_exact()
+  }
+
   other_way = direction.opposite()
   if @ties[index] is :anchored(_, _) | :wrapped(_) {
     return Place { intended: @read_tied(index, direction), opposite: @read_tied(index, other_way) }
   }
 
   (row, at) = @neighbors.around(index)
+  prove if not @is_resized {
+    row[at].start == @children[index].original.x and every span in row { span.growth == 0 }
+  }
+
   neighbor = distance_to(@neighbors.previous[index], @parent, @children, direction)
   turned_neighbor = distance_to(@neighbors.previous[index], @parent, @children, other_way)
+  prove neighbor == box_rules.place_before(@parent, @children, @neighbors, index, is_kept)
+  prove turned_neighbor
+    == box_rules.place_before(@parent, @children, @neighbors, index, not is_kept)
+  prove every place: Int {
+    box_rules.is_listed_at(place, @parent, @children, index, is_kept)
+        == listed_places.is_listed(place, row, at, box_rules.room_in(@parent), neighbor)
+      and box_rules.is_listed_at(place, @parent, @children, index, not is_kept)
+        == listed_places.is_listed(place, row, at, box_rules.room_in(@parent), turned_neighbor)
+  }
+
   Place {
     intended: read_listed(@parent, @children[index], row, at, neighbor, direction),
     opposite: read_listed(@parent, @children[index], row, at, turned_neighbor, other_way),
@@ -107,6 +183,13 @@ fn Family.read_child(self, index: Int, direction: Direction) -> Place {
 }
 
 fn Family.read_tied(self, index: Int, direction: Direction) -> Reading {
+  spec is_kept = direction == :left_to_right
+  require @ties[index] is :anchored(_, _) | :wrapped(_)
+
+  // An anchored or wrapped box is exact at its one place, and nowhere else.
+  claim result.is_exact() == is_placed(@parent, @children, index, is_kept)
+  claim if has_right_padding(@parent, is_kept) and not @is_reflowed { not result.is_carried }
+
   child = @children[index]
   (room, padded_room) = (intended_room(@parent), actual_room(@parent, direction))
   goal = if @is_resized {
@@ -122,11 +205,33 @@ fn Family.read_tied(self, index: Int, direction: Direction) -> Reading {
 }
 
 fn Family.goal_in(self, room: Room, index: Int, direction: Direction) -> Goal {
+  claim every place: Int {
+    if room == box_rules.room_in(@parent) {
+      result.pixels().has(place) == match @ties[index] {
+        :anchored(anchor, targets) => tied_places.is_anchored_at(
+          place,
+          @children[index],
+          anchor,
+          targets,
+          @parent,
+          @children,
+          direction == :left_to_right,
+        )
+        :wrapped(seat) => tied_places.is_seated_at(place, seat, @parent)
+        :loose | :lost => false
+      }
+    }
+  }
+
   match @ties[index] {
     :anchored(anchor, []) => anchors.goal(@children[index], anchor, room)
     :anchored(anchor, targets) => {
       starts = targets.map(at => direction.start_of(@children[at].edition, @parent.edition))
-      anchors.goal(@children[index], anchor, anchors.span_of(targets, @children, starts))
+      span = anchors.span_of(targets, @children, starts)
+      prove (span.start, span.end) == tied_places.original_span(targets, @children)
+      prove (span.start + span.start_shift, span.end + span.end_shift)
+        == tied_places.edition_span(targets, @parent, @children, direction == :left_to_right)
+      anchors.goal(@children[index], anchor, span)
     }
     :wrapped(seat) => Goal { start: room.start + room.start_shift + seat.offset }
     :loose | :lost => panic("the list gives this box's places")

@@ -21,6 +21,8 @@ fn Band.middle(self) -> Int { (@top + @bottom) / 2 }
 // counted from the top. A line's middles are all above the next one's, so it ends where no box
 // reaches past a middle on the other side.
 pub fn line_numbers(bands: [Band]) -> List<Int> {
+  claim result.size == bands.size
+
   from_top = List.filled_by(bands.size, index => index).sorted_by(index => bands[index].middle())
   var tops = from_top.map(index => bands[index].top)  // each as high as any that's after it
   for at in reverse 1..tops.size { tops[at - 1] = min(tops[at - 1], tops[at]) }

@@ -4,6 +4,7 @@ import ./box_rules
 import ./context { Context }
 import ./findings { Finding }
 import ./layout { Element, Pair }
+import ./wrap
 
 // Everything in the box is as it should be, apart from the order of siblings.
 pub spec fn is_right(original: Element, edition: Element, outer: Context) -> Bool {
@@ -21,7 +22,7 @@ pub spec fn is_right(original: Element, edition: Element, outer: Context) -> Boo
 }
 
 // No two siblings in the box have changed order while both are in places that are allowed. That
-// can only happen where widths have changed.
+// can only happen where widths have changed, or between the lines of a wrap.
 pub spec fn is_in_order(original: Element, edition: Element, outer: Context) -> Bool {
   context = inside(outer, original, edition)
   box_rules.are_in_order(
@@ -38,8 +39,8 @@ pub spec fn is_faultless(original: Element, edition: Element, outer: Context) ->
   is_right(original, edition, outer) and is_in_order(original, edition, outer)
 }
 
-// The only mistake is the place of one box, and no box around that one has gained or lost a flip.
-// `route` leads down to it, by each child's position in the original.
+// The only mistake is the place of one box that no anchor names, and no box around that one has
+// gained or lost a flip. `route` leads down to it, by each child's position in the original.
 pub spec fn is_only_misplaced(
   route: [Int],
   original: Element,
@@ -155,10 +156,17 @@ pub spec fn pairs_of(original: Element, edition: Element) -> [Pair] {
   })
 }
 
-// Where no width has changed, boxes that are in their places are in order too.
+// Where no width has changed, boxes that are in their places are in order too, in each row.
 pub proof fn same_widths_keep_order(parent: Pair, children: [Pair], is_kept: Bool) {
   claim if box_rules.has_same_widths(parent, children) {
-    box_rules.are_in_order(parent, children, is_kept)
+    every a, first in children {
+      every b, second in children {
+        if box_rules.have_swapped(parent, first, second, is_kept) {
+          not box_rules.is_placed(parent, children, a, is_kept)
+            or not box_rules.is_placed(parent, children, b, is_kept)
+        }
+      }
+    }
   }
 }
 
@@ -173,6 +181,19 @@ pub proof fn a_marked_group_may_be_moved_whole(group: Element, moved: Element, o
   prove every child in group.children { is_faultless(child, child, context) } by {
     a_marked_group_may_be_moved_whole(child, child, context)
   }
+
+  (parent, children) = (Pair { original: group, edition: moved }, pairs_of(group, moved))
+  prove every child in children { child.edition == child.original }
+  unmoved_boxes_are_right(parent, children)
+}
+
+proof fn unmoved_boxes_are_right(parent: Pair, children: [Pair]) {
+  require parent.edition.width == parent.original.width
+  require every child in children { child.edition == child.original }
+  claim box_rules.are_placed(parent, children, true, -1)
+    and box_rules.are_in_order(parent, children, true)
+
+  prove wrap.has_same_levels(children) and box_rules.has_same_widths(parent, children)
 }
 
 // A marked group that's flipped, with nothing else changed, never passes, whatever is in it.

@@ -1,6 +1,6 @@
 // Judges where a parent's children sit. They're measured from that parent alone, so it makes no
 // difference to them whether the parent is in its own place.
-import ./box_rules { are_in_order, are_placed, has_right_padding, is_placed }
+import ./box_rules { are_in_order, are_placed, are_targets_placed, has_right_padding, is_placed }
 import ./details
 import ./direction { Direction }
 import ./excuses
@@ -23,6 +23,10 @@ pub spec fn has_a_culprit(placements: [Fault?]) -> Bool {
     or any placement in placements { placement is some(fault) and not fault.is_knock_on }
 }
 
+spec fn names_a_sibling(child: Pair) -> Bool {
+  child.original.anchor is some(anchor) and anchor.to.size > 0
+}
+
 // `cause` is for whatever is placed as if the parent ran in the other direction. `is_reflowed`
 // says that the parent wraps, and that a box of its lines is missing or extra.
 pub fn judge(
@@ -33,12 +37,21 @@ pub fn judge(
   cause: Cause,
 ) -> Verdict {
   spec is_kept = direction == :left_to_right
-  spec is_sound = has_right_padding(parent, is_kept) and are_in_order(parent, children, is_kept)
+  spec is_sound = has_right_padding(parent, is_kept)
+    and not is_reflowed
+    and are_in_order(parent, children, is_kept)
+    and are_targets_placed(parent, children, is_kept)
   claim result.placements.size == children.size
 
   // A child that's out of place never passes.
+  claim if every fault in result.placements { fault is none } {
+    are_placed(parent, children, is_kept, -1)
+  }
+
   claim every index, fault in result.placements {
-    fault is not none or is_placed(parent, children, index, is_kept)
+    if are_targets_placed(parent, children, is_kept) or not names_a_sibling(children[index]) {
+      fault is not none or is_placed(parent, children, index, is_kept)
+    }
   }
 
   // One that's in its place is never flagged because a sibling is out of place.
@@ -69,17 +82,12 @@ pub fn judge(
   claim if result.reversal is some(fault) { not fault.is_knock_on }
 
   // Unless the parent is at fault, its children's faults are never all knock-on effects.
-  claim if has_right_padding(parent, is_kept) and result.reversal is none {
+  claim if has_right_padding(parent, is_kept) and not is_reflowed and result.reversal is none {
     has_a_culprit(result.placements)
   }
 
   family = Family.of(parent, children, is_reflowed)
   places = family.read_places(direction)
-  prove every index, place in places {
-    place.intended.is_exact() == is_placed(parent, children, index, is_kept)
-      and place.opposite.is_exact() == is_placed(parent, children, index, not is_kept)
-  }
-
   is_misplaced = places.map(place => not place.intended.fits())
   standings = order.standings(parent, children, family.ties, direction, is_misplaced)
 
@@ -131,15 +139,6 @@ pub fn judge(
     }
   }
 
-  // If no box has jumped, the first one that's out of place has no neighbor to excuse it.
-  prove if has_right_padding(parent, is_kept) { has_a_culprit(placements) } by {
-    if standings.find_where(standing => standing is :jumped(_, _)) is some(jumped) {
-      prove placements[jumped] is some(fault) and not fault.is_knock_on
-    } else if leftmost(children, is_misplaced, children.size) is some(first) {
-      prove placements[first] is some(fault) and not fault.is_knock_on
-    }
-  }
-
   Verdict { placements, reversal: none, shows_direction }
 }
 
@@ -170,23 +169,6 @@ pub fn Verdict.excuse_rows_of(
     is_beside_one = vacated.has_row_of(child.original) or invaded.has_row_of(child.edition)
     if names_one or (is_beside_one and fault.cause is none) { fault.is_knock_on = true }
   }
-}
-
-// Of the first `count` children, the misplaced one that's furthest left in the original.
-spec fn leftmost(children: [Pair], is_misplaced: [Bool], count: Int) -> Int? {
-  require count <= children.size == is_misplaced.size
-  claim if result is some(at) { 0 <= at < count and is_misplaced[at] }
-  claim every other in 0..count {
-    if is_misplaced[other] {
-      result is some(at) and not rows.is_left_of(children[other].original, children[at].original)
-    }
-  }
-
-  if count <= 0 { return none }
-  (last, earlier) = (count - 1, leftmost(children, is_misplaced, count - 1))
-  if not is_misplaced[last] { return earlier }
-  at = earlier else return last
-  if rows.is_left_of(children[last].original, children[at].original) { last } else { at }
 }
 
 proof fn counts_at_most_one<T: Exact>(items: [T], is_counted: fn(T) -> Bool, only: Int) {

@@ -10,33 +10,96 @@ pub type Tie =
   | wrapped(Seat)
 
 pub fn find(parent: Pair, children: [Pair]) -> List<Tie> {
-  var found = find_anchors(children)
-  gap = parent.original.wrap_gap else return found
-  for index, seat in wrap.seats(children, gap) {
-    if seat is some(taken) { found[index] = :wrapped(taken) }
+  claim result.size == children.size
+  claim every index, tie in result { follows_anchor(tie, index, children) }
+
+  // In a wrap, each box that has no anchor flows, and elsewhere none does.
+  claim every index, tie in result {
+    (tie is :wrapped(_))
+      == (parent.original.wrap_gap is not none and children[index].original.anchor is none)
   }
 
-  found
+  claim if wrap.has_same_levels(children) {
+    every a, first in result {
+      every b, second in result {
+        if first is :wrapped(one) and second is :wrapped(other) {
+          wrap.is_read_first(one, other, children[a].original.x, children[b].original.x)
+        }
+      }
+    }
+  }
+
+  found = find_anchors(children)
+  gap = parent.original.wrap_gap else return found
+  seats = wrap.seats(children, gap)
+  List.filled_by(children.size, index => if seats[index] is some(seat) {
+    Tie.wrapped(seat)
+  } else {
+    found[index]
+  })
+}
+
+// The tie has the box's own anchor, and each sibling that it names, unless one of those is missing.
+pub spec fn follows_anchor(tie: Tie, index: Int, children: [Pair]) -> Bool {
+  child = children.get(index) else return false
+  match tie {
+    :loose | :wrapped(_) => child.original.anchor is none
+    :lost => child.original.anchor is some(anchor) and any id in anchor.to {
+      every other in children { other.original.id != id }
+    }
+    :anchored(anchor, targets) => child.original.anchor == anchor
+      and targets.size == anchor.to.size
+      and every at, target in targets {
+        0 <= target < children.size
+          and target != index
+          and children[target].original.id == anchor.to[at]
+      }
+  }
 }
 
 fn find_anchors(children: [Pair]) -> List<Tie> {
+  claim result.size == children.size
+  claim every index, tie in result {
+    follows_anchor(tie, index, children) and tie is not :wrapped(_)
+  }
+
   if children.all(child => child.original.anchor is none) {
     return List.filled(children.size, Tie.loose)
   }
 
   var index_by_id = Map<Str, Int>()
-  for index, child in children { index_by_id[child.original.id] = index }
+  for index, child in children {
+    invariant every id, at in index_by_id { 0 <= at < index and children[at].original.id == id }
+    invariant every done in 0..index { index_by_id.has(children[done].original.id) }
 
-  List.filled_by(children.size, index => {
-    anchor = children[index].original.anchor else return Tie.loose
-    var targets = List<Int>()
-    for id in anchor.to {
-      target = index_by_id.get(id) else return Tie.lost
-      targets.push(target)
+    index_by_id[child.original.id] = index
+  }
+
+  List.filled_by(children.size, index => tie_of(index, children, index_by_id))
+}
+
+fn tie_of(index: Size, children: [Pair], index_by_id: Map<Str, Int>) -> Tie {
+  claim result is not :wrapped(_)
+  claim if (every id, at in index_by_id {
+    0 <= at < children.size and children[at].original.id == id
+  }) and every child in children { index_by_id.has(child.original.id) } {
+    follows_anchor(result, index, children)
+  }
+
+  anchor = children[index].original.anchor else return :loose
+  var targets = List<Int>()
+  for done, id in anchor.to {
+    invariant targets.size == done
+    invariant every at, target in targets {
+      target != index and index_by_id.get(anchor.to[at]) == target
     }
 
-    Tie.anchored(anchor, targets)
-  })
+    target = index_by_id.get(id) else return :lost
+    if target == index { panic("an export whose anchor names its own box is refused") }
+    targets.push(target)
+  }
+
+  :anchored(anchor, targets)
 }
 
 // The siblings that give the box its place.

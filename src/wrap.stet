@@ -13,25 +13,76 @@ pub data Seat {
 
 // Returns each child's seat. One that has an anchor doesn't flow, so it has none.
 pub fn seats(children: [Pair], gap: Int) -> List<Seat?> {
+  claim result.size == children.size
+  claim every index, seat in result {
+    (seat is none) == (children[index].original.anchor is not none)
+  }
+
+  // If nothing has moved up or down, the lines are the original's.
+  claim if has_same_levels(children) {
+    every a, first in result {
+      every b, second in result {
+        if first is some(one) and second is some(other) {
+          is_read_first(one, other, children[a].original.x, children[b].original.x)
+        }
+      }
+    }
+  }
+
   flowing = List
     .filled_by(children.size, index => index)
     .filter(index => children[index].original.anchor is none)
   original_lines = rows.line_numbers(flowing.map(index => Band.of(children[index].original)))
   lines = rows.line_numbers(flowing.map(index => Band.of(children[index].edition)))
+  prove if has_same_levels(children) { lines == original_lines }
   in_order = List.filled_by(flowing.size, at => at).sorted_by(at => {
     box = children[flowing[at]].original
     (original_lines[at], box.x, box.width > 0, box.y, box.id[..])
   })
 
-  var found = List<Seat?>(), next_seats = Map<Int, Seat>()
-  found.grow_to(children.size, none)
-  for rank, at in in_order {
-    (index, line) = (flowing[at], lines[at])
-    edit next = next_seats.get_or_insert(line, Seat { rank, line, previous: none, gap, offset: 0 })
-    found[index] = Seat { ..next, rank }
-    next.previous = index
-    next.offset += children[index].edition.width + gap
+  prove every a in 0..in_order.size {
+    every b in a + 1..in_order.size {
+      original_lines[in_order[a]] < original_lines[in_order[b]]
+        or (original_lines[in_order[a]] == original_lines[in_order[b]]
+          and children[flowing[in_order[a]]].original.x
+            <= children[flowing[in_order[b]]].original.x)
+    }
   }
 
+  var found = List<Seat?>(), line_ends = Map<Int, (Int?, Int)>()  // the last box, and what's used
+  found.grow_to(children.size, none)
+  for rank, at in in_order {
+    invariant found.size == children.size
+    invariant every done in 0..rank { found[flowing[in_order[done]]] is not none }
+    invariant every index, seat in found {
+      if seat is some(taken) {
+        0 <= taken.rank < rank
+          and flowing[in_order[taken.rank]] == index
+          and taken.line == lines[in_order[taken.rank]]
+      }
+    }
+
+    (index, line) = (flowing[at], lines[at])
+    (previous, offset) = line_ends.get(line) else (none, 0)
+    found[index] = Seat { rank, line, previous, gap, offset }
+    line_ends[line] = (index, offset + children[index].edition.width + gap)
+  }
+
+  prove every at in 0..flowing.size { in_order.has(at) }
+  prove every index, child in children { flowing.has(index) == (child.original.anchor is none) }
+  prove every at in 0..flowing.size { found[flowing[at]] is not none }
   found
+}
+
+pub spec fn has_same_levels(children: [Pair]) -> Bool {
+  every child in children {
+    child.edition.y == child.original.y and child.edition.height == child.original.height
+  }
+}
+
+// If the first is earlier in the order, it's on a higher line, or else it was no further right.
+pub spec fn is_read_first(first: Seat, second: Seat, first_x: Int, second_x: Int) -> Bool {
+  first.rank >= second.rank
+    or first.line < second.line
+    or (first.line == second.line and first_x <= second_x)
 }

@@ -18,6 +18,14 @@ pub fn seats(children: [Pair], gap: Int) -> List<Seat?> {
     (seat is none) == (children[index].original.anchor is not none)
   }
 
+  // A box starts its line, or else is `gap` after an earlier one that's on it.
+  claim every seat in result {
+    if seat is some(own) { follows_previous(own, result, children, gap) }
+  }
+
+  // Each box is clear of all the earlier ones on its line.
+  claim if gap >= 0 { are_apart(result, children, gap) }
+
   // If nothing has moved up or down, the lines are the original's.
   claim if has_same_levels(children) {
     every a, first in result {
@@ -49,6 +57,8 @@ pub fn seats(children: [Pair], gap: Int) -> List<Seat?> {
     }
   }
 
+  prove in_order.all_distinct(at => at)
+  prove flowing.all_distinct(index => index)
   var found = List<Seat?>(), line_ends = Map<Int, (Int?, Int)>()  // the last box, and what's used
   found.grow_to(children.size, none)
   for rank, at in in_order {
@@ -62,7 +72,28 @@ pub fn seats(children: [Pair], gap: Int) -> List<Seat?> {
       }
     }
 
+    invariant every line, (last, used) in line_ends {
+      last is some(before)
+        and found.get(before) is some(some(seat))
+        and seat.line == line
+        and used == seat.offset + children[before].edition.width + gap
+    }
+
+    invariant every seat in found {
+      if seat is some(own) { follows_previous(own, found, children, gap) }
+    }
+
+    invariant if gap >= 0 {
+      are_apart(found, children, gap) and every index, seat in found {
+        if seat is some(own) {
+          line_ends.get(own.line) is some((_, used))
+            and own.offset + children[index].edition.width + gap <= used
+        }
+      }
+    }
+
     (index, line) = (flowing[at], lines[at])
+    prove found[index] is none
     (previous, offset) = line_ends.get(line) else (none, 0)
     found[index] = Seat { rank, line, previous, gap, offset }
     line_ends[line] = (index, offset + children[index].edition.width + gap)
@@ -72,6 +103,28 @@ pub fn seats(children: [Pair], gap: Int) -> List<Seat?> {
   prove every index, child in children { flowing.has(index) == (child.original.anchor is none) }
   prove every at in 0..flowing.size { found[flowing[at]] is not none }
   found
+}
+
+pub spec fn follows_previous(seat: Seat, all: [Seat?], children: [Pair], gap: Int) -> Bool {
+  index = seat.previous else return seat.offset == 0
+  all.get(index) is some(some(before))
+    and children.get(index) is some(child)
+    and before.line == seat.line
+    and before.rank < seat.rank
+    and seat.offset == before.offset + child.edition.width + gap
+}
+
+pub spec fn are_apart(all: [Seat?], children: [Pair], gap: Int) -> Bool {
+  every index, child in children {
+    every later in all {
+      if all.get(index) is some(some(first))
+          and later is some(second)
+          and first.line == second.line
+          and first.rank < second.rank {
+        first.offset + child.edition.width + gap <= second.offset
+      }
+    }
+  }
 }
 
 pub spec fn has_same_levels(children: [Pair]) -> Bool {

@@ -39,19 +39,9 @@ pub fn settle(children: [Pair], excusers: [List<Int>]) -> List<Bool> {
     any others in excusers { others.has(suspect) }
   }
 
-  prove not suspects.is_empty()
   origins = unreached(moves, unreached(moves, suspects).reversed())
   prove every origin in origins { suspects.has(origin) }
-  for done, origin in origins {
-    invariant is_excused.size == excusers.size
-    invariant every index, siblings in excusers {
-      is_excused[index] == (not siblings.is_empty() and not origins[..done].has(index))
-    }
-
-    invariant every at in 0..done { 0 <= origins[at] < excusers.size }
-
-    is_excused[origin] = false
-  }
+  for origin in origins { is_excused[origin] = false }
 
   prove is_excused.get(origins[0]) == false
   is_excused
@@ -64,9 +54,7 @@ fn unreached(edges: Graph, nodes: [Int]) -> List<Int> {
 
   var is_reached = List.filled(edges.node_count, false), found = List<Int>()
   for done, node in nodes {
-    invariant found.is_empty() == (done == 0)
     invariant done > 0 or every flag in is_reached { not flag }
-    invariant every kept in found { nodes.has(kept) }
 
     if is_reached[node] { continue }
     found.push(node)

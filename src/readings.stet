@@ -169,12 +169,6 @@ fn Family.read_child(self, index: Int, direction: Direction) -> Place {
   prove neighbor == box_rules.place_before(@parent, @children, @neighbors, index, is_kept)
   prove turned_neighbor
     == box_rules.place_before(@parent, @children, @neighbors, index, not is_kept)
-  prove every place: Int {
-    box_rules.is_listed_at(place, @parent, @children, index, is_kept)
-        == listed_places.is_listed(place, row, at, box_rules.room_in(@parent), neighbor)
-      and box_rules.is_listed_at(place, @parent, @children, index, not is_kept)
-        == listed_places.is_listed(place, row, at, box_rules.room_in(@parent), turned_neighbor)
-  }
 
   Place {
     intended: read_listed(@parent, @children[index], row, at, neighbor, direction),

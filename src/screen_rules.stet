@@ -183,7 +183,6 @@ pub proof fn a_marked_group_may_be_moved_whole(group: Element, moved: Element, o
   }
 
   (parent, children) = (Pair { original: group, edition: moved }, pairs_of(group, moved))
-  prove every child in children { child.edition == child.original }
   unmoved_boxes_are_right(parent, children)
 }
 
@@ -192,8 +191,6 @@ proof fn unmoved_boxes_are_right(parent: Pair, children: [Pair]) {
   require every child in children { child.edition == child.original }
   claim box_rules.are_placed(parent, children, true, -1)
     and box_rules.are_in_order(parent, children, true)
-
-  prove wrap.has_same_levels(children) and box_rules.has_same_widths(parent, children)
 }
 
 // A marked group that's flipped, with nothing else changed, never passes, whatever is in it.

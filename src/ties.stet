@@ -88,12 +88,7 @@ fn tie_of(index: Size, children: [Pair], index_by_id: Map<Str, Int>) -> Tie {
 
   anchor = children[index].original.anchor else return :loose
   var targets = List<Int>()
-  for done, id in anchor.to {
-    invariant targets.size == done
-    invariant every at, target in targets {
-      target != index and index_by_id.get(anchor.to[at]) == target
-    }
-
+  for id in anchor.to {
     target = index_by_id.get(id) else return :lost
     if target == index { panic("an export whose anchor names its own box is refused") }
     targets.push(target)

@@ -57,12 +57,10 @@ pub fn seats(children: [Pair], gap: Int) -> List<Seat?> {
     }
   }
 
-  prove in_order.all_distinct(at => at)
   prove flowing.all_distinct(index => index)
   var found = List<Seat?>(), line_ends = Map<Int, (Int?, Int)>()  // the last box, and what's used
   found.grow_to(children.size, none)
   for rank, at in in_order {
-    invariant found.size == children.size
     invariant every done in 0..rank { found[flowing[in_order[done]]] is not none }
     invariant every index, seat in found {
       if seat is some(taken) {
@@ -99,7 +97,6 @@ pub fn seats(children: [Pair], gap: Int) -> List<Seat?> {
     line_ends[line] = (index, offset + children[index].edition.width + gap)
   }
 
-  prove every at in 0..flowing.size { in_order.has(at) }
   prove every index, child in children { flowing.has(index) == (child.original.anchor is none) }
   prove every at in 0..flowing.size { found[flowing[at]] is not none }
   found

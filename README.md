@@ -36,9 +36,11 @@ Each file is one JSON box, the screen, with the others nested in it. Numbers are
 | `text` | | Its label. A box that has one must never be drawn backwards. |
 | `keep_direction` | | `true` marks an exception, such as a phone number or a logo. Everything inside it stays as in the original, and the box itself still moves with its parent. A mark in either edition counts. |
 | `flipped` | | `true` if the box has a horizontal flip, which reflects everything inside it. Give its padding, its arrow and its children as they are before the flip. |
+| `anchor` | | What the box is attached to, such as `{"edge": "start", "to": ["name", "email"], "at": "end"}`. |
+| `wrap` | | Such as `{"gap": 8}`, if its children that have no anchor flow in lines. |
 
 ## Where a box should sit
-The leading edge is the right one, or the left one inside a marked group. If no width has changed, a box has to be as far from its parent's leading edge as in the original, to the nearest pixel. Where translation has changed widths, any of these is accepted:
+The leading edge is the right one, or the left one inside a marked group. If no width has changed, a box has to be as far from its parent's leading edge as in the original, to the nearest pixel. Where translation has changed widths, an anchored or wrapped box has one place, which the next section gives. For other boxes, any of these is accepted:
 
 - It keeps that distance, if there's room for the boxes before it in its row.
 - It moves by as much as the boxes before it have grown or shrunk. They're counted from the start of the row, or from any box that has room to keep its distance.
@@ -48,29 +50,73 @@ The leading edge is the right one, or the left one inside a marked group. If no 
 
 Any other place is a mistake. So is either of the first two, if the box before it has also stayed or moved in one of those ways, and now covers at least a pixel more of it. A row has a gap at each end too. Those gaps, centering and the trailing edge are all measured inside the parent's padding.
 
-An export doesn't say what each box is attached to, so a correct layout that's outside this list is reported. Examples are a row that wraps at a different box in the translation, tabs with half a gap at each end, and a row whose flexible gap is narrower than a fixed gap of over 24 px. And a label that filled its row, with the same gap of up to 24 px at each end, can pass at either edge once it's shorter.
+Unless the original says what a box is attached to, a correct layout that's outside this list is reported. Examples are a row that wraps at a different box in the translation, tabs with half a gap at each end, and a row whose flexible gap is narrower than a fixed gap of over 24 px. And a label that filled its row, with the same gap of up to 24 px at each end, can pass at either edge once it's shorter.
 
-Each box is only compared with the list and with the one box before it, so other overlaps can pass. A label that keeps to the trailing edge may grow over its neighbor, and a label may run off the screen. Nothing vertical is compared, including the order of a column.
+Each box is only compared with the list and with the one box before it, so other overlaps can pass. A label that keeps to the trailing edge may grow over its neighbor, and a label may run off the screen. Nothing vertical is compared, including the order of a column, apart from the order of a wrap's lines.
+
+## Saying what a box is attached to
+`anchor` and `wrap` describe the original as it's shown, after any flips. They're ignored in the edition.
+
+```json
+{"id": "tags", "x": 0, "y": 0, "width": 360, "height": 72,
+ "padding": {"left": 16, "right": 16}, "wrap": {"gap": 8}, "children": [
+  {"id": "work", "x": 16, "y": 0, "width": 180, "height": 32},
+  {"id": "family", "x": 204, "y": 0, "width": 100, "height": 32},
+  {"id": "travel", "x": 16, "y": 40, "width": 80, "height": 32},
+  {"id": "badge", "x": 88, "y": 34, "width": 16, "height": 16,
+   "anchor": {"edge": "center", "to": ["travel"], "at": "end"}},
+  {"id": "clear", "x": 304, "y": 40, "width": 40, "height": 32, "anchor": {"edge": "end"}}]}
+```
+
+**An anchored box** keeps its point as far along from its target's point as in the original. If a center puts it between two pixels, either passes.
+
+- `edge` is the box's point: `start`, `center` or `end`. Start is the leading side, so it's the left in the original and inside a marked group.
+- `to` lists siblings, which are taken as one target that spans them all. Without it, the target is the parent, inside its padding.
+- `at` is the target's point, and defaults to `edge`.
+
+A named sibling is taken where the edition has it or, if it's out of place, where it should be. If one is missing, the list above gives the box's places. The box's "misplaced" is a knock-on effect if a sibling that it names is out of place or missing. An anchored box still counts in its siblings' rows, and has to keep its order there.
+
+**In a wrap,** the children with no anchor that share a row, directly or through others, are one line. Their order is the original's, line by line from the top, and each from the left. The edition may break its lines anywhere. Each line starts just inside the leading padding, and has its boxes in that order, `gap` apart. A box on a line above one that it should follow is a wrong order.
+
+An original is refused if an anchor lacks `edge`, has an empty `to`, names something that isn't a sibling, or leads back to its own box. So it is if a wrap lacks `gap` or has a negative one, or if either has an unknown name or value.
+
+The two fields lift these limits of the list:
+
+| Limit | What lifts it |
+|-|-|
+| A row that wraps at a different box is reported. | `wrap` on its parent |
+| Tabs with half a gap at each end are reported. | Anchoring each tab's `center` to the parent, if the parent keeps its width |
+| A row whose flexible gap is narrower than a fixed one is reported. | Anchoring the boxes after the flexible gap to the parent's `end`, or to each other |
+| A badge, an underline or a form's field is reported when it follows a box outside its row. | Anchoring it to that box, or to all the form's labels |
+| A tall box follows only the line that was longest in the original. | Anchoring it to all the lines |
+| A shortened label passes at either edge. | Anchoring its `start` to the parent |
+
+The other limits stay: boxes at their places can overlap or run off the screen, and nothing says where a wrap should break. If a parent and its children all have their original widths, the original's distances are still the only places there, so a wrap can't then break elsewhere.
 
 ## What's proved and what's tested
 Proved, for every two screens that have been read, with their flips and marks, and at any depth:
-- A screen never passes if it has a missing or an extra box, wrong padding, a misdirected arrow, text or a marked picture that's backwards, or a box at a place that isn't listed above.
+- A screen never passes if it has a missing or an extra box, wrong padding, a misdirected arrow, text or a marked picture that's backwards, or a box at a place that isn't given above. For an anchored or wrapped box that's its one place, whatever the list would allow.
 - If a parent and its children all have exactly their original widths, only the original's distances pass there, so a wrong order in a row can't.
 - A screen passes if it has none of those mistakes, and no siblings have changed order.
 - A screen that doesn't pass has at least one box blamed. What's found is never all knock-on effects.
 - If a parent's padding is wrong, and it and all the children are right for the other direction, then the step that judges those children blames none as misplaced. That the later steps keep to this is only tested.
-- If the only mistake is one box's place, then that box is blamed once, and nothing inside it, beside it or around it is flagged. This is proved where no box around it has gained or lost a flip.
+- If the only mistake is one box's place, then that box is blamed once, and nothing inside it, beside it or around it is flagged. This is proved where no anchor names it, and no box around it has gained or lost a flip.
+- The step that reads a parent's children finds an anchored or wrapped box in place exactly when it's at its one place. This is proved where the siblings that anchors name are all in their own places.
+- The places on a wrap's line start at the padding, are `gap` apart, and never overlap.
 - A marked group has to move with its parent like any other box, and what's inside it is measured from the left. If it has no flips in it or around it, then moving it whole leaves no mistake inside it, and flipping it never passes.
 - Rounding never makes two distances equal if they're a pixel or more apart.
 - Once the command line has been accepted, the exit code is 0 or 1 only if both files were read and parsed, and then it says whether the checker found anything.
 
-The claims' terms are in src/screen_rules.stet, src/box_rules.stet and src/listed_places.stet. The proofs cover runs that finish: arithmetic overflow and indexes are checked at run time.
+The claims' terms are in src/screen_rules.stet, src/box_rules.stet, src/listed_places.stet and src/tied_places.stet. The proofs cover runs that finish: arithmetic overflow and indexes are checked at run time.
 
 Only tested:
 - Which boxes are in a box's row, and which of them is before it. Where widths have changed, the proofs above take that from the checker.
-- That a wrong order in a row never passes where widths have changed.
+- Which boxes are on each of a wrap's lines, and their order. The proofs take those from the checker too.
+- An anchored box's place when a sibling that it names is out of place.
+- That a wrong order never passes between a wrap's lines, or in a row where widths have changed.
+- That an original with no anchor and no wrap gets the same report as before those were added.
 - Which box is blamed for any other mistake, for several at once, inside a flip or beside a missing or extra box, and what counts as a knock-on effect.
 - The report's words, numbers and causes.
 - That an export is parsed correctly, and that a faulty one is refused.
 
-Generated designs have rows, columns, lines beside a tall box, text, marks and flips. They're laid out in both directions, and have to pass. With one mistake planted, the right box has to be blamed, with the right numbers and cause. Generated rows have hairlines, empty boxes and fixed columns, and are laid out again with a box more or less. Disorderly screens are compared with a plain model box by box, with and without changed widths, and so are the flips that they blame and the rows that they excuse.
+Generated designs have rows, columns, lines beside a tall box, text, marks and flips. They're laid out in both directions, and have to pass. With one mistake planted, the right box has to be blamed, with the right numbers and cause. Generated rows have hairlines, empty boxes and fixed columns, and are laid out again with a box more or less. Generated anchors and wraps are laid out again too, and have to pass, or to blame the one box that has slipped. Disorderly screens are compared with a plain model box by box, with and without changed widths, anchors and wraps. So are the flips that they blame and the rows that they excuse, where they have no anchors or wraps.

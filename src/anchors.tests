@@ -210,3 +210,22 @@ test "if a named sibling is missing, the list gives the places, and a slip is a 
   expect faults(original, edition)
     == ["s/calls missing: only the left-to-right edition has it"] + expected
 }
+
+test "anchors lift the limits on a narrow flexible gap and on a tall box" {
+  // The gap of 10 px is the flexible one.
+  row = [
+    box("a", 0, 100),
+    anchored(box("b", 110, 80), :end, "c", :start),
+    anchored(box("c", 230, 70), :end),
+  ]
+  expect faults(screen(row), screen([box("a", 220, 80), box("b", 100, 90), box("c", 0, 60)])) == []
+
+  avatar = anchored(high(box("avatar", 108, 40), 40), :start, "name status", :end)
+  original = screen([box("name", 0, 100), box("status", 0, 60, y: 20), avatar])
+  edition = screen([
+    box("name", 200, 100),
+    box("status", 170, 130, y: 20),
+    Element { ..avatar, x: 122_000 },
+  ])
+  expect faults(original, edition) == []
+}

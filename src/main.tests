@@ -73,3 +73,26 @@ test "the README's example prints what it shows" with scenarios {
       == 4
   })
 }
+
+test "the README's anchors and wrap are used in the original, and only there" with scenarios {
+  text = readme.utf8() else panic("README.md is text")
+  original = text.split_text("```json\n").get(1)?.cut_text("```").0 else panic("it shows an export")
+  edition = `{"id": "tags", "x": 0, "y": 0, "width": 360, "height": 72, "wrap": 1,`
+    + `"padding": {"left": 16, "right": 16}, "children": [`
+    + `{"id": "work", "x": 94, "y": 0, "width": 250, "height": 32, "anchor": {}},`
+    + `{"id": "family", "x": 244, "y": 40, "width": 100, "height": 32},`
+    + `{"id": "travel", "x": 146, "y": 40, "width": 90, "height": 32},`
+    + `{"id": "badge", "x": 138, "y": 34, "width": 16, "height": 16},`
+    + `{"id": "clear", "x": 16, "y": 40, "width": 54, "height": 32}]}`
+  circle = original
+    .replace(`["travel"]`, `["clear"]`)
+    .replace(`{"edge": "end"}`, `{"edge": "end", "to": ["badge"]}`)
+  files = [("en", original.bytes), ("ar", edition.bytes), ("circle", circle.bytes)]
+  scenarios.run(main, autostart: false, files: files, () => {
+    expect run_command("en ar") == CommandResult { stdout: "No mistakes found.\n" }
+    expect run_command("ar en").exit_code == 2
+
+    stderr = "mirrorcheck: circle: \"children[3].anchor.to\": leads back to its own box\n"
+    expect run_command("circle ar") == CommandResult { exit_code: 2, stderr }
+  })
+}

@@ -1,12 +1,12 @@
 # Notes
 
 ## Open questions about the spec
-- **Does a wrap that has lost or gained a box still have "its original widths"?** We say that it does if the boxes in both editions do, since siblings are judged as if a lone box weren't there. So only the original's distances are places, and a box that has flowed to another is listed, as a knock-on effect.
+- **May an optional box move its siblings?** We say that it may not, since the ticket gives no new places, and siblings are judged as if a lone box weren't there. So a row that closes up or makes room for an optional box is reported, as it is when the box is deleted from the export by hand. So is a wrapped box that an edition's own optional box pushes along its line. Such a box is blamed: passing it would break rule 3 or 9, and calling it a knock-on effect would break rule 8.
 
 ## Rules that must always hold
 1. A correctly mirrored screen is never flagged, even if its translated labels have other widths and have moved its boxes in the ways that README.md lists.
 2. A wrong order in a row, swapped padding or a misdirected arrow never passes.
-3. Distances from the leading edge are compared in whole pixels. Where no width has changed, a box that's one pixel off never passes.
+3. Distances from the leading edge are compared in whole pixels. Where no width has changed, a box that's one pixel off never passes. A wrap that has lost or gained a box of its lines counts as having changed its widths.
 4. A misplaced container is blamed once, and children that are correctly placed within it stay unflagged.
 5. A group that's marked to keep its direction keeps it inside, and still moves as a whole with its mirrored parent.
 6. An export that can't be read in full never passes.
@@ -14,6 +14,8 @@
 8. A screen that has a mistake always has at least one box blamed.
 9. An anchored or wrapped box is never called misplaced at its place, and never passes anywhere else, whatever the list of places would allow.
 10. `anchor` and `wrap` change nothing in the report on an original that has neither.
+11. An optional box is never reported as missing or extra, and any other box that only one edition has in its parent still is.
+12. `optional` changes nothing in the report on a box that both editions have, or on the screen itself.
 
 ## Other rules
 - A mistake counts as "mirrored twice" only where a flip was added or removed, at that box or around it. Otherwise a box that looks like the original has "failed to mirror".
@@ -23,8 +25,9 @@
 - A box's row goes from neighbor to nearest neighbor in the original. A box that covers another isn't its neighbor, but a hairline or an empty box at its edge is. Of several lines that are equally near a tall box, it goes through the one that ends last, then the one that grows most, and then the one whose id sorts last.
 - A tall box follows only the line that was longest in the original. If another line becomes the longest, the box is reported when that line pushes it, and passes when it's left under that line.
 - A line with no height isn't in the row of a box whose top or bottom edge it lies on, and two boxes with no width at one point have no order. Either can be reported when a label pushes it.
-- A box that only one edition has in its parent is a mistake, and its contents aren't checked. Its siblings are judged as if it weren't there. The two screens' own ids and places aren't compared.
+- A box that only one edition has in its parent is missing or extra, unless it's optional there. Either way its contents aren't checked, and its siblings are judged as if it weren't there. The two screens' own ids and places aren't compared.
 - A "misplaced" that has no cause is a knock-on effect if the box shares a row with a missing sibling in the original, or with an extra one in the edition. A wrong order, a "misplaced" that has a cause and the box's other mistakes are still its own.
+- An optional box is no mistake, so nothing is a knock-on effect of it. A box whose anchor names one that the edition lacks has the list's places, and only the other siblings that it names can excuse it.
 - Each distance is rounded, and not their difference, so 10.4 and 10.6 differ, and 9.6 and 10.4 don't. A half pixel rounds up, and anything from 0.495 counts as a half. A box that centering or shared gaps put between two pixels may be at either.
 - A width that differs by less than a pixel is a changed width. A centered box, or a row that fills its parent, can then pass when it's a pixel off.
 - Gaps that differ by at most a pixel count as equal. If a row has as much free room as before, its equal gaps and its margins have to stay as they were.
@@ -36,11 +39,11 @@
 - A named sibling that's out of place is taken to be where its own "misplaced" says that it should be, with any fraction that rounding took from that place.
 - An anchor with `center` as its `edge` or its `at` allows the pixel on each side of any place that has a fraction. Other anchors, and wraps, allow the nearest pixel.
 - Boxes of a wrap's line that start at the same `x` in the original are ordered with any that has no width first, then from the top, and then by id.
-- A wrapped box that has flowed to its place after a box of the wrap was removed or added is never blamed for that place, on any line.
+- A wrap has lost a box of its lines if the edition lacks one that has no anchor, and has gained one if the edition has any that the original lacks. Optional boxes count. A box that only the edition has takes up no room on its line.
 - An anchored box isn't in a wrap's lines, so its order with any sibling is judged as in a row.
 - A box whose flip was added or removed is blamed if something that the flip affects should mirror but runs the wrong way, and nothing that should mirror clearly runs the right way. What should mirror is the places, padding and arrows outside marked groups. If none of those is wrong, it's blamed only if text or a marked group is, and nothing at all that it affects is clearly right.
 - All that runs the wrong way inside a blamed flip is a knock-on effect. Of two nested flips the inner one is blamed, unless the outer one has reversed something else too. So if a stray flip surrounds several others, and reverses nothing else, each of those is blamed.
-- In a marked group, a box that doesn't point left or right, and has no children in either edition, is taken to be a picture, and has to face as it does in the original. Nothing inside a marked group can opt back in to mirroring.
+- In a marked group, a box that doesn't point left or right, and has no children in either edition, is taken to be a picture, and has to face as it does in the original. An optional child that only one edition has doesn't count. Nothing inside a marked group can opt back in to mirroring.
 - Ids are printed as they are, slashes included, so two boxes can have the same path in a report.
 - An export is refused if it has an unknown field, a negative size or padding, or a number beyond 100,000,000, though `top` and `bottom` aren't looked at. The JSON library also limits it to 1 GiB, and to about 5,000 nested boxes.
 - An edition's `anchor` and `wrap` can hold any JSON. The screen's own `anchor` has no effect, and is refused if it has a `to`. A `to` may name a sibling twice.

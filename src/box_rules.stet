@@ -13,9 +13,26 @@ pub spec fn distance(child: Element, parent: Element, is_kept: Bool) -> Int {
   if is_kept { child.x } else { parent.width - child.x - child.width }
 }
 
+// A wrap that has reflowed counts as having changed its widths.
 pub spec fn has_same_widths(parent: Pair, children: [Pair]) -> Bool {
-  parent.edition.width == parent.original.width
+  not has_reflowed(parent)
+    and parent.edition.width == parent.original.width
     and every child in children { child.edition.width == child.original.width }
+}
+
+// The parent wraps, and has lost or gained a box of its lines. The edition's anchors are ignored,
+// so any box that it gains is in them.
+pub spec fn has_reflowed(parent: Pair) -> Bool {
+  has_lost = any child in parent.original.children {
+    child.anchor is none and not has_partner(child, parent.edition)
+  }
+
+  has_gained = any child in parent.edition.children { not has_partner(child, parent.original) }
+  parent.original.wrap_gap is not none and (has_lost or has_gained)
+}
+
+pub spec fn has_partner(child: Element, other_parent: Element) -> Bool {
+  any same in other_parent.children { same.id == child.id }
 }
 
 // It doesn't matter where the parent is, or whether the child has a mark of its own. Any sibling

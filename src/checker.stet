@@ -323,10 +323,8 @@ fn unpaired_children(parent: Element, other: Element) -> List<read Element> {
   unpaired
 }
 
-// Whether the parent wraps, and a box of its lines is missing or extra.
+// Whether the parent wraps, and has lost or gained a box of its lines.
 fn has_reflowed(parent: Element, missing: [read Element], extra: [read Element]) -> Bool {
-  claim if missing.is_empty() and extra.is_empty() { not result }
-
   parent.wrap_gap is not none and (not extra.is_empty() or missing.any(box => box.anchor is none))
 }
 

@@ -16,7 +16,7 @@ pub data Reading {
   distance: Int,           // the same in whole pixels
   nearest_allowed: Int,    // in whole pixels
   nearest_if_turned: Int,  // the allowed place that's nearest to its mirror image
-  is_carried: Bool,        // it's where a wrong padding, or a wrap with a box more or less, puts it
+  is_carried: Bool,        // it's where its parent's own padding puts it, even if that's wrong
   goal: Goal? = none,      // its one place, unless the list gives its places
 }
 
@@ -54,15 +54,17 @@ pub type Family {
   pub readonly children: [Pair],
   pub readonly neighbors: Rows,
   pub readonly ties: List<Tie>,
-  is_resized: Bool,                // the parent or a child has changed its width
-  pub readonly is_reflowed: Bool,  // the parent wraps, and a box of its lines is missing or extra
+  is_resized: Bool,  // the parent or a child has changed its width, or a wrap has reflowed
 }
   claim identical(@ties, ties.find(@parent, @children))
   claim Rows.of(@children) returns _ and identical(@neighbors, Rows.of(@children))
   claim @is_resized != box_rules.has_same_widths(@parent, @children)
 
 pub fn Family.of(parent: Pair, children: [Pair], is_reflowed: Bool) -> Family {
-  is_resized = parent.edition.width != parent.original.width
+  proved require is_reflowed == box_rules.has_reflowed(parent)
+
+  is_resized = is_reflowed
+    or parent.edition.width != parent.original.width
     or children.any(child => child.edition.width != child.original.width)
   Family {
     parent,
@@ -70,7 +72,6 @@ pub fn Family.of(parent: Pair, children: [Pair], is_reflowed: Bool) -> Family {
     neighbors: Rows.of(children),
     ties: ties.find(parent, children),
     is_resized,
-    is_reflowed,
   }
 }
 
@@ -98,7 +99,7 @@ pub fn Family.read_places(self, direction: Direction) -> List<Place> {
     }
   }
 
-  claim if has_right_padding(@parent, is_kept) and not @is_reflowed {
+  claim if has_right_padding(@parent, is_kept) {
     every place in result { place.intended.fits() == place.intended.is_exact() }
   }
 
@@ -129,7 +130,7 @@ pub fn Family.read_places(self, direction: Direction) -> List<Place> {
       }
     }
 
-    invariant if has_right_padding(@parent, is_kept) and not @is_reflowed {
+    invariant if has_right_padding(@parent, is_kept) {
       every place in places { place.intended.fits() == place.intended.is_exact() }
     }
 
@@ -150,7 +151,7 @@ fn Family.read_child(self, index: Int, direction: Direction) -> Place {
   spec is_kept = direction == :left_to_right
   claim result.intended.is_exact() == is_placed(@parent, @children, index, is_kept)
   claim result.opposite.is_exact() == is_placed(@parent, @children, index, not is_kept)
-  claim if has_right_padding(@parent, is_kept) and not @is_reflowed {
+  claim if has_right_padding(@parent, is_kept) {
     result.intended.fits() == result.intended.is_exact()
   }
 
@@ -182,7 +183,7 @@ fn Family.read_tied(self, index: Int, direction: Direction) -> Reading {
 
   // An anchored or wrapped box is exact at its one place, and nowhere else.
   claim result.is_exact() == is_placed(@parent, @children, index, is_kept)
-  claim if has_right_padding(@parent, is_kept) and not @is_reflowed { not result.is_carried }
+  claim if has_right_padding(@parent, is_kept) { not result.is_carried }
 
   child = @children[index]
   (room, padded_room) = (intended_room(@parent), actual_room(@parent, direction))
@@ -193,8 +194,8 @@ fn Family.read_tied(self, index: Int, direction: Direction) -> Reading {
   }
 
   reading = Reading.of(@parent, child, direction, goal.pixels())
-  is_carried = (padded_room != room or @is_reflowed)
-    and @goal_in(padded_room, index, direction).pixels().has(reading.distance)
+  is_carried =
+    padded_room != room and @goal_in(padded_room, index, direction).pixels().has(reading.distance)
   Reading { ..reading, goal, is_carried }
 }
 

@@ -207,14 +207,11 @@ fn place_of(child: Drawn, original: Drawn, edition: Drawn, is_kept: Bool, cause:
     none
   })
 
-  // Padding that differs between the sides or the editions can explain a place too, and so can a
-  // wrap with a box more or less.
+  // Padding that differs between the sides or the editions can explain a place too.
   is_wrong_way =
     listed_other_way is some(places) and places.has(extent(moved, edition, not is_kept).0)
   is_even = original.sides() == edition.sides() and edition.sides().left == edition.sides().right
-  is_reflowed = original.source.wrap_gap is not none
-    and (siblings.size < original.children.size or siblings.size < edition.children.size)
-  is_plain = is_even and not is_reflowed and listed_other_way is not none
+  is_plain = is_even and listed_other_way is not none
   Place {
     direction: if is_kept { :left_to_right } else { :right_to_left },
     distance: extent(moved, edition, is_kept).0,
@@ -240,6 +237,9 @@ fn allowed(child: Drawn, original: Drawn, edition: Drawn, is_from_left: Bool) ->
 
   is_resized = original.source.width != edition.source.width
     or paired(original, edition).any(box => growth(box, edition) != 0)
+    or original.children.any(box => flows(box, original) and partner(box, edition) is none)
+    or (original.source.wrap_gap is not none
+      and edition.children.any(box => partner(box, original) is none))
   if not is_resized { return Set.of([rounded(child.left - original.left)]) }
 
   start = try one_place(child, original, edition, is_from_left)

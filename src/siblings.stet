@@ -28,7 +28,7 @@ spec fn names_a_sibling(child: Pair) -> Bool {
 }
 
 // `cause` is for whatever is placed as if the parent ran in the other direction. `is_reflowed`
-// says that the parent wraps, and that a box of its lines is missing or extra.
+// says that the parent wraps, and has lost or gained a box of its lines.
 pub fn judge(
   parent: Pair,
   children: [Pair],
@@ -36,9 +36,9 @@ pub fn judge(
   direction: Direction,
   cause: Cause,
 ) -> Verdict {
+  proved require is_reflowed == box_rules.has_reflowed(parent)
   spec is_kept = direction == :left_to_right
   spec is_sound = has_right_padding(parent, is_kept)
-    and not is_reflowed
     and are_in_order(parent, children, is_kept)
     and are_targets_placed(parent, children, is_kept)
   claim result.placements.size == children.size
@@ -82,7 +82,7 @@ pub fn judge(
   claim if result.reversal is some(fault) { not fault.is_knock_on }
 
   // Unless the parent is at fault, its children's faults are never all knock-on effects.
-  claim if has_right_padding(parent, is_kept) and not is_reflowed and result.reversal is none {
+  claim if has_right_padding(parent, is_kept) and result.reversal is none {
     has_a_culprit(result.placements)
   }
 

@@ -152,6 +152,52 @@ test "a missing or extra box is blamed alone, however the later lines flow" {
     == ["s/{culprit}"]
 }
 
+test "boxes that flow to their places after a wrap loses one aren't listed" {
+  original = [chip("work", 16, 100), chip("family", 124, 90), chip("travel", 222, 110)]
+  edition = [chip("work", 244, 100), chip("travel", 126, 110), chip("sport", 38, 80)]
+  found = checker.check(tags(original + [chip("sport", 16, 80, line: 1)]), tags(edition))
+  expect report.render(found, true) == """
+    s/family
+      missing: only the left-to-right edition has it
+
+    1 box at fault.
+
+    """
+}
+
+test "a wrap that has lost or gained a box gives the same places, whether or not widths change" {
+  (original, width) = (spelled("abc def", 104), each(100, 104))
+  expect faults(original, mirrored(spelled("bcd ef", width)))
+    == ["s/a missing: only the left-to-right edition has it"]
+
+  extra = "s/x extra: only the right-to-left edition has it"
+  expect faults(original, mirrored(spelled("abx cde f", width))) == [extra]
+
+  // The extra box takes up no room on its line.
+  expect faults(original, mirrored(spelled("axb cde f", width)))
+    == [extra, "s/b {knock_on(32 + 2 * width, 24 + width)}"]
+}
+
+test "after a wrap loses a box, the original's distance is no longer a place" {
+  edition = tags([chip("a", 16, 100), chip("c", 232, 100), chip("d", 16, 80, line: 1)])
+  expect faults(tags(four_chips()), mirrored(edition))
+    == ["s/b missing: only the left-to-right edition has it", "s/c {knock_on(232, 124)}"]
+}
+
+test "an anchored box follows one that has flowed" {
+  dot = anchored(high(box("dot", 328, 8, y: -8), 8), :center, "c", :end)
+  edition = tags([chip("a", 16, 100), chip("c", 124, 100), Element { ..dot, x: 220_000 }])
+  expect faults(tags(four_chips()[..3] + [dot]), mirrored(edition))
+    == ["s/b missing: only the left-to-right edition has it"]
+}
+
+test "a wrap that has only lost an anchored box keeps the original's distances" {
+  uneven = [chip("a", 20, 100), chip("b", 130, 100)]
+  original = tags([anchored(chip("clear", 304, 40, line: 1), :end)] + uneven)
+  expect faults(original, mirrored(tags(uneven)))
+    == ["s/clear missing: only the left-to-right edition has it"]
+}
+
 test "a missing box doesn't excuse a slip on another line" {
   var edition = mirrored(spelled("ab def", each(100, 104)))
   edition.children[4].x -= 3000

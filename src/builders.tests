@@ -19,6 +19,8 @@ pub fn flipped(take element: Element) -> Element { Element { ..element, is_flipp
 
 pub fn label(take element: Element) -> Element { Element { ..element, has_text: true } }
 
+pub fn optional(take element: Element) -> Element { Element { ..element, is_optional: true } }
+
 // Makes a box as high as two others.
 pub fn tall(take element: Element) -> Element { Element { ..element, height: 40_000 } }
 

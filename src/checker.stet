@@ -99,9 +99,12 @@ fn check_box(pair: Pair, path: Str, outer: Context, placement: Fault?) -> Outcom
 
   context = outer.inside(pair)
   children = paired_children(pair)
-  missing = unpaired_children(pair.original, pair.edition)
-  extra = unpaired_children(pair.edition, pair.original)
-  is_reflowed = has_reflowed(pair.original, missing, extra)
+  lost = unpaired_children(pair.original, pair.edition)
+  gained = unpaired_children(pair.edition, pair.original)
+  is_reflowed = has_reflowed(pair.original, lost, gained)
+
+  // An optional box is no mistake, so it can't take the blame for its siblings' places either.
+  (missing, extra) = (without_optional(lost), without_optional(gained))
   var verdict = siblings.judge(pair, children, is_reflowed, context.direction(), context.cause())
   verdict.excuse_rows_of(missing, extra, children)
   prove if missing.is_empty()
@@ -323,9 +326,13 @@ fn unpaired_children(parent: Element, other: Element) -> List<read Element> {
   unpaired
 }
 
+fn without_optional(boxes: [read Element]) -> List<read Element> {
+  boxes.filter(box => not box.is_optional)
+}
+
 // Whether the parent wraps, and has lost or gained a box of its lines.
-fn has_reflowed(parent: Element, missing: [read Element], extra: [read Element]) -> Bool {
-  parent.wrap_gap is not none and (not extra.is_empty() or missing.any(box => box.anchor is none))
+fn has_reflowed(parent: Element, lost: [read Element], gained: [read Element]) -> Bool {
+  parent.wrap_gap is not none and (not gained.is_empty() or lost.any(box => box.anchor is none))
 }
 
 fn blame_each(children: [read Element], path: Str, problem: Problem) -> List<Finding> {

@@ -33,6 +33,7 @@ pub data Element {
   keeps_direction: Bool = false,
   is_flipped: Bool = false,  // it's drawn reflected from left to right, with all that's inside it
   has_text: Bool = false,
+  is_optional: Bool = false,  // the other edition needn't have it
   anchor: Anchor? = none,
   wrap_gap: Length? = none,  // if its children that have no anchor flow in lines
   children: List<Element> = [],
@@ -92,7 +93,7 @@ pub fn Pair.changes_flip(self) -> Bool { @original.is_flipped != @edition.is_fli
 // An unknown field is refused, since a misspelled mark would otherwise be ignored.
 const fields: List<Str> = [
   "id", "x", "y", "width", "height", "padding", "arrow", "keep_direction", "flipped", "text",
-  "anchor", "wrap", "children",
+  "optional", "anchor", "wrap", "children",
 ]
 
 // The JSON library reads no deeper than this.
@@ -123,6 +124,7 @@ fn read_element(node: json.Node, role: Role) -> Element fails json.Error {
     keeps_direction: node.at("keep_direction").opt_bool() else false,
     is_flipped: node.at("flipped").opt_bool() else false,
     has_text: node.at("text").opt_text() is not none,
+    is_optional: node.at("optional").opt_bool() else false,
     anchor: if role == :original { read_anchor(node.at("anchor")) } else { none },
     wrap_gap: if role == :original { read_wrap(node.at("wrap")) } else { none },
     children: read_children(node.at("children"), role),

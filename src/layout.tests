@@ -15,7 +15,7 @@ fn refusal(source: Str) -> Text {
 test "every field is read" {
   source = """
     \{"id": "bar", "x": -2.5, "y": 4, "width": 1e2, "height": 20.25, "keep_direction": true,
-     "padding": \{"left": 16, "top": 3}, "flipped": true, "text": "مرحبا",
+     "padding": \{"left": 16, "top": 3}, "flipped": true, "text": "مرحبا", "optional": true,
      "children": [\{"id": "back", "x": 1, "y": 2, "width": 3, "height": 4, "arrow": "left"}]}
     """
   back = Element { id: "back", x: 1000, y: 2000, width: 3000, height: 4000, arrow: :left }
@@ -29,6 +29,7 @@ test "every field is read" {
     keeps_direction: true,
     is_flipped: true,
     has_text: true,
+    is_optional: true,
     children: [back],
   }
 }
@@ -51,6 +52,7 @@ fn exported(box: Element) -> Text {
   if box.keeps_direction { members.push(`"keep_direction": true`) }
   if box.is_flipped { members.push(`"flipped": true`) }
   if box.has_text { members.push(`"text": ""`) }
+  if box.is_optional { members.push(`"optional": true`) }
   if not box.children.is_empty() {
     members.push("\"children\": [{box.children.map(child => exported(child)).join(", ")}]")
   }
@@ -64,8 +66,20 @@ test "a screen is read as it was exported" (sketch: Sketch) {
 }
 
 test "a flag that's false is the same as none" {
-  expect parse_original(box_with(`, "keep_direction": false, "flipped": false`))
+  expect parse_original(box_with(`, "keep_direction": false, "flipped": false, "optional": false`))
     == parse_original(box_with(""))
+}
+
+test "`optional` takes the values that `keep_direction` does, in either edition" {
+  (value, role) = (each(`"yes"`, `"true"`, "1", "0", "[]", "\{}", "null"), each(Role.all))
+  outcomes = ["optional", "keep_direction"].map(name => {
+    _ = parse(box_with(", \"{name}\": {value}"), role) catch e { return e.public_message() }
+    "accepted"
+  })
+
+  expect outcomes[0] == outcomes[1].replace("keep_direction", "optional")
+  expect outcomes[0]
+    == if value == "null" { "accepted" } else { `"optional": must be true or false` }
 }
 
 test "nothing in an export is passed over" {

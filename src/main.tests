@@ -12,6 +12,7 @@ fn with_exports(scene: fn()) {
     ("en", screen_with("menu", 8)),
     ("ar", screen_with("menu", 72)),
     ("escape", screen_with(`\u001b[2J\n`, 72)),
+    ("unsure", screen_with("menu", 72).replace(`"height": 10`, `"height": 10, "optional": "yes"`)),
     ("partial", `{"id": "home"}`),
   ]
   scenarios.run(
@@ -55,6 +56,9 @@ test "a screen that can't be checked exits with 2" with scenarios {
       == CommandResult { exit_code: 2, stderr: "mirrorcheck: partial: \"x\": is needed\n" }
     expect run_command("en partial") == run_command("partial ar")
     expect run_command("en").exit_code == 2
+
+    stderr = "mirrorcheck: unsure: \"children[0].optional\": must be true or false\n"
+    expect run_command(each("en unsure", "unsure ar")) == CommandResult { exit_code: 2, stderr }
   })
 }
 

@@ -174,6 +174,25 @@ test "a missing or extra box excuses the misplaced boxes in its row, and no othe
   }
 }
 
+// Marks each box that both editions have, and the screen, as optional or not.
+fn with_paired_optional(box: Element, other: Element, is_optional: Bool) -> Element {
+  children = box.children.map(child => {
+    same = other.children.first_where(same => same.id == child.id) else return copy child
+    with_paired_optional(child, same, is_optional)
+  })
+
+  Element { ..box, is_optional, children }
+}
+
+test "`optional` changes nothing on a box that both editions have" (sketch: Sketch) {
+  (original, edition) = any_editions(sketch)
+  is_optional = each(false, true)
+  expect checker.check(
+    with_paired_optional(original, edition, is_optional),
+    with_paired_optional(edition, original, is_optional),
+  ) == checker.check(original, edition)
+}
+
 test "moving a container changes nothing that's found inside it" (sketch: Sketch, pixels: i8) {
   (original, edition) = any_editions(sketch)
   found = checker.check(original, edition)

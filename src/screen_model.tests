@@ -52,7 +52,7 @@ pub data Place {
   fits_other_way: Bool,  // it would be at a listed place if its parent ran the other way
   // each sibling that it passed, and whether it belongs before that one
   passed: List<(Text, Bool)>,
-  is_beside_lone_box: Bool,  // it shares a row with a sibling that the other edition lacks
+  is_beside_lone_box: Bool,  // it shares a row with a sibling that's missing or extra
   causes: List<Cause?>,      // what may be given as the cause, if it's misplaced
 }
 
@@ -110,7 +110,7 @@ fn judge_box(
     },
   ]
   for child in edition.children {
-    if partner(child, original) is none {
+    if is_lone(child, original) {
       judged.push(Judged { path: "{path}/{child.source.id}", details: [Fault { problem: :extra }] })
     }
   }
@@ -120,7 +120,7 @@ fn judge_box(
     if partner(child, edition) is some(other) {
       inner = place_of(child, original, edition, is_kept, cause)
       judged.append(judge_box(child, other, below, inner, is_kept, has_flip))
-    } else {
+    } else if is_lone(child, edition) {
       judged.push(Judged { path: below, details: [Fault { problem: :missing }] })
     }
   }
@@ -147,6 +147,11 @@ fn mirrored_parts(original: Drawn, edition: Drawn) -> List<Bool> {
 
 fn partner(child: Drawn, other_parent: Drawn) -> read Drawn? {
   other_parent.children.first_where(other => other.source.id == child.source.id)
+}
+
+// Whether the box is missing or extra.
+fn is_lone(child: Drawn, other_parent: Drawn) -> Bool {
+  partner(child, other_parent) is none and not child.source.is_optional
 }
 
 fn details(original: Drawn, edition: Drawn, is_kept: Bool, cause: Cause) -> List<Fault> {
@@ -377,9 +382,7 @@ fn is_ahead(a: Drawn, b: Drawn, edition: Drawn, is_from_left: Bool) -> Bool {
 }
 
 fn has_lone_box_beside(child: Drawn, parent: Drawn, other_parent: Drawn) -> Bool {
-  parent.children.any(
-    sibling => partner(sibling, other_parent) is none and is_beside(child, sibling)
-  )
+  parent.children.any(sibling => is_lone(sibling, other_parent) and is_beside(child, sibling))
 }
 
 fn in_edition(child: Drawn, edition: Drawn) -> read Drawn {

@@ -18,7 +18,7 @@ table Height | size: Int {
   flat       | 0
 }
 
-// Which editions mark the box to keep its direction.
+// Which editions mark the box to keep its direction, or as optional.
 type Mark = both | original | edition
 
 // How a box in the edition differs from its correct mirror image.
@@ -45,6 +45,7 @@ pub data Sketch {
   right: Steps,
   arrow: Arrow?,
   mark: Mark?,
+  optional_in: Mark?,
   is_flipped: Bool,
   has_text: Bool,
   slip: Slip?,
@@ -82,6 +83,7 @@ fn Sketch.original(self, id: Str, step: Int) -> Element {
     keeps_direction: @mark is some(:both | :original),
     is_flipped: @is_flipped,
     has_text: @has_text,
+    is_optional: @optional_in is some(:both | :original),
     children: List.filled_by(@children.size, index => @children[index].original("{index}", step)),
   }
 }
@@ -96,6 +98,7 @@ fn Sketch.edition(
   var box = original
   is_kept = is_in_group or @mark is not none
   box.keeps_direction = @mark is some(:both | :edition)
+  box.is_optional = @optional_in is some(:both | :edition)
   if @translated_width is some(steps) and can_resize { box.width = steps * step }
   if (not is_kept) != (@slip == :same_arrow) {
     box.arrow = if @arrow == :left { :right } else if @arrow == :right { :left } else { @arrow }

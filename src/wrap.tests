@@ -198,6 +198,28 @@ test "a wrap that has only lost an anchored box keeps the original's distances" 
     == ["s/clear missing: only the left-to-right edition has it"]
 }
 
+fn with_optional(take parent: Element, id: Str) -> Element {
+  var changed = parent
+  for edit child in changed.children { child.is_optional = child.id == id }
+  changed
+}
+
+test "a wrap that flows on without an optional box passes, and one that leaves a hole doesn't" {
+  original = with_optional(spelled("abc def", 104), "b")
+  expect faults(original, mirrored(spelled("acd ef", each(100, 104)))) == []
+
+  var edition = mirrored(spelled("abc def", 104))
+  _ = edition.children.remove(1)
+  expect faults(original, edition) == ["s/c {misplaced(240, 128)}"]
+}
+
+test "an edition's optional box may push boxes to the next line, but not along its own" {
+  original = spelled("abc def", 104)
+  expect faults(original, mirrored(with_optional(spelled("abx cde f", 104), "x"))) == []
+  expect faults(original, mirrored(with_optional(spelled("xab cde f", 104), "x")))
+    == ["s/a {misplaced(128, 16)}", "s/b {knock_on(240, 128)}"]
+}
+
 test "a missing box doesn't excuse a slip on another line" {
   var edition = mirrored(spelled("ab def", each(100, 104)))
   edition.children[4].x -= 3000

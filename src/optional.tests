@@ -1,0 +1,84 @@
+// Boxes that may belong to one edition only.
+import ./builders { box, flipped, high, kept, label, optional, pointing }
+import ./checker
+import ./layout { Element }
+import ./report
+import ./reports { faults, knock_on, misplaced, wide_screen }
+
+const missing = "missing: only the left-to-right edition has it"
+const extra = "extra: only the right-to-left edition has it"
+
+fn full_report(original: Element, edition: Element) -> Text {
+  report.render(checker.check(original, edition), true)
+}
+
+test "each edition may have an optional box of its own" {
+  offer = high(box("offer", 16, 328, [label(box("terms", 8, 120, y: 8))], y: 80), 60)
+  original = wide_screen([label(box("date", 16, 100)), optional(offer)])
+  edition =
+    wide_screen([label(box("date", 264, 80)), optional(label(box("hijri", 254, 90, y: 30)))])
+  expect full_report(original, edition) == "No mistakes found.\n"
+}
+
+test "other boxes are still missing or extra, and only they are counted" {
+  offer = optional(box("offer", 16, 200, y: 40))
+  original = wide_screen([label(box("title", 16, 100)), offer, box("help", 16, 60, y: 80)])
+  edition = wide_screen([label(box("title", 264, 80)), box("note", 244, 100, y: 120)])
+  expect full_report(original, edition)
+    == "s/help\n  {missing}\ns/note\n  {extra}\n\n2 boxes at fault.\n"
+}
+
+test "an optional box that both editions have is checked like any other" {
+  (before, after) = (pointing(box("next", 16, 24), :right), pointing(box("next", 16, 24), :left))
+  expect faults(
+    wide_screen([each(optional(before), before)]),
+    wide_screen([each(optional(after), after)]),
+  ) == ["s/next {misplaced(320, 16)} (failed to mirror)"]
+}
+
+test "the boxes inside an optional one aren't optional, nor are those inside an optional screen" {
+  card = box("card", 16, 200, [label(box("name", 8, 100, y: 8)), label(box("price", 8, 60, y: 40))])
+  edition = wide_screen([optional(box("card", 144, 200, [label(box("name", 112, 80, y: 8))]))])
+  expect faults(wide_screen([optional(card)]), edition) == ["s/card/price {missing}"]
+  expect faults(optional(wide_screen([card])), optional(wide_screen([]))) == ["s/card {missing}"]
+}
+
+test "a box can be optional inside a marked group, and its contents aren't checked" {
+  digits = [label(box("code", 0, 50)), label(box("number", 58, 150))]
+  hint = optional(box("hint", 100, 120, [flipped(label(box("words", 0, 120)))], y: 40))
+  original =
+    wide_screen([pointing(box("back", 16, 24), :left), kept(box("phone", 16, 220, digits, y: 40))])
+  edition = wide_screen([
+    pointing(box("back", 320, 24), :left),
+    kept(box("phone", 124, 220, digits + [hint], y: 40)),
+  ])
+  expect faults(original, edition)
+    == ["s/back misdirected arrow: points left, should point right (failed to mirror)"]
+}
+
+test "a box that has moved to another parent has to be optional in each" {
+  original = wide_screen([box("a", 0, 360, [optional(box("tip", 0, 20))]), box("b", 0, 360, y: 40)])
+  edition = wide_screen([box("a", 0, 360), box("b", 0, 360, [box("tip", 340, 20)], y: 40)])
+  expect faults(original, edition) == ["s/b/tip {extra}"]
+}
+
+test "an optional box doesn't excuse a misplaced box in its row" {
+  // At 64, the row has closed up.
+  distance = each(112, 111, 64)
+  var original = wide_screen([box("cut", 16, 40), box("paste", 112, 40)])
+  var edition = wide_screen([box("cut", 304, 40), box("paste", 320 - distance, 40)])
+  if each(false, true) {
+    original.children.push(optional(box("star", 64, 40)))
+  } else {
+    edition.children.push(optional(box("star", 256, 40)))
+  }
+
+  expected: List<Text> = if distance == 112 { [] } else { ["s/paste {misplaced(distance, 112)}"] }
+  expect faults(original, edition) == expected
+}
+
+test "a missing box still excuses its row, if an optional one is in it too" {
+  original = wide_screen([box("cut", 16, 40), optional(box("star", 64, 40)), box("paste", 112, 40)])
+  expect faults(original, wide_screen([box("paste", 304, 40)]))
+    == ["s/cut {missing}", "s/paste {knock_on(16, 112)}"]
+}

@@ -1,5 +1,5 @@
 // Boxes that may belong to one edition only.
-import ./builders { box, flipped, high, kept, label, optional, pointing }
+import ./builders { anchored, box, flipped, high, kept, label, optional, pointing }
 import ./checker
 import ./layout { Element }
 import ./report
@@ -81,4 +81,36 @@ test "a missing box still excuses its row, if an optional one is in it too" {
   original = wide_screen([box("cut", 16, 40), optional(box("star", 64, 40)), box("paste", 112, 40)])
   expect faults(original, wide_screen([box("paste", 304, 40)]))
     == ["s/cut {missing}", "s/paste {knock_on(16, 112)}"]
+}
+
+test "a box that names an absent optional one has the list's places, and is blamed for a slip" {
+  underline = anchored(high(box("underline", 100, 60, y: 22), 2), :start, "calls")
+  original = wide_screen([box("chats", 16, 60), optional(box("calls", 100, 60)), underline])
+  (x, expected): (Int, List<Text>) = each((210, []), (190, ["s/underline {misplaced(120, 100)}"]))
+  edition = wide_screen([box("chats", 264, 80), high(box("underline", x, 50, y: 22), 2)])
+  expect faults(original, edition) == expected
+}
+
+test "it's still a knock-on effect of another sibling that it names" {
+  field = anchored(box("field", 104, 200, y: 60), :start, each("name promo", "promo name"), :end)
+  original = wide_screen([box("name", 16, 80), optional(box("promo", 16, 60, y: 30)), field])
+  moved = box("field", 51, 200, y: 60)
+  expect faults(original, wide_screen([box("name", 264, 80), moved]))
+    == ["s/field {misplaced(109, 104)}"]
+  expect faults(original, wide_screen([box("name", 259, 80), moved]))
+    == ["s/name {misplaced(21, 16)}", "s/field {knock_on(109, 104)}"]
+  expect faults(original, wide_screen([moved]))
+    == ["s/name {missing}", "s/field {knock_on(109, 104)}"]
+}
+
+test "where it and that sibling would only excuse each other, the one with no anchor is blamed" {
+  price = anchored(box("price", 252, 60), :end, "chevron promo", :start)
+  promo = box("promo", 320, 24, y: 40)
+  edition = wide_screen([box("price", 54, 60), box("chevron", 22, 24)])
+  expect faults(wide_screen([price, box("chevron", 320, 24), optional(promo)]), edition)
+    == ["s/price {knock_on(246, 252)}", "s/chevron {misplaced(314, 320)}"]
+
+  // A missing box takes the blame for both.
+  expect faults(wide_screen([price, box("chevron", 320, 24), promo]), edition)
+    == ["s/promo {missing}", "s/price {knock_on(246, 252)}", "s/chevron {knock_on(314, 320)}"]
 }

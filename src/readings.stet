@@ -213,7 +213,7 @@ fn Family.goal_in(self, room: Room, index: Int, direction: Direction) -> Goal {
           direction == :left_to_right,
         )
         :wrapped(seat) => tied_places.is_seated_at(place, seat, @parent)
-        :loose | :lost => false
+        :loose | :lost | :released(_) => false
       }
     }
   }
@@ -229,7 +229,7 @@ fn Family.goal_in(self, room: Room, index: Int, direction: Direction) -> Goal {
       anchors.goal(@children[index], anchor, span)
     }
     :wrapped(seat) => Goal { start: room.start + room.start_shift + seat.offset }
-    :loose | :lost => panic("the list gives this box's places")
+    :loose | :lost | :released(_) => panic("the list gives this box's places")
   }
 }
 

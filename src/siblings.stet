@@ -206,7 +206,8 @@ fn placements_in_reversed(
 fn excusers_of(child: Int, family: Family, places: [Place], as_read: [Reading]) -> List<Int> {
   children = family.children
   (previous, right_gap) = match family.ties[child] {
-    :anchored(_, targets) => return targets.filter(at => not places[at].intended.is_exact())
+    :anchored(_, targets) | :released(targets) =>
+      return targets.filter(at => not places[at].intended.is_exact())
     :lost => return []  // The missing sibling excuses it later.
     :wrapped(seat) => {
       before = seat.previous else return []

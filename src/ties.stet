@@ -7,6 +7,7 @@ pub type Tie =
   | loose  // nothing, so README.md's list gives its places
   | anchored(anchor: Anchor, targets: List<Int>)  // with the position of each sibling that it names
   | lost  // it names a sibling that's missing, so the list gives its places too
+  | released(others: List<Int>)  // the same, but those that it lacks are optional, and it has these
   | wrapped(Seat)
 
 pub fn find(parent: Pair, children: [Pair]) -> List<Tie> {
@@ -29,7 +30,7 @@ pub fn find(parent: Pair, children: [Pair]) -> List<Tie> {
     }
   }
 
-  found = find_anchors(children)
+  found = find_anchors(parent, children)
   gap = parent.original.wrap_gap else return found
   seats = wrap.seats(children, gap)
   List.filled_by(children.size, index => if seats[index] is some(seat) {
@@ -44,9 +45,12 @@ pub spec fn follows_anchor(tie: Tie, index: Int, children: [Pair]) -> Bool {
   child = children.get(index) else return false
   match tie {
     :loose | :wrapped(_) => child.original.anchor is none
-    :lost => child.original.anchor is some(anchor) and any id in anchor.to {
-      every other in children { other.original.id != id }
-    }
+    :lost => names_an_absent_box(child, children)
+    :released(others) => names_an_absent_box(child, children)
+      and child.original.anchor is some(anchor)
+      and every other in others {
+        0 <= other < children.size and other != index and anchor.to.has(children[other].original.id)
+      }
     :anchored(anchor, targets) => child.original.anchor == anchor
       and targets.size == anchor.to.size
       and every at, target in targets {
@@ -57,7 +61,13 @@ pub spec fn follows_anchor(tie: Tie, index: Int, children: [Pair]) -> Bool {
   }
 }
 
-fn find_anchors(children: [Pair]) -> List<Tie> {
+pub spec fn names_an_absent_box(child: Pair, children: [Pair]) -> Bool {
+  child.original.anchor is some(anchor) and any id in anchor.to {
+    every other in children { other.original.id != id }
+  }
+}
+
+fn find_anchors(parent: Pair, children: [Pair]) -> List<Tie> {
   claim result.size == children.size
   claim every index, tie in result {
     follows_anchor(tie, index, children) and tie is not :wrapped(_)
@@ -75,10 +85,20 @@ fn find_anchors(children: [Pair]) -> List<Tie> {
     index_by_id[child.original.id] = index
   }
 
-  List.filled_by(children.size, index => tie_of(index, children, index_by_id))
+  var optional_ids = Set<Str>()
+  for child in parent.original.children {
+    if child.is_optional { optional_ids.add(child.id) }
+  }
+
+  List.filled_by(children.size, index => tie_of(index, children, index_by_id, optional_ids))
 }
 
-fn tie_of(index: Size, children: [Pair], index_by_id: Map<Str, Int>) -> Tie {
+fn tie_of(
+  index: Size,
+  children: [Pair],
+  index_by_id: Map<Str, Int>,
+  optional_ids: Set<Str>,
+) -> Tie {
   claim result is not :wrapped(_)
   claim if (every id, at in index_by_id {
     0 <= at < children.size and children[at].original.id == id
@@ -89,12 +109,16 @@ fn tie_of(index: Size, children: [Pair], index_by_id: Map<Str, Int>) -> Tie {
   anchor = children[index].original.anchor else return :loose
   var targets = List<Int>()
   for id in anchor.to {
-    target = index_by_id.get(id) else return :lost
+    target = index_by_id.get(id) else {
+      if optional_ids.has(id) { continue }
+      return :lost
+    }
+
     if target == index { panic("an export whose anchor names its own box is refused") }
     targets.push(target)
   }
 
-  :anchored(anchor, targets)
+  if targets.size < anchor.to.size { :released(targets) } else { :anchored(anchor, targets) }
 }
 
 // The siblings that give the box its place.

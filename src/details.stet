@@ -88,7 +88,20 @@ pub fn drawing_fault(pair: Pair, context: Context) -> Fault? {
 pub fn faces_forward(pair: Pair, context: Context) -> Bool? {
   if pair.original.has_text or pair.edition.has_text { return not context.is_backwards }
 
-  is_group = not pair.original.children.is_empty() or not pair.edition.children.is_empty()
-  is_picture = not is_group and pair.edition.arrow is not some(:left | :right)
-  if context.keeps_direction and is_picture { not context.is_reflected } else { none }
+  is_picture = context.keeps_direction
+    and pair.edition.arrow is not some(:left | :right)
+    and not is_group(pair)
+  if is_picture { not context.is_reflected } else { none }
+}
+
+// An optional child that only one edition has doesn't count. It isn't checked, so it couldn't show
+// that its parent is flipped.
+fn is_group(pair: Pair) -> Bool {
+  (before, after) = (pair.original.children, pair.edition.children)
+  if before.any(child => not child.is_optional) or after.any(child => not child.is_optional) {
+    return true
+  }
+
+  ids = Set.of(before.map(child => child.id[..]))
+  after.any(child => ids.has(child.id))
 }

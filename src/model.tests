@@ -193,6 +193,27 @@ test "`optional` changes nothing on a box that both editions have" (sketch: Sket
   ) == checker.check(original, edition)
 }
 
+fn without_own_optional_boxes(box: Element, other: Element) -> Element {
+  children = box.children.filter_map(child => {
+    match other.children.first_where(same => same.id == child.id) {
+      some(same) => without_own_optional_boxes(child, same)
+      none => if child.is_optional { none } else { copy child }
+    }
+  })
+
+  Element { ..box, children }
+}
+
+test "without anchors and wraps, making a box optional is the same as deleting it" (
+  sketch: Sketch,
+) {
+  (original, edition) = unattached_editions(sketch)
+  expect checker.check(original, edition) == checker.check(
+    without_own_optional_boxes(original, edition),
+    without_own_optional_boxes(edition, original),
+  )
+}
+
 test "moving a container changes nothing that's found inside it" (sketch: Sketch, pixels: i8) {
   (original, edition) = any_editions(sketch)
   found = checker.check(original, edition)

@@ -114,3 +114,12 @@ test "where it and that sibling would only excuse each other, the one with no an
   expect faults(wide_screen([price, box("chevron", 320, 24), promo]), edition)
     == ["s/promo {missing}", "s/price {knock_on(246, 252)}", "s/chevron {knock_on(314, 320)}"]
 }
+
+test "an optional badge doesn't hide that a marked picture is flipped" {
+  logo = kept(box("logo", 0, 40))
+  badged = kept(box("logo", 0, 40, [optional(box("badge", 15, 10))]))
+  (original, edition) = each((logo, badged), (badged, logo))
+  expect faults(original, edition) == []
+  expect faults(original, flipped(edition))
+    == ["logo backwards: it's drawn as its mirror image (flipped, but should keep its direction)"]
+}

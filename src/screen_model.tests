@@ -154,6 +154,10 @@ fn is_lone(child: Drawn, other_parent: Drawn) -> Bool {
   partner(child, other_parent) is none and not child.source.is_optional
 }
 
+fn is_left_out(child: Drawn, other_parent: Drawn) -> Bool {
+  partner(child, other_parent) is none and child.source.is_optional
+}
+
 fn details(original: Drawn, edition: Drawn, is_kept: Bool, cause: Cause) -> List<Fault> {
   var faults = List<Fault>()
   swapped = Sides { left: original.sides().right, right: original.sides().left }
@@ -177,8 +181,8 @@ fn details(original: Drawn, edition: Drawn, is_kept: Bool, cause: Cause) -> List
   is_backwards = if original.source.has_text or edition.source.has_text {
     edition.is_backwards
   } else {
-    is_picture = original.children.is_empty()
-      and edition.children.is_empty()
+    is_picture = original.children.all(child => is_left_out(child, edition))
+      and edition.children.all(child => is_left_out(child, original))
       and turned(edition.arrow) == edition.arrow
     is_kept and is_picture and edition.is_backwards != original.is_backwards
   }

@@ -58,7 +58,7 @@ pub fn check(take original: Element, take edition: Element) -> List<Finding> {
   // A misplaced box is blamed once, and nothing inside it or beside it is flagged for that.
   claim every route: [Int] {
     if is_only_misplaced(route, original.as_shown(), edition.as_shown(), Context {}) {
-      blames_only(result, route, original.as_shown(), original.id)
+      blames_only(result, route, original.as_shown(), edition.as_shown(), original.id)
     }
   }
 
@@ -88,7 +88,7 @@ fn check_box(pair: Pair, path: Str, outer: Context, placement: Fault?) -> Outcom
   // If one box further in is misplaced, and that's the only mistake, it alone is blamed.
   claim every route: [Int] {
     if placement is none and is_only_misplaced(route, pair.original, pair.edition, outer) {
-      blames_only(result.found, route, pair.original, path)
+      blames_only(result.found, route, pair.original, pair.edition, path)
     }
   }
 
@@ -105,6 +105,8 @@ fn check_box(pair: Pair, path: Str, outer: Context, placement: Fault?) -> Outcom
 
   // An optional box is no mistake, so it can't take the blame for its siblings' places either.
   (missing, extra) = (without_optional(lost), without_optional(gained))
+  prove missing.is_empty() == screen_rules.has_required_children_of(pair.edition, pair.original)
+  prove extra.is_empty() == screen_rules.has_required_children_of(pair.original, pair.edition)
   var verdict = siblings.judge(pair, children, is_reflowed, context.direction(), context.cause())
   verdict.excuse_rows_of(missing, extra, children)
   prove if missing.is_empty()
@@ -136,8 +138,8 @@ fn check_box(pair: Pair, path: Str, outer: Context, placement: Fault?) -> Outcom
 
   for index, child in children {
     invariant if outcome.found.is_empty() {
-      screen_rules.has_each_child_of(pair.original, pair.edition)
-        and screen_rules.has_each_child_of(pair.edition, pair.original)
+      screen_rules.has_required_children_of(pair.original, pair.edition)
+        and screen_rules.has_required_children_of(pair.edition, pair.original)
         and every done in 0..index {
           verdict.placements[done] is none
             and is_right(children[done].original, children[done].edition, context)
@@ -151,7 +153,7 @@ fn check_box(pair: Pair, path: Str, outer: Context, placement: Fault?) -> Outcom
     invariant every route: [Int] {
       if is_only_misplaced(route, pair.original, pair.edition, outer) {
         if route[0] < index {
-          blames_only(outcome.found, route, pair.original, path)
+          blames_only(outcome.found, route, pair.original, pair.edition, path)
         } else {
           outcome.found.is_empty()
         }
@@ -178,7 +180,7 @@ fn check_box(pair: Pair, path: Str, outer: Context, placement: Fault?) -> Outcom
     prove every route: [Int] {
       if is_only_misplaced(route, pair.original, pair.edition, outer) {
         if route[0] == index {
-          blames_only(inner.found, route, pair.original, path)
+          blames_only(inner.found, route, pair.original, pair.edition, path)
         } else {
           inner.found.is_empty()
         }
@@ -287,9 +289,7 @@ fn blame_flip(edit faults: List<Fault>, edit inside: List<Finding>) {
 }
 
 fn paired_children(parent: Pair) -> List<Pair> {
-  claim if screen_rules.has_each_child_of(parent.edition, parent.original) {
-    identical(result, screen_rules.pairs_of(parent.original, parent.edition))
-  }
+  claim identical(result, screen_rules.pairs_of(parent.original, parent.edition))
 
   var index_by_id = Map<Str, Int>(), pairs = List<Pair>()
   for index, child in parent.edition.children {
@@ -302,9 +302,10 @@ fn paired_children(parent: Pair) -> List<Pair> {
   }
 
   for done, original in parent.original.children {
-    invariant if screen_rules.has_each_child_of(parent.edition, parent.original) {
-      identical(pairs, screen_rules.pairs_of(parent.original, parent.edition)[..done])
-    }
+    invariant identical(
+      pairs,
+      screen_rules.pairs_among(parent.original.children[..done], parent.edition),
+    )
 
     index = index_by_id.get(original.id) else continue
     pairs.push(Pair { original, edition: parent.edition.children[index] })
@@ -315,7 +316,11 @@ fn paired_children(parent: Pair) -> List<Pair> {
 
 // Returns each child of `parent` that `other` lacks.
 fn unpaired_children(parent: Element, other: Element) -> List<read Element> {
-  claim result.is_empty() == screen_rules.has_each_child_of(other, parent)
+  claim every box in result {
+    parent.children.has(box) and not box_rules.has_partner(box, other)
+  }
+
+  claim every child in parent.children { box_rules.has_partner(child, other) or result.has(child) }
 
   other_ids = Set.of(other.children.map(child => child.id[..]))
   var unpaired = List<read Element>()

@@ -40,7 +40,8 @@ pub spec fn is_faultless(original: Element, edition: Element, outer: Context) ->
 }
 
 // The only mistake is the place of one box that no anchor names, and no box around that one has
-// gained or lost a flip. `route` leads down to it, by each child's position in the original.
+// gained or lost a flip. `route` leads down to it, by each child's position among those that both
+// editions have.
 pub spec fn is_only_misplaced(
   route: [Int],
   original: Element,
@@ -50,10 +51,9 @@ pub spec fn is_only_misplaced(
   decreases route.size
 
   index = route.first() else return false
-  child = original.children.get(index) else return false
-  other = partner(child, edition) else return false
-  context = inside(outer, original, edition)
   (parent, children) = (Pair { original, edition }, pairs_of(original, edition))
+  child = children.get(index) else return false
+  context = inside(outer, original, edition)
   is_placed = box_rules.is_placed(parent, children, index, context.keeps_direction)
 
   not context.has_flip
@@ -61,22 +61,26 @@ pub spec fn is_only_misplaced(
     and is_in_order(original, edition, outer)
     and has_right_parts(original, edition, context)
     and box_rules.are_placed(parent, children, context.keeps_direction, index)
-    and (every at, sibling in original.children {
-      if at != index and partner(sibling, edition) is some(same) {
-        is_right(sibling, same, context)
-      }
+    and (every at, sibling in children {
+      at == index or is_right(sibling.original, sibling.edition, context)
     })
     and if route.size == 1 {
-      not is_placed and is_right(child, other, context)
+      not is_placed and is_right(child.original, child.edition, context)
     } else {
-      is_placed and is_only_misplaced(route[1..], child, other, context)
+      is_placed and is_only_misplaced(route[1..], child.original, child.edition, context)
     }
 }
 
 // Only the box at the end of the route is listed, with one fault, which isn't a knock-on effect.
-pub spec fn blames_only(found: [Finding], route: [Int], top: Element, top_path: [u8]) -> Bool {
+pub spec fn blames_only(
+  found: [Finding],
+  route: [Int],
+  original: Element,
+  edition: Element,
+  path: [u8],
+) -> Bool {
   found.size == 1
-    and found[0].path.bytes == top_path + path_below(top, route)
+    and found[0].path.bytes == path + path_below(original, edition, route)
     and found[0].faults.size == 1
     and not found[0].faults[0].is_knock_on
 }
@@ -89,12 +93,12 @@ pub spec fn blames_a_box(found: [Finding]) -> Bool {
 }
 
 // The ids along the route, each after a slash.
-pub spec fn path_below(box: Element, route: [Int]) -> [u8] {
+pub spec fn path_below(original: Element, edition: Element, route: [Int]) -> [u8] {
   decreases route.size
 
   index = route.first() else return []
-  child = box.children.get(index) else return []
-  "/".bytes + child.id.bytes + path_below(child, route[1..])
+  child = pairs_of(original, edition).get(index) else return []
+  "/".bytes + child.original.id.bytes + path_below(child.original, child.edition, route[1..])
 }
 
 // A mark in either edition holds for everything inside the box.
@@ -112,8 +116,8 @@ pub spec fn has_right_parts(original: Element, edition: Element, context: Contex
   box_rules.has_right_padding(Pair { original, edition }, context.keeps_direction)
     and has_right_arrow(original, edition, context.keeps_direction)
     and faces_the_right_way(original, edition, context)
-    and has_each_child_of(edition, original)
-    and has_each_child_of(original, edition)
+    and has_required_children_of(edition, original)
+    and has_required_children_of(original, edition)
 }
 
 pub spec fn has_right_arrow(original: Element, edition: Element, is_kept: Bool) -> Bool {
@@ -127,16 +131,20 @@ pub spec fn has_right_arrow(original: Element, edition: Element, is_kept: Bool) 
 pub spec fn faces_the_right_way(original: Element, edition: Element, context: Context) -> Bool {
   if original.has_text or edition.has_text { return not context.is_backwards }
 
-  is_picture = original.children.size == 0
-    and edition.children.size == 0
+  is_picture = has_only_its_own_optional_children(original, edition)
+    and has_only_its_own_optional_children(edition, original)
     and edition.arrow is not some(:left | :right)
   not (is_picture and context.keeps_direction and context.is_reflected)
 }
 
-pub spec fn has_each_child_of(parent: Element, other: Element) -> Bool {
-  every child in other.children {
-    any same in parent.children { same.id == child.id }
+pub spec fn has_only_its_own_optional_children(box: Element, other: Element) -> Bool {
+  every child in box.children {
+    child.is_optional and not box_rules.has_partner(child, other)
   }
+}
+
+pub spec fn has_required_children_of(parent: Element, other: Element) -> Bool {
+  every child in other.children { child.is_optional or box_rules.has_partner(child, parent) }
 }
 
 // An export that repeats an id in one parent is refused, so the last is the only one.
@@ -144,16 +152,33 @@ pub spec fn partner(child: Element, edition: Element) -> Element? {
   edition.children.get(try edition.children.find_last_where(other => other.id == child.id))
 }
 
-// This is only used where each child has a partner. It doesn't call `partner`, since a Pair would
-// borrow that temporary copy, and `stet test --coverage` then reads it after it's gone.
+// The children that both editions have. This doesn't call `partner`, since a Pair would borrow that
+// temporary copy, and `stet test --coverage` then reads it after it's gone.
 pub spec fn pairs_of(original: Element, edition: Element) -> [Pair] {
-  original.children.map(child => {
-    if edition.children.find_last_where(other => other.id == child.id) is some(at) {
-      Pair { original: child, edition: edition.children[at] }
-    } else {
-      Pair { original: child, edition: child }
+  pairs_among(original.children, edition)
+}
+
+pub spec fn pairs_among(children: [Element], edition: Element) -> [Pair] {
+  claim result.size <= children.size
+  claim every pair in result {
+    any child in children {
+      identical(child, pair.original) and identical(partner(child, edition), some(pair.edition))
     }
-  })
+  }
+
+  claim every child in children {
+    if partner(child, edition) is some(other) {
+      any pair in result {
+        identical(pair.original, child) and identical(pair.edition, other)
+      }
+    }
+  }
+
+  if children.size == 0 { return [] }
+  last = children.size - 1
+  earlier = pairs_among(children[..last], edition)
+  at = edition.children.find_last_where(other => other.id == children[last].id) else return earlier
+  earlier + [Pair { original: children[last], edition: edition.children[at] }]
 }
 
 // Where no width has changed, boxes that are in their places are in order too, in each row.
@@ -225,9 +250,7 @@ pub spec fn is_plain(box: Element) -> Bool {
 
 // A box is right if its own parts are, and each child is in its place and is right.
 pub proof fn leave_right(parent: Pair, children: [Pair], outer: Context) {
-  require if has_each_child_of(parent.edition, parent.original) {
-    identical(children, pairs_of(parent.original, parent.edition))
-  }
+  require identical(children, pairs_of(parent.original, parent.edition))
 
   spec context = inside(outer, parent.original, parent.edition)
   claim if has_right_parts(parent.original, parent.edition, context)
@@ -242,9 +265,7 @@ pub proof fn leave_right(parent: Pair, children: [Pair], outer: Context) {
 // What `is_faultless` says of a box's children, and of the one at `index`.
 pub proof fn enter_faultless(parent: Pair, children: [Pair], outer: Context, index: Int) {
   require 0 <= index < children.size
-  require if has_each_child_of(parent.edition, parent.original) {
-    identical(children, pairs_of(parent.original, parent.edition))
-  }
+  require identical(children, pairs_of(parent.original, parent.edition))
 
   spec context = inside(outer, parent.original, parent.edition)
   claim if is_faultless(parent.original, parent.edition, outer) {
@@ -291,7 +312,10 @@ pub proof fn follow_route(
   }
 
   claim if index == route[0] {
-    path + path_below(parent.original, route)
-      == path + "/".bytes + child.original.id.bytes + path_below(child.original, route[1..])
+    path + path_below(parent.original, parent.edition, route)
+      == path
+        + "/".bytes
+        + child.original.id.bytes
+        + path_below(child.original, child.edition, route[1..])
   }
 }

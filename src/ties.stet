@@ -108,7 +108,12 @@ fn tie_of(
 
   anchor = children[index].original.anchor else return :loose
   var targets = List<Int>()
-  for id in anchor.to {
+  for done, id in anchor.to {
+    invariant targets.size <= done
+    invariant if targets.size == done {
+      every at, target in targets { index_by_id.get(anchor.to[at]) == target }
+    }
+
     target = index_by_id.get(id) else {
       if optional_ids.has(id) { continue }
       return :lost

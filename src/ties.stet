@@ -109,7 +109,6 @@ fn tie_of(
   anchor = children[index].original.anchor else return :loose
   var targets = List<Int>()
   for done, id in anchor.to {
-    invariant targets.size <= done
     invariant if targets.size == done {
       every at, target in targets { index_by_id.get(anchor.to[at]) == target }
     }

@@ -95,11 +95,23 @@ column 8 en > column.en
 column 270 ar > column.ar
 expect column.en column.ar 1 '150,000 boxes at fault.'
 
+# The same boxes are all optional, so only the misplaced ones are left.
+optional='s/"height":20}/"height":20,"optional":true}/g'
+sed "$optional" column.en > optional.en
+sed "$optional" column.ar > optional.ar
+expect optional.en optional.ar 1 '50,000 boxes at fault.'
+
 wrap 6 0 48 40 0 > wrap.en
 wrap 5 250 -58 50 0 > wrap.ar
 wrap 5 250 -58 50 1000000 > wrap.last
 expect wrap.en wrap.ar 0 'No mistakes found.'
 expect wrap.en wrap.last 1 '1 box at fault.'
+
+# No width changes, but the wrap loses its first box and breaks its lines elsewhere.
+wrap 5 260 -48 40 0 | sed 's/{"id":"first"[^}]*},//' > wrap.less
+sed "$optional" wrap.en > wrap.optional
+expect wrap.en wrap.less 1 '1 box at fault.'
+expect wrap.optional wrap.less 0 'No mistakes found.'
 
 chain 8 20 '' > chain.en
 chain 262 30 '' > chain.ar

@@ -20,7 +20,7 @@ contact/actions
 
 With examples/contact.ar.json in second place, it prints `No mistakes found.` A knock-on effect is one that follows from another box's mistake, such as a child that its parent's padding has moved. The exit code is 0 for no mistakes, 1 for some, and 2 if the screen couldn't be checked.
 
-A missing or extra box is taken to have moved the rest of its row. So a small slip in such a row is blamed only once both editions have the same boxes.
+A missing or extra box is taken to have moved the rest of its row. So a small slip in such a row is blamed only once both editions have the same boxes, apart from optional ones.
 
 ## The exports
 Each file is one JSON box, the screen, with the others nested in it. Numbers are pixels, and may have fractions.
@@ -36,6 +36,7 @@ Each file is one JSON box, the screen, with the others nested in it. Numbers are
 | `text` | | Its label. A box that has one must never be drawn backwards. |
 | `keep_direction` | | `true` marks an exception, such as a phone number or a logo. Everything inside it stays as in the original, and the box itself still moves with its parent. A mark in either edition counts. |
 | `flipped` | | `true` if the box has a horizontal flip, which reflects everything inside it. Give its padding, its arrow and its children as they are before the flip. |
+| `optional` | | `true` if the other edition needn't have the box, such as a Hijri date or an offer that only runs in English. |
 | `anchor` | | What the box is attached to, such as `{"edge": "start", "to": ["name", "email"], "at": "end"}`. |
 | `wrap` | | Such as `{"gap": 8}`, if its children that have no anchor flow in lines. |
 
@@ -91,13 +92,24 @@ The two fields lift these limits of the list:
 | A tall box follows only the line that was longest in the original. | Anchoring it to all the lines |
 | A shortened label passes at either edge. | Anchoring its `start` to the parent |
 
-The other limits stay: boxes at their places can overlap or run off the screen, and nothing says where a wrap should break. If a parent and its children all have their original widths, the original's distances are still the only places there, so a wrap can't then break elsewhere.
+The other limits stay: boxes at their places can overlap or run off the screen, and nothing says where a wrap should break. If a parent and its children all have their original widths, the original's distances are still the only places there, so a wrap can't then break elsewhere. But a wrap that has lost or gained a box of its lines counts as having changed its widths, so a box that has flowed to its one place isn't listed.
+
+## A box that only one edition has
+Such a box is reported as missing or extra, unless it's optional in the edition that has it:
+
+```json
+{"id": "hijri", "x": 254, "y": 30, "width": 90, "height": 20, "text": "29 رجب", "optional": true}
+```
+
+It's then not listed or counted, even with `--all`, and its contents aren't checked. If both editions have the box, it's checked like any other. The field works at any depth, in marked groups too. It doesn't apply to the boxes inside, and has no effect on the screen itself.
+
+Its siblings are judged as if it weren't there, and it excuses none of them. So a box that closes up or makes room for it is blamed as misplaced. A wrap may flow on without it, and may break its lines elsewhere for it, but one that only the right-to-left edition has can't push other boxes along its own line. If an anchor names an optional box that the edition lacks, the list above gives the anchored box's places.
 
 ## What's proved and what's tested
 Proved, for every two screens that have been read, with their flips and marks, and at any depth:
-- A screen never passes if it has a missing or an extra box, wrong padding, a misdirected arrow, text or a marked picture that's backwards, or a box at a place that isn't given above. For an anchored or wrapped box that's its one place, whatever the list would allow.
-- If a parent and its children all have exactly their original widths, only the original's distances pass there, so a wrong order in a row can't.
-- A screen passes if it has none of those mistakes, and no siblings have changed order.
+- A screen never passes if it has a missing or an extra box that isn't optional, wrong padding, a misdirected arrow, text or a marked picture that's backwards, or a box at a place that isn't given above. For an anchored or wrapped box that's its one place, whatever the list would allow.
+- If a parent and its children all have exactly their original widths, only the original's distances pass there, so a wrong order in a row can't. This leaves out a wrap that has lost or gained a box of its lines.
+- A screen passes if it has none of those mistakes, and no siblings have changed order, whatever optional boxes only one edition has, and whatever is in them.
 - A screen that doesn't pass has at least one box blamed. What's found is never all knock-on effects.
 - If a parent's padding is wrong, and it and all the children are right for the other direction, then the step that judges those children blames none as misplaced. That the later steps keep to this is only tested.
 - If the only mistake is one box's place, then that box is blamed once, and nothing inside it, beside it or around it is flagged. This is proved where no anchor names it, and no box around it has gained or lost a flip.
@@ -114,9 +126,10 @@ Only tested:
 - Which boxes are on each of a wrap's lines, and their order. The proofs take those from the checker too.
 - An anchored box's place when a sibling that it names is out of place.
 - That a wrong order never passes between a wrap's lines, or in a row where widths have changed.
+- That in a screen with other mistakes, each missing or extra box is listed, and no optional one is.
 - That an original with no anchor and no wrap gets the same report as before those were added.
 - Which box is blamed for any other mistake, for several at once, inside a flip or beside a missing or extra box, and what counts as a knock-on effect.
 - The report's words, numbers and causes.
 - That an export is parsed correctly, and that a faulty one is refused.
 
-Generated designs have rows, columns, lines beside a tall box, text, marks and flips. They're laid out in both directions, and have to pass. With one mistake planted, the right box has to be blamed, with the right numbers and cause. Generated rows have hairlines, empty boxes and fixed columns, and are laid out again with a box more or less. Generated anchors and wraps are laid out again too, and have to pass, or to blame the one box that has slipped. Disorderly screens are compared with a plain model box by box, with and without changed widths, anchors and wraps. So are the flips that they blame and the rows that they excuse, where they have no anchors or wraps.
+Generated designs have rows, columns, lines beside a tall box, text, marks and flips. They're laid out in both directions, and have to pass. With one mistake planted, the right box has to be blamed, with the right numbers and cause. Generated rows have hairlines, empty boxes and fixed columns, and are laid out again with a box more or less. Generated anchors and wraps are laid out again too, and have to pass, or to blame the one box that has slipped. Disorderly screens are compared with a plain model box by box, with and without changed widths, anchors, wraps and optional boxes. So are the flips that they blame and the rows that they excuse, where they have no anchors or wraps. Those also have to get the same report when the optional boxes that only one edition has are deleted.

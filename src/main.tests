@@ -100,3 +100,15 @@ test "the README's anchors and wrap are used in the original, and only there" wi
     expect run_command("circle ar") == CommandResult { exit_code: 2, stderr }
   })
 }
+
+test "the README's optional box may be in either edition alone" with scenarios {
+  text = readme.utf8() else panic("README.md is text")
+  hijri = text.split_text("```json\n").get(2)?.cut_text("```").0 else panic("it shows a box")
+  plain = `{"id": "home", "x": 0, "y": 0, "width": 360, "height": 50, "children": []}`
+  dated = plain.replace("[]", "[{hijri}]")
+  files = [("plain", plain.bytes), ("dated", dated.bytes)]
+  scenarios.run(main, autostart: false, files: files, () => {
+    expect run_command(each("--all plain dated", "--all dated plain"))
+      == CommandResult { stdout: "No mistakes found.\n" }
+  })
+}

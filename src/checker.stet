@@ -337,6 +337,8 @@ fn without_optional(boxes: [read Element]) -> List<read Element> {
 
 // Whether the parent wraps, and has lost or gained a box of its lines.
 fn has_reflowed(parent: Element, lost: [read Element], gained: [read Element]) -> Bool {
+  claim if lost.is_empty() and gained.is_empty() { not result }
+
   parent.wrap_gap is not none and (not gained.is_empty() or lost.any(box => box.anchor is none))
 }
 

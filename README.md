@@ -107,23 +107,25 @@ Its siblings are judged as if it weren't there, and it excuses none of them. So 
 
 ## What's proved and what's tested
 Proved, for every two screens that have been read, with their flips and marks, and at any depth:
-- A screen never passes if it has a missing or an extra box that isn't optional, wrong padding, a misdirected arrow, text or a marked picture that's backwards, or a box at a place that isn't given above. For an anchored or wrapped box that's its one place, whatever the list would allow.
+- A screen never passes if it has a missing or an extra box that isn't optional, wrong padding, a misdirected arrow, backwards text, or a box at a place that isn't given above. For an anchored or wrapped box that's its one place, whatever the list would allow.
+- Nor does it pass if a marked picture is backwards. That means a box with no children, apart from optional ones that only one edition has. A picture with a caption inside it is judged only by its contents, and can pass when it's backwards.
+- A screen passes if it has none of those mistakes, and no siblings have changed order. That holds whatever optional boxes only one edition has, and whatever is in them, but a sibling that has moved for one can still be out of place.
 - If a parent and its children all have exactly their original widths, only the original's distances pass there, so a wrong order in a row can't. This leaves out a wrap that has lost or gained a box of its lines.
-- A screen passes if it has none of those mistakes, and no siblings have changed order, whatever optional boxes only one edition has, and whatever is in them.
 - A screen that doesn't pass has at least one box blamed. What's found is never all knock-on effects.
-- If a parent's padding is wrong, and it and all the children are right for the other direction, then the step that judges those children blames none as misplaced. That the later steps keep to this is only tested.
 - If the only mistake is one box's place, then that box is blamed once, and nothing inside it, beside it or around it is flagged. This is proved where no anchor names it, and no box around it has gained or lost a flip.
-- The step that reads a parent's children finds an anchored or wrapped box in place exactly when it's at its one place. This is proved where the siblings that anchors name are all in their own places.
-- The places on a wrap's line start at the padding, are `gap` apart, and never overlap.
-- A marked group has to move with its parent like any other box, and what's inside it is measured from the left. If it has no flips in it or around it, then moving it whole leaves no mistake inside it, and flipping it never passes.
+- A marked group has to move with its parent like any other box, and what's inside it is measured from the left. Moving it whole leaves no mistake inside it, and flipping it with nothing else changed never passes. Those two are proved where it has no other flips in it or around it.
 - Rounding never makes two distances equal if they're a pixel or more apart.
 - Once the command line has been accepted, the exit code is 0 or 1 only if both files were read and parsed, and then it says whether the checker found anything.
+
+These are proved of one step of the check, and only tested from there to the report:
+- If a parent's padding is wrong, and the padding and all the children would be right in the other direction, no child is blamed as misplaced.
+- An anchored or wrapped box is in place exactly when it's at its one place, so long as the siblings that anchors name are all in theirs.
+- The places on a wrap's line start at the padding, are one gap apart, and never overlap.
 
 The claims' terms are in src/screen_rules.stet, src/box_rules.stet, src/listed_places.stet and src/tied_places.stet. The proofs cover runs that finish: arithmetic overflow and indexes are checked at run time.
 
 Only tested:
-- Which boxes are in a box's row, and which of them is before it. Where widths have changed, the proofs above take that from the checker.
-- Which boxes are on each of a wrap's lines, and their order. The proofs take those from the checker too.
+- Finding rows and lines: which boxes are in each and in what order, the gaps in a row, and that a wrap's places use its own `gap`. The proofs take these from the checker. So where widths have changed, a slip in them could pass a wrong place or report a right one. REVIEWS.md has such a bug, in a wrap whose line is joined by a tall box that only one edition has.
 - An anchored box's place when a sibling that it names is out of place.
 - That a wrong order never passes between a wrap's lines, or in a row where widths have changed.
 - That in a screen with other mistakes, each missing or extra box is listed, and no optional one is.

@@ -57,3 +57,52 @@ Mistakes that pass:
 11. **Two boxes change order vertically,** in a column, or by moving from one row to two lines outside a wrap.
 12. **A label runs off the screen, or under a tall box** that followed another line in the original.
 13. **A centered box is a pixel off,** where its width differs by 0.1 px.
+
+## 2027-01-07, second review, at af90fe2
+One more bug was found, in exports whose numbers have more than three decimals. The code is the same as in the first review, so its bug is still open.
+
+### What was tried
+All of it went through the built program.
+- Exact mirrors with fractions as exporters write them: in full, as 32-bit floats, to one or two decimals, in 64ths, and as equal shares of a parent. This found the bug.
+- 20,000 generated screens, about half with mistakes, against builds from before the last three tickets. Their reports or exit codes were the same wherever a ticket says that they must be.
+- The same screens, placed twice inside another, stretched vertically, and described with other flips. No answer changed. Moving boxes to where the report says always cleared its "misplaced" lines.
+- Grids of equal tiles with one moved, missing or extra, Arabic and escaped ids, escaped keys, faulty command lines and a full disk.
+- Large screens of other shapes. A table of 109,500 cells took 2.5 s, and 1,000 fields that each name 1,000 labels took 0.3 s. A wrap in reverse order is quadratic: 4,000 boxes took 0.3 s, and 20,000 took 8 s.
+
+### Bug: with long fractions, an exact mirror can be blamed, and a box that's a pixel off can pass
+The original:
+
+```json
+{"id": "s", "x": 0, "y": 0, "width": 360, "height": 100, "children": [
+  {"id": "a", "x": 10.4946, "y": 0, "width": 20.0006, "height": 20}]}
+```
+
+The edition:
+
+```json
+{"id": "s", "x": 0, "y": 0, "width": 360, "height": 100, "children": [
+  {"id": "a", "x": 329.5048, "y": 0, "width": 20.0006, "height": 20}]}
+```
+
+**The right answer** is `No mistakes found.`, by rule 1 of NOTES.md. No width has changed, and 360 − 329.5048 − 20.0006 is exactly 10.4946. The two distances are equal, so no rule for rounding them can make them differ. README.md allows fractions, and sets no limit on their digits.
+
+**The program** exits with 1, and blames `s/a` for `misplaced: 10 px from its parent's right edge, should be 11`. It goes wrong in two more ways:
+- With the edition's `x` at 328.5048, the box is exactly one pixel off. It prints `No mistakes found.` and exits with 0. That's against rule 3, and against README.md's "Rounding never makes two distances equal if they're a pixel or more apart", which it lists as proved.
+- It also happens at an exact half pixel. Let a parent with `"wrap": {"gap": 0}` be 320 px wide in the original and 345 in the edition. Fill it with one line of 28 equal cells, with ids from 0, and write their numbers in full. Cell 14 is at its place, 172.5, and is blamed for `misplaced: 173 px from its parent's right edge, should be 172`. Moved to 171.5, it passes. Both are against rule 9.
+
+It's rare for one box, but one box fails a screen. Of 1,000 exactly mirrored screens, each with 100 boxes at random places and widths of six decimals, 28 were blamed.
+
+### For the owner to decide
+These follow README.md or NOTES.md, and each was seen. The numbers go on from the first review's, and parents are 360 px wide.
+
+Reports that a designer may not expect:
+
+14. **An export is rounded to one or two decimals.** A box's distance can then come out as 10.49 in one edition and 10.50 in the other, and it's blamed for a pixel. Of 1,000 correct screens like those above, 212 failed at two decimals, and 927 at one.
+15. **One tile of a grid has moved up its column.** A wrap has 12 equal tiles, 3 to a line, and the edition has the tenth one first. The nine that it passed are blamed, three with "failed to mirror", and it isn't. If the tiles are a pixel narrower in the edition, it alone is blamed.
+16. **A grid of two equal columns gains or loses a tile,** and is said to have "failed to mirror". In a wrap, that's said of the tile that an extra one pushes along. With no `wrap`, it's said of the whole grid when the first of six tiles is missing.
+17. **An original doesn't fit its own `wrap`,** as with boxes 12 px apart and a `gap` of 8. Nothing says so. The true mirror passes until a width changes. Then it's blamed, and an edition with gaps of 8 passes.
+18. **`"text": ""` counts as a label.** An arrow icon that has it, and is correctly mirrored by a flip, is blamed as backwards.
+
+A mistake that isn't listed:
+
+19. **A wrap has several boxes out of order.** With five lines of one box each in reverse order, the whole report is that `a` should come before `b`, even with `--all`. The screen fails, but nothing is said of the other three.

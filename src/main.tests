@@ -62,6 +62,29 @@ test "a screen that can't be checked exits with 2" with scenarios {
   })
 }
 
+test "an arrow with an empty label may be mirrored by a flip, and a real label may not"
+    with scenarios {
+  screen = `{"id": "screen", "x": 0, "y": 0, "width": 360, "height": 640, "children": [`
+  back = `{"id": "back", "y": 0, "width": 24, "height": 24, "arrow": "left", `
+  title = `{"id": "title", "y": 0, "height": 24, `
+  (before, after) = each((`""`, `""`), (`""`, "null"), ("null", `""`))
+  original = "{screen}{back}\"x\": 16, \"text\": {before}}, {title}"
+    + `"x": 48, "width": 100, "text": "Inbox"}]}`
+  edition = "{screen}{back}\"x\": 320, \"flipped\": true, \"text\": {after}}, {title}"
+    + `"x": 232, "width": 80, "text": "الوارد", "flipped": true}]}`
+  stdout = """
+    screen/title
+      backwards: it's drawn as its mirror image (flipped, but should keep its direction)
+
+    1 box at fault.
+
+    """
+  files = [("en", original.bytes), ("ar", edition.bytes)]
+  scenarios.run(main, autostart: false, files: files, () => {
+    expect run_command("en ar --all") == CommandResult { exit_code: 1, stdout }
+  })
+}
+
 const example_files: [(Str, [u8])] = embed "../examples/"
 const readme: [u8] = embed "../README.md"
 

@@ -36,33 +36,36 @@ test "every field is read" {
 
 fn in_pixels(thousandths: Int) -> F64 { F64(thousandths) / 1000.0 }
 
-// Leaves out each field that has its usual value.
-fn exported(box: Element) -> Text {
+// A field that has its usual value is left out, or else is written as false, zero or empty.
+fn exported(box: Element, writes_all: Bool) -> Text {
   var members: List<Text> = [`"id": ` + json.encode(box.id)]
   for (name, value) in [("x", box.x), ("y", box.y), ("width", box.width), ("height", box.height)] {
     members.push("\"{name}\": {in_pixels(value)}")
   }
 
   (left, right) = (in_pixels(box.padding.left), in_pixels(box.padding.right))
-  if box.padding != Padding {} {
-    members.push("\"padding\": \{\"left\": {left}, \"right\": {right}}")
-  }
-
-  if box.arrow is some(arrow) { members.push("\"arrow\": \"{arrow.name}\"") }
-  if box.keeps_direction { members.push(`"keep_direction": true`) }
-  if box.is_flipped { members.push(`"flipped": true`) }
-  if box.has_text { members.push(`"text": ""`) }
-  if box.is_optional { members.push(`"optional": true`) }
-  if not box.children.is_empty() {
-    members.push("\"children\": [{box.children.map(child => exported(child)).join(", ")}]")
+  children = box.children.map(child => exported(child, writes_all))
+  others: List<(Str, Text, Str)> = [
+    ("padding", "\{\"left\": {left}, \"right\": {right}}", `{"left": 0, "right": 0}`),
+    ("arrow", if box.arrow is some(arrow) { "\"{arrow.name}\"" } else { "null" }, "null"),
+    ("keep_direction", "{box.keeps_direction}", "false"),
+    ("flipped", "{box.is_flipped}", "false"),
+    ("text", if box.has_text { `" "` } else { `""` }, `""`),
+    ("optional", "{box.is_optional}", "false"),
+    ("children", "[{children.join(", ")}]", "[]"),
+  ]
+  for (name, value, usual) in others {
+    if writes_all or value != usual { members.push("\"{name}\": {value}") }
   }
 
   "\{{members.join(", ")}}"
 }
 
-test "a screen is read as it was exported" (sketch: Sketch) {
+test "a screen is read as it was exported, whether or not empty fields are left out" (
+  sketch: Sketch,
+) {
   (_, edition) = sketch.editions(each(Scale.all), can_resize: true)
-  expect parse_original(exported(edition)) == edition
+  expect parse(exported(edition, writes_all: each(false, true)), each(Role.all)) == edition
 }
 
 test "a flag that's false is the same as none" {

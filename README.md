@@ -33,7 +33,7 @@ Each file is one JSON box, the screen, with the others nested in it. Numbers are
 | `children` | | A list of boxes. |
 | `padding` | | Such as `{"left": 24, "right": 8}`. `top` and `bottom` are allowed and ignored. |
 | `arrow` | | Where it points: `left`, `right`, `up` or `down`. |
-| `text` | | Its label. A box that has one must never be drawn backwards. |
+| `text` | | Its label. A box that has one must never be drawn backwards. An empty one is the same as none. |
 | `keep_direction` | | `true` marks an exception, such as a phone number or a logo. Everything inside it stays as in the original, and the box itself still moves with its parent. A mark in either edition counts. |
 | `flipped` | | `true` if the box has a horizontal flip, which reflects everything inside it. Give its padding, its arrow and its children as they are before the flip. |
 | `optional` | | `true` if the other edition needn't have the box, such as a Hijri date or an offer that only runs in English. |

@@ -123,7 +123,7 @@ fn read_element(node: json.Node, role: Role) -> Element fails json.Error {
     arrow: read_arrow(node.at("arrow")),
     keeps_direction: node.at("keep_direction").opt_bool() else false,
     is_flipped: node.at("flipped").opt_bool() else false,
-    has_text: node.at("text").opt_text() is not none,
+    has_text: node.at("text").opt_text() is some(text) and not text.is_empty(),
     is_optional: node.at("optional").opt_bool() else false,
     anchor: if role == :original { read_anchor(node.at("anchor")) } else { none },
     wrap_gap: if role == :original { read_wrap(node.at("wrap")) } else { none },

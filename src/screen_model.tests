@@ -354,8 +354,11 @@ fn flowing(original: Drawn, edition: Drawn) -> List<Drawn> {
 }
 
 fn find_lines(edit original: Drawn, edit edition: Drawn) {
-  before = flowing(original, edition)
-  after = before.map(box => copy in_edition(box, edition))
+  before = original.children.filter(box => flows(box, original))
+  after = edition.children.filter(box => {
+    if partner(box, original) is some(same) { flows(same, original) } else { true }
+  })
+
   for edit child in original.children {
     edit other = edition.children.first_where(box => box.source.id == child.source.id) else continue
     (child.level, other.level) = (level_of(child, before), level_of(other, after))

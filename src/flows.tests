@@ -1,0 +1,90 @@
+// Lays out generated wraps whose chips differ in height, and needn't be in both editions. It shares
+// no code with the checker.
+import ./builders { box, high, padded, wrapping }
+import ./checker
+import ./findings { Finding }
+import ./layout { Element }
+
+type Width = Int where 1 <= it <= 60
+type Gap = Int where 0 <= it <= 12
+type Home = both | original | edition
+
+// Where a chip sits on a line that has a tall one.
+table Shape | top: Int | height: Int {
+  high_up   | 0        | 20
+  centered  | 20       | 20
+  low_down  | 40       | 20
+  tall      | 0        | 60
+}
+
+data Chip {
+  width: Width,
+  translated_width: Width?,
+  home: Home,
+  is_optional: Bool,
+  shape: Shape,
+  breaks: Bool,
+  translated_breaks: Bool,
+}
+
+data Flow { gap: Gap, chips: List<Chip> }
+
+// The positions of the chips that an edition has.
+fn Flow.chips_in(self, home: Home) -> List<Int> {
+  List.filled_by(min(@chips.size, 9), at => at).filter(at => [:both, home].has(@chips[at].home))
+}
+
+fn Flow.lay_out(self, order: [Int], home: Home) -> Element {
+  var lines: List<List<Int>> = [[]]
+  for at in order {
+    chip = @chips[at]
+    if if home == :edition { chip.translated_breaks } else { chip.breaks } { lines.push([]) }
+    lines[lines.size - 1].push(at)
+  }
+
+  // The edition is wider, so that its lines may always break elsewhere.
+  width = if home == :edition { 2001 } else { 2000 }
+  var children = List<Element>()
+  for number, line in lines {
+    var start = 16
+    has_tall_chip = line.any(at => @chips[at].shape == :tall)
+    for at in line {
+      chip = @chips[at]
+      length = if home == :edition { chip.translated_width else chip.width } else { chip.width }
+      x = if home == :edition { width - start - length } else { start }
+      y = 70 * number + if has_tall_chip { chip.shape.top } else { 0 }
+      child = high(box("{at}", x, length, y: y), chip.shape.height)
+      children.push(Element { ..child, is_optional: chip.is_optional })
+      start += length + @gap
+    }
+  }
+
+  wrapping(padded(box("s", 0, width, children), 16, 16), @gap)
+}
+
+// Checks an edition that has its chips in this order.
+fn Flow.check(self, order: [Int]) -> List<Finding> {
+  checker.check(@lay_out(@chips_in(:original), :original), @lay_out(order, :edition))
+}
+
+fn has_wrong_order(found: [Finding]) -> Bool {
+  findings.without_knock_ons(found).any(finding => {
+    finding.faults.any(fault => fault.problem is :order(_, _) | :reversed_children(_, _))
+  })
+}
+
+test "a wrap's order is blamed exactly when it's wrong, whatever chips only one edition has" (
+  flow: Flow,
+) {
+  order = flow.chips_in(:edition)
+  expect not has_wrong_order(flow.check(order))
+
+  for first in 0..order.size {
+    for second in first + 1..order.size {
+      var swapped = copy order
+      swapped.swap(first, second)
+      is_wrong = not swapped.filter(at => flow.chips[at].home == :both).is_sorted()
+      expect has_wrong_order(flow.check(swapped)) == is_wrong
+    }
+  }
+}

@@ -5,7 +5,7 @@
 
 ## Rules that must always hold
 1. A correctly mirrored screen is never flagged, even if its translated labels have other widths and have moved its boxes in the ways that README.md lists.
-2. A wrong order in a row, swapped padding or a misdirected arrow never passes.
+2. A wrong order in a row, swapped padding or a misdirected arrow never passes. Nor does a wrong order in a wrap, whatever boxes only one edition has.
 3. Distances from the leading edge are compared in whole pixels. Where no width has changed, a box that's one pixel off never passes. A wrap that has lost or gained a box of its lines counts as having changed its widths.
 4. A misplaced container is blamed once, and children that are correctly placed within it stay unflagged.
 5. A group that's marked to keep its direction keeps it inside, and still moves as a whole with its mirrored parent.
@@ -25,7 +25,7 @@
 - A box's row goes from neighbor to nearest neighbor in the original. A box that covers another isn't its neighbor, but a hairline or an empty box at its edge is. Of several lines that are equally near a tall box, it goes through the one that ends last, then the one that grows most, and then the one whose id sorts last.
 - A tall box follows only the line that was longest in the original. If another line becomes the longest, the box is reported when that line pushes it, and passes when it's left under that line.
 - A line with no height isn't in the row of a box whose top or bottom edge it lies on, and two boxes with no width at one point have no order. Either can be reported when a label pushes it.
-- A box that only one edition has in its parent is missing or extra, unless it's optional there. Either way its contents aren't checked, and its siblings are judged as if it weren't there. The two screens' own ids and places aren't compared.
+- A box that only one edition has in its parent is missing or extra, unless it's optional there. Either way its contents aren't checked, and its siblings are judged as if it weren't there, apart from what README.md says of rows and wraps. The two screens' own ids and places aren't compared.
 - A "misplaced" that has no cause is a knock-on effect if the box shares a row with a missing sibling in the original, or with an extra one in the edition. A wrong order, a "misplaced" that has a cause and the box's other mistakes are still its own.
 - An optional box is no mistake, so nothing is a knock-on effect of it. A box whose anchor names one that the edition lacks has the list's places, and only the other siblings that it names can excuse it.
 - Each distance is rounded, and not their difference, so 10.4 and 10.6 differ, and 9.6 and 10.4 don't. A half pixel rounds up, and anything from 0.495 counts as a half. A box that centering or shared gaps put between two pixels may be at either.

@@ -77,7 +77,7 @@ Each box is only compared with the list and with the one box before it, so other
 
 A named sibling is taken where the edition has it or, if it's out of place, where it should be. If one is missing, the list above gives the box's places. The box's "misplaced" is a knock-on effect if a sibling that it names is out of place or missing. An anchored box still counts in its siblings' rows, and has to keep its order there.
 
-**In a wrap,** the children with no anchor that share a row, directly or through others, are one line. Their order is the original's, line by line from the top, and each from the left. The edition may break its lines anywhere. Each line starts just inside the leading padding, and has its boxes in that order, `gap` apart. A box on a line above one that it should follow is a wrong order.
+**In a wrap,** the children with no anchor that share a row, directly or through others, are one line. A box joins its line even if the other edition lacks it. The boxes' order is the original's, line by line from the top, and each from the left. The edition may break its lines anywhere. Each line starts just inside the leading padding, and has its boxes in that order, `gap` apart. A box on a line above one that it should follow is a wrong order.
 
 An original is refused if an anchor lacks `edge`, has an empty `to`, names something that isn't a sibling, or leads back to its own box. So it is if a wrap lacks `gap` or has a negative one, or if either has an unknown name or value.
 
@@ -125,7 +125,7 @@ These are proved of one step of the check, and only tested from there to the rep
 The claims' terms are in src/screen_rules.stet, src/box_rules.stet, src/listed_places.stet and src/tied_places.stet. The proofs cover runs that finish: arithmetic overflow and indexes are checked at run time.
 
 Only tested:
-- Finding rows and lines: which boxes are in each and in what order, the gaps in a row, and that a wrap's places use its own `gap`. The proofs take these from the checker. So where widths have changed, a slip in them could pass a wrong place or report a right one. REVIEWS.md has such a bug, in a wrap whose line is joined by a tall box that only one edition has.
+- Finding rows and lines: which boxes are in each and in what order, the gaps in a row, and that a wrap's places use its own `gap`. The proofs take these from the checker. So where widths have changed, a slip in them could pass a wrong place or report a right one.
 - An anchored box's place when a sibling that it names is out of place.
 - That a wrong order never passes between a wrap's lines, or in a row where widths have changed.
 - That in a screen with other mistakes, each missing or extra box is listed, and no optional one is.

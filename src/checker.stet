@@ -4,7 +4,7 @@ import ./context { Context }
 import ./details
 import ./direction { Direction }
 import ./findings { Cause, Fault, Finding, Problem }
-import ./layout { Element, Pair }
+import ./layout { Element, Pair, unpaired_children }
 import ./screen_rules { blames_a_box, blames_only, is_faultless, is_only_misplaced, is_right }
 import ./siblings { Verdict }
 
@@ -312,23 +312,6 @@ fn paired_children(parent: Pair) -> List<Pair> {
   }
 
   pairs
-}
-
-// Returns each child of `parent` that `other` lacks.
-fn unpaired_children(parent: Element, other: Element) -> List<read Element> {
-  claim every box in result {
-    parent.children.has(box) and not box_rules.has_partner(box, other)
-  }
-
-  claim every child in parent.children { box_rules.has_partner(child, other) or result.has(child) }
-
-  other_ids = Set.of(other.children.map(child => child.id[..]))
-  var unpaired = List<read Element>()
-  for child in parent.children {
-    if not other_ids.has(child.id) { unpaired.push(child) }
-  }
-
-  unpaired
 }
 
 fn without_optional(boxes: [read Element]) -> List<read Element> {

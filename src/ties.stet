@@ -20,7 +20,7 @@ pub fn find(parent: Pair, children: [Pair]) -> List<Tie> {
       == (parent.original.wrap_gap is not none and children[index].original.anchor is none)
   }
 
-  claim if wrap.has_same_levels(children) {
+  claim if wrap.has_same_levels(parent, children) {
     every a, first in result {
       every b, second in result {
         if first is :wrapped(one) and second is :wrapped(other) {
@@ -32,7 +32,7 @@ pub fn find(parent: Pair, children: [Pair]) -> List<Tie> {
 
   found = find_anchors(parent, children)
   gap = parent.original.wrap_gap else return found
-  seats = wrap.seats(children, gap)
+  seats = wrap.seats(parent, children, gap)
   List.filled_by(children.size, index => if seats[index] is some(seat) {
     Tie.wrapped(seat)
   } else {

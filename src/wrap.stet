@@ -1,5 +1,6 @@
 // Finds the lines that a wrapping parent's children flow in, and where each belongs on its line.
-import ./layout { Pair }
+import ./box_rules
+import ./layout { Pair, unpaired_children }
 import ./rows { Band }
 
 // A flowing box's part in both editions. Lines are numbered from the top.
@@ -12,7 +13,7 @@ pub data Seat {
 }
 
 // Returns each child's seat. One that has an anchor doesn't flow, so it has none.
-pub fn seats(children: [Pair], gap: Int) -> List<Seat?> {
+pub fn seats(parent: Pair, children: [Pair], gap: Int) -> List<Seat?> {
   claim result.size == children.size
   claim every index, seat in result {
     (seat is none) == (children[index].original.anchor is not none)
@@ -26,8 +27,8 @@ pub fn seats(children: [Pair], gap: Int) -> List<Seat?> {
   // Each box is clear of all the earlier ones on its line.
   claim if gap >= 0 { are_apart(result, children, gap) }
 
-  // If nothing has moved up or down, the lines are the original's.
-  claim if has_same_levels(children) {
+  // If nothing has moved up or down, come or gone, the lines are the original's.
+  claim if has_same_levels(parent, children) {
     every a, first in result {
       every b, second in result {
         if first is some(one) and second is some(other) {
@@ -40,9 +41,17 @@ pub fn seats(children: [Pair], gap: Int) -> List<Seat?> {
   flowing = List
     .filled_by(children.size, index => index)
     .filter(index => children[index].original.anchor is none)
-  original_lines = rows.line_numbers(flowing.map(index => Band.of(children[index].original)))
-  lines = rows.line_numbers(flowing.map(index => Band.of(children[index].edition)))
-  prove if has_same_levels(children) { lines == original_lines }
+
+  // A box joins its line even if the other edition lacks it.
+  lost = unpaired_children(parent.original, parent.edition).filter(box => box.anchor is none)
+  gained = unpaired_children(parent.edition, parent.original)
+  original_lines = rows.line_numbers(
+    flowing.map(index => Band.of(children[index].original)) + lost.map(box => Band.of(box))
+  )
+  lines = rows.line_numbers(
+    flowing.map(index => Band.of(children[index].edition)) + gained.map(box => Band.of(box))
+  )
+  prove if has_same_levels(parent, children) { lines == original_lines }
   in_order = List.filled_by(flowing.size, at => at).sorted_by(at => {
     box = children[flowing[at]].original
     (original_lines[at], box.x, box.width > 0, box.y, box.id[..])
@@ -124,10 +133,12 @@ pub spec fn are_apart(all: [Seat?], children: [Pair], gap: Int) -> Bool {
   }
 }
 
-pub spec fn has_same_levels(children: [Pair]) -> Bool {
-  every child in children {
-    child.edition.y == child.original.y and child.edition.height == child.original.height
-  }
+pub spec fn has_same_levels(parent: Pair, children: [Pair]) -> Bool {
+  parent.original.wrap_gap is not none
+    and not box_rules.has_reflowed(parent)
+    and every child in children {
+      child.edition.y == child.original.y and child.edition.height == child.original.height
+    }
 }
 
 // If the first is earlier in the order, it's on a higher line, or else it was no further right.

@@ -285,3 +285,22 @@ test "a tall box joins its line, though only the edition has it" {
 
   expect faults(tags([box("a", 16, 100), box("b", 124, 100)]), mirrored(edition)) == gained
 }
+
+test "a tile that moves up its column is blamed, and not the nine that it passed" {
+  found = checker.check(spelled("abc def ghi jkl", 104), mirrored(spelled("jab cde fgh ikl", 104)))
+  expect report.render(found, false) == """
+    s/j
+      wrong order: should come after a
+
+    1 box at fault, with 9 knock-on effects that --all would list.
+
+    """
+}
+
+test "tiles that are pushed onto their mirror images don't get their wrap blamed" {
+  (before, after) = each(("ab cd ef", "fa bc de"), ("abc def", "fab cde"))
+  width = if before.find(' ') == 2 { 160 } else { 104 }
+  found = faults(spelled(before, width), mirrored(spelled(after, width)))
+  expect found.filter(line => not line.contains("[knock-on]"))
+    == ["s/f wrong order: should come after a (failed to mirror)"]
+}

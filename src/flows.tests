@@ -1,6 +1,6 @@
-// Lays out generated wraps whose chips differ in height, and needn't be in both editions. It shares
-// no code with the checker.
-import ./builders { box, high, padded, wrapping }
+// Lays out generated wraps: chips that differ in height and needn't be in both editions, and tiles
+// that fill their lines. It shares no code with the checker.
+import ./builders { box, flipped, high, kept, padded, wrapping }
 import ./checker
 import ./findings { Finding }
 import ./layout { Element }
@@ -87,4 +87,71 @@ test "a wrap's order is blamed exactly when it's wrong, whatever chips only one 
       expect has_wrong_order(flow.check(swapped)) == is_wrong
     }
   }
+}
+
+type Columns = Int where 1 <= it <= 5
+type Count = Int where 2 <= it <= 12
+
+// Fills each line from the left, with as many tiles as fit in this many columns.
+fn grid(order: [Int], spans: [Int], columns: Int, gap: Int) -> Element {
+  var tiles = List<Element>(), line = 0, used = 0
+  for at in order {
+    if used + spans[at] > columns { (line, used) = (line + 1, 0) }
+    tiles.push(box("{at}", 60 * used, 60 * spans[at] - gap, y: 30 * line))
+    used += spans[at]
+  }
+
+  wrapping(box("s", 0, 60 * columns - gap, tiles), gap)
+}
+
+// The edition is mirrored by its places or by a flip, or else is marked to stay.
+fn blamed_in_each_way(original: Element, edition: Element) -> List<List<Text>> {
+  tiles = edition.children.map(tile => Element { ..tile, x: edition.width - tile.x - tile.width })
+  [Element { ..edition, children: tiles }, flipped(edition), kept(edition)].map(shown => {
+    findings.without_knock_ons(checker.check(original, shown)).map(finding => finding.path)
+  })
+}
+
+test "a tile that moves to another line is blamed alone, whatever it pushes along" (
+  columns: Columns,
+  count: Count,
+  wide_tiles: List<Count>,
+  choice: u8,
+) {
+  spans = List.filled_by(count, at => if wide_tiles.first_items(2).any(tile => tile == at) {
+    min(columns, 2)
+  } else {
+    1
+  })
+
+  order = List.filled_by(count, at => at)
+  original = grid(order, spans, columns, 8)
+  from = Int(choice) % count
+  for to in 0..count {
+    var moved = copy order
+    moved.insert(to, moved.remove(from))
+    edition = grid(moved, spans, columns, 8)
+
+    // Of two neighbors that have changed places, either could be the one that moved.
+    if (to - from).abs() < 2 or original.children[to].y == original.children[from].y { continue }
+    for blamed in blamed_in_each_way(original, edition) { expect blamed == ["s/{from}"] }
+  }
+}
+
+test "a grid that wasn't mirrored is still blamed if a tile has moved in it" (
+  columns: Columns,
+  choice: u8,
+) {
+  (order, spans) = (List.filled_by(20, at => at), List.filled(20, 1))
+  var moved = copy order
+  moved.insert(0, moved.remove(columns + Int(choice) % (20 - columns)))
+
+  // Room to spare at the right shows which way a single column runs.
+  original = Element { ..grid(order, spans, columns, 8), width: 60 * (columns + 1) * 1000 }
+  found = checker.check(original, Element {
+    ..grid(moved, spans, columns, 8),
+    width: original.width + 1000,
+  })
+
+  expect findings.without_knock_ons(found).first()?.path == "s"
 }

@@ -32,7 +32,8 @@
 - A width that differs by less than a pixel is a changed width. A centered box, or a row that fills its parent, can then pass when it's a pixel off.
 - Gaps that differ by at most a pixel count as equal. If a row has as much free room as before, its equal gaps and its margins have to stay as they were.
 - A parent is blamed for its children's direction if at least two are on the wrong side and none is clearly on the right one. One is enough if the parent's padding is wrong and would be right in the other direction, in a marked group too. A child that's laid out wholly the wrong way inside it is a knock-on effect, but an arrow is still its own mistake.
-- Of two boxes in the wrong order, the one that's out of place is blamed. If both are, it's the one that passed more siblings, and then the one that should come first.
+- Of two boxes in the wrong order, the one that's out of place is blamed. If both are, it's the one that passed more siblings, and then the one that should come first. If they flow in a wrap, and either edition has them on different lines, the siblings passed count first, and being out of place second.
+- After a wrong order between a wrap's lines, a later box that has flowed to where the edition's lines put it is a knock-on effect, even if no width has changed. If the other neighbors on those lines are all in order, that's clearly the right direction, unless the wrap's padding runs the wrong way.
 - A box with no anchor that keeps its gap from a misplaced neighbor before it is a knock-on effect. In a wrap, that's the wrap's `gap`, from the box that should be before it on its line.
 - An anchored box's "misplaced" is a knock-on effect if a sibling that it names is out of place or missing, even if it has a cause, or that sibling is a knock-on effect too. A wrong order is still its own.
 - Where boxes would only excuse each other, the one with no anchor that's leftmost in the original is blamed. A box that they excuse, and that excuses none of them, stays a knock-on effect.

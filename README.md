@@ -77,7 +77,7 @@ Each box is only compared with the list and with the one box before it, so other
 
 A named sibling is taken where the edition has it or, if it's out of place, where it should be. If one is missing, the list above gives the box's places. The box's "misplaced" is a knock-on effect if a sibling that it names is out of place or missing. An anchored box still counts in its siblings' rows, and has to keep its order there.
 
-**In a wrap,** the children with no anchor that share a row, directly or through others, are one line. A box joins its line even if the other edition lacks it. The boxes' order is the original's, line by line from the top, and each from the left. The edition may break its lines anywhere. Each line starts just inside the leading padding, and has its boxes in that order, `gap` apart. A box on a line above one that it should follow is a wrong order.
+**In a wrap,** the children with no anchor that share a row, directly or through others, are one line. A box joins its line even if the other edition lacks it. The boxes' order is the original's, line by line from the top, and each from the left. The edition may break its lines anywhere. Each line starts just inside the leading padding, and has its boxes in that order, `gap` apart. A box on a line above one that it should follow is a wrong order. Between lines, the box that passed more siblings is blamed, even if it kept its distance, and those that it pushed along are knock-on effects.
 
 An original is refused if an anchor lacks `edge`, has an empty `to`, names something that isn't a sibling, or leads back to its own box. So it is if a wrap lacks `gap` or has a negative one, or if either has an unknown name or value.
 

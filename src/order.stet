@@ -50,6 +50,7 @@ pub spec fn blames_the_misplaced(standings: [Standing], is_misplaced: [Bool]) ->
 
 // Of two boxes that have changed order, the one to blame is the one that's out of place. If that
 // doesn't decide, it's the one that passed more siblings, and then the one that should come first.
+// Between a wrap's lines a box can move and keep its distance, so the siblings passed count first.
 pub fn standings(
   parent: Pair,
   children: [Pair],
@@ -83,7 +84,12 @@ pub fn standings(
       }
     }
 
-    blames_first = (is_misplaced[first], passed[first]) >= (is_misplaced[second], passed[second])
+    blames_first = if are_on_two_lines(attached[first], attached[second]) {
+      (passed[first], is_misplaced[first]) >= (passed[second], is_misplaced[second])
+    } else {
+      (is_misplaced[first], passed[first]) >= (is_misplaced[second], passed[second])
+    }
+
     (blamed, other) = if blames_first { (first, second) } else { (second, first) }
     if decided[blamed] is :in_order { decided[blamed] = :jumped(other, blames_first) }
     if decided[other] is :displaced(by, _)
@@ -95,6 +101,59 @@ pub fn standings(
   })
 
   break_circles(children, decided)
+}
+
+// Whether both boxes flow in a wrap, and either edition has them on different lines.
+fn are_on_two_lines(first: Tie, second: Tie) -> Bool {
+  first is :wrapped(a)
+    and second is :wrapped(b)
+    and (a.original_line != b.original_line or a.line != b.line)
+}
+
+// Returns the rank of the first box of a wrap that has changed order with one on another line. Any
+// box from there on may have been pushed along.
+pub fn first_crossing(attached: [Tie], decided: [Standing]) -> Int? {
+  var ranks = List<Int>()
+  for index, standing in decided {
+    if standing is :jumped(other, _) | :displaced(other, _)
+        and are_on_two_lines(attached[index], attached[other]) {
+      ranks.push(attached[index].seat().rank)
+    }
+  }
+
+  ranks.min()
+}
+
+// Whether, apart from the boxes that have jumped, some neighbors on a wrap's lines follow each
+// other in this direction, and none do in the other.
+pub fn flows_in(
+  direction: Direction,
+  parent: Pair,
+  children: [Pair],
+  attached: [Tie],
+  decided: [Standing],
+) -> Bool {
+  extents = extents_of(parent, children, direction)
+  var has_neighbors = false
+  for index, tie in attached {
+    :wrapped(seat) = tie else continue
+    previous = seat.previous else continue
+    has_jumped = [previous, index].any(at => {
+      decided[at] is :jumped(over, _) and are_on_two_lines(attached[at], attached[over])
+    })
+
+    if has_jumped { continue }
+    if extents[index].is_before(extents[previous]) { return false }
+    if extents[previous].is_before(extents[index]) { has_neighbors = true }
+  }
+
+  has_neighbors
+}
+
+fn extents_of(parent: Pair, children: [Pair], direction: Direction) -> List<Extent> {
+  children.map(child => {
+    Extent.of(direction.start_of(child.edition, parent.edition), child.edition.width)
+  })
 }
 
 // An anchored box that's beside several lines can be after a wrapped box and before an earlier one,
@@ -147,10 +206,7 @@ fn each_swap(
   direction: Direction,
   visit: fn(Int, Int),
 ) {
-  extents = children.map(child => {
-    Extent.of(direction.start_of(child.edition, parent.edition), child.edition.width)
-  })
-
+  extents = extents_of(parent, children, direction)
   rows.each_two_in_order(children, (first, second) => {
     if not extents[second].is_before(extents[first]) { return }
     if attached[first] is :wrapped(_) and attached[second] is :wrapped(_) { return }

@@ -199,6 +199,16 @@ fn Family.read_tied(self, index: Int, direction: Direction) -> Reading {
   Reading { ..reading, goal, is_carried }
 }
 
+// Whether the child comes after this rank in a wrap, and is where the edition's lines put it, even
+// if no width has changed.
+pub fn Family.has_flowed_after(self, rank: Int, index: Int, direction: Direction) -> Bool {
+  @ties[index] is :wrapped(seat)
+    and seat.rank > rank
+    and @goal_in(intended_room(@parent), index, direction)
+      .pixels()
+      .has(whole(direction.start_of(@children[index].edition, @parent.edition)))
+}
+
 fn Family.goal_in(self, room: Room, index: Int, direction: Direction) -> Goal {
   claim every place: Int {
     if room == box_rules.room_in(@parent) {

@@ -14,7 +14,7 @@ import ./rows { Levels }
 pub data Verdict {
   placements: List<Fault?>,  // what's wrong with each child's place
   reversal: Fault?,          // the parent's fault, if it lays its children out the wrong way
-  shows_direction: Bool,     // some child is where only the intended direction would put it
+  shows_direction: Bool,     // the children are as only the intended direction would put them
 }
 
 // If any child has a fault, then one has a fault that's no knock-on effect.
@@ -92,10 +92,18 @@ pub fn judge(
   standings = order.standings(parent, children, family.ties, direction, is_misplaced)
 
   prove if is_sound { order.blames_the_misplaced(standings, is_misplaced) }
+  has_reversed_padding = details.padding_shows_direction(parent, direction.opposite())
+
+  // A box that jumps between a wrap's lines can push all the others onto their mirror images, and
+  // then only their order shows the direction.
+  crossing = order.first_crossing(family.ties, standings)
   shows_direction = places.any(place => place.is_right_way())
+    or (crossing is not none
+      and not has_reversed_padding
+      and order.flows_in(direction, parent, children, family.ties, standings))
 
   // One child on the wrong side is its own mistake, unless the parent's padding runs that way too.
-  needed = if details.padding_shows_direction(parent, direction.opposite()) { 1 } else { 2 }
+  needed = if has_reversed_padding { 1 } else { 2 }
   if not shows_direction and places.count(place => place.is_wrong_way()) >= needed {
     prove every only: Int {
       not (is_sound and are_placed(parent, children, is_kept, only))
@@ -125,7 +133,9 @@ pub fn judge(
       return Fault { problem, cause: if place.is_wrong_way() { cause } else { none } }
     }
 
-    is_knock_on = standings[index] is :displaced(_, _) or place.intended.fits() or is_excused[index]
+    is_pushed = standings[index] is :displaced(_, _)
+      or (crossing is some(rank) and family.has_flowed_after(rank, index, direction))
+    is_knock_on = is_pushed or place.intended.fits() or is_excused[index]
     position_fault(place, direction, cause, is_knock_on)
   })
 

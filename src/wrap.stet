@@ -5,7 +5,8 @@ import ./rows { Band }
 
 // A flowing box's part in both editions. Lines are numbered from the top.
 pub data Seat {
-  rank: Int,       // in the original's order
+  rank: Int,  // in the original's order
+  original_line: Int,
   line: Int,       // in the edition
   previous: Int?,  // the child that should be before it on that line
   gap: Int,        // from that child
@@ -102,7 +103,7 @@ pub fn seats(parent: Pair, children: [Pair], gap: Int) -> List<Seat?> {
     (index, line) = (flowing[at], lines[at])
     prove found[index] is none
     (previous, offset) = line_ends.get(line) else (none, 0)
-    found[index] = Seat { rank, line, previous, gap, offset }
+    found[index] = Seat { rank, original_line: original_lines[at], line, previous, gap, offset }
     line_ends[line] = (index, offset + children[index].edition.width + gap)
   }
 

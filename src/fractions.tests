@@ -53,3 +53,59 @@ test "the middle of 28 equal cells passes at its half pixel, and not a pixel fro
   expect faults_in(cells(28, 320), mirrored_cells(28, 345, moved: 14))
     == ["s/14 {misplaced(172, 173)}"]
 }
+
+// These numbers are in billionths of a pixel, so that an export can be exact to nine decimals.
+const pixel = 1_000_000_000
+
+type Whole = Int where 1 <= it <= 60
+type Fraction = Int where 0 <= it < pixel
+type Wobble = Int where -9 <= it <= 9
+type Digits = Int where 0 <= it <= 6
+
+// A length, whose fraction is often very near to where rounding changes.
+data Number { whole: Whole, fraction: Fraction?, wobble: Wobble, digits: Digits }
+
+fn Number.value(self) -> Int {
+  @whole * pixel + (@fraction else 495_000_000) + @wobble * Int(10).pow(@digits)
+}
+
+fn written(number: Int, decimals: Int = 9) -> Text { (F64(number) / F64(pixel)).to_fixed(decimals) }
+
+// Checks a box at `x` whose edition is this much further from the leading edge.
+fn slipped_box(x: Int, width: Int, slip: Int, decimals: Int = 9) -> List<Text> {
+  length = written(width, decimals)
+  original = export(360, [(written(x, decimals), length)], each("", `"wrap": {"gap": 0}, `))
+  mirrored_x = 360 * pixel - x - width - slip
+  faults_in(original, export(360, [(written(mirrored_x, decimals), length)]))
+}
+
+test "an exact mirror passes, however many decimals its export is rounded to" (
+  x: Number,
+  width: Number,
+) {
+  expect slipped_box(x.value(), width.value(), 0, decimals: each(1..=9)) == []
+}
+
+test "a box that's a pixel off is reported as a pixel off, however many decimals it has" (
+  x: Number,
+  width: Number,
+) {
+  slip = each(-1, 1)
+  [fault] = slipped_box(x.value(), width.value(), slip * pixel) else panic("it should be blamed")
+  expect [0, 1, 2].any(up => fault == "s/0 {misplaced(x.whole + up + slip, x.whole + up)}")
+}
+
+type Cells = Int where 2 <= it <= 150
+
+test "equal cells pass at their places, and not a pixel from them" (
+  count: Cells,
+  growth: Whole,
+  choice: u8,
+) {
+  (original, width) = (cells(count, 320), 320 + growth)
+  expect faults_in(original, mirrored_cells(count, width)) == []
+
+  moved = each(count / 2, Int(choice) % count)
+  expect faults_in(original, mirrored_cells(count, width, moved))
+    .any(it => it.starts_with("s/{moved} misplaced"))
+}

@@ -13,11 +13,17 @@ pub spec fn distance(child: Element, parent: Element, is_kept: Bool) -> Int {
   if is_kept { child.x } else { parent.width - child.x - child.width }
 }
 
+// A width that's within a thousandth of a pixel of the original's hasn't changed.
+pub spec fn growth_of(box: Pair) -> Int {
+  change = box.edition.width - box.original.width
+  if -1000 < change < 1000 { 0 } else { change }
+}
+
 // A wrap that has reflowed counts as having changed its widths.
 pub spec fn has_same_widths(parent: Pair, children: [Pair]) -> Bool {
   not has_reflowed(parent)
-    and parent.edition.width == parent.original.width
-    and every child in children { child.edition.width == child.original.width }
+    and growth_of(parent) == 0
+    and every child in children { growth_of(child) == 0 }
 }
 
 // The parent wraps, and has lost or gained a box of its lines. The edition's anchors are ignored,
@@ -86,7 +92,7 @@ pub spec fn room_in(parent: Pair) -> Room {
     start: parent.original.padding.left,
     end: parent.original.width - parent.original.padding.right,
     start_shift: 0,
-    end_shift: parent.edition.width - parent.original.width,
+    end_shift: growth_of(parent),
   }
 }
 

@@ -2,7 +2,14 @@
 import ./layout { Anchor, Arrow, Element, Padding, Point }
 
 pub fn box(id: Str, x: Int, width: Int, take children: List<Element> = [], y: Int = 0) -> Element {
-  Element { id, x: x * 1000, y: y * 1000, width: width * 1000, height: 20_000, children }
+  Element {
+    id,
+    x: x * 1_000_000,
+    y: y * 1_000_000,
+    width: width * 1_000_000,
+    height: 20_000_000,
+    children,
+  }
 }
 
 pub fn screen(take children: List<Element>) -> Element { box("s", 0, 300, children) }
@@ -10,7 +17,7 @@ pub fn screen(take children: List<Element>) -> Element { box("s", 0, 300, childr
 pub fn kept(take element: Element) -> Element { Element { ..element, keeps_direction: true } }
 
 pub fn padded(take element: Element, left: Int, right: Int) -> Element {
-  Element { ..element, padding: Padding { left: left * 1000, right: right * 1000 } }
+  Element { ..element, padding: Padding { left: left * 1_000_000, right: right * 1_000_000 } }
 }
 
 pub fn pointing(take element: Element, arrow: Arrow) -> Element { Element { ..element, arrow } }
@@ -22,7 +29,7 @@ pub fn label(take element: Element) -> Element { Element { ..element, has_text: 
 pub fn optional(take element: Element) -> Element { Element { ..element, is_optional: true } }
 
 // Makes a box as high as two others.
-pub fn tall(take element: Element) -> Element { Element { ..element, height: 40_000 } }
+pub fn tall(take element: Element) -> Element { Element { ..element, height: 40_000_000 } }
 
 // `to` is the siblings' ids, with spaces between them.
 pub fn anchored(take element: Element, edge: Point, to: Str = "", at: Point? = none) -> Element {
@@ -33,9 +40,9 @@ pub fn anchored(take element: Element, edge: Point, to: Str = "", at: Point? = n
 }
 
 pub fn high(take element: Element, height: Int) -> Element {
-  Element { ..element, height: height * 1000 }
+  Element { ..element, height: height * 1_000_000 }
 }
 
 pub fn wrapping(take element: Element, gap: Int) -> Element {
-  Element { ..element, wrap_gap: gap * 1000 }
+  Element { ..element, wrap_gap: gap * 1_000_000 }
 }

@@ -18,26 +18,27 @@ test "a box keeps its distance from the leading edge" {
 }
 
 test "distances are compared in whole pixels" {
-  at = each((244_400, 0), (243_600, 0), (244_600, 1), (243_500, 1))
+  at = each((244_400_000, 0), (243_600_000, 0), (244_600_000, 1), (243_500_000, 1))
   edition = screen([Element { ..box("a", 0, 40), x: at.0 }])
   expect check(screen([box("a", 16, 40)]), edition).size == at.1
 }
 
 test "an export's rounding doesn't split a half pixel" {
   // These are 33.3125 wide, and 10.5 from the leading edge.
-  original = Element { ..box("a", 0, 0), x: 10_500, width: 33_313 }
-  expect mistakes(screen([original]), screen([Element { ..original, x: 256_188 }])) == []
+  original = Element { ..box("a", 0, 0), x: 10_500_000, width: 33_313_000 }
+  expect mistakes(screen([original]), screen([Element { ..original, x: 256_188_000 }])) == []
 }
 
 test "each distance is rounded, and not their difference" {
-  (was, now, count) = each((10_400, 10_600, 1), (9600, 10_400, 0))
+  (was, now, count) = each((10_400_000, 10_600_000, 1), (9_600_000, 10_400_000, 0))
   original = screen([Element { ..box("a", 0, 40), x: was }])
-  expect check(original, screen([Element { ..box("a", 0, 40), x: 260_000 - now }])).size == count
+  expect check(original, screen([Element { ..box("a", 0, 40), x: 260_000_000 - now }])).size
+    == count
 }
 
 test "a width that differs by a fraction is a changed width" {
   // Centering it again would put it between 99 and 100 px from the edge.
-  (width, count) = each((101_000, 1), (101_001, 0))
+  (width, count) = each((101_000_000, 1), (101_001_000, 0))
   original = box("a", 99, 101)
   expect check(screen([original]), screen([Element { ..original, width }])).size == count
 }
@@ -231,17 +232,17 @@ test "a line with no height is pushed along with its row" {
   line = Element { ..box("line", 64, 30, y: 10), height: 0 }
   original = screen([box("one", 16, 40), line, box("two", 102, 40)])
   (one, two) = (box("one", 224, 60), box("two", 138, 40))
-  expect mistakes(original, screen([one, Element { ..line, x: 186_000 }, two])) == []
-  expect mistakes(original, screen([one, Element { ..line, x: 206_000 }, two]))
+  expect mistakes(original, screen([one, Element { ..line, x: 186_000_000 }, two])) == []
+  expect mistakes(original, screen([one, Element { ..line, x: 206_000_000 }, two]))
     == ["s/line misplaced: 64 px from its parent's right edge, should be 84"]
 }
 
 test "a hairline that touches a label is pushed by it" {
-  rule = Element { ..box("rule", 76, 0), width: each(333, 0) }
+  rule = Element { ..box("rule", 76, 0), width: each(333_000, 0) }
   original = screen([box("label", 16, 60), rule])
   longer = box("label", 204, 80)
-  expect mistakes(original, screen([longer, Element { ..rule, x: 204_000 - rule.width }])) == []
-  expect mistakes(original, screen([longer, Element { ..rule, x: 224_000 - rule.width }]))
+  expect mistakes(original, screen([longer, Element { ..rule, x: 204_000_000 - rule.width }])) == []
+  expect mistakes(original, screen([longer, Element { ..rule, x: 224_000_000 - rule.width }]))
     == ["s/rule misplaced: 76 px from its parent's right edge, should be 96"]
 }
 
@@ -269,9 +270,9 @@ test "a gap that's too wide is blamed on the first box that it moves" {
 }
 
 test "padding that passes doesn't excuse a child" {
-  original = padded(screen([Element { ..box("a", 0, 40), x: 24_200 }]), 16, 0)
-  edition = screen([Element { ..box("a", 0, 40), x: 235_400 }])
-  expect mistakes(original, Element { ..edition, padding: layout.Padding { right: 16_400 } })
+  original = padded(screen([Element { ..box("a", 0, 40), x: 24_200_000 }]), 16, 0)
+  edition = screen([Element { ..box("a", 0, 40), x: 235_400_000 }])
+  expect mistakes(original, Element { ..edition, padding: layout.Padding { right: 16_400_000 } })
     == ["s/a misplaced: 25 px from its parent's right edge, should be 24"]
 }
 
@@ -493,7 +494,8 @@ test "a marked group that's reflected is blamed once, whichever box has the flip
     kept(box("phone", 0, 100, [label(box("code", 0, 30)), pointing(box("go", 80, 20), :right)]))
   fault = "s/phone wrong order: its children start from the right, should start from the left"
     + " (flipped, but should keep its direction)"
-  expect mistakes(screen([phone]), screen([flipped(Element { ..phone, x: 200_000 })])) == [fault]
+  expect mistakes(screen([phone]), screen([flipped(Element { ..phone, x: 200_000_000 })]))
+    == [fault]
   expect mistakes(screen([phone]), flipped(screen([phone]))) == [fault]
   expect mistakes(screen([phone]), flipped(screen([flipped(phone)]))) == []
 }
@@ -513,7 +515,7 @@ test "a stray flip is blamed for the marked groups and the other flips that it u
   ]
 
   back = pointing(box("back", 0, 20), :left)
-  expect mistakes(screen([back]), flipped(screen([flipped(Element { ..back, x: 280_000 })])))
+  expect mistakes(screen([back]), flipped(screen([flipped(Element { ..back, x: 280_000_000 })])))
     == ["s reflected: a flip reverses everything inside it (mirrored twice)"]
 }
 
@@ -565,8 +567,8 @@ test "of two boxes that end together and grow alike, a row goes through the last
 fn in_unmirrored_row(take original: Element, take edition: Element) -> List<Text> {
   first = box("a", 0, 20)
   mistakes(
-    screen([first, Element { ..original, x: 30_000 }]),
-    screen([first, Element { ..edition, x: 30_000 }]),
+    screen([first, Element { ..original, x: 30_000_000 }]),
+    screen([first, Element { ..edition, x: 30_000_000 }]),
   )
 }
 

@@ -89,9 +89,9 @@ fn Design.arrange(self, edit children: [Element], width: Int, is_translated: Boo
   stacks = @stacks()
   heights = stacks.map(stack => stack.sum(index => children[index].height))
   height = heights.max() else 0
-  free = width - (@leading_padding + @trailing_padding + @content_width(is_translated)) * 1000
+  free = width - (@leading_padding + @trailing_padding + @content_width(is_translated)) * 1_000_000
 
-  var used = Int(@leading_padding) * 1000
+  var used = Int(@leading_padding) * 1_000_000
   for position, stack in stacks {
     widest = stack.map(index => children[index].width).max() else 0
     var y = (height - heights[position]) / 2
@@ -103,7 +103,7 @@ fn Design.arrange(self, edit children: [Element], width: Int, is_translated: Boo
       y += child.height
     }
 
-    used += widest + @gap * 1000
+    used += widest + @gap * 1_000_000
   }
 
   height
@@ -135,18 +135,18 @@ pub fn Design.lay_out(
 
   // An export gives a box's contents as they are before any flip.
   is_mirrored = (edition.is_mirrored and not is_kept) != facing.is_backwards
-  width = @outer_width(edition.is_translated) * 1000
+  width = @outer_width(edition.is_translated) * 1_000_000
   var children = List.filled_by(@children.size, index => {
     @children[index].lay_out("{index}", edition, is_kept, facing)
   })
 
-  line_height = if @has_text and edition.is_translated { 28_000 } else { 20_000 }
+  line_height = if @has_text and edition.is_translated { 28_000_000 } else { 20_000_000 }
   height = max(@arrange(edit children, width, edition.is_translated), line_height)
   if is_mirrored {
     for edit child in children { child.x = width - child.x - child.width }
   }
 
-  sides = (@leading_padding * 1000, @trailing_padding * 1000)
+  sides = (@leading_padding * 1_000_000, @trailing_padding * 1_000_000)
   (left, right) = if is_mirrored { (sides.1, sides.0) } else { sides }
   Element {
     id,

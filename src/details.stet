@@ -22,7 +22,7 @@ pub fn padding_fault(
 
   // Sides that differ by a pixel never pass if they were left as they were.
   claim if direction == :right_to_left and edition == original {
-    if (original.left - original.right).abs() >= 1000 { result is not none }
+    if (original.left - original.right).abs() >= 1_000_000 { result is not none }
   }
 
   if padding_fits(original, edition, direction) { return none }

@@ -147,10 +147,10 @@ test "a grid that wasn't mirrored is still blamed if a tile has moved in it" (
   moved.insert(0, moved.remove(columns + Int(choice) % (20 - columns)))
 
   // Room to spare at the right shows which way a single column runs.
-  original = Element { ..grid(order, spans, columns, 8), width: 60 * (columns + 1) * 1000 }
+  original = Element { ..grid(order, spans, columns, 8), width: 60 * (columns + 1) * 1_000_000 }
   found = checker.check(original, Element {
     ..grid(moved, spans, columns, 8),
-    width: original.width + 1000,
+    width: original.width + 1_000_000,
   })
 
   expect findings.without_knock_ons(found).first()?.path == "s"

@@ -54,6 +54,19 @@ test "the middle of 28 equal cells passes at its half pixel, and not a pixel fro
     == ["s/14 {misplaced(172, 173)}"]
 }
 
+test "a width that differs by less than a thousandth of a pixel hasn't changed" {
+  // If it had, centering would let the box be at 99 or 100.
+  original = export(360, [("99.5", "161")])
+  expect faults_in(original, export(360, [("100.4", "161.00002")]))
+    == ["s/0 {misplaced(99, 100)} (failed to mirror)"]
+}
+
+test "a gap of 24 px is no wider for being written as a 32-bit float" {
+  original =
+    export(360, [("16.100000381469727", "100.19999694824219"), ("140.3000030517578", "203")])
+  expect faults_in(original, export(360, [("223.7", "100.2"), ("16.7", "183")])) == []
+}
+
 // These numbers are in billionths of a pixel, so that an export can be exact to nine decimals.
 const pixel = 1_000_000_000
 

@@ -89,6 +89,12 @@ fn Element.apply_flips(edit self, is_parent_reflected: Bool) {
 // The same box in both editions.
 pub data Pair { original: read Element, edition: read Element }
 
+// How much wider the box is in the edition. That can be negative.
+pub fn Pair.growth(self) -> Int {
+  change = @edition.width - @original.width
+  if change.abs() <= pixels.noise { 0 } else { change }
+}
+
 pub fn Pair.changes_flip(self) -> Bool { @original.is_flipped != @edition.is_flipped }
 
 // Returns each child of `parent` that `other` lacks.
@@ -134,9 +140,9 @@ fn read_element(node: json.Node, role: Role) -> Element fails json.Error {
   Element {
     id: node.at("id").text(min: 1),
     x: read_offset(node.at("x")),
-    y: read_offset(node.at("y")),
+    y: pixels.to_thousandths(read_offset(node.at("y"))),
     width: read_length(node.at("width")),
-    height: read_length(node.at("height")),
+    height: pixels.to_thousandths(read_length(node.at("height"))),
     padding: read_padding(node.at("padding")),
     arrow: read_arrow(node.at("arrow")),
     keeps_direction: node.at("keep_direction").opt_bool() else false,

@@ -37,14 +37,15 @@ pub spec fn is_run_into(place: Int, row: [Span], at: Int, room: Room, neighbor: 
   if not 0 < at < row.size { return false }
   start = neighbor else return false
   before = row[at - 1]
-  overlap = (start - place) * 1000 + before.end - before.start + before.growth
-  follows_a_run(start, row, at - 1, room) and overlap >= max(before.end - row[at].start, 0) + 1000
+  overlap = (start - place) * 1_000_000 + before.end - before.start + before.growth
+  follows_a_run(start, row, at - 1, room)
+    and overlap >= max(before.end - row[at].start, 0) + 1_000_000
 }
 
 pub spec fn follows_trailing_edge(place: Int, row: [Span], at: Int, room: Room) -> Bool {
   if not 0 <= at < row.size { return false }
   gaps = gaps_in(row, room)
-  (wide_gaps(gaps, at + 1).size > 0 or every gap in gaps { gap <= 24_000 })
+  (wide_gaps(gaps, at + 1).size > 0 or every gap in gaps { gap <= 24_000_999 })
     and place == nearest_pixel(row[at].start + room.end_shift - growth_of(row[at..]))
 }
 
@@ -63,10 +64,10 @@ pub spec fn stays_centered(place: Int, run: [Span], at: Int, room: Room) -> Bool
   if not 0 <= at < run.size { return false }
   (before, after) = (run[0].start - room.start, room.end - run[run.size - 1].end)
   is_together = every index in 1..run.size {
-    run[index].start - run[index - 1].end <= max(run[0].start, 24_000)
+    run[index].start - run[index - 1].end <= max(run[0].start, 24_000_999)
   }
 
-  if not is_together or not -1000 <= before - after <= 1000 { return false }
+  if not is_together or not -1_000_999 <= before - after <= 1_000_999 { return false }
   (pushed, gained) = (start_after_run(run, 0, at, room), room_gained(run, room))
   if gained == 0 { return place == nearest_pixel(pushed) }
   is_beside(place, pushed - before + (before + after + gained) / 2)
@@ -83,7 +84,7 @@ pub spec fn gaps_in(row: [Span], room: Room) -> [Int] {
 // Those of the first `count` gaps that are within a pixel of the widest of all.
 pub spec fn wide_gaps(gaps: [Int], count: Int) -> [Int] {
   if not 0 <= count <= gaps.size { return [] }
-  gaps[..count].filter(gap => every other in gaps { other <= gap + 1000 })
+  gaps[..count].filter(gap => every other in gaps { other <= gap + 1_000_999 })
 }
 
 pub spec fn room_gained(row: [Span], room: Room) -> Int {
@@ -92,11 +93,11 @@ pub spec fn room_gained(row: [Span], room: Room) -> Int {
 
 pub spec fn growth_of(spans: [Span]) -> Int { spans.sum(span => span.growth) }
 
-pub spec fn nearest_pixel(distance: Int) -> Int { (distance + 505).floor_div(1000) }
+pub spec fn nearest_pixel(distance: Int) -> Int { (distance + 505_000).floor_div(1_000_000) }
 
 // The place is one of the two pixels that the distance is between, or else the one that it's at.
 pub spec fn is_beside(place: Int, distance: Int) -> Bool {
-  place == nearest_pixel(distance - 490) or place == nearest_pixel(distance + 490)
+  place == nearest_pixel(distance - 490_000) or place == nearest_pixel(distance + 490_000)
 }
 
 // A tie goes to the even number.

@@ -45,7 +45,11 @@ test "a box that's a little off is reported with both distances" (
   parent = screen.pick(choice, spot => not spot.box.children.is_empty()) else return
   index = Int(choice) % parent.box.children.size
   right = parent.box.children[index]
-  moved = Element { ..right, x: right.x + if is_nearer { -nudge * 1000 } else { nudge * 1000 } }
+  moved = Element {
+    ..right,
+    x: right.x + if is_nearer { -nudge * 1_000_000 } else { nudge * 1_000_000 },
+  }
+
   screen.change(parent, box => box.children[index] = moved)
 
   mistake = misplaced(parent, right, moved)
@@ -78,7 +82,10 @@ test "a box that's far out of place is all that's listed, whatever the widths an
 ) {
   var screen = any_screen(design)
   spot = screen.pick(choice, spot => spot.path != "s") else return
-  screen.change(spot, box => box.x += if is_to_the_left { -900_000_000 } else { 900_000_000 })
+  screen.change(
+    spot,
+    box => box.x += if is_to_the_left { -900_000_000_000 } else { 900_000_000_000 },
+  )
 
   expect checker.check(screen.original, screen.edition).map(finding => finding.path) == [spot.path]
   expect screen.mistakes().size == 1
@@ -86,7 +93,7 @@ test "a box that's far out of place is all that's listed, whatever the widths an
 
 // Whether the child is off center, with no sibling beside it.
 fn is_alone_on_one_side(child: Element, parent: Element) -> Bool {
-  (2 * child.x + child.width - parent.width).abs() >= 1000
+  (2 * child.x + child.width - parent.width).abs() >= 1_000_000
     and parent.children.count(
       other => other.y < child.y + child.height and child.y < other.y + other.height
     ) == 1
@@ -116,7 +123,7 @@ test "swapped padding is reported with both sides and its cause" (design: Design
   padding = spot.box.padding
   screen.change(spot, box => box.padding = Padding { left: padding.right, right: padding.left })
 
-  sides = (padding.left / 1000, padding.right / 1000)
+  sides = (padding.left / 1_000_000, padding.right / 1_000_000)
   (left, right) = if spot.is_backwards { (sides.1, sides.0) } else { sides }
   mistake = "{spot.path} swapped padding: {right} px left and {left} right,"
     + " should be {left} px left and {right} right"

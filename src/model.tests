@@ -219,7 +219,7 @@ test "moving a container changes nothing that's found inside it" (sketch: Sketch
   found = checker.check(original, edition)
   for index, container in edition.children.first_items(2) {
     var moved = copy edition
-    moved.children[index].x += Int(pixels) * 1000
+    moved.children[index].x += Int(pixels) * 1_000_000
     expect faults_inside(checker.check(original, moved), container)
       == faults_inside(found, container)
   }

@@ -2,7 +2,7 @@
 // doesn't say what a box is attached to, so this returns each place that the original's spacing
 // supports. All distances are from the parent's leading edge, so direction plays no part here.
 import ./listed_places { nearest_pixel }
-import ./pixels { one_pixel, whole }
+import ./pixels { noise, one_pixel, whole }
 
 // A box's extent in the original, and how much wider it is in the edition. That can be negative.
 pub data Span { start: Int, end: Int, growth: Int }
@@ -13,7 +13,7 @@ pub data Room { start: Int, end: Int, start_shift: Int, end_shift: Int }
 
 // A gap up to this wide may be no more than the usual spacing between neighbors. A row with no
 // wider gap is too full to show where its spare room goes.
-const ordinary_gap = 24 * one_pixel
+const ordinary_gap = 24 * one_pixel + noise
 
 spec fn is_unchanged(row: [Span], room: Room) -> Bool {
   room.start_shift == 0 and room.end_shift == 0 and every span in row { span.growth == 0 }
@@ -227,7 +227,7 @@ fn gaps_of(row: [Span], room: Room) -> List<Int> {
 }
 
 // Gaps that are meant to be equal differ by a pixel when their total doesn't divide evenly.
-fn is_about(gap: Int, other: Int) -> Bool { (gap - other).abs() <= one_pixel }
+fn is_about(gap: Int, other: Int) -> Bool { (gap - other).abs() <= one_pixel + noise }
 
 // Shared space can put a box between two pixels, and a layout may then choose either one.
-pub fn snapped(start: Int) -> List<Int> { [whole(start - 490), whole(start + 490)] }
+pub fn snapped(start: Int) -> List<Int> { [whole(start - 490_000), whole(start + 490_000)] }

@@ -3,10 +3,10 @@ import ./places_model { Frame, Slot }
 // Takes each box as (start, end, growth) in whole pixels, in a parent that's 300 wide.
 fn allowed(boxes: [(Int, Int, Int)], at: Size, parent_growth: Int = 0) -> List<Int> {
   row = boxes.map(((start, end, growth)) => {
-    Span { start: start * 1000, end: end * 1000, growth: growth * 1000 }
+    Span { start: start * 1_000_000, end: end * 1_000_000, growth: growth * 1_000_000 }
   })
 
-  room = Room { start: 0, end: 300_000, start_shift: 0, end_shift: parent_growth * 1000 }
+  room = Room { start: 0, end: 300_000_000, start_shift: 0, end_shift: parent_growth * 1_000_000 }
   Set.of(allowed_starts(row, at, room, none)).keys().sorted()
 }
 
@@ -42,10 +42,10 @@ test "a centered title may stay centered, on either side of a half pixel" {
 test "a centered row may stay centered, even if it nearly fills the room inside the padding" {
   expect allowed([(50, 70, 0), (78, 250, -100)], 0) == [50, 100, 150]
   row = [
-    Span { start: 16_000, end: 36_000, growth: 0 },
-    Span { start: 44_000, end: 84_000, growth: -10_000 },
+    Span { start: 16_000_000, end: 36_000_000, growth: 0 },
+    Span { start: 44_000_000, end: 84_000_000, growth: -10_000_000 },
   ]
-  room = Room { start: 16_000, end: 84_000, start_shift: 0, end_shift: 0 }
+  room = Room { start: 16_000_000, end: 84_000_000, start_shift: 0, end_shift: 0 }
   expect Set.of(allowed_starts(row, 0, room, none)) == Set.of([16, 21, 26])
 }
 
@@ -60,23 +60,23 @@ test "a full row may be aligned to either edge, or centered" {
 
 // These few values make equal gaps common, and fall on both sides of each limit.
 table Gap  | size: Int {
-  overlap  | -4000
+  overlap  | -4_000_000
   touching | 0
-  usual    | 8000
-  ordinary | 24_000
-  beyond   | 24_200
-  wide     | 40_000
-  as_wide  | 41_000
-  wider    | 41_200
+  usual    | 8_000_000
+  ordinary | 24_000_000
+  beyond   | 24_200_000
+  wide     | 40_000_000
+  as_wide  | 41_000_000
+  wider    | 41_200_000
 }
 
 table Growth    | size: Int {
   same          | 0
-  shrunk        | -8000
-  tiny          | 400
-  fills_gap     | 8000
-  overflows_gap | 8200
-  large         | 31_000
+  shrunk        | -8_000_000
+  tiny          | 400_000
+  fills_gap     | 8_000_000
+  overflows_gap | 8_200_000
+  large         | 31_000_000
 }
 
 type Padding = Int where 0 <= it <= 40
@@ -87,10 +87,15 @@ test "a box is allowed the places that a plain model lists, and no others" (
   parent_growth: Growth,
   padding: Padding,
 ) {
-  var slots = List<Slot>(), end = padding * 1000
+  var slots = List<Slot>(), end = padding * 1_000_000
   for (gap, growth) in boxes.first_items(8) {
-    slots.push(Slot { start: end + gap.size, width: 30_000, new_width: 30_000 + growth.size })
-    end += gap.size + 30_000
+    slots.push(Slot {
+      start: end + gap.size,
+      width: 30_000_000,
+      new_width: 30_000_000 + growth.size,
+    })
+
+    end += gap.size + 30_000_000
   }
 
   row = slots.map(slot => {
@@ -98,7 +103,7 @@ test "a box is allowed the places that a plain model lists, and no others" (
   })
 
   end += last_gap.size
-  room = Room { start: padding * 1000, end, start_shift: 0, end_shift: parent_growth.size }
+  room = Room { start: padding * 1_000_000, end, start_shift: 0, end_shift: parent_growth.size }
   frame = Frame { leading: room.start, trailing: 0, width: end, new_width: end + room.end_shift }
   for at in 0..row.size {
     // The neighbor is at each place that it may have, and at one that it may not.
@@ -123,12 +128,12 @@ test "a box can't stay under a neighbor that has grown a little and been pushed 
 
 test "a box may keep to the trailing edge, wherever its neighbor has been pushed" {
   row = [
-    Span { start: 0, end: 30_000, growth: -20_000 },
-    Span { start: 38_000, end: 68_000, growth: 20_000 },
-    Span { start: 200_000, end: 230_000, growth: 0 },
-    Span { start: 238_000, end: 268_000, growth: 0 },
+    Span { start: 0, end: 30_000_000, growth: -20_000_000 },
+    Span { start: 38_000_000, end: 68_000_000, growth: 20_000_000 },
+    Span { start: 200_000_000, end: 230_000_000, growth: 0 },
+    Span { start: 238_000_000, end: 268_000_000, growth: 0 },
   ]
-  room = Room { start: 0, end: 276_000, start_shift: 0, end_shift: 0 }
+  room = Room { start: 0, end: 276_000_000, start_shift: 0, end_shift: 0 }
   expect Set.of(allowed_starts(row, 3, room, neighbor: 220)) == Set.of([238, 258])
 }
 

@@ -1,12 +1,13 @@
 // A plain model of README.md's list of places. It lays a row out again in each way that's listed,
-// and shares no code with the checker. Distances are in thousandths, and are multiples of 100.
+// and shares no code with the checker. Distances are in millionths, and are whole tenths of a
+// pixel.
 
 pub data Slot { start: Int, width: Int, new_width: Int }
 
 // A parent's padding, and its width in each edition.
 pub data Frame { leading: Int, trailing: Int, width: Int, new_width: Int }
 
-pub fn rounded(distance: Int) -> Int { (distance + 500).floor_div(1000) }
+pub fn rounded(distance: Int) -> Int { (distance + 500_000).floor_div(1_000_000) }
 
 // Returns the distances, in whole pixels, at which `row[at]` may sit if the box before it is at
 // `neighbor`.
@@ -16,13 +17,13 @@ pub fn listed_places(row: [Slot], at: Size, frame: Frame, neighbor: Int?) -> Set
   if neighbor is some(start)
       and at > 0
       and starts_from_leading_edge(row, at - 1, gaps).map(rounded).has(start) {
-    end = start * 1000 + row[at - 1].new_width
-    places.retain(place => place * 1000 - end > min(gaps[at], 0) - 1000)
+    end = start * 1_000_000 + row[at - 1].new_width
+    places.retain(place => place * 1_000_000 - end > min(gaps[at], 0) - 1_000_000)
   }
 
   widest = gaps.max() else panic("a row has gaps")
-  is_wide = gaps.map(gap => gap >= widest - 1000)
-  if is_wide[..at + 1].has(true) or widest <= 24_000 {
+  is_wide = gaps.map(gap => gap >= widest - 1_000_000)
+  if is_wide[..at + 1].has(true) or widest <= 24_000_000 {
     places.add(rounded(frame.new_width - frame.trailing - length_of(row, gaps, at, row.size)))
   }
 
@@ -74,8 +75,8 @@ fn shared_places(row: [Slot], at: Size, frame: Frame, is_wide: [Bool]) -> List<I
 fn centered_places(row: [Slot], at: Size, frame: Frame) -> List<Int> {
   gaps = gaps_of(row, frame)
   inner = gaps[1..row.size]
-  if (gaps[0] - gaps[row.size]).abs() > 1000 { return [] }
-  if inner.any(gap => gap > 24_000 and gap > row[0].start) { return [] }
+  if (gaps[0] - gaps[row.size]).abs() > 1_000_000 { return [] }
+  if inner.any(gap => gap > 24_000_000 and gap > row[0].start) { return [] }
 
   offset = length_of(row, gaps, 0, at)
   if new_free_room(row, frame) == gaps.sum() { return [rounded(row[0].start + offset)] }
@@ -83,5 +84,5 @@ fn centered_places(row: [Slot], at: Size, frame: Frame) -> List<Int> {
 }
 
 fn pixels_around(numerator: Int, denominator: Int) -> List<Int> {
-  [numerator.floor_div(denominator * 1000), numerator.ceil_div(denominator * 1000)]
+  [numerator.floor_div(denominator * 1_000_000), numerator.ceil_div(denominator * 1_000_000)]
 }

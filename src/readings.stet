@@ -12,7 +12,7 @@ import ./ties { Tie }
 
 // How a child's place looks if its parent is taken to run in one direction.
 pub data Reading {
-  start: Int,              // in thousandths of a pixel
+  start: Int,              // in millionths of a pixel
   distance: Int,           // the same in whole pixels
   nearest_allowed: Int,    // in whole pixels
   nearest_if_turned: Int,  // the allowed place that's nearest to its mirror image
@@ -63,9 +63,7 @@ pub type Family {
 pub fn Family.of(parent: Pair, children: [Pair], is_reflowed: Bool) -> Family {
   proved require is_reflowed == box_rules.has_reflowed(parent)
 
-  is_resized = is_reflowed
-    or parent.edition.width != parent.original.width
-    or children.any(child => child.edition.width != child.original.width)
+  is_resized = is_reflowed or parent.growth() != 0 or children.any(child => child.growth() != 0)
   Family {
     parent,
     children,
@@ -290,8 +288,7 @@ fn read_listed(
   claim result.is_exact()
     == listed_places.is_listed(place, row, at, box_rules.room_in(parent), neighbor)
   claim if has_right_padding(parent, is_kept) { result.is_carried == result.is_exact() }
-  claim if parent.edition.width == parent.original.width
-      and every span in row { span.growth == 0 } {
+  claim if parent.growth() == 0 and every span in row { span.growth == 0 } {
     at < row.size and result.is_exact() == (place == listed_places.nearest_pixel(row[at].start))
   }
 
@@ -311,7 +308,7 @@ fn intended_room(parent: Pair) -> Room {
     start: parent.original.padding.left,
     end: parent.original.width - parent.original.padding.right,
     start_shift: 0,
-    end_shift: parent.edition.width - parent.original.width,
+    end_shift: parent.growth(),
   }
 }
 

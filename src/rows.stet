@@ -116,7 +116,7 @@ pub fn Rows.of(children: [Pair]) -> Rows {
   claim result.spans.size == children.size
   claim every index, child in children {
     span = result.spans[index]
-    span.start == child.original.x and span.growth == child.edition.width - child.original.width
+    span.start == child.original.x and span.growth == child.growth()
   }
 
   claim every index, neighbor in result.previous { neighbor != index }
@@ -130,7 +130,7 @@ pub fn Rows.of(children: [Pair]) -> Rows {
   spans = children.map(child => Span {
     start: child.original.x,
     end: child.original.x + child.original.width,
-    growth: child.edition.width - child.original.width,
+    growth: child.growth(),
   })
 
   var previous = List<Int?>(), next = List<Int?>()

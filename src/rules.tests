@@ -24,7 +24,7 @@ test "a box that's moved is blamed, and nothing else is" (
   pixels: i8,
 ) {
   var edition = design.lay_out("s", untranslated)
-  path = change_box(edit edition, turns, box => box.x += Int(pixels) * 1000)
+  path = change_box(edit edition, turns, box => box.x += Int(pixels) * 1_000_000)
   if path == "s" or pixels == 0 { return }
   expect blamed(design, edition) == [path]
 }
@@ -83,7 +83,7 @@ fn shows_a_flip(design: Design, box: Element, is_in_marked_group: Bool) -> Bool 
     or box.arrow is not none
     or box.padding.left != box.padding.right
     or (is_kept and box.children.is_empty())
-    or box.children.any(child => (2 * child.x + child.width - box.width).abs() >= 1000)
+    or box.children.any(child => (2 * child.x + child.width - box.width).abs() >= 1_000_000)
     or List.filled_by(box.children.size, index => index).any(index => {
       shows_a_flip(design.children[index], box.children[index], is_kept)
     })
@@ -106,7 +106,7 @@ fn has_a_direction(box: Element) -> Bool {
   not box.keeps_direction
     and (box.arrow is not none
       or box.padding.left != box.padding.right
-      or box.children.any(child => (2 * child.x + child.width - box.width).abs() >= 1000)
+      or box.children.any(child => (2 * child.x + child.width - box.width).abs() >= 1_000_000)
       or box.children.any(has_a_direction))
 }
 

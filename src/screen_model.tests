@@ -253,7 +253,7 @@ fn allowed(child: Drawn, original: Drawn, edition: Drawn, is_from_left: Bool) ->
 
   start = try one_place(child, original, edition, is_from_left)
   if is_centered(child) {
-    Set.of([start.floor_div(1000), start.ceil_div(1000)])
+    Set.of([start.floor_div(1_000_000), start.ceil_div(1_000_000)])
   } else {
     Set.of([rounded(start)])
   }

@@ -8,13 +8,13 @@ type Line = Int where 0 <= it <= 2
 // The size of a step. With small ones boxes often tie, and with large ones gaps can be wide.
 // Both are fifths of a pixel, so that no distance is near a half.
 pub table Scale | step: Int {
-  small         | 200
-  large         | 2200
+  small         | 200_000
+  large         | 2_200_000
 }
 
 table Height | size: Int {
-  usual      | 8000
-  tall       | 16_000
+  usual      | 8_000_000
+  tall       | 16_000_000
   flat       | 0
 }
 
@@ -75,7 +75,7 @@ fn Sketch.original(self, id: Str, step: Int) -> Element {
   Element {
     id,
     x: @x * step,
-    y: @line * 4000,
+    y: @line * 4_000_000,
     width: @width * step,
     height: @height.size,
     padding: Padding { left: @left * step, right: @right * step },
@@ -112,7 +112,7 @@ fn Sketch.edition(
   if @slip is some(:other_padding(steps)) { box.padding.left = steps * step }
   if @slip == :flipped { box.is_flipped = not @is_flipped }
   if @slip == :renamed { box.id.add("'") }
-  if @slip == :lowered { box.y += 5000 }
+  if @slip == :lowered { box.y += 5_000_000 }
 
   for index, sketch in @children {
     var child = sketch.edition(box.children[index], is_kept, step, can_resize)

@@ -89,5 +89,5 @@ pub fn Spot.starts_from_right(self) -> Bool { @is_kept == @is_backwards }
 // Returns a child's distance from this box's leading edge, in whole pixels.
 pub fn Spot.distance_to(self, child: Element) -> Int {
   distance = if @starts_from_right() { @box.width - child.x - child.width } else { child.x }
-  (distance + 505).floor_div(1000)
+  (distance + 505_000).floor_div(1_000_000)
 }

@@ -7,25 +7,25 @@ import ./layout { Element }
 // These few values fall on both sides of a half pixel, and make touching boxes common.
 table Extent | size: Int {
   nothing    | 0
-  hairline   | 333
-  half       | 500
-  pixel      | 1000
-  icon       | 20_000
-  label      | 61_250
+  hairline   | 333_000
+  half       | 500_000
+  pixel      | 1_000_000
+  icon       | 20_000_000
+  label      | 61_250_000
 }
 
 data Item { gap: Extent, width: Extent, translated_width: Extent, height: Extent }
 
 // Lays the items out one after another, centered on one line, in a parent with room to spare.
 fn strip(items: [Item], is_edition: Bool) -> Element {
-  width = 2_000_000
-  var children = List<Element>(), end = 16_000
+  width = 2_000_000_000
+  var children = List<Element>(), end = 16_000_000
   for index, item in items {
     (start, length) = (end + item.gap.size, item.width_in(is_edition))
     children.push(Element {
       id: "{index}",
       x: if is_edition { width - start - length } else { start },
-      y: 40_000 - item.height.size / 2,
+      y: 40_000_000 - item.height.size / 2,
       width: length,
       height: item.height.size,
     })
@@ -33,7 +33,7 @@ fn strip(items: [Item], is_edition: Bool) -> Element {
     end = start + length
   }
 
-  Element { id: "s", x: 0, width, height: 80_000, children }
+  Element { id: "s", x: 0, width, height: 80_000_000, children }
 }
 
 fn Item.width_in(self, is_edition: Bool) -> Int {
@@ -97,7 +97,7 @@ test "where a translated row is blamed for not mirroring, none of its boxes is" 
   }
 
   for spare in 0..max(end, translated_end) {
-    width = (max(end, translated_end) + spare) * 1000
+    width = (max(end, translated_end) + spare) * 1_000_000
     found = checker.check(Element { ..original, width }, Element { ..edition, width })
     blamed = findings.without_knock_ons(found).map(finding => finding.path)
     if blamed.has("s") { expect blamed == ["s"] }

@@ -20,7 +20,7 @@ pub spec fn is_anchored_at(
     (left, right) = (parent.original.padding.left, parent.original.padding.right)
     (
       twice(anchor.at, left, parent.original.width - right),
-      twice(anchor.at, left, parent.edition.width - right),
+      twice(anchor.at, left, parent.original.width + box_rules.growth_of(parent) - right),
     )
   } else {
     (start, end) = original_span(targets, children)

@@ -74,7 +74,7 @@ test "where no width has changed, a wrapped box has only the original's distance
 
 test "padding that has moved the lines is blamed, and not their boxes" {
   var edition = mirrored(padded(tags(longer_chips()), 16, 20))
-  for edit child in edition.children { child.x -= 4000 }
+  for edit child in edition.children { child.x -= 4_000_000 }
   expect faults(tags(four_chips()), edition).filter(line => not line.contains("[knock-on]"))
     == ["s wrong padding: 16 px left and 20 right, should be 16 px left and 16 right"]
 }
@@ -140,7 +140,8 @@ test "a box is blamed where wrong orders go round in a circle" {
   // a comes before b, which is left of the tall box, which is left of a.
   rail = anchored(high(box("rail", 100, 4), 72), :start)
   original = tags([chip("a", 200, 40), chip("b", 16, 40, line: 1), rail])
-  edition = tags([chip("a", 20, 40, line: 1), chip("b", 190, 40), Element { ..rail, x: 110_000 }])
+  edition =
+    tags([chip("a", 20, 40, line: 1), chip("b", 190, 40), Element { ..rail, x: 110_000_000 }])
   expect faults(original, mirrored(edition)).filter(line => not line.contains("[knock-on]"))
     == ["s/b wrong order: should come after a"]
 }
@@ -186,7 +187,7 @@ test "after a wrap loses a box, the original's distance is no longer a place" {
 
 test "an anchored box follows one that has flowed" {
   dot = anchored(high(box("dot", 328, 8, y: -8), 8), :center, "c", :end)
-  edition = tags([chip("a", 16, 100), chip("c", 124, 100), Element { ..dot, x: 220_000 }])
+  edition = tags([chip("a", 16, 100), chip("c", 124, 100), Element { ..dot, x: 220_000_000 }])
   expect faults(tags(four_chips()[..3] + [dot]), mirrored(edition))
     == ["s/b missing: only the left-to-right edition has it"]
 }
@@ -222,7 +223,7 @@ test "an edition's optional box may push boxes to the next line, but not along i
 
 test "a missing box doesn't excuse a slip on another line" {
   var edition = mirrored(spelled("ab def", each(100, 104)))
-  edition.children[4].x -= 3000
+  edition.children[4].x -= 3_000_000
   found = faults(spelled("abc def", 104), edition)
   expect found.filter(line => not line.contains("[knock-on]")).map(line => copy line[..3])
     == ["s/c", "s/f"]

@@ -6,7 +6,7 @@
 ## Rules that must always hold
 1. A correctly mirrored screen is never flagged, even if its translated labels have other widths and have moved its boxes in the ways that README.md lists.
 2. A wrong order in a row, swapped padding or a misdirected arrow never passes. Nor does a wrong order in a wrap, whatever boxes only one edition has.
-3. Distances from the leading edge are compared in whole pixels. Where no width has changed, a box that's one pixel off never passes. A wrap that has lost or gained a box of its lines counts as having changed its widths.
+3. A box that's less than a quarter of a pixel from an allowed place passes. Otherwise distances from the leading edge are compared in whole pixels. Where no width has changed, an exact mirror always passes and a box that's one pixel off never does, however many decimals the export has. A wrap that has lost or gained a box of its lines counts as having changed its widths.
 4. A misplaced container is blamed once, and children that are correctly placed within it stay unflagged.
 5. A group that's marked to keep its direction keeps it inside, and still moves as a whole with its mirrored parent.
 6. An export that can't be read in full never passes.
@@ -28,8 +28,10 @@
 - A box that only one edition has in its parent is missing or extra, unless it's optional there. Either way its contents aren't checked, and its siblings are judged as if it weren't there, apart from what README.md says of rows and wraps. The two screens' own ids and places aren't compared.
 - A "misplaced" that has no cause is a knock-on effect if the box shares a row with a missing sibling in the original, or with an extra one in the edition. A wrong order, a "misplaced" that has a cause and the box's other mistakes are still its own.
 - An optional box is no mistake, so nothing is a knock-on effect of it. A box whose anchor names one that the edition lacks has the list's places, and only the other siblings that it names can excuse it.
-- Each distance is rounded, and not their difference, so 10.4 and 10.6 differ, and 9.6 and 10.4 don't. A half pixel rounds up, and anything from 0.495 counts as a half. A box that centering or shared gaps put between two pixels may be at either.
-- A width that differs by less than a pixel is a changed width. A centered box, or a row that fills its parent, can then pass when it's a pixel off.
+- Each distance is rounded, and not their difference, so 10.3 and 10.6 differ, and 9.6 and 10.4 don't. A half pixel rounds up, and anything from 0.495 counts as a half. A box that centering or shared gaps put between two pixels may be at either.
+- Numbers are read to six decimals, and `y` and `height` to three. A box that's over 0.999 px from a place is never at it. If the two round alike, the report shows the box a pixel away.
+- The quarter of a pixel is only for places. Padding, and the gap that makes a knock-on effect, are compared in whole pixels. Two boxes that are at their original distances haven't changed order, however those round.
+- A width that differs by a thousandth of a pixel or more is a changed width. A centered box, or a row that fills its parent, can then pass when it's a pixel off.
 - Gaps that differ by at most a pixel count as equal. If a row has as much free room as before, its equal gaps and its margins have to stay as they were.
 - A parent is blamed for its children's direction if at least two are on the wrong side and none is clearly on the right one. One is enough if the parent's padding is wrong and would be right in the other direction, in a marked group too. A child that's laid out wholly the wrong way inside it is a knock-on effect, but an arrow is still its own mistake.
 - Of two boxes in the wrong order, the one that's out of place is blamed. If both are, it's the one that passed more siblings, and then the one that should come first. If they flow in a wrap, and either edition has them on different lines, the siblings passed count first, and being out of place second.
@@ -46,5 +48,5 @@
 - All that runs the wrong way inside a blamed flip is a knock-on effect. Of two nested flips the inner one is blamed, unless the outer one has reversed something else too. So if a stray flip surrounds several others, and reverses nothing else, each of those is blamed.
 - In a marked group, a box that doesn't point left or right, and has no children in either edition, is taken to be a picture, and has to face as it does in the original. An optional child that only one edition has doesn't count. Nothing inside a marked group can opt back in to mirroring.
 - Ids are printed as they are, slashes included, so two boxes can have the same path in a report.
-- An export is refused if it has an unknown field, a negative size or padding, or a number beyond 100,000,000, though `top` and `bottom` aren't looked at. The JSON library also limits it to 1 GiB, and to about 5,000 nested boxes.
+- An export is refused if it has an unknown field, a negative size or padding, or a number beyond 100,000,000, though `top` and `bottom` aren't looked at. The JSON library also limits it to 1 GiB, and to about 5,000 nested boxes. If the widths and gaps of one row or line add up to trillions of pixels, the program may stop with exit code 101.
 - An edition's `anchor` and `wrap` can hold any JSON. The screen's own `anchor` has no effect, and is refused if it has a `to`. A `to` may name a sibling twice.

@@ -51,6 +51,8 @@ The leading edge is the right one, or the left one inside a marked group. If no 
 
 Any other place is a mistake. So is either of the first two, if the box before it has also stayed or moved in one of those ways, and now covers at least a pixel more of it. A row has a gap at each end too. Those gaps, centering and the trailing edge are all measured inside the parent's padding.
 
+A box that's less than a quarter of a pixel from an allowed place passes, before either is rounded. Otherwise they're compared in whole pixels, so 10.4 and 10.6 are the same place, and 10.3 and 10.6 aren't. That allows for an export that's rounded to one decimal or more. But where widths have changed, its rounding can add up to more along a row, and a correct box is then reported.
+
 Unless the original says what a box is attached to, a correct layout that's outside this list is reported. Examples are a row that wraps at a different box in the translation, tabs with half a gap at each end, and a row whose flexible gap is narrower than a fixed gap of over 24 px. And a label that filled its row, with the same gap of up to 24 px at each end, can pass at either edge once it's shorter.
 
 Each box is only compared with the list and with the one box before it, so other overlaps can pass. A label that keeps to the trailing edge may grow over its neighbor, and a label may run off the screen. Nothing vertical is compared, including the order of a column, apart from the order of a wrap's lines.

@@ -1,25 +1,16 @@
 // Works out the one place of an anchored box. All distances are from the parent's leading edge.
 import ./layout { Anchor, Pair, Point }
-import ./pixels { whole }
 import ./placement { Room }
 import ./tied_places
 
-// Where a box should start, before that's rounded.
-pub data Goal { start: Int, is_centered: Bool = false }
-
-pub fn Goal.pixels(self) -> List<Int> {
-  if @is_centered { placement.snapped(@start) } else { [whole(@start)] }
-}
-
-// The box moves with its target's point, less what its own growth adds before its own point.
-pub fn goal(child: Pair, anchor: Anchor, target: Room) -> Goal {
+// The box moves with its target's point, less what its own growth adds before its own point. If a
+// center puts it between two pixels, this returns both.
+pub fn places(child: Pair, anchor: Anchor, target: Room) -> List<Int> {
   growth = child.edition.width - child.original.width
   twice_moved =
     twice(anchor.at, target.start_shift, target.end_shift) - twice(anchor.edge, 0, growth)
-  Goal {
-    start: child.original.x + twice_moved.floor_div(2),
-    is_centered: anchor.edge == :center or anchor.at == :center,
-  }
+  start = child.original.x + twice_moved.floor_div(2)
+  if anchor.edge == :center or anchor.at == :center { placement.snapped(start) } else { [start] }
 }
 
 // Doubled, so that a center is a whole number.

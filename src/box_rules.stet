@@ -2,7 +2,7 @@
 // the screen shows them. Apart from finding a box's row and its tie, this shares no code with the
 // checker.
 import ./layout { Element, Pair }
-import ./listed_places { nearest_pixel }
+import ./listed_places { is_at, nearest_pixel }
 import ./placement { Room }
 import ./rows { Rows }
 import ./tied_places
@@ -46,21 +46,23 @@ pub spec fn has_partner(child: Element, other_parent: Element) -> Bool {
 pub spec fn is_placed(parent: Pair, children: [Pair], index: Int, is_kept: Bool) -> Bool {
   opaque
   child = children.get(index) else return false
-  place = nearest_pixel(distance(child.edition, parent.edition, is_kept))
-  if has_same_widths(parent, children) { return place == nearest_pixel(child.original.x) }
+  start = distance(child.edition, parent.edition, is_kept)
+  if has_same_widths(parent, children) { return is_at(start, child.original.x) }
 
   if ties.find(parent, children) returns found {
     match found.get(index) {
-      some(:anchored(anchor, targets)) =>
+      some(:anchored(anchor, targets)) => any place: Int {
         tied_places.is_anchored_at(place, child, anchor, targets, parent, children, is_kept)
-      some(:wrapped(seat)) => tied_places.is_seated_at(place, seat, parent)
-      else => is_listed_at(place, parent, children, index, is_kept)
+          and is_at(start, place)
+      }
+      some(:wrapped(seat)) => is_at(start, tied_places.seated_place(seat, parent))
+      else => is_listed_at(start, parent, children, index, is_kept)
     }
   }
 }
 
 pub spec fn is_listed_at(
-  place: Int,
+  start: Int,
   parent: Pair,
   children: [Pair],
   index: Int,
@@ -69,7 +71,9 @@ pub spec fn is_listed_at(
   if Rows.of(children) returns neighbors {
     if neighbors.around(index) returns (row, at) {
       neighbor = place_before(parent, children, neighbors, index, is_kept)
-      listed_places.is_listed(place, row, at, room_in(parent), neighbor)
+      any place: Int {
+        listed_places.is_listed(place, row, at, room_in(parent), neighbor) and is_at(start, place)
+      }
     }
   }
 }
@@ -84,7 +88,7 @@ pub spec fn place_before(
 ) -> Int? {
   some(some(previous)) = neighbors.previous.get(index) else return none
   neighbor = children.get(previous) else return none
-  nearest_pixel(distance(neighbor.edition, parent.edition, is_kept))
+  distance(neighbor.edition, parent.edition, is_kept)
 }
 
 pub spec fn room_in(parent: Pair) -> Room {
@@ -146,7 +150,8 @@ pub spec fn have_changed_order(
     return seat.rank < later.rank
       and (later.line < seat.line
         or (later.line == seat.line
-          and is_ahead(second.edition, first.edition, parent.edition, is_kept)))
+          and is_ahead(second.edition, first.edition, parent.edition, is_kept)
+          and not have_stayed(parent, first, second, is_kept)))
   }
 
   have_swapped(parent, first, second, is_kept)
@@ -156,6 +161,15 @@ pub spec fn have_swapped(parent: Pair, first: Pair, second: Pair, is_kept: Bool)
   (comes_before(first.original, second.original, parent.original, true)
       or ends_before(first.original, second.original))
     and comes_before(second.edition, first.edition, parent.edition, is_kept)
+    and not have_stayed(parent, first, second, is_kept)
+}
+
+// Both are at the original's distances, which have them in order, so only rounding has swapped
+// them.
+pub spec fn have_stayed(parent: Pair, first: Pair, second: Pair, is_kept: Bool) -> Bool {
+  nearest_pixel(first.original.x) <= nearest_pixel(second.original.x)
+    and is_at(distance(first.edition, parent.edition, is_kept), first.original.x)
+    and is_at(distance(second.edition, parent.edition, is_kept), second.original.x)
 }
 
 pub spec fn comes_before(a: Element, b: Element, parent: Element, is_kept: Bool) -> Bool {

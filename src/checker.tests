@@ -30,7 +30,7 @@ test "an export's rounding doesn't split a half pixel" {
 }
 
 test "each distance is rounded, and not their difference" {
-  (was, now, count) = each((10_400_000, 10_600_000, 1), (9_600_000, 10_400_000, 0))
+  (was, now, count) = each((10_300_000, 10_600_000, 1), (9_600_000, 10_400_000, 0))
   original = screen([Element { ..box("a", 0, 40), x: was }])
   expect check(original, screen([Element { ..box("a", 0, 40), x: 260_000_000 - now }])).size
     == count

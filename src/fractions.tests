@@ -34,6 +34,16 @@ test "a box passes if it's less than a quarter of a pixel from its place" {
   expect one_box("10.3", each("329.45", "329.4"), "20") == ["s/0 {misplaced(11, 10)}"]
 }
 
+test "rounding doesn't change the order of two boxes that are at their places" {
+  original = export(360, [("10.4", "20"), ("10.5", "20")], each("", `"wrap": {"gap": 0}, `))
+  expect faults_in(original, export(360, [("329.5", "20"), ("329.6", "20")])) == []
+}
+
+test "a box is clear of a neighbor that only rounding has pushed over it" {
+  original = export(360, [("10.4", "20"), ("30.4", "20")])
+  expect faults_in(original, export(360, [("319.5", "30"), ("299.6", "20")])) == []
+}
+
 // Fills a wrap's one line with equal cells from the right, and moves one toward that edge.
 fn mirrored_cells(count: Int, width: Int, moved: Int = -1) -> Text {
   length = F64(width) / F64(count)
@@ -65,6 +75,11 @@ test "a gap of 24 px is no wider for being written as a 32-bit float" {
   original =
     export(360, [("16.100000381469727", "100.19999694824219"), ("140.3000030517578", "203")])
   expect faults_in(original, export(360, [("223.7", "100.2"), ("16.7", "183")])) == []
+}
+
+test "a pixel's slip isn't lost in the seventh decimal" {
+  expect one_box("10.4950004", "328.5049988", "20.0000008") == ["s/0 {misplaced(12, 11)}"]
+  expect one_box("10.4949996", "328.5049998", "20.0000006") == ["s/0 {misplaced(12, 11)}"]
 }
 
 // These numbers are in billionths of a pixel, so that an export can be exact to nine decimals.

@@ -1,8 +1,8 @@
 // README.md's list of the places where a box may sit, as terms for claims. It shares no code with
-// placement.stet, which is proved to agree with it. Places are in whole pixels.
+// placement.stet, which is proved to agree with it. Places aren't rounded.
 import ./placement { Room, Span }
 
-// `neighbor` is the place where the edition has the box before it.
+// `neighbor` is the distance at which the edition has the box before it.
 pub spec fn is_listed(place: Int, row: [Span], at: Int, room: Room, neighbor: Int?) -> Bool {
   0 <= at < row.size
     and ((follows_a_run(place, row, at, room) and not is_run_into(place, row, at, room, neighbor))
@@ -15,7 +15,7 @@ pub spec fn is_listed(place: Int, row: [Span], at: Int, room: Room, neighbor: In
 // It moves by the growth of the boxes from `first` on. If `first` is the box itself, it stays.
 pub spec fn follows_a_run(place: Int, row: [Span], at: Int, room: Room) -> Bool {
   0 <= at < row.size and any first in 0..=at {
-    least_move(row, first) <= 0 and place == nearest_pixel(start_after_run(row, first, at, room))
+    least_move(row, first) <= 0 and place == start_after_run(row, first, at, room)
   }
 }
 
@@ -37,16 +37,20 @@ pub spec fn is_run_into(place: Int, row: [Span], at: Int, room: Room, neighbor: 
   if not 0 < at < row.size { return false }
   start = neighbor else return false
   before = row[at - 1]
-  overlap = (start - place) * 1_000_000 + before.end - before.start + before.growth
-  follows_a_run(start, row, at - 1, room)
-    and overlap >= max(before.end - row[at].start, 0) + 1_000_000
+  reach = before.end - before.start + before.growth - max(before.end - row[at].start, 0)
+  (any run: Int { follows_a_run(run, row, at - 1, room) and is_at(start, run) })
+    and every run: Int {
+      if follows_a_run(run, row, at - 1, room) and is_at(start, run) {
+        (nearest_pixel(run) - nearest_pixel(place)) * 1_000_000 + reach >= 1_000_000
+      }
+    }
 }
 
 pub spec fn follows_trailing_edge(place: Int, row: [Span], at: Int, room: Room) -> Bool {
   if not 0 <= at < row.size { return false }
   gaps = gaps_in(row, room)
   (wide_gaps(gaps, at + 1).size > 0 or every gap in gaps { gap <= 24_000_999 })
-    and place == nearest_pixel(row[at].start + room.end_shift - growth_of(row[at..]))
+    and place == row[at].start + room.end_shift - growth_of(row[at..])
 }
 
 // The widest gaps take equal parts of their new total, and the box is between two of them.
@@ -69,7 +73,7 @@ pub spec fn stays_centered(place: Int, run: [Span], at: Int, room: Room) -> Bool
 
   if not is_together or not -1_000_999 <= before - after <= 1_000_999 { return false }
   (pushed, gained) = (start_after_run(run, 0, at, room), room_gained(run, room))
-  if gained == 0 { return place == nearest_pixel(pushed) }
+  if gained == 0 { return place == pushed }
   is_beside(place, pushed - before + (before + after + gained) / 2)
 }
 
@@ -95,9 +99,17 @@ pub spec fn growth_of(spans: [Span]) -> Int { spans.sum(span => span.growth) }
 
 pub spec fn nearest_pixel(distance: Int) -> Int { (distance + 505_000).floor_div(1_000_000) }
 
+// The distance is less than a quarter of a pixel from the place, or else rounds to the same pixel
+// and isn't nearly a pixel from it.
+pub spec fn is_at(distance: Int, place: Int) -> Bool {
+  -250_000 < distance - place < 250_000
+    or (nearest_pixel(distance) == nearest_pixel(place) and -999_000 <= distance - place <= 999_000)
+}
+
 // The place is one of the two pixels that the distance is between, or else the one that it's at.
 pub spec fn is_beside(place: Int, distance: Int) -> Bool {
-  place == nearest_pixel(distance - 490_000) or place == nearest_pixel(distance + 490_000)
+  place == nearest_pixel(distance - 490_000) * 1_000_000
+    or place == nearest_pixel(distance + 490_000) * 1_000_000
 }
 
 // A tie goes to the even number.

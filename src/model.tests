@@ -42,14 +42,13 @@ test "padding, arrows, drawing and lone boxes are reported as the model says" (s
 }
 
 fn expect_true_of_place(fault: Fault, place: Place) {
-  is_listed = place.listed.has(place.distance)
-  expect if is_listed { fault.cause is none } else { place.causes.has(fault.cause) }
+  expect if place.is_listed { fault.cause is none } else { place.causes.has(fault.cause) }
   if fault.problem is :order(sibling, belongs_before) {
     expect place.passed.has((sibling, belongs_before))
   }
 
   if fault.problem is :position(direction, actual, expected) {
-    expect not is_listed and (direction, actual) == (place.direction, place.distance)
+    expect not place.is_listed and (direction, actual) == (place.direction, place.distance)
     expect place.listed.has(expected)
     if fault.cause is none {
       expect place.listed.all(other => (other - actual).abs() >= (expected - actual).abs())
@@ -66,7 +65,7 @@ test "each box that's outside the list is reported, with its true distances" (sk
     faults = faults_at(found, box.path)
       .filter(fault => { fault.problem is :position(_, _, _) | :order(_, _) })
 
-    if not place.listed.has(place.distance) { expect faults.size == 1 }
+    if not place.is_listed { expect faults.size == 1 }
     for fault in faults { expect_true_of_place(fault, place) }
   }
 }

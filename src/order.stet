@@ -4,6 +4,7 @@ import ./box_rules
 import ./direction { Direction }
 import ./excuses
 import ./layout { Pair }
+import ./pixels { is_at, whole }
 import ./rows { Extent }
 import ./ties { Tie }
 
@@ -209,11 +210,25 @@ fn each_swap(
   extents = extents_of(parent, children, direction)
   rows.each_two_in_order(children, (first, second) => {
     if not extents[second].is_before(extents[first]) { return }
+    if have_stayed(parent, children[first], children[second], direction) { return }
     if attached[first] is :wrapped(_) and attached[second] is :wrapped(_) { return }
     if rows.share_a_row(children[first].edition, children[second].edition) { visit(first, second) }
   })
 
-  if parent.original.wrap_gap is not none { each_swap_in_wrap(attached, extents, visit) }
+  if parent.original.wrap_gap is none { return }
+  each_swap_in_wrap(attached, extents, (first, second) => {
+    is_one_line = attached[first].seat().line == attached[second].seat().line
+    if not (is_one_line and have_stayed(parent, children[first], children[second], direction)) {
+      visit(first, second)
+    }
+  })
+}
+
+// Two boxes that start close together can round in either order, though each is at its old place.
+fn have_stayed(parent: Pair, first: Pair, second: Pair, direction: Direction) -> Bool {
+  whole(first.original.x) <= whole(second.original.x)
+    and is_at(direction.start_of(first.edition, parent.edition), first.original.x)
+    and is_at(direction.start_of(second.edition, parent.edition), second.original.x)
 }
 
 // Each box is only compared with the earlier ones that are on its line or below it, which keeps

@@ -29,6 +29,23 @@ pub fn whole(distance: Int) -> Int {
   (distance + 505_000).floor_div(one_pixel)
 }
 
+// Whether a box at this distance is at this place. A hair less than a pixel counts as a pixel,
+// since reading an export's numbers can lose that much.
+pub fn is_at(distance: Int, place: Int) -> Bool {
+  claim if (distance - place).abs() < 250_000 { result }
+  claim if (distance - place).abs() > 999_000 { not result }
+  claim if 250_000 <= (distance - place).abs() <= 999_000 {
+    result == (whole(distance) == whole(place))
+  }
+
+  apart = (distance - place).abs()
+  apart < one_pixel / 4 or (whole(distance) == whole(place) and apart < one_pixel - noise)
+}
+
+pub fn is_at_any(distance: Int, places: [Int]) -> Bool {
+  places.any(place => is_at(distance, place))
+}
+
 pub proof fn a_pixel_is_never_rounded_away(a: Int, b: Int) {
   claim if a + 1_000_000 <= b { whole(a) < whole(b) }
 }

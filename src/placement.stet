@@ -2,7 +2,7 @@
 // doesn't say what a box is attached to, so this returns each place that the original's spacing
 // supports. All distances are from the parent's leading edge, so direction plays no part here.
 import ./listed_places { nearest_pixel }
-import ./pixels { noise, one_pixel, whole }
+import ./pixels { is_at, noise, one_pixel, whole }
 
 // A box's extent in the original, and how much wider it is in the edition. That can be negative.
 pub data Span { start: Int, end: Int, growth: Int }
@@ -20,11 +20,11 @@ spec fn is_unchanged(row: [Span], room: Room) -> Bool {
 }
 
 spec fn fully_pushed_place(row: [Span], at: Int, room: Room) -> Int {
-  nearest_pixel(listed_places.start_after_run(row, 0, at, room))
+  listed_places.start_after_run(row, 0, at, room)
 }
 
-// Returns the distances, in whole pixels, at which `row[at]` is in its place. `neighbor` is the
-// distance at which the edition has the box before it.
+// Returns the places where `row[at]` may start. `neighbor` is the distance at which the edition has
+// the box before it.
 pub fn allowed_starts(row: [Span], at: Size, room: Room, neighbor: Int?) -> List<Int> {
   require at < row.size
 
@@ -35,7 +35,10 @@ pub fn allowed_starts(row: [Span], at: Size, room: Room, neighbor: Int?) -> List
 
   // A box is in its place if it has moved by just as much as the boxes before it have grown, and
   // so has its neighbor.
-  claim if at == 0 or neighbor is none or neighbor == fully_pushed_place(row, at - 1, room) {
+  claim if at == 0
+      or neighbor is none
+      or (neighbor is some(start)
+        and listed_places.is_at(start, fully_pushed_place(row, at - 1, room))) {
     result.has(fully_pushed_place(row, at, room))
   }
 
@@ -44,23 +47,27 @@ pub fn allowed_starts(row: [Span], at: Size, room: Room, neighbor: Int?) -> List
 
   // If no width has changed, the original's distance is allowed, and no other is.
   claim if is_unchanged(row, room) {
-    result.has(nearest_pixel(row[at].start))
-      and every start in result { start == nearest_pixel(row[at].start) }
+    result.has(row[at].start) and every start in result { start == row[at].start }
   }
 
   var starts = pushed_starts(row, at, room)
-  if first_clear_start(row, at, room, neighbor) is some(clear) {
+  if pushed_place_of_neighbor(row, at, room, neighbor) is some(pushed) {
+    // This is the first pixel at which the box is no further under it than in the original.
+    before = row[at - 1]
+    clear = whole(pushed)
+      + (min(before.end, row[at].start) - before.start + before.growth).floor_div(one_pixel)
+
     // The run that moved the neighbor moves this box clear of it.
     prove every first in 0..at {
       if listed_places.least_move(row, first) <= 0
-          and neighbor == nearest_pixel(listed_places.start_after_run(row, first, at - 1, room)) {
-        starts.has(nearest_pixel(listed_places.start_after_run(row, first, at, room)))
+          and pushed == listed_places.start_after_run(row, first, at - 1, room) {
+        starts.has(listed_places.start_after_run(row, first, at, room))
           and nearest_pixel(listed_places.start_after_run(row, first, at, room)) >= clear
       }
     }
 
-    prove any start in starts { start >= clear }
-    starts.retain(start => start >= clear)
+    prove any start in starts { nearest_pixel(start) >= clear }
+    starts.retain(start => whole(start) >= clear)
   }
 
   starts.append(stretched_starts(row, at, room))
@@ -69,39 +76,15 @@ pub fn allowed_starts(row: [Span], at: Size, room: Room, neighbor: Int?) -> List
   starts
 }
 
-// Returns the distance that rounds to `place`, which is one of the box's allowed starts. A box that
-// centering or shared gaps put there is taken to be at that very pixel.
-pub fn unrounded(place: Int, row: [Span], at: Size, room: Room) -> Int {
-  require at < row.size
-  claim whole(result) == place
-
-  var start = row[at].start + room.start_shift
-  for neighbor in reverse row[..at] {
-    if whole(start) == place { break }
-    start += neighbor.growth
-  }
-
-  trailing = fully_pushed_start(row, at, room) + free_space_change(row, room)
-  if whole(start) == place {
-    start
-  } else if whole(trailing) == place {
-    trailing
-  } else {
-    place * one_pixel
-  }
-}
-
-// Returns the first pixel at which a box is no further under its neighbor than in the original. A
-// neighbor that's out of place doesn't count, since that's its own mistake, and nor does one that's
-// centered or attached to the trailing edge.
-fn first_clear_start(row: [Span], at: Size, room: Room, neighbor: Int?) -> Int? {
+// Returns the place where the box before this one has stayed or been pushed to. A neighbor that's
+// out of place doesn't count, since that's its own mistake, and nor does one that's centered or
+// attached to the trailing edge.
+fn pushed_place_of_neighbor(row: [Span], at: Size, room: Room, neighbor: Int?) -> Int? {
   require at < row.size
 
   start = try neighbor
-  if at == 0 or not pushed_starts(row, at - 1, room).has(start) { return none }
-
-  before = row[at - 1]
-  start + (min(before.end, row[at].start) - before.start + before.growth).floor_div(one_pixel)
+  if at == 0 { return none }
+  pushed_starts(row, at - 1, room).filter(place => is_at(start, place)).min()
 }
 
 // A box moves by the growth of some run of boxes just before it. The run may be empty, or may begin
@@ -114,16 +97,16 @@ fn pushed_starts(row: [Span], at: Size, room: Room) -> List<Int> {
   }
 
   claim result.has(fully_pushed_place(row, at, room))
-  claim if is_unchanged(row, room) { result == [nearest_pixel(row[at].start)] }
+  claim if is_unchanged(row, room) { result == [row[at].start] }
 
   var start = fully_pushed_start(row, at, room), least_move = 0
-  var starts: List<Int> = [whole(start)]
+  var starts: List<Int> = [start]
   for index, neighbor in row[..at] {
     invariant least_move == listed_places.least_move(row, index)
     invariant start == listed_places.start_after_run(row, index, at, room)
     invariant every first in 0..=index {
       if listed_places.least_move(row, first) <= 0 {
-        starts.has(nearest_pixel(listed_places.start_after_run(row, first, at, room)))
+        starts.has(listed_places.start_after_run(row, first, at, room))
       }
     }
 
@@ -135,7 +118,7 @@ fn pushed_starts(row: [Span], at: Size, room: Room) -> List<Int> {
       least_move = min(least_move, 0)
       prove listed_places.least_move(row, index + 1) <= 0
       prove start == listed_places.start_after_run(row, index + 1, at, room)
-      if starts.last() != whole(start) { starts.push(whole(start)) }
+      if starts.last() != start { starts.push(start) }
     }
   }
 
@@ -154,7 +137,7 @@ fn stretched_starts(row: [Span], at: Size, room: Room) -> List<Int> {
   }
 
   claim if is_unchanged(row, room) {
-    every start in result { start == nearest_pixel(row[at].start) }
+    every start in result { start == row[at].start }
   }
 
   gaps = gaps_of(row, room)
@@ -168,14 +151,14 @@ fn stretched_starts(row: [Span], at: Size, room: Room) -> List<Int> {
 
   (pushed, change) = (fully_pushed_start(row, at, room), free_space_change(row, room))
   if change == 0 or wide_before.is_empty() or wide_before.size == wide.size {
-    return [whole(pushed + change)]
+    return [pushed + change]
   }
 
   shares = (wide.sum() + change).mul_div(wide_before.size, wide.size, :half_even)
     else panic("a part of a number fits where all of it does")
   prove shares
     == listed_places.nearest_quotient((wide.sum() + change) * wide_before.size, wide.size)
-  snapped(pushed - wide_before.sum() + shares) + [whole(pushed + change)]
+  snapped(pushed - wide_before.sum() + shares) + [pushed + change]
 }
 
 // A run of boxes that's centered in the original may stay centered. But if it has a large gap
@@ -188,7 +171,7 @@ fn centered_starts(run: [Span], at: Size, room: Room) -> List<Int> {
   }
 
   claim if is_unchanged(run, room) {
-    every start in result { start == nearest_pixel(run[at].start) }
+    every start in result { start == run[at].start }
   }
 
   (before, after) = (run[0].start - room.start, room.end - run[run.size - 1].end)
@@ -196,11 +179,7 @@ fn centered_starts(run: [Span], at: Size, room: Room) -> List<Int> {
   if gaps_of(run, room)[1..run.size].any(gap => gap > max(run[0].start, ordinary_gap)) { return [] }
 
   (pushed, change) = (fully_pushed_start(run, at, room), free_space_change(run, room))
-  if change == 0 {
-    [whole(pushed)]
-  } else {
-    snapped(pushed - before + (before + after + change) / 2)
-  }
+  if change == 0 { [pushed] } else { snapped(pushed - before + (before + after + change) / 2) }
 }
 
 fn fully_pushed_start(row: [Span], at: Size, room: Room) -> Int {
@@ -230,4 +209,6 @@ fn gaps_of(row: [Span], room: Room) -> List<Int> {
 fn is_about(gap: Int, other: Int) -> Bool { (gap - other).abs() <= one_pixel + noise }
 
 // Shared space can put a box between two pixels, and a layout may then choose either one.
-pub fn snapped(start: Int) -> List<Int> { [whole(start - 490_000), whole(start + 490_000)] }
+pub fn snapped(start: Int) -> List<Int> {
+  [whole(start - 490_000) * one_pixel, whole(start + 490_000) * one_pixel]
+}

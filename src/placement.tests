@@ -1,5 +1,7 @@
 import ./places_model { Frame, Slot }
 
+fn pixels_of(places: [Int]) -> List<Int> { Set.of(places.map(whole)).keys().sorted() }
+
 // Takes each box as (start, end, growth) in whole pixels, in a parent that's 300 wide.
 fn allowed(boxes: [(Int, Int, Int)], at: Size, parent_growth: Int = 0) -> List<Int> {
   row = boxes.map(((start, end, growth)) => {
@@ -7,7 +9,7 @@ fn allowed(boxes: [(Int, Int, Int)], at: Size, parent_growth: Int = 0) -> List<I
   })
 
   room = Room { start: 0, end: 300_000_000, start_shift: 0, end_shift: parent_growth * 1_000_000 }
-  Set.of(allowed_starts(row, at, room, none)).keys().sorted()
+  pixels_of(allowed_starts(row, at, room, none))
 }
 
 test "a label at the leading edge stays there, whatever its width" {
@@ -46,7 +48,7 @@ test "a centered row may stay centered, even if it nearly fills the room inside 
     Span { start: 44_000_000, end: 84_000_000, growth: -10_000_000 },
   ]
   room = Room { start: 16_000_000, end: 84_000_000, start_shift: 0, end_shift: 0 }
-  expect Set.of(allowed_starts(row, 0, room, none)) == Set.of([16, 21, 26])
+  expect pixels_of(allowed_starts(row, 0, room, none)) == [16, 21, 26]
 }
 
 test "evenly spread boxes may stay evenly spread" {
@@ -106,10 +108,15 @@ test "a box is allowed the places that a plain model lists, and no others" (
   room = Room { start: padding * 1_000_000, end, start_shift: 0, end_shift: parent_growth.size }
   frame = Frame { leading: room.start, trailing: 0, width: end, new_width: end + room.end_shift }
   for at in 0..row.size {
-    // The neighbor is at each place that it may have, and at one that it may not.
-    places = if at == 0 { List<Int>() } else { allowed_starts(row, at - 1, room, none) + [9999] }
+    // The neighbor is at and near each place that it may have, and at one that it may not.
+    places = if at == 0 {
+      List<Int>()
+    } else {
+      allowed_starts(row, at - 1, room, none) + [9_999_000_000]
+    }
+
     var neighbors: List<Int?> = [none]
-    for place in places { neighbors.push(place) }
+    for place in places { neighbors.extend([place, place + 200_000]) }
     for neighbor in neighbors {
       expect Set.of(allowed_starts(row, at, room, neighbor))
         == places_model.listed_places(slots, at, frame, neighbor)
@@ -134,7 +141,7 @@ test "a box may keep to the trailing edge, wherever its neighbor has been pushed
     Span { start: 238_000_000, end: 268_000_000, growth: 0 },
   ]
   room = Room { start: 0, end: 276_000_000, start_shift: 0, end_shift: 0 }
-  expect Set.of(allowed_starts(row, 3, room, neighbor: 220)) == Set.of([238, 258])
+  expect pixels_of(allowed_starts(row, 3, room, neighbor: 220_000_000)) == [238, 258]
 }
 
 test "a centered title that keeps its width may stay centered, however long its neighbor is" {

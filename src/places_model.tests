@@ -9,22 +9,27 @@ pub data Frame { leading: Int, trailing: Int, width: Int, new_width: Int }
 
 pub fn rounded(distance: Int) -> Int { (distance + 500_000).floor_div(1_000_000) }
 
-// Returns the distances, in whole pixels, at which `row[at]` may sit if the box before it is at
+pub fn is_near(distance: Int, place: Int) -> Bool {
+  (distance - place).abs() < 250_000 or rounded(distance) == rounded(place)
+}
+
+// Returns the distances at which `row[at]` may sit if the box before it is at
 // `neighbor`.
 pub fn listed_places(row: [Slot], at: Size, frame: Frame, neighbor: Int?) -> Set<Int> {
   gaps = gaps_of(row, frame)
-  var places = Set.of(starts_from_leading_edge(row, at, gaps).map(rounded))
+  var places = Set.of(starts_from_leading_edge(row, at, gaps))
   if neighbor is some(start)
       and at > 0
-      and starts_from_leading_edge(row, at - 1, gaps).map(rounded).has(start) {
-    end = start * 1_000_000 + row[at - 1].new_width
-    places.retain(place => place * 1_000_000 - end > min(gaps[at], 0) - 1_000_000)
+      and starts_from_leading_edge(row, at - 1, gaps).filter(it => is_near(start, it)).min()
+        is some(pushed) {
+    end = rounded(pushed) * 1_000_000 + row[at - 1].new_width
+    places.retain(place => rounded(place) * 1_000_000 - end > min(gaps[at], 0) - 1_000_000)
   }
 
   widest = gaps.max() else panic("a row has gaps")
   is_wide = gaps.map(gap => gap >= widest - 1_000_000)
   if is_wide[..at + 1].has(true) or widest <= 24_000_000 {
-    places.add(rounded(frame.new_width - frame.trailing - length_of(row, gaps, at, row.size)))
+    places.add(frame.new_width - frame.trailing - length_of(row, gaps, at, row.size))
   }
 
   places.extend(shared_places(row, at, frame, is_wide))
@@ -79,10 +84,11 @@ fn centered_places(row: [Slot], at: Size, frame: Frame) -> List<Int> {
   if inner.any(gap => gap > 24_000_000 and gap > row[0].start) { return [] }
 
   offset = length_of(row, gaps, 0, at)
-  if new_free_room(row, frame) == gaps.sum() { return [rounded(row[0].start + offset)] }
+  if new_free_room(row, frame) == gaps.sum() { return [row[0].start + offset] }
   pixels_around(2 * (frame.leading + offset) + new_free_room(row, frame) - inner.sum(), 2)
 }
 
-fn pixels_around(numerator: Int, denominator: Int) -> List<Int> {
-  [numerator.floor_div(denominator * 1_000_000), numerator.ceil_div(denominator * 1_000_000)]
+pub fn pixels_around(numerator: Int, denominator: Int) -> List<Int> {
+  unit = denominator * 1_000_000
+  [numerator.floor_div(unit) * 1_000_000, numerator.ceil_div(unit) * 1_000_000]
 }

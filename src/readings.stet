@@ -1,10 +1,10 @@
 // Compares where each of a parent's children is with where it may be, in both directions.
-import ./anchors { Goal }
+import ./anchors
 import ./box_rules { are_targets_placed, has_right_padding, is_placed }
 import ./direction { Direction }
 import ./layout { Pair }
 import ./listed_places
-import ./pixels { one_pixel, whole }
+import ./pixels { is_at, is_at_any, whole }
 import ./placement { Room, Span }
 import ./rows { Rows }
 import ./tied_places
@@ -12,27 +12,27 @@ import ./ties { Tie }
 
 // How a child's place looks if its parent is taken to run in one direction.
 pub data Reading {
-  start: Int,              // in millionths of a pixel
-  distance: Int,           // the same in whole pixels
-  nearest_allowed: Int,    // in whole pixels
+  start: Int,
+  nearest_allowed: Int,
   nearest_if_turned: Int,  // the allowed place that's nearest to its mirror image
   is_carried: Bool,        // it's where its parent's own padding puts it, even if that's wrong
-  goal: Goal? = none,      // its one place, unless the list gives its places
 }
 
 fn Reading.of(parent: Pair, child: Pair, direction: Direction, allowed: [Int]) -> Reading {
+  claim result.start == direction.start_of(child.edition, parent.edition) and not result.is_carried
+  claim result.is_exact() == any place in allowed { listed_places.is_at(result.start, place) }
+
   start = direction.start_of(child.edition, parent.edition)
   turned = direction.opposite().start_of(child.edition, parent.edition)
   Reading {
     start,
-    distance: whole(start),
-    nearest_allowed: nearest(allowed, whole(start)),
-    nearest_if_turned: nearest(allowed, whole(turned)),
+    nearest_allowed: nearest(allowed, start),
+    nearest_if_turned: nearest(allowed, turned),
     is_carried: false,
   }
 }
 
-pub fn Reading.is_exact(self) -> Bool { @distance == @nearest_allowed }
+pub fn Reading.is_exact(self) -> Bool { is_at(@start, @nearest_allowed) }
 
 // Whether the child has done nothing wrong, though its parent's mistake may have moved it.
 pub fn Reading.fits(self) -> Bool { @is_exact() or @is_carried }
@@ -43,9 +43,14 @@ pub fn Place.is_wrong_way(self) -> Bool { @opposite.fits() and not @intended.fit
 
 pub fn Place.is_right_way(self) -> Bool { @intended.fits() and not @opposite.fits() }
 
-// Where a report says that the child should be, in whole pixels.
+// Where a report says that the child should be.
 pub fn Place.expected(self) -> Int {
   if @is_wrong_way() { @intended.nearest_if_turned } else { @intended.nearest_allowed }
+}
+
+// Where the edition has the child or, if it's out of place, where it should be.
+fn Place.proper_start(self) -> Int {
+  if @intended.is_exact() { @intended.start } else { @expected() }
 }
 
 // A parent, the children that both editions have, and what places each of those.
@@ -137,8 +142,8 @@ pub fn Family.read_places(self, direction: Direction) -> List<Place> {
       @follow_targets(index, at => places[at].opposite, turned_starts, direction.opposite()),
     )
     places[index] = Place { intended, opposite }
-    starts[index] = @proper_start(index, Place { intended, opposite })
-    turned_starts[index] = @proper_start(index, Place { intended: opposite, opposite: intended })
+    starts[index] = places[index].proper_start()
+    turned_starts[index] = Place { intended: opposite, opposite: intended }.proper_start()
   }
 
   places
@@ -185,32 +190,31 @@ fn Family.read_tied(self, index: Int, direction: Direction) -> Reading {
 
   child = @children[index]
   (room, padded_room) = (intended_room(@parent), actual_room(@parent, direction))
-  goal = if @is_resized {
-    @goal_in(room, index, direction)
+  allowed: List<Int> = if @is_resized {
+    @places_of_tied(room, index, direction)
   } else {
-    Goal { start: child.original.x }
+    [child.original.x]
   }
 
-  reading = Reading.of(@parent, child, direction, goal.pixels())
+  reading = Reading.of(@parent, child, direction, allowed)
   is_carried =
-    padded_room != room and @goal_in(padded_room, index, direction).pixels().has(reading.distance)
-  Reading { ..reading, goal, is_carried }
+    padded_room != room and is_at_any(reading.start, @places_of_tied(padded_room, index, direction))
+  Reading { ..reading, is_carried }
 }
 
 // Whether the child comes after this rank in a wrap, and is where the edition's lines put it, even
 // if no width has changed.
 pub fn Family.has_flowed_after(self, rank: Int, index: Int, direction: Direction) -> Bool {
+  start = direction.start_of(@children[index].edition, @parent.edition)
   @ties[index] is :wrapped(seat)
     and seat.rank > rank
-    and @goal_in(intended_room(@parent), index, direction)
-      .pixels()
-      .has(whole(direction.start_of(@children[index].edition, @parent.edition)))
+    and is_at_any(start, @places_of_tied(intended_room(@parent), index, direction))
 }
 
-fn Family.goal_in(self, room: Room, index: Int, direction: Direction) -> Goal {
+fn Family.places_of_tied(self, room: Room, index: Int, direction: Direction) -> List<Int> {
   claim every place: Int {
     if room == box_rules.room_in(@parent) {
-      result.pixels().has(place) == match @ties[index] {
+      result.has(place) == match @ties[index] {
         :anchored(anchor, targets) => tied_places.is_anchored_at(
           place,
           @children[index],
@@ -220,23 +224,23 @@ fn Family.goal_in(self, room: Room, index: Int, direction: Direction) -> Goal {
           @children,
           direction == :left_to_right,
         )
-        :wrapped(seat) => tied_places.is_seated_at(place, seat, @parent)
+        :wrapped(seat) => place == tied_places.seated_place(seat, @parent)
         :loose | :lost | :released(_) => false
       }
     }
   }
 
   match @ties[index] {
-    :anchored(anchor, []) => anchors.goal(@children[index], anchor, room)
+    :anchored(anchor, []) => anchors.places(@children[index], anchor, room)
     :anchored(anchor, targets) => {
       starts = targets.map(at => direction.start_of(@children[at].edition, @parent.edition))
       span = anchors.span_of(targets, @children, starts)
       prove (span.start, span.end) == tied_places.original_span(targets, @children)
       prove (span.start + span.start_shift, span.end + span.end_shift)
         == tied_places.edition_span(targets, @parent, @children, direction == :left_to_right)
-      anchors.goal(@children[index], anchor, span)
+      anchors.places(@children[index], anchor, span)
     }
-    :wrapped(seat) => Goal { start: room.start + room.start_shift + seat.offset }
+    :wrapped(seat) => [room.start + room.start_shift + seat.offset]
     :loose | :lost | :released(_) => panic("the list gives this box's places")
   }
 }
@@ -253,25 +257,17 @@ fn Family.follow_targets(
   if targets.all(at => reading_of(at).is_exact()) { return reading_of(index) }
 
   child = @children[index]
-  goal =
-    anchors.goal(child, anchor, anchors.span_of(targets, @children, targets.map(at => starts[at])))
+  allowed = anchors.places(
+    child,
+    anchor,
+    anchors.span_of(targets, @children, targets.map(at => starts[at])),
+  )
   is_carried = reading_of(index).is_carried and targets.all(at => reading_of(at).fits())
-  Reading { ..Reading.of(@parent, child, direction, goal.pixels()), goal, is_carried }
-}
-
-// Where the edition has a child or, if it's out of place, where it should be.
-fn Family.proper_start(self, index: Int, place: Place) -> Int {
-  if place.intended.is_exact() { return place.intended.start }
-  if place.intended.goal is some(goal) {
-    return if goal.is_centered { place.expected() * one_pixel } else { goal.start }
-  }
-
-  (row, at) = @neighbors.around(index)
-  placement.unrounded(place.expected(), row, at, intended_room(@parent))
+  Reading { ..Reading.of(@parent, child, direction, allowed), is_carried }
 }
 
 fn distance_to(child: Int?, parent: Pair, children: [Pair], direction: Direction) -> Int? {
-  whole(direction.start_of(children[try child].edition, parent.edition))
+  direction.start_of(children[try child].edition, parent.edition)
 }
 
 fn read_listed(
@@ -283,23 +279,27 @@ fn read_listed(
   direction: Direction,
 ) -> Reading {
   spec is_kept = direction == :left_to_right
-  spec place =
-    listed_places.nearest_pixel(box_rules.distance(child.edition, parent.edition, is_kept))
-  claim result.is_exact()
-    == listed_places.is_listed(place, row, at, box_rules.room_in(parent), neighbor)
+  spec start = box_rules.distance(child.edition, parent.edition, is_kept)
+  claim result.is_exact() == any place: Int {
+    listed_places.is_listed(place, row, at, box_rules.room_in(parent), neighbor)
+      and listed_places.is_at(start, place)
+  }
+
   claim if has_right_padding(parent, is_kept) { result.is_carried == result.is_exact() }
   claim if parent.growth() == 0 and every span in row { span.growth == 0 } {
-    at < row.size and result.is_exact() == (place == listed_places.nearest_pixel(row[at].start))
+    at < row.size and result.is_exact() == listed_places.is_at(start, row[at].start)
   }
 
   allowed = placement.allowed_starts(row, at, intended_room(parent), neighbor)
   reading = Reading.of(parent, child, direction, allowed)
   padded = placement.allowed_starts(row, at, actual_room(parent, direction), neighbor)
-  Reading { ..reading, is_carried: padded.has(reading.distance) }
+  Reading { ..reading, is_carried: is_at_any(reading.start, padded) }
 }
 
 fn nearest(allowed: [Int], distance: Int) -> Int {
-  allowed.min_by(place => (place - distance).abs()) else panic("every box has a place")
+  if allowed.first_where(place => is_at(distance, place)) is some(place) { return place }
+  allowed.min_by(place => (whole(place) - whole(distance)).abs())
+    else panic("every box has a place")
 }
 
 // The room that the parent would have if its padding were right.

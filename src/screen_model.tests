@@ -3,7 +3,7 @@
 import ./direction { Direction }
 import ./findings { Cause, Fault, Sides }
 import ./layout { Anchor, Arrow, Element, Point }
-import ./places_model { Frame, Slot, rounded }
+import ./places_model { Frame, Slot, is_near, rounded }
 
 // A box as the screen shows it, with its edges measured from the screen's.
 data Drawn {
@@ -48,6 +48,7 @@ pub data Place {
   direction: Direction,
   distance: Int,
   listed: Set<Int>,
+  is_listed: Bool,       // it's at one of those, or near enough before they're rounded
   is_known: Bool,        // false if it names a sibling that's out of place and has several places
   fits_other_way: Bool,  // it would be at a listed place if its parent ran the other way
   // each sibling that it passed, and whether it belongs before that one
@@ -68,9 +69,7 @@ pub data Judged {
 }
 
 pub fn Judged.is_right(self) -> Bool {
-  if @place is some(place) and (not place.listed.has(place.distance) or place.passed.size > 0) {
-    return false
-  }
+  if @place is some(place) and (not place.is_listed or place.passed.size > 0) { return false }
 
   @details.is_empty()
 }
@@ -139,7 +138,7 @@ fn mirrored_parts(original: Drawn, edition: Drawn) -> List<Bool> {
   for child in original.children {
     if partner(child, edition) is none { continue }
     place = place_of(child, original, edition, false, :not_mirrored)
-    parts.push((place.listed.has(place.distance), place.fits_other_way))
+    parts.push((place.is_listed, place.fits_other_way))
   }
 
   parts.filter(part => part.0 != part.1).map(part => part.0)
@@ -198,13 +197,23 @@ fn place_of(child: Drawn, original: Drawn, edition: Drawn, is_kept: Bool, cause:
   moved = in_edition(child, edition)
   passed = siblings.filter_map(sibling => {
     other = in_edition(sibling, edition)
+    have_stayed = is_near(start_of(moved, edition, is_kept), child.left - original.left)
+      and is_near(start_of(other, edition, is_kept), sibling.left - original.left)
     if flows(child, original) and flows(sibling, original) {
       is_first = flows_before(child, sibling)
       (first, second) = if is_first { (copy moved, copy other) } else { (copy other, copy moved) }
       if not is_ahead(second, first, edition, is_kept) { return none }
+      is_left_first = if is_first {
+        rounded(child.left - original.left) <= rounded(sibling.left - original.left)
+      } else {
+        rounded(sibling.left - original.left) <= rounded(child.left - original.left)
+      }
+
+      if have_stayed and is_left_first and moved.level == other.level { return none }
       return (copy sibling.source.id, is_first)
     }
 
+    if have_stayed { return none }
     if leads(child, sibling, original) and is_before(other, moved, edition, is_kept) {
       return (copy sibling.source.id, true)
     }
@@ -217,14 +226,14 @@ fn place_of(child: Drawn, original: Drawn, edition: Drawn, is_kept: Bool, cause:
   })
 
   // Padding that differs between the sides or the editions can explain a place too.
-  is_wrong_way =
-    listed_other_way is some(places) and places.has(extent(moved, edition, not is_kept).0)
+  is_wrong_way = is_at_one_of(listed_other_way, start_of(moved, edition, not is_kept))
   is_even = original.sides() == edition.sides() and edition.sides().left == edition.sides().right
   is_plain = is_even and listed_other_way is not none
   Place {
     direction: if is_kept { :left_to_right } else { :right_to_left },
     distance: extent(moved, edition, is_kept).0,
-    listed: listed else Set(),
+    listed: Set.of((listed else Set()).map(rounded)),
+    is_listed: is_at_one_of(listed, start_of(moved, edition, is_kept)),
     is_known: listed is not none,
     fits_other_way: is_wrong_way,
     passed,
@@ -232,6 +241,14 @@ fn place_of(child: Drawn, original: Drawn, edition: Drawn, is_kept: Bool, cause:
       or has_lone_box_beside(moved, edition, original),
     causes: if not is_plain { [cause, none] } else if is_wrong_way { [cause] } else { [none] },
   }
+}
+
+fn is_at_one_of(places: Set<Int>?, start: Int) -> Bool {
+  places is some(known) and known.any(place => is_near(start, place))
+}
+
+fn start_of(child: Drawn, parent: Drawn, is_from_left: Bool) -> Int {
+  if is_from_left { child.left - parent.left } else { parent.right - child.right }
 }
 
 fn paired(parent: Drawn, other_parent: Drawn) -> List<Drawn> {
@@ -249,14 +266,10 @@ fn allowed(child: Drawn, original: Drawn, edition: Drawn, is_from_left: Bool) ->
     or original.children.any(box => flows(box, original) and partner(box, edition) is none)
     or (original.source.wrap_gap is not none
       and edition.children.any(box => partner(box, original) is none))
-  if not is_resized { return Set.of([rounded(child.left - original.left)]) }
+  if not is_resized { return Set.of([child.left - original.left]) }
 
   start = try one_place(child, original, edition, is_from_left)
-  if is_centered(child) {
-    Set.of([start.floor_div(1_000_000), start.ceil_div(1_000_000)])
-  } else {
-    Set.of([rounded(start)])
-  }
+  if is_centered(child) { Set.of(places_model.pixels_around(start, 1)) } else { Set.of([start]) }
 }
 
 fn listed_for(child: Drawn, original: Drawn, edition: Drawn, is_from_left: Bool) -> Set<Int> {
@@ -279,7 +292,7 @@ fn listed_for(child: Drawn, original: Drawn, edition: Drawn, is_from_left: Bool)
     row,
     at,
     frame,
-    before.map(box => extent(box, edition, is_from_left).0),
+    before.map(box => start_of(box, edition, is_from_left)),
   )
 }
 
@@ -342,9 +355,8 @@ fn point(which: Point, start: Int, end: Int) -> Int {
 }
 
 fn taken_start(box: Drawn, original: Drawn, edition: Drawn, is_from_left: Bool) -> Int? {
-  moved = in_edition(box, edition)
-  start = if is_from_left { moved.left - edition.left } else { edition.right - moved.right }
-  if (try allowed(box, original, edition, is_from_left)).has(rounded(start)) { return start }
+  start = start_of(in_edition(box, edition), edition, is_from_left)
+  if is_at_one_of(try allowed(box, original, edition, is_from_left), start) { return start }
   if is_centered(box) or not has_one_place(box, original, edition) { return none }
   one_place(box, original, edition, is_from_left)
 }

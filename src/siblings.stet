@@ -237,8 +237,17 @@ fn excusers_of(child: Int, family: Family, places: [Place], as_read: [Reading]) 
 fn position_fault(place: Place, direction: Direction, cause: Cause, is_knock_on: Bool) -> Fault? {
   if place.intended.is_exact() { return none }
 
+  // A box that's a hair less than a pixel off can round to its place, so it's shown a pixel from
+  // it.
+  (start, expected) = (place.intended.start, whole(place.expected()))
+  actual = if whole(start) == expected {
+    expected + (start - place.expected()).sign()
+  } else {
+    whole(start)
+  }
+
   Fault {
-    problem: :position(direction, place.intended.distance, place.expected()),
+    problem: :position(direction, actual, expected),
     cause: if place.is_wrong_way() { cause } else { none },
     is_knock_on,
   }

@@ -1,8 +1,8 @@
 // The one place of an anchored or wrapped box, as terms for claims. It shares no code with
-// anchors.stet. Places are in whole pixels, and distances are from the parent's leading edge.
+// anchors.stet. Distances are from the parent's leading edge.
 import ./box_rules { distance }
 import ./layout { Anchor, Pair, Point }
-import ./listed_places { is_beside, nearest_pixel }
+import ./listed_places { is_beside }
 import ./wrap { Seat }
 
 // The box's point is as far along from its target's as in the original. `targets` are the siblings
@@ -33,7 +33,7 @@ pub spec fn is_anchored_at(
   if anchor.edge == :center or anchor.at == :center {
     is_beside(place, exact)
   } else {
-    place == nearest_pixel(exact)
+    place == exact
   }
 }
 
@@ -91,6 +91,6 @@ pub spec fn greatest(distances: [Int]) -> Int {
 }
 
 // A line starts just inside the leading padding.
-pub spec fn is_seated_at(place: Int, seat: Seat, parent: Pair) -> Bool {
-  place == nearest_pixel(parent.original.padding.left + seat.offset)
+pub spec fn seated_place(seat: Seat, parent: Pair) -> Int {
+  parent.original.padding.left + seat.offset
 }

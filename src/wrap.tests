@@ -1,4 +1,4 @@
-import ./builders { anchored, box, high, kept, padded, wrapping }
+import ./builders { anchored, box, high, kept, optional, padded, wrapping }
 import ./checker
 import ./findings
 import ./layout { Element }
@@ -214,11 +214,22 @@ test "a wrap that flows on without an optional box passes, and one that leaves a
   expect faults(original, edition) == ["s/c {misplaced(240, 128)}"]
 }
 
-test "an edition's optional box may push boxes to the next line, but not along its own" {
-  original = spelled("abc def", 104)
-  expect faults(original, mirrored(with_optional(spelled("abx cde f", 104), "x"))) == []
-  expect faults(original, mirrored(with_optional(spelled("xab cde f", 104), "x")))
-    == ["s/a {misplaced(128, 16)}", "s/b {knock_on(240, 128)}"]
+test "an edition's optional box pushes boxes along its line, and to the next" {
+  edition = with_optional(spelled(each("abx cde f", "xab cde f", "abc dxe f"), 104), "x")
+  expect faults(spelled("abc def", 104), mirrored(edition)) == []
+}
+
+test "a box that's left under an edition's optional one is blamed" {
+  chips = [chip("a", 16, 100), chip("b", 124, 100)]
+  expect faults(tags(chips), mirrored(tags([optional(chip("x", 16, 100))] + chips)))
+    == ["s/a {misplaced(16, 124)}", "s/b {knock_on(124, 232)}"]
+}
+
+test "an optional box takes no room unless it starts where the next box should" {
+  (original, stray) = (tags([chip("a", 16, 100)]), optional(chip("x", 17, 100)))
+  expect faults(original, mirrored(tags([stray, chip("a", 16, 100)]))) == []
+  expect faults(original, mirrored(tags([stray, chip("a", 125, 100)])))
+    == ["s/a {misplaced(125, 16)}"]
 }
 
 test "a missing box doesn't excuse a slip on another line" {

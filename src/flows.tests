@@ -89,6 +89,42 @@ test "a wrap's order is blamed exactly when it's wrong, whatever chips only one 
   }
 }
 
+fn Flow.with_optional_chips(self) -> Flow {
+  Flow { ..self, chips: @chips.map(chip => Chip { ..chip, is_optional: true }) }
+}
+
+test "a wrap that's laid out again with its optional chips passes" (drawn: Flow) {
+  flow = drawn.with_optional_chips()
+  expect flow.check(flow.chips_in(:edition)) == []
+}
+
+test "a wrap never passes with a chip where an optional one has flowed to" (drawn: Flow) {
+  flow = drawn.with_optional_chips()
+  order = flow.chips_in(:edition)
+  (original, right) =
+    (flow.lay_out(flow.chips_in(:original), :original), flow.lay_out(order, :edition))
+  for at in 1..order.size {
+    if flow.chips[order[at - 1]].home != :edition or flow.chips[order[at]].home != :both {
+      continue
+    }
+
+    if flow.chips[order[at]].translated_breaks { continue }
+
+    var edition = copy right
+    edition.children[at].x =
+      right.children[at - 1].x + right.children[at - 1].width - right.children[at].width
+    expect checker.check(original, edition).any(finding => finding.path == "s/{order[at]}")
+  }
+}
+
+test "wrong padding is blamed alone for a wrap's chips, optional ones and all" (drawn: Flow) {
+  flow = drawn.with_optional_chips()
+  var edition = padded(flow.lay_out(flow.chips_in(:edition), :edition), 16, 21)
+  for edit child in edition.children { child.x -= 5_000_000 }
+  found = checker.check(flow.lay_out(flow.chips_in(:original), :original), edition)
+  expect findings.without_knock_ons(found).map(finding => finding.path) == ["s"]
+}
+
 type Columns = Int where 1 <= it <= 5
 type Count = Int where 2 <= it <= 12
 

@@ -315,11 +315,24 @@ fn one_place(child: Drawn, original: Drawn, edition: Drawn, is_from_left: Bool) 
   }
 
   gap = original.source.wrap_gap else panic("a box with no anchor has one place only in a wrap")
-  earlier = flowing(original, edition).filter(box => {
-    in_edition(box, edition).level == in_edition(child, edition).level and flows_before(box, child)
-  })
+  level = in_edition(child, edition).level
+  line = flowing(original, edition).filter(box => in_edition(box, edition).level == level)
+  var guests = edition.children.filter(box => is_left_out(box, original) and box.level == level)
+  guests.sort_by(
+    it => (start_of(it, edition, is_from_left), it.source.width > 0, it.source.y, it.source.id[..])
+  )
+  var next = original.padding_left
+  for box in line.sorted_by(box => line.count(other => flows_before(other, box))) {
+    // Each optional box that starts where the next box should comes before that one.
+    while guests.find_where(it => is_near(start_of(it, edition, is_from_left), next)) is some(at) {
+      next += guests.remove(at).source.width + gap
+    }
 
-  original.padding_left + earlier.sum(box => in_edition(box, edition).source.width + gap)
+    if box.source.id == child.source.id { break }
+    next += in_edition(box, edition).source.width + gap
+  }
+
+  next
 }
 
 fn anchored_place(
@@ -371,9 +384,10 @@ fn find_lines(edit original: Drawn, edit edition: Drawn) {
     if partner(box, original) is some(same) { flows(same, original) } else { true }
   })
 
+  for edit child in edition.children { child.level = level_of(child, after) }
   for edit child in original.children {
     edit other = edition.children.first_where(box => box.source.id == child.source.id) else continue
-    (child.level, other.level) = (level_of(child, before), level_of(other, after))
+    child.level = level_of(child, before)
     find_lines(edit child, edit other)
   }
 }

@@ -42,7 +42,7 @@
 - A named sibling that's out of place is taken to be where its own "misplaced" says that it should be, with any fraction that rounding took from that place.
 - An anchor with `center` as its `edge` or its `at` allows the pixel on each side of any place that has a fraction. Other anchors, and wraps, allow the nearest pixel.
 - Boxes of a wrap's line that start at the same `x` in the original are ordered with any that has no width first, then from the top, and then by id.
-- A wrap has lost a box of its lines if the edition lacks one that has no anchor, and has gained one if the edition has any that the original lacks. Optional boxes count. A box that only the edition has takes up no room on its line.
+- A wrap has lost a box of its lines if the edition lacks one that has no anchor, and has gained one if the edition has any that the original lacks. Optional boxes count. An extra box takes up no room on its line. Of optional ones that start together where the next box should, the first in the order above takes the room.
 - An anchored box isn't in a wrap's lines, so its order with any sibling is judged as in a row.
 - A box whose flip was added or removed is blamed if something that the flip affects should mirror but runs the wrong way, and nothing that should mirror clearly runs the right way. What should mirror is the places, padding and arrows outside marked groups. If none of those is wrong, it's blamed only if text or a marked group is, and nothing at all that it affects is clearly right.
 - All that runs the wrong way inside a blamed flip is a knock-on effect. Of two nested flips the inner one is blamed, unless the outer one has reversed something else too. So if a stray flip surrounds several others, and reverses nothing else, each of those is blamed.

@@ -105,7 +105,7 @@ Such a box is reported as missing or extra, unless it's optional in the edition 
 
 It's then not listed or counted, even with `--all`, and its contents aren't checked. If both editions have the box, it's checked like any other. The field works at any depth, in marked groups too. It doesn't apply to the boxes inside, and has no effect on the screen itself.
 
-Its siblings are judged as if it weren't there, and it excuses none of them. So a box that closes up or makes room for it is blamed as misplaced. A wrap may flow on without it, and may break its lines elsewhere for it, but one that only the right-to-left edition has can't push other boxes along its own line. If an anchor names an optional box that the edition lacks, the list above gives the anchored box's places.
+Its siblings are judged as if it weren't there, and it excuses none of them. So a box that closes up or makes room for it is blamed as misplaced. A wrap may flow on without it, and may break its lines elsewhere for it. One that only the right-to-left edition has takes up its width and a gap, if it starts where its line's next box should. Elsewhere it takes no room. If an anchor names an optional box that the edition lacks, the list above gives the anchored box's places.
 
 ## What's proved and what's tested
 Proved, for every two screens that have been read, with their flips and marks, and at any depth:

@@ -1,6 +1,8 @@
 // What README.md asks of one parent and its children, as terms for claims. Both editions are as
 // the screen shows them. Apart from finding a box's row and its tie, this shares no code with the
 // checker.
+import ./direction { Direction }
+import ./guests { Guests }
 import ./layout { Element, Pair }
 import ./listed_places { is_at, nearest_pixel }
 import ./placement { Room }
@@ -11,6 +13,10 @@ import ./ties { Tie }
 // The leading edge is the left one in a marked group, and otherwise the right one.
 pub spec fn distance(child: Element, parent: Element, is_kept: Bool) -> Int {
   if is_kept { child.x } else { parent.width - child.x - child.width }
+}
+
+pub spec fn direction_of(is_kept: Bool) -> Direction {
+  if is_kept { :left_to_right } else { :right_to_left }
 }
 
 // A width that's within a thousandth of a pixel of the original's hasn't changed.
@@ -55,7 +61,11 @@ pub spec fn is_placed(parent: Pair, children: [Pair], index: Int, is_kept: Bool)
         tied_places.is_anchored_at(place, child, anchor, targets, parent, children, is_kept)
           and is_at(start, place)
       }
-      some(:wrapped(seat)) => is_at(start, tied_places.seated_place(seat, parent))
+      some(:wrapped(seat)) => if Guests.of(parent, children, found) returns guests {
+        if guests.push_on(index, direction_of(is_kept), parent.original.padding.left) returns push {
+          is_at(start, tied_places.seated_place(seat, parent) + push)
+        }
+      }
       else => is_listed_at(start, parent, children, index, is_kept)
     }
   }

@@ -2,6 +2,7 @@
 import ./anchors
 import ./box_rules { are_targets_placed, has_right_padding, is_placed }
 import ./direction { Direction }
+import ./guests { Guests }
 import ./layout { Pair }
 import ./listed_places
 import ./pixels { is_at, is_at_any, whole }
@@ -59,9 +60,12 @@ pub type Family {
   pub readonly children: [Pair],
   pub readonly neighbors: Rows,
   pub readonly ties: List<Tie>,
+  guests: Guests,
   is_resized: Bool,  // the parent or a child has changed its width, or a wrap has reflowed
 }
   claim identical(@ties, ties.find(@parent, @children))
+  claim Guests.of(@parent, @children, @ties) returns _
+    and identical(@guests, Guests.of(@parent, @children, @ties))
   claim Rows.of(@children) returns _ and identical(@neighbors, Rows.of(@children))
   claim @is_resized != box_rules.has_same_widths(@parent, @children)
 
@@ -69,11 +73,13 @@ pub fn Family.of(parent: Pair, children: [Pair], is_reflowed: Bool) -> Family {
   proved require is_reflowed == box_rules.has_reflowed(parent)
 
   is_resized = is_reflowed or parent.growth() != 0 or children.any(child => child.growth() != 0)
+  attached = ties.find(parent, children)
   Family {
     parent,
     children,
     neighbors: Rows.of(children),
-    ties: ties.find(parent, children),
+    ties: attached,
+    guests: Guests.of(parent, children, attached),
     is_resized,
   }
 }
@@ -202,6 +208,12 @@ fn Family.read_tied(self, index: Int, direction: Direction) -> Reading {
   Reading { ..reading, is_carried }
 }
 
+// Whether a guest has taken room in a wrap between these two children.
+pub fn Family.has_guest_between(self, first: Int, second: Int, direction: Direction) -> Bool {
+  line_start = @parent.original.padding.left
+  @guests.push_on(first, direction, line_start) != @guests.push_on(second, direction, line_start)
+}
+
 // Whether the child comes after this rank in a wrap, and is where the edition's lines put it, even
 // if no width has changed.
 pub fn Family.has_flowed_after(self, rank: Int, index: Int, direction: Direction) -> Bool {
@@ -224,7 +236,9 @@ fn Family.places_of_tied(self, room: Room, index: Int, direction: Direction) -> 
           @children,
           direction == :left_to_right,
         )
-        :wrapped(seat) => place == tied_places.seated_place(seat, @parent)
+        :wrapped(seat) => place
+          == tied_places.seated_place(seat, @parent)
+            + @guests.push_on(index, direction, @parent.original.padding.left)
         :loose | :lost | :released(_) => false
       }
     }
@@ -240,7 +254,10 @@ fn Family.places_of_tied(self, room: Room, index: Int, direction: Direction) -> 
         == tied_places.edition_span(targets, @parent, @children, direction == :left_to_right)
       anchors.places(@children[index], anchor, span)
     }
-    :wrapped(seat) => [room.start + room.start_shift + seat.offset]
+    :wrapped(seat) => {
+      line_start = room.start + room.start_shift
+      [line_start + seat.offset + @guests.push_on(index, direction, line_start)]
+    }
     :loose | :lost | :released(_) => panic("the list gives this box's places")
   }
 }

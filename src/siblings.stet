@@ -122,7 +122,7 @@ pub fn judge(
   as_read = places.map(place => place.intended)
   excusers = List.filled_by(children.size, index => {
     if standings[index] is not :in_order or as_read[index].fits() { return List<Int>() }
-    excusers_of(index, family, places, as_read)
+    excusers_of(index, family, places, as_read, direction)
   })
 
   is_excused = excuses.settle(children, excusers)
@@ -201,7 +201,7 @@ fn placements_in_reversed(
   (children, as_read) = (family.children, places.map(place => place.opposite))
   excusers = List.filled_by(children.size, index => {
     if as_read[index].fits() { return List<Int>() }
-    excusers_of(index, family, places, as_read)
+    excusers_of(index, family, places, as_read, direction.opposite())
   })
 
   is_excused = excuses.settle(children, excusers)
@@ -213,7 +213,13 @@ fn placements_in_reversed(
 
 // Returns the siblings that are out of place and may have moved this child: those that it names,
 // or else a neighbor that it has kept its gap from, in the direction that the children are read in.
-fn excusers_of(child: Int, family: Family, places: [Place], as_read: [Reading]) -> List<Int> {
+fn excusers_of(
+  child: Int,
+  family: Family,
+  places: [Place],
+  as_read: [Reading],
+  direction: Direction,
+) -> List<Int> {
   children = family.children
   (previous, right_gap) = match family.ties[child] {
     :anchored(_, targets) | :released(targets) =>
@@ -221,6 +227,7 @@ fn excusers_of(child: Int, family: Family, places: [Place], as_read: [Reading]) 
     :lost => return []  // The missing sibling excuses it later.
     :wrapped(seat) => {
       before = seat.previous else return []
+      if family.has_guest_between(before, child, direction) { return [] }
       (before, seat.gap)
     }
     :loose => {

@@ -1,6 +1,6 @@
 // Finds the lines that a wrapping parent's children flow in, and where each belongs on its line.
 import ./box_rules
-import ./layout { Pair, unpaired_children }
+import ./layout { Element, Pair, unpaired_children }
 import ./rows { Band }
 
 // A flowing box's part in both editions. Lines are numbered from the top.
@@ -10,7 +10,7 @@ pub data Seat {
   line: Int,       // in the edition
   previous: Int?,  // the child that should be before it on that line
   gap: Int,        // from that child
-  offset: Int,     // from the start of the line
+  offset: Int,     // from the start of the line, without the room that guests take
 }
 
 // Returns each child's seat. One that has an anchor doesn't flow, so it has none.
@@ -49,9 +49,7 @@ pub fn seats(parent: Pair, children: [Pair], gap: Int) -> List<Seat?> {
   original_lines = rows.line_numbers(
     flowing.map(index => Band.of(children[index].original)) + lost.map(box => Band.of(box))
   )
-  lines = rows.line_numbers(
-    flowing.map(index => Band.of(children[index].edition)) + gained.map(box => Band.of(box))
-  )
+  lines = edition_lines(flowing, children, gained)
   prove if has_same_levels(parent, children) { lines == original_lines }
   in_order = List.filled_by(flowing.size, at => at).sorted_by(at => {
     box = children[flowing[at]].original
@@ -110,6 +108,13 @@ pub fn seats(parent: Pair, children: [Pair], gap: Int) -> List<Seat?> {
   prove every index, child in children { flowing.has(index) == (child.original.anchor is none) }
   prove every at in 0..flowing.size { found[flowing[at]] is not none }
   found
+}
+
+// Returns the line of each flowing child, and then of each box that only the edition has.
+pub fn edition_lines(flowing: [Int], children: [Pair], gained: [read Element]) -> List<Int> {
+  rows.line_numbers(
+    flowing.map(index => Band.of(children[index].edition)) + gained.map(box => Band.of(box))
+  )
 }
 
 pub spec fn follows_previous(seat: Seat, all: [Seat?], children: [Pair], gap: Int) -> Bool {

@@ -232,6 +232,12 @@ test "an optional box takes no room unless it starts where the next box should" 
     == ["s/a {misplaced(125, 16)}"]
 }
 
+test "a misplaced box doesn't excuse one that's left under the optional box after it" {
+  edition = tags([chip("a", 21, 100), optional(chip("x", 124, 100)), chip("b", 129, 100)])
+  expect faults(tags([chip("a", 16, 100), chip("b", 124, 100)]), mirrored(edition))
+    == ["s/a {misplaced(21, 16)}", "s/b {misplaced(129, 232)}"]
+}
+
 test "a missing box doesn't excuse a slip on another line" {
   var edition = mirrored(spelled("ab def", each(100, 104)))
   edition.children[4].x -= 3_000_000

@@ -63,18 +63,52 @@ test "a box that has moved to another parent has to be optional in each" {
 }
 
 test "an optional box doesn't excuse a misplaced box in its row" {
-  // At 64, the row has closed up.
-  distance = each(112, 111, 64)
+  // The row may close up or make room by 48 px, or stay as it is.
+  is_in_original = each(false, true)
+  moved = if is_in_original { 64 } else { 160 }
+  (place, slip) = (each(112, moved), each(0, 1))
   var original = wide_screen([box("cut", 16, 40), box("paste", 112, 40)])
-  var edition = wide_screen([box("cut", 304, 40), box("paste", 320 - distance, 40)])
-  if each(false, true) {
+  var edition = wide_screen([box("cut", 304, 40), box("paste", 320 - place - slip, 40)])
+  if is_in_original {
     original.children.push(optional(box("star", 64, 40)))
   } else {
     edition.children.push(optional(box("star", 256, 40)))
   }
 
-  expected: List<Text> = if distance == 112 { [] } else { ["s/paste {misplaced(distance, 112)}"] }
+  expected: List<Text> = if slip == 0 { [] } else { ["s/paste {misplaced(place + 1, place)}"] }
   expect faults(original, edition) == expected
+}
+
+test "a row may close up for an optional box or stay, but not close by another gap" {
+  original = wide_screen([optional(box("offer", 16, 100)), box("cart", 124, 60)])
+  expect faults(original, wide_screen([box("cart", each(284, 176), 60)])) == []
+  expect faults(original, wide_screen([box("cart", 283, 60)])) == ["s/cart {misplaced(17, 16)}"]
+}
+
+test "a row may make room for an optional box, beside a longer label" {
+  original = wide_screen([box("date", 16, 60), box("time", 84, 40)])
+  edition =
+    wide_screen([box("date", 274, 70), optional(box("hijri", 176, 90)), box("time", 128, 40)])
+  expect faults(original, edition) == []
+}
+
+fn bar(take buttons: List<Element>) -> Element { wide_screen([box("title", 16, 100)] + buttons) }
+
+test "boxes at the trailing edge may close up toward it" {
+  original = bar([box("search", 256, 24), optional(box("share", 288, 24)), box("more", 320, 24)])
+  edition = wide_screen([box("title", 264, 80), box("search", 48, 24), box("more", 16, 24)])
+  expect faults(original, edition) == []
+}
+
+test "a box that's left under a neighbor that has made room is blamed" {
+  width = each(80, 20)
+  original = wide_screen([box("date", 16, 100), box("time", 124, width)])
+  edition = wide_screen([
+    optional(box("hijri", 304, 40)),
+    box("date", 196, 100),
+    box("time", 236 - width, width),
+  ])
+  expect faults(original, edition) == ["s/time {misplaced(124, 172)}"]
 }
 
 test "a missing box still excuses its row, if an optional one is in it too" {

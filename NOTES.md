@@ -1,12 +1,12 @@
 # Notes
 
 ## Open questions about the spec
-- **May an optional box move its siblings?** We say that it may not, since the ticket gives no new places, and siblings are judged as if a lone box weren't there. So a row that closes up or makes room for an optional box is reported, as it is when the box is deleted from the export by hand. So is a wrapped box that an edition's own optional box pushes along its line. Such a box is blamed: passing it would break rule 3 or 9, and calling it a knock-on effect would break rule 8.
+- **Is a row right if it has moved by an optional box's gap, however wide that is?** We say so, since the ticket puts no limit on the gap to the nearest sibling. But a box that's alone in its row with an optional one at the far end can then pass at either end, and a slip in it can be said to have "failed to mirror".
 
 ## Rules that must always hold
 1. A correctly mirrored screen is never flagged, even if its translated labels have other widths and have moved its boxes in the ways that README.md lists.
 2. A wrong order in a row, swapped padding or a misdirected arrow never passes. Nor does a wrong order in a wrap, whatever boxes only one edition has.
-3. A box that's less than a quarter of a pixel from an allowed place passes. Otherwise distances from the leading edge are compared in whole pixels. Where no width has changed, an exact mirror always passes and a box that's one pixel off never does, however many decimals the export has. A wrap that has lost or gained a box of its lines counts as having changed its widths.
+3. A box that's less than a quarter of a pixel from an allowed place passes. Otherwise distances from the leading edge are compared in whole pixels. Where no width has changed, an exact mirror always passes and a box that's one pixel off never does, however many decimals the export has. A wrap that has lost or gained a box of its lines counts as having changed its widths, and so does a row with an optional box that only one edition has.
 4. A misplaced container is blamed once, and children that are correctly placed within it stay unflagged.
 5. A group that's marked to keep its direction keeps it inside, and still moves as a whole with its mirrored parent.
 6. An export that can't be read in full never passes.
@@ -27,6 +27,9 @@
 - A line with no height isn't in the row of a box whose top or bottom edge it lies on, and two boxes with no width at one point have no order. Either can be reported when a label pushes it.
 - A box that only one edition has in its parent is missing or extra, unless it's optional there. Either way its contents aren't checked, and its siblings are judged as if it weren't there, apart from what README.md says of rows and wraps. The two screens' own ids and places aren't compared.
 - A "misplaced" that has no cause is a knock-on effect if the box shares a row with a missing sibling in the original, or with an extra one in the edition. A wrong order, a "misplaced" that has a cause and the box's other mistakes are still its own.
+- An optional box that only one edition has is in a row if it's between two neighbors there that both editions have, or beyond the row's end. Its nearest sibling can be any that it's beside, but one that has been left under it or under one of those neighbors doesn't count. In a parent that wraps, only the rule for wraps applies.
+- A row's widest gaps are the original's. If an optional box's own gap is one of several such gaps, it goes with the box, and the rest share the room.
+- A box is left under a neighbor if that one, before or after it, is at a place that only an optional box gives, and overlaps it by a pixel more than the original's boxes do there. That goes for a neighbor that has closed up too. If the list has no place that's clear of it, the box should just touch it.
 - An optional box is no mistake, so nothing is a knock-on effect of it. A box whose anchor names one that the edition lacks has the list's places, and only the other siblings that it names can excuse it.
 - Each distance is rounded, and not their difference, so 10.3 and 10.6 differ, and 9.6 and 10.4 don't. A half pixel rounds up, and anything from 0.495 counts as a half. A box that centering or shared gaps put between two pixels may be at either.
 - Numbers are read to six decimals, and `y` and `height` to three. A box that's over 0.999 px from a place is never at it. If the two round alike, the report shows the box a pixel away.
@@ -36,7 +39,7 @@
 - A parent is blamed for its children's direction if at least two are on the wrong side and none is clearly on the right one. One is enough if the parent's padding is wrong and would be right in the other direction, in a marked group too. A child that's laid out wholly the wrong way inside it is a knock-on effect, but an arrow is still its own mistake.
 - Of two boxes in the wrong order, the one that's out of place is blamed. If both are, it's the one that passed more siblings, and then the one that should come first. If they flow in a wrap, and either edition has them on different lines, the siblings passed count first, and being out of place second.
 - After a wrong order between a wrap's lines, a later box that has flowed to where the edition's lines put it is a knock-on effect, even if no width has changed. If the other neighbors on those lines are all in order, that's clearly the right direction, unless the wrap's padding runs the wrong way.
-- A box with no anchor that keeps its gap from a misplaced neighbor before it is a knock-on effect. In a wrap, that's the wrap's `gap`, from the box that should be before it on its line.
+- A box with no anchor that keeps its gap from a misplaced neighbor before it is a knock-on effect, whether or not that gap has changed by an optional box's room. In a wrap, that's the wrap's `gap`, from the box that should be before it on its line.
 - An anchored box's "misplaced" is a knock-on effect if a sibling that it names is out of place or missing, even if it has a cause, or that sibling is a knock-on effect too. A wrong order is still its own.
 - Where boxes would only excuse each other, the one with no anchor that's leftmost in the original is blamed. A box that they excuse, and that excuses none of them, stays a knock-on effect.
 - A named sibling that's out of place is taken to be where its own "misplaced" says that it should be, with any fraction that rounding took from that place.

@@ -94,7 +94,7 @@ The two fields lift these limits of the list:
 | A tall box follows only the line that was longest in the original. | Anchoring it to all the lines |
 | A shortened label passes at either edge. | Anchoring its `start` to the parent |
 
-The other limits stay: boxes at their places can overlap or run off the screen, and nothing says where a wrap should break. If a parent and its children all have their original widths, the original's distances are still the only places there, so a wrap can't then break elsewhere. But a wrap that has lost or gained a box of its lines counts as having changed its widths, so a box that has flowed to its one place isn't listed.
+The other limits stay: boxes at their places can overlap or run off the screen, and nothing says where a wrap should break. If a parent and its children all have their original widths, the original's distances are still the only places there, so a wrap can't then break elsewhere. But a wrap that has lost or gained a box of its lines counts as having changed its widths, so a box that has flowed to its one place isn't listed. So does a parent with a row that has lost or gained an optional box.
 
 ## A box that only one edition has
 Such a box is reported as missing or extra, unless it's optional in the edition that has it:
@@ -105,7 +105,11 @@ Such a box is reported as missing or extra, unless it's optional in the edition 
 
 It's then not listed or counted, even with `--all`, and its contents aren't checked. If both editions have the box, it's checked like any other. The field works at any depth, in marked groups too. It doesn't apply to the boxes inside, and has no effect on the screen itself.
 
-Its siblings are judged as if it weren't there, and it excuses none of them. So a box that closes up or makes room for it is blamed as misplaced. A wrap may flow on without it, and may break its lines elsewhere for it. One that only the right-to-left edition has takes up its width and a gap, if it starts where its line's next box should. Elsewhere it takes no room. If an anchor names an optional box that the edition lacks, the list above gives the anchored box's places.
+In a row, it counts as a change of width: its own width, plus its gap to its nearest sibling. The row shrinks by that much at that point if the original has it, and grows if the edition does. The list above then gives the places, the trailing edge and center included, and anchored boxes follow the siblings that they name. The row may also stay as if the box weren't there, but a box that's left under a neighbor that has made room is blamed. A row that closes by another gap is reported, and the optional box excuses no sibling.
+
+A wrap may flow on without it, and may break its lines elsewhere for it. One that only the right-to-left edition has takes up its width and a gap, if it starts where its line's next box should. Elsewhere it takes no room.
+
+If an anchor names an optional box that the edition lacks, the list above gives the anchored box's places.
 
 ## What's proved and what's tested
 Proved, for every two screens that have been read, with their flips and marks, and at any depth:

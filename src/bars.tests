@@ -88,5 +88,11 @@ test "of two boxes that should both make room, one that's left under the other i
   left = bar.lay_out(:original).children[if is_at_start { 1 } else { 0 }]
   var edition = bar.lay_out(:edition)
   edition.children[if is_at_start { 2 } else { 0 }] = left
-  expect blamed(bar.check(edition)) == ["s/{left.id}"]
+  [culprit] = blamed(bar.check(edition)) else panic("exactly one box should be blamed")
+
+  // If its neighbor has gone right past it, it isn't under that one, and either may be blamed.
+  moved = edition.children[1]
+  if left.x < moved.x + moved.width and moved.x < left.x + left.width {
+    expect culprit == "s/{left.id}"
+  }
 }

@@ -162,6 +162,7 @@ test "a missing or extra box excuses the misplaced boxes in its row, and no othe
     checker.check(without_lone_boxes(original, edition), without_lone_boxes(edition, original))
   for box in screen_model.judge(original, edition) {
     place = box.place else continue
+    if place.may_close_up { continue }
     var expected = slip_at(if_paired, box.path)
     if edit expected is some(fault) {
       if place.is_beside_lone_box and fault.problem is :position(_, _, _) {
@@ -203,14 +204,19 @@ fn without_own_optional_boxes(box: Element, other: Element) -> Element {
   Element { ..box, children }
 }
 
-test "without anchors and wraps, making a box optional is the same as deleting it" (
+test "without anchors and wraps, an optional box is as good as deleted, unless it's in a row" (
   sketch: Sketch,
 ) {
   (original, edition) = unattached_editions(sketch)
-  expect checker.check(original, edition) == checker.check(
+  found = checker.check(original, edition)
+  if_deleted = checker.check(
     without_own_optional_boxes(original, edition),
     without_own_optional_boxes(edition, original),
   )
+  if if_deleted.is_empty()
+      or screen_model.judge(original, edition).all(box => box.place?.may_close_up != true) {
+    expect found == if_deleted
+  }
 }
 
 test "moving a container changes nothing that's found inside it" (sketch: Sketch, pixels: i8) {

@@ -1,6 +1,7 @@
 // Boxes that may belong to one edition only.
-import ./builders { anchored, box, flipped, high, kept, label, optional, pointing }
+import ./builders { anchored, box, flipped, high, kept, label, optional, padded, pointing }
 import ./checker
+import ./findings
 import ./layout { Element }
 import ./report
 import ./reports { faults, knock_on, misplaced, wide_screen }
@@ -114,7 +115,7 @@ test "a box that's left under a neighbor that has made room is blamed" {
 test "a missing box still excuses its row, if an optional one is in it too" {
   original = wide_screen([box("cut", 16, 40), optional(box("star", 64, 40)), box("paste", 112, 40)])
   expect faults(original, wide_screen([box("paste", 304, 40)]))
-    == ["s/cut {missing}", "s/paste {knock_on(16, 112)}"]
+    == ["s/cut {missing}", "s/paste {knock_on(16, 64)}"]
 }
 
 test "a box that names an absent optional one has the list's places, and is blamed for a slip" {
@@ -156,4 +157,79 @@ test "an optional badge doesn't hide that a marked picture is flipped" {
   expect faults(original, edition) == []
   expect faults(original, flipped(edition))
     == ["logo backwards: it's drawn as its mirror image (flipped, but should keep its direction)"]
+}
+
+test "a box is blamed if the one after it has made room toward the trailing edge" {
+  original = bar([box("search", 288, 24), box("more", 320, 24)])
+  edition = [box("title", 244, 100), box("more", 48, 24), optional(box("share", 16, 24))]
+  expect faults(original, wide_screen(edition + [box("search", 80, 24)])) == []
+  expect faults(original, wide_screen(edition + [box("search", 48, 24)]))
+    == ["s/search {misplaced(288, 256)}"]
+}
+
+test "if the list has no place that's clear of that neighbor, the box should just touch it" {
+  original = wide_screen([box("title", 12, 200), box("more", 320, 24)])
+  edition =
+    wide_screen([box("title", 148, 200), box("more", 126, 24), optional(box("offer", 16, 102))])
+  expect faults(original, edition) == ["s/title {misplaced(12, 10)}"]
+}
+
+test "a box that's left behind under a wide optional one is blamed, and not its neighbor" {
+  original = wide_screen([box("date", 16, 60), box("time", 84, 40)])
+  edition =
+    wide_screen([optional(box("hijri", 254, 90)), box("date", 186, 60), box("time", 236, 40)])
+  expect faults(original, edition) == ["s/time wrong order: should come after date"]
+}
+
+test "an optional box at the far end doesn't let a title stay on the wrong side" {
+  expect faults(bar([optional(box("offer", 320, 24))]), bar([]))
+    == ["s/title {misplaced(244, 16)} (failed to mirror)"]
+}
+
+test "a tall optional box closes up each line beside it, by its gap to the nearest" {
+  original = wide_screen([
+    optional(high(box("avatar", 16, 40), 40)),
+    box("name", 64, 90),
+    box("status", 76, 90, y: 20),
+  ])
+  expect faults(original, wide_screen([box("name", 254, 90), box("status", 242, 90, y: 20)])) == []
+  expect faults(original, wide_screen([box("name", 254, 90), box("status", 254, 90, y: 20)]))
+    == ["s/status {misplaced(16, 28)}"]
+}
+
+test "boxes that overlap in the original may overlap as much once they've closed up" {
+  original = wide_screen([box("a", 16, 32), optional(box("b", 40, 32)), box("c", 64, 32)])
+  expect faults(original, wide_screen([box("a", 312, 32), box("c", 288, 32)])) == []
+}
+
+test "an anchored box follows a sibling that has closed up, and can't stay behind" {
+  dot = anchored(high(box("dot", 180, 8, y: -8), 8), :center, "cart", :end)
+  original = wide_screen([optional(box("offer", 16, 100)), box("cart", 124, 60), dot])
+  (x, expected): (Int, List<Text>) = each((280, []), (172, ["s/dot {misplaced(180, 72)}"]))
+  expect faults(original, wide_screen([box("cart", 284, 60), high(box("dot", x, 8, y: -8), 8)]))
+    == expected
+}
+
+test "an optional box in no row changes no width" {
+  centered = anchored(Element { ..box("a", 0, 41), x: 159_500_000 }, :center)
+  original = wide_screen([centered, optional(box("offer", 16, 100, y: 40))])
+  expect faults(original, wide_screen([box("a", 160, 41)]))
+    == ["s/a {misplaced(159, 160)} (failed to mirror)"]
+}
+
+test "wrong padding is blamed alone for a row that has closed up" {
+  original = padded(wide_screen([optional(box("offer", 16, 100)), box("cart", 124, 60)]), 16, 16)
+  expect faults(original, padded(wide_screen([box("cart", 280, 60)]), 16, 20)) == [
+    "s wrong padding: 16 px left and 20 right, should be 16 px left and 16 right",
+    "s/cart {knock_on(20, 16)}",
+  ]
+}
+
+test "a row that wasn't mirrored is blamed, whether or not it has moved for an optional box" {
+  original = wide_screen([box("a", 16, 40), box("b", 64, 40)])
+  edition = each(
+    wide_screen(original.children + [optional(box("x", 304, 40))]),
+    wide_screen([optional(box("x", 16, 40)), box("a", 64, 40), box("b", 112, 40)]),
+  )
+  expect findings.without_knock_ons(checker.check(original, edition)).map(it => it.path) == ["s"]
 }

@@ -193,7 +193,7 @@ fn free_space_change(row: [Span], room: Room) -> Int {
 }
 
 // Returns the gap before each box, and then the one after the last.
-fn gaps_of(row: [Span], room: Room) -> List<Int> {
+pub fn gaps_of(row: [Span], room: Room) -> List<Int> {
   claim result == listed_places.gaps_in(row, room)
 
   var gaps = List<Int>(), end = room.start
@@ -206,7 +206,7 @@ fn gaps_of(row: [Span], room: Room) -> List<Int> {
 }
 
 // Gaps that are meant to be equal differ by a pixel when their total doesn't divide evenly.
-fn is_about(gap: Int, other: Int) -> Bool { (gap - other).abs() <= one_pixel + noise }
+pub fn is_about(gap: Int, other: Int) -> Bool { (gap - other).abs() <= one_pixel + noise }
 
 // Shared space can put a box between two pixels, and a layout may then choose either one.
 pub fn snapped(start: Int) -> List<Int> {

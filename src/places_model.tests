@@ -38,6 +38,30 @@ pub fn listed_places(row: [Slot], at: Size, frame: Frame, neighbor: Int?) -> Set
   places
 }
 
+// Gives each optional box that has gone its own gap, if that's one of several widest ones. `kept`
+// has the positions of the boxes that both editions have.
+pub fn spread_out(row: [Slot], kept: [Size], frame: Frame) -> List<Slot> {
+  var slots = copy row
+  for at, slot in row {
+    gaps = gaps_of(slots, frame)
+    widest = gaps_of(row, frame).max() else panic("a row has gaps")
+    is_last = kept.all(position => position < at)
+    gap = gaps[if is_last { at } else { at + 1 }]
+    has_gone = not kept.has(at) and slot.new_width <= 0 and slot.width > slot.new_width
+    if has_gone
+        and min(gap, -slot.new_width) >= widest - 1_000_000
+        and gaps.count(it => it >= widest - 1_000_000) > 1 {
+      slots[at] = Slot {
+        start: slot.start - if is_last { gap } else { 0 },
+        width: slot.width + gap,
+        new_width: slot.new_width + gap,
+      }
+    }
+  }
+
+  slots
+}
+
 // The gap before each box, and then the one after the last.
 fn gaps_of(row: [Slot], frame: Frame) -> List<Int> {
   starts = row.map(slot => slot.start) + [frame.width - frame.trailing]

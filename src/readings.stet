@@ -5,6 +5,7 @@ import ./direction { Direction }
 import ./guests { Guests }
 import ./layout { Pair }
 import ./listed_places
+import ./optional_rows { OptionalRows }
 import ./pixels { is_at, is_at_any, whole }
 import ./placement { Room, Span }
 import ./rows { Rows }
@@ -60,25 +61,33 @@ pub type Family {
   pub readonly children: [Pair],
   pub readonly neighbors: Rows,
   pub readonly ties: List<Tie>,
+  pub readonly optional_rows: OptionalRows?,
   guests: Guests,
-  is_resized: Bool,  // the parent or a child has changed its width, or a wrap has reflowed
+  is_resized: Bool,  // a width has changed, or a box that has come or gone counts as that
 }
   claim identical(@ties, ties.find(@parent, @children))
   claim Guests.of(@parent, @children, @ties) returns _
     and identical(@guests, Guests.of(@parent, @children, @ties))
+  claim OptionalRows.of(@parent, @children) returns _
+    and identical(@optional_rows, OptionalRows.of(@parent, @children))
   claim Rows.of(@children) returns _ and identical(@neighbors, Rows.of(@children))
   claim @is_resized != box_rules.has_same_widths(@parent, @children)
 
 pub fn Family.of(parent: Pair, children: [Pair], is_reflowed: Bool) -> Family {
   proved require is_reflowed == box_rules.has_reflowed(parent)
 
-  is_resized = is_reflowed or parent.growth() != 0 or children.any(child => child.growth() != 0)
+  optional_rows = OptionalRows.of(parent, children)
+  is_resized = is_reflowed
+    or optional_rows is not none
+    or parent.growth() != 0
+    or children.any(child => child.growth() != 0)
   attached = ties.find(parent, children)
   Family {
     parent,
     children,
     neighbors: Rows.of(children),
     ties: attached,
+    optional_rows,
     guests: Guests.of(parent, children, attached),
     is_resized,
   }
@@ -181,9 +190,22 @@ fn Family.read_child(self, index: Int, direction: Direction) -> Place {
     == box_rules.place_before(@parent, @children, @neighbors, index, not is_kept)
 
   Place {
-    intended: read_listed(@parent, @children[index], row, at, neighbor, direction),
-    opposite: read_listed(@parent, @children[index], row, at, turned_neighbor, other_way),
+    intended: @read_beside_optional(index, direction)
+      else read_listed(@parent, @children[index], row, at, neighbor, direction),
+    opposite: @read_beside_optional(index, other_way)
+      else read_listed(@parent, @children[index], row, at, turned_neighbor, other_way),
   }
+}
+
+// Returns none unless the child's row has an optional box that only one edition has.
+fn Family.read_beside_optional(self, index: Int, direction: Direction) -> Reading? {
+  (room, padded_room) = (intended_room(@parent), actual_room(@parent, direction))
+  allowed = try @optional_rows?.places(index, @neighbors, direction, room)
+  reading = Reading.of(@parent, @children[index], direction, allowed)
+  if padded_room == room { return reading }
+
+  padded = try @optional_rows?.places(index, @neighbors, direction, padded_room)
+  Reading { ..reading, is_carried: is_at_any(reading.start, padded) }
 }
 
 fn Family.read_tied(self, index: Int, direction: Direction) -> Reading {

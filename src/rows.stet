@@ -79,7 +79,7 @@ pub fn Extent.is_before(self, other: Extent) -> Bool { @start < other.start and 
 
 // A box that's too thin to fill a pixel has both ends at the edge of a neighbor that it touches, so
 // it isn't covered by that neighbor, and their middles say which of them is first.
-fn precedes(a: Element, b: Element) -> Bool {
+pub fn precedes(a: Element, b: Element) -> Bool {
   (first, second) = (Extent.of(a.x, a.width), Extent.of(b.x, b.width))
   first.is_before(second) or (first.end <= second.start and 2 * a.x + a.width < 2 * b.x + b.width)
 }
@@ -109,7 +109,7 @@ pub fn each_two_in_order(children: [Pair], visit: fn(Int, Int)) {
 pub type Rows {
   pub readonly spans: List<Span>,
   pub readonly previous: List<Int?>,
-  next: List<Int?>,
+  pub readonly next: List<Int?>,
 }
 
 pub fn Rows.of(children: [Pair]) -> Rows {
@@ -172,6 +172,17 @@ pub fn Rows.around(self, child: Int) -> (List<Span>, Size) {
 
   before = @follow(@previous, child).reversed()
   (before + [@spans[child]] + @follow(@next, child), before.size)
+}
+
+// The same, with each child's index in place of its span.
+pub fn Rows.members_around(self, child: Int) -> (List<Int>, Size) {
+  var members: List<Int> = [child]
+  while @previous[members[members.size - 1]] is some(neighbor) { members.push(neighbor) }
+  members.reverse()
+
+  at = members.size - 1
+  while @next[members[members.size - 1]] is some(neighbor) { members.push(neighbor) }
+  (members, at)
 }
 
 fn Rows.follow(self, links: [Int?], child: Int) -> List<Span> {

@@ -54,6 +54,7 @@ pub data Place {
   // each sibling that it passed, and whether it belongs before that one
   passed: List<(Text, Bool)>,
   is_beside_lone_box: Bool,  // it shares a row with a sibling that's missing or extra
+  may_close_up: Bool,        // some row of its parent has an optional box that only one edition has
   causes: List<Cause?>,      // what may be given as the cause, if it's misplaced
 }
 
@@ -239,6 +240,7 @@ fn place_of(child: Drawn, original: Drawn, edition: Drawn, is_kept: Bool, cause:
     passed,
     is_beside_lone_box: has_lone_box_beside(child, original, edition)
       or has_lone_box_beside(moved, edition, original),
+    may_close_up: has_optional_in_a_row(original, edition),
     causes: if not is_plain { [cause, none] } else if is_wrong_way { [cause] } else { [none] },
   }
 }
@@ -263,6 +265,7 @@ fn allowed(child: Drawn, original: Drawn, edition: Drawn, is_from_left: Bool) ->
 
   is_resized = original.source.width != edition.source.width
     or paired(original, edition).any(box => growth(box, edition) != 0)
+    or has_optional_in_a_row(original, edition)
     or original.children.any(box => flows(box, original) and partner(box, edition) is none)
     or (original.source.wrap_gap is not none
       and edition.children.any(box => partner(box, original) is none))
@@ -273,13 +276,48 @@ fn allowed(child: Drawn, original: Drawn, edition: Drawn, is_from_left: Bool) ->
 }
 
 fn listed_for(child: Drawn, original: Drawn, edition: Drawn, is_from_left: Bool) -> Set<Int> {
-  (boxes, at) = row_of(child, paired(original, edition), original, edition)
-  row = boxes.map(box => Slot {
-    start: box.left - original.left,
-    width: box.source.width,
-    new_width: box.source.width + growth(box, edition),
-  })
+  places = places_in_row(child, original, edition, is_from_left, counts_optional: false)
+    .union(places_in_row(child, original, edition, is_from_left, counts_optional: true))
+  (row, at) = row_of(child, paired(original, edition), original, edition)
+  if slots_of(row, original, edition, is_from_left, true).0.size == row.size { return places }
 
+  // Each limit is a place that touches a neighbor, with the side of it that's clear.
+  var limits = List<(Int, Int)>()
+  for side in [-1, 1] {
+    neighbor = row.get(at + side) else continue
+    start = start_of(in_edition(neighbor, edition), edition, is_from_left)
+    if is_at_one_of(places_in_row(neighbor, original, edition, is_from_left, false), start) {
+      continue
+    }
+
+    if not is_at_one_of(places_in_row(neighbor, original, edition, is_from_left, true), start) {
+      continue
+    }
+
+    (first, second) = (row[min(at, at + side)], row[max(at, at + side)])
+    boxes = [copy first]
+      + lone_run(first, second, original, edition).filter(it => it.source.is_optional)
+      + [copy second]
+    overlap = List
+        .filled_by(boxes.size - 1, index => max(-gap_of(boxes[index], boxes[index + 1]), 0))
+        .max()
+      else 0
+    limits.push((start - side * (in_edition(first, edition).source.width - overlap), -side))
+  }
+
+  clear = places.filter(place => limits.all(((limit, side)) => (place - limit) * side > -1_000_000))
+  if clear.is_empty() { Set.of(limits.last_items(1).map(limit => limit.0)) } else { clear }
+}
+
+fn places_in_row(
+  child: Drawn,
+  original: Drawn,
+  edition: Drawn,
+  is_from_left: Bool,
+  counts_optional: Bool,
+) -> Set<Int> {
+  (row, at) = row_of(child, paired(original, edition), original, edition)
+  (slots, positions) = slots_of(row, original, edition, is_from_left, counts_optional)
   frame = Frame {
     leading: original.padding_left,
     trailing: original.padding_right,
@@ -287,13 +325,157 @@ fn listed_for(child: Drawn, original: Drawn, edition: Drawn, is_from_left: Bool)
     new_width: edition.source.width,
   }
 
-  before = boxes.get(at - 1).map(box => copy in_edition(box, edition))
+  is_adjacent = positions.get(at - 1) == positions[at] - 1
+  neighbor: Int? = if is_adjacent {
+    start_of(in_edition(row[at - 1], edition), edition, is_from_left)
+  } else {
+    none
+  }
+
   places_model.listed_places(
-    row,
-    at,
+    places_model.spread_out(slots, positions, frame),
+    positions[at],
     frame,
-    before.map(box => start_of(box, edition, is_from_left)),
+    neighbor,
   )
+}
+
+// Returns a row's slots, and the position among them of each box that both editions have.
+fn slots_of(
+  row: [Drawn],
+  original: Drawn,
+  edition: Drawn,
+  is_from_left: Bool,
+  counts_optional: Bool,
+) -> (List<Slot>, List<Size>) {
+  var slots = List<Slot>(), positions = List<Size>()
+  for index in 0..=row.size {
+    (first, second) = (row.get(index - 1).map(it => copy it), row.get(index).map(it => copy it))
+    if counts_optional and original.source.wrap_gap is none {
+      slots.append(optional_slots(first, second, original, edition, is_from_left))
+    }
+
+    box = second else break
+    positions.push(slots.size)
+    width = box.source.width
+    slots.push(Slot {
+      start: box.left - original.left,
+      width,
+      new_width: width + growth(box, edition),
+    })
+  }
+
+  (slots, positions)
+}
+
+// An optional box shrinks by its room, or grows by that from the edge of its nearer neighbor.
+fn optional_slots(
+  first: Drawn?,
+  second: Drawn?,
+  original: Drawn,
+  edition: Drawn,
+  is_from_left: Bool,
+) -> List<Slot> {
+  lost = rooms_between(first, second, original, edition).map(((box, room)) => {
+    Slot {
+      start: box.left - original.left,
+      width: box.source.width,
+      new_width: box.source.width - room,
+    }
+  })
+
+  (before, after) =
+    (first.map(it => copy in_edition(it, edition)), second.map(it => copy in_edition(it, edition)))
+  gained = if is_from_left {
+    rooms_between(before, after, edition, original)
+  } else {
+    rooms_between(after, before, edition, original)
+  }
+
+  if gained.is_empty() { return lost }
+
+  gaps = [before, after].map(
+    side => side.map(box => gained.map(it => gap_of(box, it.0)).min() else 0) else Int.max_value()
+  )
+  slot = Slot { start: 0, width: 0, new_width: gained.sum(it => it.1) }
+  if first is some(box) and gaps[0] < gaps[1] {
+    return [Slot { ..slot, start: box.right - original.left }] + lost
+  }
+
+  lost + [Slot { ..slot, start: (second else panic("a row has a box")).left - original.left }]
+}
+
+// Each optional box between two neighbors, with its width plus its gap to its nearest sibling.
+fn rooms_between(
+  left: Drawn?,
+  right: Drawn?,
+  parent: Drawn,
+  other_parent: Drawn,
+) -> List<(Drawn, Int)> {
+  run = lone_run(left, right, parent, other_parent)
+  var rooms = List<(Drawn, Int)>()
+  for at, box in run {
+    if not box.source.is_optional { continue }
+    var siblings = [
+      run.get(at - 1).map(it => copy it) else left,
+      run.get(at + 1).map(it => copy it) else right,
+    ].filter_map(it => it)
+    nearest = nearest_to(
+      box,
+      parent.children.filter(it => leads(it, box, parent) or leads(box, it, parent)),
+    )
+    if nearest is some(sibling)
+        and [box, left else box, right else box].all(
+          it => it == sibling or not is_beside(it, sibling) or gap_of(it, sibling) >= 0
+        ) {
+      siblings.push(sibling)
+    }
+
+    rooms.push((box, box.source.width + (siblings.map(it => gap_of(it, box)).min() else 0)))
+  }
+
+  rooms
+}
+
+// The boxes between two neighbors that only this edition has, from the left.
+fn lone_run(left: Drawn?, right: Drawn?, parent: Drawn, other_parent: Drawn) -> List<Drawn> {
+  lone = parent.children.filter(box => partner(box, other_parent) is none)
+  var run = List<Drawn>(), last = shorter_of(left, right)
+  is_rightward = left?.source.id == last.source.id
+  loop {
+    last = nearest_to(last, lone.filter(it => if is_rightward {
+      leads(last, it, parent)
+    } else {
+      leads(it, last, parent)
+    })) else break
+
+    if left is some(box) and not is_left_of(box, last, parent) { break }
+    if right is some(box) and not is_left_of(last, box, parent) { break }
+    run.insert(if is_rightward { run.size } else { 0 }, last)
+  }
+
+  run
+}
+
+fn shorter_of(left: Drawn?, right: Drawn?) -> Drawn {
+  [right, left].filter_map(it => it).min_by(box => box.source.height) else panic("a row has a box")
+}
+
+fn nearest_to(box: Drawn, others: [Drawn]) -> Drawn? {
+  copy try others.min_by(other => (gap_of(box, other), other.source.id[..]))
+}
+
+fn gap_of(a: Drawn, b: Drawn) -> Int { max(a.left - b.right, b.left - a.right) }
+
+// Whether either edition has an optional box of its own in a row with one that both have.
+fn has_optional_in_a_row(original: Drawn, edition: Drawn) -> Bool {
+  original.source.wrap_gap is none
+    and [(original, edition), (edition, original)].any(((parent, other)) => {
+      parent.children.any(
+        box => is_left_out(box, other)
+          and paired(parent, other).any(it => leads(box, it, parent) or leads(it, box, parent))
+      )
+    })
 }
 
 fn flows(child: Drawn, original: Drawn) -> Bool {
@@ -437,10 +619,12 @@ fn is_before(a: Drawn, b: Drawn, parent: Drawn, is_from_left: Bool) -> Bool {
 }
 
 // The order of the original, where a box that's thinner than a pixel may touch its neighbor.
-fn leads(a: Drawn, b: Drawn, parent: Drawn) -> Bool {
-  is_clear = extent(a, parent, true).1 <= extent(b, parent, true).0
-  is_before(a, b, parent, true)
-    or (is_beside(a, b) and is_clear and a.left + a.right < b.left + b.right)
+fn leads(a: Drawn, b: Drawn, parent: Drawn) -> Bool { is_beside(a, b) and is_left_of(a, b, parent) }
+
+fn is_left_of(a: Drawn, b: Drawn, parent: Drawn) -> Bool {
+  (first, second) = (extent(a, parent, true), extent(b, parent, true))
+  (first.0 < second.0 and first.1 < second.1)
+    or (first.1 <= second.0 and a.left + a.right < b.left + b.right)
 }
 
 fn is_beside(a: Drawn, b: Drawn) -> Bool {

@@ -238,7 +238,9 @@ fn excusers_of(
   }
 
   gap = as_read[child].start - as_read[previous].start - children[previous].edition.width
-  if not as_read[previous].is_exact() and whole(gap) == whole(right_gap) { [previous] } else { [] }
+  growth = family.optional_rows?.growth_between(previous, child, direction) else 0
+  has_kept_gap = whole(gap) == whole(right_gap) or whole(gap) == whole(right_gap + growth)
+  if has_kept_gap and not as_read[previous].is_exact() { [previous] } else { [] }
 }
 
 fn position_fault(place: Place, direction: Direction, cause: Cause, is_knock_on: Bool) -> Fault? {

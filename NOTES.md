@@ -32,7 +32,7 @@
 - A box is left under a neighbor if that one, before or after it, is at a place that only an optional box gives, and overlaps it by a pixel more than the original's boxes do there. That goes for a neighbor that has closed up too. If the list has no place that's clear of it, the box should just touch it.
 - An optional box is no mistake, so nothing is a knock-on effect of it. A box whose anchor names one that the edition lacks has the list's places, and only the other siblings that it names can excuse it.
 - Each distance is rounded, and not their difference, so 10.3 and 10.6 differ, and 9.6 and 10.4 don't. A half pixel rounds up, and anything from 0.495 counts as a half. A box that centering or shared gaps put between two pixels may be at either.
-- Numbers are read to six decimals, and `y` and `height` to three. A box that's over 0.999 px from a place is never at it. If the two round alike, the report shows the box a pixel away.
+- Numbers are read to six decimals, and `y` and `height` to three. A box that's over 0.999 px from a place is never at it. One that's within a thousandth of being whole pixels off is reported as that many off, however the two round.
 - The quarter of a pixel is only for places. Padding, and the gap that makes a knock-on effect, are compared in whole pixels. Two boxes that are at their original distances haven't changed order, however those round.
 - A width that differs by a thousandth of a pixel or more is a changed width. A centered box, or a row that fills its parent, can then pass when it's a pixel off.
 - Gaps that differ by at most a pixel count as equal. If a row has as much free room as before, its equal gaps and its margins have to stay as they were.

@@ -80,6 +80,7 @@ test "a gap of 24 px is no wider for being written as a 32-bit float" {
 test "a pixel's slip isn't lost in the seventh decimal" {
   expect one_box("10.4950004", "328.5049988", "20.0000008") == ["s/0 {misplaced(12, 11)}"]
   expect one_box("10.4949996", "328.5049998", "20.0000006") == ["s/0 {misplaced(12, 11)}"]
+  expect one_box("1.4949998", "358.0100005", "1.4949997") == ["s/0 {misplaced(1, 2)}"]
 }
 
 // These numbers are in billionths of a pixel, so that an export can be exact to nine decimals.

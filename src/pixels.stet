@@ -42,6 +42,19 @@ pub fn is_at(distance: Int, place: Int) -> Bool {
   apart < one_pixel / 4 or (whole(distance) == whole(place) and apart < one_pixel - noise)
 }
 
+// Rounds a distance for a report. If it's whole pixels from the place, apart from noise, it stays
+// that far from it, however near to a half pixel they are.
+pub fn whole_beside(distance: Int, place: Int) -> Int {
+  claim if not is_at(distance, place) { result != whole(place) }
+
+  apart = whole(distance - place)
+  if (distance - place - apart * one_pixel).abs() <= noise {
+    whole(place) + apart
+  } else {
+    whole(distance)
+  }
+}
+
 pub fn is_at_any(distance: Int, places: [Int]) -> Bool {
   places.any(place => is_at(distance, place))
 }

@@ -246,17 +246,9 @@ fn excusers_of(
 fn position_fault(place: Place, direction: Direction, cause: Cause, is_knock_on: Bool) -> Fault? {
   if place.intended.is_exact() { return none }
 
-  // A box that's a hair less than a pixel off can round to its place, so it's shown a pixel from
-  // it.
-  (start, expected) = (place.intended.start, whole(place.expected()))
-  actual = if whole(start) == expected {
-    expected + (start - place.expected()).sign()
-  } else {
-    whole(start)
-  }
-
+  (start, expected) = (place.intended.start, place.expected())
   Fault {
-    problem: :position(direction, actual, expected),
+    problem: :position(direction, pixels.whole_beside(start, expected), whole(expected)),
     cause: if place.is_wrong_way() { cause } else { none },
     is_knock_on,
   }

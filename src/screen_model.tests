@@ -15,7 +15,8 @@ data Drawn {
   arrow: Arrow?,
   is_backwards: Bool,
   children: List<Drawn>,
-  level: Int = 0,  // the highest middle of its line, if it flows in one
+  level: Int = 0,                       // the highest middle of its line, if it flows in one
+  has_optional_in_a_row: Bool = false,  // among its children, in either edition
 }
 
 fn draw(box: Element, left: Int, is_parent_backwards: Bool) -> Drawn {
@@ -77,7 +78,7 @@ pub fn Judged.is_right(self) -> Bool {
 
 pub fn judge(original: Element, edition: Element) -> List<Judged> {
   var before = draw(original, 0, false), after = draw(edition, 0, false)
-  find_lines(edit before, edit after)
+  survey(edit before, edit after)
   judge_box(before, after, original.id, none, false, false)
 }
 
@@ -240,7 +241,7 @@ fn place_of(child: Drawn, original: Drawn, edition: Drawn, is_kept: Bool, cause:
     passed,
     is_beside_lone_box: has_lone_box_beside(child, original, edition)
       or has_lone_box_beside(moved, edition, original),
-    may_close_up: has_optional_in_a_row(original, edition),
+    may_close_up: original.has_optional_in_a_row,
     causes: if not is_plain { [cause, none] } else if is_wrong_way { [cause] } else { [none] },
   }
 }
@@ -265,7 +266,7 @@ fn allowed(child: Drawn, original: Drawn, edition: Drawn, is_from_left: Bool) ->
 
   is_resized = original.source.width != edition.source.width
     or paired(original, edition).any(box => growth(box, edition) != 0)
-    or has_optional_in_a_row(original, edition)
+    or original.has_optional_in_a_row
     or original.children.any(box => flows(box, original) and partner(box, edition) is none)
     or (original.source.wrap_gap is not none
       and edition.children.any(box => partner(box, original) is none))
@@ -276,21 +277,28 @@ fn allowed(child: Drawn, original: Drawn, edition: Drawn, is_from_left: Bool) ->
 }
 
 fn listed_for(child: Drawn, original: Drawn, edition: Drawn, is_from_left: Bool) -> Set<Int> {
-  places = places_in_row(child, original, edition, is_from_left, counts_optional: false)
-    .union(places_in_row(child, original, edition, is_from_left, counts_optional: true))
   (row, at) = row_of(child, paired(original, edition), original, edition)
-  if slots_of(row, original, edition, is_from_left, true).0.size == row.size { return places }
+  usual = places_in_row(row, at, original, edition, is_from_left, counts_optional: false)
+  if not original.has_optional_in_a_row { return usual }
+
+  places =
+    usual.union(places_in_row(row, at, original, edition, is_from_left, counts_optional: true))
+  if slots_of(row, original, edition, is_from_left, true).0.size == row.size { return usual }
 
   // Each limit is a place that touches a neighbor, with the side of it that's clear.
   var limits = List<(Int, Int)>()
   for side in [-1, 1] {
     neighbor = row.get(at + side) else continue
+    (its_row, its_at) = row_of(neighbor, paired(original, edition), original, edition)
     start = start_of(in_edition(neighbor, edition), edition, is_from_left)
-    if is_at_one_of(places_in_row(neighbor, original, edition, is_from_left, false), start) {
+    if is_at_one_of(places_in_row(its_row, its_at, original, edition, is_from_left, false), start) {
       continue
     }
 
-    if not is_at_one_of(places_in_row(neighbor, original, edition, is_from_left, true), start) {
+    if not is_at_one_of(
+      places_in_row(its_row, its_at, original, edition, is_from_left, true),
+      start,
+    ) {
       continue
     }
 
@@ -310,13 +318,13 @@ fn listed_for(child: Drawn, original: Drawn, edition: Drawn, is_from_left: Bool)
 }
 
 fn places_in_row(
-  child: Drawn,
+  row: [Drawn],
+  at: Size,
   original: Drawn,
   edition: Drawn,
   is_from_left: Bool,
   counts_optional: Bool,
 ) -> Set<Int> {
-  (row, at) = row_of(child, paired(original, edition), original, edition)
   (slots, positions) = slots_of(row, original, edition, is_from_left, counts_optional)
   frame = Frame {
     leading: original.padding_left,
@@ -350,12 +358,12 @@ fn slots_of(
 ) -> (List<Slot>, List<Size>) {
   var slots = List<Slot>(), positions = List<Size>()
   for index in 0..=row.size {
-    (first, second) = (row.get(index - 1).map(it => copy it), row.get(index).map(it => copy it))
-    if counts_optional and original.source.wrap_gap is none {
+    if counts_optional {
+      (first, second) = (row.get(index - 1).map(it => copy it), row.get(index).map(it => copy it))
       slots.append(optional_slots(first, second, original, edition, is_from_left))
     }
 
-    box = second else break
+    box = row.get(index) else break
     positions.push(slots.size)
     width = box.source.width
     slots.push(Slot {
@@ -467,15 +475,13 @@ fn nearest_to(box: Drawn, others: [Drawn]) -> Drawn? {
 
 fn gap_of(a: Drawn, b: Drawn) -> Int { max(a.left - b.right, b.left - a.right) }
 
-// Whether either edition has an optional box of its own in a row with one that both have.
-fn has_optional_in_a_row(original: Drawn, edition: Drawn) -> Bool {
-  original.source.wrap_gap is none
-    and [(original, edition), (edition, original)].any(((parent, other)) => {
-      parent.children.any(
-        box => is_left_out(box, other)
-          and paired(parent, other).any(it => leads(box, it, parent) or leads(it, box, parent))
-      )
+// Whether the parent has an optional box of its own in a row with one that both editions have.
+fn has_optional_in_a_row(parent: Drawn, other: Drawn) -> Bool {
+  parent.children.any(
+    box => is_left_out(box, other) and parent.children.any(it => {
+      (leads(box, it, parent) or leads(it, box, parent)) and partner(it, other) is not none
     })
+  )
 }
 
 fn flows(child: Drawn, original: Drawn) -> Bool {
@@ -560,17 +566,23 @@ fn flowing(original: Drawn, edition: Drawn) -> List<Drawn> {
   paired(original, edition).filter(box => flows(box, original))
 }
 
-fn find_lines(edit original: Drawn, edit edition: Drawn) {
+fn survey(edit original: Drawn, edit edition: Drawn) {
+  original.has_optional_in_a_row = original.source.wrap_gap is none
+    and (has_optional_in_a_row(original, edition) or has_optional_in_a_row(edition, original))
   before = original.children.filter(box => flows(box, original))
   after = edition.children.filter(box => {
-    if partner(box, original) is some(same) { flows(same, original) } else { true }
+    if partner(box, original) is some(same) {
+      flows(same, original)
+    } else {
+      original.source.wrap_gap is not none
+    }
   })
 
   for edit child in edition.children { child.level = level_of(child, after) }
   for edit child in original.children {
     edit other = edition.children.first_where(box => box.source.id == child.source.id) else continue
     child.level = level_of(child, before)
-    find_lines(edit child, edit other)
+    survey(edit child, edit other)
   }
 }
 

@@ -1,10 +1,11 @@
 // What README.md asks of one parent and its children, as terms for claims. Both editions are as
-// the screen shows them. Apart from finding a box's row and its tie, this shares no code with the
-// checker.
+// the screen shows them. Apart from finding a box's row and its tie, and what optional boxes do to
+// those, this shares no code with the checker.
 import ./direction { Direction }
 import ./guests { Guests }
 import ./layout { Element, Pair }
 import ./listed_places { is_at, nearest_pixel }
+import ./optional_rows { OptionalRows }
 import ./placement { Room }
 import ./rows { Rows }
 import ./tied_places
@@ -25,9 +26,11 @@ pub spec fn growth_of(box: Pair) -> Int {
   if -1000 < change < 1000 { 0 } else { change }
 }
 
-// A wrap that has reflowed counts as having changed its widths.
+// A wrap that has reflowed counts as having changed its widths, and so does a row that has lost or
+// gained an optional box.
 pub spec fn has_same_widths(parent: Pair, children: [Pair]) -> Bool {
   not has_reflowed(parent)
+    and (if OptionalRows.of(parent, children) returns optional { optional is none })
     and growth_of(parent) == 0
     and every child in children { growth_of(child) == 0 }
 }
@@ -41,6 +44,11 @@ pub spec fn has_reflowed(parent: Pair) -> Bool {
 
   has_gained = any child in parent.edition.children { not has_partner(child, parent.original) }
   parent.original.wrap_gap is not none and (has_lost or has_gained)
+}
+
+pub spec fn has_same_children(parent: Pair) -> Bool {
+  (every child in parent.original.children { has_partner(child, parent.edition) })
+    and every child in parent.edition.children { has_partner(child, parent.original) }
 }
 
 pub spec fn has_partner(child: Element, other_parent: Element) -> Bool {
@@ -79,11 +87,31 @@ pub spec fn is_listed_at(
   is_kept: Bool,
 ) -> Bool {
   if Rows.of(children) returns neighbors {
-    if neighbors.around(index) returns (row, at) {
-      neighbor = place_before(parent, children, neighbors, index, is_kept)
-      any place: Int {
-        listed_places.is_listed(place, row, at, room_in(parent), neighbor) and is_at(start, place)
+    if OptionalRows.of(parent, children) returns optional {
+      rows =
+        optional else return is_in_usual_list(start, parent, children, neighbors, index, is_kept)
+      if rows.places(index, neighbors, direction_of(is_kept), room_in(parent)) returns found {
+        places =
+          found else return is_in_usual_list(start, parent, children, neighbors, index, is_kept)
+        any place in places { is_at(start, place) }
       }
+    }
+  }
+}
+
+// This is for a row that hasn't lost or gained an optional box.
+pub spec fn is_in_usual_list(
+  start: Int,
+  parent: Pair,
+  children: [Pair],
+  neighbors: Rows,
+  index: Int,
+  is_kept: Bool,
+) -> Bool {
+  if neighbors.around(index) returns (row, at) {
+    neighbor = place_before(parent, children, neighbors, index, is_kept)
+    any place: Int {
+      listed_places.is_listed(place, row, at, room_in(parent), neighbor) and is_at(start, place)
     }
   }
 }

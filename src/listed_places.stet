@@ -38,12 +38,18 @@ pub spec fn is_run_into(place: Int, row: [Span], at: Int, room: Room, neighbor: 
   start = neighbor else return false
   before = row[at - 1]
   reach = before.end - before.start + before.growth - max(before.end - row[at].start, 0)
-  (any run: Int { follows_a_run(run, row, at - 1, room) and is_at(start, run) })
-    and every run: Int {
-      if follows_a_run(run, row, at - 1, room) and is_at(start, run) {
-        (nearest_pixel(run) - nearest_pixel(place)) * 1_000_000 + reach >= 1_000_000
-      }
-    }
+  any pushed: Int {
+    is_pushed_to(pushed, start, row, at - 1, room)
+      and (nearest_pixel(pushed) - nearest_pixel(place)) * 1_000_000 + reach >= 1_000_000
+  }
+}
+
+// It's the first place that a run gives the box, of those that a box at `start` is at.
+pub spec fn is_pushed_to(place: Int, start: Int, row: [Span], at: Int, room: Room) -> Bool {
+  opaque
+  follows_a_run(place, row, at, room) and is_at(start, place) and every other: Int {
+    other >= place or not (follows_a_run(other, row, at, room) and is_at(start, other))
+  }
 }
 
 pub spec fn follows_trailing_edge(place: Int, row: [Span], at: Int, room: Room) -> Bool {

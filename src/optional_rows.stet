@@ -1,6 +1,7 @@
 // Works out where a box may sit if its row has an optional box that only one edition has. That
 // counts as a change of width, so it goes into the row as a span that shrinks away or grows from
 // nothing. All distances are from the parent's leading edge.
+import ./box_rules
 import ./direction { Direction }
 import ./layout { Element, Pair, unpaired_children }
 import ./lone_boxes { Insert, LoneBoxes }
@@ -12,6 +13,8 @@ pub type OptionalRows { parent: Pair, children: [Pair], lost: LoneBoxes, gained:
 
 // Returns none if no row has such a box. A wrap has its own rule for them.
 pub fn OptionalRows.of(parent: Pair, children: [Pair]) -> OptionalRows? {
+  claim if box_rules.has_same_children(parent) { result is none }
+
   if parent.original.wrap_gap is not none { return none }
   if not parent.original.children.any(box => box.is_optional)
       and not parent.edition.children.any(box => box.is_optional) {

@@ -37,6 +37,13 @@ pub spec fn has_misplaced_in_each_swap(
   }
 }
 
+// No box flows in a wrap, or else at most one is out of place.
+pub spec fn has_one_suspect_in_a_wrap(attached: [Tie], is_misplaced: [Bool]) -> Bool {
+  (every tie in attached { tie is not :wrapped(_) }) or every a, first in is_misplaced {
+    every b, second in is_misplaced { a == b or not (first and second) }
+  }
+}
+
 // A box that's in its place isn't blamed, and one that isn't is only excused by another such box.
 pub spec fn blames_the_misplaced(standings: [Standing], is_misplaced: [Bool]) -> Bool {
   is_misplaced.size == standings.size and every index, standing in standings {
@@ -61,9 +68,9 @@ pub fn standings(
 ) -> List<Standing> {
   require is_misplaced.size == children.size
   claim result.size == children.size
-  claim if has_misplaced_in_each_swap(parent, children, attached, direction, is_misplaced) {
-    blames_the_misplaced(result, is_misplaced)
-  }
+  spec is_plain = has_misplaced_in_each_swap(parent, children, attached, direction, is_misplaced)
+    and has_one_suspect_in_a_wrap(attached, is_misplaced)
+  claim if is_plain { blames_the_misplaced(result, is_misplaced) }
 
   // A box is only excused if another is blamed.
   claim if any standing in result { standing is :displaced(_, _) } {
@@ -72,6 +79,15 @@ pub fn standings(
 
   var passed = List.filled(children.size, 0)
   each_swap(parent, children, attached, direction, (first, second) => {
+    invariant passed.size == children.size and every count in passed { count >= 0 }
+    invariant if is_plain and any tie in attached { tie is :wrapped(_) } {
+      every suspect, count in passed {
+        if is_misplaced[suspect] {
+          every other in passed { other <= count }
+        }
+      }
+    }
+
     passed[first] += 1
     passed[second] += 1
   })
@@ -79,7 +95,7 @@ pub fn standings(
   var decided = List.filled(children.size, Standing.in_order)
   each_swap(parent, children, attached, direction, (first, second) => {
     invariant decided.size == children.size and are_displaced_by_suspects(decided)
-    invariant if has_misplaced_in_each_swap(parent, children, attached, direction, is_misplaced) {
+    invariant if is_plain {
       blames_the_misplaced(decided, is_misplaced) and every standing in decided {
         if standing is :displaced(by, _) { is_misplaced[by] }
       }
@@ -114,6 +130,10 @@ fn are_on_two_lines(first: Tie, second: Tie) -> Bool {
 // Returns the rank of the first box of a wrap that has changed order with one on another line. Any
 // box from there on may have been pushed along.
 pub fn first_crossing(attached: [Tie], decided: [Standing]) -> Int? {
+  claim if result is not none {
+    any standing in decided { standing is not :in_order }
+  }
+
   var ranks = List<Int>()
   for index, standing in decided {
     if standing is :jumped(other, _) | :displaced(other, _)

@@ -1,5 +1,6 @@
 // Exports have fractions of a pixel. They're held as millionths, so that sums are exact, and are
 // rounded only when two distances are compared.
+import ./listed_places
 
 pub const one_pixel = 1_000_000
 
@@ -45,7 +46,7 @@ pub fn is_at(distance: Int, place: Int) -> Bool {
 // Rounds a distance for a report. If it's whole pixels from the place, apart from noise, it stays
 // that far from it, however near to a half pixel they are.
 pub fn whole_beside(distance: Int, place: Int) -> Int {
-  claim if not is_at(distance, place) { result != whole(place) }
+  claim if not listed_places.is_at(distance, place) { result != listed_places.nearest_pixel(place) }
 
   apart = whole(distance - place)
   if (distance - place - apart * one_pixel).abs() <= noise {
@@ -56,6 +57,8 @@ pub fn whole_beside(distance: Int, place: Int) -> Int {
 }
 
 pub fn is_at_any(distance: Int, places: [Int]) -> Bool {
+  claim result == any place in places { listed_places.is_at(distance, place) }
+
   places.any(place => is_at(distance, place))
 }
 

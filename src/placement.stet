@@ -57,17 +57,44 @@ pub fn allowed_starts(row: [Span], at: Size, room: Room, neighbor: Int?) -> List
     clear = whole(pushed)
       + (min(before.end, row[at].start) - before.start + before.growth).floor_div(one_pixel)
 
+    prove every place: Int {
+      listed_places.is_run_into(place, row, at, room, neighbor) == (nearest_pixel(place) < clear)
+    }
+
     // The run that moved the neighbor moves this box clear of it.
     prove every first in 0..at {
-      if listed_places.least_move(row, first) <= 0
-          and pushed == listed_places.start_after_run(row, first, at - 1, room) {
-        starts.has(listed_places.start_after_run(row, first, at, room))
-          and nearest_pixel(listed_places.start_after_run(row, first, at, room)) >= clear
+      if listed_places.least_move(row, first) <= 0 {
+        listed_places.follows_a_run(
+          listed_places.start_after_run(row, first, at, room),
+          row,
+          at,
+          room,
+        )
       }
     }
 
+    prove every first in 0..at {
+      if pushed == listed_places.start_after_run(row, first, at - 1, room) {
+        nearest_pixel(listed_places.start_after_run(row, first, at, room)) >= clear
+      }
+    }
+
+    prove listed_places.follows_a_run(pushed, row, at - 1, room)
     prove any start in starts { nearest_pixel(start) >= clear }
+    prove listed_places.follows_a_run(fully_pushed_place(row, at - 1, room), row, at - 1, room)
+    prove if neighbor is some(start)
+        and listed_places.is_at(start, fully_pushed_place(row, at - 1, room)) {
+      pushed <= fully_pushed_place(row, at - 1, room)
+        and nearest_pixel(fully_pushed_place(row, at, room)) >= clear
+    }
+
     starts.retain(start => whole(start) >= clear)
+  }
+
+  prove every place: Int {
+    starts.has(place)
+      == (listed_places.follows_a_run(place, row, at, room)
+        and not listed_places.is_run_into(place, row, at, room, neighbor))
   }
 
   starts.append(stretched_starts(row, at, room))
@@ -81,6 +108,19 @@ pub fn allowed_starts(row: [Span], at: Size, room: Room, neighbor: Int?) -> List
 // attached to the trailing edge.
 fn pushed_place_of_neighbor(row: [Span], at: Size, room: Room, neighbor: Int?) -> Int? {
   require at < row.size
+  claim if result is some(place) {
+    at > 0
+      and neighbor is some(start)
+      and listed_places.is_pushed_to(place, start, row, at - 1, room)
+  }
+
+  claim every place: Int {
+    if at > 0
+        and neighbor is some(start)
+        and listed_places.is_pushed_to(place, start, row, at - 1, room) {
+      result == place
+    }
+  }
 
   start = try neighbor
   if at == 0 { return none }

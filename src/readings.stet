@@ -6,7 +6,7 @@ import ./guests { Guests }
 import ./layout { Pair }
 import ./listed_places
 import ./optional_rows { OptionalRows }
-import ./pixels { is_at, is_at_any, whole }
+import ./pixels { is_at_any, whole }
 import ./placement { Room, Span }
 import ./rows { Rows }
 import ./tied_places
@@ -15,6 +15,7 @@ import ./ties { Tie }
 // How a child's place looks if its parent is taken to run in one direction.
 pub data Reading {
   start: Int,
+  is_exact: Bool,  // it's at an allowed place
   nearest_allowed: Int,
   nearest_if_turned: Int,  // the allowed place that's nearest to its mirror image
   is_carried: Bool,        // it's where its parent's own padding puts it, even if that's wrong
@@ -22,22 +23,21 @@ pub data Reading {
 
 fn Reading.of(parent: Pair, child: Pair, direction: Direction, allowed: [Int]) -> Reading {
   claim result.start == direction.start_of(child.edition, parent.edition) and not result.is_carried
-  claim result.is_exact() == any place in allowed { listed_places.is_at(result.start, place) }
+  claim result.is_exact == any place in allowed { listed_places.is_at(result.start, place) }
 
   start = direction.start_of(child.edition, parent.edition)
   turned = direction.opposite().start_of(child.edition, parent.edition)
   Reading {
     start,
+    is_exact: is_at_any(start, allowed),
     nearest_allowed: nearest(allowed, start),
     nearest_if_turned: nearest(allowed, turned),
     is_carried: false,
   }
 }
 
-pub fn Reading.is_exact(self) -> Bool { is_at(@start, @nearest_allowed) }
-
 // Whether the child has done nothing wrong, though its parent's mistake may have moved it.
-pub fn Reading.fits(self) -> Bool { @is_exact() or @is_carried }
+pub fn Reading.fits(self) -> Bool { @is_exact or @is_carried }
 
 pub data Place { intended: Reading, opposite: Reading }
 
@@ -52,7 +52,7 @@ pub fn Place.expected(self) -> Int {
 
 // Where the edition has the child or, if it's out of place, where it should be.
 fn Place.proper_start(self) -> Int {
-  if @intended.is_exact() { @intended.start } else { @expected() }
+  if @intended.is_exact { @intended.start } else { @expected() }
 }
 
 // A parent, the children that both editions have, and what places each of those.
@@ -65,6 +65,7 @@ pub type Family {
   guests: Guests,
   is_resized: Bool,  // a width has changed, or a box that has come or gone counts as that
 }
+  claim @ties.size == @children.size
   claim identical(@ties, ties.find(@parent, @children))
   claim Guests.of(@parent, @children, @ties) returns _
     and identical(@guests, Guests.of(@parent, @children, @ties))
@@ -99,26 +100,26 @@ pub fn Family.read_places(self, direction: Direction) -> List<Place> {
 
   // A child is exact just when it's in its place, unless a named sibling is out of place.
   claim if are_targets_placed(@parent, @children, is_kept)
-      or every place in result { place.intended.is_exact() } {
+      or every place in result { place.intended.is_exact } {
     every index, place in result {
-      place.intended.is_exact() == is_placed(@parent, @children, index, is_kept)
+      place.intended.is_exact == is_placed(@parent, @children, index, is_kept)
     }
   }
 
   claim if are_targets_placed(@parent, @children, not is_kept) {
     every index, place in result {
-      place.opposite.is_exact() == is_placed(@parent, @children, index, not is_kept)
+      place.opposite.is_exact == is_placed(@parent, @children, index, not is_kept)
     }
   }
 
   claim every index, place in result {
     if @ties[index].targets().is_empty() {
-      place.intended.is_exact() == is_placed(@parent, @children, index, is_kept)
+      place.intended.is_exact == is_placed(@parent, @children, index, is_kept)
     }
   }
 
   claim if has_right_padding(@parent, is_kept) {
-    every place in result { place.intended.fits() == place.intended.is_exact() }
+    every place in result { place.intended.fits() == place.intended.is_exact }
   }
 
   var places = List.filled_by(@children.size, index => @read_child(index, direction))
@@ -130,32 +131,36 @@ pub fn Family.read_places(self, direction: Direction) -> List<Place> {
   for index in order {
     invariant places.size == @children.size
     invariant if are_targets_placed(@parent, @children, is_kept)
-        or every place in places { place.intended.is_exact() } {
+        or every place in places { place.intended.is_exact } {
       every at, place in places {
-        place.intended.is_exact() == is_placed(@parent, @children, at, is_kept)
+        place.intended.is_exact == is_placed(@parent, @children, at, is_kept)
       }
     }
 
     invariant if are_targets_placed(@parent, @children, not is_kept) {
       every at, place in places {
-        place.opposite.is_exact() == is_placed(@parent, @children, at, not is_kept)
+        place.opposite.is_exact == is_placed(@parent, @children, at, not is_kept)
       }
     }
 
     invariant every at, place in places {
       if @ties[at].targets().is_empty() {
-        place.intended.is_exact() == is_placed(@parent, @children, at, is_kept)
+        place.intended.is_exact == is_placed(@parent, @children, at, is_kept)
       }
     }
 
     invariant if has_right_padding(@parent, is_kept) {
-      every place in places { place.intended.fits() == place.intended.is_exact() }
+      every place in places { place.intended.fits() == place.intended.is_exact }
     }
 
     (intended, opposite) = (
       @follow_targets(index, at => places[at].intended, starts, direction),
       @follow_targets(index, at => places[at].opposite, turned_starts, direction.opposite()),
     )
+    prove if are_targets_placed(@parent, @children, not is_kept) {
+      every target in @ties[index].targets() { places[target].opposite.is_exact }
+    }
+
     places[index] = Place { intended, opposite }
     starts[index] = places[index].proper_start()
     turned_starts[index] = Place { intended: opposite, opposite: intended }.proper_start()
@@ -167,10 +172,10 @@ pub fn Family.read_places(self, direction: Direction) -> List<Place> {
 // This takes any named sibling where the edition has it.
 fn Family.read_child(self, index: Int, direction: Direction) -> Place {
   spec is_kept = direction == :left_to_right
-  claim result.intended.is_exact() == is_placed(@parent, @children, index, is_kept)
-  claim result.opposite.is_exact() == is_placed(@parent, @children, index, not is_kept)
+  claim result.intended.is_exact == is_placed(@parent, @children, index, is_kept)
+  claim result.opposite.is_exact == is_placed(@parent, @children, index, not is_kept)
   claim if has_right_padding(@parent, is_kept) {
-    result.intended.fits() == result.intended.is_exact()
+    result.intended.fits() == result.intended.is_exact
   }
 
   other_way = direction.opposite()
@@ -199,6 +204,17 @@ fn Family.read_child(self, index: Int, direction: Direction) -> Place {
 
 // Returns none unless the child's row has an optional box that only one edition has.
 fn Family.read_beside_optional(self, index: Int, direction: Direction) -> Reading? {
+  spec is_kept = direction == :left_to_right
+  require 0 <= index < @children.size
+  spec start = box_rules.distance(@children[index].edition, @parent.edition, is_kept)
+  claim if has_right_padding(@parent, is_kept) { result?.is_carried != true }
+  claim box_rules.is_listed_at(start, @parent, @children, index, is_kept) == match result {
+    some(reading) => reading.is_exact
+    none => box_rules.is_in_usual_list(start, @parent, @children, @neighbors, index, is_kept)
+  }
+
+  claim result is none or @is_resized
+
   (room, padded_room) = (intended_room(@parent), actual_room(@parent, direction))
   allowed = try @optional_rows?.places(index, @neighbors, direction, room)
   reading = Reading.of(@parent, @children[index], direction, allowed)
@@ -213,7 +229,7 @@ fn Family.read_tied(self, index: Int, direction: Direction) -> Reading {
   require @ties[index] is :anchored(_, _) | :wrapped(_)
 
   // An anchored or wrapped box is exact at its one place, and nowhere else.
-  claim result.is_exact() == is_placed(@parent, @children, index, is_kept)
+  claim result.is_exact == is_placed(@parent, @children, index, is_kept)
   claim if has_right_padding(@parent, is_kept) { not result.is_carried }
 
   child = @children[index]
@@ -293,7 +309,7 @@ fn Family.follow_targets(
   direction: Direction,
 ) -> Reading {
   :anchored(anchor, targets) = @ties[index] else return reading_of(index)
-  if targets.all(at => reading_of(at).is_exact()) { return reading_of(index) }
+  if targets.all(at => reading_of(at).is_exact) { return reading_of(index) }
 
   child = @children[index]
   allowed = anchors.places(
@@ -319,14 +335,14 @@ fn read_listed(
 ) -> Reading {
   spec is_kept = direction == :left_to_right
   spec start = box_rules.distance(child.edition, parent.edition, is_kept)
-  claim result.is_exact() == any place: Int {
+  claim result.is_exact == any place: Int {
     listed_places.is_listed(place, row, at, box_rules.room_in(parent), neighbor)
       and listed_places.is_at(start, place)
   }
 
-  claim if has_right_padding(parent, is_kept) { result.is_carried == result.is_exact() }
+  claim if has_right_padding(parent, is_kept) { result.is_carried == result.is_exact }
   claim if parent.growth() == 0 and every span in row { span.growth == 0 } {
-    at < row.size and result.is_exact() == listed_places.is_at(start, row[at].start)
+    at < row.size and result.is_exact == listed_places.is_at(start, row[at].start)
   }
 
   allowed = placement.allowed_starts(row, at, intended_room(parent), neighbor)
@@ -336,7 +352,6 @@ fn read_listed(
 }
 
 fn nearest(allowed: [Int], distance: Int) -> Int {
-  if allowed.first_where(place => is_at(distance, place)) is some(place) { return place }
   allowed.min_by(place => (whole(place) - whole(distance)).abs())
     else panic("every box has a place")
 }

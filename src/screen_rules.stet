@@ -212,7 +212,7 @@ pub proof fn a_marked_group_may_be_moved_whole(group: Element, moved: Element, o
 }
 
 proof fn unmoved_boxes_are_right(parent: Pair, children: [Pair]) {
-  require parent.edition.width == parent.original.width, not box_rules.has_reflowed(parent)
+  require parent.edition.width == parent.original.width, box_rules.has_same_children(parent)
   require every child in children { child.edition == child.original }
   claim box_rules.are_placed(parent, children, true, -1)
     and box_rules.are_in_order(parent, children, true)

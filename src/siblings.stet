@@ -54,10 +54,14 @@ pub fn judge(
     }
   }
 
-  // One that's in its place is never flagged because a sibling is out of place.
-  claim if is_sound {
-    every index, fault in result.placements {
-      fault is none or not is_placed(parent, children, index, is_kept)
+  // One that's in its place is never flagged because a sibling is out of place. In a wrap it can
+  // be, if it has passed several that are.
+  claim every only: Int {
+    if is_sound
+        and (parent.original.wrap_gap is none or are_placed(parent, children, is_kept, only)) {
+      every index, fault in result.placements {
+        fault is none or not is_placed(parent, children, index, is_kept)
+      }
     }
   }
 
@@ -91,7 +95,13 @@ pub fn judge(
   is_misplaced = places.map(place => not place.intended.fits())
   standings = order.standings(parent, children, family.ties, direction, is_misplaced)
 
-  prove if is_sound { order.blames_the_misplaced(standings, is_misplaced) }
+  prove every only: Int {
+    if is_sound
+        and (parent.original.wrap_gap is none or are_placed(parent, children, is_kept, only)) {
+      order.blames_the_misplaced(standings, is_misplaced)
+    }
+  }
+
   has_reversed_padding = details.padding_shows_direction(parent, direction.opposite())
 
   // A box that jumps between a wrap's lines can push all the others onto their mirror images, and
@@ -140,9 +150,15 @@ pub fn judge(
   })
 
   prove every only in 0..children.size {
+    if is_sound and are_placed(parent, children, is_kept, only) and crossing is not none {
+      standings[only] is :jumped(_, _)
+    }
+  }
+
+  prove every only in 0..children.size {
     if is_sound
         and are_placed(parent, children, is_kept, only)
-        and not places[only].intended.is_exact() {
+        and not places[only].intended.is_exact {
       standings[only] is not :displaced(_, _)
         and placements[only] is some(fault)
         and not fault.is_knock_on
@@ -196,7 +212,7 @@ fn placements_in_reversed(
   cause: Cause,
 ) -> List<Fault?> {
   claim result.size == family.children.size
-  claim every index, fault in result { (fault is none) == places[index].intended.is_exact() }
+  claim every index, fault in result { (fault is none) == places[index].intended.is_exact }
 
   (children, as_read) = (family.children, places.map(place => place.opposite))
   excusers = List.filled_by(children.size, index => {
@@ -223,7 +239,7 @@ fn excusers_of(
   children = family.children
   (previous, right_gap) = match family.ties[child] {
     :anchored(_, targets) | :released(targets) =>
-      return targets.filter(at => not places[at].intended.is_exact())
+      return targets.filter(at => not places[at].intended.is_exact)
     :lost => return []  // The missing sibling excuses it later.
     :wrapped(seat) => {
       before = seat.previous else return []
@@ -240,11 +256,11 @@ fn excusers_of(
   gap = as_read[child].start - as_read[previous].start - children[previous].edition.width
   growth = family.optional_rows?.growth_between(previous, child, direction) else 0
   has_kept_gap = whole(gap) == whole(right_gap) or whole(gap) == whole(right_gap + growth)
-  if has_kept_gap and not as_read[previous].is_exact() { [previous] } else { [] }
+  if has_kept_gap and not as_read[previous].is_exact { [previous] } else { [] }
 }
 
 fn position_fault(place: Place, direction: Direction, cause: Cause, is_knock_on: Bool) -> Fault? {
-  if place.intended.is_exact() { return none }
+  if place.intended.is_exact { return none }
 
   (start, expected) = (place.intended.start, place.expected())
   Fault {

@@ -90,6 +90,11 @@ row 99979 -31 21 > row.ar
 expect row.en row.ar 0 'No mistakes found.'
 expect row.en row.en 1 '1 box at fault, with 2,000 knock-on effects that --all would list.'
 
+# The row loses its first box, which is optional, and closes up.
+sed 's/"height":20}/"height":20,"optional":true}/' row.en > row.optional
+row 100010 -31 21 | sed 's/{"id":"0"[^}]*},//' > row.closed
+expect row.optional row.closed 0 'No mistakes found.'
+
 # Each of 50,000 misplaced boxes is in another row than 100,000 missing and extra ones.
 column 8 en > column.en
 column 270 ar > column.ar
@@ -112,6 +117,11 @@ wrap 5 260 -48 40 0 | sed 's/{"id":"first"[^}]*},//' > wrap.less
 sed "$optional" wrap.en > wrap.optional
 expect wrap.en wrap.less 1 '1 box at fault.'
 expect wrap.optional wrap.less 0 'No mistakes found.'
+
+# Every other box of the edition's is optional and its own, and pushes the next along.
+wrap 5 0 48 40 0 | sed 's/,{"id":"[0-9]*[02468]"[^}]*}//g' > wrap.odd
+sed "$optional" wrap.ar > wrap.guests
+expect wrap.odd wrap.guests 0 'No mistakes found.'
 
 chain 8 20 '' > chain.en
 chain 262 30 '' > chain.ar

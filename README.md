@@ -55,7 +55,7 @@ A box that's less than a quarter of a pixel from an allowed place passes, before
 
 Unless the original says what a box is attached to, a correct layout that's outside this list is reported. Examples are a row that wraps at a different box in the translation, tabs with half a gap at each end, and a row whose flexible gap is narrower than a fixed gap of over 24 px. And a label that filled its row, with the same gap of up to 24 px at each end, can pass at either edge once it's shorter.
 
-Each box is only compared with the list and with the one box before it, so other overlaps can pass. A label that keeps to the trailing edge may grow over its neighbor, and a label may run off the screen. Nothing vertical is compared, including the order of a column, apart from the order of a wrap's lines.
+Each box is only compared with the list, with the one box before it, and with a neighbor that has moved for an optional box, so other overlaps can pass. A label that keeps to the trailing edge may grow over its neighbor, and a label may run off the screen. Nothing vertical is compared, including the order of a column, apart from the order of a wrap's lines.
 
 ## Saying what a box is attached to
 `anchor` and `wrap` describe the original as it's shown, after any flips. They're ignored in the edition.
@@ -94,7 +94,7 @@ The two fields lift these limits of the list:
 | A tall box follows only the line that was longest in the original. | Anchoring it to all the lines |
 | A shortened label passes at either edge. | Anchoring its `start` to the parent |
 
-The other limits stay: boxes at their places can overlap or run off the screen, and nothing says where a wrap should break. If a parent and its children all have their original widths, the original's distances are still the only places there, so a wrap can't then break elsewhere. But a wrap that has lost or gained a box of its lines counts as having changed its widths, so a box that has flowed to its one place isn't listed. So does a parent with a row that has lost or gained an optional box.
+The other limits stay: boxes at their places can overlap or run off the screen, and nothing says where a wrap should break. If a parent and its children all have their original widths, the original's distances are still the only places there, so a wrap can't then break elsewhere. But a wrap that has lost or gained a box of its lines counts as having changed its widths, so a box that has flowed to its one place isn't listed. A parent counts so too if one of its rows has lost or gained an optional box.
 
 ## A box that only one edition has
 Such a box is reported as missing or extra, unless it's optional in the edition that has it:
@@ -115,23 +115,25 @@ If an anchor names an optional box that the edition lacks, the list above gives 
 Proved, for every two screens that have been read, with their flips and marks, and at any depth:
 - A screen never passes if it has a missing or an extra box that isn't optional, wrong padding, a misdirected arrow, backwards text, or a box at a place that isn't given above. For an anchored or wrapped box that's its one place, whatever the list would allow.
 - Nor does it pass if a marked picture is backwards. That means a box with no children, apart from optional ones that only one edition has. A picture with a caption inside it is judged only by its contents, and can pass when it's backwards.
-- A screen passes if it has none of those mistakes, and no siblings have changed order. That holds whatever optional boxes only one edition has, and whatever is in them, but a sibling that has moved for one can still be out of place.
-- If a parent and its children all have exactly their original widths, only the original's distances pass there, so a wrong order in a row can't. This leaves out a wrap that has lost or gained a box of its lines.
+- A screen passes if it has none of those mistakes, and no siblings have changed order. That holds whatever optional boxes only one edition has, and whatever is in them.
+- If a parent and its children all have exactly their original widths, only the original's distances pass there, so a wrong order in a row can't. A box that's less than a quarter of a pixel from its distance is in place, and one that's a pixel from it isn't. This leaves out a wrap that has lost or gained a box of its lines, and a parent with a row that has lost or gained an optional box.
 - A screen that doesn't pass has at least one box blamed. What's found is never all knock-on effects.
 - If the only mistake is one box's place, then that box is blamed once, and nothing inside it, beside it or around it is flagged. This is proved where no anchor names it, and no box around it has gained or lost a flip.
 - A marked group has to move with its parent like any other box, and what's inside it is measured from the left. Moving it whole leaves no mistake inside it, and flipping it with nothing else changed never passes. Those two are proved where it has no other flips in it or around it.
-- Rounding never makes two distances equal if they're a pixel or more apart.
+- Rounding never makes two distances equal if they're a pixel or more apart once they've been read, to six decimals.
 - Once the command line has been accepted, the exit code is 0 or 1 only if both files were read and parsed, and then it says whether the checker found anything.
 
 These are proved of one step of the check, and only tested from there to the report:
 - If a parent's padding is wrong, and the padding and all the children would be right in the other direction, no child is blamed as misplaced.
 - An anchored or wrapped box is in place exactly when it's at its one place, so long as the siblings that anchors name are all in theirs.
-- The places on a wrap's line start at the padding, are one gap apart, and never overlap.
+- The places on a wrap's line start at the padding, are one gap apart, and never overlap, before any room is made for an optional box.
 
 The claims' terms are in src/screen_rules.stet, src/box_rules.stet, src/listed_places.stet and src/tied_places.stet. The proofs cover runs that finish: arithmetic overflow and indexes are checked at run time.
 
 Only tested:
 - Finding rows and lines: which boxes are in each and in what order, the gaps in a row, and that a wrap's places use its own `gap`. The proofs take these from the checker. So where widths have changed, a slip in them could pass a wrong place or report a right one.
+- The room that an optional box takes in a row or a wrap, and so its siblings' places there, and which of them are left under a neighbor. The proofs take these from the checker too.
+- That an exact mirror passes, and a box that's a pixel off doesn't, in the export's own numbers. That's tried with up to nine decimals.
 - An anchored box's place when a sibling that it names is out of place.
 - That a wrong order never passes between a wrap's lines, or in a row where widths have changed.
 - That in a screen with other mistakes, each missing or extra box is listed, and no optional one is.
@@ -140,4 +142,4 @@ Only tested:
 - The report's words, numbers and causes.
 - That an export is parsed correctly, and that a faulty one is refused.
 
-Generated designs have rows, columns, lines beside a tall box, text, marks and flips. They're laid out in both directions, and have to pass. With one mistake planted, the right box has to be blamed, with the right numbers and cause. Generated rows have hairlines, empty boxes and fixed columns, and are laid out again with a box more or less. Generated anchors and wraps are laid out again too, and have to pass, or to blame the one box that has slipped. Disorderly screens are compared with a plain model box by box, with and without changed widths, anchors, wraps and optional boxes. So are the flips that they blame and the rows that they excuse, where they have no anchors or wraps. Those also have to get the same report when the optional boxes that only one edition has are deleted.
+Generated designs have rows, columns, lines beside a tall box, text, marks and flips. They're laid out in both directions, and have to pass. With one mistake planted, the right box has to be blamed, with the right numbers and cause. Generated rows have hairlines, empty boxes and fixed columns, and are laid out again with a box more or less. Generated anchors and wraps are laid out again too, and have to pass, or to blame the one box that has slipped. So are rows and wraps with optional boxes. In generated wraps, every two chips are swapped, and a tile is moved to every other line. Disorderly screens are compared with a plain model box by box, with and without changed widths, anchors, wraps and optional boxes. So are the flips that they blame and the rows that they excuse, where they have no anchors or wraps. Those also have to get the same report when the optional boxes that only one edition has are deleted, unless one is in a row and the screen fails without them.

@@ -1,9 +1,5 @@
 # Notes
 
-## Open questions about the spec
-- **Is a row right if it has moved by an optional box's gap, however wide that is?** We say so, since the ticket puts no limit on the gap to the nearest sibling. But a box that's alone in its row with an optional one at the far end can then pass at either end, and a slip in it can be said to have "failed to mirror".
-- **Does a tall box that only one edition has join two whole lines of a wrap?** We say that it does, as it would if both had it, since the ticket says that a box joins its line. Their boxes are then read as one line from the left, and may be blamed for their order. A box of the original can avoid that by having an anchor.
-
 ## Rules that must always hold
 1. A correctly mirrored screen is never flagged, even if its translated labels have other widths and have moved its boxes in the ways that README.md lists.
 2. A wrong order in a row, swapped padding or a misdirected arrow never passes. Nor does a wrong order in a wrap, whatever boxes only one edition has.

@@ -93,6 +93,7 @@ The two fields lift these limits of the list:
 | A badge, an underline or a form's field is reported when it follows a box outside its row. | Anchoring it to that box, or to all the form's labels |
 | A tall box follows only the line that was longest in the original. | Anchoring it to all the lines |
 | A shortened label passes at either edge. | Anchoring its `start` to the parent |
+| A box that's alone in its row with an optional one, and far from it, can pass though it failed to mirror. | Anchoring that box |
 
 The other limits stay: boxes at their places can overlap or run off the screen, and nothing says where a wrap should break. If a parent and its children all have their original widths, the original's distances are still the only places there, so a wrap can't then break elsewhere. But a wrap that has lost or gained a box of its lines counts as having changed its widths, so a box that has flowed to its one place isn't listed. A parent counts so too if one of its rows has lost or gained an optional box.
 
@@ -110,6 +111,8 @@ In a row, it counts as a change of width: its own width, plus its gap to its nea
 A wrap may flow on without it, and may break its lines elsewhere for it. One that only the right-to-left edition has takes up its width and a gap, if it starts where its line's next box should. Elsewhere it takes no room.
 
 If an anchor names an optional box that the edition lacks, the list above gives the anchored box's places.
+
+An optional box's gap counts however wide it is. So if a row has just one other box, far from it, that box can pass though it failed to mirror. A slip of the box next to an edition's optional one changes that gap, so it can pass, or be blamed on a sibling. And a tall box that only one edition has joins the wrap's lines that it's beside, whose boxes may then be blamed for their order.
 
 ## What's proved and what's tested
 Proved, for every two screens that have been read, with their flips and marks, and at any depth:

@@ -132,3 +132,107 @@ test "a bar that wasn't mirrored at all is blamed, though its title is centered"
 
     """
 }
+
+test "a slip inside a misplaced card is a second mistake" {
+  original = box("card", 16, 200, [box("icon", 8, 40), box("name", 56, 60)])
+  edition = box("card", 16, 200, [box("icon", 152, 40), box("name", 81, 60)])
+  expect report_on(wide_screen([original]), wide_screen([edition]), lists_knock_ons: true) == """
+    s/card
+      misplaced: 144 px from its parent's right edge, should be 16 (failed to mirror)
+    s/card/name
+      misplaced: 59 px from its parent's right edge, should be 56
+
+    2 boxes at fault.
+
+    """
+}
+
+test "a marked logo that's flipped and a marked row that's reversed are each blamed once" {
+  original = wide_screen([
+    kept(box("logo", 16, 40)),
+    kept(box("phone", 16, 200, [box("code", 0, 50), box("number", 58, 120)], y: 40)),
+  ])
+  edition = wide_screen([
+    flipped(box("logo", 304, 40)),
+    box("phone", 144, 200, [box("code", 150, 50), box("number", 22, 120)], y: 40),
+  ])
+  expect report_on(original, edition) == """
+    s/logo
+      backwards: it's drawn as its mirror image (flipped, but should keep its direction)
+    s/phone
+      wrong order: its children start from the right, should start from the left (flipped, but should keep its direction)
+
+    2 boxes at fault, with 2 knock-on effects that --all would list.
+
+    """
+}
+
+test "each kind of wrong arrow is its own mistake" {
+  original = wide_screen([
+    pointing(box("back", 16, 24), :left),
+    pointing(box("next", 16, 24, y: 30), :right),
+    box("dot", 16, 24, y: 60),
+    pointing(box("sort", 16, 24, y: 90), :up),
+  ])
+  edition = wide_screen([
+    flipped(pointing(box("back", 320, 24), :right)),
+    box("next", 320, 24, y: 30),
+    pointing(box("dot", 320, 24, y: 60), :left),
+    pointing(box("sort", 320, 24, y: 90), :down),
+  ])
+  expect report_on(original, edition, lists_knock_ons: true) == """
+    s/back
+      misdirected arrow: points left, should point right (mirrored twice)
+    s/next
+      missing arrow: should point left
+    s/dot
+      extra arrow: the left-to-right edition has none
+    s/sort
+      misdirected arrow: points down, should point up
+
+    4 boxes at fault.
+
+    """
+}
+
+test "a centered title and evenly spread tabs pass with their translated widths" {
+  original = wide_screen([
+    box("back", 16, 24),
+    box("title", 130, 100),
+    box("done", 284, 60),
+    box("home", 0, 40, y: 40),
+    box("find", 160, 40, y: 40),
+    box("me", 320, 40, y: 40),
+  ])
+  edition = wide_screen([
+    box("back", 320, 24),
+    box("title", 120, 120),
+    box("done", 16, 80),
+    box("home", 300, 60, y: 40),
+    box("find", 150, 40, y: 40),
+    box("me", 0, 40, y: 40),
+  ])
+  expect report_on(original, edition, lists_knock_ons: true) == "No mistakes found.\n"
+}
+
+test "a button that jumps to the front is blamed, and not the three that it pushes along" {
+  original = wide_screen([
+    box("cut", 16, 40),
+    box("copy", 64, 40),
+    box("paste", 112, 40),
+    box("share", 160, 40),
+  ])
+  edition = wide_screen([
+    box("share", 304, 40),
+    box("cut", 256, 40),
+    box("copy", 208, 40),
+    box("paste", 160, 40),
+  ])
+  expect report_on(original, edition) == """
+    s/share
+      wrong order: should come after cut
+
+    1 box at fault, with 3 knock-on effects that --all would list.
+
+    """
+}

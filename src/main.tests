@@ -13,6 +13,11 @@ fn with_exports(scene: fn()) {
     ("ar", screen_with("menu", 72)),
     ("escape", screen_with(`\u001b[2J\n`, 72)),
     ("unsure", screen_with("menu", 72).replace(`"height": 10`, `"height": 10, "optional": "yes"`)),
+    (
+      "twice",
+      screen_with("menu", 72)
+        .replace("]", `, {"id": "menu", "x": 0, "y": 0, "width": 9, "height": 9}]`),
+    ),
     ("partial", `{"id": "home"}`),
   ]
   scenarios.run(
@@ -59,6 +64,13 @@ test "a screen that can't be checked exits with 2" with scenarios {
 
     stderr = "mirrorcheck: unsure: \"children[0].optional\": must be true or false\n"
     expect run_command(each("en unsure", "unsure ar")) == CommandResult { exit_code: 2, stderr }
+  })
+}
+
+test "an id that's used twice in one parent exits with 2" with scenarios {
+  stderr = "mirrorcheck: twice: \"children[1].id\": is already the id of a box in this parent\n"
+  with_exports(() => {
+    expect run_command("en twice") == CommandResult { exit_code: 2, stderr }
   })
 }
 

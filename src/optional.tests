@@ -233,3 +233,45 @@ test "a row that wasn't mirrored is blamed, whether or not it has moved for an o
   )
   expect findings.without_knock_ons(checker.check(original, edition)).map(it => it.path) == ["s"]
 }
+
+test "wrong padding is blamed alone for a listed box, an anchored one and one that has closed up" {
+  original = wide_screen([
+    box("title", 16, 100),
+    anchored(box("name", 16, 100, y: 30), :start),
+    optional(box("offer", 16, 100, y: 60)),
+    box("cart", 124, 60, y: 60),
+  ])
+  edition =
+    wide_screen([box("title", 220, 120), box("name", 260, 80, y: 30), box("cart", 280, 60, y: 60)])
+  expect full_report(padded(original, 16, 16), padded(edition, 16, 20)) == """
+    s
+      wrong padding: 16 px left and 20 right, should be 16 px left and 16 right
+    s/title
+      [knock-on] misplaced: 20 px from its parent's right edge, should be 16
+    s/name
+      [knock-on] misplaced: 20 px from its parent's right edge, should be 16
+    s/cart
+      [knock-on] misplaced: 20 px from its parent's right edge, should be 16
+
+    1 box at fault, with 3 knock-on effects.
+
+    """
+}
+
+test "a box that's far from its row's optional one can fail to mirror, unless it's anchored" {
+  (offer, close) = (optional(box("offer", 16, 100)), box("close", 320, 24))
+  edition = padded(wide_screen([close]), 16, 16)
+  expect faults(padded(wide_screen([offer, close]), 16, 16), edition) == []
+  expect faults(padded(wide_screen([offer, anchored(close, :end)]), 16, 16), edition)
+    == ["s/close {misplaced(16, 320)} (failed to mirror)"]
+}
+
+test "a slip next to an edition's optional box passes, or is blamed on a sibling" {
+  // The date is 3 px past its place, which is 64.
+  (date, slipped) = (box("date", 16, 60), [optional(box("hijri", 304, 40)), box("date", 233, 60)])
+  expect faults(wide_screen([date]), wide_screen(slipped)) == []
+  expect faults(
+    wide_screen([date, box("time", 84, 40)]),
+    wide_screen(slipped + [box("time", 188, 40)]),
+  ) == ["s/time {misplaced(132, 135)}"]
+}

@@ -304,6 +304,13 @@ test "a tall box joins its line, though only the edition has it" {
   expect faults(tags([box("a", 16, 100), box("b", 124, 100)]), mirrored(edition)) == gained
 }
 
+test "a tall box that only one edition has joins two whole lines, whose order is then blamed" {
+  chips = [chip("a", 16, 100), chip("b", 124, 100), chip("c", 16, 100, line: 1)]
+  banner = optional(high(box("banner", 232, 100), 72))
+  expect faults(tags(chips), mirrored(tags(chips + [banner])))
+    == ["s/c wrong order: should come after b"]
+}
+
 test "a tile that moves up its column is blamed, and not the nine that it passed" {
   found = checker.check(spelled("abc def ghi jkl", 104), mirrored(spelled("jab cde fgh ikl", 104)))
   expect report.render(found, false) == """

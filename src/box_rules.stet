@@ -5,6 +5,7 @@ import ./direction { Direction }
 import ./guests { Guests }
 import ./layout { Element, Pair }
 import ./listed_places { is_at, nearest_pixel }
+import ./lone_boxes { LoneBoxes }
 import ./optional_rows { OptionalRows }
 import ./placement { Room }
 import ./rows { Rows }
@@ -30,7 +31,9 @@ pub spec fn growth_of(box: Pair) -> Int {
 // gained an optional box.
 pub spec fn has_same_widths(parent: Pair, children: [Pair]) -> Bool {
   not has_reflowed(parent)
-    and (if OptionalRows.of(parent, children) returns optional { optional is none })
+    and (if OptionalRows.of(parent, children, LoneBoxes.of(parent)) returns optional {
+      optional is none
+    })
     and growth_of(parent) == 0
     and every child in children { growth_of(child) == 0 }
 }
@@ -63,13 +66,18 @@ pub spec fn is_placed(parent: Pair, children: [Pair], index: Int, is_kept: Bool)
   start = distance(child.edition, parent.edition, is_kept)
   if has_same_widths(parent, children) { return is_at(start, child.original.x) }
 
-  if ties.find(parent, children) returns found {
+  if ties.find(parent, children, LoneBoxes.of(parent)) returns found {
     match found.get(index) {
       some(:anchored(anchor, targets)) => any place: Int {
         tied_places.is_anchored_at(place, child, anchor, targets, parent, children, is_kept)
           and is_at(start, place)
       }
-      some(:wrapped(seat)) => if Guests.of(parent, children, found) returns guests {
+      some(:wrapped(seat)) => if Guests.of(
+        parent,
+        children,
+        LoneBoxes.of(parent),
+        found,
+      ) returns guests {
         if guests.push_on(index, direction_of(is_kept), parent.original.padding.left) returns push {
           is_at(start, tied_places.seated_place(seat, parent) + push)
         }
@@ -87,7 +95,7 @@ pub spec fn is_listed_at(
   is_kept: Bool,
 ) -> Bool {
   if Rows.of(children) returns neighbors {
-    if OptionalRows.of(parent, children) returns optional {
+    if OptionalRows.of(parent, children, LoneBoxes.of(parent)) returns optional {
       rows =
         optional else return is_in_usual_list(start, parent, children, neighbors, index, is_kept)
       if rows.places(index, neighbors, direction_of(is_kept), room_in(parent)) returns found {
@@ -162,7 +170,7 @@ pub spec fn are_targets_placed(parent: Pair, children: [Pair], is_kept: Bool) ->
 
 // No two children have changed order, unless one of them is out of place.
 pub spec fn are_in_order(parent: Pair, children: [Pair], is_kept: Bool) -> Bool {
-  if ties.find(parent, children) returns found {
+  if ties.find(parent, children, LoneBoxes.of(parent)) returns found {
     every a in 0..children.size {
       every b in 0..children.size {
         if have_changed_order(parent, children, found, a, b, is_kept) {

@@ -4,7 +4,8 @@ import ./context { Context }
 import ./details
 import ./direction { Direction }
 import ./findings { Cause, Fault, Finding, Problem }
-import ./layout { Element, Pair, unpaired_children }
+import ./layout { Element, Pair }
+import ./readings { Family }
 import ./screen_rules { blames_a_box, blames_only, is_faultless, is_only_misplaced, is_right }
 import ./siblings { Verdict }
 
@@ -99,15 +100,11 @@ fn check_box(pair: Pair, path: Str, outer: Context, placement: Fault?) -> Outcom
 
   context = outer.inside(pair)
   children = paired_children(pair)
-  lost = unpaired_children(pair.original, pair.edition)
-  gained = unpaired_children(pair.edition, pair.original)
-  is_reflowed = has_reflowed(pair.original, lost, gained)
-
-  // An optional box is no mistake, so it can't take the blame for its siblings' places either.
-  (missing, extra) = (without_optional(lost), without_optional(gained))
+  family = Family.of(pair, children)
+  (missing, extra) = (family.lone.missing(), family.lone.extra())
   prove missing.is_empty() == screen_rules.has_required_children_of(pair.edition, pair.original)
   prove extra.is_empty() == screen_rules.has_required_children_of(pair.original, pair.edition)
-  var verdict = siblings.judge(pair, children, is_reflowed, context.direction(), context.cause())
+  var verdict = siblings.judge(family, context.direction(), context.cause())
   verdict.excuse_rows_of(missing, extra, children)
   prove if missing.is_empty()
       and extra.is_empty()
@@ -312,17 +309,6 @@ fn paired_children(parent: Pair) -> List<Pair> {
   }
 
   pairs
-}
-
-fn without_optional(boxes: [read Element]) -> List<read Element> {
-  boxes.filter(box => not box.is_optional)
-}
-
-// Whether the parent wraps, and has lost or gained a box of its lines.
-fn has_reflowed(parent: Element, lost: [read Element], gained: [read Element]) -> Bool {
-  claim if lost.is_empty() and gained.is_empty() { not result }
-
-  parent.wrap_gap is not none and (not gained.is_empty() or lost.any(box => box.anchor is none))
 }
 
 fn blame_each(children: [read Element], path: Str, problem: Problem) -> List<Finding> {

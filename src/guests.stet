@@ -1,7 +1,8 @@
 // Finds the room that a wrap makes for its guests, which are the optional boxes that only the
 // edition has. Each takes up its width and a gap, if it starts where its line's next box should.
 import ./direction { Direction }
-import ./layout { Element, Pair, unpaired_children }
+import ./layout { Element, Pair }
+import ./lone_boxes { LoneBoxes }
 import ./pixels { is_at }
 import ./ties { Tie }
 import ./wrap
@@ -13,12 +14,12 @@ pub type Guests { pushes: Map<(Direction, Int), List<Int>> = Map() }
 // A guest's distance from the leading edge, and the room that it would take.
 data Guest { line: Int, start: Int, room: Int }
 
-pub fn Guests.of(parent: Pair, children: [Pair], attached: [Tie]) -> Guests {
+pub fn Guests.of(parent: Pair, children: [Pair], lone: LoneBoxes, attached: [Tie]) -> Guests {
   var guests = Guests {}
   gap = parent.original.wrap_gap else return guests
   if not parent.edition.children.any(box => box.is_optional) { return guests }
 
-  gained = unpaired_children(parent.edition, parent.original)
+  gained = lone.in_edition
   flowing = List
     .filled_by(children.size, index => index)
     .filter(index => attached[index] is :wrapped(_))

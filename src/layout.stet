@@ -1,7 +1,6 @@
 // One edition of a screen, and how it's read from a designer's export.
 import graph
 import json
-import ./box_rules
 import ./pixels { Length, Offset }
 
 pub type Arrow = left | right | up | down
@@ -96,23 +95,6 @@ pub fn Pair.growth(self) -> Int {
 }
 
 pub fn Pair.changes_flip(self) -> Bool { @original.is_flipped != @edition.is_flipped }
-
-// Returns each child of `parent` that `other` lacks.
-pub fn unpaired_children(parent: Element, other: Element) -> List<read Element> {
-  claim every box in result {
-    parent.children.has(box) and not box_rules.has_partner(box, other)
-  }
-
-  claim every child in parent.children { box_rules.has_partner(child, other) or result.has(child) }
-
-  other_ids = Set.of(other.children.map(child => child.id[..]))
-  var unpaired = List<read Element>()
-  for child in parent.children {
-    if not other_ids.has(child.id) { unpaired.push(child) }
-  }
-
-  unpaired
-}
 
 // An unknown field is refused, since a misspelled mark would otherwise be ignored.
 const fields: List<Str> = [

@@ -1,31 +1,21 @@
 // Works out where a box may sit if its row has an optional box that only one edition has. That
 // counts as a change of width, so it goes into the row as a span that shrinks away or grows from
 // nothing. All distances are from the parent's leading edge.
-import ./box_rules
 import ./direction { Direction }
-import ./layout { Element, Pair, unpaired_children }
-import ./lone_boxes { Insert, LoneBoxes }
+import ./layout { Element, Pair }
+import ./lone_boxes { LoneBoxes }
+import ./lone_runs { Insert, LoneRuns }
 import ./pixels { is_at_any, one_pixel }
 import ./placement { Room, Span }
 import ./rows { Rows }
 
-pub type OptionalRows { parent: Pair, children: [Pair], lost: LoneBoxes, gained: LoneBoxes }
+pub type OptionalRows { parent: Pair, children: [Pair], lost: LoneRuns, gained: LoneRuns }
 
 // Returns none if no row has such a box. A wrap has its own rule for them.
-pub fn OptionalRows.of(parent: Pair, children: [Pair]) -> OptionalRows? {
-  claim if box_rules.has_same_children(parent) { result is none }
+pub fn OptionalRows.of(parent: Pair, children: [Pair], take lone: LoneBoxes) -> OptionalRows? {
+  claim if lone.in_original.is_empty() and lone.in_edition.is_empty() { result is none }
 
-  if parent.original.wrap_gap is not none { return none }
-  if not parent.original.children.any(box => box.is_optional)
-      and not parent.edition.children.any(box => box.is_optional) {
-    return none
-  }
-
-  only_before = unpaired_children(parent.original, parent.edition)
-  only_after = unpaired_children(parent.edition, parent.original)
-  if not only_before.any(box => box.is_optional) and not only_after.any(box => box.is_optional) {
-    return none
-  }
+  if parent.original.wrap_gap is not none or not lone.has_optional() { return none }
 
   var before = List<read Element>(), after = List<read Element>()
   for child in children {
@@ -33,7 +23,7 @@ pub fn OptionalRows.of(parent: Pair, children: [Pair]) -> OptionalRows? {
     after.push(child.edition)
   }
 
-  (lost, gained) = (LoneBoxes.of(before, only_before), LoneBoxes.of(after, only_after))
+  (lost, gained) = (LoneRuns.of(before, lone.in_original), LoneRuns.of(after, lone.in_edition))
   if not lost.has_optional_in_a_row and not gained.has_optional_in_a_row { return none }
   OptionalRows { parent, children, lost, gained }
 }

@@ -5,6 +5,7 @@ import ./direction { Direction }
 import ./guests { Guests }
 import ./layout { Pair }
 import ./listed_places
+import ./lone_boxes { LoneBoxes }
 import ./optional_rows { OptionalRows }
 import ./pixels { is_at_any, whole }
 import ./placement { Room, Span }
@@ -59,6 +60,7 @@ fn Place.proper_start(self) -> Int {
 pub type Family {
   pub readonly parent: Pair,
   pub readonly children: [Pair],
+  pub readonly lone: LoneBoxes,
   pub readonly neighbors: Rows,
   pub readonly ties: List<Tie>,
   pub readonly optional_rows: OptionalRows?,
@@ -66,32 +68,42 @@ pub type Family {
   is_resized: Bool,  // a width has changed, or a box that has come or gone counts as that
 }
   claim @ties.size == @children.size
-  claim identical(@ties, ties.find(@parent, @children))
-  claim Guests.of(@parent, @children, @ties) returns _
-    and identical(@guests, Guests.of(@parent, @children, @ties))
-  claim OptionalRows.of(@parent, @children) returns _
-    and identical(@optional_rows, OptionalRows.of(@parent, @children))
+  claim LoneBoxes.of(@parent) returns _ and identical(@lone, LoneBoxes.of(@parent))
+  claim identical(@ties, ties.find(@parent, @children, @lone))
+  claim Guests.of(@parent, @children, @lone, @ties) returns _
+    and identical(@guests, Guests.of(@parent, @children, @lone, @ties))
+  claim OptionalRows.of(@parent, @children, @lone) returns _
+    and identical(@optional_rows, OptionalRows.of(@parent, @children, @lone))
   claim Rows.of(@children) returns _ and identical(@neighbors, Rows.of(@children))
   claim @is_resized != box_rules.has_same_widths(@parent, @children)
 
-pub fn Family.of(parent: Pair, children: [Pair], is_reflowed: Bool) -> Family {
-  proved require is_reflowed == box_rules.has_reflowed(parent)
-
-  optional_rows = OptionalRows.of(parent, children)
-  is_resized = is_reflowed
+pub fn Family.of(parent: Pair, children: [Pair]) -> Family {
+  lone = LoneBoxes.of(parent)
+  optional_rows = OptionalRows.of(parent, children, lone)
+  is_resized = has_reflowed(parent, lone)
     or optional_rows is not none
     or parent.growth() != 0
     or children.any(child => child.growth() != 0)
-  attached = ties.find(parent, children)
+  attached = ties.find(parent, children, lone)
+  guests = Guests.of(parent, children, lone, attached)
   Family {
     parent,
     children,
+    lone,
     neighbors: Rows.of(children),
     ties: attached,
     optional_rows,
-    guests: Guests.of(parent, children, attached),
+    guests,
     is_resized,
   }
+}
+
+// Whether the parent wraps, and has a lone box in its lines.
+fn has_reflowed(parent: Pair, lone: LoneBoxes) -> Bool {
+  claim if lone.in_original.is_empty() and lone.in_edition.is_empty() { not result }
+
+  parent.original.wrap_gap is not none
+    and (not lone.in_edition.is_empty() or lone.in_original.any(box => box.anchor is none))
 }
 
 pub fn Family.read_places(self, direction: Direction) -> List<Place> {

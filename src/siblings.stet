@@ -27,16 +27,10 @@ spec fn names_a_sibling(child: Pair) -> Bool {
   child.original.anchor is some(anchor) and anchor.to.size > 0
 }
 
-// `cause` is for whatever is placed as if the parent ran in the other direction. `is_reflowed`
-// says that the parent wraps, and has lost or gained a box of its lines.
-pub fn judge(
-  parent: Pair,
-  children: [Pair],
-  is_reflowed: Bool,
-  direction: Direction,
-  cause: Cause,
-) -> Verdict {
-  proved require is_reflowed == box_rules.has_reflowed(parent)
+// `cause` is for whatever is placed as if the parent ran in the other direction.
+pub fn judge(family: Family, direction: Direction, cause: Cause) -> Verdict {
+  spec parent = family.parent
+  spec children = family.children
   spec is_kept = direction == :left_to_right
   spec is_sound = has_right_padding(parent, is_kept)
     and are_in_order(parent, children, is_kept)
@@ -90,10 +84,9 @@ pub fn judge(
     has_a_culprit(result.placements)
   }
 
-  family = Family.of(parent, children, is_reflowed)
   places = family.read_places(direction)
   is_misplaced = places.map(place => not place.intended.fits())
-  standings = order.standings(parent, children, family.ties, direction, is_misplaced)
+  standings = order.standings(family.parent, family.children, family.ties, direction, is_misplaced)
 
   prove every only: Int {
     if is_sound
@@ -102,7 +95,7 @@ pub fn judge(
     }
   }
 
-  has_reversed_padding = details.padding_shows_direction(parent, direction.opposite())
+  has_reversed_padding = details.padding_shows_direction(family.parent, direction.opposite())
 
   // A box that jumps between a wrap's lines can push all the others onto their mirror images, and
   // then only their order shows the direction.
@@ -110,7 +103,7 @@ pub fn judge(
   shows_direction = places.any(place => place.is_right_way())
     or (crossing is not none
       and not has_reversed_padding
-      and order.flows_in(direction, parent, children, family.ties, standings))
+      and order.flows_in(direction, family.parent, family.children, family.ties, standings))
 
   // One child on the wrong side is its own mistake, unless the parent's padding runs that way too.
   needed = if has_reversed_padding { 1 } else { 2 }
@@ -130,16 +123,16 @@ pub fn judge(
   }
 
   as_read = places.map(place => place.intended)
-  excusers = List.filled_by(children.size, index => {
+  excusers = List.filled_by(family.children.size, index => {
     if standings[index] is not :in_order or as_read[index].fits() { return List<Int>() }
     excusers_of(index, family, places, as_read, direction)
   })
 
-  is_excused = excuses.settle(children, excusers)
-  placements = List.filled_by(children.size, index => {
+  is_excused = excuses.settle(family.children, excusers)
+  placements = List.filled_by(family.children.size, index => {
     place = places[index]
     if standings[index] is :jumped(over, belongs_before) {
-      problem = Problem.order(children[over].original.id, belongs_before)
+      problem = Problem.order(family.children[over].original.id, belongs_before)
       return Fault { problem, cause: if place.is_wrong_way() { cause } else { none } }
     }
 

@@ -1,6 +1,7 @@
 // Finds what the original says that each of a parent's children is attached to.
 import graph
 import ./layout { Anchor, Pair }
+import ./lone_boxes { LoneBoxes }
 import ./wrap { Seat }
 
 pub type Tie =
@@ -10,7 +11,7 @@ pub type Tie =
   | released(others: List<Int>)  // the same, but those that it lacks are optional, and it has these
   | wrapped(Seat)
 
-pub fn find(parent: Pair, children: [Pair]) -> List<Tie> {
+pub fn find(parent: Pair, children: [Pair], lone: LoneBoxes) -> List<Tie> {
   claim result.size == children.size
   claim every index, tie in result { follows_anchor(tie, index, children) }
 
@@ -20,7 +21,7 @@ pub fn find(parent: Pair, children: [Pair]) -> List<Tie> {
       == (parent.original.wrap_gap is not none and children[index].original.anchor is none)
   }
 
-  claim if wrap.has_same_levels(parent, children) {
+  claim if wrap.has_same_levels(children, lone) {
     every a, first in result {
       every b, second in result {
         if first is :wrapped(one) and second is :wrapped(other) {
@@ -30,9 +31,9 @@ pub fn find(parent: Pair, children: [Pair]) -> List<Tie> {
     }
   }
 
-  found = find_anchors(parent, children)
+  found = find_anchors(children, lone)
   gap = parent.original.wrap_gap else return found
-  seats = wrap.seats(parent, children, gap)
+  seats = wrap.seats(children, lone, gap)
   List.filled_by(children.size, index => if seats[index] is some(seat) {
     Tie.wrapped(seat)
   } else {
@@ -67,7 +68,7 @@ pub spec fn names_an_absent_box(child: Pair, children: [Pair]) -> Bool {
   }
 }
 
-fn find_anchors(parent: Pair, children: [Pair]) -> List<Tie> {
+fn find_anchors(children: [Pair], lone: LoneBoxes) -> List<Tie> {
   claim result.size == children.size
   claim every index, tie in result {
     follows_anchor(tie, index, children) and tie is not :wrapped(_)
@@ -86,8 +87,8 @@ fn find_anchors(parent: Pair, children: [Pair]) -> List<Tie> {
   }
 
   var optional_ids = Set<Str>()
-  for child in parent.original.children {
-    if child.is_optional { optional_ids.add(child.id) }
+  for box in lone.in_original {
+    if box.is_optional { optional_ids.add(box.id) }
   }
 
   List.filled_by(children.size, index => tie_of(index, children, index_by_id, optional_ids))

@@ -1,6 +1,6 @@
 // Finds the lines that a wrapping parent's children flow in, and where each belongs on its line.
-import ./box_rules
-import ./layout { Element, Pair, unpaired_children }
+import ./layout { Element, Pair }
+import ./lone_boxes { LoneBoxes }
 import ./rows { Band }
 
 // A flowing box's part in both editions. Lines are numbered from the top.
@@ -14,7 +14,7 @@ pub data Seat {
 }
 
 // Returns each child's seat. One that has an anchor doesn't flow, so it has none.
-pub fn seats(parent: Pair, children: [Pair], gap: Int) -> List<Seat?> {
+pub fn seats(children: [Pair], lone: LoneBoxes, gap: Int) -> List<Seat?> {
   claim result.size == children.size
   claim every index, seat in result {
     (seat is none) == (children[index].original.anchor is not none)
@@ -29,7 +29,7 @@ pub fn seats(parent: Pair, children: [Pair], gap: Int) -> List<Seat?> {
   claim if gap >= 0 { are_apart(result, children, gap) }
 
   // If nothing has moved up or down, come or gone, the lines are the original's.
-  claim if has_same_levels(parent, children) {
+  claim if has_same_levels(children, lone) {
     every a, first in result {
       every b, second in result {
         if first is some(one) and second is some(other) {
@@ -44,13 +44,13 @@ pub fn seats(parent: Pair, children: [Pair], gap: Int) -> List<Seat?> {
     .filter(index => children[index].original.anchor is none)
 
   // A box joins its line even if the other edition lacks it.
-  lost = unpaired_children(parent.original, parent.edition).filter(box => box.anchor is none)
-  gained = unpaired_children(parent.edition, parent.original)
+  lost = lone.in_original.filter(box => box.anchor is none)
+  gained = lone.in_edition
   original_lines = rows.line_numbers(
     flowing.map(index => Band.of(children[index].original)) + lost.map(box => Band.of(box))
   )
   lines = edition_lines(flowing, children, gained)
-  prove if has_same_levels(parent, children) { lines == original_lines }
+  prove if has_same_levels(children, lone) { lines == original_lines }
   in_order = List.filled_by(flowing.size, at => at).sorted_by(at => {
     box = children[flowing[at]].original
     (original_lines[at], box.x, box.width > 0, box.y, box.id[..])
@@ -139,9 +139,9 @@ pub spec fn are_apart(all: [Seat?], children: [Pair], gap: Int) -> Bool {
   }
 }
 
-pub spec fn has_same_levels(parent: Pair, children: [Pair]) -> Bool {
-  parent.original.wrap_gap is not none
-    and not box_rules.has_reflowed(parent)
+pub spec fn has_same_levels(children: [Pair], lone: LoneBoxes) -> Bool {
+  lone.in_edition.size == 0
+    and (every box in lone.in_original { box.anchor is not none })
     and every child in children {
       child.edition.y == child.original.y and child.edition.height == child.original.height
     }

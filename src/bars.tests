@@ -79,9 +79,9 @@ test "of two boxes that should both make room, one that's left under the other i
   more: Width,
 ) {
   var buttons = widths.map(width => Button { width, translated_width: none, home: :both })
-  guest = Button { width: gap + more / 3 + 7, translated_width: none, home: :edition }
+  added = Button { width: gap + more / 3 + 7, translated_width: none, home: :edition }
   is_at_start = each(false, true)
-  buttons.insert(if is_at_start { 0 } else { 2 }, guest)
+  buttons.insert(if is_at_start { 0 } else { 2 }, added)
   bar = Bar { padding: 0, gap, alignment: if is_at_start { :start } else { :end }, buttons }
 
   // The box that's furthest from the optional one stays where it was.

@@ -2,7 +2,7 @@
 // the screen shows them. Apart from finding a box's row and its tie, and what optional boxes do to
 // those, this shares no code with the checker.
 import ./direction { Direction }
-import ./guests { Guests }
+import ./optional_lines { OptionalLines }
 import ./layout { Element, Pair }
 import ./listed_places { is_at, nearest_pixel }
 import ./lone_boxes { LoneBoxes }
@@ -66,19 +66,15 @@ pub spec fn is_placed(parent: Pair, children: [Pair], index: Int, is_kept: Bool)
   start = distance(child.edition, parent.edition, is_kept)
   if has_same_widths(parent, children) { return is_at(start, child.original.x) }
 
-  if ties.find(parent, children, LoneBoxes.of(parent)) returns found {
+  if ties.find(parent, children, LoneBoxes.of(parent)) returns (found, optional) {
     match found.get(index) {
       some(:anchored(anchor, targets)) => any place: Int {
         tied_places.is_anchored_at(place, child, anchor, targets, parent, children, is_kept)
           and is_at(start, place)
       }
-      some(:wrapped(seat)) => if Guests.of(
-        parent,
-        children,
-        LoneBoxes.of(parent),
-        found,
-      ) returns guests {
-        if guests.push_on(index, direction_of(is_kept), parent.original.padding.left) returns push {
+      some(:wrapped(seat)) => {
+        line_start = parent.original.padding.left
+        if optional.push_on(index, direction_of(is_kept), line_start) returns push {
           is_at(start, tied_places.seated_place(seat, parent) + push)
         }
       }
@@ -170,7 +166,7 @@ pub spec fn are_targets_placed(parent: Pair, children: [Pair], is_kept: Bool) ->
 
 // No two children have changed order, unless one of them is out of place.
 pub spec fn are_in_order(parent: Pair, children: [Pair], is_kept: Bool) -> Bool {
-  if ties.find(parent, children, LoneBoxes.of(parent)) returns found {
+  if ties.find(parent, children, LoneBoxes.of(parent)) returns (found, _) {
     every a in 0..children.size {
       every b in 0..children.size {
         if have_changed_order(parent, children, found, a, b, is_kept) {

@@ -40,3 +40,11 @@ pub fn LoneBoxes.extra(self) -> List<read Element> {
 pub fn LoneBoxes.has_optional(self) -> Bool {
   @in_original.any(box => box.is_optional) or @in_edition.any(box => box.is_optional)
 }
+
+// An optional lone box in its row, or on its line of a wrap. `gap` goes with it when it goes.
+pub data OptionalBox { start: Int, width: Int, gap: Int }
+
+pub fn OptionalBox.end(self) -> Int { @start + @width }
+
+// How much longer it makes that row or line.
+pub fn OptionalBox.footprint(self) -> Int { @width + @gap }

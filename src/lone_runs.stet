@@ -1,10 +1,7 @@
-// Finds where the boxes that only one edition has are among their siblings, in that edition.
+// Finds where one edition's lone boxes are among their siblings, as runs between two neighbors.
 import ./layout { Element, Pair }
+import ./lone_boxes { OptionalBox }
 import ./rows
-
-// An optional box, and the room that it takes in a row: its width, and its gap to its nearest
-// sibling.
-pub data Insert { x: Int, width: Int, room: Int }
 
 // Another box in the same row, and the gap to it.
 data Link { to: Int, gap: Int }
@@ -60,19 +57,18 @@ fn overlap(a: Element, b: Element) -> Bool {
 
 // Returns the optional boxes between two neighbors that both editions have, from the left. At an
 // end of the row, there's only one neighbor.
-pub fn LoneRuns.between(self, left: Int?, right: Int?) -> List<Insert> {
+pub fn LoneRuns.between(self, left: Int?, right: Int?) -> List<OptionalBox> {
   // A tall neighbor can be beside other lines too, so the shorter one says which line this is.
   is_left_shorter = left is some(a) and right is some(b) and @boxes[a].height < @boxes[b].height
   from = (if is_left_shorter { left } else { right else left }) else panic("a row has a box")
   run = @run_between(left, right, from)
 
-  var inserts = List<Insert>()
+  var found = List<OptionalBox>()
   for position, at in run {
     box = @boxes[at]
     if not box.is_optional { continue }
 
-    // A sibling that's been left under it or under a neighbor doesn't change the room that it
-    // takes.
+    // A sibling that's been left under it or under a neighbor doesn't count as its nearest.
     nearest = @links[at].nearest else panic("it has a neighbor")
     is_buried =
       [at, left else at, right else at].any(other => overlap(@boxes[nearest.to], @boxes[other]))
@@ -82,10 +78,10 @@ pub fn LoneRuns.between(self, left: Int?, right: Int?) -> List<Insert> {
       if is_buried { none } else { nearest.gap },
     ]
     gap = gaps.filter_map(gap => gap).min() else panic("it has a neighbor")
-    inserts.push(Insert { x: box.x, width: box.width, room: box.width + gap })
+    found.push(OptionalBox { start: box.x, width: box.width, gap })
   }
 
-  inserts
+  found
 }
 
 // Goes from one of the neighbors toward the other, from lone box to nearest lone box.

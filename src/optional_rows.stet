@@ -3,13 +3,18 @@
 // nothing. All distances are from the parent's leading edge.
 import ./direction { Direction }
 import ./layout { Element, Pair }
-import ./lone_boxes { LoneBoxes }
-import ./lone_runs { Insert, LoneRuns }
+import ./lone_boxes { LoneBoxes, OptionalBox }
+import ./lone_runs { LoneRuns }
 import ./pixels { is_at_any, one_pixel }
 import ./placement { Room, Span }
 import ./rows { Rows }
 
-pub type OptionalRows { parent: Pair, children: [Pair], lost: LoneRuns, gained: LoneRuns }
+pub type OptionalRows {
+  parent: Pair,
+  children: [Pair],
+  in_original: LoneRuns,
+  in_edition: LoneRuns,
+}
 
 // Returns none if no row has such a box. A wrap has its own rule for them.
 pub fn OptionalRows.of(parent: Pair, children: [Pair], take lone: LoneBoxes) -> OptionalRows? {
@@ -23,9 +28,10 @@ pub fn OptionalRows.of(parent: Pair, children: [Pair], take lone: LoneBoxes) -> 
     after.push(child.edition)
   }
 
-  (lost, gained) = (LoneRuns.of(before, lone.in_original), LoneRuns.of(after, lone.in_edition))
-  if not lost.has_optional_in_a_row and not gained.has_optional_in_a_row { return none }
-  OptionalRows { parent, children, lost, gained }
+  (in_original, in_edition) =
+    (LoneRuns.of(before, lone.in_original), LoneRuns.of(after, lone.in_edition))
+  if not in_original.has_optional_in_a_row and not in_edition.has_optional_in_a_row { return none }
+  OptionalRows { parent, children, in_original, in_edition }
 }
 
 // A child's places if the optional boxes have moved nothing, and if they count as widths.
@@ -88,9 +94,9 @@ fn OptionalRows.has_moved(
 fn OptionalRows.least_step(self, first: Int, second: Int) -> Int {
   box = @children[first].original
   var end = box.x + box.width, least_gap = 0
-  for insert in @lost.between(first, second) {
-    least_gap = min(least_gap, insert.x - end)
-    end = insert.x + insert.width
+  for optional in @in_original.between(first, second) {
+    least_gap = min(least_gap, optional.start - end)
+    end = optional.end()
   }
 
   @children[first].edition.width + min(least_gap, @children[second].original.x - end)
@@ -98,8 +104,8 @@ fn OptionalRows.least_step(self, first: Int, second: Int) -> Int {
 
 // How much the optional boxes between two neighbors add to the gap between them.
 pub fn OptionalRows.growth_between(self, first: Int, second: Int, direction: Direction) -> Int {
-  @gained_between(first, second, direction).sum(insert => insert.room)
-    - @lost.between(first, second).sum(insert => insert.room)
+  @in_edition_between(first, second, direction).sum(box => box.footprint())
+    - @in_original.between(first, second).sum(box => box.footprint())
 }
 
 fn OptionalRows.choices(
@@ -131,9 +137,9 @@ fn OptionalRows.choices(
   }
 }
 
-// A row's spans, and the positions of those that both editions have, and that only the original
-// has.
-data Row { spans: List<Span> = [], members: List<Size> = [], lost: List<Size> = [] }
+// A row's spans, and the positions of those that both editions have, and of the original's
+// optional ones.
+data Row { spans: List<Span> = [], members: List<Size> = [], shrinking: List<Size> = [] }
 
 fn OptionalRows.row_of(self, members: [Int], neighbors: Rows, direction: Direction) -> Row {
   var row = Row {}
@@ -141,18 +147,22 @@ fn OptionalRows.row_of(self, members: [Int], neighbors: Rows, direction: Directi
     (first, second) = (members.get(slot - 1), members.get(slot))
 
     // The edition's boxes grow from the edge of the neighbor that they're nearer to.
-    gained = @gained_between(first, second, direction)
-    growth = gained.sum(insert => insert.room)
-    is_at_first = not gained.is_empty() and @is_first_nearer(first, second, gained)
+    growing = @in_edition_between(first, second, direction)
+    growth = growing.sum(box => box.footprint())
+    is_at_first = not growing.is_empty() and @is_first_nearer(first, second, growing)
     if is_at_first { row.grow_from(row.spans[row.spans.size - 1].end, growth) }
 
-    for insert in @lost.between(first, second) {
-      row.lost.push(row.spans.size)
-      row.spans.push(Span { start: insert.x, end: insert.x + insert.width, growth: -insert.room })
+    for optional in @in_original.between(first, second) {
+      row.shrinking.push(row.spans.size)
+      row.spans.push(Span {
+        start: optional.start,
+        end: optional.end(),
+        growth: -optional.footprint(),
+      })
     }
 
     member = second else break
-    if not gained.is_empty() and not is_at_first {
+    if not growing.is_empty() and not is_at_first {
       row.grow_from(neighbors.spans[member].start, growth)
     }
 
@@ -168,27 +178,27 @@ fn Row.grow_from(edit self, point: Int, growth: Int) {
 }
 
 // Returns the edition's optional boxes between two neighbors, from the left.
-fn OptionalRows.gained_between(
+fn OptionalRows.in_edition_between(
   self,
   first: Int?,
   second: Int?,
   direction: Direction,
-) -> List<Insert> {
+) -> List<OptionalBox> {
   if direction == :left_to_right {
-    @gained.between(first, second)
+    @in_edition.between(first, second)
   } else {
-    @gained.between(second, first)
+    @in_edition.between(second, first)
   }
 }
 
-fn OptionalRows.is_first_nearer(self, first: Int?, second: Int?, gained: [Insert]) -> Bool {
+fn OptionalRows.is_first_nearer(self, first: Int?, second: Int?, growing: [OptionalBox]) -> Bool {
   previous = first else return false
   next = second else return true
-  gap_to(@children[previous].edition, gained) < gap_to(@children[next].edition, gained)
+  gap_to(@children[previous].edition, growing) < gap_to(@children[next].edition, growing)
 }
 
-fn gap_to(box: Element, inserts: [Insert]) -> Int {
-  gaps = inserts.map(insert => max(insert.x - box.x - box.width, box.x - insert.x - insert.width))
+fn gap_to(neighbor: Element, boxes: [OptionalBox]) -> Int {
+  gaps = boxes.map(box => max(box.start - neighbor.x - neighbor.width, neighbor.x - box.end()))
   gaps.min() else panic("there's an optional box")
 }
 
@@ -199,7 +209,7 @@ fn Row.with_gaps_closed(self, room: Room) -> List<Span> {
   gaps = placement.gaps_of(spans, room)
   widest = gaps.max() else panic("a row has a gap at each end")
   var wide_count = gaps.count(gap => placement.is_about(gap, widest))
-  for at in @lost {
+  for at in @shrinking {
     // Its own gap is the one on the side of the boxes that stay.
     is_after_all = at > @members[@members.size - 1]
     own_gap = -spans[at].growth - (spans[at].end - spans[at].start)

@@ -2,7 +2,7 @@
 import ./anchors
 import ./box_rules { are_targets_placed, has_right_padding, is_placed }
 import ./direction { Direction }
-import ./guests { Guests }
+import ./optional_lines { OptionalLines }
 import ./layout { Pair }
 import ./listed_places
 import ./lone_boxes { LoneBoxes }
@@ -64,14 +64,13 @@ pub type Family {
   pub readonly neighbors: Rows,
   pub readonly ties: List<Tie>,
   pub readonly optional_rows: OptionalRows?,
-  guests: Guests,
+  optional_lines: OptionalLines,
   is_resized: Bool,  // a width has changed, or a box that has come or gone counts as that
 }
   claim @ties.size == @children.size
   claim LoneBoxes.of(@parent) returns _ and identical(@lone, LoneBoxes.of(@parent))
-  claim identical(@ties, ties.find(@parent, @children, @lone))
-  claim Guests.of(@parent, @children, @lone, @ties) returns _
-    and identical(@guests, Guests.of(@parent, @children, @lone, @ties))
+  claim ties.find(@parent, @children, @lone) returns _
+    and identical((@ties, @optional_lines), ties.find(@parent, @children, @lone))
   claim OptionalRows.of(@parent, @children, @lone) returns _
     and identical(@optional_rows, OptionalRows.of(@parent, @children, @lone))
   claim Rows.of(@children) returns _ and identical(@neighbors, Rows.of(@children))
@@ -84,16 +83,15 @@ pub fn Family.of(parent: Pair, children: [Pair]) -> Family {
     or optional_rows is not none
     or parent.growth() != 0
     or children.any(child => child.growth() != 0)
-  attached = ties.find(parent, children, lone)
-  guests = Guests.of(parent, children, lone, attached)
+  (found, optional_lines) = ties.find(parent, children, lone)
   Family {
     parent,
     children,
     lone,
     neighbors: Rows.of(children),
-    ties: attached,
+    ties: found,
     optional_rows,
-    guests,
+    optional_lines,
     is_resized,
   }
 }
@@ -258,10 +256,11 @@ fn Family.read_tied(self, index: Int, direction: Direction) -> Reading {
   Reading { ..reading, is_carried }
 }
 
-// Whether a guest has taken room in a wrap between these two children.
-pub fn Family.has_guest_between(self, first: Int, second: Int, direction: Direction) -> Bool {
+// Whether an optional box has taken room in a wrap between these two children.
+pub fn Family.has_optional_between(self, first: Int, second: Int, direction: Direction) -> Bool {
   line_start = @parent.original.padding.left
-  @guests.push_on(first, direction, line_start) != @guests.push_on(second, direction, line_start)
+  @optional_lines.push_on(first, direction, line_start)
+    != @optional_lines.push_on(second, direction, line_start)
 }
 
 // Whether the child comes after this rank in a wrap, and is where the edition's lines put it, even
@@ -288,8 +287,8 @@ fn Family.places_of_tied(self, room: Room, index: Int, direction: Direction) -> 
         )
         :wrapped(seat) => place
           == tied_places.seated_place(seat, @parent)
-            + @guests.push_on(index, direction, @parent.original.padding.left)
-        :loose | :lost | :released(_) => false
+            + @optional_lines.push_on(index, direction, @parent.original.padding.left)
+        :loose | :names_missing | :names_optional(_) => false
       }
     }
   }
@@ -306,9 +305,9 @@ fn Family.places_of_tied(self, room: Room, index: Int, direction: Direction) -> 
     }
     :wrapped(seat) => {
       line_start = room.start + room.start_shift
-      [line_start + seat.offset + @guests.push_on(index, direction, line_start)]
+      [line_start + seat.offset + @optional_lines.push_on(index, direction, line_start)]
     }
-    :loose | :lost | :released(_) => panic("the list gives this box's places")
+    :loose | :names_missing | :names_optional(_) => panic("the list gives this box's places")
   }
 }
 

@@ -231,12 +231,12 @@ fn excusers_of(
 ) -> List<Int> {
   children = family.children
   (previous, right_gap) = match family.ties[child] {
-    :anchored(_, targets) | :released(targets) =>
+    :anchored(_, targets) | :names_optional(targets) =>
       return targets.filter(at => not places[at].intended.is_exact)
-    :lost => return []  // The missing sibling excuses it later.
+    :names_missing => return []  // The missing sibling excuses it later.
     :wrapped(seat) => {
       before = seat.previous else return []
-      if family.has_guest_between(before, child, direction) { return [] }
+      if family.has_optional_between(before, child, direction) { return [] }
       (before, seat.gap)
     }
     :loose => {

@@ -2,28 +2,31 @@
 import graph
 import ./layout { Anchor, Pair }
 import ./lone_boxes { LoneBoxes }
-import ./wrap { Seat }
+import ./optional_lines { OptionalLines }
+import ./wrap { Lines, Seat }
 
 pub type Tie =
   | loose  // nothing, so README.md's list gives its places
   | anchored(anchor: Anchor, targets: List<Int>)  // with the position of each sibling that it names
-  | lost  // it names a sibling that's missing, so the list gives its places too
-  | released(others: List<Int>)  // the same, but those that it lacks are optional, and it has these
+  | names_missing  // its anchor names a missing sibling, so the list gives its places too
+  // the same, but the lone siblings that it names are all optional, and these are the others
+  | names_optional(others: List<Int>)
   | wrapped(Seat)
 
-pub fn find(parent: Pair, children: [Pair], lone: LoneBoxes) -> List<Tie> {
-  claim result.size == children.size
-  claim every index, tie in result { follows_anchor(tie, index, children) }
+// Returns each child's tie, and how far a wrap's optional boxes push those that flow.
+pub fn find(parent: Pair, children: [Pair], lone: LoneBoxes) -> (List<Tie>, OptionalLines) {
+  claim result.0.size == children.size
+  claim every index, tie in result.0 { follows_anchor(tie, index, children) }
 
   // In a wrap, each box that has no anchor flows, and elsewhere none does.
-  claim every index, tie in result {
+  claim every index, tie in result.0 {
     (tie is :wrapped(_))
       == (parent.original.wrap_gap is not none and children[index].original.anchor is none)
   }
 
   claim if wrap.has_same_levels(children, lone) {
-    every a, first in result {
-      every b, second in result {
+    every a, first in result.0 {
+      every b, second in result.0 {
         if first is :wrapped(one) and second is :wrapped(other) {
           wrap.is_read_first(one, other, children[a].original.x, children[b].original.x)
         }
@@ -32,13 +35,15 @@ pub fn find(parent: Pair, children: [Pair], lone: LoneBoxes) -> List<Tie> {
   }
 
   found = find_anchors(children, lone)
-  gap = parent.original.wrap_gap else return found
-  seats = wrap.seats(children, lone, gap)
-  List.filled_by(children.size, index => if seats[index] is some(seat) {
+  gap = parent.original.wrap_gap else return (found, OptionalLines.new())
+  lines = Lines.of(children, lone, gap)
+  ties = List.filled_by(children.size, index => if lines.seats[index] is some(seat) {
     Tie.wrapped(seat)
   } else {
     found[index]
   })
+
+  (ties, OptionalLines.of(parent, lone, lines, gap))
 }
 
 // The tie has the box's own anchor, and each sibling that it names, unless one of those is missing.
@@ -46,8 +51,8 @@ pub spec fn follows_anchor(tie: Tie, index: Int, children: [Pair]) -> Bool {
   child = children.get(index) else return false
   match tie {
     :loose | :wrapped(_) => child.original.anchor is none
-    :lost => names_an_absent_box(child, children)
-    :released(others) => names_an_absent_box(child, children)
+    :names_missing => names_an_absent_box(child, children)
+    :names_optional(others) => names_an_absent_box(child, children)
       and child.original.anchor is some(anchor)
       and every other in others {
         0 <= other < children.size and other != index and anchor.to.has(children[other].original.id)
@@ -116,14 +121,14 @@ fn tie_of(
 
     target = index_by_id.get(id) else {
       if optional_ids.has(id) { continue }
-      return :lost
+      return :names_missing
     }
 
     if target == index { panic("an export whose anchor names its own box is refused") }
     targets.push(target)
   }
 
-  if targets.size < anchor.to.size { :released(targets) } else { :anchored(anchor, targets) }
+  if targets.size < anchor.to.size { :names_optional(targets) } else { :anchored(anchor, targets) }
 }
 
 // The siblings that give the box its place.

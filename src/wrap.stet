@@ -10,28 +10,33 @@ pub data Seat {
   line: Int,       // in the edition
   previous: Int?,  // the child that should be before it on that line
   gap: Int,        // from that child
-  offset: Int,     // from the start of the line, without the room that guests take
+  offset: Int,     // from the start of the line, before any optional box pushes it
 }
 
-// Returns each child's seat. One that has an anchor doesn't flow, so it has none.
-pub fn seats(children: [Pair], lone: LoneBoxes, gap: Int) -> List<Seat?> {
-  claim result.size == children.size
-  claim every index, seat in result {
+pub data Lines {
+  seats: List<Seat?>,     // each child's. One that has an anchor doesn't flow, so it has none.
+  flowing: List<Int>,     // the children that have a seat
+  lone_lines: List<Int>,  // the line of each of the edition's lone boxes
+}
+
+pub fn Lines.of(children: [Pair], lone: LoneBoxes, gap: Int) -> Lines {
+  claim result.seats.size == children.size
+  claim every index, seat in result.seats {
     (seat is none) == (children[index].original.anchor is not none)
   }
 
   // A box starts its line, or else is `gap` after an earlier one that's on it.
-  claim every seat in result {
-    if seat is some(own) { follows_previous(own, result, children, gap) }
+  claim every seat in result.seats {
+    if seat is some(own) { follows_previous(own, result.seats, children, gap) }
   }
 
   // Each box is clear of all the earlier ones on its line.
-  claim if gap >= 0 { are_apart(result, children, gap) }
+  claim if gap >= 0 { are_apart(result.seats, children, gap) }
 
   // If nothing has moved up or down, come or gone, the lines are the original's.
   claim if has_same_levels(children, lone) {
-    every a, first in result {
-      every b, second in result {
+    every a, first in result.seats {
+      every b, second in result.seats {
         if first is some(one) and second is some(other) {
           is_read_first(one, other, children[a].original.x, children[b].original.x)
         }
@@ -44,12 +49,14 @@ pub fn seats(children: [Pair], lone: LoneBoxes, gap: Int) -> List<Seat?> {
     .filter(index => children[index].original.anchor is none)
 
   // A box joins its line even if the other edition lacks it.
-  lost = lone.in_original.filter(box => box.anchor is none)
-  gained = lone.in_edition
   original_lines = rows.line_numbers(
-    flowing.map(index => Band.of(children[index].original)) + lost.map(box => Band.of(box))
+    flowing.map(index => Band.of(children[index].original))
+      + lone.in_original.filter(box => box.anchor is none).map(box => Band.of(box))
   )
-  lines = edition_lines(flowing, children, gained)
+  lines = rows.line_numbers(
+    flowing.map(index => Band.of(children[index].edition))
+      + lone.in_edition.map(box => Band.of(box))
+  )
   prove if has_same_levels(children, lone) { lines == original_lines }
   in_order = List.filled_by(flowing.size, at => at).sorted_by(at => {
     box = children[flowing[at]].original
@@ -107,15 +114,10 @@ pub fn seats(children: [Pair], lone: LoneBoxes, gap: Int) -> List<Seat?> {
 
   prove every index, child in children { flowing.has(index) == (child.original.anchor is none) }
   prove every at in 0..flowing.size { found[flowing[at]] is not none }
-  found
+  Lines { seats: found, lone_lines: copy lines[flowing.size..], flowing }
 }
 
-// Returns the line of each flowing child, and then of each box that only the edition has.
-pub fn edition_lines(flowing: [Int], children: [Pair], gained: [read Element]) -> List<Int> {
-  rows.line_numbers(
-    flowing.map(index => Band.of(children[index].edition)) + gained.map(box => Band.of(box))
-  )
-}
+pub fn Lines.seat(self, child: Int) -> Seat { @seats[child] else panic("a flowing box has a seat") }
 
 pub spec fn follows_previous(seat: Seat, all: [Seat?], children: [Pair], gap: Int) -> Bool {
   index = seat.previous else return seat.offset == 0

@@ -280,28 +280,28 @@ test "a tall box joins its line, though only the original has it" {
   is_optional = each(true, false)
   offer = Element { ..high(box("offer", 124, 100), 60), is_optional }
   original = tags([box("a", 16, 100, y: 20), offer, box("b", 232, 100)])
-  lost: List<Text> = if is_optional {
+  missing: List<Text> = if is_optional {
     []
   } else {
     ["s/offer missing: only the left-to-right edition has it"]
   }
 
-  expect faults(original, mirrored(tags([box("a", 16, 100), box("b", 124, 100)]))) == lost
+  expect faults(original, mirrored(tags([box("a", 16, 100), box("b", 124, 100)]))) == missing
   expect faults(original, mirrored(tags([box("b", 16, 100), box("a", 124, 100)])))
-    == lost + ["s/a wrong order: should come before b", "s/b {knock_on(16, 124)}"]
+    == missing + ["s/a wrong order: should come before b", "s/b {knock_on(16, 124)}"]
 }
 
 test "a tall box joins its line, though only the edition has it" {
   is_optional = each(true, false)
   banner = Element { ..high(box("banner", 232, 100), 60), is_optional }
   edition = tags([box("a", 16, 100, y: 20), box("b", 124, 100), banner])
-  gained: List<Text> = if is_optional {
+  extra: List<Text> = if is_optional {
     []
   } else {
     ["s/banner extra: only the right-to-left edition has it"]
   }
 
-  expect faults(tags([box("a", 16, 100), box("b", 124, 100)]), mirrored(edition)) == gained
+  expect faults(tags([box("a", 16, 100), box("b", 124, 100)]), mirrored(edition)) == extra
 }
 
 test "a tall box that only one edition has joins two whole lines, whose order is then blamed" {

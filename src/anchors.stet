@@ -1,12 +1,31 @@
 // Works out the one place of an anchored box. All distances are from the parent's leading edge.
 import ./layout { Anchor, Pair, Point }
-import ./placement { Room }
+import ./placement { Interior }
 import ./tied_places
+
+// How far each end of what a box is anchored to has moved in the edition.
+pub data Target { start_shift: Int, end_shift: Int }
+
+pub fn Target.of_parent(interior: Interior) -> Target {
+  Target { start_shift: interior.start_shift, end_shift: interior.end_shift }
+}
+
+// The one target that spans these siblings, if the edition has them at these starts.
+pub fn Target.of_siblings(targets: [Int], children: [Pair], starts: [Int]) -> Target {
+  require 0 < targets.size == starts.size
+
+  start = least(targets.map(at => children[at].original.x))
+  end = greatest(targets.map(at => children[at].original.x + children[at].original.width))
+  ends = List.filled_by(starts.size, at => starts[at] + children[targets[at]].edition.width)
+  Target { start_shift: least(starts) - start, end_shift: greatest(ends) - end }
+}
 
 // The box moves with its target's point, less what its own growth adds before its own point. If a
 // center puts it between two pixels, this returns both.
-pub fn places(child: Pair, anchor: Anchor, target: Room) -> List<Int> {
-  growth = child.edition.width - child.original.width
+pub fn places(child: Pair, anchor: Anchor, target: Target) -> List<Int> {
+  // `Pair.growth` drops a change that's only noise. But named siblings are measured with theirs, so
+  // this box has to be too, or two ends that are anchored together wouldn't quite meet.
+  growth = child.exact_growth()
   twice_moved =
     twice(anchor.at, target.start_shift, target.end_shift) - twice(anchor.edge, 0, growth)
   start = child.original.x + twice_moved.floor_div(2)
@@ -20,16 +39,6 @@ fn twice(point: Point, start: Int, end: Int) -> Int {
     :center => start + end
     :end => 2 * end
   }
-}
-
-// The one target that spans these siblings, if the edition has them at these starts.
-pub fn span_of(targets: [Int], children: [Pair], starts: [Int]) -> Room {
-  require 0 < targets.size == starts.size
-
-  start = least(targets.map(at => children[at].original.x))
-  end = greatest(targets.map(at => children[at].original.x + children[at].original.width))
-  ends = List.filled_by(starts.size, at => starts[at] + children[targets[at]].edition.width)
-  Room { start, end, start_shift: least(starts) - start, end_shift: greatest(ends) - end }
 }
 
 fn least(distances: [Int]) -> Int {

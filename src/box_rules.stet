@@ -7,7 +7,7 @@ import ./layout { Element, Pair }
 import ./listed_places { is_at, nearest_pixel }
 import ./lone_boxes { LoneBoxes }
 import ./optional_rows { OptionalRows }
-import ./placement { Room }
+import ./placement { Interior }
 import ./rows { Rows }
 import ./tied_places
 import ./ties { Tie }
@@ -94,7 +94,7 @@ pub spec fn is_listed_at(
     if OptionalRows.of(parent, children, LoneBoxes.of(parent)) returns optional {
       rows =
         optional else return is_in_usual_list(start, parent, children, neighbors, index, is_kept)
-      if rows.places(index, neighbors, direction_of(is_kept), room_in(parent)) returns found {
+      if rows.places(index, neighbors, direction_of(is_kept), interior_of(parent)) returns found {
         places =
           found else return is_in_usual_list(start, parent, children, neighbors, index, is_kept)
         any place in places { is_at(start, place) }
@@ -115,7 +115,7 @@ pub spec fn is_in_usual_list(
   if neighbors.around(index) returns (row, at) {
     neighbor = place_before(parent, children, neighbors, index, is_kept)
     any place: Int {
-      listed_places.is_listed(place, row, at, room_in(parent), neighbor) and is_at(start, place)
+      listed_places.is_listed(place, row, at, interior_of(parent), neighbor) and is_at(start, place)
     }
   }
 }
@@ -133,8 +133,8 @@ pub spec fn place_before(
   distance(neighbor.edition, parent.edition, is_kept)
 }
 
-pub spec fn room_in(parent: Pair) -> Room {
-  Room {
+pub spec fn interior_of(parent: Pair) -> Interior {
+  Interior {
     start: parent.original.padding.left,
     end: parent.original.width - parent.original.padding.right,
     start_shift: 0,

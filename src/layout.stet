@@ -89,8 +89,11 @@ fn Element.apply_flips(edit self, is_parent_reflected: Bool) {
 pub data Pair { original: read Element, edition: read Element }
 
 // How much wider the box is in the edition. That can be negative.
+pub fn Pair.exact_growth(self) -> Int { @edition.width - @original.width }
+
+// The same, but a change that's only noise counts as none.
 pub fn Pair.growth(self) -> Int {
-  change = @edition.width - @original.width
+  change = @exact_growth()
   if change.abs() <= pixels.noise { 0 } else { change }
 }
 

@@ -6,7 +6,7 @@ import ./layout { Element, Pair }
 import ./lone_boxes { LoneBoxes, OptionalBox }
 import ./lone_runs { LoneRuns }
 import ./pixels { is_at_any, one_pixel }
-import ./placement { Room, Span }
+import ./placement { Interior, Span }
 import ./rows { Rows }
 
 pub type OptionalRows {
@@ -43,16 +43,16 @@ pub fn OptionalRows.places(
   child: Int,
   neighbors: Rows,
   direction: Direction,
-  room: Room,
+  interior: Interior,
 ) -> List<Int>? {
-  choices = try @choices(child, neighbors, direction, room)
+  choices = try @choices(child, neighbors, direction, interior)
   var (earliest, latest): (Int?, Int?) = (none, none)
   if neighbors.previous[child] is some(previous)
-      and @has_moved(previous, neighbors, direction, room) {
+      and @has_moved(previous, neighbors, direction, interior) {
     earliest = @start_of(previous, direction) + @least_step(previous, child)
   }
 
-  if neighbors.next[child] is some(next) and @has_moved(next, neighbors, direction, room) {
+  if neighbors.next[child] is some(next) and @has_moved(next, neighbors, direction, interior) {
     latest = @start_of(next, direction) - @least_step(child, next)
   }
 
@@ -82,9 +82,9 @@ fn OptionalRows.has_moved(
   child: Int,
   neighbors: Rows,
   direction: Direction,
-  room: Room,
+  interior: Interior,
 ) -> Bool {
-  choices = @choices(child, neighbors, direction, room) else return false
+  choices = @choices(child, neighbors, direction, interior) else return false
   start = @start_of(child, direction)
   is_at_any(start, choices.moved) and not is_at_any(start, choices.usual)
 }
@@ -113,7 +113,7 @@ fn OptionalRows.choices(
   child: Int,
   neighbors: Rows,
   direction: Direction,
-  room: Room,
+  interior: Interior,
 ) -> Choices? {
   (members, at) = neighbors.members_around(child)
   row = @row_of(members, neighbors, direction)
@@ -125,13 +125,13 @@ fn OptionalRows.choices(
     usual: placement.allowed_starts(
       members.map(member => neighbors.spans[member]),
       at,
-      room,
+      interior,
       neighbor,
     ),
     moved: placement.allowed_starts(
-      row.with_gaps_closed(room),
+      row.with_gaps_closed(interior),
       row.members[at],
-      room,
+      interior,
       if is_next_to_it { neighbor } else { none },
     ),
   }
@@ -204,9 +204,9 @@ fn gap_to(neighbor: Element, boxes: [OptionalBox]) -> Int {
 
 // In a row that's spread out evenly, a box that's gone takes one of the wide gaps with it, so that
 // gap gets no share of the room. The last wide gap is kept, since it shows where the room goes.
-fn Row.with_gaps_closed(self, room: Room) -> List<Span> {
+fn Row.with_gaps_closed(self, interior: Interior) -> List<Span> {
   var spans = copy @spans
-  gaps = placement.gaps_of(spans, room)
+  gaps = placement.gaps_of(spans, interior)
   widest = gaps.max() else panic("a row has a gap at each end")
   var wide_count = gaps.count(gap => placement.is_about(gap, widest))
   for at in @shrinking {

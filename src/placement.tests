@@ -8,8 +8,14 @@ fn allowed(boxes: [(Int, Int, Int)], at: Size, parent_growth: Int = 0) -> List<I
     Span { start: start * 1_000_000, end: end * 1_000_000, growth: growth * 1_000_000 }
   })
 
-  room = Room { start: 0, end: 300_000_000, start_shift: 0, end_shift: parent_growth * 1_000_000 }
-  pixels_of(allowed_starts(row, at, room, none))
+  interior = Interior {
+    start: 0,
+    end: 300_000_000,
+    start_shift: 0,
+    end_shift: parent_growth * 1_000_000,
+  }
+
+  pixels_of(allowed_starts(row, at, interior, none))
 }
 
 test "a label at the leading edge stays there, whatever its width" {
@@ -47,8 +53,8 @@ test "a centered row may stay centered, even if it nearly fills the room inside 
     Span { start: 16_000_000, end: 36_000_000, growth: 0 },
     Span { start: 44_000_000, end: 84_000_000, growth: -10_000_000 },
   ]
-  room = Room { start: 16_000_000, end: 84_000_000, start_shift: 0, end_shift: 0 }
-  expect pixels_of(allowed_starts(row, 0, room, none)) == [16, 21, 26]
+  interior = Interior { start: 16_000_000, end: 84_000_000, start_shift: 0, end_shift: 0 }
+  expect pixels_of(allowed_starts(row, 0, interior, none)) == [16, 21, 26]
 }
 
 test "evenly spread boxes may stay evenly spread" {
@@ -105,20 +111,32 @@ test "a box is allowed the places that a plain model lists, and no others" (
   })
 
   end += last_gap.size
-  room = Room { start: padding * 1_000_000, end, start_shift: 0, end_shift: parent_growth.size }
-  frame = Frame { leading: room.start, trailing: 0, width: end, new_width: end + room.end_shift }
+  interior = Interior {
+    start: padding * 1_000_000,
+    end,
+    start_shift: 0,
+    end_shift: parent_growth.size,
+  }
+
+  frame = Frame {
+    leading: interior.start,
+    trailing: 0,
+    width: end,
+    new_width: end + interior.end_shift,
+  }
+
   for at in 0..row.size {
     // The neighbor is at and near each place that it may have, and at one that it may not.
     places = if at == 0 {
       List<Int>()
     } else {
-      allowed_starts(row, at - 1, room, none) + [9_999_000_000]
+      allowed_starts(row, at - 1, interior, none) + [9_999_000_000]
     }
 
     var neighbors: List<Int?> = [none]
     for place in places { neighbors.extend([place, place + 200_000]) }
     for neighbor in neighbors {
-      expect Set.of(allowed_starts(row, at, room, neighbor))
+      expect Set.of(allowed_starts(row, at, interior, neighbor))
         == places_model.listed_places(slots, at, frame, neighbor)
     }
   }
@@ -140,8 +158,8 @@ test "a box may keep to the trailing edge, wherever its neighbor has been pushed
     Span { start: 200_000_000, end: 230_000_000, growth: 0 },
     Span { start: 238_000_000, end: 268_000_000, growth: 0 },
   ]
-  room = Room { start: 0, end: 276_000_000, start_shift: 0, end_shift: 0 }
-  expect pixels_of(allowed_starts(row, 3, room, neighbor: 220_000_000)) == [238, 258]
+  interior = Interior { start: 0, end: 276_000_000, start_shift: 0, end_shift: 0 }
+  expect pixels_of(allowed_starts(row, 3, interior, neighbor: 220_000_000)) == [238, 258]
 }
 
 test "a centered title that keeps its width may stay centered, however long its neighbor is" {

@@ -1,5 +1,5 @@
 // Compares where each of a parent's children is with where it may be, in both directions.
-import ./anchors
+import ./anchors { Target }
 import ./box_rules { are_targets_placed, has_right_padding, is_placed }
 import ./direction { Direction }
 import ./optional_lines { OptionalLines }
@@ -8,7 +8,7 @@ import ./listed_places
 import ./lone_boxes { LoneBoxes }
 import ./optional_rows { OptionalRows }
 import ./pixels { is_at_any, whole }
-import ./placement { Room, Span }
+import ./placement { Interior, Span }
 import ./rows { Rows }
 import ./tied_places
 import ./ties { Tie }
@@ -225,12 +225,12 @@ fn Family.read_beside_optional(self, index: Int, direction: Direction) -> Readin
 
   claim result is none or @is_resized
 
-  (room, padded_room) = (intended_room(@parent), actual_room(@parent, direction))
-  allowed = try @optional_rows?.places(index, @neighbors, direction, room)
+  (interior, padded_interior) = (intended_interior(@parent), actual_interior(@parent, direction))
+  allowed = try @optional_rows?.places(index, @neighbors, direction, interior)
   reading = Reading.of(@parent, @children[index], direction, allowed)
-  if padded_room == room { return reading }
+  if padded_interior == interior { return reading }
 
-  padded = try @optional_rows?.places(index, @neighbors, direction, padded_room)
+  padded = try @optional_rows?.places(index, @neighbors, direction, padded_interior)
   Reading { ..reading, is_carried: is_at_any(reading.start, padded) }
 }
 
@@ -243,16 +243,16 @@ fn Family.read_tied(self, index: Int, direction: Direction) -> Reading {
   claim if has_right_padding(@parent, is_kept) { not result.is_carried }
 
   child = @children[index]
-  (room, padded_room) = (intended_room(@parent), actual_room(@parent, direction))
+  (interior, padded_interior) = (intended_interior(@parent), actual_interior(@parent, direction))
   allowed: List<Int> = if @is_resized {
-    @places_of_tied(room, index, direction)
+    @places_of_tied(interior, index, direction)
   } else {
     [child.original.x]
   }
 
   reading = Reading.of(@parent, child, direction, allowed)
-  is_carried =
-    padded_room != room and is_at_any(reading.start, @places_of_tied(padded_room, index, direction))
+  is_carried = padded_interior != interior
+    and is_at_any(reading.start, @places_of_tied(padded_interior, index, direction))
   Reading { ..reading, is_carried }
 }
 
@@ -269,12 +269,12 @@ pub fn Family.has_flowed_after(self, rank: Int, index: Int, direction: Direction
   start = direction.start_of(@children[index].edition, @parent.edition)
   @ties[index] is :wrapped(seat)
     and seat.rank > rank
-    and is_at_any(start, @places_of_tied(intended_room(@parent), index, direction))
+    and is_at_any(start, @places_of_tied(intended_interior(@parent), index, direction))
 }
 
-fn Family.places_of_tied(self, room: Room, index: Int, direction: Direction) -> List<Int> {
+fn Family.places_of_tied(self, interior: Interior, index: Int, direction: Direction) -> List<Int> {
   claim every place: Int {
-    if room == box_rules.room_in(@parent) {
+    if interior == box_rules.interior_of(@parent) {
       result.has(place) == match @ties[index] {
         :anchored(anchor, targets) => tied_places.is_anchored_at(
           place,
@@ -294,17 +294,17 @@ fn Family.places_of_tied(self, room: Room, index: Int, direction: Direction) -> 
   }
 
   match @ties[index] {
-    :anchored(anchor, []) => anchors.places(@children[index], anchor, room)
+    :anchored(anchor, []) => anchors.places(@children[index], anchor, Target.of_parent(interior))
     :anchored(anchor, targets) => {
       starts = targets.map(at => direction.start_of(@children[at].edition, @parent.edition))
-      span = anchors.span_of(targets, @children, starts)
-      prove (span.start, span.end) == tied_places.original_span(targets, @children)
-      prove (span.start + span.start_shift, span.end + span.end_shift)
+      target = Target.of_siblings(targets, @children, starts)
+      spec was = tied_places.original_span(targets, @children)
+      prove (was.0 + target.start_shift, was.1 + target.end_shift)
         == tied_places.edition_span(targets, @parent, @children, direction == :left_to_right)
-      anchors.places(@children[index], anchor, span)
+      anchors.places(@children[index], anchor, target)
     }
     :wrapped(seat) => {
-      line_start = room.start + room.start_shift
+      line_start = interior.start + interior.start_shift
       [line_start + seat.offset + @optional_lines.push_on(index, direction, line_start)]
     }
     :loose | :names_missing | :names_optional(_) => panic("the list gives this box's places")
@@ -326,7 +326,7 @@ fn Family.follow_targets(
   allowed = anchors.places(
     child,
     anchor,
-    anchors.span_of(targets, @children, targets.map(at => starts[at])),
+    Target.of_siblings(targets, @children, targets.map(at => starts[at])),
   )
   is_carried = reading_of(index).is_carried and targets.all(at => reading_of(at).fits())
   Reading { ..Reading.of(@parent, child, direction, allowed), is_carried }
@@ -347,7 +347,7 @@ fn read_listed(
   spec is_kept = direction == :left_to_right
   spec start = box_rules.distance(child.edition, parent.edition, is_kept)
   claim result.is_exact == any place: Int {
-    listed_places.is_listed(place, row, at, box_rules.room_in(parent), neighbor)
+    listed_places.is_listed(place, row, at, box_rules.interior_of(parent), neighbor)
       and listed_places.is_at(start, place)
   }
 
@@ -356,9 +356,9 @@ fn read_listed(
     at < row.size and result.is_exact == listed_places.is_at(start, row[at].start)
   }
 
-  allowed = placement.allowed_starts(row, at, intended_room(parent), neighbor)
+  allowed = placement.allowed_starts(row, at, intended_interior(parent), neighbor)
   reading = Reading.of(parent, child, direction, allowed)
-  padded = placement.allowed_starts(row, at, actual_room(parent, direction), neighbor)
+  padded = placement.allowed_starts(row, at, actual_interior(parent, direction), neighbor)
   Reading { ..reading, is_carried: is_at_any(reading.start, padded) }
 }
 
@@ -368,8 +368,8 @@ fn nearest(allowed: [Int], distance: Int) -> Int {
 }
 
 // The room that the parent would have if its padding were right.
-fn intended_room(parent: Pair) -> Room {
-  Room {
+fn intended_interior(parent: Pair) -> Interior {
+  Interior {
     start: parent.original.padding.left,
     end: parent.original.width - parent.original.padding.right,
     start_shift: 0,
@@ -377,14 +377,14 @@ fn intended_room(parent: Pair) -> Room {
   }
 }
 
-fn actual_room(parent: Pair, direction: Direction) -> Room {
-  room = intended_room(parent)
+fn actual_interior(parent: Pair, direction: Direction) -> Interior {
+  interior = intended_interior(parent)
   padding = parent.original.padding
   (leading, trailing) = direction.sides_of(parent.edition.padding)
-  Room {
-    ..room,
+  Interior {
+    ..interior,
     start_shift: padding_change(padding.left, leading),
-    end_shift: room.end_shift - padding_change(padding.right, trailing),
+    end_shift: interior.end_shift - padding_change(padding.right, trailing),
   }
 }
 

@@ -6,8 +6,8 @@ import ./optional_lines { OptionalLines }
 import ./layout { Element, Pair }
 import ./listed_places { is_at, nearest_pixel }
 import ./lone_boxes { LoneBoxes }
-import ./optional_rows { OptionalRows }
 import ./placement { Interior }
+import ./row_places { RowPlaces }
 import ./rows { Rows }
 import ./tied_places
 import ./ties { Tie }
@@ -31,8 +31,8 @@ pub spec fn growth_of(box: Pair) -> Int {
 // gained an optional box.
 pub spec fn has_same_widths(parent: Pair, children: [Pair]) -> Bool {
   not has_reflowed(parent)
-    and (if OptionalRows.of(parent, children, LoneBoxes.of(parent)) returns optional {
-      optional is none
+    and (if RowPlaces.of(parent, children, LoneBoxes.of(parent)) returns list {
+      list.optional is none
     })
     and growth_of(parent) == 0
     and every child in children { growth_of(child) == 0 }
@@ -90,14 +90,17 @@ pub spec fn is_listed_at(
   index: Int,
   is_kept: Bool,
 ) -> Bool {
-  if Rows.of(children) returns neighbors {
-    if OptionalRows.of(parent, children, LoneBoxes.of(parent)) returns optional {
-      rows =
-        optional else return is_in_usual_list(start, parent, children, neighbors, index, is_kept)
-      if rows.places(index, neighbors, direction_of(is_kept), interior_of(parent)) returns found {
-        places =
-          found else return is_in_usual_list(start, parent, children, neighbors, index, is_kept)
-        any place in places { is_at(start, place) }
+  (direction, interior) = (direction_of(is_kept), interior_of(parent))
+  if RowPlaces.of(parent, children, LoneBoxes.of(parent)) returns list {
+    if list.rows.around(index) returns row {
+      if list.moved(row, direction, interior) returns moved {
+        if list.optional is none or moved.size == 0 {
+          return is_in_usual_list(start, parent, children, list.rows, index, is_kept)
+        }
+
+        if list.allowed(row, direction, interior) returns places {
+          any place in places { is_at(start, place) }
+        }
       }
     }
   }
@@ -112,10 +115,11 @@ pub spec fn is_in_usual_list(
   index: Int,
   is_kept: Bool,
 ) -> Bool {
-  if neighbors.around(index) returns (row, at) {
+  if neighbors.around(index) returns row {
     neighbor = place_before(parent, children, neighbors, index, is_kept)
     any place: Int {
-      listed_places.is_listed(place, row, at, interior_of(parent), neighbor) and is_at(start, place)
+      listed_places.is_listed(place, row.spans, row.at, interior_of(parent), neighbor)
+        and is_at(start, place)
     }
   }
 }

@@ -6,10 +6,9 @@ import ./optional_lines { OptionalLines }
 import ./layout { Pair }
 import ./listed_places
 import ./lone_boxes { LoneBoxes }
-import ./optional_rows { OptionalRows }
 import ./pixels { is_at_any, whole }
-import ./placement { Interior, Span }
-import ./rows { Rows }
+import ./placement { Interior }
+import ./row_places { RowPlaces }
 import ./tied_places
 import ./ties { Tie }
 
@@ -19,7 +18,7 @@ pub data Reading {
   is_exact: Bool,  // it's at an allowed place
   nearest_allowed: Int,
   nearest_if_turned: Int,  // the allowed place that's nearest to its mirror image
-  is_carried: Bool,        // it's where its parent's own padding puts it, even if that's wrong
+  is_carried: Bool,        // its parent's padding is wrong, and has put it here
 }
 
 fn Reading.of(parent: Pair, child: Pair, direction: Direction, allowed: [Int]) -> Reading {
@@ -61,9 +60,8 @@ pub type Family {
   pub readonly parent: Pair,
   pub readonly children: [Pair],
   pub readonly lone: LoneBoxes,
-  pub readonly neighbors: Rows,
+  pub readonly row_places: RowPlaces,
   pub readonly ties: List<Tie>,
-  pub readonly optional_rows: OptionalRows?,
   optional_lines: OptionalLines,
   is_resized: Bool,  // a width has changed, or a box that has come or gone counts as that
 }
@@ -71,29 +69,19 @@ pub type Family {
   claim LoneBoxes.of(@parent) returns _ and identical(@lone, LoneBoxes.of(@parent))
   claim ties.find(@parent, @children, @lone) returns _
     and identical((@ties, @optional_lines), ties.find(@parent, @children, @lone))
-  claim OptionalRows.of(@parent, @children, @lone) returns _
-    and identical(@optional_rows, OptionalRows.of(@parent, @children, @lone))
-  claim Rows.of(@children) returns _ and identical(@neighbors, Rows.of(@children))
+  claim RowPlaces.of(@parent, @children, @lone) returns _
+    and identical(@row_places, RowPlaces.of(@parent, @children, @lone))
   claim @is_resized != box_rules.has_same_widths(@parent, @children)
 
 pub fn Family.of(parent: Pair, children: [Pair]) -> Family {
   lone = LoneBoxes.of(parent)
-  optional_rows = OptionalRows.of(parent, children, lone)
+  row_places = RowPlaces.of(parent, children, lone)
   is_resized = has_reflowed(parent, lone)
-    or optional_rows is not none
+    or row_places.optional is not none
     or parent.growth() != 0
     or children.any(child => child.growth() != 0)
   (found, optional_lines) = ties.find(parent, children, lone)
-  Family {
-    parent,
-    children,
-    lone,
-    neighbors: Rows.of(children),
-    ties: found,
-    optional_rows,
-    optional_lines,
-    is_resized,
-  }
+  Family { parent, children, lone, row_places, ties: found, optional_lines, is_resized }
 }
 
 // Whether the parent wraps, and has a lone box in its lines.
@@ -188,71 +176,45 @@ fn Family.read_child(self, index: Int, direction: Direction) -> Place {
     result.intended.fits() == result.intended.is_exact
   }
 
-  other_way = direction.opposite()
   if @ties[index] is :anchored(_, _) | :wrapped(_) {
-    return Place { intended: @read_tied(index, direction), opposite: @read_tied(index, other_way) }
+    return @read_both_ways(
+      index,
+      direction,
+      (way, interior) => @places_of_tied(interior, index, way),
+    )
   }
 
-  (row, at) = @neighbors.around(index)
-  prove if not @is_resized {
-    row[at].start == @children[index].original.x and every span in row { span.growth == 0 }
-  }
+  row = @row_places.rows.around(index)
+  @read_both_ways(index, direction, (way, interior) => @row_places.allowed(row, way, interior))
+}
 
-  neighbor = distance_to(@neighbors.previous[index], @parent, @children, direction)
-  turned_neighbor = distance_to(@neighbors.previous[index], @parent, @children, other_way)
-  prove neighbor == box_rules.place_before(@parent, @children, @neighbors, index, is_kept)
-  prove turned_neighbor
-    == box_rules.place_before(@parent, @children, @neighbors, index, not is_kept)
-
+fn Family.read_both_ways(
+  self,
+  index: Int,
+  direction: Direction,
+  places: fn(Direction, Interior) -> List<Int>,
+) -> Place {
   Place {
-    intended: @read_beside_optional(index, direction)
-      else read_listed(@parent, @children[index], row, at, neighbor, direction),
-    opposite: @read_beside_optional(index, other_way)
-      else read_listed(@parent, @children[index], row, at, turned_neighbor, other_way),
+    intended: @read_one_way(index, direction, places),
+    opposite: @read_one_way(index, direction.opposite(), places),
   }
 }
 
-// Returns none unless the child's row has an optional box that only one edition has.
-fn Family.read_beside_optional(self, index: Int, direction: Direction) -> Reading? {
-  spec is_kept = direction == :left_to_right
-  require 0 <= index < @children.size
-  spec start = box_rules.distance(@children[index].edition, @parent.edition, is_kept)
-  claim if has_right_padding(@parent, is_kept) { result?.is_carried != true }
-  claim box_rules.is_listed_at(start, @parent, @children, index, is_kept) == match result {
-    some(reading) => reading.is_exact
-    none => box_rules.is_in_usual_list(start, @parent, @children, @neighbors, index, is_kept)
-  }
-
-  claim result is none or @is_resized
-
-  (interior, padded_interior) = (intended_interior(@parent), actual_interior(@parent, direction))
-  allowed = try @optional_rows?.places(index, @neighbors, direction, interior)
-  reading = Reading.of(@parent, @children[index], direction, allowed)
-  if padded_interior == interior { return reading }
-
-  padded = try @optional_rows?.places(index, @neighbors, direction, padded_interior)
-  Reading { ..reading, is_carried: is_at_any(reading.start, padded) }
-}
-
-fn Family.read_tied(self, index: Int, direction: Direction) -> Reading {
-  spec is_kept = direction == :left_to_right
-  require @ties[index] is :anchored(_, _) | :wrapped(_)
-
-  // An anchored or wrapped box is exact at its one place, and nowhere else.
-  claim result.is_exact == is_placed(@parent, @children, index, is_kept)
-  claim if has_right_padding(@parent, is_kept) { not result.is_carried }
+// Tries the child's places inside the padding that its parent should have, and then inside the
+// padding that it has. If no width has changed, it should be at the original's distance.
+fn Family.read_one_way(
+  self,
+  index: Int,
+  direction: Direction,
+  places: fn(Direction, Interior) -> List<Int>,
+) -> Reading {
+  claim if has_right_padding(@parent, direction == :left_to_right) { not result.is_carried }
 
   child = @children[index]
-  (interior, padded_interior) = (intended_interior(@parent), actual_interior(@parent, direction))
-  allowed: List<Int> = if @is_resized {
-    @places_of_tied(interior, index, direction)
-  } else {
-    [child.original.x]
-  }
-
+  (intended, actual) = (intended_interior(@parent), actual_interior(@parent, direction))
+  allowed: List<Int> = if @is_resized { places(direction, intended) } else { [child.original.x] }
   reading = Reading.of(@parent, child, direction, allowed)
-  is_carried = padded_interior != interior
-    and is_at_any(reading.start, @places_of_tied(padded_interior, index, direction))
+  is_carried = actual != intended and is_at_any(reading.start, places(direction, actual))
   Reading { ..reading, is_carried }
 }
 
@@ -330,36 +292,6 @@ fn Family.follow_targets(
   )
   is_carried = reading_of(index).is_carried and targets.all(at => reading_of(at).fits())
   Reading { ..Reading.of(@parent, child, direction, allowed), is_carried }
-}
-
-fn distance_to(child: Int?, parent: Pair, children: [Pair], direction: Direction) -> Int? {
-  direction.start_of(children[try child].edition, parent.edition)
-}
-
-fn read_listed(
-  parent: Pair,
-  child: Pair,
-  row: [Span],
-  at: Size,
-  neighbor: Int?,
-  direction: Direction,
-) -> Reading {
-  spec is_kept = direction == :left_to_right
-  spec start = box_rules.distance(child.edition, parent.edition, is_kept)
-  claim result.is_exact == any place: Int {
-    listed_places.is_listed(place, row, at, box_rules.interior_of(parent), neighbor)
-      and listed_places.is_at(start, place)
-  }
-
-  claim if has_right_padding(parent, is_kept) { result.is_carried == result.is_exact }
-  claim if parent.growth() == 0 and every span in row { span.growth == 0 } {
-    at < row.size and result.is_exact == listed_places.is_at(start, row[at].start)
-  }
-
-  allowed = placement.allowed_starts(row, at, intended_interior(parent), neighbor)
-  reading = Reading.of(parent, child, direction, allowed)
-  padded = placement.allowed_starts(row, at, actual_interior(parent, direction), neighbor)
-  Reading { ..reading, is_carried: is_at_any(reading.start, padded) }
 }
 
 fn nearest(allowed: [Int], distance: Int) -> Int {

@@ -165,34 +165,32 @@ inline fn starts_first(child: Int, rival: Int?, spans: [Span], children: [Pair])
 
 fn is_empty(span: Span) -> Bool { span.start == span.end }
 
-// Returns the child's row from the leading edge on, and the child's position in it.
-pub fn Rows.around(self, child: Int) -> (List<Span>, Size) {
-  claim result.0.get(result.1) is some(span) and @spans.get(child) == span
-  claim every span in result.0 { @spans.has(span) }
-
-  before = @follow(@previous, child).reversed()
-  (before + [@spans[child]] + @follow(@next, child), before.size)
+// One child's row, from the leading edge on.
+pub data Row {
+  members: List<Int>,  // their indexes among the children
+  spans: List<Span>,
+  at: Size,  // that child's position in both lists
 }
 
-// The same, with each child's index in place of its span.
-pub fn Rows.members_around(self, child: Int) -> (List<Int>, Size) {
-  var members: List<Int> = [child]
-  while @previous[members[members.size - 1]] is some(neighbor) { members.push(neighbor) }
-  members.reverse()
+pub fn Row.child(self) -> Int { @members[@at] }
 
-  at = members.size - 1
-  while @next[members[members.size - 1]] is some(neighbor) { members.push(neighbor) }
-  (members, at)
+pub fn Rows.around(self, child: Int) -> Row {
+  claim result.members.get(result.at) == child
+  claim result.spans.get(result.at) is some(span) and @spans.get(child) == span
+  claim every span in result.spans { @spans.has(span) }
+
+  before = follow(@previous, child).reversed()
+  at = before.size
+  members = before + [child] + follow(@next, child)
+  Row { spans: members.map(member => @spans[member]), members, at }
 }
 
-fn Rows.follow(self, links: [Int?], child: Int) -> List<Span> {
-  claim every span in result { @spans.has(span) }
-
-  var spans = List<Span>(), at = child
+fn follow(links: [Int?], child: Int) -> List<Int> {
+  var reached = List<Int>(), at = child
   while links[at] is some(neighbor) {
-    spans.push(@spans[neighbor])
+    reached.push(neighbor)
     at = neighbor
   }
 
-  spans
+  reached
 }

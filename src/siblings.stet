@@ -240,14 +240,14 @@ fn excusers_of(
       (before, seat.gap)
     }
     :loose => {
-      before = family.neighbors.previous[child] else return []
+      before = family.row_places.rows.previous[child] else return []
       neighbor = children[before].original
       (before, children[child].original.x - neighbor.x - neighbor.width)
     }
   }
 
   gap = as_read[child].start - as_read[previous].start - children[previous].edition.width
-  growth = family.optional_rows?.growth_between(previous, child, direction) else 0
+  growth = family.row_places.optional?.growth_between(previous, child, direction) else 0
   has_kept_gap = whole(gap) == whole(right_gap) or whole(gap) == whole(right_gap + growth)
   if has_kept_gap and not as_read[previous].is_exact { [previous] } else { [] }
 }

@@ -5,6 +5,7 @@ import ./direction { Direction }
 import ./excuses
 import ./layout { Pair }
 import ./pixels { is_at, whole }
+import ./readings { Family }
 import ./rows { Extent }
 import ./ties { Tie }
 
@@ -15,22 +16,15 @@ pub type Standing =
   | displaced(by: Int, belongs_before: Bool)  // it's out of order because of a sibling
 
 pub spec fn has_misplaced_in_each_swap(
-  parent: Pair,
-  children: [Pair],
-  attached: [Tie],
+  family: Family,
   direction: Direction,
   is_misplaced: [Bool],
 ) -> Bool {
+  (parent, children) = (family.parent, family.children)
+  is_kept = direction == :left_to_right
   is_misplaced.size == children.size and every a in 0..children.size {
     every b in 0..children.size {
-      if box_rules.have_changed_order(
-        parent,
-        children,
-        attached,
-        a,
-        b,
-        direction == :left_to_right,
-      ) {
+      if box_rules.have_changed_order(parent, children, family.ties, a, b, is_kept) {
         is_misplaced[a] or is_misplaced[b]
       }
     }
@@ -38,8 +32,8 @@ pub spec fn has_misplaced_in_each_swap(
 }
 
 // No box flows in a wrap, or else at most one is out of place.
-pub spec fn has_one_suspect_in_a_wrap(attached: [Tie], is_misplaced: [Bool]) -> Bool {
-  (every tie in attached { tie is not :wrapped(_) }) or every a, first in is_misplaced {
+pub spec fn has_one_suspect_in_a_wrap(family: Family, is_misplaced: [Bool]) -> Bool {
+  (every tie in family.ties { tie is not :wrapped(_) }) or every a, first in is_misplaced {
     every b, second in is_misplaced { a == b or not (first and second) }
   }
 }
@@ -59,17 +53,11 @@ pub spec fn blames_the_misplaced(standings: [Standing], is_misplaced: [Bool]) ->
 // Of two boxes that have changed order, the one to blame is the one that's out of place. If that
 // doesn't decide, it's the one that passed more siblings, and then the one that should come first.
 // Between a wrap's lines a box can move and keep its distance, so the siblings passed count first.
-pub fn standings(
-  parent: Pair,
-  children: [Pair],
-  attached: [Tie],
-  direction: Direction,
-  is_misplaced: [Bool],
-) -> List<Standing> {
-  require is_misplaced.size == children.size
-  claim result.size == children.size
-  spec is_plain = has_misplaced_in_each_swap(parent, children, attached, direction, is_misplaced)
-    and has_one_suspect_in_a_wrap(attached, is_misplaced)
+pub fn standings(family: Family, direction: Direction, is_misplaced: [Bool]) -> List<Standing> {
+  require is_misplaced.size == family.children.size
+  claim result.size == family.children.size
+  spec is_plain = has_misplaced_in_each_swap(family, direction, is_misplaced)
+    and has_one_suspect_in_a_wrap(family, is_misplaced)
   claim if is_plain { blames_the_misplaced(result, is_misplaced) }
 
   // A box is only excused if another is blamed.
@@ -77,10 +65,10 @@ pub fn standings(
     any standing in result { standing is :jumped(_, _) }
   }
 
-  var passed = List.filled(children.size, 0)
-  each_swap(parent, children, attached, direction, (first, second) => {
-    invariant passed.size == children.size and every count in passed { count >= 0 }
-    invariant if is_plain and any tie in attached { tie is :wrapped(_) } {
+  var passed = List.filled(family.children.size, 0)
+  each_swap(family, direction, (first, second) => {
+    invariant passed.size == family.children.size and every count in passed { count >= 0 }
+    invariant if is_plain and any tie in family.ties { tie is :wrapped(_) } {
       every suspect, count in passed {
         if is_misplaced[suspect] {
           every other in passed { other <= count }
@@ -92,16 +80,16 @@ pub fn standings(
     passed[second] += 1
   })
 
-  var decided = List.filled(children.size, Standing.in_order)
-  each_swap(parent, children, attached, direction, (first, second) => {
-    invariant decided.size == children.size and are_displaced_by_suspects(decided)
+  var decided = List.filled(family.children.size, Standing.in_order)
+  each_swap(family, direction, (first, second) => {
+    invariant decided.size == family.children.size and are_displaced_by_suspects(decided)
     invariant if is_plain {
       blames_the_misplaced(decided, is_misplaced) and every standing in decided {
         if standing is :displaced(by, _) { is_misplaced[by] }
       }
     }
 
-    blames_first = if are_on_two_lines(attached[first], attached[second]) {
+    blames_first = if are_on_two_lines(family, first, second) {
       (passed[first], is_misplaced[first]) >= (passed[second], is_misplaced[second])
     } else {
       (is_misplaced[first], passed[first]) >= (is_misplaced[second], passed[second])
@@ -110,26 +98,26 @@ pub fn standings(
     (blamed, other) = if blames_first { (first, second) } else { (second, first) }
     if decided[blamed] is :in_order { decided[blamed] = :jumped(other, blames_first) }
     if decided[other] is :displaced(by, _)
-        and outranks(by, blamed, children, is_misplaced, passed) {
+        and outranks(by, blamed, family.children, is_misplaced, passed) {
       return
     }
 
     decided[other] = :displaced(blamed, not blames_first)
   })
 
-  break_circles(children, decided)
+  break_circles(family.children, decided)
 }
 
 // Whether both boxes flow in a wrap, and either edition has them on different lines.
-fn are_on_two_lines(first: Tie, second: Tie) -> Bool {
-  first is :wrapped(a)
-    and second is :wrapped(b)
+fn are_on_two_lines(family: Family, first: Int, second: Int) -> Bool {
+  family.ties[first] is :wrapped(a)
+    and family.ties[second] is :wrapped(b)
     and (a.original_line != b.original_line or a.line != b.line)
 }
 
 // Returns the rank of the first box of a wrap that has changed order with one on another line. Any
 // box from there on may have been pushed along.
-pub fn first_crossing(attached: [Tie], decided: [Standing]) -> Int? {
+pub fn first_crossing(family: Family, decided: [Standing]) -> Int? {
   claim if result is not none {
     any standing in decided { standing is not :in_order }
   }
@@ -137,8 +125,8 @@ pub fn first_crossing(attached: [Tie], decided: [Standing]) -> Int? {
   var ranks = List<Int>()
   for index, standing in decided {
     if standing is :jumped(other, _) | :displaced(other, _)
-        and are_on_two_lines(attached[index], attached[other]) {
-      ranks.push(attached[index].seat().rank)
+        and are_on_two_lines(family, index, other) {
+      ranks.push(family.ties[index].seat().rank)
     }
   }
 
@@ -147,20 +135,14 @@ pub fn first_crossing(attached: [Tie], decided: [Standing]) -> Int? {
 
 // Whether, apart from the boxes that have jumped, some neighbors on a wrap's lines follow each
 // other in this direction, and none do in the other.
-pub fn flows_in(
-  direction: Direction,
-  parent: Pair,
-  children: [Pair],
-  attached: [Tie],
-  decided: [Standing],
-) -> Bool {
-  extents = extents_of(parent, children, direction)
+pub fn flows_in(family: Family, decided: [Standing], direction: Direction) -> Bool {
+  extents = extents_of(family, direction)
   var has_neighbors = false
-  for index, tie in attached {
+  for index, tie in family.ties {
     :wrapped(seat) = tie else continue
     previous = seat.previous else continue
     has_jumped = [previous, index].any(at => {
-      decided[at] is :jumped(over, _) and are_on_two_lines(attached[at], attached[over])
+      decided[at] is :jumped(over, _) and are_on_two_lines(family, at, over)
     })
 
     if has_jumped { continue }
@@ -171,9 +153,9 @@ pub fn flows_in(
   has_neighbors
 }
 
-fn extents_of(parent: Pair, children: [Pair], direction: Direction) -> List<Extent> {
-  children.map(child => {
-    Extent.of(direction.start_of(child.edition, parent.edition), child.edition.width)
+fn extents_of(family: Family, direction: Direction) -> List<Extent> {
+  family.children.map(child => {
+    Extent.of(direction.start_of(child.edition, family.parent.edition), child.edition.width)
   })
 }
 
@@ -220,55 +202,50 @@ fn outranks(a: Int, b: Int, children: [Pair], is_misplaced: [Bool], passed: [Int
 }
 
 // Calls `visit` with every two children whose order in the edition isn't the original's.
-fn each_swap(
-  parent: Pair,
-  children: [Pair],
-  attached: [Tie],
-  direction: Direction,
-  visit: fn(Int, Int),
-) {
-  extents = extents_of(parent, children, direction)
+fn each_swap(family: Family, direction: Direction, visit: fn(Int, Int)) {
+  children = family.children
+  ties = family.ties
+  extents = extents_of(family, direction)
   rows.each_two_in_order(children, (first, second) => {
     if not extents[second].is_before(extents[first]) { return }
-    if have_stayed(parent, children[first], children[second], direction) { return }
-    if attached[first] is :wrapped(_) and attached[second] is :wrapped(_) { return }
+    if have_stayed(family, first, second, direction) { return }
+    if ties[first] is :wrapped(_) and ties[second] is :wrapped(_) { return }
     if rows.share_a_row(children[first].edition, children[second].edition) { visit(first, second) }
   })
 
-  if parent.original.wrap_gap is none { return }
-  each_swap_in_wrap(attached, extents, (first, second) => {
-    is_one_line = attached[first].seat().line == attached[second].seat().line
-    if not (is_one_line and have_stayed(parent, children[first], children[second], direction)) {
-      visit(first, second)
-    }
+  if family.parent.original.wrap_gap is none { return }
+  each_swap_in_wrap(ties, extents, (first, second) => {
+    is_one_line = ties[first].seat().line == ties[second].seat().line
+    if not (is_one_line and have_stayed(family, first, second, direction)) { visit(first, second) }
   })
 }
 
 // Two boxes that start close together can round in either order, though each is at its old place.
-fn have_stayed(parent: Pair, first: Pair, second: Pair, direction: Direction) -> Bool {
-  whole(first.original.x) <= whole(second.original.x)
-    and is_at(direction.start_of(first.edition, parent.edition), first.original.x)
-    and is_at(direction.start_of(second.edition, parent.edition), second.original.x)
+fn have_stayed(family: Family, first: Int, second: Int, direction: Direction) -> Bool {
+  (a, b) = (family.children[first], family.children[second])
+  whole(a.original.x) <= whole(b.original.x)
+    and is_at(direction.start_of(a.edition, family.parent.edition), a.original.x)
+    and is_at(direction.start_of(b.edition, family.parent.edition), b.original.x)
 }
 
 // Each box is only compared with the earlier ones that are on its line or below it, which keeps
 // this quick for a long wrap.
-fn each_swap_in_wrap(attached: [Tie], extents: [Extent], visit: fn(Int, Int)) {
+fn each_swap_in_wrap(ties: [Tie], extents: [Extent], visit: fn(Int, Int)) {
   var flowing = List<Int>(), earlier = List<Int>()  // the second is from the top down
-  for index, tie in attached {
+  for index, tie in ties {
     if tie is :wrapped(_) { flowing.push(index) }
   }
 
-  for second in flowing.sorted_by(index => attached[index].seat().rank) {
-    (line, rank) = (attached[second].seat().line, attached[second].seat().rank)
-    above = earlier.partition_point(index => attached[index].seat().line < line)
-    for first in earlier[above..].sorted_by(index => attached[index].seat().rank) {
-      other = attached[first].seat()
+  for second in flowing.sorted_by(index => ties[index].seat().rank) {
+    (line, rank) = (ties[second].seat().line, ties[second].seat().rank)
+    above = earlier.partition_point(index => ties[index].seat().line < line)
+    for first in earlier[above..].sorted_by(index => ties[index].seat().rank) {
+      other = ties[first].seat()
       is_ahead =
         line < other.line or (line == other.line and extents[second].is_before(extents[first]))
       if is_ahead and other.rank < rank { visit(first, second) }
     }
 
-    earlier.insert(earlier.partition_point(index => attached[index].seat().line <= line), second)
+    earlier.insert(earlier.partition_point(index => ties[index].seat().line <= line), second)
   }
 }

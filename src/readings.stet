@@ -299,7 +299,7 @@ fn nearest(allowed: [Int], distance: Int) -> Int {
     else panic("every box has a place")
 }
 
-// The room that the parent would have if its padding were right.
+// The interior that the parent would have if its padding were right.
 fn intended_interior(parent: Pair) -> Interior {
   Interior {
     start: parent.original.padding.left,

@@ -86,7 +86,7 @@ pub fn judge(family: Family, direction: Direction, cause: Cause) -> Verdict {
 
   places = family.read_places(direction)
   is_misplaced = places.map(place => not place.intended.fits())
-  standings = order.standings(family.parent, family.children, family.ties, direction, is_misplaced)
+  standings = order.standings(family, direction, is_misplaced)
 
   prove every only: Int {
     if is_sound
@@ -99,11 +99,11 @@ pub fn judge(family: Family, direction: Direction, cause: Cause) -> Verdict {
 
   // A box that jumps between a wrap's lines can push all the others onto their mirror images, and
   // then only their order shows the direction.
-  crossing = order.first_crossing(family.ties, standings)
+  crossing = order.first_crossing(family, standings)
   shows_direction = places.any(place => place.is_right_way())
     or (crossing is not none
       and not has_reversed_padding
-      and order.flows_in(direction, family.parent, family.children, family.ties, standings))
+      and order.flows_in(family, standings, direction))
 
   // One child on the wrong side is its own mistake, unless the parent's padding runs that way too.
   needed = if has_reversed_padding { 1 } else { 2 }

@@ -104,8 +104,7 @@ fn check_box(pair: Pair, path: Str, outer: Context, placement: Fault?) -> Outcom
   (missing, extra) = (family.lone.missing(), family.lone.extra())
   prove missing.is_empty() == screen_rules.has_required_children_of(pair.edition, pair.original)
   prove extra.is_empty() == screen_rules.has_required_children_of(pair.original, pair.edition)
-  var verdict = siblings.judge(family, context.direction(), context.cause())
-  verdict.excuse_rows_of(missing, extra, children)
+  verdict = siblings.judge(family, context.direction(), context.cause())
   prove if missing.is_empty()
       and extra.is_empty()
       and verdict.reversal is none

@@ -37,6 +37,10 @@ pub fn LoneBoxes.extra(self) -> List<read Element> {
   @in_edition.filter(box => not box.is_optional)
 }
 
+pub fn LoneBoxes.are_all_optional(self) -> Bool {
+  @in_original.all(box => box.is_optional) and @in_edition.all(box => box.is_optional)
+}
+
 pub fn LoneBoxes.has_optional(self) -> Bool {
   @in_original.any(box => box.is_optional) or @in_edition.any(box => box.is_optional)
 }

@@ -3,13 +3,12 @@
 import ./box_rules { are_in_order, are_placed, are_targets_placed, has_right_padding, is_placed }
 import ./details
 import ./direction { Direction }
-import ./excuses
 import ./findings { Cause, Fault, Problem }
-import ./layout { Element, Pair }
-import ./order
+import ./knock_ons
+import ./layout { Pair }
+import ./order { Standing }
 import ./pixels { whole }
 import ./readings { Family, Place, Reading }
-import ./rows { Levels }
 
 pub data Verdict {
   placements: List<Fault?>,  // what's wrong with each child's place
@@ -35,6 +34,7 @@ pub fn judge(family: Family, direction: Direction, cause: Cause) -> Verdict {
   spec is_sound = has_right_padding(parent, is_kept)
     and are_in_order(parent, children, is_kept)
     and are_targets_placed(parent, children, is_kept)
+  spec is_complete = family.lone.are_all_optional()
   claim result.placements.size == children.size
 
   // A child that's out of place never passes.
@@ -59,11 +59,14 @@ pub fn judge(family: Family, direction: Direction, cause: Cause) -> Verdict {
     }
   }
 
-  // If at most one child is out of place, it's neither its parent's fault nor a knock-on effect.
+  // If at most one child is out of place, it's not its parent's fault. Nor is it a knock-on
+  // effect, unless a box is missing or extra.
   claim every only: Int {
     if is_sound and are_placed(parent, children, is_kept, only) {
       result.reversal is none
-        and if result.placements.get(only) is some(some(fault)) { not fault.is_knock_on }
+        and if is_complete and result.placements.get(only) is some(some(fault)) {
+          not fault.is_knock_on
+        }
     }
   }
 
@@ -79,15 +82,15 @@ pub fn judge(family: Family, direction: Direction, cause: Cause) -> Verdict {
 
   claim if result.reversal is some(fault) { not fault.is_knock_on }
 
-  // Unless the parent is at fault, its children's faults are never all knock-on effects.
-  claim if has_right_padding(parent, is_kept) and result.reversal is none {
+  // Unless the parent or a lone box is at fault, the children's faults are never all knock-on
+  // effects.
+  claim if has_right_padding(parent, is_kept) and result.reversal is none and is_complete {
     has_a_culprit(result.placements)
   }
 
   places = family.read_places(direction)
   is_misplaced = places.map(place => not place.intended.fits())
   standings = order.standings(family, direction, is_misplaced)
-
   prove every only: Int {
     if is_sound
         and (parent.original.wrap_gap is none or are_placed(parent, children, is_kept, only)) {
@@ -95,161 +98,90 @@ pub fn judge(family: Family, direction: Direction, cause: Cause) -> Verdict {
     }
   }
 
-  has_reversed_padding = details.padding_shows_direction(family.parent, direction.opposite())
-
-  // A box that jumps between a wrap's lines can push all the others onto their mirror images, and
-  // then only their order shows the direction.
-  crossing = order.first_crossing(family, standings)
-  shows_direction = places.any(place => place.is_right_way())
-    or (crossing is not none
-      and not has_reversed_padding
-      and order.flows_in(family, standings, direction))
-
-  // One child on the wrong side is its own mistake, unless the parent's padding runs that way too.
-  needed = if has_reversed_padding { 1 } else { 2 }
-  if not shows_direction and places.count(place => place.is_wrong_way()) >= needed {
+  shown = direction_shown(family, places, standings, direction)
+  if shown == direction.opposite() {
     prove every only: Int {
       not (is_sound and are_placed(parent, children, is_kept, only))
     } by {
       counts_at_most_one(places, place => place.is_wrong_way(), only)
     }
 
-    changes_order = standings.any(standing => standing is not :in_order)
-    return Verdict {
-      placements: placements_in_reversed(family, places, direction, cause),
-      reversal: Fault { problem: :reversed_children(direction, changes_order), cause },
-      shows_direction,
-    }
+    return blame_parent(family, places, standings, direction, cause)
   }
 
-  as_read = places.map(place => place.intended)
-  excusers = List.filled_by(family.children.size, index => {
-    if standings[index] is not :in_order or as_read[index].fits() { return List<Int>() }
-    excusers_of(index, family, places, as_read, direction)
-  })
+  placements = blame_children(family, places, standings, direction, cause)
+  Verdict { placements, reversal: none, shows_direction: shown == direction }
+}
 
-  is_excused = excuses.settle(family.children, excusers)
-  placements = List.filled_by(family.children.size, index => {
+// Returns the direction that the children clearly run in, if there is one.
+fn direction_shown(
+  family: Family,
+  places: [Place],
+  standings: [Standing],
+  intended: Direction,
+) -> Direction? {
+  if places.any(place => place.is_right_way()) { return intended }
+
+  // A box that jumps between a wrap's lines can push all the others onto their mirror images, and
+  // then only their order shows the direction.
+  has_reversed_padding = details.padding_shows_direction(family.parent, intended.opposite())
+  if not has_reversed_padding
+      and order.first_crossing(family, standings) is not none
+      and order.flows_in(family, standings, intended) {
+    return intended
+  }
+
+  // One child on the wrong side is its own mistake, unless the parent's padding runs that way too.
+  needed = if has_reversed_padding { 1 } else { 2 }
+  if places.count(place => place.is_wrong_way()) >= needed { intended.opposite() } else { none }
+}
+
+// The parent runs the wrong way. So the children's order is its mistake, and a child is blamed only
+// if it's out of place for that way too.
+fn blame_parent(
+  family: Family,
+  places: [Place],
+  standings: [Standing],
+  direction: Direction,
+  cause: Cause,
+) -> Verdict {
+  claim result.placements.size == family.children.size
+  claim every index, fault in result.placements {
+    (fault is none) == places[index].intended.is_exact
+  }
+
+  as_read = places.map(place => place.opposite)
+  all_in_order = List.filled(standings.size, Standing.in_order)
+  is_knock_on = knock_ons.find(family, places, as_read, all_in_order, direction.opposite())
+  changes_order = standings.any(standing => standing is not :in_order)
+  Verdict {
+    placements: List.filled_by(family.children.size, index => {
+      position_fault(places[index], direction, cause, is_knock_on[index])
+    }),
+    reversal: Fault { problem: :reversed_children(direction, changes_order), cause },
+    shows_direction: false,
+  }
+}
+
+// A child that has jumped is blamed for its order, and any other for its place.
+fn blame_children(
+  family: Family,
+  places: [Place],
+  standings: [Standing],
+  direction: Direction,
+  cause: Cause,
+) -> List<Fault?> {
+  as_read = places.map(place => place.intended)
+  is_knock_on = knock_ons.find(family, places, as_read, standings, direction)
+  List.filled_by(family.children.size, index => {
     place = places[index]
     if standings[index] is :jumped(over, belongs_before) {
       problem = Problem.order(family.children[over].original.id, belongs_before)
       return Fault { problem, cause: if place.is_wrong_way() { cause } else { none } }
     }
 
-    is_pushed = standings[index] is :displaced(_, _)
-      or (crossing is some(rank) and family.has_flowed_after(rank, index, direction))
-    is_knock_on = is_pushed or place.intended.fits() or is_excused[index]
-    position_fault(place, direction, cause, is_knock_on)
+    position_fault(place, direction, cause, is_knock_on[index])
   })
-
-  prove every only in 0..children.size {
-    if is_sound and are_placed(parent, children, is_kept, only) and crossing is not none {
-      standings[only] is :jumped(_, _)
-    }
-  }
-
-  prove every only in 0..children.size {
-    if is_sound
-        and are_placed(parent, children, is_kept, only)
-        and not places[only].intended.is_exact {
-      standings[only] is not :displaced(_, _)
-        and placements[only] is some(fault)
-        and not fault.is_knock_on
-    }
-  }
-
-  Verdict { placements, reversal: none, shows_direction }
-}
-
-// An export can't say how a row closes up or makes room, so a missing or extra box is taken to have
-// moved any sibling in its row whose place has no other cause. A missing box also takes the
-// blame for the place of any sibling that names it.
-pub fn Verdict.excuse_rows_of(
-  edit self,
-  missing: [read Element],
-  extra: [read Element],
-  children: [Pair],
-) {
-  claim if missing.is_empty() and extra.is_empty() { identical(self, old self) }
-
-  // No fault is lost, and none is added.
-  claim @reversal == old @reversal and @placements.size == old @placements.size
-  claim every index, fault in @placements { (fault is none) == ((old @placements)[index] is none) }
-
-  if missing.is_empty() and extra.is_empty() { return }
-
-  (vacated, invaded) = (Levels.of(missing), Levels.of(extra))
-  missing_ids = Set.of(missing.map(box => box.id[..]))
-  for index, child in children {
-    edit fault = @placements[index] else continue
-    if fault.problem is not :position(_, _, _) { continue }
-
-    names_one = child.original.anchor is some(anchor) and anchor.to.any(id => missing_ids.has(id))
-    is_beside_one = vacated.has_row_of(child.original) or invaded.has_row_of(child.edition)
-    if names_one or (is_beside_one and fault.cause is none) { fault.is_knock_on = true }
-  }
-}
-
-proof fn counts_at_most_one<T: Exact>(items: [T], is_counted: fn(T) -> Bool, only: Int) {
-  claim if every index, item in items { index == only or not is_counted(item) } {
-    items.count(is_counted) <= if 0 <= only < items.size { 1 } else { 0 }
-  }
-}
-
-// In a parent that runs the wrong way, a child is blamed only if it's out of place for that way
-// too.
-fn placements_in_reversed(
-  family: Family,
-  places: [Place],
-  direction: Direction,
-  cause: Cause,
-) -> List<Fault?> {
-  claim result.size == family.children.size
-  claim every index, fault in result { (fault is none) == places[index].intended.is_exact }
-
-  (children, as_read) = (family.children, places.map(place => place.opposite))
-  excusers = List.filled_by(children.size, index => {
-    if as_read[index].fits() { return List<Int>() }
-    excusers_of(index, family, places, as_read, direction.opposite())
-  })
-
-  is_excused = excuses.settle(children, excusers)
-  List.filled_by(children.size, index => {
-    is_knock_on = as_read[index].fits() or is_excused[index]
-    position_fault(places[index], direction, cause, is_knock_on)
-  })
-}
-
-// Returns the siblings that are out of place and may have moved this child: those that it names,
-// or else a neighbor that it has kept its gap from, in the direction that the children are read in.
-fn excusers_of(
-  child: Int,
-  family: Family,
-  places: [Place],
-  as_read: [Reading],
-  direction: Direction,
-) -> List<Int> {
-  children = family.children
-  (previous, right_gap) = match family.ties[child] {
-    :anchored(_, targets) | :names_optional(targets) =>
-      return targets.filter(at => not places[at].intended.is_exact)
-    :names_missing => return []  // The missing sibling excuses it later.
-    :wrapped(seat) => {
-      before = seat.previous else return []
-      if family.has_optional_between(before, child, direction) { return [] }
-      (before, seat.gap)
-    }
-    :loose => {
-      before = family.row_places.rows.previous[child] else return []
-      neighbor = children[before].original
-      (before, children[child].original.x - neighbor.x - neighbor.width)
-    }
-  }
-
-  gap = as_read[child].start - as_read[previous].start - children[previous].edition.width
-  growth = family.row_places.optional?.growth_between(previous, child, direction) else 0
-  has_kept_gap = whole(gap) == whole(right_gap) or whole(gap) == whole(right_gap + growth)
-  if has_kept_gap and not as_read[previous].is_exact { [previous] } else { [] }
 }
 
 fn position_fault(place: Place, direction: Direction, cause: Cause, is_knock_on: Bool) -> Fault? {
@@ -260,5 +192,11 @@ fn position_fault(place: Place, direction: Direction, cause: Cause, is_knock_on:
     problem: :position(direction, pixels.whole_beside(start, expected), whole(expected)),
     cause: if place.is_wrong_way() { cause } else { none },
     is_knock_on,
+  }
+}
+
+proof fn counts_at_most_one<T: Exact>(items: [T], is_counted: fn(T) -> Bool, only: Int) {
+  claim if every index, item in items { index == only or not is_counted(item) } {
+    items.count(is_counted) <= if 0 <= only < items.size { 1 } else { 0 }
   }
 }

@@ -20,6 +20,11 @@ pub fn Context.inside(self, pair: Pair) -> Context {
   }
 }
 
+// Whether this box is marked, and no box around it is.
+pub fn Context.begins_marked_group(self, pair: Pair) -> Bool {
+  @inside(pair).keeps_direction and not @keeps_direction
+}
+
 pub fn Context.direction(self) -> Direction {
   if @keeps_direction { :left_to_right } else { :right_to_left }
 }

@@ -4,7 +4,7 @@ import ./box_rules
 import ./context { Context }
 import ./findings { Finding }
 import ./layout { Element, Pair }
-import ./wrap
+import ./siblings { Verdict }
 
 // Everything in the box is as it should be, apart from the order of siblings.
 pub spec fn is_right(original: Element, edition: Element, outer: Context) -> Bool {
@@ -273,6 +273,17 @@ pub proof fn enter_faultless(parent: Pair, children: [Pair], outer: Context, ind
       and box_rules.are_placed(parent, children, context.keeps_direction, -1)
       and box_rules.is_placed(parent, children, index, context.keeps_direction)
       and is_faultless(children[index].original, children[index].edition, context)
+  }
+}
+
+// The verdict blames the child that the route ends at, if it ends at one, and finds nothing else.
+pub spec fn fits_route(verdict: Verdict, route: [Int]) -> Bool {
+  verdict.reversal is none and every index, placement in verdict.placements {
+    if route.size == 1 and route[0] == index {
+      placement is some(fault) and not fault.is_knock_on
+    } else {
+      placement is none
+    }
   }
 }
 

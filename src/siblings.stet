@@ -16,6 +16,10 @@ pub data Verdict {
   shows_direction: Bool,     // the children are as only the intended direction would put them
 }
 
+pub spec fn finds_nothing(verdict: Verdict) -> Bool {
+  verdict.reversal is none and every placement in verdict.placements { placement is none }
+}
+
 // If any child has a fault, then one has a fault that's no knock-on effect.
 pub spec fn has_a_culprit(placements: [Fault?]) -> Bool {
   (every placement in placements { placement is none })

@@ -1,5 +1,5 @@
 // Exports whose numbers have fractions, from their text to the report.
-import ./layout
+import ./exports
 import ./reports { faults, misplaced }
 
 // Makes the export of a screen that has one row, from each box's x and width.
@@ -14,7 +14,7 @@ fn export(width: Int, boxes: [(Text, Text)], more: Str = "") -> Text {
 }
 
 fn faults_in(original: Str, edition: Str) -> List<Text> {
-  faults(layout.parse(original, :original), layout.parse(edition, :edition))
+  faults(exports.parse(original, :original), exports.parse(edition, :edition))
 }
 
 // Checks one box, given its x in each edition.

@@ -5,7 +5,8 @@ import cli
 import io
 import system
 import ./checker
-import ./layout { Element, Role }
+import ./exports { Role }
+import ./layout { Element }
 import ./report
 
 // Checks that a screen's right-to-left edition mirrors its left-to-right one.
@@ -24,14 +25,14 @@ fn read_export(file: cli.File, role: Role) -> Element {
   // Nothing is checked unless the whole file was read and accepted.
   claim if succeeds {
     any io.read(path, _) returned source {
-      any layout.parse(parsed, parsed_as) returned screen {
+      any exports.parse(parsed, parsed_as) returned screen {
         path == file.path() and parsed == source and parsed_as == role and screen == result
       }
     }
   }
 
   source = io.read(file.path()) catch e { fail Failure { message: "{e.unquoted()}" } }
-  layout.parse(source, role) catch e {
+  exports.parse(source, role) catch e {
     fail Failure { message: "{file.text()}: {e.public_message()}" }
   }
 }

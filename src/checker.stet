@@ -8,6 +8,7 @@ import ./flips { Evidence }
 import ./layout { Element, Pair }
 import ./lone_boxes { LoneBoxes }
 import ./readings { Family }
+import ./screen_lemmas { fits_route }
 import ./screen_rules { blames_a_box, blames_only, is_faultless, is_only_misplaced, is_right }
 import ./siblings { Verdict }
 
@@ -133,7 +134,7 @@ fn check_children(
 
   claim every route: [Int] {
     if is_only_misplaced(route, parent.original, parent.edition, outer)
-        and screen_rules.fits_route(verdict, route) {
+        and fits_route(verdict, route) {
       blames_only(result.found, route, parent.original, parent.edition, path)
     }
   }
@@ -159,7 +160,7 @@ fn check_children(
 
     invariant every route: [Int] {
       if is_only_misplaced(route, parent.original, parent.edition, outer)
-          and screen_rules.fits_route(verdict, route) {
+          and fits_route(verdict, route) {
         if route[0] < index {
           blames_only(outcome.found, route, parent.original, parent.edition, path)
         } else {
@@ -177,7 +178,7 @@ fn check_children(
     }
 
     // Without this, the proof needs a long search.
-    proof screen_rules.enter_faultless(parent, children, outer, index)
+    proof screen_lemmas.enter_faultless(parent, children, outer, index)
 
     var inner = check_box(child, "{path}/{child.original.id}", context, verdict.placements[index])
     if verdict.reversal is not none { excuse_inherited_layout(edit inner, context.cause()) }
@@ -185,7 +186,7 @@ fn check_children(
     // Only the child that leads to the one misplaced box has anything to report.
     prove every route: [Int] {
       if is_only_misplaced(route, parent.original, parent.edition, outer)
-          and screen_rules.fits_route(verdict, route) {
+          and fits_route(verdict, route) {
         if route[0] == index {
           blames_only(inner.found, route, parent.original, parent.edition, path)
         } else {
@@ -193,7 +194,7 @@ fn check_children(
         }
       }
     } by {
-      screen_rules.follow_route(route, parent, children, outer, index, path)
+      screen_lemmas.follow_route(route, parent, children, outer, index, path)
     }
 
     outcome.add(inner)

@@ -1,5 +1,6 @@
 // Works out the one place of an anchored box. All distances are from the parent's leading edge.
 import ./layout { Anchor, Pair, Point }
+import ./pixels
 import ./placement { Interior }
 import ./tied_places
 
@@ -29,7 +30,7 @@ pub fn places(child: Pair, anchor: Anchor, target: Target) -> List<Int> {
   twice_moved =
     twice(anchor.at, target.start_shift, target.end_shift) - twice(anchor.edge, 0, growth)
   start = child.original.x + twice_moved.floor_div(2)
-  if anchor.edge == :center or anchor.at == :center { placement.snapped(start) } else { [start] }
+  if anchor.edge == :center or anchor.at == :center { pixels.snapped(start) } else { [start] }
 }
 
 // Doubled, so that a center is a whole number.

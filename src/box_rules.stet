@@ -2,11 +2,11 @@
 // the screen shows them. Apart from finding a box's row and its tie, and what optional boxes do to
 // those, this shares no code with the checker.
 import ./direction { Direction }
-import ./optional_lines { OptionalLines }
 import ./layout { Element, Pair }
-import ./listed_places { is_at, nearest_pixel }
+import ./listed_places
 import ./lone_boxes { LoneBoxes }
 import ./placement { Interior }
+import ./rounding_rules { is_at, nearest_pixel, noise }
 import ./row_places { RowPlaces }
 import ./rows { Rows }
 import ./tied_places
@@ -24,7 +24,7 @@ pub spec fn direction_of(is_kept: Bool) -> Direction {
 // A width that's within a thousandth of a pixel of the original's hasn't changed.
 pub spec fn growth_of(box: Pair) -> Int {
   change = box.edition.width - box.original.width
-  if -1000 < change < 1000 { 0 } else { change }
+  if -noise <= change <= noise { 0 } else { change }
 }
 
 // A wrap that has reflowed counts as having changed its widths, and so does a row that has lost or
@@ -146,9 +146,13 @@ pub spec fn interior_of(parent: Pair) -> Interior {
   }
 }
 
-// Whether all the children are in their places, apart from the one at `except`, which is -1 for
-// none. That can't be one that an anchor names, since others' places would depend on its mistake.
-pub spec fn are_placed(parent: Pair, children: [Pair], is_kept: Bool, except: Int) -> Bool {
+pub spec fn are_placed(parent: Pair, children: [Pair], is_kept: Bool) -> Bool {
+  every index in 0..children.size { is_placed(parent, children, index, is_kept) }
+}
+
+// The child at `except` may be anywhere, unless an anchor names it, since others' places would then
+// depend on its mistake.
+pub spec fn are_placed_except(parent: Pair, children: [Pair], is_kept: Bool, except: Int) -> Bool {
   every index in 0..children.size {
     (index == except and not is_named(children, index))
       or is_placed(parent, children, index, is_kept)

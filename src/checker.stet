@@ -2,7 +2,6 @@
 import ./box_rules
 import ./context { Context }
 import ./details
-import ./direction { Direction }
 import ./findings { Cause, Fault, Finding, Problem }
 import ./flips { Evidence }
 import ./layout { Element, Pair }

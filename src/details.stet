@@ -4,6 +4,7 @@ import ./direction { Direction }
 import ./findings { Cause, Fault, Sides }
 import ./layout { Arrow, Padding, Pair }
 import ./pixels { whole }
+import ./rounding_rules
 
 // `cause` is for padding that would be right in the other direction.
 pub fn padding_fault(
@@ -22,7 +23,7 @@ pub fn padding_fault(
 
   // Sides that differ by a pixel never pass if they were left as they were.
   claim if direction == :right_to_left and edition == original {
-    if (original.left - original.right).abs() >= 1_000_000 { result is not none }
+    if (original.left - original.right).abs() >= rounding_rules.pixel { result is not none }
   }
 
   if padding_fits(original, edition, direction) { return none }

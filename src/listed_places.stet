@@ -1,6 +1,13 @@
 // README.md's list of the places where a box may sit, as terms for claims. It shares no code with
 // placement.stet, which is proved to agree with it. Places aren't rounded.
 import ./placement { Interior, Span }
+import ./rounding_rules { is_at, is_beside, nearest_pixel, noise, pixel }
+
+// README.md's 24 px. A gap up to this wide may be no more than the spacing between neighbors.
+const ordinary_gap = 24 * pixel + noise
+
+// Gaps that differ by at most a pixel count as equal.
+const gap_tolerance = pixel + noise
 
 // `neighbor` is the distance at which the edition has the box before it.
 pub spec fn is_listed(
@@ -53,7 +60,7 @@ pub spec fn is_run_into(
   reach = before.end - before.start + before.growth - max(before.end - row[at].start, 0)
   any pushed: Int {
     is_pushed_to(pushed, start, row, at - 1, interior)
-      and (nearest_pixel(pushed) - nearest_pixel(place)) * 1_000_000 + reach >= 1_000_000
+      and (nearest_pixel(pushed) - nearest_pixel(place)) * pixel + reach >= pixel
   }
 }
 
@@ -68,7 +75,7 @@ pub spec fn is_pushed_to(place: Int, start: Int, row: [Span], at: Int, interior:
 pub spec fn follows_trailing_edge(place: Int, row: [Span], at: Int, interior: Interior) -> Bool {
   if not 0 <= at < row.size { return false }
   gaps = gaps_in(row, interior)
-  (wide_gaps(gaps, at + 1).size > 0 or every gap in gaps { gap <= 24_000_999 })
+  (wide_gaps(gaps, at + 1).size > 0 or every gap in gaps { gap <= ordinary_gap })
     and place == row[at].start + interior.end_shift - growth_of(row[at..])
 }
 
@@ -87,10 +94,10 @@ pub spec fn stays_centered(place: Int, run: [Span], at: Int, interior: Interior)
   if not 0 <= at < run.size { return false }
   (before, after) = (run[0].start - interior.start, interior.end - run[run.size - 1].end)
   is_together = every index in 1..run.size {
-    run[index].start - run[index - 1].end <= max(run[0].start, 24_000_999)
+    run[index].start - run[index - 1].end <= max(run[0].start, ordinary_gap)
   }
 
-  if not is_together or not -1_000_999 <= before - after <= 1_000_999 { return false }
+  if not is_together or not -gap_tolerance <= before - after <= gap_tolerance { return false }
   (pushed, gained) = (start_after_run(run, 0, at, interior), room_gained(run, interior))
   if gained == 0 { return place == pushed }
   is_beside(place, pushed - before + (before + after + gained) / 2)
@@ -107,7 +114,7 @@ pub spec fn gaps_in(row: [Span], interior: Interior) -> [Int] {
 // Those of the first `count` gaps that are within a pixel of the widest of all.
 pub spec fn wide_gaps(gaps: [Int], count: Int) -> [Int] {
   if not 0 <= count <= gaps.size { return [] }
-  gaps[..count].filter(gap => every other in gaps { other <= gap + 1_000_999 })
+  gaps[..count].filter(gap => every other in gaps { other <= gap + gap_tolerance })
 }
 
 pub spec fn room_gained(row: [Span], interior: Interior) -> Int {
@@ -115,21 +122,6 @@ pub spec fn room_gained(row: [Span], interior: Interior) -> Int {
 }
 
 pub spec fn growth_of(spans: [Span]) -> Int { spans.sum(span => span.growth) }
-
-pub spec fn nearest_pixel(distance: Int) -> Int { (distance + 505_000).floor_div(1_000_000) }
-
-// The distance is less than a quarter of a pixel from the place, or else rounds to the same pixel
-// and isn't nearly a pixel from it.
-pub spec fn is_at(distance: Int, place: Int) -> Bool {
-  -250_000 < distance - place < 250_000
-    or (nearest_pixel(distance) == nearest_pixel(place) and -999_000 <= distance - place <= 999_000)
-}
-
-// The place is one of the two pixels that the distance is between, or else the one that it's at.
-pub spec fn is_beside(place: Int, distance: Int) -> Bool {
-  place == nearest_pixel(distance - 490_000) * 1_000_000
-    or place == nearest_pixel(distance + 490_000) * 1_000_000
-}
 
 // A tie goes to the even number.
 pub spec fn nearest_quotient(total: Int, parts: Int) -> Int {

@@ -1,6 +1,6 @@
 // Exports have fractions of a pixel. They're held as millionths, so that sums are exact, and are
 // rounded only when two distances are compared.
-import ./listed_places
+import ./rounding_rules { least_half, pixel }
 
 pub const one_pixel = 1_000_000
 
@@ -22,20 +22,30 @@ pub fn offset_from(pixels: F64) -> Offset? {
 // Heights are never added up along a row, so they can do without their noise.
 pub fn to_thousandths(distance: Offset) -> Offset { (distance + 500).floor_div(1000) * 1000 }
 
-// Rounds to the nearest pixel, and rounds a half up. Anything from 0.495 counts as a half, since an
-// export's rounding errors could otherwise send 10.5 up in one edition and down in the other.
-pub fn whole(distance: Int) -> Int {
-  claim -505_000 <= distance - result * 1_000_000 < 495_000
+// Anything from 0.495 counts as a half, since an export's rounding errors could otherwise send 10.5
+// up in one edition and down in the other.
+const rounds_up_from = one_pixel * 495 / 1000
 
-  (distance + 505_000).floor_div(one_pixel)
+// Rounds to the nearest pixel, and rounds a half up.
+pub fn whole(distance: Int) -> Int {
+  claim least_half - pixel <= distance - result * pixel < least_half
+
+  (distance + (one_pixel - rounds_up_from)).floor_div(one_pixel)
+}
+
+// Shared space can put a box between two pixels, and a layout may then choose either one. Going a
+// full half each way would give a box that's at a whole pixel the next one too.
+pub fn snapped(start: Int) -> List<Int> {
+  almost_half = one_pixel * 49 / 100
+  [whole(start - almost_half) * one_pixel, whole(start + almost_half) * one_pixel]
 }
 
 // Whether a box at this distance is at this place. A hair less than a pixel counts as a pixel,
 // since reading an export's numbers can lose that much.
 pub fn is_at(distance: Int, place: Int) -> Bool {
-  claim if (distance - place).abs() < 250_000 { result }
-  claim if (distance - place).abs() > 999_000 { not result }
-  claim if 250_000 <= (distance - place).abs() <= 999_000 {
+  claim if (distance - place).abs() < pixel / 4 { result }
+  claim if (distance - place).abs() >= pixel - rounding_rules.noise { not result }
+  claim if pixel / 4 <= (distance - place).abs() < pixel - rounding_rules.noise {
     result == (whole(distance) == whole(place))
   }
 
@@ -46,7 +56,9 @@ pub fn is_at(distance: Int, place: Int) -> Bool {
 // Rounds a distance for a report. If it's whole pixels from the place, apart from noise, it stays
 // that far from it, however near to a half pixel they are.
 pub fn whole_beside(distance: Int, place: Int) -> Int {
-  claim if not listed_places.is_at(distance, place) { result != listed_places.nearest_pixel(place) }
+  claim if not rounding_rules.is_at(distance, place) {
+    result != rounding_rules.nearest_pixel(place)
+  }
 
   apart = whole(distance - place)
   if (distance - place - apart * one_pixel).abs() <= noise {
@@ -57,13 +69,13 @@ pub fn whole_beside(distance: Int, place: Int) -> Int {
 }
 
 pub fn is_at_any(distance: Int, places: [Int]) -> Bool {
-  claim result == any place in places { listed_places.is_at(distance, place) }
+  claim result == any place in places { rounding_rules.is_at(distance, place) }
 
   places.any(place => is_at(distance, place))
 }
 
 pub proof fn a_pixel_is_never_rounded_away(a: Int, b: Int) {
-  claim if a + 1_000_000 <= b { whole(a) < whole(b) }
+  claim if a + pixel <= b { whole(a) < whole(b) }
 }
 
 expect [10_000, 10_400, 10_499, 10_500, -400, -500, -600].map(it => whole(it * 1000))

@@ -1,8 +1,9 @@
 // Works out where a box may sit once translation has changed the widths in its row. An export
 // doesn't say what a box is attached to, so this returns each place that the original's spacing
 // supports. All distances are from the parent's leading edge, so direction plays no part here.
-import ./listed_places { nearest_pixel }
-import ./pixels { is_at, noise, one_pixel, whole }
+import ./listed_places
+import ./pixels { is_at, noise, one_pixel, snapped, whole }
+import ./rounding_rules { nearest_pixel }
 
 // A box's extent in the original, and how much wider it is in the edition. That can be negative.
 pub data Span { start: Int, end: Int, growth: Int }
@@ -38,7 +39,7 @@ pub fn allowed_starts(row: [Span], at: Size, interior: Interior, neighbor: Int?)
   claim if at == 0
       or neighbor is none
       or (neighbor is some(start)
-        and listed_places.is_at(start, fully_pushed_place(row, at - 1, interior))) {
+        and rounding_rules.is_at(start, fully_pushed_place(row, at - 1, interior))) {
     result.has(fully_pushed_place(row, at, interior))
   }
 
@@ -89,7 +90,7 @@ pub fn allowed_starts(row: [Span], at: Size, interior: Interior, neighbor: Int?)
       interior,
     )
     prove if neighbor is some(start)
-        and listed_places.is_at(start, fully_pushed_place(row, at - 1, interior)) {
+        and rounding_rules.is_at(start, fully_pushed_place(row, at - 1, interior)) {
       pushed <= fully_pushed_place(row, at - 1, interior)
         and nearest_pixel(fully_pushed_place(row, at, interior)) >= clear
     }
@@ -255,8 +256,3 @@ pub fn gaps_of(row: [Span], interior: Interior) -> List<Int> {
 
 // Gaps that are meant to be equal differ by a pixel when their total doesn't divide evenly.
 pub fn is_about(gap: Int, other: Int) -> Bool { (gap - other).abs() <= one_pixel + noise }
-
-// Shared space can put a box between two pixels, and a layout may then choose either one.
-pub fn snapped(start: Int) -> List<Int> {
-  [whole(start - 490_000) * one_pixel, whole(start + 490_000) * one_pixel]
-}

@@ -2,12 +2,12 @@
 import ./anchors { Target }
 import ./box_rules { are_targets_placed, has_right_padding, is_placed }
 import ./direction { Direction }
-import ./optional_lines { OptionalLines }
 import ./layout { Pair }
-import ./listed_places
 import ./lone_boxes { LoneBoxes }
+import ./optional_lines { OptionalLines }
 import ./pixels { is_at_any, whole }
 import ./placement { Interior }
+import ./rounding_rules
 import ./row_places { RowPlaces }
 import ./tied_places
 import ./ties { Tie }
@@ -23,7 +23,7 @@ pub data Reading {
 
 fn Reading.of(parent: Pair, child: Pair, direction: Direction, allowed: [Int]) -> Reading {
   claim result.start == direction.start_of(child.edition, parent.edition) and not result.is_carried
-  claim result.is_exact == any place in allowed { listed_places.is_at(result.start, place) }
+  claim result.is_exact == any place in allowed { rounding_rules.is_at(result.start, place) }
 
   start = direction.start_of(child.edition, parent.edition)
   turned = direction.opposite().start_of(child.edition, parent.edition)

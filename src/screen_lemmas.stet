@@ -30,7 +30,7 @@ pub proof fn enter_faultless(parent: Pair, children: [Pair], outer: Context, ind
   spec context = inside(outer, parent.original, parent.edition)
   claim if is_faultless(parent.original, parent.edition, outer) {
     box_rules.are_in_order(parent, children, context.keeps_direction)
-      and box_rules.are_placed(parent, children, context.keeps_direction, -1)
+      and box_rules.are_placed(parent, children, context.keeps_direction)
       and box_rules.is_placed(parent, children, index, context.keeps_direction)
       and is_faultless(children[index].original, children[index].edition, context)
   }
@@ -55,7 +55,7 @@ pub proof fn begin_route(route: [Int], parent: Pair, children: [Pair], outer: Co
   require identical(children, pairs_of(parent.original, parent.edition))
 
   claim 0 <= route[0] < children.size and has_right_parts(parent.original, parent.edition, context)
-  claim box_rules.are_placed(parent, children, context.keeps_direction, route[0])
+  claim box_rules.are_placed_except(parent, children, context.keeps_direction, route[0])
   claim box_rules.are_in_order(parent, children, context.keeps_direction)
 }
 
@@ -73,7 +73,7 @@ pub proof fn follow_route(
 
   spec context = inside(outer, parent.original, parent.edition)
   spec child = children[index]
-  claim box_rules.are_placed(parent, children, context.keeps_direction, route[0])
+  claim box_rules.are_placed_except(parent, children, context.keeps_direction, route[0])
   claim box_rules.is_placed(parent, children, index, context.keeps_direction)
     == (index != route[0] or route.size > 1)
   claim if index == route[0] and route.size > 1 {
@@ -95,7 +95,7 @@ pub proof fn follow_route(
 pub proof fn unmoved_boxes_are_right(parent: Pair, children: [Pair]) {
   require parent.edition.width == parent.original.width, box_rules.has_same_children(parent)
   require every child in children { child.edition == child.original }
-  claim box_rules.are_placed(parent, children, true, -1)
+  claim box_rules.are_placed(parent, children, true)
     and box_rules.are_in_order(parent, children, true)
 }
 

@@ -14,7 +14,6 @@ pub spec fn is_right(original: Element, edition: Element, outer: Context) -> Boo
       Pair { original, edition },
       pairs_of(original, edition),
       context.keeps_direction,
-      -1,
     )
     and every child in original.children {
       if partner(child, edition) is some(other) { is_right(child, other, context) }
@@ -60,7 +59,7 @@ pub spec fn is_only_misplaced(
     and not context.is_reflected
     and is_in_order(original, edition, outer)
     and has_right_parts(original, edition, context)
-    and box_rules.are_placed(parent, children, context.keeps_direction, index)
+    and box_rules.are_placed_except(parent, children, context.keeps_direction, index)
     and (every at, sibling in children {
       at == index or is_right(sibling.original, sibling.edition, context)
     })

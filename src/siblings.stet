@@ -1,6 +1,8 @@
 // Judges where a parent's children sit. They're measured from that parent alone, so it makes no
 // difference to them whether the parent is in its own place.
-import ./box_rules { are_in_order, are_placed, are_targets_placed, has_right_padding, is_placed }
+import ./box_rules {
+  are_in_order, are_placed, are_placed_except, are_targets_placed, has_right_padding, is_placed,
+}
 import ./details
 import ./direction { Direction }
 import ./findings { Cause, Fault, Problem }
@@ -8,7 +10,7 @@ import ./knock_ons
 import ./layout { Pair }
 import ./order { Standing }
 import ./pixels { whole }
-import ./readings { Family, Place, Reading }
+import ./readings { Family, Place }
 
 pub data Verdict {
   placements: List<Fault?>,  // what's wrong with each child's place
@@ -43,7 +45,7 @@ pub fn judge(family: Family, direction: Direction, cause: Cause) -> Verdict {
 
   // A child that's out of place never passes.
   claim if every fault in result.placements { fault is none } {
-    are_placed(parent, children, is_kept, -1)
+    are_placed(parent, children, is_kept)
   }
 
   claim every index, fault in result.placements {
@@ -52,11 +54,15 @@ pub fn judge(family: Family, direction: Direction, cause: Cause) -> Verdict {
     }
   }
 
+  // If all are in their places, nothing is flagged.
+  claim if is_sound and are_placed(parent, children, is_kept) { finds_nothing(result) }
+
   // One that's in its place is never flagged because a sibling is out of place. In a wrap it can
   // be, if it has passed several that are.
   claim every only: Int {
     if is_sound
-        and (parent.original.wrap_gap is none or are_placed(parent, children, is_kept, only)) {
+        and (parent.original.wrap_gap is none
+          or are_placed_except(parent, children, is_kept, only)) {
       every index, fault in result.placements {
         fault is none or not is_placed(parent, children, index, is_kept)
       }
@@ -66,7 +72,7 @@ pub fn judge(family: Family, direction: Direction, cause: Cause) -> Verdict {
   // If at most one child is out of place, it's not its parent's fault. Nor is it a knock-on
   // effect, unless a box is missing or extra.
   claim every only: Int {
-    if is_sound and are_placed(parent, children, is_kept, only) {
+    if is_sound and are_placed_except(parent, children, is_kept, only) {
       result.reversal is none
         and if is_complete and result.placements.get(only) is some(some(fault)) {
           not fault.is_knock_on
@@ -78,7 +84,7 @@ pub fn judge(family: Family, direction: Direction, cause: Cause) -> Verdict {
   // it, no child is blamed as misplaced.
   claim if not has_right_padding(parent, is_kept)
       and has_right_padding(parent, not is_kept)
-      and are_placed(parent, children, not is_kept, -1) {
+      and are_placed(parent, children, not is_kept) {
     every placement in result.placements {
       if placement is some(fault) { fault.is_knock_on or fault.problem is :order(_, _) }
     }
@@ -97,7 +103,8 @@ pub fn judge(family: Family, direction: Direction, cause: Cause) -> Verdict {
   standings = order.standings(family, direction, is_misplaced)
   prove every only: Int {
     if is_sound
-        and (parent.original.wrap_gap is none or are_placed(parent, children, is_kept, only)) {
+        and (parent.original.wrap_gap is none
+          or are_placed_except(parent, children, is_kept, only)) {
       order.blames_the_misplaced(standings, is_misplaced)
     }
   }
@@ -105,7 +112,7 @@ pub fn judge(family: Family, direction: Direction, cause: Cause) -> Verdict {
   shown = direction_shown(family, places, standings, direction)
   if shown == direction.opposite() {
     prove every only: Int {
-      not (is_sound and are_placed(parent, children, is_kept, only))
+      not (is_sound and are_placed_except(parent, children, is_kept, only))
     } by {
       counts_at_most_one(places, place => place.is_wrong_way(), only)
     }

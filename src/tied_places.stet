@@ -2,7 +2,7 @@
 // anchors.stet. Distances are from the parent's leading edge.
 import ./box_rules { distance }
 import ./layout { Anchor, Pair, Point }
-import ./listed_places { is_beside }
+import ./rounding_rules { is_beside }
 import ./wrap { Seat }
 
 // The box's point is as far along from its target's as in the original. `targets` are the siblings

@@ -1,5 +1,5 @@
 // Finds the lines that a wrapping parent's children flow in, and where each belongs on its line.
-import ./layout { Element, Pair }
+import ./layout { Pair }
 import ./lone_boxes { LoneBoxes }
 import ./rows { Band }
 

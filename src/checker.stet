@@ -85,12 +85,8 @@ fn check_box(pair: Pair, path: Str, outer: Context, placement: Fault?) -> Outcom
   family = Family.of(pair, children)
   verdict = siblings.judge(family, context.direction(), context.cause())
   var faults = own_faults(pair, context, verdict)
-
-  has_right_layout =
-    verdict.shows_direction or details.padding_shows_direction(pair, context.direction())
-  evidence = Evidence.of(pair, context, has_right_layout, faults, verdict.placements)
-  var outcome = Outcome { found: lone_findings(family.lone, path), has_right_layout, evidence }
-  outcome.add(check_children(pair, children, verdict, path, outer))
+  var outcome = check_children(family, verdict, path, outer)
+  outcome.add(own_evidence(pair, context, verdict, faults))
 
   if flips.is_to_blame(pair, outer, outcome.evidence) {
     flips.blame(edit faults, edit outcome.found)
@@ -107,20 +103,16 @@ fn check_box(pair: Pair, path: Str, outer: Context, placement: Fault?) -> Outcom
   outcome
 }
 
-// Checks the children that both editions have. `path` and `outer` are their parent's.
-fn check_children(
-  parent: Pair,
-  children: [Pair],
-  verdict: Verdict,
-  path: Str,
-  outer: Context,
-) -> Outcome {
+// Reports the lone children, and checks the others. `path` and `outer` are their parent's.
+fn check_children(family: Family, verdict: Verdict, path: Str, outer: Context) -> Outcome {
+  spec parent = family.parent
+  spec children = family.children
   proved require identical(children, screen_rules.pairs_of(parent.original, parent.edition))
-  require verdict.placements.size == children.size
+  require verdict.placements.size == family.children.size
 
   // Each of these is the children's part in one of check_box's claims.
   claim if result.found.is_empty() {
-    every index, child in children {
+    family.lone.are_all_optional() and every index, child in children {
       verdict.placements[index] is none
         and is_right(child.original, child.edition, outer.inside(parent))
     }
@@ -142,11 +134,11 @@ fn check_children(
     result.found.is_empty() or blames_a_box(result.found)
   }
 
-  context = outer.inside(parent)
-  var outcome = Outcome {}
-  for index, child in children {
+  context = outer.inside(family.parent)
+  var outcome = Outcome { found: lone_findings(family.lone, path) }
+  for index, child in family.children {
     invariant if outcome.found.is_empty() {
-      every done in 0..index {
+      family.lone.are_all_optional() and every done in 0..index {
         verdict.placements[done] is none
           and is_right(children[done].original, children[done].edition, context)
       }
@@ -221,6 +213,13 @@ fn own_faults(pair: Pair, context: Context, verdict: Verdict) -> List<Fault> {
     details.drawing_fault(pair, context),
   ]
   faults.filter_map(fault => fault)
+}
+
+fn own_evidence(pair: Pair, context: Context, verdict: Verdict, faults: [Fault]) -> Outcome {
+  has_right_layout =
+    verdict.shows_direction or details.padding_shows_direction(pair, context.direction())
+  evidence = Evidence.of(pair, context, has_right_layout, faults, verdict.placements)
+  Outcome { has_right_layout, evidence }
 }
 
 // In a parent that runs the wrong way, a child that's laid out wholly that way has only taken its

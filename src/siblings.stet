@@ -98,6 +98,11 @@ pub fn judge(family: Family, direction: Direction, cause: Cause) -> Verdict {
     has_a_culprit(result.placements)
   }
 
+  // Most boxes have no children, so this saves time.
+  if family.children.is_empty() {
+    return Verdict { placements: [], reversal: none, shows_direction: false }
+  }
+
   places = family.read_places(direction)
   is_misplaced = places.map(place => not place.intended.fits())
   standings = order.standings(family, direction, is_misplaced)

@@ -5,6 +5,7 @@ import ./direction { Direction }
 import ./layout { Element, Pair }
 import ./listed_places
 import ./lone_boxes { LoneBoxes }
+import ./optional_rows { OptionalRows }
 import ./placement { Interior }
 import ./rounding_rules { is_at, nearest_pixel, noise }
 import ./row_places { RowPlaces }
@@ -31,11 +32,15 @@ pub spec fn growth_of(box: Pair) -> Int {
 // gained an optional box.
 pub spec fn has_same_widths(parent: Pair, children: [Pair]) -> Bool {
   not has_reflowed(parent)
-    and (if RowPlaces.of(parent, children, LoneBoxes.of(parent)) returns list {
-      list.optional is none
-    })
+    and has_no_optional_in_a_row(parent, children)
     and growth_of(parent) == 0
     and every child in children { growth_of(child) == 0 }
+}
+
+pub spec fn has_no_optional_in_a_row(parent: Pair, children: [Pair]) -> Bool {
+  if LoneBoxes.of(parent) returns lone {
+    if OptionalRows.of(parent, children, lone) returns optional { optional is none }
+  }
 }
 
 // The parent wraps, and has lost or gained a box of its lines. The edition's anchors are ignored,
@@ -174,11 +179,14 @@ pub spec fn are_targets_placed(parent: Pair, children: [Pair], is_kept: Bool) ->
 
 // No two children have changed order, unless one of them is out of place.
 pub spec fn are_in_order(parent: Pair, children: [Pair], is_kept: Bool) -> Bool {
-  if ties.find(parent, children, LoneBoxes.of(parent)) returns (found, _) {
-    every a in 0..children.size {
-      every b in 0..children.size {
-        if have_changed_order(parent, children, found, a, b, is_kept) {
-          not is_placed(parent, children, a, is_kept) or not is_placed(parent, children, b, is_kept)
+  if LoneBoxes.of(parent) returns lone {
+    if ties.find(parent, children, lone) returns (found, _) {
+      every a in 0..children.size {
+        every b in 0..children.size {
+          if have_changed_order(parent, children, found, a, b, is_kept) {
+            not is_placed(parent, children, a, is_kept)
+              or not is_placed(parent, children, b, is_kept)
+          }
         }
       }
     }

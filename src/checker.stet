@@ -81,12 +81,14 @@ fn check_box(pair: Pair, path: Str, outer: Context, placement: Fault?) -> Outcom
     or (placement is some(fault) and fault.is_knock_on)
 
   context = outer.inside(pair)
-  children = paired_children(pair)
-  family = Family.of(pair, children)
-  verdict = siblings.judge(family, context.direction(), context.cause())
+  family = Family.of(pair, paired_children(pair))
+  verdict = judge_children(family, outer)
   var faults = own_faults(pair, context, verdict)
   var outcome = check_children(family, verdict, path, outer)
-  outcome.add(own_evidence(pair, context, verdict, faults))
+  outcome.add_evidence_of(pair, context, verdict, faults)
+
+  // This saves the prover a long search.
+  proof screen_lemmas.leave_right(pair, family.children, outer)
 
   if flips.is_to_blame(pair, outer, outcome.evidence) {
     flips.blame(edit faults, edit outcome.found)
@@ -101,6 +103,25 @@ fn check_box(pair: Pair, path: Str, outer: Context, placement: Fault?) -> Outcom
   if placement is some(fault) { faults.insert(0, fault) }
   if not faults.is_empty() { outcome.found.insert(0, Finding { path, faults }) }
   outcome
+}
+
+// The claims put `judge`'s in the terms of a whole screen. `outer` is the parent's.
+fn judge_children(family: Family, outer: Context) -> Verdict {
+  spec parent = family.parent
+  proved require identical(family.children, screen_rules.pairs_of(parent.original, parent.edition))
+  spec is_kept = screen_rules.inside(outer, parent.original, parent.edition).keeps_direction
+  claim if siblings.finds_nothing(result) { box_rules.are_placed(parent, family.children, is_kept) }
+  claim if is_faultless(parent.original, parent.edition, outer) { siblings.finds_nothing(result) }
+  claim every route: [Int] {
+    if is_only_misplaced(route, parent.original, parent.edition, outer) {
+      fits_route(result, route)
+    }
+  } by {
+    screen_lemmas.begin_route(route, parent, family.children, outer)
+  }
+
+  context = outer.inside(family.parent)
+  siblings.judge(family, context.direction(), context.cause())
 }
 
 // Reports the lone children, and checks the others. `path` and `outer` are their parent's.
@@ -130,7 +151,8 @@ fn check_children(family: Family, verdict: Verdict, path: Str, outer: Context) -
     }
   }
 
-  claim if verdict.reversal is none and siblings.has_a_culprit(verdict.placements) {
+  claim if verdict.reversal is none
+      and (siblings.has_a_culprit(verdict.placements) or not family.lone.are_all_optional()) {
     result.found.is_empty() or blames_a_box(result.found)
   }
 
@@ -161,9 +183,10 @@ fn check_children(family: Family, verdict: Verdict, path: Str, outer: Context) -
     }
 
     invariant if verdict.reversal is none and not blames_a_box(outcome.found) {
-      (every done in 0..index {
-        if verdict.placements[done] is some(fault) { fault.is_knock_on }
-      })
+      family.lone.are_all_optional()
+        and (every done in 0..index {
+          if verdict.placements[done] is some(fault) { fault.is_knock_on }
+        })
         and (outcome.found.is_empty()
           or any done in 0..index { verdict.placements[done] is not none })
     }
@@ -215,11 +238,24 @@ fn own_faults(pair: Pair, context: Context, verdict: Verdict) -> List<Fault> {
   faults.filter_map(fault => fault)
 }
 
-fn own_evidence(pair: Pair, context: Context, verdict: Verdict, faults: [Fault]) -> Outcome {
+// Adds what a box's own parts, and its children's places, show of its direction.
+fn Outcome.add_evidence_of(
+  edit self,
+  pair: Pair,
+  context: Context,
+  verdict: Verdict,
+  faults: [Fault],
+) {
+  claim if faults.is_empty()
+      and siblings.finds_nothing(verdict)
+      and screen_rules.faces_the_right_way(pair.original, pair.edition, context) {
+    @evidence.has_reversed_part() == (old @evidence).has_reversed_part()
+  }
+
   has_right_layout =
     verdict.shows_direction or details.padding_shows_direction(pair, context.direction())
-  evidence = Evidence.of(pair, context, has_right_layout, faults, verdict.placements)
-  Outcome { has_right_layout, evidence }
+  @has_right_layout = @has_right_layout or has_right_layout
+  @evidence.add(Evidence.of(pair, context, has_right_layout, faults, verdict.placements))
 }
 
 // In a parent that runs the wrong way, a child that's laid out wholly that way has only taken its

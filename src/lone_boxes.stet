@@ -2,10 +2,19 @@
 // extra, unless it's optional.
 import ./box_rules
 import ./layout { Element, Pair }
+import ./screen_rules { has_required_children_of }
 
 pub data LoneBoxes { in_original: List<read Element>, in_edition: List<read Element> }
 
 pub fn LoneBoxes.of(parent: Pair) -> LoneBoxes {
+  claim if box_rules.has_same_children(parent) {
+    result.in_original.is_empty() and result.in_edition.is_empty()
+  }
+
+  claim result.are_all_optional()
+    == (has_required_children_of(parent.edition, parent.original)
+      and has_required_children_of(parent.original, parent.edition))
+
   LoneBoxes {
     in_original: unpaired_children(parent.original, parent.edition),
     in_edition: unpaired_children(parent.edition, parent.original),

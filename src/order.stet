@@ -89,6 +89,15 @@ pub fn standings(family: Family, direction: Direction, is_misplaced: [Bool]) -> 
       }
     }
 
+    prove box_rules.have_changed_order(
+      family.parent,
+      family.children,
+      family.ties,
+      first,
+      second,
+      direction == :left_to_right,
+    )
+    prove if is_plain { is_misplaced[first] or is_misplaced[second] }
     blames_first = if are_on_two_lines(family, first, second) {
       (passed[first], is_misplaced[first]) >= (passed[second], is_misplaced[second])
     } else {
@@ -210,7 +219,19 @@ fn each_swap(family: Family, direction: Direction, visit: fn(Int, Int)) {
     if not extents[second].is_before(extents[first]) { return }
     if have_stayed(family, first, second, direction) { return }
     if ties[first] is :wrapped(_) and ties[second] is :wrapped(_) { return }
-    if rows.share_a_row(children[first].edition, children[second].edition) { visit(first, second) }
+    if not rows.share_a_row(children[first].edition, children[second].edition) { return }
+
+    spec is_kept = direction == :left_to_right
+    prove box_rules.is_ahead(
+      children[second].edition,
+      children[first].edition,
+      family.parent.edition,
+      is_kept,
+    )
+    prove box_rules.are_level(children[first].original, children[second].original)
+    prove box_rules.are_level(children[second].edition, children[first].edition)
+    prove box_rules.have_swapped(family.parent, children[first], children[second], is_kept)
+    visit(first, second)
   })
 
   if family.parent.original.wrap_gap is none { return }
@@ -222,6 +243,13 @@ fn each_swap(family: Family, direction: Direction, visit: fn(Int, Int)) {
 
 // Two boxes that start close together can round in either order, though each is at its old place.
 fn have_stayed(family: Family, first: Int, second: Int, direction: Direction) -> Bool {
+  claim result == box_rules.have_stayed(
+    family.parent,
+    family.children[first],
+    family.children[second],
+    direction == :left_to_right,
+  )
+
   (a, b) = (family.children[first], family.children[second])
   whole(a.original.x) <= whole(b.original.x)
     and is_at(direction.start_of(a.edition, family.parent.edition), a.original.x)

@@ -9,6 +9,7 @@ import ./pixels { is_at_any, whole }
 import ./placement { Interior }
 import ./rounding_rules
 import ./row_places { RowPlaces }
+import ./rows { Row }
 import ./tied_places
 import ./ties { Tie }
 
@@ -74,6 +75,8 @@ pub type Family {
   claim @is_resized != box_rules.has_same_widths(@parent, @children)
 
 pub fn Family.of(parent: Pair, children: [Pair]) -> Family {
+  claim identical(result.parent, parent) and identical(result.children, children)
+
   lone = LoneBoxes.of(parent)
   row_places = RowPlaces.of(parent, children, lone)
   is_resized = has_reflowed(parent, lone)
@@ -176,6 +179,8 @@ fn Family.read_child(self, index: Int, direction: Direction) -> Place {
     result.intended.fits() == result.intended.is_exact
   }
 
+  prove direction == box_rules.direction_of(is_kept)
+  prove direction.opposite() == box_rules.direction_of(not is_kept)
   if @ties[index] is :anchored(_, _) | :wrapped(_) {
     return @read_both_ways(
       index,
@@ -185,7 +190,22 @@ fn Family.read_child(self, index: Int, direction: Direction) -> Place {
   }
 
   row = @row_places.rows.around(index)
-  @read_both_ways(index, direction, (way, interior) => @row_places.allowed(row, way, interior))
+  @read_both_ways(index, direction, (way, interior) => @places_of_listed(interior, row, way))
+}
+
+fn Family.places_of_listed(self, interior: Interior, row: Row, direction: Direction) -> List<Int> {
+  claim every index: Int {
+    every start: Int {
+      if interior == box_rules.interior_of(@parent)
+          and @row_places.rows.around(index) returns _
+          and identical(row, @row_places.rows.around(index)) {
+        box_rules.is_listed_at(start, @parent, @children, index, direction == :left_to_right)
+          == any place in result { rounding_rules.is_at(start, place) }
+      }
+    }
+  }
+
+  @row_places.allowed(row, direction, interior)
 }
 
 fn Family.read_both_ways(
@@ -253,6 +273,14 @@ fn Family.places_of_tied(self, interior: Interior, index: Int, direction: Direct
         :loose | :names_missing | :names_optional(_) => false
       }
     }
+  }
+
+  // An anchored or wrapped box is in place at these, and nowhere else.
+  claim if @is_resized and interior == box_rules.interior_of(@parent) {
+    is_kept = direction == :left_to_right
+    start = box_rules.distance(@children[index].edition, @parent.edition, is_kept)
+    is_placed(@parent, @children, index, is_kept)
+      == any place in result { rounding_rules.is_at(start, place) }
   }
 
   match @ties[index] {

@@ -3,6 +3,7 @@
 import ./box_rules
 import ./direction { Direction }
 import ./layout { Pair }
+import ./listed_places
 import ./lone_boxes { LoneBoxes }
 import ./optional_rows { OptionalRows }
 import ./pixels { is_at_any, one_pixel }
@@ -27,6 +28,19 @@ pub fn RowPlaces.of(parent: Pair, children: [Pair], take lone: LoneBoxes) -> Row
 
 // Returns the places where the row's own child may start.
 pub fn RowPlaces.allowed(self, row: Row, direction: Direction, interior: Interior) -> List<Int> {
+  // Without an optional box in the row, they're the places in README.md's list, and no others.
+  claim if @moved(row, direction, interior).is_empty() {
+    every place: Int {
+      result.has(place) == listed_places.is_listed(
+        place,
+        row.spans,
+        row.at,
+        interior,
+        @start_before(row.child(), direction),
+      )
+    }
+  }
+
   (usual, moved) = (@usual(row, direction, interior), @moved(row, direction, interior))
   if moved.is_empty() { return usual }
 

@@ -67,7 +67,6 @@ pub fn standings(family: Family, direction: Direction, is_misplaced: [Bool]) -> 
 
   var passed = List.filled(family.children.size, 0)
   each_swap(family, direction, (first, second) => {
-    invariant passed.size == family.children.size and every count in passed { count >= 0 }
     invariant if is_plain and any tie in family.ties { tie is :wrapped(_) } {
       every suspect, count in passed {
         if is_misplaced[suspect] {
@@ -97,7 +96,6 @@ pub fn standings(family: Family, direction: Direction, is_misplaced: [Bool]) -> 
       second,
       direction == :left_to_right,
     )
-    prove if is_plain { is_misplaced[first] or is_misplaced[second] }
     blames_first = if are_on_two_lines(family, first, second) {
       (passed[first], is_misplaced[first]) >= (passed[second], is_misplaced[second])
     } else {

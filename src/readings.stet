@@ -179,8 +179,6 @@ fn Family.read_child(self, index: Int, direction: Direction) -> Place {
     result.intended.fits() == result.intended.is_exact
   }
 
-  prove direction == box_rules.direction_of(is_kept)
-  prove direction.opposite() == box_rules.direction_of(not is_kept)
   if @ties[index] is :anchored(_, _) | :wrapped(_) {
     return @read_both_ways(
       index,

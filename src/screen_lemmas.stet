@@ -2,13 +2,11 @@
 import ./box_rules
 import ./context { Context }
 import ./layout { Element, Pair }
-import ./lone_boxes { LoneBoxes }
 import ./screen_rules {
   has_right_parts, inside, is_faultless, is_only_misplaced, is_plain, is_right, pairs_of,
   path_below,
 }
 import ./siblings { Verdict }
-import ./wrap
 
 // A box is right if its own parts are, and each child is in its place and is right.
 pub proof fn leave_right(parent: Pair, children: [Pair], outer: Context) {
@@ -99,9 +97,6 @@ pub proof fn unmoved_boxes_are_right(parent: Pair, children: [Pair]) {
   require every child in children { child.edition == child.original }
   claim box_rules.are_placed(parent, children, true)
   claim box_rules.are_in_order(parent, children, true)
-
-  prove if LoneBoxes.of(parent) returns lone { wrap.has_same_levels(children, lone) }
-  prove box_rules.has_same_widths(parent, children)
 }
 
 // Whatever is innermost in a reflected group gives the reflection away.

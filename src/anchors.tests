@@ -1,9 +1,9 @@
+import ./answers { faults, knock_on, misplaced, wide_screen }
 import ./builders { anchored, box, flipped, high, kept, label, padded, screen }
 import ./checker
 import ./findings
 import ./layout { Element }
 import ./report
-import ./reports { faults, knock_on, misplaced, wide_screen }
 
 test "a form's fields follow its longest label" {
   original = wide_screen([

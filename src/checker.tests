@@ -1,6 +1,6 @@
 import ./builders { box, flipped, kept, label, padded, pointing, screen, tall }
-import ./report
 import ./direction { Direction }
+import ./report
 
 // Returns a line for each mistake that's blamed, in the report's words.
 fn mistakes(original: Element, edition: Element) -> List<Text> {

@@ -1,6 +1,6 @@
 // Exports whose numbers have fractions, from their text to the report.
+import ./answers { faults, misplaced }
 import ./exports
-import ./reports { faults, misplaced }
 
 // Makes the export of a screen that has one row, from each box's x and width.
 fn export(width: Int, boxes: [(Text, Text)], more: Str = "") -> Text {

@@ -1,10 +1,10 @@
 // Boxes that may belong to one edition only.
+import ./answers { faults, knock_on, misplaced, wide_screen }
 import ./builders { anchored, box, flipped, high, kept, label, optional, padded, pointing }
 import ./checker
 import ./findings
 import ./layout { Element }
 import ./report
-import ./reports { faults, knock_on, misplaced, wide_screen }
 
 const missing = "missing: only the left-to-right edition has it"
 const extra = "extra: only the right-to-left edition has it"

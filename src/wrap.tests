@@ -1,9 +1,9 @@
+import ./answers { faults, knock_on, misplaced, wide_screen }
 import ./builders { anchored, box, high, kept, optional, padded, wrapping }
 import ./checker
 import ./findings
 import ./layout { Element }
 import ./report
-import ./reports { faults, knock_on, misplaced, wide_screen }
 
 fn chip(id: Str, x: Int, width: Int, line: Int = 0) -> Element {
   high(box(id, x, width, y: 40 * line), 32)

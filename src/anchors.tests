@@ -1,9 +1,6 @@
-import ./answers { faults, knock_on, misplaced, wide_screen }
-import ./builders { anchored, box, flipped, high, kept, label, padded, screen }
-import ./checker
-import ./findings
+import ./answers { blamed, faults, knock_on, misplaced, report_on }
+import ./builders { anchored, box, flipped, high, kept, label, padded, screen, wide_screen }
 import ./layout { Element }
-import ./report
 
 test "a form's fields follow its longest label" {
   original = wide_screen([
@@ -125,7 +122,7 @@ test "a parent is blamed for the direction or the padding that has moved its anc
     24 - right_padding,
     right_padding,
   )
-  expect findings.without_knock_ons(checker.check(original, edition)).map(it => it.path) == ["s"]
+  expect blamed(original, edition) == ["s"]
 }
 
 test "an anchored box at its place can still be in the wrong order" {
@@ -160,7 +157,7 @@ fn slipped_price_row() -> List<Element> {
 
 test "of boxes that would only excuse each other, the one with no anchor is blamed" {
   edition = wide_screen(slipped_price_row())
-  expect report.render(checker.check(wide_screen(price_row()), edition), true) == """
+  expect report_on(wide_screen(price_row()), edition, lists_knock_ons: true) == """
     s/price
       [knock-on] misplaced: 262 px from its parent's right edge, should be 268
     s/chevron

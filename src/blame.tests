@@ -1,14 +1,7 @@
 // Mistakes that disturb several boxes, and the whole report for each.
-import ./builders { box, flipped, kept, label, padded, pointing }
-import ./checker
+import ./answers { report_on }
+import ./builders { box, flipped, kept, label, padded, pointing, wide_screen }
 import ./layout { Element }
-import ./report
-
-fn wide_screen(take children: List<Element>) -> Element { box("s", 0, 360, children) }
-
-fn report_on(original: Element, edition: Element, lists_knock_ons: Bool = false) -> Text {
-  report.render(checker.check(original, edition), lists_knock_ons)
-}
 
 test "a list that's mirrored twice is blamed once, though its labels read properly" {
   parts: List<Element> = [

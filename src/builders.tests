@@ -14,6 +14,8 @@ pub fn box(id: Str, x: Int, width: Int, take children: List<Element> = [], y: In
 
 pub fn screen(take children: List<Element>) -> Element { box("s", 0, 300, children) }
 
+pub fn wide_screen(take children: List<Element>) -> Element { box("s", 0, 360, children) }
+
 pub fn kept(take element: Element) -> Element { Element { ..element, keeps_direction: true } }
 
 pub fn padded(take element: Element, left: Int, right: Int) -> Element {
@@ -27,9 +29,6 @@ pub fn flipped(take element: Element) -> Element { Element { ..element, is_flipp
 pub fn label(take element: Element) -> Element { Element { ..element, has_text: true } }
 
 pub fn optional(take element: Element) -> Element { Element { ..element, is_optional: true } }
-
-// Makes a box as high as two others.
-pub fn tall(take element: Element) -> Element { Element { ..element, height: 40_000_000 } }
 
 // `to` is the siblings' ids, with spaces between them.
 pub fn anchored(take element: Element, edge: Point, to: Str = "", at: Point? = none) -> Element {
@@ -45,4 +44,23 @@ pub fn high(take element: Element, height: Int) -> Element {
 
 pub fn wrapping(take element: Element, gap: Int) -> Element {
   Element { ..element, wrap_gap: gap * 1_000_000 }
+}
+
+// The x that puts a child as far from one side of its parent as it now is from the other.
+pub fn mirror_x(child: Element, parent: Element) -> Int { parent.width - child.x - child.width }
+
+// Moves each child to its mirror image, and changes nothing inside it.
+pub fn mirrored(take parent: Element) -> Element {
+  var element = parent
+  for index in 0..element.children.size {
+    element.children[index].x = mirror_x(element.children[index], element)
+  }
+
+  element
+}
+
+// Takes an edition that's laid out from the left, with even padding. Returns it mirrored by its
+// places, mirrored by a flip, and marked to stay.
+pub fn in_each_way(edition: Element) -> List<Element> {
+  [mirrored(edition), flipped(edition), kept(edition)]
 }

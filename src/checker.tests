@@ -1,13 +1,6 @@
-import ./builders { box, flipped, kept, label, padded, pointing, screen, tall }
+import ./answers { mistakes }
+import ./builders { box, flipped, high, kept, label, padded, pointing, screen }
 import ./direction { Direction }
-import ./report
-
-// Returns a line for each mistake that's blamed, in the report's words.
-fn mistakes(original: Element, edition: Element) -> List<Text> {
-  findings.without_knock_ons(check(original, edition)).flat_map(finding => {
-    finding.faults.map(fault => "{finding.path} {report.describe(fault)}")
-  })
-}
 
 test "a box keeps its distance from the leading edge" {
   original = screen([box("a", 16, 40)])
@@ -183,8 +176,8 @@ test "a background isn't part of the row that it's behind" {
 }
 
 test "a tall box pushes each line that's beside it" {
-  original = screen([tall(box("price", 0, 40)), box("a", 48, 90), box("b", 48, 60, y: 20)])
-  (price, first) = (tall(box("price", 245, 55)), box("a", 147, 90))
+  original = screen([high(box("price", 0, 40), 40), box("a", 48, 90), box("b", 48, 60, y: 20)])
+  (price, first) = (high(box("price", 245, 55), 40), box("a", 147, 90))
   expect mistakes(original, screen([price, first, box("b", 177, 60, y: 20)])) == []
   expect mistakes(original, screen([price, first, box("b", 192, 60, y: 20)]))
     == ["s/b misplaced: 48 px from its parent's right edge, should be 63"]
@@ -196,26 +189,26 @@ test "a tall box is pushed by the longest line before it, or of two, by the one 
   original = screen([
     box("long", 0, 100, y: long_y),
     box("short", 0, width, y: short_y),
-    tall(box("icon", 108, 20)),
+    high(box("icon", 108, 20), 40),
   ])
   lines: List<Element> = [
     box("long", 170, 130, y: long_y),
     box("short", 300 - width, width, y: short_y),
   ]
-  expect mistakes(original, screen(lines + [tall(box("icon", 142, 20))])) == []
-  expect mistakes(original, screen(lines + [tall(box("icon", 172, 20))]))
+  expect mistakes(original, screen(lines + [high(box("icon", 142, 20), 40)])) == []
+  expect mistakes(original, screen(lines + [high(box("icon", 172, 20), 40)]))
     == ["s/icon misplaced: 108 px from its parent's right edge, should be 138"]
 }
 
 test "a tall box may stay centered with the longest line after it" {
   (long_y, short_y) = each((0, 20), (20, 0))
   original = screen([
-    tall(box("icon", 86, 20)),
+    high(box("icon", 86, 20), 40),
     box("long", 114, 100, y: long_y),
     box("short", 114, 60, y: short_y),
   ])
   edition = screen([
-    tall(box("icon", 204, 20)),
+    high(box("icon", 204, 20), 40),
     box("long", 76, 120, y: long_y),
     box("short", 126, 60, y: short_y),
   ])

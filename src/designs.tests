@@ -1,5 +1,6 @@
 // A small layout engine, which makes both editions of a generated design as a design tool would.
 // It shares no code with the checker.
+import ./builders { mirrored }
 import ./layout { Arrow, Element, Padding }
 
 type Width = Int where 4 <= it <= 90
@@ -142,13 +143,9 @@ pub fn Design.lay_out(
 
   line_height = if @has_text and edition.is_translated { 28_000_000 } else { 20_000_000 }
   height = max(@arrange(edit children, width, edition.is_translated), line_height)
-  if is_mirrored {
-    for edit child in children { child.x = width - child.x - child.width }
-  }
-
   sides = (@leading_padding * 1_000_000, @trailing_padding * 1_000_000)
   (left, right) = if is_mirrored { (sides.1, sides.0) } else { sides }
-  Element {
+  element = Element {
     id,
     x: 0,
     width,
@@ -165,6 +162,8 @@ pub fn Design.lay_out(
     has_text: @has_text,
     children,
   }
+
+  if is_mirrored { mirrored(element) } else { element }
 }
 
 // Follows `turns` down from the screen, changes the box that they reach, and returns its path.

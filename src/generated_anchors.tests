@@ -1,8 +1,8 @@
 // Lays out generated anchors and wraps for both editions, as a design tool would. It shares no code
 // with the checker.
-import ./builders { box, flipped, kept, padded }
+import ./answers { blamed, faults }
+import ./builders { box, flipped, kept, mirrored, padded }
 import ./checker
-import ./findings { Finding }
 import ./layout { Anchor, Element, Point }
 
 type Width = Int where 1 <= it <= 60
@@ -78,24 +78,19 @@ fn Panel.lay_out(self, is_translated: Bool, slip: Slip = Slip {}) -> Element {
   panel
 }
 
-// Checks a translation that's mirrored by its places, mirrored by a flip, or marked to stay.
-fn Panel.check(self, slip: Slip) -> List<Finding> {
+// The translation is mirrored by its places, mirrored by a flip, or marked to stay.
+fn Panel.editions(self, slip: Slip) -> (Element, Element) {
   original = @lay_out(is_translated: false)
-  var edition = @lay_out(is_translated: true, slip)
-  if each(false, true) { return checker.check(kept(original), edition) }
-  if slip.item < 0 and each(false, true) { return checker.check(original, flipped(edition)) }
+  edition = @lay_out(is_translated: true, slip)
+  if each(false, true) { return (kept(original), edition) }
+  if slip.item < 0 and each(false, true) { return (original, flipped(edition)) }
 
-  edition = padded(edition, @trailing, @leading)
-  for edit child in edition.children { child.x = edition.width - child.x - child.width }
-  checker.check(original, edition)
-}
-
-fn blamed(found: [Finding]) -> List<Text> {
-  findings.without_knock_ons(found).map(finding => finding.path)
+  (original, mirrored(padded(edition, @trailing, @leading)))
 }
 
 test "anchors and wraps that are laid out again for a translation pass" (panel: Panel) {
-  expect panel.check(Slip {}) == []
+  (original, edition) = panel.editions(Slip {})
+  expect faults(original, edition) == []
 }
 
 // The first item is added to show which way the panel runs, since the rest may all be centered.
@@ -119,8 +114,8 @@ test "a box that has slipped is blamed alone, whether or not others follow it" (
 
   // The list has several places for a box of a row, so that one slips past them all.
   pixels = if is_pinned or (panel.wraps and is_followed) { nudge } else { 1000 + nudge }
-  found = panel.check(Slip { item: index, pixels, is_followed })
-  expect blamed(found) == ["s/{index}"]
+  (original, edition) = panel.editions(Slip { item: index, pixels, is_followed })
+  expect blamed(original, edition) == ["s/{index}"]
 
   // The others are still at their places, unless the box had a choice of places.
   has_one_pixel = if panel.items[index].pin is some(pin) {
@@ -129,11 +124,10 @@ test "a box that has slipped is blamed alone, whether or not others follow it" (
     panel.wraps
   }
 
-  if has_one_pixel and not is_followed { expect found.size == 1 }
+  if has_one_pixel and not is_followed { expect checker.check(original, edition).size == 1 }
 }
 
 test "a panel that wasn't mirrored is blamed, and none of its boxes is" (drawn: Panel) {
   panel = with_a_direction(with_a_direction(drawn))
-  found = checker.check(panel.lay_out(is_translated: false), panel.lay_out(is_translated: true))
-  expect blamed(found) == ["s"]
+  expect blamed(panel.lay_out(is_translated: false), panel.lay_out(is_translated: true)) == ["s"]
 }

@@ -1,8 +1,7 @@
 // Lays out generated rows with optional boxes for both editions, as a design tool would. It shares
 // no code with the checker.
-import ./builders { box, flipped, kept, padded }
-import ./checker
-import ./findings { Finding }
+import ./answers { blamed, faults }
+import ./builders { box, in_each_way, padded }
 import ./layout { Element }
 
 type Width = Int where 10 <= it <= 60
@@ -48,19 +47,8 @@ fn Bar.lay_out(self, home: Home) -> Element {
   bar
 }
 
-// The edition is mirrored by its places or by a flip, or else is marked to stay.
-fn Bar.check(self, edition: Element) -> List<Finding> {
-  children = edition.children.map(it => Element { ..it, x: edition.width - it.x - it.width })
-  shown = each(Element { ..edition, children }, flipped(edition), kept(edition))
-  checker.check(@lay_out(:original), shown)
-}
-
-fn blamed(found: [Finding]) -> List<Text> {
-  findings.without_knock_ons(found).map(finding => finding.path)
-}
-
 test "a row that's laid out again with its optional boxes passes, however it's aligned" (bar: Bar) {
-  expect bar.check(bar.lay_out(:edition)) == []
+  expect faults(bar.lay_out(:original), each(in_each_way(bar.lay_out(:edition)))) == []
 }
 
 test "a row that slips from one box on is blamed there, whatever optional boxes follow" (
@@ -70,7 +58,7 @@ test "a row that slips from one box on is blamed there, whatever optional boxes 
   bar = Bar { ..drawn, alignment: :start, buttons: [first] + drawn.buttons }
   var edition = bar.lay_out(:edition)
   for edit child in edition.children { child.x += 700_000_000 }
-  expect blamed(bar.check(edition)) == ["s/0"]
+  expect blamed(bar.lay_out(:original), each(in_each_way(edition))) == ["s/0"]
 }
 
 test "of two boxes that should both make room, one that's left under the other is blamed" (
@@ -88,7 +76,8 @@ test "of two boxes that should both make room, one that's left under the other i
   left = bar.lay_out(:original).children[if is_at_start { 1 } else { 0 }]
   var edition = bar.lay_out(:edition)
   edition.children[if is_at_start { 2 } else { 0 }] = left
-  [culprit] = blamed(bar.check(edition)) else panic("exactly one box should be blamed")
+  [culprit] = blamed(bar.lay_out(:original), each(in_each_way(edition)))
+    else panic("exactly one box should be blamed")
 
   // If its neighbor has gone right past it, it isn't under that one, and either may be blamed.
   moved = edition.children[1]

@@ -1,4 +1,5 @@
 // Tries single rows that are laid out again for a translation, as a design tool would.
+import ./answers { blamed }
 import ./builders { box }
 import ./checker
 import ./findings { Fault, Finding }
@@ -98,9 +99,8 @@ test "where a translated row is blamed for not mirroring, none of its boxes is" 
 
   for spare in 0..max(end, translated_end) {
     width = (max(end, translated_end) + spare) * 1_000_000
-    found = checker.check(Element { ..original, width }, Element { ..edition, width })
-    blamed = findings.without_knock_ons(found).map(finding => finding.path)
-    if blamed.has("s") { expect blamed == ["s"] }
+    culprits = blamed(Element { ..original, width }, Element { ..edition, width })
+    if culprits.has("s") { expect culprits == ["s"] }
   }
 }
 

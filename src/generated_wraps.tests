@@ -1,6 +1,7 @@
 // Lays out generated wraps: chips that differ in height and needn't be in both editions, and tiles
 // that fill their lines. It shares no code with the checker.
-import ./builders { box, flipped, high, kept, padded, wrapping }
+import ./answers { blamed }
+import ./builders { box, high, in_each_way, padded, wrapping }
 import ./checker
 import ./findings { Finding }
 import ./layout { Element }
@@ -121,8 +122,7 @@ test "wrong padding is blamed alone for a wrap's chips, optional ones and all" (
   flow = drawn.with_optional_chips()
   var edition = padded(flow.lay_out(flow.chips_in(:edition), :edition), 16, 21)
   for edit child in edition.children { child.x -= 5_000_000 }
-  found = checker.check(flow.lay_out(flow.chips_in(:original), :original), edition)
-  expect findings.without_knock_ons(found).map(finding => finding.path) == ["s"]
+  expect blamed(flow.lay_out(flow.chips_in(:original), :original), edition) == ["s"]
 }
 
 type Columns = Int where 1 <= it <= 5
@@ -138,14 +138,6 @@ fn grid(order: [Int], spans: [Int], columns: Int, gap: Int) -> Element {
   }
 
   wrapping(box("s", 0, 60 * columns - gap, tiles), gap)
-}
-
-// The edition is mirrored by its places or by a flip, or else is marked to stay.
-fn blamed_in_each_way(original: Element, edition: Element) -> List<List<Text>> {
-  tiles = edition.children.map(tile => Element { ..tile, x: edition.width - tile.x - tile.width })
-  [Element { ..edition, children: tiles }, flipped(edition), kept(edition)].map(shown => {
-    findings.without_knock_ons(checker.check(original, shown)).map(finding => finding.path)
-  })
 }
 
 test "a tile that moves to another line is blamed alone, whatever it pushes along" (
@@ -170,7 +162,7 @@ test "a tile that moves to another line is blamed alone, whatever it pushes alon
 
     // Of two neighbors that have changed places, either could be the one that moved.
     if (to - from).abs() < 2 or original.children[to].y == original.children[from].y { continue }
-    for blamed in blamed_in_each_way(original, edition) { expect blamed == ["s/{from}"] }
+    for shown in in_each_way(edition) { expect blamed(original, shown) == ["s/{from}"] }
   }
 }
 
@@ -184,10 +176,6 @@ test "a grid that wasn't mirrored is still blamed if a tile has moved in it" (
 
   // Room to spare at the right shows which way a single column runs.
   original = Element { ..grid(order, spans, columns, 8), width: 60 * (columns + 1) * 1_000_000 }
-  found = checker.check(original, Element {
-    ..grid(moved, spans, columns, 8),
-    width: original.width + 1_000_000,
-  })
-
-  expect findings.without_knock_ons(found).first()?.path == "s"
+  edition = Element { ..grid(moved, spans, columns, 8), width: original.width + 1_000_000 }
+  expect blamed(original, edition).first() == "s"
 }

@@ -1,5 +1,6 @@
 // Plants one mistake in a generated design, and expects the report's exact words for it.
-import ./builders
+import ./answers { blamed, mistakes }
+import ./builders { mirror_x, mirrored }
 import ./checker
 import ./designs { Design }
 import ./findings { Fault }
@@ -21,15 +22,16 @@ fn untranslated_screen(design: Design) -> Screen {
 // is blamed, and it's a knock-on effect.
 fn expect_reversed(screen: Screen, spot: Spot, mistake: Str) {
   line = "{mistake} {spot.cause()}"
-  if spot.flips.is_empty() or screen.mistakes() == [line] {
-    expect screen.mistakes() == [line]
+  lines = mistakes(screen.original, screen.edition)
+  if spot.flips.is_empty() or lines == [line] {
+    expect lines == [line]
     return
   }
 
   found = checker.check(screen.original, screen.edition)
-  [blamed] = findings.without_knock_ons(found) else panic("exactly one box should be blamed")
-  expect (spot.flips + spot.groups).has(blamed.path)
-  expect blamed.faults.map(fault => fault.problem) == [:reflected_contents]
+  [culprit] = findings.without_knock_ons(found) else panic("exactly one box should be blamed")
+  expect (spot.flips + spot.groups).has(culprit.path)
+  expect culprit.faults.map(fault => fault.problem) == [:reflected_contents]
   expect found.any(finding => finding.faults.any(fault => {
     "{finding.path} {report.describe(Fault { ..fault, is_knock_on: false })}" == line
   }))
@@ -56,7 +58,7 @@ test "a box that's a little off is reported with both distances" (
   if is_wrong_way(parent, right, moved) {
     expect_reversed(screen, parent, mistake)
   } else {
-    expect screen.mistakes() == [mistake]
+    expect mistakes(screen.original, screen.edition) == [mistake]
   }
 }
 
@@ -70,7 +72,7 @@ fn misplaced(parent: Spot, right: Element, moved: Element) -> Text {
 fn is_wrong_way(parent: Spot, right: Element, moved: Element) -> Bool {
   padding = parent.box.padding
   [0, padding.left - padding.right].any(shift => {
-    other_way = Element { ..moved, x: parent.box.width + shift - moved.x - moved.width }
+    other_way = Element { ..moved, x: mirror_x(moved, parent.box) + shift }
     parent.distance_to(other_way) == parent.distance_to(right)
   })
 }
@@ -88,7 +90,7 @@ test "a box that's far out of place is all that's listed, whatever the widths an
   )
 
   expect checker.check(screen.original, screen.edition).map(finding => finding.path) == [spot.path]
-  expect screen.mistakes().size == 1
+  expect mistakes(screen.original, screen.edition).size == 1
 }
 
 // Whether the child is off center, with no sibling beside it.
@@ -111,7 +113,7 @@ test "a box that stays on the wrong side is blamed, whether or not it's marked" 
   index = parent.box.children.find_where(child => is_alone_on_one_side(child, parent.box))
     else panic("it was picked for that")
   right = parent.box.children[index]
-  moved = Element { ..right, x: parent.box.width - right.x - right.width }
+  moved = Element { ..right, x: mirror_x(right, parent.box) }
   screen.change(parent, box => box.children[index] = moved)
 
   expect_reversed(screen, parent, misplaced(parent, right, moved))
@@ -158,10 +160,7 @@ fn reversed_row(spot: Spot) -> Text {
 test "a reversed row is reported with its cause" (design: Design, choice: u16) {
   var screen = untranslated_screen(design)
   spot = screen.pick(choice, spot => is_row(spot.box) and spot.box.children.size >= 3) else return
-  screen.change(
-    spot,
-    box => for edit child in box.children { child.x = box.width - child.x - child.width },
-  )
+  screen.change(spot, box => box = mirrored(box))
 
   expect_reversed(screen, spot, reversed_row(spot))
 }
@@ -177,11 +176,10 @@ test "a padded box that runs the wrong way is blamed alone, whatever its childre
 
   screen.change(spot, box => {
     box.padding = Padding { left: box.padding.right, right: box.padding.left }
-    for edit child in box.children { child.x = box.width - child.x - child.width }
+    box = mirrored(box)
   })
 
-  found = checker.check(screen.original, screen.edition)
-  expect findings.without_knock_ons(found).map(finding => finding.path) == [spot.path]
+  expect blamed(screen.original, screen.edition) == [spot.path]
 }
 
 // Exchanges the child at `index` with the next one, and keeps the gap between them.
@@ -205,7 +203,7 @@ test "of two swapped neighbors, the one that should come first is blamed" (
 
   mistake = "{row.path}/{index} wrong order: should come before {index + 1}"
   if not is_wrong_way(row, row.box.children[index], swapped.children[index]) {
-    expect screen.mistakes() == [mistake]
+    expect mistakes(screen.original, screen.edition) == [mistake]
   } else {
     // If those two are the whole row, and have changed sides, then the row is reversed.
     expect_reversed(
@@ -225,7 +223,8 @@ test "two swapped neighbors are one wrong order, whatever their widths" (
   index = Int(choice) % (row.box.children.size - 1)
   screen.change(row, box => swap_neighbors(edit box, index))
 
-  [mistake] = screen.mistakes() else panic("exactly one mistake should be blamed")
+  [mistake] =
+    mistakes(screen.original, screen.edition) else panic("exactly one mistake should be blamed")
   expect [
     "{row.path}/{index} wrong order: should come before {index + 1}",
     "{row.path}/{index + 1} wrong order: should come after {index}",
@@ -239,7 +238,7 @@ test "a missing box is reported once, and its contents aren't" (design: Design, 
   index = Int(choice) % parent.box.children.size
   screen.change(parent, box => _ = box.children.remove(index))
 
-  expect screen.mistakes()
+  expect mistakes(screen.original, screen.edition)
     == ["{parent.path}/{index} missing: only the left-to-right edition has it"]
 }
 
@@ -249,5 +248,6 @@ test "an extra box is reported once, and its contents aren't" (design: Design, c
   extra = builders.box("new", x, 30, [builders.flipped(builders.label(builders.box("text", 0, 9)))])
   screen.change(parent, box => box.children.insert(Int(choice) % (box.children.size + 1), extra))
 
-  expect screen.mistakes() == ["{parent.path}/new extra: only the right-to-left edition has it"]
+  expect mistakes(screen.original, screen.edition)
+    == ["{parent.path}/new extra: only the right-to-left edition has it"]
 }

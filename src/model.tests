@@ -1,4 +1,5 @@
 // Compares the checker with a plain model, box by box, on disorderly screens.
+import ./answers { blamed }
 import ./checker
 import ./findings { Fault, Finding }
 import ./layout { Element, Padding }
@@ -241,13 +242,9 @@ test "the order in which siblings are listed doesn't change which boxes are blam
   (original, edition) = any_editions(sketch)
   expect checker.check(original, listed_backwards(edition)).sorted_by(finding => finding.path[..])
     == checker.check(original, edition).sorted_by(finding => finding.path[..])
-  expect blamed(listed_backwards(original), edition) == blamed(original, edition)
+  expect blamed(listed_backwards(original), edition).sorted() == blamed(original, edition).sorted()
 }
 
 fn listed_backwards(box: Element) -> Element {
   Element { ..box, children: box.children.reversed().map(child => listed_backwards(child)) }
-}
-
-fn blamed(original: Element, edition: Element) -> Set<Text> {
-  Set.of(findings.without_knock_ons(checker.check(original, edition)).map(finding => finding.path))
 }

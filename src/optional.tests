@@ -1,31 +1,26 @@
 // Boxes that may belong to one edition only.
-import ./answers { faults, knock_on, misplaced, wide_screen }
-import ./builders { anchored, box, flipped, high, kept, label, optional, padded, pointing }
-import ./checker
-import ./findings
+import ./answers { blamed, faults, knock_on, misplaced, report_on }
+import ./builders {
+  anchored, box, flipped, high, kept, label, optional, padded, pointing, wide_screen,
+}
 import ./layout { Element }
-import ./report
 
 const missing = "missing: only the left-to-right edition has it"
 const extra = "extra: only the right-to-left edition has it"
-
-fn full_report(original: Element, edition: Element) -> Text {
-  report.render(checker.check(original, edition), true)
-}
 
 test "each edition may have an optional box of its own" {
   offer = high(box("offer", 16, 328, [label(box("terms", 8, 120, y: 8))], y: 80), 60)
   original = wide_screen([label(box("date", 16, 100)), optional(offer)])
   edition =
     wide_screen([label(box("date", 264, 80)), optional(label(box("hijri", 254, 90, y: 30)))])
-  expect full_report(original, edition) == "No mistakes found.\n"
+  expect report_on(original, edition, lists_knock_ons: true) == "No mistakes found.\n"
 }
 
 test "other boxes are still missing or extra, and only they are counted" {
   offer = optional(box("offer", 16, 200, y: 40))
   original = wide_screen([label(box("title", 16, 100)), offer, box("help", 16, 60, y: 80)])
   edition = wide_screen([label(box("title", 264, 80)), box("note", 244, 100, y: 120)])
-  expect full_report(original, edition)
+  expect report_on(original, edition, lists_knock_ons: true)
     == "s/help\n  {missing}\ns/note\n  {extra}\n\n2 boxes at fault.\n"
 }
 
@@ -231,7 +226,7 @@ test "a row that wasn't mirrored is blamed, whether or not it has moved for an o
     wide_screen(original.children + [optional(box("x", 304, 40))]),
     wide_screen([optional(box("x", 16, 40)), box("a", 64, 40), box("b", 112, 40)]),
   )
-  expect findings.without_knock_ons(checker.check(original, edition)).map(it => it.path) == ["s"]
+  expect blamed(original, edition) == ["s"]
 }
 
 test "wrong padding is blamed alone for a listed box, an anchored one and one that has closed up" {
@@ -243,7 +238,7 @@ test "wrong padding is blamed alone for a listed box, an anchored one and one th
   ])
   edition =
     wide_screen([box("title", 220, 120), box("name", 260, 80, y: 30), box("cart", 280, 60, y: 60)])
-  expect full_report(padded(original, 16, 16), padded(edition, 16, 20)) == """
+  expect report_on(padded(original, 16, 16), padded(edition, 16, 20), lists_knock_ons: true) == """
     s
       wrong padding: 16 px left and 20 right, should be 16 px left and 16 right
     s/title

@@ -1,16 +1,12 @@
 // Tries the rules in NOTES.md on generated screens.
+import ./answers { blamed }
+import ./builders { mirrored }
 import ./checker
 import ./designs { Design, Edition, change_box, source_edition }
-import ./findings
 import ./layout { Element, Padding }
 
 const translated = Edition { is_translated: true, is_mirrored: true }
 const untranslated = Edition { is_translated: false, is_mirrored: true }
-
-fn blamed(design: Design, edition: Element) -> List<Text> {
-  found = checker.check(design.lay_out("s", source_edition), edition)
-  findings.without_knock_ons(found).map(finding => finding.path)
-}
 
 test "a correctly mirrored screen is never flagged" (design: Design) {
   edition =
@@ -26,7 +22,7 @@ test "a box that's moved is blamed, and nothing else is" (
   var edition = design.lay_out("s", untranslated)
   path = change_box(edit edition, turns, box => box.x += Int(pixels) * 1_000_000)
   if path == "s" or pixels == 0 { return }
-  expect blamed(design, edition) == [path]
+  expect blamed(design.lay_out("s", source_edition), edition) == [path]
 }
 
 test "swapped padding is blamed on its box" (design: Design, turns: List<u8>) {
@@ -36,7 +32,7 @@ test "swapped padding is blamed on its box" (design: Design, turns: List<u8>) {
   })
 
   if edition == design.lay_out("s", translated) { return }
-  expect blamed(design, edition) == [path]
+  expect blamed(design.lay_out("s", source_edition), edition) == [path]
 }
 
 test "a misdirected arrow is blamed on its box" (design: Design, turns: List<u8>) {
@@ -45,7 +41,7 @@ test "a misdirected arrow is blamed on its box" (design: Design, turns: List<u8>
     box.arrow = if box.arrow == :left { :right } else { :left }
   })
 
-  expect blamed(design, edition) == [path]
+  expect blamed(design.lay_out("s", source_edition), edition) == [path]
 }
 
 test "a reversed row is blamed on itself, unless only one child moves" (
@@ -61,18 +57,21 @@ test "a reversed row is blamed on itself, unless only one child moves" (
     }
   })
 
-  if moved.size >= 2 { expect blamed(design, edition) == [path] }
+  if moved.size >= 2 {
+    expect blamed(design.lay_out("s", source_edition), edition) == [path]
+  }
 }
 
 test "a reversed row never passes, whatever its widths" (design: Design, turns: List<u8>) {
   var edition = design.lay_out("s", translated), is_row = false
   path = change_box(edit edition, turns, box => {
     is_row = box.children is [first, second, ..] and second.y < first.y + first.height
-    for edit child in box.children { child.x = box.width - child.x - child.width }
+    box = mirrored(box)
   })
 
   if not is_row { return }
-  [culprit] = blamed(design, edition) else panic("exactly one box should be blamed")
+  [culprit] = blamed(design.lay_out("s", source_edition), edition)
+    else panic("exactly one box should be blamed")
   expect culprit == path or culprit.cut_last('/').0 == path
 }
 
@@ -92,13 +91,15 @@ fn shows_a_flip(design: Design, box: Element, is_in_marked_group: Bool) -> Bool 
 test "a stray flip is blamed on its box, if it shows" (design: Design) {
   var edition = design.lay_out("s", untranslated)
   edition.is_flipped = not edition.is_flipped
-  if shows_a_flip(design, edition, false) { expect blamed(design, edition) == ["s"] }
+  if shows_a_flip(design, edition, false) {
+    expect blamed(design.lay_out("s", source_edition), edition) == ["s"]
+  }
 }
 
 test "a stray flip is never blamed on another box" (design: Design, turns: List<u8>) {
   var edition = design.lay_out("s", untranslated)
   path = change_box(edit edition, turns, box => box.is_flipped = not box.is_flipped)
-  expect blamed(design, edition).all(culprit => culprit == path)
+  expect blamed(design.lay_out("s", source_edition), edition).all(culprit => culprit == path)
 }
 
 // Whether the box has a part that should mirror, and that would look different if it did.
@@ -118,7 +119,7 @@ test "a flip that undoes the screen's is blamed once, whatever text and marks ar
   var edition = Element { ..original, is_flipped: true }
   edition.children[0].is_flipped = not list.is_flipped
 
-  culprits = findings.without_knock_ons(checker.check(original, edition)).map(it => it.path)
+  culprits = blamed(original, edition)
   if has_a_direction(list) { expect culprits == ["s/list"] }
   expect culprits.all(culprit => culprit == "s/list")
 }

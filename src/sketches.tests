@@ -1,5 +1,6 @@
 // Generates screens that are disorderly in ways that a layout engine's aren't: their boxes overlap,
 // stick out, and sit between pixels.
+import ./builders { mirror_x }
 import ./layout { Anchor, Arrow, Element, Padding, Point }
 
 type Steps = Int where 0 <= it <= 60
@@ -116,7 +117,7 @@ fn Sketch.edition(
 
   for index, sketch in @children {
     var child = sketch.edition(box.children[index], is_kept, step, can_resize)
-    if (not is_kept) != (sketch.slip == :not_moved) { child.x = box.width - child.x - child.width }
+    if (not is_kept) != (sketch.slip == :not_moved) { child.x = mirror_x(child, box) }
     box.children[index] = child
   }
 

@@ -1,9 +1,6 @@
 // Picks a box in a correctly mirrored design, so that a test can plant one mistake there.
-import ./checker
 import ./designs { Design, Edition, source_edition }
-import ./findings
 import ./layout { Element }
-import ./report
 
 pub data Screen { original: Element, edition: Element }
 
@@ -64,13 +61,6 @@ pub fn Screen.change(edit self, spot: Spot, change: fn(edit Element)) {
 fn change_below(edit box: Element, route: [Int], change: fn(edit Element)) {
   [index, ..] = route else return change(edit box)
   change_below(edit box.children[index], route[1..], change)
-}
-
-// Returns a line for each mistake that's blamed, in the report's words.
-pub fn Screen.mistakes(self) -> List<Text> {
-  findings.without_knock_ons(checker.check(@original, @edition)).flat_map(finding => {
-    finding.faults.map(fault => "{finding.path} {report.describe(fault)}")
-  })
 }
 
 // What the report should say of anything in this box that runs the wrong way.

@@ -1,22 +1,12 @@
-import ./answers { faults, knock_on, misplaced, wide_screen }
-import ./builders { anchored, box, high, kept, optional, padded, wrapping }
-import ./checker
-import ./findings
+import ./answers { blamed, faults, knock_on, misplaced, mistakes, report_on }
+import ./builders { anchored, box, high, kept, mirrored, optional, padded, wide_screen, wrapping }
 import ./layout { Element }
-import ./report
 
 fn chip(id: Str, x: Int, width: Int, line: Int = 0) -> Element {
   high(box(id, x, width, y: 40 * line), 32)
 }
 
 fn tags(take chips: List<Element>) -> Element { wrapping(padded(wide_screen(chips), 16, 16), 8) }
-
-// Takes boxes that are placed from the left, and places them from the right.
-fn mirrored(parent: Element) -> Element {
-  children =
-    parent.children.map(child => Element { ..child, x: parent.width - child.x - child.width })
-  Element { ..parent, children }
-}
 
 fn four_chips() -> List<Element> {
   [chip("a", 16, 100), chip("b", 124, 100), chip("c", 232, 100), chip("d", 16, 80, line: 1)]
@@ -37,7 +27,7 @@ test "the edition may break its lines anywhere, and an anchored box doesn't flow
 }
 
 test "a wrap that wasn't mirrored is blamed, and not its boxes" {
-  expect report.render(checker.check(tags(four_chips()), tags(longer_chips())), false) == """
+  expect report_on(tags(four_chips()), tags(longer_chips())) == """
     s
       wrong order: its children start from the left, should start from the right (failed to mirror)
 
@@ -75,7 +65,7 @@ test "where no width has changed, a wrapped box has only the original's distance
 test "padding that has moved the lines is blamed, and not their boxes" {
   var edition = mirrored(padded(tags(longer_chips()), 16, 20))
   for edit child in edition.children { child.x -= 4_000_000 }
-  expect faults(tags(four_chips()), edition).filter(line => not line.contains("[knock-on]"))
+  expect mistakes(tags(four_chips()), edition)
     == ["s wrong padding: 16 px left and 20 right, should be 16 px left and 16 right"]
 }
 
@@ -88,7 +78,7 @@ test "a box can be anchored to a wrapped one, on whichever line that is" {
 test "a box on a line above one that it should follow is a wrong order, though both are at their distances" {
   original = tags([chip("a", 16, 140), chip("b", 164, 120), chip("c", 16, 120, line: 1)])
   edition = tags([chip("a", 194, 150), chip("c", 76, 110), chip("b", 234, 110, line: 1)])
-  expect report.render(checker.check(original, edition), false) == """
+  expect report_on(original, edition) == """
     s/b
       wrong order: should come before c
 
@@ -121,8 +111,7 @@ test "a wrong order in a wrap is blamed as in a row" {
       ["s/b wrong order: should come before c", "s/e wrong order: should come before f"],
     ),
   )
-  found = faults(spelled("abc def", 40), mirrored(spelled(lines, 44)))
-  expect found.filter(line => not line.contains("[knock-on]")) == expected
+  expect mistakes(spelled("abc def", 40), mirrored(spelled(lines, 44))) == expected
 }
 
 test "two lines that have changed places are a wrong order, even if no width has changed" {
@@ -142,22 +131,21 @@ test "a box is blamed where wrong orders go round in a circle" {
   original = tags([chip("a", 200, 40), chip("b", 16, 40, line: 1), rail])
   edition =
     tags([chip("a", 20, 40, line: 1), chip("b", 190, 40), Element { ..rail, x: 110_000_000 }])
-  expect faults(original, mirrored(edition)).filter(line => not line.contains("[knock-on]"))
-    == ["s/b wrong order: should come after a"]
+  expect mistakes(original, mirrored(edition)) == ["s/b wrong order: should come after a"]
 }
 
 test "a missing or extra box is blamed alone, however the later lines flow" {
   (lines, culprit) = each(("bcd ef", "a"), ("abd ef", "c"), ("xab cde f", "x"), ("abc xde f", "x"))
-  found = faults(spelled("abc def", 104), mirrored(spelled(lines, each(100, 104))))
-  expect found.filter(line => not line.contains("[knock-on]")).map(line => copy line[..3])
+  expect mistakes(spelled("abc def", 104), mirrored(spelled(lines, each(100, 104))))
+      .map(line => copy line[..3])
     == ["s/{culprit}"]
 }
 
 test "boxes that flow to their places after a wrap loses one aren't listed" {
   original = [chip("work", 16, 100), chip("family", 124, 90), chip("travel", 222, 110)]
   edition = [chip("work", 244, 100), chip("travel", 126, 110), chip("sport", 38, 80)]
-  found = checker.check(tags(original + [chip("sport", 16, 80, line: 1)]), tags(edition))
-  expect report.render(found, true) == """
+  sport = chip("sport", 16, 80, line: 1)
+  expect report_on(tags(original + [sport]), tags(edition), lists_knock_ons: true) == """
     s/family
       missing: only the left-to-right edition has it
 
@@ -241,9 +229,7 @@ test "a misplaced box doesn't excuse one that's left under the optional box afte
 test "a missing box doesn't excuse a slip on another line" {
   var edition = mirrored(spelled("ab def", each(100, 104)))
   edition.children[4].x -= 3_000_000
-  found = faults(spelled("abc def", 104), edition)
-  expect found.filter(line => not line.contains("[knock-on]")).map(line => copy line[..3])
-    == ["s/c", "s/f"]
+  expect mistakes(spelled("abc def", 104), edition).map(line => copy line[..3]) == ["s/c", "s/f"]
 }
 
 test "which box of a circle is blamed doesn't depend on how the export lists them" {
@@ -269,11 +255,8 @@ test "which box of a circle is blamed doesn't depend on how the export lists the
     high(box("rail", x, 4), 72),
     high(box("rod", other_x, 4), 72),
   ]))
-  blamed = [listed, listed.reversed()].map(children => {
-    Set.of(findings.without_knock_ons(checker.check(tags(children), edition)).map(it => it.path))
-  })
-
-  expect blamed[0] == blamed[1] and not blamed[0].is_empty()
+  culprits = [listed, listed.reversed()].map(children => Set.of(blamed(tags(children), edition)))
+  expect culprits[0] == culprits[1] and not culprits[0].is_empty()
 }
 
 test "a tall box joins its line, though only the original has it" {
@@ -312,8 +295,8 @@ test "a tall box that only one edition has joins two whole lines, whose order is
 }
 
 test "a tile that moves up its column is blamed, and not the nine that it passed" {
-  found = checker.check(spelled("abc def ghi jkl", 104), mirrored(spelled("jab cde fgh ikl", 104)))
-  expect report.render(found, false) == """
+  edition = mirrored(spelled("jab cde fgh ikl", 104))
+  expect report_on(spelled("abc def ghi jkl", 104), edition) == """
     s/j
       wrong order: should come after a
 
@@ -325,7 +308,6 @@ test "a tile that moves up its column is blamed, and not the nine that it passed
 test "tiles that are pushed onto their mirror images don't get their wrap blamed" {
   (before, after) = each(("ab cd ef", "fa bc de"), ("abc def", "fab cde"))
   width = if before.find(' ') == 2 { 160 } else { 104 }
-  found = faults(spelled(before, width), mirrored(spelled(after, width)))
-  expect found.filter(line => not line.contains("[knock-on]"))
+  expect mistakes(spelled(before, width), mirrored(spelled(after, width)))
     == ["s/f wrong order: should come after a (failed to mirror)"]
 }

@@ -165,15 +165,3 @@ pub fn Design.lay_out(
 
   if is_mirrored { mirrored(element) } else { element }
 }
-
-// Follows `turns` down from the screen, changes the box that they reach, and returns its path.
-pub fn change_box(edit element: Element, turns: [u8], change: fn(edit Element)) -> Text {
-  if turns.is_empty() or element.children.is_empty() {
-    change(edit element)
-    return element.id
-  }
-
-  index = Int(turns[0]) % element.children.size
-  below = change_box(edit element.children[index], turns[1..], change)
-  "{element.id}/{below}"
-}

@@ -1,77 +1,75 @@
 // Tries the rules in NOTES.md on generated screens.
-import ./answers { blamed }
-import ./builders { mirrored }
-import ./checker
-import ./designs { Design, Edition, change_box, source_edition }
+import ./answers { blamed, faults }
+import ./builders { mirror_x, mirrored }
+import ./designs { Design, source_edition }
 import ./layout { Element, Padding }
-
-const translated = Edition { is_translated: true, is_mirrored: true }
-const untranslated = Edition { is_translated: false, is_mirrored: true }
+import ./spots { Screen }
 
 test "a correctly mirrored screen is never flagged" (design: Design) {
-  edition =
-    design.lay_out("s", Edition { ..each(translated, untranslated), uses_flips: each(false, true) })
-  expect checker.check(design.lay_out("s", source_edition), edition) == []
+  screen = Screen.of(design, is_translated: each(true, false), uses_flips: each(false, true))
+  expect faults(screen.original, screen.edition) == []
 }
 
-test "a box that's moved is blamed, and nothing else is" (
+// Picks any box of a correct edition, changes it, and returns its path and those that are blamed.
+fn plant(
   design: Design,
-  turns: List<u8>,
-  pixels: i8,
-) {
-  var edition = design.lay_out("s", untranslated)
-  path = change_box(edit edition, turns, box => box.x += Int(pixels) * 1_000_000)
-  if path == "s" or pixels == 0 { return }
-  expect blamed(design.lay_out("s", source_edition), edition) == [path]
+  choice: u16,
+  is_translated: Bool,
+  change: fn(edit Element),
+) -> (Text, List<Text>) {
+  var screen = Screen.of(design, is_translated, uses_flips: false)
+  spot = screen.pick(choice, _ => true) else panic("the screen is a box")
+  screen.change(spot, change)
+  (spot.path, blamed(screen.original, screen.edition))
 }
 
-test "swapped padding is blamed on its box" (design: Design, turns: List<u8>) {
-  var edition = design.lay_out("s", translated)
-  path = change_box(edit edition, turns, box => {
+test "a box that's moved is blamed, and nothing else is" (design: Design, choice: u16, pixels: i8) {
+  (path, culprits) =
+    plant(design, choice, is_translated: false, box => box.x += Int(pixels) * 1_000_000)
+  if path == "s" or pixels == 0 { return }
+  expect culprits == [path]
+}
+
+test "swapped padding is blamed on its box" (design: Design, choice: u16) {
+  var is_uneven = false
+  (path, culprits) = plant(design, choice, is_translated: true, box => {
+    is_uneven = box.padding.left != box.padding.right
     box.padding = Padding { left: box.padding.right, right: box.padding.left }
   })
 
-  if edition == design.lay_out("s", translated) { return }
-  expect blamed(design.lay_out("s", source_edition), edition) == [path]
+  if is_uneven { expect culprits == [path] }
 }
 
-test "a misdirected arrow is blamed on its box" (design: Design, turns: List<u8>) {
-  var edition = design.lay_out("s", translated)
-  path = change_box(edit edition, turns, box => {
+test "a misdirected arrow is blamed on its box" (design: Design, choice: u16) {
+  (path, culprits) = plant(design, choice, is_translated: true, box => {
     box.arrow = if box.arrow == :left { :right } else { :left }
   })
 
-  expect blamed(design.lay_out("s", source_edition), edition) == [path]
+  expect culprits == [path]
 }
 
 test "a reversed row is blamed on itself, unless only one child moves" (
   design: Design,
-  turns: List<u8>,
+  choice: u16,
 ) {
-  var edition = design.lay_out("s", untranslated), moved = List<Text>()
-  path = change_box(edit edition, turns, box => {
-    for edit child in box.children {
-      x = box.width - child.x - child.width
-      if x != child.x { moved.push(child.id) }
-      child.x = x
-    }
+  var moved = 0
+  (path, culprits) = plant(design, choice, is_translated: false, box => {
+    moved = box.children.count(child => mirror_x(child, box) != child.x)
+    box = mirrored(box)
   })
 
-  if moved.size >= 2 {
-    expect blamed(design.lay_out("s", source_edition), edition) == [path]
-  }
+  if moved >= 2 { expect culprits == [path] }
 }
 
-test "a reversed row never passes, whatever its widths" (design: Design, turns: List<u8>) {
-  var edition = design.lay_out("s", translated), is_row = false
-  path = change_box(edit edition, turns, box => {
+test "a reversed row never passes, whatever its widths" (design: Design, choice: u16) {
+  var is_row = false
+  (path, culprits) = plant(design, choice, is_translated: true, box => {
     is_row = box.children is [first, second, ..] and second.y < first.y + first.height
     box = mirrored(box)
   })
 
   if not is_row { return }
-  [culprit] = blamed(design.lay_out("s", source_edition), edition)
-    else panic("exactly one box should be blamed")
+  [culprit] = culprits else panic("exactly one box should be blamed")
   expect culprit == path or culprit.cut_last('/').0 == path
 }
 
@@ -89,17 +87,15 @@ fn shows_a_flip(design: Design, box: Element, is_in_marked_group: Bool) -> Bool 
 }
 
 test "a stray flip is blamed on its box, if it shows" (design: Design) {
-  var edition = design.lay_out("s", untranslated)
-  edition.is_flipped = not edition.is_flipped
-  if shows_a_flip(design, edition, false) {
-    expect blamed(design.lay_out("s", source_edition), edition) == ["s"]
-  }
+  screen = Screen.of(design, is_translated: false, uses_flips: false)
+  edition = Element { ..screen.edition, is_flipped: not screen.edition.is_flipped }
+  if shows_a_flip(design, edition, false) { expect blamed(screen.original, edition) == ["s"] }
 }
 
-test "a stray flip is never blamed on another box" (design: Design, turns: List<u8>) {
-  var edition = design.lay_out("s", untranslated)
-  path = change_box(edit edition, turns, box => box.is_flipped = not box.is_flipped)
-  expect blamed(design.lay_out("s", source_edition), edition).all(culprit => culprit == path)
+test "a stray flip is never blamed on another box" (design: Design, choice: u16) {
+  (path, culprits) =
+    plant(design, choice, is_translated: false, box => box.is_flipped = not box.is_flipped)
+  expect culprits.all(culprit => culprit == path)
 }
 
 // Whether the box has a part that should mirror, and that would look different if it did.

@@ -1,5 +1,5 @@
 import ./answers { blamed, faults, knock_on, misplaced, report_on }
-import ./builders { anchored, box, flipped, high, kept, label, padded, screen, wide_screen }
+import ./builders { anchored, box, flipped, high, kept, label, padded, px, screen, wide_screen }
 import ./layout { Element }
 
 test "a form's fields follow its longest label" {
@@ -18,7 +18,7 @@ test "a form's fields follow its longest label" {
   expect faults(original, edition) == []
 
   // The list would let it stay.
-  edition.children[3].x = 56_000_000
+  edition.children[3].x = px(56)
   expect faults(original, edition) == ["s/email-field {misplaced(104, 134)}"]
 }
 
@@ -78,7 +78,7 @@ test "an anchor describes the original after its flips" {
 }
 
 test "where no width has changed, an anchored box has only the original's distance" {
-  centered = anchored(Element { ..box("a", 0, 41), x: 129_500_000 }, :center)
+  centered = anchored(Element { ..box("a", 0, 41), x: px(129.5) }, :center)
   expect faults(screen([centered]), screen([box("a", 130, 41)]))
     == ["s/a {misplaced(129, 130)} (failed to mirror)"]
 }
@@ -95,12 +95,10 @@ test "a named sibling that's out of place is taken where it should be, through a
 
 test "a named sibling's place keeps its fraction" {
   // The first box should start at 10.4 and end at 30.7.
-  first = Element { ..box("a", 0, 10), x: 10_400_000 }
-  second = anchored(Element { ..box("b", 0, 10, y: 20), x: 20_400_000 }, :start, "a", :end)
-  edition = screen([
-    Element { ..first, x: 264_700_000, width: 20_300_000 },
-    Element { ..second, x: 259_300_000 },
-  ])
+  first = Element { ..box("a", 0, 10), x: px(10.4) }
+  second = anchored(Element { ..box("b", 0, 10, y: 20), x: px(20.4) }, :start, "a", :end)
+  edition =
+    screen([Element { ..first, x: px(264.7), width: px(20.3) }, Element { ..second, x: px(259.3) }])
   expect faults(screen([each(first, anchored(first, :start)), second]), edition)
     == ["s/a {misplaced(15, 10)}"]
 }
@@ -187,7 +185,7 @@ test "only the leftmost of a ring is blamed, and not a box further left that fol
     anchored(box("a", 100, 10), :start, "c"),
   ])
   var edition = copy original
-  for edit child in edition.children { child.x = 287_000_000 - child.x }
+  for edit child in edition.children { child.x = px(287) - child.x }
   expect faults(original, edition) == [
     "s/tag {knock_on(3, 0)}",
     "s/note {knock_on(23, 20)}",
@@ -224,7 +222,7 @@ test "anchors lift the limits on a narrow flexible gap and on a tall box" {
   edition = screen([
     box("name", 200, 100),
     box("status", 170, 130, y: 20),
-    Element { ..avatar, x: 122_000_000 },
+    Element { ..avatar, x: px(122) },
   ])
   expect faults(original, edition) == []
 }

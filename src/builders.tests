@@ -1,15 +1,16 @@
-// Short ways for tests to write layouts, in whole pixels.
+// Short ways for tests to write layouts, in pixels.
 import ./layout { Anchor, Arrow, Element, Padding, Point }
 
+// The program holds distances in millionths of a pixel.
+pub const pixel = 1_000_000
+
+// A distance of this many pixels, which may have a fraction.
+pub fn px(pixels: F64) -> Int {
+  (pixels * F64(pixel)).round().to_int() else panic("a test's distance fits in an Int")
+}
+
 pub fn box(id: Str, x: Int, width: Int, take children: List<Element> = [], y: Int = 0) -> Element {
-  Element {
-    id,
-    x: x * 1_000_000,
-    y: y * 1_000_000,
-    width: width * 1_000_000,
-    height: 20_000_000,
-    children,
-  }
+  Element { id, x: x * pixel, y: y * pixel, width: width * pixel, height: px(20), children }
 }
 
 pub fn screen(take children: List<Element>) -> Element { box("s", 0, 300, children) }
@@ -19,7 +20,7 @@ pub fn wide_screen(take children: List<Element>) -> Element { box("s", 0, 360, c
 pub fn kept(take element: Element) -> Element { Element { ..element, keeps_direction: true } }
 
 pub fn padded(take element: Element, left: Int, right: Int) -> Element {
-  Element { ..element, padding: Padding { left: left * 1_000_000, right: right * 1_000_000 } }
+  Element { ..element, padding: Padding { left: left * pixel, right: right * pixel } }
 }
 
 pub fn pointing(take element: Element, arrow: Arrow) -> Element { Element { ..element, arrow } }
@@ -39,11 +40,11 @@ pub fn anchored(take element: Element, edge: Point, to: Str = "", at: Point? = n
 }
 
 pub fn high(take element: Element, height: Int) -> Element {
-  Element { ..element, height: height * 1_000_000 }
+  Element { ..element, height: height * pixel }
 }
 
 pub fn wrapping(take element: Element, gap: Int) -> Element {
-  Element { ..element, wrap_gap: gap * 1_000_000 }
+  Element { ..element, wrap_gap: gap * pixel }
 }
 
 // The x that puts a child as far from one side of its parent as it now is from the other.

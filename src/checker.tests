@@ -1,5 +1,5 @@
 import ./answers { mistakes }
-import ./builders { box, flipped, high, kept, label, padded, pointing, screen }
+import ./builders { box, flipped, high, kept, label, padded, pointing, px, screen }
 import ./direction { Direction }
 
 test "a box keeps its distance from the leading edge" {
@@ -12,27 +12,26 @@ test "a box keeps its distance from the leading edge" {
 }
 
 test "distances are compared in whole pixels" {
-  at = each((244_400_000, 0), (243_600_000, 0), (244_600_000, 1), (243_500_000, 1))
+  at = each((px(244.4), 0), (px(243.6), 0), (px(244.6), 1), (px(243.5), 1))
   edition = screen([Element { ..box("a", 0, 40), x: at.0 }])
   expect check(screen([box("a", 16, 40)]), edition).size == at.1
 }
 
 test "an export's rounding doesn't split a half pixel" {
   // These are 33.3125 wide, and 10.5 from the leading edge.
-  original = Element { ..box("a", 0, 0), x: 10_500_000, width: 33_313_000 }
-  expect mistakes(screen([original]), screen([Element { ..original, x: 256_188_000 }])) == []
+  original = Element { ..box("a", 0, 0), x: px(10.5), width: px(33.313) }
+  expect mistakes(screen([original]), screen([Element { ..original, x: px(256.188) }])) == []
 }
 
 test "each distance is rounded, and not their difference" {
-  (was, now, count) = each((10_300_000, 10_600_000, 1), (9_600_000, 10_400_000, 0))
+  (was, now, count) = each((px(10.3), px(10.6), 1), (px(9.6), px(10.4), 0))
   original = screen([Element { ..box("a", 0, 40), x: was }])
-  expect check(original, screen([Element { ..box("a", 0, 40), x: 260_000_000 - now }])).size
-    == count
+  expect check(original, screen([Element { ..box("a", 0, 40), x: px(260) - now }])).size == count
 }
 
 test "a width that differs by a fraction is a changed width" {
   // Centering it again would put it between 99 and 100 px from the edge.
-  (width, count) = each((101_000_000, 1), (101_001_000, 0))
+  (width, count) = each((px(101), 1), (px(101.001), 0))
   original = box("a", 99, 101)
   expect check(screen([original]), screen([Element { ..original, width }])).size == count
 }
@@ -226,17 +225,17 @@ test "a line with no height is pushed along with its row" {
   line = Element { ..box("line", 64, 30, y: 10), height: 0 }
   original = screen([box("one", 16, 40), line, box("two", 102, 40)])
   (one, two) = (box("one", 224, 60), box("two", 138, 40))
-  expect mistakes(original, screen([one, Element { ..line, x: 186_000_000 }, two])) == []
-  expect mistakes(original, screen([one, Element { ..line, x: 206_000_000 }, two]))
+  expect mistakes(original, screen([one, Element { ..line, x: px(186) }, two])) == []
+  expect mistakes(original, screen([one, Element { ..line, x: px(206) }, two]))
     == ["s/line misplaced: 64 px from its parent's right edge, should be 84"]
 }
 
 test "a hairline that touches a label is pushed by it" {
-  rule = Element { ..box("rule", 76, 0), width: each(333_000, 0) }
+  rule = Element { ..box("rule", 76, 0), width: each(px(0.333), 0) }
   original = screen([box("label", 16, 60), rule])
   longer = box("label", 204, 80)
-  expect mistakes(original, screen([longer, Element { ..rule, x: 204_000_000 - rule.width }])) == []
-  expect mistakes(original, screen([longer, Element { ..rule, x: 224_000_000 - rule.width }]))
+  expect mistakes(original, screen([longer, Element { ..rule, x: px(204) - rule.width }])) == []
+  expect mistakes(original, screen([longer, Element { ..rule, x: px(224) - rule.width }]))
     == ["s/rule misplaced: 76 px from its parent's right edge, should be 96"]
 }
 
@@ -264,9 +263,9 @@ test "a gap that's too wide is blamed on the first box that it moves" {
 }
 
 test "padding that passes doesn't excuse a child" {
-  original = padded(screen([Element { ..box("a", 0, 40), x: 24_200_000 }]), 16, 0)
-  edition = screen([Element { ..box("a", 0, 40), x: 235_400_000 }])
-  expect mistakes(original, Element { ..edition, padding: layout.Padding { right: 16_400_000 } })
+  original = padded(screen([Element { ..box("a", 0, 40), x: px(24.2) }]), 16, 0)
+  edition = screen([Element { ..box("a", 0, 40), x: px(235.4) }])
+  expect mistakes(original, Element { ..edition, padding: layout.Padding { right: px(16.4) } })
     == ["s/a misplaced: 25 px from its parent's right edge, should be 24"]
 }
 
@@ -488,8 +487,7 @@ test "a marked group that's reflected is blamed once, whichever box has the flip
     kept(box("phone", 0, 100, [label(box("code", 0, 30)), pointing(box("go", 80, 20), :right)]))
   fault = "s/phone wrong order: its children start from the right, should start from the left"
     + " (flipped, but should keep its direction)"
-  expect mistakes(screen([phone]), screen([flipped(Element { ..phone, x: 200_000_000 })]))
-    == [fault]
+  expect mistakes(screen([phone]), screen([flipped(Element { ..phone, x: px(200) })])) == [fault]
   expect mistakes(screen([phone]), flipped(screen([phone]))) == [fault]
   expect mistakes(screen([phone]), flipped(screen([flipped(phone)]))) == []
 }
@@ -509,7 +507,7 @@ test "a stray flip is blamed for the marked groups and the other flips that it u
   ]
 
   back = pointing(box("back", 0, 20), :left)
-  expect mistakes(screen([back]), flipped(screen([flipped(Element { ..back, x: 280_000_000 })])))
+  expect mistakes(screen([back]), flipped(screen([flipped(Element { ..back, x: px(280) })])))
     == ["s reflected: a flip reverses everything inside it (mirrored twice)"]
 }
 
@@ -561,8 +559,8 @@ test "of two boxes that end together and grow alike, a row goes through the last
 fn in_unmirrored_row(take original: Element, take edition: Element) -> List<Text> {
   first = box("a", 0, 20)
   mistakes(
-    screen([first, Element { ..original, x: 30_000_000 }]),
-    screen([first, Element { ..edition, x: 30_000_000 }]),
+    screen([first, Element { ..original, x: px(30) }]),
+    screen([first, Element { ..edition, x: px(30) }]),
   )
 }
 

@@ -1,6 +1,6 @@
 // A small layout engine, which makes both editions of a generated design as a design tool would.
 // It shares no code with the checker.
-import ./builders { mirrored }
+import ./builders { mirrored, pixel, px }
 import ./layout { Arrow, Element, Padding }
 
 type Width = Int where 4 <= it <= 90
@@ -90,9 +90,9 @@ fn Design.arrange(self, edit children: [Element], width: Int, is_translated: Boo
   stacks = @stacks()
   heights = stacks.map(stack => stack.sum(index => children[index].height))
   height = heights.max() else 0
-  free = width - (@leading_padding + @trailing_padding + @content_width(is_translated)) * 1_000_000
+  free = width - (@leading_padding + @trailing_padding + @content_width(is_translated)) * pixel
 
-  var used = Int(@leading_padding) * 1_000_000
+  var used = Int(@leading_padding) * pixel
   for position, stack in stacks {
     widest = stack.map(index => children[index].width).max() else 0
     var y = (height - heights[position]) / 2
@@ -104,7 +104,7 @@ fn Design.arrange(self, edit children: [Element], width: Int, is_translated: Boo
       y += child.height
     }
 
-    used += widest + @gap * 1_000_000
+    used += widest + @gap * pixel
   }
 
   height
@@ -136,14 +136,14 @@ pub fn Design.lay_out(
 
   // An export gives a box's contents as they are before any flip.
   is_mirrored = (edition.is_mirrored and not is_kept) != facing.is_backwards
-  width = @outer_width(edition.is_translated) * 1_000_000
+  width = @outer_width(edition.is_translated) * pixel
   var children = List.filled_by(@children.size, index => {
     @children[index].lay_out("{index}", edition, is_kept, facing)
   })
 
-  line_height = if @has_text and edition.is_translated { 28_000_000 } else { 20_000_000 }
+  line_height = if @has_text and edition.is_translated { px(28) } else { px(20) }
   height = max(@arrange(edit children, width, edition.is_translated), line_height)
-  sides = (@leading_padding * 1_000_000, @trailing_padding * 1_000_000)
+  sides = (@leading_padding * pixel, @trailing_padding * pixel)
   (left, right) = if is_mirrored { (sides.1, sides.0) } else { sides }
   element = Element {
     id,

@@ -1,3 +1,4 @@
+import ./builders { pixel, px }
 import ./sketches { Scale, Sketch }
 
 // Makes an export of one box, with these fields added.
@@ -18,22 +19,15 @@ test "every field is read" {
      "padding": \{"left": 16, "top": 3}, "flipped": true, "text": "مرحبا", "optional": true,
      "children": [\{"id": "back", "x": 1, "y": 2, "width": 3, "height": 4, "arrow": "left"}]}
     """
-  back = Element {
-    id: "back",
-    x: 1_000_000,
-    y: 2_000_000,
-    width: 3_000_000,
-    height: 4_000_000,
-    arrow: :left,
-  }
+  back = Element { id: "back", x: px(1), y: px(2), width: px(3), height: px(4), arrow: :left }
 
   expect parse_original(source) == Element {
     id: "bar",
-    x: -2_500_000,
-    y: 4_000_000,
-    width: 100_000_000,
-    height: 20_250_000,
-    padding: Padding { left: 16_000_000 },
+    x: px(-2.5),
+    y: px(4),
+    width: px(100),
+    height: px(20.25),
+    padding: Padding { left: px(16) },
     keeps_direction: true,
     is_flipped: true,
     has_text: true,
@@ -42,7 +36,7 @@ test "every field is read" {
   }
 }
 
-fn in_pixels(millionths: Int) -> F64 { F64(millionths) / 1_000_000.0 }
+fn in_pixels(millionths: Int) -> F64 { F64(millionths) / F64(pixel) }
 
 // A field that has its usual value is left out, or else is written as false, zero or empty.
 fn exported(box: Element, writes_all: Bool) -> Text {
@@ -202,7 +196,7 @@ test "the screen has no sibling to name, and a child isn't one" {
 }
 
 test "a wrap's gap is read" {
-  expect parse_original(box_with(`, "wrap": {"gap": 7.5}`)).wrap_gap == 7_500_000
+  expect parse_original(box_with(`, "wrap": {"gap": 7.5}`)).wrap_gap == px(7.5)
   expect parse_original(box_with(`, "wrap": {"gap": 0}`)).wrap_gap == 0
 }
 

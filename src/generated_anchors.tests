@@ -1,7 +1,7 @@
 // Lays out generated anchors and wraps for both editions, as a design tool would. It shares no code
 // with the checker.
 import ./answers { blamed, faults }
-import ./builders { box, flipped, kept, mirrored, padded }
+import ./builders { box, flipped, kept, mirrored, padded, pixel, px }
 import ./checker
 import ./layout { Anchor, Element, Point }
 
@@ -43,38 +43,36 @@ fn Pin.start(self, width: Int, earlier: [Element], inside: (Int, Int), is_transl
     named.map(it => it.x).min() else inside.0,
     named.map(it => it.x + it.width).max() else inside.1,
   )
-  start = point_of(@at, from, to) + @along * 1_000_000 - point_of(@edge, 0, width)
+  start = point_of(@at, from, to) + @along * pixel - point_of(@edge, 0, width)
   if not is_translated or not @is_centered() { return start }
-  1_000_000 * if @rounds_up { start.ceil_div(1_000_000) } else { start.floor_div(1_000_000) }
+  pixel * if @rounds_up { start.ceil_div(pixel) } else { start.floor_div(pixel) }
 }
 
 // Places the items from the left. Each pinned one has a row to itself, so it has no order to keep.
 fn Panel.lay_out(self, is_translated: Bool, slip: Slip = Slip {}) -> Element {
   var panel = padded(box("s", 0, if is_translated { 5001 } else { 5000 }), @leading, @trailing)
-  inside = (Int(@leading) * 1_000_000, panel.width - @trailing * 1_000_000)
+  inside = (Int(@leading) * pixel, panel.width - @trailing * pixel)
   var next = inside.0, line = 0
   for index, item in @items.first_items(8) {
     var child = box("{index}", 0, if is_translated { item.translated_width } else { item.width })
-    shift = if index == slip.item and slip.is_followed { slip.pixels * 1_000_000 } else { 0 }
+    shift = if index == slip.item and slip.is_followed { slip.pixels * pixel } else { 0 }
     if item.pin is some(pin) {
       child.x = pin.start(child.width, panel.children, inside, is_translated) + shift
-      child.y = -30_000_000 * (index + 1)
+      child.y = px(-30) * (index + 1)
       child.anchor = Anchor { edge: pin.edge, to: pin.targets(index).map(at => "{at}"), at: pin.at }
     } else {
       breaks = if is_translated { item.translated_breaks } else { item.breaks }
       if @wraps and breaks { (next, line) = (inside.0, line + 1) }
-      (child.x, child.y) = (next + shift, 30_000_000 * line)
-      next = child.x + child.width + @gap * 1_000_000
+      (child.x, child.y) = (next + shift, px(30) * line)
+      next = child.x + child.width + @gap * pixel
     }
 
     panel.children.push(child)
   }
 
-  if slip.item >= 0 and not slip.is_followed {
-    panel.children[slip.item].x += slip.pixels * 1_000_000
-  }
+  if slip.item >= 0 and not slip.is_followed { panel.children[slip.item].x += slip.pixels * pixel }
 
-  if @wraps { panel.wrap_gap = @gap * 1_000_000 }
+  if @wraps { panel.wrap_gap = @gap * pixel }
   panel
 }
 

@@ -1,7 +1,7 @@
 // Lays out generated rows with optional boxes for both editions, as a design tool would. It shares
 // no code with the checker.
 import ./answers { blamed, faults }
-import ./builders { box, in_each_way, padded }
+import ./builders { box, in_each_way, padded, pixel, px }
 import ./layout { Element }
 
 type Width = Int where 10 <= it <= 60
@@ -27,7 +27,7 @@ fn Bar.lay_out(self, home: Home) -> Element {
   }
 
   count = positions.size
-  gap = if @alignment == :evenly { 0 } else { @gap * 1_000_000 }
+  gap = if @alignment == :evenly { 0 } else { @gap * pixel }
   free =
     bar.width - 2 * bar.padding.left - bar.children.sum(child => child.width) - gap * (count - 1)
   var used = Int(bar.padding.left)
@@ -57,7 +57,7 @@ test "a row that slips from one box on is blamed there, whatever optional boxes 
   first = Button { width: 30, translated_width: none, home: :both }
   bar = Bar { ..drawn, alignment: :start, buttons: [first] + drawn.buttons }
   var edition = bar.lay_out(:edition)
-  for edit child in edition.children { child.x += 700_000_000 }
+  for edit child in edition.children { child.x += px(700) }
   expect blamed(bar.lay_out(:original), each(in_each_way(edition))) == ["s/0"]
 }
 

@@ -1,6 +1,6 @@
 // Tries single rows that are laid out again for a translation, as a design tool would.
 import ./answers { blamed }
-import ./builders { box }
+import ./builders { box, pixel, px }
 import ./checker
 import ./findings { Fault, Finding }
 import ./layout { Element }
@@ -8,25 +8,25 @@ import ./layout { Element }
 // These few values fall on both sides of a half pixel, and make touching boxes common.
 table Extent | size: Int {
   nothing    | 0
-  hairline   | 333_000
-  half       | 500_000
-  pixel      | 1_000_000
-  icon       | 20_000_000
-  label      | 61_250_000
+  hairline   | px(0.333)
+  half       | px(0.5)
+  pixel      | px(1)
+  icon       | px(20)
+  label      | px(61.25)
 }
 
 data Item { gap: Extent, width: Extent, translated_width: Extent, height: Extent }
 
 // Lays the items out one after another, centered on one line, in a parent with room to spare.
 fn strip(items: [Item], is_edition: Bool) -> Element {
-  width = 2_000_000_000
-  var children = List<Element>(), end = 16_000_000
+  width = px(2000)
+  var children = List<Element>(), end = px(16)
   for index, item in items {
     (start, length) = (end + item.gap.size, item.width_in(is_edition))
     children.push(Element {
       id: "{index}",
       x: if is_edition { width - start - length } else { start },
-      y: 40_000_000 - item.height.size / 2,
+      y: px(40) - item.height.size / 2,
       width: length,
       height: item.height.size,
     })
@@ -34,7 +34,7 @@ fn strip(items: [Item], is_edition: Bool) -> Element {
     end = start + length
   }
 
-  Element { id: "s", x: 0, width, height: 80_000_000, children }
+  Element { id: "s", x: 0, width, height: px(80), children }
 }
 
 fn Item.width_in(self, is_edition: Bool) -> Int {
@@ -98,7 +98,7 @@ test "where a translated row is blamed for not mirroring, none of its boxes is" 
   }
 
   for spare in 0..max(end, translated_end) {
-    width = (max(end, translated_end) + spare) * 1_000_000
+    width = (max(end, translated_end) + spare) * pixel
     culprits = blamed(Element { ..original, width }, Element { ..edition, width })
     if culprits.has("s") { expect culprits == ["s"] }
   }

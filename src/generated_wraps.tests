@@ -1,7 +1,7 @@
 // Lays out generated wraps: chips that differ in height and needn't be in both editions, and tiles
 // that fill their lines. It shares no code with the checker.
 import ./answers { blamed }
-import ./builders { box, high, in_each_way, padded, wrapping }
+import ./builders { box, high, in_each_way, padded, pixel, px, wrapping }
 import ./checker
 import ./findings { Finding }
 import ./layout { Element }
@@ -121,7 +121,7 @@ test "a wrap never passes with a chip where an optional one has flowed to" (draw
 test "wrong padding is blamed alone for a wrap's chips, optional ones and all" (drawn: Flow) {
   flow = drawn.with_optional_chips()
   var edition = padded(flow.lay_out(flow.chips_in(:edition), :edition), 16, 21)
-  for edit child in edition.children { child.x -= 5_000_000 }
+  for edit child in edition.children { child.x -= px(5) }
   expect blamed(flow.lay_out(flow.chips_in(:original), :original), edition) == ["s"]
 }
 
@@ -175,7 +175,7 @@ test "a grid that wasn't mirrored is still blamed if a tile has moved in it" (
   moved.insert(0, moved.remove(columns + Int(choice) % (20 - columns)))
 
   // Room to spare at the right shows which way a single column runs.
-  original = Element { ..grid(order, spans, columns, 8), width: 60 * (columns + 1) * 1_000_000 }
-  edition = Element { ..grid(moved, spans, columns, 8), width: original.width + 1_000_000 }
+  original = Element { ..grid(order, spans, columns, 8), width: 60 * (columns + 1) * pixel }
+  edition = Element { ..grid(moved, spans, columns, 8), width: original.width + px(1) }
   expect blamed(original, edition).first() == "s"
 }

@@ -1,6 +1,6 @@
 // Plants one mistake in a generated design, and expects the report's exact words for it.
 import ./answers { blamed, mistakes }
-import ./builders { mirror_x, mirrored }
+import ./builders { mirror_x, mirrored, pixel, px }
 import ./checker
 import ./designs { Design }
 import ./findings { Fault }
@@ -47,10 +47,7 @@ test "a box that's a little off is reported with both distances" (
   parent = screen.pick(choice, spot => not spot.box.children.is_empty()) else return
   index = Int(choice) % parent.box.children.size
   right = parent.box.children[index]
-  moved = Element {
-    ..right,
-    x: right.x + if is_nearer { -nudge * 1_000_000 } else { nudge * 1_000_000 },
-  }
+  moved = Element { ..right, x: right.x + if is_nearer { -nudge * pixel } else { nudge * pixel } }
 
   screen.change(parent, box => box.children[index] = moved)
 
@@ -84,10 +81,7 @@ test "a box that's far out of place is all that's listed, whatever the widths an
 ) {
   var screen = any_screen(design)
   spot = screen.pick(choice, spot => spot.path != "s") else return
-  screen.change(
-    spot,
-    box => box.x += if is_to_the_left { -900_000_000_000 } else { 900_000_000_000 },
-  )
+  screen.change(spot, box => box.x += if is_to_the_left { px(-900_000) } else { px(900_000) })
 
   expect checker.check(screen.original, screen.edition).map(finding => finding.path) == [spot.path]
   expect mistakes(screen.original, screen.edition).size == 1
@@ -95,7 +89,7 @@ test "a box that's far out of place is all that's listed, whatever the widths an
 
 // Whether the child is off center, with no sibling beside it.
 fn is_alone_on_one_side(child: Element, parent: Element) -> Bool {
-  (2 * child.x + child.width - parent.width).abs() >= 1_000_000
+  (2 * child.x + child.width - parent.width).abs() >= px(1)
     and parent.children.count(
       other => other.y < child.y + child.height and child.y < other.y + other.height
     ) == 1
@@ -125,7 +119,7 @@ test "swapped padding is reported with both sides and its cause" (design: Design
   padding = spot.box.padding
   screen.change(spot, box => box.padding = Padding { left: padding.right, right: padding.left })
 
-  sides = (padding.left / 1_000_000, padding.right / 1_000_000)
+  sides = (padding.left / pixel, padding.right / pixel)
   (left, right) = if spot.is_backwards { (sides.1, sides.0) } else { sides }
   mistake = "{spot.path} swapped padding: {right} px left and {left} right,"
     + " should be {left} px left and {right} right"

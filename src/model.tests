@@ -1,5 +1,6 @@
 // Compares the checker with a plain model, box by box, on disorderly screens.
 import ./answers { blamed }
+import ./builders { pixel }
 import ./checker
 import ./findings { Fault, Finding }
 import ./layout { Element, Padding }
@@ -225,7 +226,7 @@ test "moving a container changes nothing that's found inside it" (sketch: Sketch
   found = checker.check(original, edition)
   for index, container in edition.children.first_items(2) {
     var moved = copy edition
-    moved.children[index].x += Int(pixels) * 1_000_000
+    moved.children[index].x += Int(pixels) * pixel
     expect faults_inside(checker.check(original, moved), container)
       == faults_inside(found, container)
   }

@@ -1,7 +1,7 @@
 // Boxes that may belong to one edition only.
 import ./answers { blamed, faults, knock_on, misplaced, report_on }
 import ./builders {
-  anchored, box, flipped, high, kept, label, optional, padded, pointing, wide_screen,
+  anchored, box, flipped, high, kept, label, optional, padded, pointing, px, wide_screen,
 }
 import ./layout { Element }
 
@@ -206,7 +206,7 @@ test "an anchored box follows a sibling that has closed up, and can't stay behin
 }
 
 test "an optional box in no row changes no width" {
-  centered = anchored(Element { ..box("a", 0, 41), x: 159_500_000 }, :center)
+  centered = anchored(Element { ..box("a", 0, 41), x: px(159.5) }, :center)
   original = wide_screen([centered, optional(box("offer", 16, 100, y: 40))])
   expect faults(original, wide_screen([box("a", 160, 41)]))
     == ["s/a {misplaced(159, 160)} (failed to mirror)"]

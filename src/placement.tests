@@ -1,3 +1,4 @@
+import ./builders { pixel, px }
 import ./places_model { Frame, Slot }
 
 fn pixels_of(places: [Int]) -> List<Int> { Set.of(places.map(whole)).keys().sorted() }
@@ -5,15 +6,10 @@ fn pixels_of(places: [Int]) -> List<Int> { Set.of(places.map(whole)).keys().sort
 // Takes each box as (start, end, growth) in whole pixels, in a parent that's 300 wide.
 fn allowed(boxes: [(Int, Int, Int)], at: Size, parent_growth: Int = 0) -> List<Int> {
   row = boxes.map(((start, end, growth)) => {
-    Span { start: start * 1_000_000, end: end * 1_000_000, growth: growth * 1_000_000 }
+    Span { start: start * pixel, end: end * pixel, growth: growth * pixel }
   })
 
-  interior = Interior {
-    start: 0,
-    end: 300_000_000,
-    start_shift: 0,
-    end_shift: parent_growth * 1_000_000,
-  }
+  interior = Interior { start: 0, end: px(300), start_shift: 0, end_shift: parent_growth * pixel }
 
   pixels_of(allowed_starts(row, at, interior, none))
 }
@@ -50,10 +46,10 @@ test "a centered title may stay centered, on either side of a half pixel" {
 test "a centered row may stay centered, even if it nearly fills the room inside the padding" {
   expect allowed([(50, 70, 0), (78, 250, -100)], 0) == [50, 100, 150]
   row = [
-    Span { start: 16_000_000, end: 36_000_000, growth: 0 },
-    Span { start: 44_000_000, end: 84_000_000, growth: -10_000_000 },
+    Span { start: px(16), end: px(36), growth: 0 },
+    Span { start: px(44), end: px(84), growth: px(-10) },
   ]
-  interior = Interior { start: 16_000_000, end: 84_000_000, start_shift: 0, end_shift: 0 }
+  interior = Interior { start: px(16), end: px(84), start_shift: 0, end_shift: 0 }
   expect pixels_of(allowed_starts(row, 0, interior, none)) == [16, 21, 26]
 }
 
@@ -68,23 +64,23 @@ test "a full row may be aligned to either edge, or centered" {
 
 // These few values make equal gaps common, and fall on both sides of each limit.
 table Gap  | size: Int {
-  overlap  | -4_000_000
+  overlap  | px(-4)
   touching | 0
-  usual    | 8_000_000
-  ordinary | 24_000_000
-  beyond   | 24_200_000
-  wide     | 40_000_000
-  as_wide  | 41_000_000
-  wider    | 41_200_000
+  usual    | px(8)
+  ordinary | px(24)
+  beyond   | px(24.2)
+  wide     | px(40)
+  as_wide  | px(41)
+  wider    | px(41.2)
 }
 
 table Growth    | size: Int {
   same          | 0
-  shrunk        | -8_000_000
-  tiny          | 400_000
-  fills_gap     | 8_000_000
-  overflows_gap | 8_200_000
-  large         | 31_000_000
+  shrunk        | px(-8)
+  tiny          | px(0.4)
+  fills_gap     | px(8)
+  overflows_gap | px(8.2)
+  large         | px(31)
 }
 
 type Padding = Int where 0 <= it <= 40
@@ -95,15 +91,11 @@ test "a box is allowed the places that a plain model lists, and no others" (
   parent_growth: Growth,
   padding: Padding,
 ) {
-  var slots = List<Slot>(), end = padding * 1_000_000
+  var slots = List<Slot>(), end = padding * pixel
   for (gap, growth) in boxes.first_items(8) {
-    slots.push(Slot {
-      start: end + gap.size,
-      width: 30_000_000,
-      new_width: 30_000_000 + growth.size,
-    })
+    slots.push(Slot { start: end + gap.size, width: px(30), new_width: px(30) + growth.size })
 
-    end += gap.size + 30_000_000
+    end += gap.size + px(30)
   }
 
   row = slots.map(slot => {
@@ -111,12 +103,7 @@ test "a box is allowed the places that a plain model lists, and no others" (
   })
 
   end += last_gap.size
-  interior = Interior {
-    start: padding * 1_000_000,
-    end,
-    start_shift: 0,
-    end_shift: parent_growth.size,
-  }
+  interior = Interior { start: padding * pixel, end, start_shift: 0, end_shift: parent_growth.size }
 
   frame = Frame {
     leading: interior.start,
@@ -130,11 +117,11 @@ test "a box is allowed the places that a plain model lists, and no others" (
     places = if at == 0 {
       List<Int>()
     } else {
-      allowed_starts(row, at - 1, interior, none) + [9_999_000_000]
+      allowed_starts(row, at - 1, interior, none) + [px(9999)]
     }
 
     var neighbors: List<Int?> = [none]
-    for place in places { neighbors.extend([place, place + 200_000]) }
+    for place in places { neighbors.extend([place, place + px(0.2)]) }
     for neighbor in neighbors {
       expect Set.of(allowed_starts(row, at, interior, neighbor))
         == places_model.listed_places(slots, at, frame, neighbor)
@@ -153,13 +140,13 @@ test "a box can't stay under a neighbor that has grown a little and been pushed 
 
 test "a box may keep to the trailing edge, wherever its neighbor has been pushed" {
   row = [
-    Span { start: 0, end: 30_000_000, growth: -20_000_000 },
-    Span { start: 38_000_000, end: 68_000_000, growth: 20_000_000 },
-    Span { start: 200_000_000, end: 230_000_000, growth: 0 },
-    Span { start: 238_000_000, end: 268_000_000, growth: 0 },
+    Span { start: 0, end: px(30), growth: px(-20) },
+    Span { start: px(38), end: px(68), growth: px(20) },
+    Span { start: px(200), end: px(230), growth: 0 },
+    Span { start: px(238), end: px(268), growth: 0 },
   ]
-  interior = Interior { start: 0, end: 276_000_000, start_shift: 0, end_shift: 0 }
-  expect pixels_of(allowed_starts(row, 3, interior, neighbor: 220_000_000)) == [238, 258]
+  interior = Interior { start: 0, end: px(276), start_shift: 0, end_shift: 0 }
+  expect pixels_of(allowed_starts(row, 3, interior, neighbor: px(220))) == [238, 258]
 }
 
 test "a centered title that keeps its width may stay centered, however long its neighbor is" {

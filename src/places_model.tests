@@ -2,15 +2,17 @@
 // and shares no code with the checker. Distances are in millionths, and are whole tenths of a
 // pixel.
 
+pub const pixel = 1_000_000
+
 pub data Slot { start: Int, width: Int, new_width: Int }
 
 // A parent's padding, and its width in each edition.
 pub data Frame { leading: Int, trailing: Int, width: Int, new_width: Int }
 
-pub fn rounded(distance: Int) -> Int { (distance + 500_000).floor_div(1_000_000) }
+pub fn rounded(distance: Int) -> Int { (distance + pixel / 2).floor_div(pixel) }
 
 pub fn is_near(distance: Int, place: Int) -> Bool {
-  (distance - place).abs() < 250_000 or rounded(distance) == rounded(place)
+  (distance - place).abs() < pixel / 4 or rounded(distance) == rounded(place)
 }
 
 // Returns the distances at which `row[at]` may sit if the box before it is at
@@ -22,13 +24,13 @@ pub fn listed_places(row: [Slot], at: Size, frame: Frame, neighbor: Int?) -> Set
       and at > 0
       and starts_from_leading_edge(row, at - 1, gaps).filter(it => is_near(start, it)).min()
         is some(pushed) {
-    end = rounded(pushed) * 1_000_000 + row[at - 1].new_width
-    places.retain(place => rounded(place) * 1_000_000 - end > min(gaps[at], 0) - 1_000_000)
+    end = rounded(pushed) * pixel + row[at - 1].new_width
+    places.retain(place => rounded(place) * pixel - end > min(gaps[at], 0) - pixel)
   }
 
   widest = gaps.max() else panic("a row has gaps")
-  is_wide = gaps.map(gap => gap >= widest - 1_000_000)
-  if is_wide[..at + 1].has(true) or widest <= 24_000_000 {
+  is_wide = gaps.map(gap => gap >= widest - pixel)
+  if is_wide[..at + 1].has(true) or widest <= 24 * pixel {
     places.add(frame.new_width - frame.trailing - length_of(row, gaps, at, row.size))
   }
 
@@ -49,8 +51,8 @@ pub fn spread_out(row: [Slot], kept: [Size], frame: Frame) -> List<Slot> {
     gap = gaps[if is_last { at } else { at + 1 }]
     has_gone = not kept.has(at) and slot.new_width <= 0 and slot.width > slot.new_width
     if has_gone
-        and min(gap, -slot.new_width) >= widest - 1_000_000
-        and gaps.count(it => it >= widest - 1_000_000) > 1 {
+        and min(gap, -slot.new_width) >= widest - pixel
+        and gaps.count(it => it >= widest - pixel) > 1 {
       slots[at] = Slot {
         start: slot.start - if is_last { gap } else { 0 },
         width: slot.width + gap,
@@ -104,8 +106,8 @@ fn shared_places(row: [Slot], at: Size, frame: Frame, is_wide: [Bool]) -> List<I
 fn centered_places(row: [Slot], at: Size, frame: Frame) -> List<Int> {
   gaps = gaps_of(row, frame)
   inner = gaps[1..row.size]
-  if (gaps[0] - gaps[row.size]).abs() > 1_000_000 { return [] }
-  if inner.any(gap => gap > 24_000_000 and gap > row[0].start) { return [] }
+  if (gaps[0] - gaps[row.size]).abs() > pixel { return [] }
+  if inner.any(gap => gap > 24 * pixel and gap > row[0].start) { return [] }
 
   offset = length_of(row, gaps, 0, at)
   if new_free_room(row, frame) == gaps.sum() { return [row[0].start + offset] }
@@ -113,6 +115,6 @@ fn centered_places(row: [Slot], at: Size, frame: Frame) -> List<Int> {
 }
 
 pub fn pixels_around(numerator: Int, denominator: Int) -> List<Int> {
-  unit = denominator * 1_000_000
-  [numerator.floor_div(unit) * 1_000_000, numerator.ceil_div(unit) * 1_000_000]
+  unit = denominator * pixel
+  [numerator.floor_div(unit) * pixel, numerator.ceil_div(unit) * pixel]
 }

@@ -1,6 +1,6 @@
 // Tries the rules in NOTES.md on generated screens.
 import ./answers { blamed, faults }
-import ./builders { mirror_x, mirrored }
+import ./builders { mirror_x, mirrored, pixel, px }
 import ./designs { Design, source_edition }
 import ./layout { Element, Padding }
 import ./spots { Screen }
@@ -25,7 +25,7 @@ fn plant(
 
 test "a box that's moved is blamed, and nothing else is" (design: Design, choice: u16, pixels: i8) {
   (path, culprits) =
-    plant(design, choice, is_translated: false, box => box.x += Int(pixels) * 1_000_000)
+    plant(design, choice, is_translated: false, box => box.x += Int(pixels) * pixel)
   if path == "s" or pixels == 0 { return }
   expect culprits == [path]
 }
@@ -80,7 +80,7 @@ fn shows_a_flip(design: Design, box: Element, is_in_marked_group: Bool) -> Bool 
     or box.arrow is not none
     or box.padding.left != box.padding.right
     or (is_kept and box.children.is_empty())
-    or box.children.any(child => (2 * child.x + child.width - box.width).abs() >= 1_000_000)
+    or box.children.any(child => (2 * child.x + child.width - box.width).abs() >= px(1))
     or List.filled_by(box.children.size, index => index).any(index => {
       shows_a_flip(design.children[index], box.children[index], is_kept)
     })
@@ -103,7 +103,7 @@ fn has_a_direction(box: Element) -> Bool {
   not box.keeps_direction
     and (box.arrow is not none
       or box.padding.left != box.padding.right
-      or box.children.any(child => (2 * child.x + child.width - box.width).abs() >= 1_000_000)
+      or box.children.any(child => (2 * child.x + child.width - box.width).abs() >= px(1))
       or box.children.any(has_a_direction))
 }
 

@@ -3,7 +3,7 @@
 import ./direction { Direction }
 import ./findings { Cause, Fault, Sides }
 import ./layout { Anchor, Arrow, Element, Point }
-import ./places_model { Frame, Slot, is_near, rounded }
+import ./places_model { Frame, Slot, is_near, pixel, rounded }
 
 // A box as the screen shows it, with its edges measured from the screen's.
 data Drawn {
@@ -313,7 +313,7 @@ fn listed_for(child: Drawn, original: Drawn, edition: Drawn, is_from_left: Bool)
     limits.push((start - side * (in_edition(first, edition).source.width - overlap), -side))
   }
 
-  clear = places.filter(place => limits.all(((limit, side)) => (place - limit) * side > -1_000_000))
+  clear = places.filter(place => limits.all(((limit, side)) => (place - limit) * side > -pixel))
   if clear.is_empty() { Set.of(limits.last_items(1).map(limit => limit.0)) } else { clear }
 }
 

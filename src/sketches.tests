@@ -1,6 +1,6 @@
 // Generates screens that are disorderly in ways that a layout engine's aren't: their boxes overlap,
 // stick out, and sit between pixels.
-import ./builders { mirror_x }
+import ./builders { mirror_x, px }
 import ./layout { Anchor, Arrow, Element, Padding, Point }
 
 type Steps = Int where 0 <= it <= 60
@@ -9,13 +9,13 @@ type Line = Int where 0 <= it <= 2
 // The size of a step. With small ones boxes often tie, and with large ones gaps can be wide.
 // Both are fifths of a pixel, so that no distance is near a half.
 pub table Scale | step: Int {
-  small         | 200_000
-  large         | 2_200_000
+  small         | px(0.2)
+  large         | px(2.2)
 }
 
 table Height | size: Int {
-  usual      | 8_000_000
-  tall       | 16_000_000
+  usual      | px(8)
+  tall       | px(16)
   flat       | 0
 }
 
@@ -76,7 +76,7 @@ fn Sketch.original(self, id: Str, step: Int) -> Element {
   Element {
     id,
     x: @x * step,
-    y: @line * 4_000_000,
+    y: @line * px(4),
     width: @width * step,
     height: @height.size,
     padding: Padding { left: @left * step, right: @right * step },
@@ -113,7 +113,7 @@ fn Sketch.edition(
   if @slip is some(:other_padding(steps)) { box.padding.left = steps * step }
   if @slip == :flipped { box.is_flipped = not @is_flipped }
   if @slip == :renamed { box.id.add("'") }
-  if @slip == :lowered { box.y += 5_000_000 }
+  if @slip == :lowered { box.y += px(5) }
 
   for index, sketch in @children {
     var child = sketch.edition(box.children[index], is_kept, step, can_resize)

@@ -1,4 +1,5 @@
 // Picks a box in a correctly mirrored design, so that a test can plant one mistake there.
+import ./builders { pixel, px }
 import ./designs { Design, Edition, source_edition }
 import ./layout { Element }
 
@@ -79,5 +80,5 @@ pub fn Spot.starts_from_right(self) -> Bool { @is_kept == @is_backwards }
 // Returns a child's distance from this box's leading edge, in whole pixels.
 pub fn Spot.distance_to(self, child: Element) -> Int {
   distance = if @starts_from_right() { @box.width - child.x - child.width } else { child.x }
-  (distance + 505_000).floor_div(1_000_000)
+  (distance + px(0.505)).floor_div(pixel)
 }

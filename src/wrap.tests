@@ -1,5 +1,7 @@
 import ./answers { blamed, faults, knock_on, misplaced, mistakes, report_on }
-import ./builders { anchored, box, high, kept, mirrored, optional, padded, wide_screen, wrapping }
+import ./builders {
+  anchored, box, high, kept, mirrored, optional, padded, px, wide_screen, wrapping,
+}
 import ./layout { Element }
 
 fn chip(id: Str, x: Int, width: Int, line: Int = 0) -> Element {
@@ -64,7 +66,7 @@ test "where no width has changed, a wrapped box has only the original's distance
 
 test "padding that has moved the lines is blamed, and not their boxes" {
   var edition = mirrored(padded(tags(longer_chips()), 16, 20))
-  for edit child in edition.children { child.x -= 4_000_000 }
+  for edit child in edition.children { child.x -= px(4) }
   expect mistakes(tags(four_chips()), edition)
     == ["s wrong padding: 16 px left and 20 right, should be 16 px left and 16 right"]
 }
@@ -129,8 +131,7 @@ test "a box is blamed where wrong orders go round in a circle" {
   // a comes before b, which is left of the tall box, which is left of a.
   rail = anchored(high(box("rail", 100, 4), 72), :start)
   original = tags([chip("a", 200, 40), chip("b", 16, 40, line: 1), rail])
-  edition =
-    tags([chip("a", 20, 40, line: 1), chip("b", 190, 40), Element { ..rail, x: 110_000_000 }])
+  edition = tags([chip("a", 20, 40, line: 1), chip("b", 190, 40), Element { ..rail, x: px(110) }])
   expect mistakes(original, mirrored(edition)) == ["s/b wrong order: should come after a"]
 }
 
@@ -175,7 +176,7 @@ test "after a wrap loses a box, the original's distance is no longer a place" {
 
 test "an anchored box follows one that has flowed" {
   dot = anchored(high(box("dot", 328, 8, y: -8), 8), :center, "c", :end)
-  edition = tags([chip("a", 16, 100), chip("c", 124, 100), Element { ..dot, x: 220_000_000 }])
+  edition = tags([chip("a", 16, 100), chip("c", 124, 100), Element { ..dot, x: px(220) }])
   expect faults(tags(four_chips()[..3] + [dot]), mirrored(edition))
     == ["s/b missing: only the left-to-right edition has it"]
 }
@@ -228,7 +229,7 @@ test "a misplaced box doesn't excuse one that's left under the optional box afte
 
 test "a missing box doesn't excuse a slip on another line" {
   var edition = mirrored(spelled("ab def", each(100, 104)))
-  edition.children[4].x -= 3_000_000
+  edition.children[4].x -= px(3)
   expect mistakes(spelled("abc def", 104), edition).map(line => copy line[..3]) == ["s/c", "s/f"]
 }
 

@@ -564,7 +564,7 @@ fn in_unmirrored_row(take original: Element, take edition: Element) -> List<Text
   )
 }
 
-test "a lone box or a wrong order that's nested in an unmirrored row follows from it" {
+test "a single box or a wrong order that's nested in an unmirrored row follows from it" {
   nested = each(
     box("b", 0, 100, [box("icon", 4, 10)]),
     box("b", 0, 100, [box("middle", 45, 10), box("last", 70, 10)]),

@@ -95,7 +95,7 @@ type Digits = Int where 0 <= it <= 6
 data Number { whole: Whole, fraction: Fraction?, wobble: Wobble, digits: Digits }
 
 fn Number.value(self) -> Int {
-  @whole * pixel + (@fraction else 495_000_000) + @wobble * Int(10).pow(@digits)
+  @whole * pixel + (@fraction else pixel * 495 / 1000) + @wobble * Int(10).pow(@digits)
 }
 
 fn written(number: Int, decimals: Int = 9) -> Text { (F64(number) / F64(pixel)).to_fixed(decimals) }

@@ -54,7 +54,7 @@ pub fn LoneBoxes.has_optional(self) -> Bool {
   @in_original.any(box => box.is_optional) or @in_edition.any(box => box.is_optional)
 }
 
-// An optional lone box in its row, or on its line of a wrap. `gap` goes with it when it goes.
+// An optional lone box in its row, or on its line of a wrap. `gap` comes and goes with it.
 pub data OptionalBox { start: Int, width: Int, gap: Int }
 
 pub fn OptionalBox.end(self) -> Int { @start + @width }

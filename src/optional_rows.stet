@@ -7,14 +7,10 @@ import ./lone_runs { LoneRuns }
 import ./placement { Interior, Span }
 import ./rows { Row }
 
-pub type OptionalRows {
-  parent: Pair,
-  children: [Pair],
-  in_original: LoneRuns,
-  in_edition: LoneRuns,
-}
+pub type OptionalRows { children: [Pair], in_original: LoneRuns, in_edition: LoneRuns }
 
-// Returns none if no row has such a box. A wrap has its own rule for them.
+// Returns none if no row has such a box. A wrap has its own rule for them. This takes `lone`, since
+// a Family couldn't hold both that and a result that borrowed it.
 pub fn OptionalRows.of(parent: Pair, children: [Pair], take lone: LoneBoxes) -> OptionalRows? {
   claim if lone.in_original.is_empty() and lone.in_edition.is_empty() { result is none }
 
@@ -29,7 +25,7 @@ pub fn OptionalRows.of(parent: Pair, children: [Pair], take lone: LoneBoxes) -> 
   (in_original, in_edition) =
     (LoneRuns.of(before, lone.in_original), LoneRuns.of(after, lone.in_edition))
   if not in_original.has_optional_in_a_row and not in_edition.has_optional_in_a_row { return none }
-  OptionalRows { parent, children, in_original, in_edition }
+  OptionalRows { children, in_original, in_edition }
 }
 
 // How far apart two neighbors have to start, if they're to overlap no more than the original's

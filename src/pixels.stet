@@ -78,7 +78,7 @@ pub proof fn a_pixel_is_never_rounded_away(a: Int, b: Int) {
   claim if a + pixel <= b { whole(a) < whole(b) }
 }
 
-expect [10_000, 10_400, 10_499, 10_500, -400, -500, -600].map(it => whole(it * 1000))
+expect [10.0, 10.4, 10.499, 10.5, -0.4, -0.5, -0.6].filter_map(it => whole(try offset_from(it)))
   == [10, 10, 11, 11, 0, 0, -1]
 
 expect offset_from(33.33333333) == 33_333_333

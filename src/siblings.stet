@@ -54,7 +54,7 @@ pub fn judge(family: Family, direction: Direction, cause: Cause) -> Verdict {
     }
   }
 
-  // If all are in their places, nothing is flagged.
+  // If all are in their places and in order, nothing is flagged.
   claim if is_sound and are_placed(parent, children, is_kept) { finds_nothing(result) }
 
   // One that's in its place is never flagged because a sibling is out of place. In a wrap it can

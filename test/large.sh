@@ -120,8 +120,8 @@ expect wrap.optional wrap.less 0 'No mistakes found.'
 
 # Every other box of the edition's is optional and its own, and pushes the next along.
 wrap 5 0 48 40 0 | sed 's/,{"id":"[0-9]*[02468]"[^}]*}//g' > wrap.odd
-sed "$optional" wrap.ar > wrap.guests
-expect wrap.odd wrap.guests 0 'No mistakes found.'
+sed "$optional" wrap.ar > wrap.pushed
+expect wrap.odd wrap.pushed 0 'No mistakes found.'
 
 chain 8 20 '' > chain.en
 chain 262 30 '' > chain.ar

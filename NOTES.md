@@ -19,9 +19,9 @@
 - The two screens' own ids and places aren't compared. Ids are printed as they are, slashes included, so two boxes can have the same path in a report.
 
 ### Rounding
-- Numbers are read to six decimals, and `y` and `height` to three. Less than a thousandth of a pixel is no difference. So a width that differs by less hasn't changed, a box that's over 0.999 px from a place is never at it, and one that's that near to being whole pixels off is reported as that many off. Once a width has changed, however little, a centered box or a row that fills its parent can pass when it's a pixel off.
+- Numbers are read to six decimals, and `y` and `height` to three. Less than a thousandth of a pixel is taken for noise. So a width that differs by less hasn't changed, a box that's over 0.999 px from a place is never at it, and one that's that near to being whole pixels off is reported as that many off. Once a width has changed, however little, a centered box or a row that fills its parent can pass when it's a pixel off.
 - Each distance is rounded, and not their difference, so 9.6 and 10.4 are the same. A half pixel rounds up, and anything from 0.495 counts as a half. The quarter of a pixel is only for places: padding, and the gap that makes a knock-on effect, are compared in whole pixels. Two boxes that are at their original distances haven't changed order, however those round.
-- Centering, shared gaps, and an anchor with `center` as its `edge` or its `at` allow the pixel on each side of any place that has a fraction. Other places allow the nearest pixel.
+- A box that centering or shared gaps put between two pixels may be at either. An anchor with `center` as its `edge` or its `at` does the same for any place that has a fraction. Other anchors, and wraps, allow the nearest pixel.
 - Gaps that differ by at most a pixel count as equal. If a row has as much free room as before, its equal gaps and its margins have to stay as they were.
 
 ### Rows and lines
@@ -51,5 +51,5 @@
   - It has no cause, and the box shares a row with a missing sibling in the original, or with an extra one in the edition.
   - The box has no anchor, and keeps its gap from a misplaced neighbor before it, whether or not that gap has changed by an optional box's room. In a wrap, that's the wrap's `gap`, from the box that should be before it on its line.
   - Its anchor names a sibling that's out of place or missing. That holds even if it has a cause, or that sibling is a knock-on effect too.
-  - A box that's blamed for its order has passed it. Or it comes after a wrong order between a wrap's lines, and has flowed to where the edition's lines put it, even if no width has changed.
+  - The box comes after a wrong order between a wrap's lines, and has flowed to where the edition's lines put it, even if no width has changed.
 - Where boxes would only excuse each other, the one with no anchor that's leftmost in the original is blamed. A box that they excuse, and that excuses none of them, stays a knock-on effect.

@@ -97,7 +97,7 @@ Such a box is reported as missing or extra, and its contents aren't checked. If 
 
 `optional` works at any depth, in marked groups too. It doesn't apply to the boxes inside, and has no effect on the screen itself or on a box that both editions have.
 
-**In a row,** an optional box counts as a change of width: its own width, plus its gap to its nearest sibling. The row shrinks by that much at that point if the original has it, and grows if the edition does. The list above then gives the places, the trailing edge and center included, and anchored boxes follow the siblings that they name. The row may also stay as if the box weren't there, but a box that's left under a neighbor that has made room is blamed. A row that closes by another gap is reported.
+**In a row,** an optional box counts as a change of width, even if its parent and siblings all keep theirs. The change is its own width, plus its gap to its nearest sibling. The row shrinks by that much at that point if the original has it, and grows if the edition does. The list above then gives the places, the trailing edge and center included, and anchored boxes follow the siblings that they name. The row may also stay as if the box weren't there, but a box that's left under a neighbor that has made room is blamed. A row that closes by another gap is reported.
 
 **In a wrap,** a box joins its line even if the other edition lacks it. The wrap then counts as having changed its widths, so its boxes flow on to their places, and its lines may break elsewhere. An optional box that only the edition has takes up its width and a gap, if it starts where its line's next box should. Elsewhere it takes no room.
 
